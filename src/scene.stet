@@ -1,0 +1,63 @@
+// What a caller passes in and gets back, and what it means for two boxes to clash.
+
+// These limits keep the solver's sums far inside an Int, and its forces precise in an F64.
+pub type Coordinate = Int where -1_000_000_000 <= it <= 1_000_000_000
+pub type Length = Int where 0 <= it <= 1_000_000_000
+
+// A box. x and y are its top left corner.
+pub data Rect { x: Coordinate, y: Coordinate, width: Length, height: Length }
+
+// Everything else names a box by its index in `boxes`.
+pub data Scene { boxes: List<Rect>, gap: Length = 0 }
+
+pub data Point { x: Int, y: Int }
+
+// Two boxes that lack the gap. `first` is the lower index.
+pub data Clash { first: Size, second: Size }
+
+internal type Axis = x | y
+
+internal fn Axis.other(self) -> Axis {
+  if self is :x { :y } else { :x }
+}
+
+internal fn Point.on(self, axis: Axis) -> Int {
+  if axis is :x { @x } else { @y }
+}
+
+internal fn Rect.length(self, axis: Axis) -> Length {
+  if axis is :x { @width } else { @height }
+}
+
+// Where the caller put each box.
+pub fn Scene.homes(self) -> List<Point> {
+  claim result.size == @boxes.size
+  claim every i, box in @boxes { result[i].x == box.x and result[i].y == box.y }
+
+  @boxes.map(box => Point { x: box.x, y: box.y })
+}
+
+// How far a box's corner has to be before another's, on one axis, for the two to have the gap.
+internal fn Scene.pitch(self, box: Size, axis: Axis) -> Int { @boxes[box].length(axis) + @gap }
+
+// Whether one box is at least the gap to the left of, or above, another.
+pub spec fn Scene.is_before(self, positions: [Point], a: Int, b: Int) -> Bool {
+  positions[b].x - (positions[a].x + @boxes[a].width) >= @gap
+    or positions[b].y - (positions[a].y + @boxes[a].height) >= @gap
+}
+
+pub spec fn Scene.lacks_gap(self, positions: [Point], a: Int, b: Int) -> Bool {
+  not @is_before(positions, a, b) and not @is_before(positions, b, a)
+}
+
+// Whether a list has every pair that lacks the gap, and nothing else.
+pub spec fn Scene.has_exactly(self, positions: [Point], clashes: [Clash]) -> Bool {
+  (every clash in clashes {
+    clash.first < clash.second < @boxes.size and @lacks_gap(positions, clash.first, clash.second)
+  })
+    and every second in 0..@boxes.size {
+      every first in 0..second {
+        if @lacks_gap(positions, first, second) { clashes.has(Clash { first, second }) }
+      }
+    }
+}

@@ -1,0 +1,94 @@
+// Finds clashes by sweeping along one axis, so that a box is only compared with those beside it.
+
+import ./scene { Axis, Clash, Point, Scene }
+
+// Whether two boxes are closer than the gap on one axis.
+pub fn are_near(scene: Scene, positions: [Point], a: Size, b: Size, axis: Axis) -> Bool {
+  (start_a, start_b) = (positions[a].on(axis), positions[b].on(axis))
+  start_a < start_b + scene.pitch(b, axis) and start_b < start_a + scene.pitch(a, axis)
+}
+
+pub fn is_clash(scene: Scene, positions: [Point], a: Size, b: Size) -> Bool {
+  require positions.size == scene.boxes.size, a < positions.size, b < positions.size
+  claim result == scene.lacks_gap(positions, a, b)
+
+  are_near(scene, positions, a, b, :x) and are_near(scene, positions, a, b, :y)
+}
+
+// Returns every clash, in no particular order.
+pub fn clashes(scene: Scene, positions: [Point]) -> List<Clash> {
+  require positions.size == scene.boxes.size
+  claim scene.has_exactly(positions, result)
+
+  axis = roomier_axis(scene, positions)
+  order = in_order(positions, axis)
+  var found = List<Clash>()
+  for rank, a in order {
+    invariant are_real(scene, positions, found)
+    invariant every i in 0..rank {
+      every j in i + 1..order.size { is_covered(scene, positions, found, order[i], order[j]) }
+    }
+
+    end = positions[a].on(axis) + scene.pitch(a, axis)
+    for later in rank + 1..order.size {
+      invariant are_real(scene, positions, found)
+      invariant every i in 0..rank {
+        every j in i + 1..order.size { is_covered(scene, positions, found, order[i], order[j]) }
+      }
+
+      invariant every j in rank + 1..later { is_covered(scene, positions, found, a, order[j]) }
+
+      b = order[later]
+      if positions[b].on(axis) >= end { break }
+      if is_clash(scene, positions, a, b) {
+        found.push(Clash { first: min(a, b), second: max(a, b) })
+      }
+    }
+  }
+
+  found
+}
+
+// Returns the boxes' indexes, by where they start on an axis.
+pub fn in_order(positions: [Point], axis: Axis) -> List<Size> {
+  claim result.size == positions.size
+  claim every box in result { box < positions.size }
+  claim every box in 0..positions.size { result.has(box) }
+  claim every j in 0..result.size {
+    every i in 0..j {
+      result[i] != result[j] and positions[result[i]].on(axis) <= positions[result[j]].on(axis)
+    }
+  }
+
+  var order = List.filled_by(positions.size, box => Size(box))
+  order.sort_by_int(box => positions[box].on(axis))
+  order
+}
+
+// Sweeping sideways over a tall column would compare every pair in it, so this picks the axis on
+// which fewer boxes cover an average point.
+fn roomier_axis(scene: Scene, positions: [Point]) -> Axis {
+  if crowding(scene, positions, :x) <= crowding(scene, positions, :y) { :x } else { :y }
+}
+
+fn crowding(scene: Scene, positions: [Point], axis: Axis) -> F64 {
+  var covered = 0.0, low = F64.infinity(), high = -F64.infinity()
+  for box, position in positions {
+    covered += F64(scene.pitch(box, axis))
+    low = min(low, F64(position.on(axis)))
+    high = max(high, F64(position.on(axis)))
+  }
+
+  covered / (high - low + 1.0)
+}
+
+spec fn are_real(scene: Scene, positions: [Point], found: [Clash]) -> Bool {
+  every clash in found {
+    clash.first < clash.second < scene.boxes.size
+      and scene.lacks_gap(positions, clash.first, clash.second)
+  }
+}
+
+spec fn is_covered(scene: Scene, positions: [Point], found: [Clash], a: Size, b: Size) -> Bool {
+  if scene.lacks_gap(positions, a, b) { found.has(Clash { first: min(a, b), second: max(a, b) }) }
+}
