@@ -8,6 +8,10 @@
 // Idnani's dual active-set method. It needs no order among the boxes, so separations may form
 // cycles.
 
+import bitset { BitSet }
+
+part price
+
 // Asks that position(after) - position(before) >= distance. The distance may be negative.
 internal data Separation { before: Size, after: Size, distance: Int }
 

@@ -102,3 +102,52 @@ test "the same goes for eight nodes with many separations" (seed: u32) {
   expect is_allowed(bodies, separations, positions)
   expect is_best(bodies, separations, positions)
 }
+
+test "a price counts the boxes that are in the way" {
+  var solver = Solver.new([0, 0, 4].map(home => Body { home, weight: 1 }))
+  expect solver.price(apart(0, 1, 6)) == 18.0  // 3² + 3²
+  solver.add(apart(1, 2, 4))
+  expect solver.price(apart(0, 1, 6)) == 24.0  // 4² + 2² + 2²
+}
+
+// Bellman and Ford's test for a cycle that asks for more than it has. The last node stands for
+// zero.
+fn can_be_met(bodies: [Body], separations: [Separation]) -> Bool {
+  var all = copy separations
+  for node, body in bodies {
+    if body.is_pinned {
+      all.extend([apart(bodies.size, node, body.home), apart(node, bodies.size, -body.home)])
+    }
+  }
+
+  var places = List.filled(bodies.size + 1, 0)
+  for _ in 0..places.size {
+    for each in all {
+      places[each.after] = max(places[each.after], places[each.before] + each.distance)
+    }
+  }
+
+  all.all(each => places[each.after] - places[each.before] >= each.distance)
+}
+
+test "a separation has a price exactly if it can be met, and costs no more than that" (
+  nodes: [(Place, Heft, Pick); 4],
+  links: List<(Pick, Pick, Place)>,
+) {
+  bodies = nodes.map(((home, weight, pin)) => Body { home, weight, is_pinned: pin == 0 })
+  var solver = Solver.new(bodies), kept = List<Separation>()
+  for (before, after, distance) in links.first_items(20) {
+    if before == after { continue }
+    separation = apart(before, after, distance)
+    price = solver.price(separation)
+    expect (price is not none) == can_be_met(bodies, kept + [separation])
+
+    limit = price else continue
+    cost_before = cost(bodies, List.filled_by(4, node => solver.position(node)))
+    kept.push(separation)
+    solver.add(separation)
+    solver.solve()
+    expect F64(cost(bodies, List.filled_by(4, node => solver.position(node))) - cost_before)
+      <= limit
+  }
+}
