@@ -2,15 +2,27 @@
 
 pub module
 
+import ./src/arrange { arrange }
 import ./src/scene as model
 import ./src/sweep
 
 pub type Coordinate = model.Coordinate
 pub type Length = model.Length
+pub type Weight = model.Weight
 pub type Rect = model.Rect
 pub type Scene = model.Scene
 pub type Point = model.Point
 pub type Clash = model.Clash
+pub type Layout = model.Layout
+
+// Moves the boxes apart, with small movements.
+pub fn separate(scene: Scene) -> Layout {
+  claim result.positions.size == scene.boxes.size
+  claim scene.has_exactly(result.positions, result.unresolved)
+
+  positions = arrange(scene)
+  Layout { unresolved: sorted_clashes(scene, positions), positions }
+}
 
 // Returns the pairs that lack the gap as the scene stands, in order of their indexes.
 pub fn clashes(scene: Scene) -> List<Clash> {

@@ -3,9 +3,18 @@
 // These limits keep the solver's sums far inside an Int, and its forces precise in an F64.
 pub type Coordinate = Int where -1_000_000_000 <= it <= 1_000_000_000
 pub type Length = Int where 0 <= it <= 1_000_000_000
+pub type Weight = Int where 1 <= it <= 1_000_000
 
 // A box. x and y are its top left corner.
-pub data Rect { x: Coordinate, y: Coordinate, width: Length, height: Length }
+pub data Rect {
+  x: Coordinate,
+  y: Coordinate,
+  width: Length,
+  height: Length,
+  // Reluctance to move. A box with twice the weight gives way half as far.
+  weight: Weight = 1,
+  is_pinned: Bool = false,
+}
 
 // Everything else names a box by its index in `boxes`.
 pub data Scene { boxes: List<Rect>, gap: Length = 0 }
@@ -15,6 +24,13 @@ pub data Point { x: Int, y: Int }
 // Two boxes that lack the gap. `first` is the lower index.
 pub data Clash { first: Size, second: Size }
 
+pub data Layout {
+  // The new top left corner of each box.
+  positions: List<Point>,
+  // The pairs that still lack the gap, in order of their indexes.
+  unresolved: List<Clash>,
+}
+
 internal type Axis = x | y
 
 internal fn Axis.other(self) -> Axis {
@@ -22,6 +38,10 @@ internal fn Axis.other(self) -> Axis {
 }
 
 internal fn Point.on(self, axis: Axis) -> Int {
+  if axis is :x { @x } else { @y }
+}
+
+internal fn Rect.start(self, axis: Axis) -> Coordinate {
   if axis is :x { @x } else { @y }
 }
 

@@ -1,9 +1,11 @@
 // Slow, obvious versions of the rules, written from the specification. They call nothing of the
 // package's.
 
-import nudge { Clash, Point, Rect, Scene }
+import nudge { Clash, Layout, Point, Rect, Scene }
 
 pub fn rect(x: Int, y: Int, width: Int, height: Int) -> Rect { Rect { x, y, width, height } }
+
+pub fn pinned(box: Rect) -> Rect { Rect { ..box, is_pinned: true } }
 
 pub fn corners(scene: Scene) -> List<Point> { scene.boxes.map(box => Point { x: box.x, y: box.y }) }
 
@@ -20,4 +22,30 @@ pub fn clashes(scene: Scene, positions: [Point]) -> List<Clash> {
   }
 
   found
+}
+
+// The rules that every answer has to keep.
+pub fn expect_sound(scene: Scene, layout: Layout) {
+  expect layout.positions.size == scene.boxes.size
+  expect layout.unresolved == clashes(scene, layout.positions)
+  for index, box in scene.boxes {
+    if box.is_pinned {
+      expect layout.positions[index] == Point { x: box.x, y: box.y }
+    }
+  }
+}
+
+// The sum of weight × distance².
+pub fn cost(scene: Scene, positions: [Point]) -> Int {
+  var total = 0
+  for index, box in scene.boxes {
+    total += box.weight
+      * ((positions[index].x - box.x).pow(2) + (positions[index].y - box.y).pow(2))
+  }
+
+  total
+}
+
+pub fn spots(layout: Layout) -> List<(Int, Int)> {
+  layout.positions.map(point => (point.x, point.y))
 }

@@ -1,0 +1,86 @@
+// Sweeps for clashes, and gives each the cheapest separation that's possible, until none is left
+// that can have one.
+
+import random
+import ./plan { Plan, apart }
+import ./scene { Axis, Clash, Scene }
+import ./solver { Separation }
+import ./sweep
+
+// Swapping two boxes spoils the picture that the user knows, and in a crowd it tangles the later
+// separations, so it has to be this many times cheaper than keeping their order.
+const swap_penalty = 16.0
+
+// One of the four ways to resolve a clash.
+data Way { axis: Axis, separation: Separation, shortfall: Int }
+
+// Each pass but the last separates a pair for good, so this ends.
+internal fn spread(scene: Scene, edit plan: Plan) {
+  // The seed is fixed, so a scene always gets the same answer.
+  var stuck = Set<Clash>(), rng = random.new(0)
+  loop {
+    var clashes = sweep.clashes(scene, plan.positions(scene))
+    clashes.retain(clash => not stuck.has(clash))
+    if clashes.is_empty() { return }
+
+    // Taking ties in the order of their indexes would lay a stack of copies out in a line.
+    rng.shuffle(edit clashes)
+    clashes.sort_by_int(clash => -depth(scene, plan, clash))
+    for clash in clashes {
+      if depth(scene, plan, clash) <= 0 { continue }  // An earlier move has resolved it.
+      if cheapest_way(scene, plan, clash) is some(way) {
+        plan.on(way.axis).add(way.separation)
+        plan.on(way.axis).solve()
+      } else {
+        stuck.add(clash)
+      }
+    }
+  }
+}
+
+fn ways(scene: Scene, plan: Plan, clash: Clash) -> [Way; 4] {
+  (a, b) = (clash.first, clash.second)
+  [
+    way(scene, plan, a, b, :x),
+    way(scene, plan, a, b, :y),
+    way(scene, plan, b, a, :x),
+    way(scene, plan, b, a, :y),
+  ]
+}
+
+fn way(scene: Scene, plan: Plan, before: Size, after: Size, axis: Axis) -> Way {
+  separation = apart(scene, before, after, axis)
+  Way { axis, separation, shortfall: plan.on(axis).shortfall(separation) }
+}
+
+// The shortest move that would resolve a clash.
+fn depth(scene: Scene, plan: Plan, clash: Clash) -> Int {
+  [a, b, c, d] = ways(scene, plan, clash)
+  min(min(a.shortfall, b.shortfall), min(c.shortfall, d.shortfall))
+}
+
+fn cheapest_way(scene: Scene, plan: Plan, clash: Clash) -> Way? {
+  var cheapest: Way? = none, lowest = F64.infinity()
+  for way in ways(scene, plan, clash).sorted_by(each => each.shortfall) {
+    penalty = if way.swaps(scene) { swap_penalty } else { 1.0 }
+
+    // Pricing is the slow part, so it's skipped where the answer can't matter.
+    if way.price_if_alone(scene) * penalty >= lowest { continue }
+    price = plan.on(way.axis).price(way.separation) else continue
+    if price * penalty < lowest { (cheapest, lowest) = (way, price * penalty) }
+  }
+
+  cheapest
+}
+
+// Whether it reverses the order that the two boxes' centers had.
+fn Way.swaps(self, scene: Scene) -> Bool {
+  (before, after) = (scene.boxes[@separation.before], scene.boxes[@separation.after])
+  2 * before.start(@axis) + before.length(@axis) > 2 * after.start(@axis) + after.length(@axis)
+}
+
+// What it would cost with nothing in the way.
+fn Way.price_if_alone(self, scene: Scene) -> F64 {
+  (a, b) = (F64(scene.boxes[@separation.before].weight), F64(scene.boxes[@separation.after].weight))
+  F64(@shortfall).powi(2) * a * b / (a + b)
+}
