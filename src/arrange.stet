@@ -2,10 +2,12 @@
 
 import ./plan { Plan }
 import ./scene { Point, Scene }
+import ./settle { settle }
 import ./spread { spread }
 
 pub fn arrange(scene: Scene) -> List<Point> {
-  var plan = Plan.new(scene)
+  start = Plan.new(scene)
+  var plan = copy start
   spread(scene, edit plan)
-  plan.positions(scene)
+  settle(scene, start, plan, plan.positions(scene))
 }

@@ -41,6 +41,10 @@ internal fn Point.on(self, axis: Axis) -> Int {
   if axis is :x { @x } else { @y }
 }
 
+internal fn Point.moved_to(self, place: Int, axis: Axis) -> Point {
+  if axis is :x { Point { x: place, y: @y } } else { Point { x: @x, y: place } }
+}
+
 internal fn Rect.start(self, axis: Axis) -> Coordinate {
   if axis is :x { @x } else { @y }
 }

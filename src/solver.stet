@@ -56,6 +56,8 @@ internal fn Solver.new(bodies: [Body]) -> Solver {
 
 internal fn Solver.position(self, node: Size) -> Int { @nodes[node].position }
 
+internal fn Solver.separations(self) -> List<Separation> { @struts.map(strut => strut.separation) }
+
 // Adds a separation, which takes effect at the next `solve`. It has to be possible to meet it along
 // with all the others.
 internal fn Solver.add(edit self, separation: Separation) {

@@ -49,3 +49,19 @@ pub fn cost(scene: Scene, positions: [Point]) -> Int {
 pub fn spots(layout: Layout) -> List<(Int, Int)> {
   layout.positions.map(point => (point.x, point.y))
 }
+
+// No box could take a step toward its home without making a new clash.
+pub fn expect_settled(scene: Scene, layout: Layout) {
+  for index, box in scene.boxes {
+    at = layout.positions[index]
+    for step in [
+      Point { ..at, x: at.x + (box.x - at.x).sign() },
+      Point { ..at, y: at.y + (box.y - at.y).sign() },
+    ] {
+      if step == at { continue }
+      var moved = copy layout.positions
+      moved[index] = step
+      expect clashes(scene, moved).any(clash => not layout.unresolved.has(clash))
+    }
+  }
+}

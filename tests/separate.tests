@@ -86,4 +86,15 @@ test "with no pins, every clash is resolved" (
   layout = separate(scene)
   plain.expect_sound(scene, layout)
   expect layout.unresolved == []
+  plain.expect_settled(scene, layout)
+}
+
+// A disc with the notes' area has a mean square radius of area / 2π, and nothing can do much
+// better.
+test "a stack of copies spreads out in all directions, and stays compact" {
+  scene = Scene { boxes: List.filled(40, rect(0, 0, 100, 60)) }
+  layout = separate(scene)
+  plain.expect_sound(scene, layout)
+  expect layout.unresolved == []
+  expect F64(plain.cost(scene, layout.positions)) / 40.0 < 1.15 * (40.0 * 6000.0 / 6.283)
 }
