@@ -10,16 +10,20 @@ pub type Coordinate = model.Coordinate
 pub type Length = model.Length
 pub type Weight = model.Weight
 pub type Rect = model.Rect
+pub type Edge = model.Edge
+pub type Alignment = model.Alignment
 pub type Scene = model.Scene
 pub type Point = model.Point
 pub type Clash = model.Clash
 pub type Layout = model.Layout
+pub type Problem = model.Problem
 
 // Moves the boxes apart, with small movements.
-pub fn separate(scene: Scene) -> Layout {
-  claim result.positions.size == scene.boxes.size
-  claim scene.has_exactly(result.positions, result.unresolved)
+pub fn separate(scene: Scene) -> Layout fails Problem {
+  claim if succeeds { result.positions.size == scene.boxes.size }
+  claim if succeeds { scene.has_exactly(result.positions, result.unresolved) }
 
+  scene.check_indexes()
   positions = arrange(scene)
   Layout { unresolved: sorted_clashes(scene, positions), positions }
 }

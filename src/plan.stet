@@ -1,13 +1,38 @@
 // A solver for each axis, which between them say where every box is.
 
-import ./scene { Axis, Point, Scene }
+import ./scene { Axis, Point, Problem, Scene }
 import ./solver { Body, Separation, Solver }
 
 internal type Plan { x: Solver, y: Solver }
 
-// Starts with every box at home.
-internal fn Plan.new(scene: Scene) -> Plan {
-  Plan { x: solver_for(scene, :x), y: solver_for(scene, :y) }
+// Starts as near to home as the scene's pins and alignments allow.
+internal fn Plan.new(scene: Scene) -> Plan fails Problem {
+  var plan = Plan { x: solver_for(scene, :x), y: solver_for(scene, :y) }
+  for alignment in scene.alignments {
+    edge = alignment.edge
+    for index in 1..alignment.boxes.size {
+      (a, b) = (alignment.boxes[index - 1], alignment.boxes[index])
+      distance = Int(scene.boxes[a].offset(edge)) - scene.boxes[b].offset(edge)
+      if a != b and not plan.tie(edge.axis(), a, b, distance, distance) { fail :cannot_align(b) }
+    }
+  }
+
+  plan
+}
+
+// Keeps b's corner between `least` and `most` after a's. Returns false if that can't be done.
+fn Plan.tie(edit self, axis: Axis, a: Size, b: Size, least: Int, most: Int) -> Bool {
+  edit solver = @on(axis)
+  for separation in [
+    Separation { before: a, after: b, distance: least },
+    Separation { before: b, after: a, distance: -most },
+  ] {
+    if solver.price(separation) is none { return false }
+    solver.add(separation)
+    solver.solve()
+  }
+
+  true
 }
 
 internal fn Plan.on(self, axis: Axis) -> edit Solver {

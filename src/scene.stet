@@ -16,8 +16,13 @@ pub data Rect {
   is_pinned: Bool = false,
 }
 
+// What aligned boxes have in common. The center of an odd length is rounded toward the top left.
+pub type Edge = left | center_x | right | top | center_y | bottom
+
+pub data Alignment { edge: Edge, boxes: List<Size> }
+
 // Everything else names a box by its index in `boxes`.
-pub data Scene { boxes: List<Rect>, gap: Length = 0 }
+pub data Scene { boxes: List<Rect>, gap: Length = 0, alignments: List<Alignment> = [] }
 
 pub data Point { x: Int, y: Int }
 
@@ -31,7 +36,38 @@ pub data Layout {
   unresolved: List<Clash>,
 }
 
+// Why a scene is refused.
+pub type Problem =
+  // The scene names this index, and has no such box.
+  | no_such_box(Size)
+  // Pins or other alignments keep this box from lining up with the rest of a set.
+  | cannot_align(Size)
+
+Problem is Shown {
+  fn text(self) -> Text {
+    match self {
+      :no_such_box(box) => "the scene has no box {box}"
+      :cannot_align(box) => "pins or other alignments keep box {box} from lining up"
+    }
+  }
+}
+
 internal type Axis = x | y
+
+internal fn Edge.axis(self) -> Axis {
+  if self is :left | :center_x | :right { :x } else { :y }
+}
+
+// How far an edge is from a box's corner.
+internal fn Rect.offset(self, edge: Edge) -> Length {
+  match edge {
+    :left | :top => 0
+    :center_x => @width / 2
+    :right => @width
+    :center_y => @height / 2
+    :bottom => @height
+  }
+}
 
 internal fn Axis.other(self) -> Axis {
   if self is :x { :y } else { :x }
@@ -51,6 +87,14 @@ internal fn Rect.start(self, axis: Axis) -> Coordinate {
 
 internal fn Rect.length(self, axis: Axis) -> Length {
   if axis is :x { @width } else { @height }
+}
+
+pub fn Scene.check_indexes(self) fails Problem {
+  for alignment in @alignments {
+    if alignment.boxes.first_where(box => box >= @boxes.size) is some(box) {
+      fail :no_such_box(box)
+    }
+  }
 }
 
 // Where the caller put each box.

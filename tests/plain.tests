@@ -1,7 +1,7 @@
 // Slow, obvious versions of the rules, written from the specification. They call nothing of the
 // package's.
 
-import nudge { Clash, Layout, Point, Rect, Scene }
+import nudge { Clash, Edge, Layout, Point, Rect, Scene }
 
 pub fn rect(x: Int, y: Int, width: Int, height: Int) -> Rect { Rect { x, y, width, height } }
 
@@ -28,10 +28,28 @@ pub fn clashes(scene: Scene, positions: [Point]) -> List<Clash> {
 pub fn expect_sound(scene: Scene, layout: Layout) {
   expect layout.positions.size == scene.boxes.size
   expect layout.unresolved == clashes(scene, layout.positions)
+  expect keeps_rules(scene, layout.positions)
+}
+
+pub fn keeps_rules(scene: Scene, positions: [Point]) -> Bool {
   for index, box in scene.boxes {
-    if box.is_pinned {
-      expect layout.positions[index] == Point { x: box.x, y: box.y }
-    }
+    if box.is_pinned and positions[index] != Point { x: box.x, y: box.y } { return false }
+  }
+
+  scene.alignments.all(set => {
+    lines = set.boxes.map(box => line(scene.boxes[box], positions[box], set.edge))
+    lines.min() == lines.max()
+  })
+}
+
+fn line(box: Rect, at: Point, edge: Edge) -> Int {
+  match edge {
+    :left => at.x
+    :center_x => (2 * at.x + box.width).floor_div(2)
+    :right => at.x + box.width
+    :top => at.y
+    :center_y => (2 * at.y + box.height).floor_div(2)
+    :bottom => at.y + box.height
   }
 }
 
@@ -50,7 +68,7 @@ pub fn spots(layout: Layout) -> List<(Int, Int)> {
   layout.positions.map(point => (point.x, point.y))
 }
 
-// No box could take a step toward its home without making a new clash.
+// No box could take a step toward its home without breaking a rule or making a new clash.
 pub fn expect_settled(scene: Scene, layout: Layout) {
   for index, box in scene.boxes {
     at = layout.positions[index]
@@ -61,7 +79,8 @@ pub fn expect_settled(scene: Scene, layout: Layout) {
       if step == at { continue }
       var moved = copy layout.positions
       moved[index] = step
-      expect clashes(scene, moved).any(clash => not layout.unresolved.has(clash))
+      expect not keeps_rules(scene, moved)
+        or clashes(scene, moved).any(clash => not layout.unresolved.has(clash))
     }
   }
 }
