@@ -29,9 +29,10 @@ pub fn separate(scene: Scene) -> Layout fails Problem {
 }
 
 // Returns the pairs that lack the gap as the scene stands, in order of their indexes.
-pub fn clashes(scene: Scene) -> List<Clash> {
-  claim scene.has_exactly(scene.homes(), result)
+pub fn clashes(scene: Scene) -> List<Clash> fails Problem {
+  claim if succeeds { scene.has_exactly(scene.homes(), result) }
 
+  scene.check_indexes()
   sorted_clashes(scene, scene.homes())
 }
 

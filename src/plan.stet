@@ -5,7 +5,7 @@ import ./solver { Body, Separation, Solver }
 
 internal type Plan { x: Solver, y: Solver }
 
-// Starts as near to home as the scene's pins and alignments allow.
+// Starts as near to home as the scene's pins, alignments and frames allow.
 internal fn Plan.new(scene: Scene) -> Plan fails Problem {
   var plan = Plan { x: solver_for(scene, :x), y: solver_for(scene, :y) }
   for alignment in scene.alignments {
@@ -14,6 +14,14 @@ internal fn Plan.new(scene: Scene) -> Plan fails Problem {
       (a, b) = (alignment.boxes[index - 1], alignment.boxes[index])
       distance = Int(scene.boxes[a].offset(edge)) - scene.boxes[b].offset(edge)
       if a != b and not plan.tie(edge.axis(), a, b, distance, distance) { fail :cannot_align(b) }
+    }
+  }
+
+  for index, box in scene.boxes {
+    frame = box.frame else continue
+    for axis in Axis.all {
+      room = Int(scene.boxes[frame].length(axis)) - box.length(axis)
+      if not plan.tie(axis, frame, index, 0, room) { fail :cannot_fit(index) }
     }
   }
 

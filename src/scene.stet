@@ -14,6 +14,8 @@ pub data Rect {
   // Reluctance to move. A box with twice the weight gives way half as far.
   weight: Weight = 1,
   is_pinned: Bool = false,
+  // The box that this one has to stay inside.
+  frame: Size? = none,
 }
 
 // What aligned boxes have in common. The center of an odd length is rounded toward the top left.
@@ -42,12 +44,18 @@ pub type Problem =
   | no_such_box(Size)
   // Pins or other alignments keep this box from lining up with the rest of a set.
   | cannot_align(Size)
+  // This box is larger than its frame, or pins or alignments keep it out.
+  | cannot_fit(Size)
+  // This box is its own frame, directly or through others.
+  | inside_itself(Size)
 
 Problem is Shown {
   fn text(self) -> Text {
     match self {
       :no_such_box(box) => "the scene has no box {box}"
       :cannot_align(box) => "pins or other alignments keep box {box} from lining up"
+      :cannot_fit(box) => "box {box} is too large for its frame, or is held outside it"
+      :inside_itself(box) => "box {box} is inside itself"
     }
   }
 }
@@ -90,11 +98,41 @@ internal fn Rect.length(self, axis: Axis) -> Length {
 }
 
 pub fn Scene.check_indexes(self) fails Problem {
+  for box in @boxes {
+    if box.frame is some(frame) and frame >= @boxes.size { fail :no_such_box(frame) }
+  }
+
+  for box in 0..@boxes.size {
+    if @is_inside(box, box) { fail :inside_itself(box) }
+  }
+
   for alignment in @alignments {
     if alignment.boxes.first_where(box => box >= @boxes.size) is some(box) {
       fail :no_such_box(box)
     }
   }
+}
+
+// Whether `outer` is a box's frame, or its frame's frame, and so on.
+internal fn Scene.is_inside(self, inner: Size, outer: Size) -> Bool {
+  claim result == @is_within(inner, outer, @boxes.size)
+
+  var box = inner
+  for level in 0..@boxes.size {
+    invariant @is_within(inner, outer, @boxes.size) == @is_within(box, outer, @boxes.size - level)
+
+    box = @boxes[box].frame else return false
+    if box == outer { return true }
+  }
+
+  false
+}
+
+// How many frames are around a box.
+internal fn Scene.level(self, box: Size) -> Int {
+  var level = 0, outer = box
+  while @boxes[outer].frame is some(frame) { (level, outer) = (level + 1, frame) }
+  level
 }
 
 // Where the caller put each box.
@@ -114,8 +152,19 @@ pub spec fn Scene.is_before(self, positions: [Point], a: Int, b: Int) -> Bool {
     or positions[b].y - (positions[a].y + @boxes[a].height) >= @gap
 }
 
+// Whether `outer` is one of the nearest `levels` frames around a box.
+pub spec fn Scene.is_within(self, inner: Int, outer: Int, levels: Int) -> Bool {
+  decreases levels
+
+  levels > 0
+    and @boxes.get(inner)?.frame is some(frame)
+    and (frame == outer or @is_within(frame, outer, levels - 1))
+}
+
+// A frame needs no gap from what's inside it.
 pub spec fn Scene.lacks_gap(self, positions: [Point], a: Int, b: Int) -> Bool {
-  not @is_before(positions, a, b) and not @is_before(positions, b, a)
+  not (@is_before(positions, a, b) or @is_before(positions, b, a))
+    and not (@is_within(a, b, @boxes.size) or @is_within(b, a, @boxes.size))
 }
 
 // Whether a list has every pair that lacks the gap, and nothing else.

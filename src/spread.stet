@@ -26,6 +26,9 @@ internal fn spread(scene: Scene, edit plan: Plan) {
     // Taking ties in the order of their indexes would lay a stack of copies out in a line.
     rng.shuffle(edit clashes)
     clashes.sort_by_int(clash => -depth(scene, plan, clash))
+
+    // Parting two frames parts all that's in them, so the outermost clashes go first.
+    clashes.sort_by_int(clash => scene.level(clash.first) + scene.level(clash.second))
     for clash in clashes {
       if depth(scene, plan, clash) <= 0 { continue }  // An earlier move has resolved it.
       if cheapest_way(scene, plan, clash) is some(way) {

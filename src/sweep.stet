@@ -12,7 +12,10 @@ pub fn is_clash(scene: Scene, positions: [Point], a: Size, b: Size) -> Bool {
   require positions.size == scene.boxes.size, a < positions.size, b < positions.size
   claim result == scene.lacks_gap(positions, a, b)
 
-  are_near(scene, positions, a, b, :x) and are_near(scene, positions, a, b, :y)
+  are_near(scene, positions, a, b, :x)
+    and are_near(scene, positions, a, b, :y)
+    and not scene.is_inside(a, b)
+    and not scene.is_inside(b, a)
 }
 
 // Returns every clash, in no particular order.

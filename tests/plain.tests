@@ -7,6 +7,8 @@ pub fn rect(x: Int, y: Int, width: Int, height: Int) -> Rect { Rect { x, y, widt
 
 pub fn pinned(box: Rect) -> Rect { Rect { ..box, is_pinned: true } }
 
+pub fn inside(frame: Size, box: Rect) -> Rect { Rect { ..box, frame } }
+
 pub fn corners(scene: Scene) -> List<Point> { scene.boxes.map(box => Point { x: box.x, y: box.y }) }
 
 // Measures the space between every two boxes.
@@ -17,11 +19,19 @@ pub fn clashes(scene: Scene, positions: [Point]) -> List<Clash> {
       (b, p, q) = (scene.boxes[second], positions[first], positions[second])
       sideways = max(q.x - p.x - a.width, p.x - q.x - b.width)
       vertical = max(q.y - p.y - a.height, p.y - q.y - b.height)
-      if max(sideways, vertical) < scene.gap { found.push(Clash { first, second }) }
+      if max(sideways, vertical) < scene.gap
+          and not holds(scene, first, second)
+          and not holds(scene, second, first) {
+        found.push(Clash { first, second })
+      }
     }
   }
 
   found
+}
+
+fn holds(scene: Scene, outer: Size, inner: Size) -> Bool {
+  scene.boxes[inner].frame is some(frame) and (frame == outer or holds(scene, outer, frame))
 }
 
 // The rules that every answer has to keep.
@@ -34,6 +44,10 @@ pub fn expect_sound(scene: Scene, layout: Layout) {
 pub fn keeps_rules(scene: Scene, positions: [Point]) -> Bool {
   for index, box in scene.boxes {
     if box.is_pinned and positions[index] != Point { x: box.x, y: box.y } { return false }
+    frame = box.frame else continue
+    (at, corner, outer) = (positions[index], positions[frame], scene.boxes[frame])
+    if at.x < corner.x or at.x + box.width > corner.x + outer.width { return false }
+    if at.y < corner.y or at.y + box.height > corner.y + outer.height { return false }
   }
 
   scene.alignments.all(set => {

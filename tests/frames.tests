@@ -1,0 +1,112 @@
+import nudge { Clash, Scene, separate }
+import ./plain { inside, pinned, rect, spots }
+
+type Small = Int where 0 <= it <= 12
+
+test "a frame doesn't clash with what's inside it, at any depth" {
+  scene = Scene {
+    boxes: [inside(1, rect(0, 0, 10, 10)), inside(2, rect(0, 0, 50, 50)), rect(0, 0, 99, 99)],
+    gap: 5,
+  }
+
+  expect nudge.clashes(scene) == []
+  expect spots(separate(scene)) == [(0, 0), (0, 0), (0, 0)]
+}
+
+test "a box isn't pushed through the wall of a pinned frame" {
+  scene = Scene {
+    boxes: [
+      pinned(rect(0, 0, 200, 60)),
+      inside(0, rect(0, 0, 80, 50)),
+      inside(0, rect(10, 5, 80, 50)),
+    ],
+  }
+
+  expect spots(separate(scene)) == [(0, 0), (0, 0), (80, 5)]
+}
+
+test "a box that has grown past its frame's edge is brought back in" {
+  expect spots(separate(Scene {
+    boxes: [pinned(rect(0, 0, 99, 99)), inside(0, rect(59, 0, 50, 50))],
+  })) == [(0, 0), (49, 0)]
+
+  expect spots(separate(Scene { boxes: [rect(0, 0, 99, 99), inside(0, rect(59, 0, 50, 50))] }))
+    == [(5, 0), (54, 0)]
+}
+
+test "a frame that's pushed takes along what its wall meets" {
+  scene = Scene {
+    boxes: [
+      pinned(rect(0, 0, 30, 200)),
+      rect(10, 0, 200, 200),
+      inside(1, rect(15, 0, 20, 20)),
+      inside(1, rect(99, 0, 20, 20)),
+    ],
+  }
+
+  expect spots(separate(scene)) == [(0, 0), (30, 0), (30, 0), (99, 0)]
+}
+
+test "a stranger is moved off a frame, and doesn't disturb the group" {
+  scene = Scene {
+    boxes: [pinned(rect(0, 0, 99, 99)), inside(0, rect(70, 40, 20, 20)), rect(75, 40, 20, 20)],
+    gap: 1,
+  }
+
+  expect spots(separate(scene)) == [(0, 0), (70, 40), (100, 40)]
+}
+
+test "what a frame has no room to part is listed" {
+  scene = Scene {
+    boxes: [rect(0, 0, 99, 99), inside(0, rect(0, 0, 50, 50)), inside(0, rect(9, 9, 50, 50))],
+  }
+
+  layout = separate(scene)
+  expect layout.unresolved == [Clash { first: 1, second: 2 }]
+  expect layout.positions == plain.corners(scene)
+}
+
+test "the groups of two pinned frames that overlap are still parted" {
+  scene = Scene {
+    boxes: [
+      pinned(rect(0, 0, 100, 50)),
+      pinned(rect(80, 0, 100, 50)),
+      inside(0, rect(75, 0, 20, 50)),
+      inside(1, rect(85, 0, 20, 50)),
+    ],
+  }
+
+  layout = separate(scene)
+  expect layout.unresolved == [Clash { first: 0, second: 1 }]
+  expect spots(layout)[2..] == [(60, 0), (100, 0)]
+}
+
+test "frames that can't hold are refused" {
+  frame = pinned(rect(0, 0, 50, 50))
+  expect separate(Scene { boxes: [frame, inside(0, rect(0, 0, 51, 9))] }) fails :cannot_fit(1)
+  expect separate(Scene { boxes: [frame, inside(0, pinned(rect(0, 42, 9, 9)))] }) fails :cannot_fit(
+    1
+  )
+  expect separate(Scene { boxes: [inside(1, frame)] }) fails :no_such_box(1)
+  expect separate(Scene { boxes: [inside(0, frame)] }) fails :inside_itself(0)
+  expect nudge.clashes(Scene {
+    boxes: [inside(1, frame), inside(2, frame), inside(1, frame)],
+  }) fails :inside_itself(1)
+}
+
+test "groups stay inside nested frames" (shapes: List<(Small, Small, Small, Small, Small)>) {
+  var scene = Scene {
+    boxes: [pinned(rect(0, 0, 40, 40)), inside(0, rect(5, 5, 20, 20)), rect(30, 9, 25, 15)],
+    gap: 1,
+  }
+
+  for (x, y, width, height, group) in shapes.first_items(15) {
+    box = rect(x * 4, y * 4, width, height)
+    scene.boxes.push(if group % 4 == 3 { box } else { inside(group % 4, box) })
+  }
+
+  expect nudge.clashes(scene) == plain.clashes(scene, plain.corners(scene))
+  layout = separate(scene)
+  plain.expect_sound(scene, layout)
+  plain.expect_settled(scene, layout)
+}
