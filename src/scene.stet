@@ -89,6 +89,18 @@ internal fn Point.moved_to(self, place: Int, axis: Axis) -> Point {
   if axis is :x { Point { x: place, y: @y } } else { Point { x: @x, y: place } }
 }
 
+internal fn Point.distance_squared(self, other: Point) -> i128 {
+  (across, down) = (i128(@x - other.x), i128(@y - other.y))
+  across * across + down * down
+}
+
+internal fn Rect.home(self) -> Point { Point { x: @x, y: @y } }
+
+// What the package tries to keep small, in total.
+internal fn Rect.cost_at(self, position: Point) -> i128 {
+  position.distance_squared(@home()) * @weight
+}
+
 internal fn Rect.start(self, axis: Axis) -> Coordinate {
   if axis is :x { @x } else { @y }
 }
@@ -140,7 +152,7 @@ pub fn Scene.homes(self) -> List<Point> {
   claim result.size == @boxes.size
   claim every i, box in @boxes { result[i].x == box.x and result[i].y == box.y }
 
-  @boxes.map(box => Point { x: box.x, y: box.y })
+  @boxes.map(box => box.home())
 }
 
 // How far a box's corner has to be before another's, on one axis, for the two to have the gap.

@@ -68,15 +68,8 @@ fn needed(scene: Scene, positions: [Point], a: Size, b: Size, axis: Axis) -> Sep
   none
 }
 
-// The sum of weight × distance².
 fn cost(scene: Scene, positions: [Point]) -> i128 {
   var total: i128 = 0
-  for index, box in scene.boxes {
-    for axis in Axis.all {
-      distance = i128(positions[index].on(axis) - box.start(axis))
-      total += distance * distance * box.weight
-    }
-  }
-
+  for index, box in scene.boxes { total += box.cost_at(positions[index]) }
   total
 }

@@ -1,0 +1,70 @@
+// Finds the point nearest to a target that no obstacle covers.
+
+import ./scene { Point }
+
+internal data Span { low: Int, high: Int }
+
+internal data Area { x: Span, y: Span }
+
+// The edges of `bounds` and of the obstacles are free.
+internal fn nearest_free(target: Point, bounds: Area, take obstacles: List<Area>) -> Point? {
+  obstacles.retain(each => each.x.blocks_some_of(bounds.x) and each.y.blocks_some_of(bounds.y))
+  obstacles.sort_by_int(each => each.x.low)
+
+  // The nearest point is level with the target or with an edge.
+  var rows: List<Int> = [bounds.y.nearest(target.y)]
+  for each in obstacles { rows.extend([each.y.low, each.y.high]) }
+  rows.retain(y => bounds.y.has(y))
+  rows.sort_by(y => ((y - target.y).abs(), y))
+  rows.dedup()
+
+  var best: Point? = none
+  for y in rows {
+    if best is some(point)
+        and Point { x: target.x, y }.distance_squared(target) >= point.distance_squared(target) {
+      break
+    }
+
+    blocked = blocked_around(bounds.x.nearest(target.x), y, obstacles)
+    for x in [blocked.low, blocked.high] {
+      if not bounds.x.has(x) { continue }
+      spot = Point { x, y }
+      if best is some(point) and point.distance_squared(target) <= spot.distance_squared(target) {
+        continue
+      }
+
+      best = spot
+    }
+  }
+
+  best
+}
+
+internal fn Area.covers(self, point: Point) -> Bool {
+  @x.surrounds(point.x) and @y.surrounds(point.y)
+}
+
+// Returns the nearest free places on each side of x in a row, which are both x if it's free.
+fn blocked_around(x: Int, y: Int, obstacles: [Area]) -> Span {
+  var run = Span { low: Int.min_value(), high: Int.min_value() }
+  for each in obstacles {
+    if not each.y.surrounds(y) { continue }
+    if each.x.low < run.high {
+      run.high = max(run.high, each.x.high)
+    } else if each.x.low < x {
+      run = each.x
+    } else {
+      break
+    }
+  }
+
+  if run.surrounds(x) { run } else { Span { low: x, high: x } }
+}
+
+fn Span.has(self, place: Int) -> Bool { @low <= place <= @high }
+
+fn Span.surrounds(self, place: Int) -> Bool { @low < place < @high }
+
+fn Span.nearest(self, place: Int) -> Int { place.clamp(@low, @high) }
+
+fn Span.blocks_some_of(self, other: Span) -> Bool { @low < other.high and other.low < @high }
