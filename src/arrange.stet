@@ -1,6 +1,7 @@
 // Runs the stages that find new positions.
 
 import ./plan { Plan }
+import ./rescue { rescue }
 import ./scene { Point, Problem, Scene }
 import ./settle { settle }
 import ./spread { spread }
@@ -9,5 +10,9 @@ pub fn arrange(scene: Scene) -> List<Point> fails Problem {
   start = Plan.new(scene)
   var plan = copy start
   spread(scene, edit plan)
-  settle(scene, start, plan, plan.positions(scene))
+  var positions = plan.positions(scene)
+  loop {
+    positions = settle(scene, start, plan, positions)
+    if not rescue(scene, edit positions) { return positions }
+  }
 }

@@ -20,7 +20,7 @@ internal fn Plan.new(scene: Scene) -> Plan fails Problem {
   for index, box in scene.boxes {
     frame = box.frame else continue
     for axis in Axis.all {
-      room = Int(scene.boxes[frame].length(axis)) - box.length(axis)
+      room = scene.room(index, frame, axis)
       if not plan.tie(axis, frame, index, 0, room) { fail :cannot_fit(index) }
     }
   }

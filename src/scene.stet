@@ -89,6 +89,8 @@ internal fn Point.moved_to(self, place: Int, axis: Axis) -> Point {
   if axis is :x { Point { x: place, y: @y } } else { Point { x: @x, y: place } }
 }
 
+internal fn Point.plus(self, shift: Point) -> Point { Point { x: @x + shift.x, y: @y + shift.y } }
+
 internal fn Point.distance_squared(self, other: Point) -> i128 {
   (across, down) = (i128(@x - other.x), i128(@y - other.y))
   across * across + down * down
@@ -157,6 +159,11 @@ pub fn Scene.homes(self) -> List<Point> {
 
 // How far a box's corner has to be before another's, on one axis, for the two to have the gap.
 internal fn Scene.pitch(self, box: Size, axis: Axis) -> Int { @boxes[box].length(axis) + @gap }
+
+// How far a box can slide inside a frame. It's negative if the box doesn't fit.
+internal fn Scene.room(self, box: Size, frame: Size, axis: Axis) -> Int {
+  Int(@boxes[frame].length(axis)) - @boxes[box].length(axis)
+}
 
 // Whether one box is at least the gap to the left of, or above, another.
 pub spec fn Scene.is_before(self, positions: [Point], a: Int, b: Int) -> Bool {

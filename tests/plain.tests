@@ -98,3 +98,21 @@ pub fn expect_settled(scene: Scene, layout: Layout) {
     }
   }
 }
+
+// Whether pins and alignments leave two boxes no way to move apart.
+pub fn are_locked(scene: Scene, clash: Clash) -> Bool {
+  axes: List<List<Edge>> = [[:left, :center_x, :right], [:top, :center_y, :bottom]]
+  axes.all(edges => {
+    // Boxes with the same label can only move together. All that's pinned has one label.
+    var labels =
+      List.filled_by(scene.boxes.size, box => if scene.boxes[box].is_pinned { -1 } else { box })
+    for set in scene.alignments.filter(each => edges.has(each.edge)) {
+      for box in set.boxes {
+        (from, to) = (labels[box], labels[set.boxes[0]])
+        labels = labels.map(label => if label == from { to } else { label })
+      }
+    }
+
+    labels[clash.first] == labels[clash.second]
+  })
+}

@@ -1,0 +1,95 @@
+// Scenes that mix pins, weights, alignments and frames, and have little room.
+
+import nudge { Alignment, Edge, Rect, Scene, separate }
+import random
+import ./plain { inside, pinned, rect }
+
+fn crowd(edit rng: random.Rng, count: Size) -> Scene {
+  boxes = List.filled_by(count, _ => Rect {
+    ..rect(rng.below(30), rng.below(30), rng.below(16), rng.below(16)),
+    weight: if rng.chance(0.2) { rng.between(1, 1_000_000) } else { 1 },
+    is_pinned: rng.chance(0.3),
+  })
+
+  Scene { boxes, gap: rng.below(3) }
+}
+
+// Aligns some pairs, leaving out any that the package refuses.
+fn align_some(edit rng: random.Rng, edit scene: Scene) {
+  for _ in 0..rng.below(8) {
+    boxes = List.filled_by(2, _ => Size(rng.below(scene.boxes.size)))
+    scene.alignments.push(Alignment { edge: Edge.all[rng.below(6)], boxes })
+    _ = separate(scene) catch :cannot_align(_) | :cannot_fit(_) {
+      _ = scene.alignments.pop()
+      continue
+    }
+  }
+}
+
+// The separations that are chosen first hold three boxes in a slot that has room for two.
+test "a box that's trapped between pins jumps out" {
+  scene = Scene {
+    boxes: [
+      pinned(rect(-50, 0, 50, 10)),
+      pinned(rect(35, 0, 50, 10)),
+      rect(40, 0, 25, 10),
+      rect(10, 0, 10, 10),
+      rect(25, 0, 15, 10),
+      rect(-5, 0, 20, 10),
+    ],
+    alignments: [Alignment { edge: :top, boxes: [0, 1, 2, 3, 4, 5] }],
+  }
+
+  layout = separate(scene)
+  plain.expect_sound(scene, layout)
+  expect layout.unresolved == []
+}
+
+test "a frame that's half full has room for its group" (seed: u32) {
+  var rng = random.new(seed), scene = Scene { boxes: [pinned(rect(0, 0, 400, 300))] }
+  for _ in 0..12 {
+    scene.boxes.push(
+      inside(0, rect(rng.below(300), rng.below(240), rng.between(80, 99), rng.between(45, 60)))
+    )
+  }
+
+  layout = separate(scene)
+  plain.expect_sound(scene, layout)
+  expect layout.unresolved == []
+}
+
+test "without frames, only what pins and alignments lock is left" (seed: u32) {
+  var rng = random.new(seed)
+  var scene = crowd(edit rng, 12)
+  align_some(edit rng, edit scene)
+  layout = separate(scene)
+  plain.expect_sound(scene, layout)
+  plain.expect_settled(scene, layout)
+  expect layout.unresolved.all(clash => plain.are_locked(scene, clash))
+}
+
+test "with frames too, every rule holds" (seed: u32) {
+  var rng = random.new(seed)
+  var scene = crowd(edit rng, 3)
+  for edit frame in scene.boxes {
+    (frame.width, frame.height) = (frame.width + 15, frame.height + 15)
+  }
+
+  for _ in 0..9 {
+    index = rng.below(scene.boxes.size)
+    frame = scene.boxes[index]
+    (width, height) = (rng.below(frame.width * 2 / 3 + 1), rng.below(frame.height * 2 / 3 + 1))
+    box = rect(
+      frame.x + rng.below(frame.width - width + 1),
+      frame.y + rng.below(frame.height - height + 1),
+      width,
+      height,
+    )
+    scene.boxes.push(inside(index, Rect { ..box, is_pinned: rng.chance(0.1) }))
+  }
+
+  align_some(edit rng, edit scene)
+  layout = separate(scene)
+  plain.expect_sound(scene, layout)
+  plain.expect_settled(scene, layout)
+}
