@@ -1,7 +1,8 @@
 // Runs the stages that find new positions.
 
+import ./jump { Ties }
 import ./plan { Plan }
-import ./rescue { rescue }
+import ./rescue { free_trapped, recall_strays }
 import ./scene { Point, Problem, Scene }
 import ./settle { settle }
 import ./spread { spread }
@@ -10,9 +11,14 @@ pub fn arrange(scene: Scene) -> List<Point> fails Problem {
   start = Plan.new(scene)
   var plan = copy start
   spread(scene, edit plan)
+
+  // Each pass but the last leaves fewer clashes, or as many with less movement, so this ends.
+  ties = Ties.new(scene)
   var positions = plan.positions(scene)
   loop {
     positions = settle(scene, start, plan, positions)
-    if not rescue(scene, edit positions) { return positions }
+    has_moved =
+      free_trapped(scene, ties, edit positions) or recall_strays(scene, ties, edit positions)
+    if not has_moved { return positions }
   }
 }

@@ -8,7 +8,6 @@ internal data Area { x: Span, y: Span }
 
 // The edges of `bounds` and of the obstacles are free.
 internal fn nearest_free(target: Point, bounds: Area, take obstacles: List<Area>) -> Point? {
-  obstacles.retain(each => each.x.blocks_some_of(bounds.x) and each.y.blocks_some_of(bounds.y))
   obstacles.sort_by_int(each => each.x.low)
 
   // The nearest point is level with the target or with an edge.
@@ -40,8 +39,13 @@ internal fn nearest_free(target: Point, bounds: Area, take obstacles: List<Area>
   best
 }
 
-internal fn Area.covers(self, point: Point) -> Bool {
-  @x.surrounds(point.x) and @y.surrounds(point.y)
+internal fn Area.blocks_some_of(self, other: Area) -> Bool {
+  @x.blocks_some_of(other.x) and @y.blocks_some_of(other.y)
+}
+
+// The part of an area that's within a distance of a point, on each axis.
+internal fn Area.near(self, point: Point, distance: Int) -> Area {
+  Area { x: @x.near(point.x, distance), y: @y.near(point.y, distance) }
 }
 
 // Returns the nearest free places on each side of x in a row, which are both x if it's free.
@@ -68,3 +72,7 @@ fn Span.surrounds(self, place: Int) -> Bool { @low < place < @high }
 fn Span.nearest(self, place: Int) -> Int { place.clamp(@low, @high) }
 
 fn Span.blocks_some_of(self, other: Span) -> Bool { @low < other.high and other.low < @high }
+
+fn Span.near(self, place: Int, distance: Int) -> Span {
+  Span { low: max(@low, place - distance), high: min(@high, place + distance) }
+}

@@ -43,6 +43,9 @@ test "a box that's trapped between pins jumps out" {
   layout = separate(scene)
   plain.expect_sound(scene, layout)
   expect layout.unresolved == []
+
+  // This one is first pushed out past the far pin, and then comes back to the near side.
+  expect layout.positions[2].x >= 85
 }
 
 test "a frame that's half full has room for its group" (seed: u32) {

@@ -1,0 +1,152 @@
+// Lifts a box out, with all that's tied to it, and finds the free spot that's nearest to its home.
+
+import ./free_spot { Area, Span, nearest_free }
+import ./scene { Axis, Point, Scene }
+
+const no_shift = Span { low: 0, high: 0 }
+
+// For each box, the boxes that it's the frame of, and the alignments that it's in.
+internal type Ties { contents: List<List<Size>>, alignments: List<List<Size>> }
+
+// After a jump, its boxes clash with none of the others, and every rule still holds.
+internal data Jump { boxes: List<Size>, shift: Point, price: i128, resolves_a_clash: Bool }
+
+internal fn Jump.apply(self, edit positions: [Point]) {
+  for box in @boxes { positions[box] = positions[box].plus(@shift) }
+}
+
+// Returns the best jump in any direction, and the best along each axis. A box that's aligned on one
+// axis can leave its set behind if it keeps to the other.
+internal fn jumps(scene: Scene, ties: Ties, positions: [Point], box: Size) -> List<Jump> {
+  var found = List<Jump>(), most: Size? = none
+  choices: List<List<Axis>> = [[:x, :y], [:x], [:y]]
+  for axes in choices {
+    moving = ties.moving_with(scene, box, axes) else continue
+    if moving.size == most { continue }  // These same boxes have had the run of both axes.
+    if axes.size == 2 { most = moving.size }
+    if best_jump(scene, positions, moving, axes) is some(jump) { found.push(jump) }
+  }
+
+  found
+}
+
+fn best_jump(scene: Scene, positions: [Point], moving: Set<Size>, axes: [Axis]) -> Jump? {
+  bounds = Area {
+    x: allowed_shifts(scene, positions, moving, axes, :x),
+    y: allowed_shifts(scene, positions, moving, axes, :y),
+  }
+
+  target = Point {
+    x: homeward(scene, positions, moving, :x),
+    y: homeward(scene, positions, moving, :y),
+  }
+
+  // If staying put is possible, then the best spot is no further from the target than that.
+  resolves_a_clash =
+    not obstacles(scene, positions, moving, Area { x: no_shift, y: no_shift }).is_empty()
+  searched = if resolves_a_clash {
+    bounds
+  } else {
+    bounds.near(target, target.x.abs() + target.y.abs())
+  }
+
+  shift = try nearest_free(target, searched, obstacles(scene, positions, moving, searched))
+
+  var price: i128 = 0
+  for box in moving {
+    price += scene.boxes[box].cost_at(positions[box].plus(shift))
+      - scene.boxes[box].cost_at(positions[box])
+  }
+
+  Jump { boxes: moving.keys(), shift, price, resolves_a_clash }
+}
+
+// The shifts in an area at which a moving box would clash with one that stays.
+fn obstacles(scene: Scene, positions: [Point], moving: Set<Size>, area: Area) -> List<Area> {
+  var found = List<Area>()
+  for box in moving {
+    for other in 0..scene.boxes.size {
+      obstacle = Area {
+        x: clashing_shifts(scene, positions, box, other, :x),
+        y: clashing_shifts(scene, positions, box, other, :y),
+      }
+
+      if obstacle.blocks_some_of(area)
+          and not moving.has(other)
+          and not scene.is_inside(box, other) {
+        found.push(obstacle)
+      }
+    }
+  }
+
+  found
+}
+
+fn clashing_shifts(scene: Scene, positions: [Point], box: Size, other: Size, axis: Axis) -> Span {
+  distance = positions[other].on(axis) - positions[box].on(axis)
+  Span { low: distance - scene.pitch(box, axis), high: distance + scene.pitch(other, axis) }
+}
+
+// The shifts that keep the boxes inside any frames that stay behind.
+fn allowed_shifts(
+  scene: Scene,
+  positions: [Point],
+  moving: Set<Size>,
+  axes: [Axis],
+  axis: Axis,
+) -> Span {
+  if not axes.has(axis) { return no_shift }
+
+  var allowed = Span { low: Int.min_value(), high: Int.max_value() }
+  for box in moving {
+    frame = scene.boxes[box].frame else continue
+    if moving.has(frame) { continue }
+    to_wall = positions[frame].on(axis) - positions[box].on(axis)
+    allowed.low = max(allowed.low, to_wall)
+    allowed.high = min(allowed.high, to_wall + scene.room(box, frame, axis))
+  }
+
+  allowed
+}
+
+// The shift that would cost least if nothing were in the way.
+fn homeward(scene: Scene, positions: [Point], moving: Set<Size>, axis: Axis) -> Int {
+  var pull: i128 = 0, weight: i128 = 0
+  for index in moving {
+    box = scene.boxes[index]
+    pull += i128(box.start(axis) - positions[index].on(axis)) * box.weight
+    weight += box.weight
+  }
+
+  Int(pull / weight)
+}
+
+internal fn Ties.new(scene: Scene) -> Ties {
+  empty = List.filled(scene.boxes.size, List<Size>())
+  var ties = Ties { contents: empty, alignments: empty }
+  for index, box in scene.boxes {
+    if box.frame is some(frame) { ties.contents[frame].push(index) }
+  }
+
+  for index, alignment in scene.alignments {
+    for box in alignment.boxes { ties.alignments[box].push(index) }
+  }
+
+  ties
+}
+
+// Returns a box with all that has to follow it along some axes, or none if any of that is pinned.
+fn Ties.moving_with(self, scene: Scene, start: Size, axes: [Axis]) -> Set<Size>? {
+  var moving = Set<Size>(), followed = Set<Size>(), waiting: List<Size> = [start]
+  while waiting.pop() is some(box) {
+    if scene.boxes[box].is_pinned { return none }
+    if not moving.add(box) { continue }
+    waiting.extend(@contents[box])
+    for index in @alignments[box] {
+      alignment = scene.alignments[index]
+      if axes.has(alignment.edge.axis()) and followed.add(index) { waiting.extend(alignment.boxes) }
+    }
+  }
+
+  moving
+}
