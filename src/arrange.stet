@@ -2,6 +2,7 @@
 
 import ./jump { Ties }
 import ./plan { Plan }
+import ./repack { repack }
 import ./rescue { free_trapped, recall_strays }
 import ./scene { Point, Problem, Scene }
 import ./settle { settle }
@@ -17,8 +18,9 @@ pub fn arrange(scene: Scene) -> List<Point> fails Problem {
   var positions = plan.positions(scene)
   loop {
     positions = settle(scene, start, plan, positions)
-    has_moved =
-      free_trapped(scene, ties, edit positions) or recall_strays(scene, ties, edit positions)
+    has_moved = free_trapped(scene, ties, edit positions)
+      or repack(scene, ties, edit positions)
+      or recall_strays(scene, ties, edit positions)
     if not has_moved { return positions }
   }
 }

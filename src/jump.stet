@@ -6,7 +6,7 @@ import ./scene { Axis, Point, Scene }
 const no_shift = Span { low: 0, high: 0 }
 
 // For each box, the boxes that it's the frame of, and the alignments that it's in.
-internal type Ties { contents: List<List<Size>>, alignments: List<List<Size>> }
+internal type Ties { internal readonly contents: List<List<Size>>, alignments: List<List<Size>> }
 
 // After a jump, its boxes clash with none of the others, and every rule still holds.
 internal data Jump { boxes: List<Size>, shift: Point, price: i128, resolves_a_clash: Bool }
@@ -30,12 +30,23 @@ internal fn jumps(scene: Scene, ties: Ties, positions: [Point], box: Size) -> Li
   found
 }
 
-fn best_jump(scene: Scene, positions: [Point], moving: Set<Size>, axes: [Axis]) -> Jump? {
-  bounds = Area {
-    x: allowed_shifts(scene, positions, moving, axes, :x),
-    y: allowed_shifts(scene, positions, moving, axes, :y),
-  }
+// Returns the shift to the topmost free spot in a frame, and the leftmost of those. The lifted
+// boxes, which include the moving ones, aren't in the way.
+internal fn first_fit(
+  scene: Scene,
+  positions: [Point],
+  moving: Set<Size>,
+  lifted: Set<Size>,
+) -> Point? {
+  bounds = allowed_area(scene, positions, moving, Axis.all)
 
+  // From this far above, one step down is further than any step across a frame.
+  target = Point { x: bounds.x.low, y: bounds.y.low - (1 << 60) }
+  nearest_free(target, bounds, obstacles(scene, positions, moving, lifted, bounds))
+}
+
+fn best_jump(scene: Scene, positions: [Point], moving: Set<Size>, axes: [Axis]) -> Jump? {
+  bounds = allowed_area(scene, positions, moving, axes)
   target = Point {
     x: homeward(scene, positions, moving, :x),
     y: homeward(scene, positions, moving, :y),
@@ -43,14 +54,14 @@ fn best_jump(scene: Scene, positions: [Point], moving: Set<Size>, axes: [Axis]) 
 
   // If staying put is possible, then the best spot is no further from the target than that.
   resolves_a_clash =
-    not obstacles(scene, positions, moving, Area { x: no_shift, y: no_shift }).is_empty()
+    not obstacles(scene, positions, moving, moving, Area { x: no_shift, y: no_shift }).is_empty()
   searched = if resolves_a_clash {
     bounds
   } else {
     bounds.near(target, target.x.abs() + target.y.abs())
   }
 
-  shift = try nearest_free(target, searched, obstacles(scene, positions, moving, searched))
+  shift = try nearest_free(target, searched, obstacles(scene, positions, moving, moving, searched))
 
   var price: i128 = 0
   for box in moving {
@@ -61,8 +72,14 @@ fn best_jump(scene: Scene, positions: [Point], moving: Set<Size>, axes: [Axis]) 
   Jump { boxes: moving.keys(), shift, price, resolves_a_clash }
 }
 
-// The shifts in an area at which a moving box would clash with one that stays.
-fn obstacles(scene: Scene, positions: [Point], moving: Set<Size>, area: Area) -> List<Area> {
+// The shifts in an area at which a moving box would clash with one that hasn't been lifted out.
+fn obstacles(
+  scene: Scene,
+  positions: [Point],
+  moving: Set<Size>,
+  lifted: Set<Size>,
+  area: Area,
+) -> List<Area> {
   var found = List<Area>()
   for box in moving {
     for other in 0..scene.boxes.size {
@@ -72,7 +89,7 @@ fn obstacles(scene: Scene, positions: [Point], moving: Set<Size>, area: Area) ->
       }
 
       if obstacle.blocks_some_of(area)
-          and not moving.has(other)
+          and not lifted.has(other)
           and not scene.is_inside(box, other) {
         found.push(obstacle)
       }
@@ -88,6 +105,13 @@ fn clashing_shifts(scene: Scene, positions: [Point], box: Size, other: Size, axi
 }
 
 // The shifts that keep the boxes inside any frames that stay behind.
+fn allowed_area(scene: Scene, positions: [Point], moving: Set<Size>, axes: [Axis]) -> Area {
+  Area {
+    x: allowed_shifts(scene, positions, moving, axes, :x),
+    y: allowed_shifts(scene, positions, moving, axes, :y),
+  }
+}
+
 fn allowed_shifts(
   scene: Scene,
   positions: [Point],
@@ -136,7 +160,7 @@ internal fn Ties.new(scene: Scene) -> Ties {
 }
 
 // Returns a box with all that has to follow it along some axes, or none if any of that is pinned.
-fn Ties.moving_with(self, scene: Scene, start: Size, axes: [Axis]) -> Set<Size>? {
+internal fn Ties.moving_with(self, scene: Scene, start: Size, axes: [Axis]) -> Set<Size>? {
   var moving = Set<Size>(), followed = Set<Size>(), waiting: List<Size> = [start]
   while waiting.pop() is some(box) {
     if scene.boxes[box].is_pinned { return none }

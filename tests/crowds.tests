@@ -96,3 +96,19 @@ test "with frames too, every rule holds" (seed: u32) {
   plain.expect_sound(scene, layout)
   plain.expect_settled(scene, layout)
 }
+
+test "notes of one size fill a frame that has exactly enough room" (seed: u32) {
+  var rng = random.new(seed)
+  var scene = Scene {
+    boxes: [pinned(rect(0, 0, 430, 200)), inside(0, pinned(rect(0, 0, 100, 60)))],
+    gap: 10,
+  }
+
+  for _ in 0..11 {
+    scene.boxes.push(inside(0, rect(rng.below(330), rng.below(140), 100, 60)))
+  }
+
+  layout = separate(scene)
+  plain.expect_sound(scene, layout)
+  expect layout.unresolved == []
+}

@@ -1,0 +1,79 @@
+// The last resort for a tight frame, whose free space may be in scraps that are each too small to
+// use. Its group is lifted out and packed into the top left corner. Settling then loosens it again.
+
+import ./jump { Ties, first_fit }
+import ./scene { Axis, Point, Scene }
+import ./sweep
+
+// A member of a group, and all that's inside it.
+data Piece { box: Size, moving: Set<Size> }
+
+// Returns whether it moved anything. If it did, it has resolved a clash and made none.
+internal fn repack(scene: Scene, ties: Ties, edit positions: List<Point>) -> Bool {
+  var clashing = Set<Size>(), has_moved = false
+  for clash in sweep.clashes(scene, positions) { clashing.extend([clash.first, clash.second]) }
+
+  for frame, members in ties.contents {
+    if not members.any(box => clashing.has(box)) { continue }
+    pieces = members.filter_map(box => loose_piece(scene, ties, box))
+    if not pieces.any(piece => clashing.has(piece.box)) or not has_area_for(scene, frame, pieces) {
+      continue
+    }
+
+    // Reading order moves the boxes less, and taking the tallest first wastes less space.
+    by_height = pieces.sorted_by(piece => -scene.boxes[piece.box].height)
+    positions = pack(scene, positions, in_reading_order(scene, frame, pieces))
+      else pack(scene, positions, by_height)
+      else continue
+    has_moved = true
+  }
+
+  has_moved
+}
+
+// Returns none if a box is pinned, or tied to anything outside itself. Those stay where they are.
+fn loose_piece(scene: Scene, ties: Ties, box: Size) -> Piece? {
+  moving = try ties.moving_with(scene, box, Axis.all)
+  if moving.all(each => each == box or scene.is_inside(each, box)) {
+    Piece { box, moving }
+  } else {
+    none
+  }
+}
+
+fn has_area_for(scene: Scene, frame: Size, pieces: [Piece]) -> Bool {
+  pieces.sum(piece => area(scene, piece.box)) <= area(scene, frame)
+}
+
+fn area(scene: Scene, box: Size) -> i128 { i128(scene.pitch(box, :x)) * scene.pitch(box, :y) }
+
+// Cuts the pieces into rows as wide as the frame, by where their homes are.
+fn in_reading_order(scene: Scene, frame: Size, pieces: [Piece]) -> List<Piece> {
+  var rows = List<List<Piece>>(), room = 0
+  for piece in pieces.sorted_by(each => scene.boxes[each.box].y) {
+    width = scene.pitch(piece.box, :x)
+    if rows.is_empty() or width > room {
+      rows.push([])
+      room = scene.pitch(frame, :x)
+    }
+
+    rows[rows.size - 1].push(piece)
+    room -= width
+  }
+
+  rows.flat_map(row => row.sorted_by(each => scene.boxes[each.box].x))
+}
+
+fn pack(scene: Scene, unpacked: [Point], pieces: [Piece]) -> List<Point>? {
+  var positions = copy unpacked, lifted = Set<Size>()
+  for piece in pieces { lifted.add_all(piece.moving) }
+  for piece in pieces {
+    shift = try first_fit(scene, positions, piece.moving, lifted)
+    for box in piece.moving {
+      positions[box] = positions[box].plus(shift)
+      _ = lifted.swap_remove(box)
+    }
+  }
+
+  positions
+}
