@@ -3,6 +3,7 @@
 pub module
 
 import ./src/arrange { arrange }
+import ./src/rules { keeps_rules, rules_hold }
 import ./src/scene as model
 import ./src/sweep
 
@@ -18,18 +19,39 @@ pub type Clash = model.Clash
 pub type Layout = model.Layout
 pub type Problem = model.Problem
 
-// Moves the boxes apart, with small movements.
+// Moves the boxes apart, with small movements, and returns the clashes that are left. It fails if
+// an index is wrong, or if the pins, alignments and frames contradict each other.
 pub fn separate(scene: Scene) -> Layout fails Problem {
   claim if succeeds { result.positions.size == scene.boxes.size }
+
+  // Every pair has the gap or is listed, and no pair that has the gap is.
   claim if succeeds { scene.has_exactly(result.positions, result.unresolved) }
 
+  // Pinned boxes haven't moved, aligned ones are aligned, and groups are inside their frames.
+  claim if succeeds { rules_hold(scene, result.positions) }
+
+  // A scene with nothing wrong in it comes back unchanged.
+  claim if scene.is_well_formed()
+      and scene.has_exactly(scene.homes(), [])
+      and rules_hold(scene, scene.homes()) {
+    succeeds and result.positions == scene.homes() and result.unresolved.is_empty()
+  }
+
   scene.check_indexes()
+  homes = scene.homes()
+  if keeps_rules(scene, homes) and sweep.clashes(scene, homes).is_empty() {
+    return Layout { positions: homes, unresolved: [] }
+  }
+
+  // The search isn't proved, so nothing about its answer is taken on trust.
   positions = arrange(scene)
+  if not keeps_rules(scene, positions) { panic("nudge broke a pin, an alignment or a frame") }
   Layout { unresolved: sorted_clashes(scene, positions), positions }
 }
 
 // Returns the pairs that lack the gap as the scene stands, in order of their indexes.
 pub fn clashes(scene: Scene) -> List<Clash> fails Problem {
+  claim succeeds == scene.is_well_formed()
   claim if succeeds { scene.has_exactly(scene.homes(), result) }
 
   scene.check_indexes()

@@ -112,6 +112,8 @@ internal fn Rect.length(self, axis: Axis) -> Length {
 }
 
 pub fn Scene.check_indexes(self) fails Problem {
+  claim succeeds == @is_well_formed()
+
   for box in @boxes {
     if box.frame is some(frame) and frame >= @boxes.size { fail :no_such_box(frame) }
   }
@@ -163,6 +165,17 @@ internal fn Scene.pitch(self, box: Size, axis: Axis) -> Int { @boxes[box].length
 // How far a box can slide inside a frame. It's negative if the box doesn't fit.
 internal fn Scene.room(self, box: Size, frame: Size, axis: Axis) -> Int {
   Int(@boxes[frame].length(axis)) - @boxes[box].length(axis)
+}
+
+// Every index names a box, and no box is inside itself.
+pub spec fn Scene.is_well_formed(self) -> Bool {
+  (every box in @boxes {
+    if box.frame is some(frame) { frame < @boxes.size }
+  })
+    and (every box in 0..@boxes.size { not @is_within(box, box, @boxes.size) })
+    and every alignment in @alignments {
+      every box in alignment.boxes { box < @boxes.size }
+    }
 }
 
 // Whether one box is at least the gap to the left of, or above, another.

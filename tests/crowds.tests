@@ -112,3 +112,12 @@ test "notes of one size fill a frame that has exactly enough room" (seed: u32) {
   plain.expect_sound(scene, layout)
   expect layout.unresolved == []
 }
+
+test "an answer with nothing left in it comes back unchanged" (seed: u32) {
+  var rng = random.new(seed)
+  var scene = crowd(edit rng, 10)
+  for edit box in scene.boxes { box.is_pinned = false }
+  first = separate(scene)
+  for index, at in first.positions { (scene.boxes[index].x, scene.boxes[index].y) = (at.x, at.y) }
+  expect separate(scene) == first
+}

@@ -1,0 +1,77 @@
+// Checks that pins, alignments and frames hold. What each rule means is in the spec functions
+// below.
+
+import ./scene { Edge, Point, Rect, Scene }
+
+pub fn keeps_rules(scene: Scene, positions: [Point]) -> Bool {
+  require positions.size == scene.boxes.size
+  claim result == rules_hold(scene, positions)
+
+  for index, box in scene.boxes {
+    if box.is_pinned and positions[index] != box.home() { return false }
+    if box.frame is some(frame) and not is_in_frame(scene, positions, index, frame) { return false }
+  }
+
+  scene.alignments.all(
+    set => set.boxes.all(
+      box => line(scene, positions, box, set.edge) == line(scene, positions, set.boxes[0], set.edge)
+    )
+  )
+}
+
+fn is_in_frame(scene: Scene, positions: [Point], box: Size, frame: Size) -> Bool {
+  0 <= positions[box].x - positions[frame].x <= scene.room(box, frame, :x)
+    and 0 <= positions[box].y - positions[frame].y <= scene.room(box, frame, :y)
+}
+
+fn line(scene: Scene, positions: [Point], box: Size, edge: Edge) -> Int {
+  positions[box].on(edge.axis()) + scene.boxes[box].offset(edge)
+}
+
+pub spec fn rules_hold(scene: Scene, positions: [Point]) -> Bool {
+  pins_hold(scene, positions)
+    and alignments_hold(scene, positions)
+    and frames_hold(scene, positions)
+}
+
+pub spec fn pins_hold(scene: Scene, positions: [Point]) -> Bool {
+  every i, box in scene.boxes {
+    if box.is_pinned { positions[i].x == box.x and positions[i].y == box.y }
+  }
+}
+
+pub spec fn alignments_hold(scene: Scene, positions: [Point]) -> Bool {
+  every set in scene.alignments {
+    every a in set.boxes {
+      every b in set.boxes {
+        a < scene.boxes.size
+          and b < scene.boxes.size
+          and edge_at(scene.boxes[a], positions[a], set.edge)
+            == edge_at(scene.boxes[b], positions[b], set.edge)
+      }
+    }
+  }
+}
+
+pub spec fn frames_hold(scene: Scene, positions: [Point]) -> Bool {
+  every i, box in scene.boxes {
+    if box.frame is some(frame) {
+      frame < scene.boxes.size
+        and positions[i].x >= positions[frame].x
+        and positions[i].y >= positions[frame].y
+        and positions[i].x + box.width <= positions[frame].x + scene.boxes[frame].width
+        and positions[i].y + box.height <= positions[frame].y + scene.boxes[frame].height
+    }
+  }
+}
+
+spec fn edge_at(box: Rect, corner: Point, edge: Edge) -> Int {
+  match edge {
+    :left => corner.x
+    :center_x => corner.x + box.width / 2
+    :right => corner.x + box.width
+    :top => corner.y
+    :center_y => corner.y + box.height / 2
+    :bottom => corner.y + box.height
+  }
+}
