@@ -7,10 +7,6 @@ import ./scene { Axis, Clash, Scene }
 import ./solver { Separation }
 import ./sweep
 
-// Swapping two boxes spoils the picture that the user knows, and in a crowd it tangles the later
-// separations, so it has to be this many times cheaper than keeping their order.
-const swap_penalty = 16.0
-
 // One of the four ways to resolve a clash.
 data Way { axis: Axis, separation: Separation, shortfall: Int }
 
@@ -30,7 +26,8 @@ internal fn spread(scene: Scene, edit plan: Plan) {
     // Parting two frames parts all that's in them, so the outermost clashes go first.
     clashes.sort_by_int(clash => scene.level(clash.first) + scene.level(clash.second))
     for clash in clashes {
-      if depth(scene, plan, clash) <= 0 { continue }  // An earlier move has resolved it.
+      if is_parted(scene, plan, clash) { continue }
+
       if cheapest_way(scene, plan, clash) is some(way) {
         plan.on(way.axis).add(way.separation)
         plan.on(way.axis).solve()
@@ -56,21 +53,31 @@ fn way(scene: Scene, plan: Plan, before: Size, after: Size, axis: Axis) -> Way {
   Way { axis, separation, shortfall: plan.on(axis).shortfall(separation) }
 }
 
+// Whether earlier moves have resolved a clash. It doesn't count if the two went through each other,
+// unless they're in different frames, whose own order decides theirs.
+fn is_parted(scene: Scene, plan: Plan, clash: Clash) -> Bool {
+  may_swap = scene.boxes[clash.first].frame != scene.boxes[clash.second].frame
+  ways(scene, plan, clash).any(each => each.shortfall <= 0 and (may_swap or not each.swaps(scene)))
+}
+
 // The shortest move that would resolve a clash.
 fn depth(scene: Scene, plan: Plan, clash: Clash) -> Int {
   [a, b, c, d] = ways(scene, plan, clash)
   min(min(a.shortfall, b.shortfall), min(c.shortfall, d.shortfall))
 }
 
+// Swapping two boxes spoils the picture that the user knows, and in a crowd it tangles the later
+// separations, so it's only done if there's no other way.
 fn cheapest_way(scene: Scene, plan: Plan, clash: Clash) -> Way? {
   var cheapest: Way? = none, lowest = F64.infinity()
-  for way in ways(scene, plan, clash).sorted_by(each => each.shortfall) {
-    penalty = if way.swaps(scene) { swap_penalty } else { 1.0 }
+  all_ways = ways(scene, plan, clash).sorted_by(each => (each.swaps(scene), each.shortfall))
+  for way in all_ways {
+    if way.swaps(scene) and cheapest is some(found) and not found.swaps(scene) { break }
 
     // Pricing is the slow part, so it's skipped where the answer can't matter.
-    if way.price_if_alone(scene) * penalty >= lowest { continue }
+    if way.price_if_alone(scene) >= lowest { continue }
     price = plan.on(way.axis).price(way.separation) else continue
-    if price * penalty < lowest { (cheapest, lowest) = (way, price * penalty) }
+    if price < lowest { (cheapest, lowest) = (way, price) }
   }
 
   cheapest
@@ -85,5 +92,5 @@ fn Way.swaps(self, scene: Scene) -> Bool {
 // What it would cost with nothing in the way.
 fn Way.price_if_alone(self, scene: Scene) -> F64 {
   (a, b) = (F64(scene.boxes[@separation.before].weight), F64(scene.boxes[@separation.after].weight))
-  F64(@shortfall).powi(2) * a * b / (a + b)
+  F64(max(@shortfall, 0)).powi(2) * a * b / (a + b)
 }

@@ -26,8 +26,22 @@ fn align_some(edit rng: random.Rng, edit scene: Scene) {
   }
 }
 
-// The separations that are chosen first hold three boxes in a slot that has room for two.
+// The separations that are chosen first hold more boxes in the slot than it has room for.
 test "a box that's trapped between pins jumps out" {
+  pins = [pinned(rect(-50, 0, 50, 10)), pinned(rect(40, 0, 50, 10))]
+  loose =
+    [(15, 10), (0, 30), (5, 10), (40, 25), (-10, 10)].map(((x, width)) => rect(x, 0, width, 10))
+  scene = Scene {
+    boxes: pins + loose,
+    alignments: [Alignment { edge: :top, boxes: [0, 1, 2, 3, 4, 5, 6] }],
+  }
+
+  layout = separate(scene)
+  plain.expect_sound(scene, layout)
+  expect layout.unresolved == []
+}
+
+test "a box that's pushed the long way round comes back" {
   scene = Scene {
     boxes: [
       pinned(rect(-50, 0, 50, 10)),
@@ -120,4 +134,24 @@ test "an answer with nothing left in it comes back unchanged" (seed: u32) {
   first = separate(scene)
   for index, at in first.positions { (scene.boxes[index].x, scene.boxes[index].y) = (at.x, at.y) }
   expect separate(scene) == first
+}
+
+test "a row of notes that have all grown keeps its order" (seed: u32, is_framed: Bool) {
+  var rng = random.new(seed), scene = Scene { boxes: [] }
+  for index in 0..12 {
+    width = rng.between(60, 140)
+    scene.boxes.push(Rect {
+      ..rect(index * 50 - width / 2, 0, width, 60),
+      frame: if is_framed { 12 } else { none },
+    })
+  }
+
+  if is_framed {
+    scene.boxes.push(pinned(rect(-2000, 0, 4000, 70)))
+  } else {
+    scene.alignments.push(Alignment { edge: :top, boxes: List.filled_by(12, box => Size(box)) })
+  }
+
+  layout = separate(scene)
+  expect layout.unresolved == [] and layout.positions[..12].map(at => at.x).is_sorted()
 }
