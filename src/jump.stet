@@ -8,6 +8,13 @@ const no_shift = Span { low: 0, high: 0 }
 // For each box, the boxes that it's the frame of, and the alignments that it's in.
 internal type Ties { internal readonly contents: List<List<Size>>, alignments: List<List<Size>> }
 
+// The sets that have been tried at the present positions, so that a long aligned row isn't tried
+// again for each of its boxes. A box's set is part of any set that has the box, so its size
+// identifies it.
+internal type Tried { sets: Set<(Size, Int, Size)> = Set() }
+
+internal fn Tried.new() -> Tried { Tried {} }
+
 // After a jump, its boxes clash with none of the others, and every rule still holds.
 internal data Jump { boxes: List<Size>, shift: Point, price: i128, resolves_a_clash: Bool }
 
@@ -17,13 +24,21 @@ internal fn Jump.apply(self, edit positions: [Point]) {
 
 // Returns the best jump in any direction, and the best along each axis. A box that's aligned on one
 // axis can leave its set behind if it keeps to the other.
-internal fn jumps(scene: Scene, ties: Ties, positions: [Point], box: Size) -> List<Jump> {
+internal fn jumps(
+  scene: Scene,
+  ties: Ties,
+  positions: [Point],
+  box: Size,
+  edit tried: Tried,
+) -> List<Jump> {
   var found = List<Jump>(), most: Size? = none
   choices: List<List<Axis>> = [[:x, :y], [:x], [:y]]
-  for axes in choices {
+  for choice, axes in choices {
     moving = ties.moving_with(scene, box, axes) else continue
     if moving.size == most { continue }  // These same boxes have had the run of both axes.
     if axes.size == 2 { most = moving.size }
+    if tried.sets.has((box, choice, moving.size)) { continue }
+    for each in moving { tried.sets.add((each, choice, moving.size)) }
     if best_jump(scene, positions, moving, axes) is some(jump) { found.push(jump) }
   }
 
