@@ -1,0 +1,9 @@
+import system { FakeLog, FakeStdout }
+
+test "it draws every note twice, and the pinned one in the same place" {
+  var stdout = FakeStdout.new()
+  code = with Console = edit stdout, Log = FakeLog.new() { main() }
+  expect code == 0
+  svg = stdout.out.utf8_lossy()
+  expect svg.count("<rect") == 22 and svg.count(`<rect x="30" y="40"`) == 2
+}
