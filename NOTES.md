@@ -2,8 +2,8 @@
 
 ## Open questions
 - **What is a frame?** SPEC.md names frames but doesn't say how they're given. Here a frame is a box
-  that other boxes name as theirs. It keeps its size, moves with its group unless it's pinned, and
-  keeps strangers out. A frame and what's inside it are the one kind of pair that needs no gap.
+  that other boxes name as theirs. It keeps its size, can move unless it's pinned, and keeps
+  strangers out. A frame and what's inside it are the one kind of pair that needs no gap.
 - **What if a scene has no clashes, but starts out of line or with a box sticking out of its frame?**
   It can't both come back unchanged and end up aligned and framed. Here it's put right, so
   "unchanged" is for scenes that already keep their alignments and frames.
@@ -17,6 +17,20 @@
 3. A box that I pinned never moves.
 4. Boxes that I declared aligned have exactly the same coordinate.
 5. A group is inside its frame.
-6. Unless a frame is in the way, a clash is left only if my pins and alignments make it impossible
+6. In a scene without frames, a clash is left only if my pins and alignments make it impossible
    to resolve.
 7. Boxes aren't moved for nothing, and a heavy box gives way less than a light one.
+
+## Other rules
+- The gap is measured along an axis. Two boxes that lie corner to corner clash unless one of the two
+  axes has the whole gap.
+- The center of an odd width or height is rounded toward the top left.
+- A box may touch its frame's edge. When a frame moves, a box inside it moves only if a wall pushes it.
+- A box that belongs to a frame and starts outside it is brought in, or the frame comes to it.
+- Two boxes that clash are parted in the order of their centers. They change sides only if there's no
+  other way, if that saves much of a long move, or if their frame is repacked.
+- A box with no width or height still needs the gap.
+- An alignment may be empty, or name a box twice.
+- Clashes are listed by their first index and then their second, with the lower index first.
+- The same scene always gets the same answer.
+- A new position may lie beyond the billion that's allowed in a scene.
