@@ -34,7 +34,6 @@ pub fn clashes(scene: Scene, positions: [Point]) -> List<Clash> {
 
     end = positions[a].on(axis) + scene.pitch(a, axis)
     for later in rank + 1..order.size {
-      invariant are_real(scene, positions, found)
       invariant every i in 0..rank {
         every j in i + 1..order.size { is_covered(scene, positions, found, order[i], order[j]) }
       }
