@@ -14,15 +14,19 @@ fn crowd(edit rng: random.Rng, count: Size) -> Scene {
   Scene { boxes, gap: rng.below(3) }
 }
 
-// Aligns some pairs, leaving out any that the package refuses.
+fn is_answered(scene: Scene) -> Bool {
+  _ = separate(scene) catch :cannot_align(_) | :cannot_fit(_) { return false }
+  true
+}
+
+// Aligns some pairs, leaving out any that no positions could keep.
 fn align_some(edit rng: random.Rng, edit scene: Scene) {
   for _ in 0..rng.below(8) {
     boxes = List.filled_by(2, _ => Size(rng.below(scene.boxes.size)))
     scene.alignments.push(Alignment { edge: Edge.all[rng.below(6)], boxes })
-    _ = separate(scene) catch :cannot_align(_) | :cannot_fit(_) {
-      _ = scene.alignments.pop()
-      continue
-    }
+    can_hold = plain.can_keep_rules(scene)
+    expect is_answered(scene) == can_hold
+    if not can_hold { _ = scene.alignments.pop() }
   }
 }
 
@@ -154,4 +158,33 @@ test "a row of notes that have all grown keeps its order" (seed: u32, is_framed:
 
   layout = separate(scene)
   expect layout.unresolved == [] and layout.positions[..12].map(at => at.x).is_sorted()
+}
+
+// About half of these can't hold, and many of the rest only just can.
+test "a scene is refused exactly if its rules contradict each other" (seed: u32) {
+  var rng = random.new(seed)
+  for _ in 0..20 {
+    var scene = Scene { boxes: [], gap: rng.below(2) }
+    for index in 0..rng.between(2, 7) {
+      frame: Size? = if index > 0 and rng.chance(0.5) { rng.below(index) } else { none }
+      most = if frame is some(outer) { scene.boxes[outer] } else { rect(0, 0, 12, 12) }
+      (width, height) = (most.width - rng.between(-1, 8), most.height - rng.below(4))
+      scene.boxes.push(Rect {
+        ..rect(rng.below(5), rng.below(5), max(width, 0), max(height, 0)),
+        is_pinned: rng.chance(0.25),
+        frame,
+      })
+    }
+
+    for _ in 0..rng.below(4) {
+      boxes = List.filled_by(rng.between(2, 3), _ => Size(rng.below(scene.boxes.size)))
+      scene.alignments.push(Alignment { edge: Edge.all[rng.below(6)], boxes })
+    }
+
+    if plain.can_keep_rules(scene) {
+      plain.expect_sound(scene, separate(scene))
+    } else {
+      expect not is_answered(scene)
+    }
+  }
 }

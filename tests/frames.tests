@@ -1,4 +1,4 @@
-import nudge { Clash, Scene, separate }
+import nudge { Alignment, Clash, Scene, separate }
 import ./plain { inside, pinned, rect, spots }
 
 type Small = Int where 0 <= it <= 12
@@ -92,6 +92,22 @@ test "frames that can't hold are refused" {
   expect nudge.clashes(Scene {
     boxes: [inside(1, frame), inside(2, frame), inside(1, frame)],
   }) fails :inside_itself(1)
+}
+
+test "boxes in different frames can be aligned, as far as the walls allow" {
+  var scene = Scene {
+    boxes: [
+      pinned(rect(0, 0, 50, 50)),
+      pinned(rect(100, 30, 50, 50)),
+      inside(0, rect(0, 0, 20, 20)),
+      inside(1, rect(100, 60, 20, 20)),
+    ],
+    alignments: [Alignment { edge: :top, boxes: [2, 3] }],
+  }
+
+  expect spots(separate(scene))[2..] == [(0, 30), (100, 30)]
+  scene.boxes[1].y = 31
+  expect separate(scene) fails :cannot_fit(3)
 }
 
 test "groups stay inside nested frames" (shapes: List<(Small, Small, Small, Small, Small)>) {

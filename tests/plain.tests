@@ -56,6 +56,35 @@ pub fn keeps_rules(scene: Scene, positions: [Point]) -> Bool {
   })
 }
 
+// Whether any positions keep the pins, alignments and frames. Every loose box starts far up and to
+// the left, and goes right or down only as far as a rule forces it. If the rules can hold at all,
+// then they do after a round for each box, as in Bellman and Ford's algorithm.
+pub fn can_keep_rules(scene: Scene) -> Bool {
+  far = Point { x: -(1 << 50), y: -(1 << 50) }
+  var at = scene.boxes.map(box => if box.is_pinned { Point { x: box.x, y: box.y } } else { far })
+  for _ in scene.boxes {
+    for index, box in scene.boxes {
+      frame = box.frame else continue
+      outer = scene.boxes[frame]
+      at[index] = Point { x: max(at[index].x, at[frame].x), y: max(at[index].y, at[frame].y) }
+      at[frame] = Point {
+        x: max(at[frame].x, at[index].x + box.width - outer.width),
+        y: max(at[frame].y, at[index].y + box.height - outer.height),
+      }
+    }
+
+    for set in scene.alignments {
+      furthest = set.boxes.map(box => line(scene.boxes[box], at[box], set.edge)).max() else continue
+      for box in set.boxes {
+        lag = furthest - line(scene.boxes[box], at[box], set.edge)
+        if set.edge is :left | :center_x | :right { at[box].x += lag } else { at[box].y += lag }
+      }
+    }
+  }
+
+  keeps_rules(scene, at)
+}
+
 fn line(box: Rect, at: Point, edge: Edge) -> Int {
   match edge {
     :left => at.x
