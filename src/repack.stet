@@ -10,11 +10,17 @@ data Piece { box: Size, moving: Set<Size> }
 
 // Returns whether it moved anything. If it did, it has resolved a clash and made none.
 internal fn repack(scene: Scene, ties: Ties, edit positions: List<Point>) -> Bool {
-  var clashing = Set<Size>(), has_moved = false
-  for clash in sweep.clashes(scene, positions) { clashing.extend([clash.first, clash.second]) }
+  var rivals = List.filled(positions.size, List<Size>()), has_moved = false
+  for clash in sweep.clashes(scene, positions) {
+    rivals[clash.first].push(clash.second)
+    rivals[clash.second].push(clash.first)
+  }
 
   for frame, members in ties.contents {
-    if not members.any(box => clashing.has(box)) { continue }
+    // Packing an earlier frame may have resolved this one's clashes.
+    clashing =
+      members.filter(box => rivals[box].any(rival => sweep.is_clash(scene, positions, box, rival)))
+    if clashing.is_empty() { continue }
     pieces = members.filter_map(box => loose_piece(scene, ties, box))
     if not pieces.any(piece => clashing.has(piece.box)) or not has_area_for(scene, frame, pieces) {
       continue
