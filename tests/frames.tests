@@ -25,6 +25,20 @@ test "a box isn't pushed through the wall of a pinned frame" {
   expect spots(separate(scene)) == [(0, 0), (0, 0), (80, 5)]
 }
 
+// Sideways, box 2 would have to go all 10 alone, and 10² is more than 6² + 7².
+test "a longer way is taken if a wall makes the shorter one dearer" {
+  scene = Scene {
+    boxes: [
+      pinned(rect(0, 0, 200, 200)),
+      inside(0, rect(0, 50, 50, 50)),
+      inside(0, rect(40, 87, 50, 50)),
+    ],
+  }
+
+  layout = separate(scene)
+  expect layout.unresolved == [] and plain.cost(scene, layout.positions) == 85
+}
+
 test "a box that has grown past its frame's edge is brought back in" {
   expect spots(separate(Scene {
     boxes: [pinned(rect(0, 0, 99, 99)), inside(0, rect(59, 0, 50, 50))],
@@ -54,6 +68,59 @@ test "a stranger is moved off a frame, and doesn't disturb the group" {
   }
 
   expect spots(separate(scene)) == [(0, 0), (70, 40), (100, 40)]
+}
+
+// Taken first, the note's own clash would be parted sideways, and drag both frames far apart.
+test "two frames are parted before what's inside them" {
+  scene = Scene {
+    boxes: [rect(40, 50, 120, 50), rect(40, 50, 110, 40), inside(1, rect(80, 70, 10, 20))],
+  }
+
+  expect spots(separate(scene)) == [(40, 77), (40, 37), (80, 57)]
+}
+
+test "a stranger is parted from a frame before the group is, however deep their clashes are" {
+  scene = Scene {
+    boxes: [
+      rect(0, 20, 120, 30),
+      inside(0, rect(30, 20, 60, 20)),
+      inside(0, rect(30, 20, 90, 10)),
+      rect(10, 20, 60, 20),
+      inside(1, rect(80, 20, 10, 10)),
+    ],
+  }
+
+  expect spots(separate(scene)) == [(0, 20), (30, 30), (30, 20), (10, 0), (80, 30)]
+}
+
+// By their centers, box 2 belongs to the left of the pin. Its frame's wall takes it to the right.
+test "a box may pass a stranger, as its frame does" {
+  scene = Scene {
+    boxes: [
+      rect(10, 40, 40, 100),
+      inside(0, rect(40, 50, 10, 10)),
+      inside(0, rect(10, 40, 20, 60)),
+      pinned(rect(10, 40, 30, 50)),
+    ],
+    alignments: [Alignment { edge: :top, boxes: [2, 0] }],
+  }
+
+  expect spots(separate(scene)) == [(40, 40), (60, 50), (40, 40), (10, 40)]
+}
+
+test "a frame that only has room with its tallest box first is resolved" {
+  scene = Scene {
+    boxes: [
+      rect(40, 40, 90, 90),
+      inside(0, rect(60, 40, 40, 50)),
+      inside(0, rect(50, 60, 40, 60)),
+      inside(0, rect(40, 40, 50, 40)),
+    ],
+  }
+
+  layout = separate(scene)
+  plain.expect_sound(scene, layout)
+  expect layout.unresolved == []
 }
 
 test "what a frame has no room to part is listed" {

@@ -40,6 +40,13 @@ test "a box that doesn't fit between two pins leaves by the other axis" {
   expect layout.unresolved == [] and layout.positions[1].y == 50
 }
 
+// Taken first, the shallow clash would be parted vertically, and the pin would lift both boxes.
+test "the deepest clash is resolved first" {
+  scene = Scene { boxes: [rect(60, 0, 50, 30), pinned(rect(40, 30, 40, 60)), rect(30, 20, 50, 30)] }
+
+  expect spots(separate(scene)) == [(70, 0), (40, 30), (20, 0)]
+}
+
 test "two pinned boxes that clash are listed, and the rest is still resolved" {
   layout = separate(Scene {
     boxes: [pinned(rect(0, 0, 50, 50)), rect(50, 0, 50, 50), pinned(rect(9, 0, 50, 50))],
