@@ -26,6 +26,7 @@ pub fn separate(scene: Scene) -> Layout fails Problem {
 
   // Every pair has the gap or is listed, and no pair that has the gap is.
   claim if succeeds { scene.has_exactly(result.positions, result.unresolved) }
+  claim if succeeds { model.are_in_order(result.unresolved) }
 
   // Pinned boxes haven't moved, aligned ones are aligned, and groups are inside their frames.
   claim if succeeds { rules_hold(scene, result.positions) }
@@ -53,6 +54,7 @@ pub fn separate(scene: Scene) -> Layout fails Problem {
 pub fn clashes(scene: Scene) -> List<Clash> fails Problem {
   claim succeeds == scene.is_well_formed()
   claim if succeeds { scene.has_exactly(scene.homes(), result) }
+  claim if succeeds { model.are_in_order(result) }
 
   scene.check_indexes()
   sorted_clashes(scene, scene.homes())

@@ -210,3 +210,13 @@ pub spec fn Scene.has_exactly(self, positions: [Point], clashes: [Clash]) -> Boo
       }
     }
 }
+
+// Whether clashes are listed by their first index and then their second, with no pair twice.
+pub spec fn are_in_order(clashes: [Clash]) -> Bool {
+  every j in 0..clashes.size {
+    every i in 0..j {
+      clashes[i].first < clashes[j].first
+        or (clashes[i].first == clashes[j].first and clashes[i].second < clashes[j].second)
+    }
+  }
+}

@@ -18,22 +18,34 @@ pub fn is_clash(scene: Scene, positions: [Point], a: Size, b: Size) -> Bool {
     and not scene.is_inside(b, a)
 }
 
-// Returns every clash, in no particular order.
+// Returns every clash once, in no particular order.
 pub fn clashes(scene: Scene, positions: [Point]) -> List<Clash> {
   require positions.size == scene.boxes.size
   claim scene.has_exactly(positions, result)
+  claim has_no_repeats(result)
 
   axis = roomier_axis(scene, positions)
   order = in_order(positions, axis)
   var found = List<Clash>()
   for rank, a in order {
-    invariant are_real(scene, positions, found)
+    invariant are_real(scene, positions, found) and has_no_repeats(found)
+    invariant every i in rank..order.size {
+      every j in i + 1..order.size { not found.has(pair(order[i], order[j])) }
+    }
+
     invariant every i in 0..rank {
       every j in i + 1..order.size { is_covered(scene, positions, found, order[i], order[j]) }
     }
 
     end = positions[a].on(axis) + scene.pitch(a, axis)
     for later in rank + 1..order.size {
+      invariant has_no_repeats(found)
+      invariant every i in rank..order.size {
+        every j in i + 1..order.size {
+          if i > rank or j >= later { not found.has(pair(order[i], order[j])) }
+        }
+      }
+
       invariant every i in 0..rank {
         every j in i + 1..order.size { is_covered(scene, positions, found, order[i], order[j]) }
       }
@@ -42,14 +54,14 @@ pub fn clashes(scene: Scene, positions: [Point]) -> List<Clash> {
 
       b = order[later]
       if positions[b].on(axis) >= end { break }
-      if is_clash(scene, positions, a, b) {
-        found.push(Clash { first: min(a, b), second: max(a, b) })
-      }
+      if is_clash(scene, positions, a, b) { found.push(pair(a, b)) }
     }
   }
 
   found
 }
+
+fn pair(a: Size, b: Size) -> Clash { Clash { first: min(a, b), second: max(a, b) } }
 
 // Returns the boxes' indexes, by where they start on an axis.
 pub fn in_order(positions: [Point], axis: Axis) -> List<Size> {
@@ -92,5 +104,11 @@ spec fn are_real(scene: Scene, positions: [Point], found: [Clash]) -> Bool {
 }
 
 spec fn is_covered(scene: Scene, positions: [Point], found: [Clash], a: Size, b: Size) -> Bool {
-  if scene.lacks_gap(positions, a, b) { found.has(Clash { first: min(a, b), second: max(a, b) }) }
+  if scene.lacks_gap(positions, a, b) { found.has(pair(a, b)) }
+}
+
+pub spec fn has_no_repeats(found: [Clash]) -> Bool {
+  every j in 0..found.size {
+    every i in 0..j { found[i] != found[j] }
+  }
 }
