@@ -9,13 +9,15 @@ import ./settle { settle }
 import ./spread { spread }
 
 pub fn arrange(scene: Scene) -> List<Point> fails Problem {
+  proved require scene.is_well_formed()
+
   start = Plan.new(scene)
   var plan = copy start
   spread(scene, edit plan)
 
   // Each pass but the last leaves fewer clashes, or as many with less movement, so this ends.
   ties = Ties.new(scene)
-  var positions = plan.positions(scene)
+  var positions = plan.positions()
   loop {
     positions = settle(scene, start, plan, positions)
     has_moved = free_trapped(scene, ties, edit positions)

@@ -1,16 +1,35 @@
 // A solver for each axis, which between them say where every box is.
 
-import ./scene { Axis, Point, Problem, Scene }
+import ./rules { alignments_hold, are_in_line, is_framed, pins_hold, rules_hold }
+import ./scene { Axis, Point, Problem, Scene, along }
 import ./solver { Body, Separation, Solver }
 
 internal type Plan { x: Solver, y: Solver }
 
 // Starts as near to home as the scene's pins, alignments and frames allow.
 internal fn Plan.new(scene: Scene) -> Plan fails Problem {
+  proved require scene.is_well_formed()
+  claim if succeeds { result.is_solved() }
+  claim if succeeds {
+    every positions: [Point] { result.allows(positions) == rules_hold(scene, positions) }
+  }
+
   var plan = Plan { x: solver_for(scene, :x), y: solver_for(scene, :y) }
-  for alignment in scene.alignments {
+  for done, alignment in scene.alignments {
+    invariant plan.is_solved()
+    invariant every positions: [Point] {
+      plan.allows(positions) == keeps_first_sets(scene, positions, done)
+    }
+
     edge = alignment.edge
     for index in 1..alignment.boxes.size {
+      invariant plan.is_solved()
+      invariant every positions: [Point] {
+        plan.allows(positions)
+          == (keeps_first_sets(scene, positions, done)
+            and are_in_line(scene, positions, alignment.boxes.first_items(index), edge))
+      }
+
       (a, b) = (alignment.boxes[index - 1], alignment.boxes[index])
       distance = Int(scene.boxes[a].offset(edge)) - scene.boxes[b].offset(edge)
       if a != b and not plan.tie(edge.axis(), a, b, distance, distance) { fail :cannot_align(b) }
@@ -18,11 +37,15 @@ internal fn Plan.new(scene: Scene) -> Plan fails Problem {
   }
 
   for index, box in scene.boxes {
-    frame = box.frame else continue
-    for axis in Axis.all {
-      room = scene.room(index, frame, axis)
-      if not plan.tie(axis, frame, index, 0, room) { fail :cannot_fit(index) }
+    invariant plan.is_solved()
+    invariant every positions: [Point] {
+      plan.allows(positions) == keeps_first_frames(scene, positions, index)
     }
+
+    frame = box.frame else continue
+    fits = plan.tie(:x, frame, index, 0, scene.room(index, frame, :x))
+      and plan.tie(:y, frame, index, 0, scene.room(index, frame, :y))
+    if not fits { fail :cannot_fit(index) }
   }
 
   plan
@@ -30,27 +53,55 @@ internal fn Plan.new(scene: Scene) -> Plan fails Problem {
 
 // Keeps b's corner between `least` and `most` after a's. Returns false if that can't be done.
 fn Plan.tie(edit self, axis: Axis, a: Size, b: Size, least: Int, most: Int) -> Bool {
-  edit solver = @on(axis)
-  for separation in [
-    Separation { before: a, after: b, distance: least },
-    Separation { before: b, after: a, distance: -most },
-  ] {
-    if solver.price(separation) is none { return false }
-    solver.add(separation)
-    solver.solve()
+  proved require @is_solved()
+  claim @is_solved()
+  claim if result {
+    every positions: [Point] {
+      @allows(positions)
+        == ((old self).allows(positions) and are_tied(along(positions, axis), a, b, least, most))
+    }
   }
 
+  @try_add(axis, Separation { before: a, after: b, distance: least })
+    and @try_add(axis, Separation { before: b, after: a, distance: -most })
+}
+
+fn Plan.try_add(edit self, axis: Axis, separation: Separation) -> Bool {
+  proved require @is_solved()
+  claim @is_solved()
+  claim if result {
+    every positions: [Point] {
+      @allows(positions)
+        == ((old self).allows(positions) and separation.is_met(along(positions, axis)))
+    }
+  }
+
+  if @on(axis).price(separation) is none { return false }
+  @add(axis, separation)
   true
+}
+
+// Moves the boxes to meet one more separation, which has to be possible.
+internal fn Plan.add(edit self, axis: Axis, separation: Separation) {
+  proved require @is_solved()
+  claim @is_solved()
+  claim every positions: [Point] {
+    @allows(positions)
+      == ((old self).allows(positions) and separation.is_met(along(positions, axis)))
+  }
+
+  @on(axis).add(separation)
+  @on(axis).solve()
 }
 
 internal fn Plan.on(self, axis: Axis) -> edit Solver {
   if axis is :x { @x } else { @y }
 }
 
-internal fn Plan.positions(self, scene: Scene) -> List<Point> {
-  claim result.size == scene.boxes.size
+internal fn Plan.positions(self) -> List<Point> {
+  claim if @is_solved() { @allows(result) }
 
-  List.filled_by(scene.boxes.size, box => Point { x: @x.position(box), y: @y.position(box) })
+  List.filled_by(@x.size(), box => Point { x: @x.position(box), y: @y.position(box) })
 }
 
 // The separation that puts one box the gap to the left of, or above, another.
@@ -59,9 +110,54 @@ internal fn apart(scene: Scene, before: Size, after: Size, axis: Axis) -> Separa
 }
 
 fn solver_for(scene: Scene, axis: Axis) -> Solver {
+  claim result.is_solved() and result.size() == scene.boxes.size
+  claim every places: [Int] {
+    result.allows(places)
+      == (places.size == scene.boxes.size and every i, box in scene.boxes {
+        if box.is_pinned { places[i] == box.start(axis) }
+      })
+  }
+
   Solver.new(scene.boxes.map(box => Body {
     home: box.start(axis),
     weight: box.weight,
     is_pinned: box.is_pinned,
   }))
+}
+
+// Whether some positions keep the pins and meet every separation on both axes.
+internal spec fn Plan.allows(self, positions: [Point]) -> Bool {
+  @x.allows(along(positions, :x)) and @y.allows(along(positions, :y))
+}
+
+internal spec fn Plan.is_solved(self) -> Bool {
+  @x.is_solved() and @y.is_solved() and @x.size() == @y.size()
+}
+
+// Whether a plan allows nothing that another doesn't.
+internal spec fn Plan.is_within(self, other: Plan) -> Bool {
+  every positions: [Point] {
+    if @allows(positions) { other.allows(positions) }
+  }
+}
+
+spec fn are_tied(places: [Int], a: Size, b: Size, least: Int, most: Int) -> Bool {
+  a < places.size and b < places.size and least <= places[b] - places[a] <= most
+}
+
+spec fn keeps_first_sets(scene: Scene, positions: [Point], count: Int) -> Bool {
+  positions.size == scene.boxes.size
+    and pins_hold(scene, positions)
+    and every i, set in scene.alignments {
+      if i < count { are_in_line(scene, positions, set.boxes, set.edge) }
+    }
+}
+
+spec fn keeps_first_frames(scene: Scene, positions: [Point], count: Int) -> Bool {
+  positions.size == scene.boxes.size
+    and pins_hold(scene, positions)
+    and alignments_hold(scene, positions)
+    and every i in 0..scene.boxes.size {
+      if i < count { is_framed(scene, positions, i) }
+    }
 }

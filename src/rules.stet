@@ -29,7 +29,8 @@ fn line(scene: Scene, positions: [Point], box: Size, edge: Edge) -> Int {
 }
 
 pub spec fn rules_hold(scene: Scene, positions: [Point]) -> Bool {
-  pins_hold(scene, positions)
+  positions.size == scene.boxes.size
+    and pins_hold(scene, positions)
     and alignments_hold(scene, positions)
     and frames_hold(scene, positions)
 }
@@ -41,27 +42,33 @@ pub spec fn pins_hold(scene: Scene, positions: [Point]) -> Bool {
 }
 
 pub spec fn alignments_hold(scene: Scene, positions: [Point]) -> Bool {
-  every set in scene.alignments {
-    every a in set.boxes {
-      every b in set.boxes {
-        a < scene.boxes.size
-          and b < scene.boxes.size
-          and edge_at(scene.boxes[a], positions[a], set.edge)
-            == edge_at(scene.boxes[b], positions[b], set.edge)
-      }
+  every set in scene.alignments { are_in_line(scene, positions, set.boxes, set.edge) }
+}
+
+pub spec fn are_in_line(scene: Scene, positions: [Point], boxes: [Size], edge: Edge) -> Bool {
+  every a in boxes {
+    every b in boxes {
+      a < scene.boxes.size
+        and b < scene.boxes.size
+        and edge_at(scene.boxes[a], positions[a], edge)
+          == edge_at(scene.boxes[b], positions[b], edge)
     }
   }
 }
 
 pub spec fn frames_hold(scene: Scene, positions: [Point]) -> Bool {
-  every i, box in scene.boxes {
-    if box.frame is some(frame) {
-      frame < scene.boxes.size
-        and positions[i].x >= positions[frame].x
-        and positions[i].y >= positions[frame].y
-        and positions[i].x + box.width <= positions[frame].x + scene.boxes[frame].width
-        and positions[i].y + box.height <= positions[frame].y + scene.boxes[frame].height
-    }
+  every box in 0..scene.boxes.size { is_framed(scene, positions, box) }
+}
+
+// Whether a box is inside its frame, if it has one.
+pub spec fn is_framed(scene: Scene, positions: [Point], i: Int) -> Bool {
+  box = scene.boxes[i]
+  if box.frame is some(frame) {
+    frame < scene.boxes.size
+      and positions[i].x >= positions[frame].x
+      and positions[i].y >= positions[frame].y
+      and positions[i].x + box.width <= positions[frame].x + scene.boxes[frame].width
+      and positions[i].y + box.height <= positions[frame].y + scene.boxes[frame].height
   }
 }
 

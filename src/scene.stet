@@ -96,6 +96,11 @@ internal fn Point.distance_squared(self, other: Point) -> i128 {
   across * across + down * down
 }
 
+// Each box's place on one axis.
+internal spec fn along(positions: [Point], axis: Axis) -> [Int] {
+  positions.map(position => position.on(axis))
+}
+
 internal fn Rect.home(self) -> Point { Point { x: @x, y: @y } }
 
 // What the package tries to keep small, in total.

@@ -2,7 +2,7 @@
 // each other on the other axis, so each axis is solved again with only those that are still needed.
 
 import ./plan { Plan, apart }
-import ./scene { Axis, Point, Scene }
+import ./scene { Axis, Point, Scene, along }
 import ./solver { Separation, Solver }
 import ./sweep
 
@@ -14,10 +14,17 @@ internal fn settle(
   plan: Plan,
   take positions: List<Point>,
 ) -> List<Point> {
+  proved require start.is_solved()
+  claim if start.allows(old positions) { start.allows(result) }
+
   var best = positions, known = Axis.all.map(axis => plan.on(axis).separations())
   loop {
+    invariant if start.allows(old positions) { start.allows(best) }
+
     var has_improved = false
     for axis in Axis.all {
+      invariant if start.allows(old positions) { start.allows(best) }
+
       slid = slide(scene, start.on(axis), edit known[Int(axis)], best, axis)
       if cost(scene, slid) < cost(scene, best) { (best, has_improved) = (slid, true) }
     }
@@ -35,6 +42,10 @@ fn slide(
   old_positions: [Point],
   axis: Axis,
 ) -> List<Point> {
+  proved require solver.is_solved()
+  claim if (old solver).size() == old_positions.size { (old solver).allows(along(result, axis)) }
+  claim along(result, axis.other()) == along(old_positions, axis.other())
+
   known.retain(each => {
     sweep.are_near(scene, old_positions, each.before, each.after, axis.other())
       and needed(scene, old_positions, each.before, each.after, axis) == each
@@ -42,7 +53,20 @@ fn slide(
 
   var added = 0
   loop {
-    for separation in known[added..] { solver.add(separation) }
+    invariant solver.is_sound() and solver.size() == (old solver).size()
+    invariant every places: [Int] {
+      if solver.allows(places) { (old solver).allows(places) }
+    }
+
+    for separation in known[added..] {
+      invariant solver.is_sound() and solver.size() == (old solver).size()
+      invariant every places: [Int] {
+        if solver.allows(places) { (old solver).allows(places) }
+      }
+
+      solver.add(separation)
+    }
+
     added = known.size
     solver.solve()
 

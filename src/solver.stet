@@ -10,7 +10,7 @@
 
 import bitset { BitSet }
 
-part price
+part price, proofs/solver
 
 // Asks that position(after) - position(before) >= distance. The distance may be negative.
 internal data Separation { before: Size, after: Size, distance: Int }
@@ -51,8 +51,13 @@ data Branch { node: Size, parent: Size, strut: Size, share: F64 }
 const rounding = 0.499_999_371
 
 internal fn Solver.new(bodies: [Body]) -> Solver {
+  claim result.is_solved() and result.size() == bodies.size
+  claim every places: [Int] { result.allows(places) == keeps_pins(bodies, places) }
+
   Solver { nodes: bodies.map(body => Node { body, position: body.home }) }
 }
+
+internal fn Solver.size(self) -> Size { @nodes.size }
 
 internal fn Solver.position(self, node: Size) -> Int { @nodes[node].position }
 
@@ -62,6 +67,11 @@ internal fn Solver.separations(self) -> List<Separation> { @struts.map(strut => 
 // with all the others.
 internal fn Solver.add(edit self, separation: Separation) {
   require separation.before != separation.after
+  proved require @is_sound()
+  claim @is_sound() and @size() == (old self).size()
+  claim every places: [Int] {
+    @allows(places) == ((old self).allows(places) and separation.is_met(places))
+  }
 
   strut = @struts.size
   @struts.push(Strut { separation })
@@ -71,7 +81,13 @@ internal fn Solver.add(edit self, separation: Separation) {
 }
 
 internal fn Solver.solve(edit self) {
+  proved require @is_sound()
+  claim @is_solved() and @size() == (old self).size()
+  claim every places: [Int] { @allows(places) == (old self).allows(places) }
+
   while @unmet.pop(is_worse) is some(next) {
+    invariant @is_sound() and @has_problem_of(old self)
+
     @struts[next.strut].is_queued = false
     if @shortfall(@struts[next.strut].separation) > 0 { @meet(next.strut) }
   }
@@ -84,6 +100,10 @@ internal fn Solver.shortfall(self, separation: Separation) -> Int {
 fn is_worse(a: Unmet, b: Unmet) -> Bool { a.shortfall > b.shortfall }
 
 fn Solver.queue_if_unmet(edit self, strut: Size) {
+  proved require @is_linked() and @is_queue_right()
+  claim @is_queue_right() and @has_problem_of(old self) and identical(@nodes, old @nodes)
+  claim @is_watched(strut) and @loses_none_of(old self)
+
   shortfall = @shortfall(@struts[strut].separation)
   if shortfall <= 0 or @struts[strut].is_queued { return }
   @struts[strut].is_queued = true
@@ -92,9 +112,14 @@ fn Solver.queue_if_unmet(edit self, strut: Size) {
 
 // Raises a strut's force until its separation is met, and joins the trees at its ends.
 fn Solver.meet(edit self, strut: Size) {
+  proved require @is_intact() and @watches_all_but(strut)
+  claim @is_sound() and @has_problem_of(old self)
+
   separation = @struts[strut].separation
   (before, after) = (separation.before, separation.after)
   loop {
+    invariant @is_intact() and @watches_all_but(strut) and @has_problem_of(old self)
+
     ahead = @tree(after, before, 1)
     behind = if ahead.has_both_ends {
       Tree { ..ahead, branches: [] }
@@ -136,9 +161,19 @@ fn Solver.meet(edit self, strut: Size) {
 // or a pin, the force all goes there and nothing moves. Otherwise each node takes its weight's
 // share.
 fn Solver.tree(self, root: Size, other_end: Size, direction: Int) -> Tree {
+  claim result.branches.size > 0 and result.branches[0].node == root
+  claim if result.has_both_ends { result.mobility == 0.0 }
+  claim result.mobility == 0.0 or @is_loose(result)
+
   var branches: List<Branch> = [Branch { node: root, parent: 0, strut: @struts.size, share: 0.0 }]
   var weight = 0.0, pin: Size? = none, far_end: Size? = none, at = 0
   while at < branches.size {
+    invariant at <= branches.size and branches.size > 0 and branches[0].node == root
+    invariant far_end is none
+    invariant if pin is none {
+      every i in 0..at { @is_loose_node(branches[i].node) }
+    }
+
     branch = branches[at]
     node = @nodes[branch.node]
     weight += F64(node.body.weight)
@@ -148,7 +183,10 @@ fn Solver.tree(self, root: Size, other_end: Size, direction: Int) -> Tree {
       break
     }
 
+    spec known = branches
     for strut in node.pushing {
+      invariant known.is_prefix_of(branches)
+
       if strut == branch.strut { continue }
       child = @struts[strut].separation.other_end(branch.node)
       branches.push(Branch { node: child, parent: at, strut, share: 0.0 })
@@ -157,6 +195,7 @@ fn Solver.tree(self, root: Size, other_end: Size, direction: Int) -> Tree {
     at += 1
   }
 
+  spec found = branches
   sink = far_end else pin
   if sink is some(index) {
     branches[index].share = 1.0
@@ -165,6 +204,9 @@ fn Solver.tree(self, root: Size, other_end: Size, direction: Int) -> Tree {
   }
 
   for index in reverse 1..branches.size {
+    invariant branches.size == found.size
+    invariant every i, branch in branches { branch.node == found[i].node }
+
     branches[branches[index].parent].share += branches[index].share
   }
 
@@ -184,6 +226,8 @@ fn Solver.rate(self, tree: Tree, branch: Branch) -> F64 {
 
 // Lowers `force` to where the first of a tree's struts stops pushing, if that comes sooner.
 fn Solver.find_release(self, tree: Tree, edit force: F64, edit released: Size?) {
+  claim if released is none { identical(force, old force) and (old released) is none }
+
   for index in 1..tree.branches.size {
     branch = tree.branches[index]
     rate = @rate(tree, branch)
@@ -195,7 +239,12 @@ fn Solver.find_release(self, tree: Tree, edit force: F64, edit released: Size?) 
 }
 
 fn Solver.push(edit self, tree: Tree, force: F64) {
+  proved require @is_intact() and (tree.mobility == 0.0 or @is_loose(tree))
+  claim @is_intact() and @has_problem_of(old self) and @loses_none_of(old self)
+
   for index in 1..tree.branches.size {
+    invariant @is_intact() and @has_problem_of(old self) and @loses_none_of(old self)
+
     branch = tree.branches[index]
     @struts[branch.strut].force += @rate(tree, branch) * force
   }
@@ -207,23 +256,77 @@ fn Solver.push(edit self, tree: Tree, force: F64) {
 }
 
 fn Solver.shift(edit self, tree: Tree, steps: Int, fraction: F64) {
+  proved require @is_intact() and @is_loose(tree)
+  claim @is_intact() and @has_problem_of(old self) and @loses_none_of(old self)
+  claim if steps != 0 {
+    every branch in tree.branches { @watches_all_at(branch.node) }
+  }
+
+  claim if steps == 0 {
+    every i, node in @nodes { node.position == (old @nodes)[i].position }
+  }
+
   for branch in tree.branches {
+    invariant @is_intact() and @has_problem_of(old self)
+    invariant every i, node in @nodes {
+      node.position == (old @nodes)[i].position
+        or (steps != 0 and any each in tree.branches { each.node == i })
+    }
+
     @nodes[branch.node].position += steps
     @nodes[branch.node].fraction = fraction
   }
 
   if steps == 0 { return }
-  for branch in tree.branches {
+  spec moved = self
+  for done, branch in tree.branches {
+    invariant @is_intact() and @has_problem_of(moved) and @loses_none_of(moved)
+    invariant identical(@nodes, moved.nodes)
+    invariant every i in 0..done { @watches_all_at(tree.branches[i].node) }
+
+    spec earlier = self
     for index in 0..@nodes[branch.node].struts.size {
+      invariant @is_intact() and @has_problem_of(earlier) and @loses_none_of(earlier)
+      invariant identical(@nodes, moved.nodes)
+      invariant every i in 0..index { @is_watched(@nodes[branch.node].struts[i]) }
+
       @queue_if_unmet(@nodes[branch.node].struts[index])
     }
   }
 }
 
 fn Solver.release(edit self, strut: Size) {
+  proved require @is_intact()
+  claim @is_intact() and @has_problem_of(old self) and @loses_none_of(old self)
+
   separation = @struts[strut].separation
   @struts[strut].force = 0.0
   for node in [separation.before, separation.after] {
+    invariant @is_intact() and @has_problem_of(old self) and @loses_none_of(old self)
+
     @nodes[node].pushing.retain(each => each != strut)
+  }
+}
+
+// Whether some places keep the pins and meet every separation that has been added.
+internal spec fn Solver.allows(self, places: [Int]) -> Bool {
+  places.size == @nodes.size
+    and (every i, node in @nodes {
+      if node.body.is_pinned { places[i] == node.body.home }
+    })
+    and every strut in @struts { strut.separation.is_met(places) }
+}
+
+internal spec fn Solver.places(self) -> [Int] { @nodes.map(node => node.position) }
+
+internal spec fn Solver.is_solved(self) -> Bool { @is_sound() and @allows(@places()) }
+
+internal spec fn Separation.is_met(self, places: [Int]) -> Bool {
+  @before < places.size and @after < places.size and places[@after] - places[@before] >= @distance
+}
+
+internal spec fn keeps_pins(bodies: [Body], places: [Int]) -> Bool {
+  places.size == bodies.size and every i, body in bodies {
+    if body.is_pinned { places[i] == body.home }
   }
 }

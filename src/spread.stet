@@ -12,10 +12,15 @@ data Way { axis: Axis, separation: Separation, shortfall: Int }
 
 // Each pass but the last separates a pair for good, so this ends.
 internal fn spread(scene: Scene, edit plan: Plan) {
+  proved require plan.is_solved()
+  claim plan.is_solved() and plan.is_within(old plan)
+
   // The seed is fixed, so a scene always gets the same answer.
   var stuck = Set<Clash>(), rng = random.new(0)
   loop {
-    var clashes = sweep.clashes(scene, plan.positions(scene))
+    invariant plan.is_solved() and plan.is_within(old plan)
+
+    var clashes = sweep.clashes(scene, plan.positions())
     clashes.retain(clash => not stuck.has(clash))
     if clashes.is_empty() { return }
 
@@ -26,11 +31,12 @@ internal fn spread(scene: Scene, edit plan: Plan) {
     // Parting two frames parts all that's in them, so the outermost clashes go first.
     clashes.sort_by_int(clash => scene.level(clash.first) + scene.level(clash.second))
     for clash in clashes {
+      invariant plan.is_solved() and plan.is_within(old plan)
+
       if is_parted(scene, plan, clash) { continue }
 
       if cheapest_way(scene, plan, clash) is some(way) {
-        plan.on(way.axis).add(way.separation)
-        plan.on(way.axis).solve()
+        plan.add(way.axis, way.separation)
       } else {
         stuck.add(clash)
       }
