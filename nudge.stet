@@ -3,7 +3,7 @@
 pub module
 
 import ./src/arrange { arrange }
-import ./src/rules { keeps_rules, rules_hold }
+import ./src/rules { can_hold, is_apt, keeps_rules, rules_hold }
 import ./src/scene as model
 import ./src/sweep
 
@@ -22,6 +22,9 @@ pub type Problem = model.Problem
 // Moves the boxes apart, with small movements, and returns the clashes that are left. It fails if
 // an index is wrong, or if the pins, alignments and frames contradict each other.
 pub fn separate(scene: Scene) -> Layout fails Problem {
+  // It answers however the boxes clash, and refuses only a scene that no positions could satisfy.
+  claim succeeds == (scene.is_well_formed() and can_hold(scene))
+  claim if fails problem { is_apt(scene, problem) }
   claim if succeeds { result.positions.size == scene.boxes.size }
 
   // Every pair has the gap or is listed, and no pair that has the gap is.
@@ -53,6 +56,7 @@ pub fn separate(scene: Scene) -> Layout fails Problem {
 // Returns the pairs that lack the gap as the scene stands, in order of their indexes.
 pub fn clashes(scene: Scene) -> List<Clash> fails Problem {
   claim succeeds == scene.is_well_formed()
+  claim if fails problem { is_apt(scene, problem) }
   claim if succeeds { scene.has_exactly(scene.homes(), result) }
   claim if succeeds { model.are_in_order(result) }
 

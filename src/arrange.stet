@@ -4,12 +4,14 @@ import ./jump { Ties }
 import ./plan { Plan }
 import ./repack { repack }
 import ./rescue { free_trapped, recall_strays }
+import ./rules { can_hold, is_apt }
 import ./scene { Point, Problem, Scene }
 import ./settle { settle }
 import ./spread { spread }
 
 pub fn arrange(scene: Scene) -> List<Point> fails Problem {
   proved require scene.is_well_formed()
+  claim if fails problem { not can_hold(scene) and is_apt(scene, problem) }
 
   start = Plan.new(scene)
   var plan = copy start

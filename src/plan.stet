@@ -1,6 +1,6 @@
 // A solver for each axis, which between them say where every box is.
 
-import ./rules { alignments_hold, are_in_line, is_framed, pins_hold, rules_hold }
+import ./rules { alignments_hold, are_in_line, can_hold, is_apt, is_framed, pins_hold, rules_hold }
 import ./scene { Axis, Point, Problem, Scene, along }
 import ./solver { Body, Separation, Solver }
 
@@ -9,6 +9,7 @@ internal type Plan { x: Solver, y: Solver }
 // Starts as near to home as the scene's pins, alignments and frames allow.
 internal fn Plan.new(scene: Scene) -> Plan fails Problem {
   proved require scene.is_well_formed()
+  claim if fails problem { not can_hold(scene) and is_apt(scene, problem) }
   claim if succeeds { result.is_solved() }
   claim if succeeds {
     every positions: [Point] { result.allows(positions) == rules_hold(scene, positions) }
@@ -32,6 +33,8 @@ internal fn Plan.new(scene: Scene) -> Plan fails Problem {
 
       (a, b) = (alignment.boxes[index - 1], alignment.boxes[index])
       distance = Int(scene.boxes[a].offset(edge)) - scene.boxes[b].offset(edge)
+
+      proof neighbors_are_tied(scene, done, index)
       if a != b and not plan.tie(edge.axis(), a, b, distance, distance) { fail :cannot_align(b) }
     }
   }
@@ -43,6 +46,10 @@ internal fn Plan.new(scene: Scene) -> Plan fails Problem {
     }
 
     frame = box.frame else continue
+    prove every positions: [Point] {
+      if rules_hold(scene, positions) { is_framed(scene, positions, index) }
+    }
+
     fits = plan.tie(:x, frame, index, 0, scene.room(index, frame, :x))
       and plan.tie(:y, frame, index, 0, scene.room(index, frame, :y))
     if not fits { fail :cannot_fit(index) }
@@ -60,6 +67,10 @@ fn Plan.tie(edit self, axis: Axis, a: Size, b: Size, least: Int, most: Int) -> B
       @allows(positions)
         == ((old self).allows(positions) and are_tied(along(positions, axis), a, b, least, most))
     }
+  } else {
+    every positions: [Point] {
+      not ((old self).allows(positions) and are_tied(along(positions, axis), a, b, least, most))
+    }
   }
 
   @try_add(axis, Separation { before: a, after: b, distance: least })
@@ -73,6 +84,10 @@ fn Plan.try_add(edit self, axis: Axis, separation: Separation) -> Bool {
     every positions: [Point] {
       @allows(positions)
         == ((old self).allows(positions) and separation.is_met(along(positions, axis)))
+    }
+  } else {
+    every positions: [Point] {
+      not ((old self).allows(positions) and separation.is_met(along(positions, axis)))
     }
   }
 
@@ -160,4 +175,20 @@ spec fn keeps_first_frames(scene: Scene, positions: [Point], count: Int) -> Bool
     and every i in 0..scene.boxes.size {
       if i < count { is_framed(scene, positions, i) }
     }
+}
+
+// Wherever the rules hold, two neighbors in a set are as far apart as their edges' offsets say.
+proof fn neighbors_are_tied(scene: Scene, set: Size, index: Size) {
+  require scene.is_well_formed(), set < scene.alignments.size
+  require 1 <= index < scene.alignments[set].boxes.size
+
+  spec alignment = scene.alignments[set]
+  spec a = alignment.boxes[index - 1]
+  spec b = alignment.boxes[index]
+  spec distance = Int(scene.boxes[a].offset(alignment.edge)) - scene.boxes[b].offset(alignment.edge)
+  claim every positions: [Point] {
+    if rules_hold(scene, positions) {
+      are_tied(along(positions, alignment.edge.axis()), a, b, distance, distance)
+    }
+  }
 }

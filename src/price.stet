@@ -9,6 +9,11 @@ data Reached { node: Size, slack: Int }
 // in their way, or none if no positions could meet it. The solver has to be solved. The real cost
 // may be lower, since boxes that are left behind can spring back.
 internal fn Solver.price(self, separation: Separation) -> F64? {
+  proved require @is_solved()
+  claim if result is none {
+    every places: [Int] { not (@allows(places) and separation.is_met(places)) }
+  }
+
   shortfall = @shortfall(separation)
   if shortfall <= 0 { return 0.0 }
 
@@ -42,15 +47,32 @@ fn Solver.reach(
   direction: Int,
   distance: Int,
 ) -> List<Reached>? {
+  proved require @is_solved() and start < @nodes.size and distance > 0
+  proved require direction == 1 or direction == -1
+  claim if result is some(found) {
+    every each in found { @is_pushed(each, start, direction, distance) }
+  }
+
+  claim if result is none {
+    any slack: Int {
+      @is_pushed(Reached { node: other_end, slack }, start, direction, distance)
+    }
+  }
+
   var reached = List<Reached>(), seen = BitSet.new(), frontier = Heap<Reached>()
   frontier.push(Reached { node: start, slack: 0 }, is_sooner)
   while frontier.pop(is_sooner) is some(next) {
+    invariant every each in reached { @is_pushed(each, start, direction, distance) }
+    invariant every each in frontier.items() { @is_pushed(each, start, direction, distance) }
+
     if next.node == other_end { return none }
     if not seen.add(next.node) { continue }
     reached.push(next)
     if @nodes[next.node].body.is_pinned { continue }
 
     for strut in @nodes[next.node].struts {
+      invariant every each in frontier.items() { @is_pushed(each, start, direction, distance) }
+
       separation = @struts[strut].separation
       node = if direction > 0 { separation.after } else { separation.before }
       if seen.has(node) { continue }
@@ -94,4 +116,25 @@ fn Solver.step_cost(self, reached: [Reached], direction: Int, distance: Int) -> 
 // How a node's cost changes between two offsets from its position.
 fn Node.move_cost(self, from: Int, to: Int) -> F64 {
   F64(@body.weight) * F64(to - from) * F64(2 * (@position - @body.home) + from + to)
+}
+
+// Whether, in any places that the solver allows, a node has gone as far as `start` has, less its
+// slack.
+spec fn Solver.is_pushed(self, each: Reached, start: Size, direction: Int, distance: Int) -> Bool {
+  each.node < @nodes.size
+    and start < @nodes.size
+    and 0 <= each.slack < distance
+    and every places: [Int] {
+      if @allows(places) {
+        @travel(places, each.node, direction) >= @travel(places, start, direction) - each.slack
+      }
+    }
+}
+
+spec fn Solver.travel(self, places: [Int], node: Size, direction: Int) -> Int {
+  if direction > 0 {
+    places[node] - @nodes[node].position
+  } else {
+    @nodes[node].position - places[node]
+  }
 }

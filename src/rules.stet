@@ -1,7 +1,7 @@
 // Checks that pins, alignments and frames hold. What each rule means is in the spec functions
 // below.
 
-import ./scene { Edge, Point, Rect, Scene }
+import ./scene { Edge, Point, Problem, Rect, Scene }
 
 pub fn keeps_rules(scene: Scene, positions: [Point]) -> Bool {
   require positions.size == scene.boxes.size
@@ -33,6 +33,26 @@ pub spec fn rules_hold(scene: Scene, positions: [Point]) -> Bool {
     and pins_hold(scene, positions)
     and alignments_hold(scene, positions)
     and frames_hold(scene, positions)
+}
+
+// Whether any positions at all keep the rules, wherever they are and whatever they overlap.
+pub spec fn can_hold(scene: Scene) -> Bool {
+  any positions: [Point] { rules_hold(scene, positions) }
+}
+
+// Whether a refusal names a box that has the kind of trouble that it says.
+pub spec fn is_apt(scene: Scene, problem: Problem) -> Bool {
+  match problem {
+    :no_such_box(box) => box >= scene.boxes.size
+      and ((any each in scene.boxes { each.frame == box }) or is_in_a_set(scene, box))
+    :inside_itself(box) => scene.is_within(box, box, scene.boxes.size)
+    :cannot_align(box) => is_in_a_set(scene, box)
+    :cannot_fit(box) => box < scene.boxes.size and scene.boxes[box].frame is not none
+  }
+}
+
+spec fn is_in_a_set(scene: Scene, box: Size) -> Bool {
+  any set in scene.alignments { set.boxes.has(box) }
 }
 
 pub spec fn pins_hold(scene: Scene, positions: [Point]) -> Bool {

@@ -75,6 +75,8 @@ fn depth(scene: Scene, plan: Plan, clash: Clash) -> Int {
 // Swapping two boxes spoils the picture that the user knows, and in a crowd it tangles the later
 // separations, so it's only done if there's no other way.
 fn cheapest_way(scene: Scene, plan: Plan, clash: Clash) -> Way? {
+  proved require plan.is_solved()
+
   var cheapest: Way? = none, lowest = F64.infinity()
   all_ways = ways(scene, plan, clash).sorted_by(each => (each.swaps(scene), each.shortfall))
   for way in all_ways {

@@ -15,14 +15,20 @@ spec fn Solver.is_intact(self) -> Bool {
   }
 }
 
-// Each strut is listed at both of its ends.
+// Each strut is listed at both of its ends, and nowhere else.
 spec fn Solver.is_linked(self) -> Bool {
-  every i, strut in @struts {
+  (every i, strut in @struts {
     strut.separation.before < @nodes.size
       and strut.separation.after < @nodes.size
       and @nodes[strut.separation.before].struts.has(i)
       and @nodes[strut.separation.after].struts.has(i)
-  }
+  })
+    and every i, node in @nodes {
+      every strut in node.struts {
+        strut < @struts.size
+          and (@struts[strut].separation.before == i or @struts[strut].separation.after == i)
+      }
+    }
 }
 
 spec fn Solver.is_queue_right(self) -> Bool {
