@@ -47,9 +47,7 @@ pub fn separate(scene: Scene) -> Layout fails Problem {
     return Layout { positions: homes, unresolved: [] }
   }
 
-  // The search isn't proved, so nothing about its answer is taken on trust.
   positions = arrange(scene)
-  if not keeps_rules(scene, positions) { panic("nudge broke a pin, an alignment or a frame") }
   Layout { unresolved: sorted_clashes(scene, positions), positions }
 }
 

@@ -4,7 +4,7 @@ import ./jump { Ties }
 import ./plan { Plan }
 import ./repack { repack }
 import ./rescue { free_trapped, recall_strays }
-import ./rules { can_hold, is_apt }
+import ./rules { can_hold, is_apt, rules_hold }
 import ./scene { Point, Problem, Scene }
 import ./settle { settle }
 import ./spread { spread }
@@ -12,6 +12,7 @@ import ./spread { spread }
 pub fn arrange(scene: Scene) -> List<Point> fails Problem {
   proved require scene.is_well_formed()
   claim if fails problem { not can_hold(scene) and is_apt(scene, problem) }
+  claim if succeeds { rules_hold(scene, result) }
 
   start = Plan.new(scene)
   var plan = copy start
@@ -21,6 +22,8 @@ pub fn arrange(scene: Scene) -> List<Point> fails Problem {
   ties = Ties.new(scene)
   var positions = plan.positions()
   loop {
+    invariant rules_hold(scene, positions)
+
     positions = settle(scene, start, plan, positions)
     has_moved = free_trapped(scene, ties, edit positions)
       or repack(scene, ties, edit positions)

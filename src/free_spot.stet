@@ -8,6 +8,8 @@ internal data Area { x: Span, y: Span }
 
 // The edges of `bounds` and of the obstacles are free.
 internal fn nearest_free(target: Point, bounds: Area, take obstacles: List<Area>) -> Point? {
+  claim if result is some(spot) { bounds.x.has(spot.x) and bounds.y.has(spot.y) }
+
   obstacles.sort_by_int(each => each.x.low)
 
   // The nearest point is level with the target or with an edge.
@@ -19,6 +21,8 @@ internal fn nearest_free(target: Point, bounds: Area, take obstacles: List<Area>
 
   var best: Point? = none
   for y in rows {
+    invariant if best is some(spot) { bounds.x.has(spot.x) and bounds.y.has(spot.y) }
+
     if best is some(point)
         and Point { x: target.x, y }.distance_squared(target) >= point.distance_squared(target) {
       break
@@ -65,7 +69,7 @@ fn blocked_around(x: Int, y: Int, obstacles: [Area]) -> Span {
   if run.surrounds(x) { run } else { Span { low: x, high: x } }
 }
 
-fn Span.has(self, place: Int) -> Bool { @low <= place <= @high }
+internal fn Span.has(self, place: Int) -> Bool { @low <= place <= @high }
 
 fn Span.surrounds(self, place: Int) -> Bool { @low < place < @high }
 

@@ -1,7 +1,10 @@
 // Lifts a box out, with all that's tied to it, and finds the free spot that's nearest to its home.
 
 import ./free_spot { Area, Span, nearest_free }
+import ./rules { rules_hold }
 import ./scene { Axis, Point, Scene }
+
+part proofs/jump
 
 const no_shift = Span { low: 0, high: 0 }
 
@@ -16,10 +19,25 @@ internal type Tried { sets: Set<(Size, Int, Size)> = Set() }
 internal fn Tried.new() -> Tried { Tried {} }
 
 // After a jump, its boxes clash with none of the others, and every rule still holds.
-internal data Jump { boxes: List<Size>, shift: Point, price: i128, resolves_a_clash: Bool }
+internal data Jump { boxes: Set<Size>, shift: Point, price: i128, resolves_a_clash: Bool }
 
-internal fn Jump.apply(self, edit positions: [Point]) {
-  for box in @boxes { positions[box] = positions[box].plus(@shift) }
+internal fn shift_together(edit positions: [Point], moving: Set<Size>, shift: Point) {
+  claim is_shifted(old positions, positions, moving, shift)
+  claim every scene: Scene {
+    if rules_hold(scene, old positions) and may_shift(scene, old positions, moving, shift) {
+      rules_hold(scene, positions)
+    }
+  }
+
+  for box in moving {
+    invariant every i, at in positions {
+      moves = moving.has(i) and not _rest.has(i)
+      at.x == (old positions)[i].x + (if moves { shift.x } else { 0 })
+        and at.y == (old positions)[i].y + (if moves { shift.y } else { 0 })
+    }
+
+    positions[box] = positions[box].plus(shift)
+  }
 }
 
 // Returns the best jump in any direction, and the best along each axis. A box that's aligned on one
@@ -31,9 +49,14 @@ internal fn jumps(
   box: Size,
   edit tried: Tried,
 ) -> List<Jump> {
+  proved require ties.are_of(scene) and positions.size == scene.boxes.size
+  claim every jump in result { may_shift(scene, positions, jump.boxes, jump.shift) }
+
   var found = List<Jump>(), most: Size? = none
   choices: List<List<Axis>> = [[:x, :y], [:x], [:y]]
   for choice, axes in choices {
+    invariant every jump in found { may_shift(scene, positions, jump.boxes, jump.shift) }
+
     moving = ties.moving_with(scene, box, axes) else continue
     if moving.size == most { continue }  // These same boxes have had the run of both axes.
     if axes.size == 2 { most = moving.size }
@@ -53,6 +76,9 @@ internal fn first_fit(
   moving: Set<Size>,
   lifted: Set<Size>,
 ) -> Point? {
+  proved require is_closed(scene, moving, [:x, :y]) and positions.size == scene.boxes.size
+  claim if result is some(shift) { may_shift(scene, positions, moving, shift) }
+
   bounds = allowed_area(scene, positions, moving, Axis.all)
 
   // From this far above, one step down is further than any step across a frame.
@@ -61,6 +87,9 @@ internal fn first_fit(
 }
 
 fn best_jump(scene: Scene, positions: [Point], moving: Set<Size>, axes: [Axis]) -> Jump? {
+  proved require is_closed(scene, moving, axes) and positions.size == scene.boxes.size
+  claim if result is some(jump) { may_shift(scene, positions, jump.boxes, jump.shift) }
+
   bounds = allowed_area(scene, positions, moving, axes)
   target = Point {
     x: homeward(scene, positions, moving, :x),
@@ -84,7 +113,7 @@ fn best_jump(scene: Scene, positions: [Point], moving: Set<Size>, axes: [Axis]) 
       - scene.boxes[box].cost_at(positions[box])
   }
 
-  Jump { boxes: moving.keys(), shift, price, resolves_a_clash }
+  Jump { boxes: moving, shift, price, resolves_a_clash }
 }
 
 // The shifts in an area at which a moving box would clash with one that hasn't been lifted out.
@@ -134,10 +163,20 @@ fn allowed_shifts(
   axes: [Axis],
   axis: Axis,
 ) -> Span {
+  claim if axes.has(axis) {
+    every box in moving { stays_framed(scene, positions, moving, box, axis, result) }
+  } else {
+    result == no_shift
+  }
+
   if not axes.has(axis) { return no_shift }
 
   var allowed = Span { low: Int.min_value(), high: Int.max_value() }
   for box in moving {
+    invariant every each in moving {
+      _rest.has(each) or stays_framed(scene, positions, moving, each, axis, allowed)
+    }
+
     frame = scene.boxes[box].frame else continue
     if moving.has(frame) { continue }
     to_wall = positions[frame].on(axis) - positions[box].on(axis)
@@ -161,14 +200,28 @@ fn homeward(scene: Scene, positions: [Point], moving: Set<Size>, axis: Axis) -> 
 }
 
 internal fn Ties.new(scene: Scene) -> Ties {
+  claim result.are_of(scene)
+
   empty = List.filled(scene.boxes.size, List<Size>())
   var ties = Ties { contents: empty, alignments: empty }
   for index, box in scene.boxes {
+    invariant ties.contents.size == scene.boxes.size
+    invariant every i in 0..index { ties.has_content(scene, i) }
+
     if box.frame is some(frame) { ties.contents[frame].push(index) }
   }
 
   for index, alignment in scene.alignments {
-    for box in alignment.boxes { ties.alignments[box].push(index) }
+    invariant ties.alignments.size == scene.boxes.size
+    invariant every i in 0..index { ties.has_members(scene.alignments[i].boxes, i) }
+
+    for done, box in alignment.boxes {
+      invariant ties.alignments.size == scene.boxes.size
+      invariant every i in 0..index { ties.has_members(scene.alignments[i].boxes, i) }
+      invariant ties.has_members(alignment.boxes[..done], index)
+
+      ties.alignments[box].push(index)
+    }
   }
 
   ties
@@ -176,12 +229,26 @@ internal fn Ties.new(scene: Scene) -> Ties {
 
 // Returns a box with all that has to follow it along some axes, or none if any of that is pinned.
 internal fn Ties.moving_with(self, scene: Scene, start: Size, axes: [Axis]) -> Set<Size>? {
+  proved require @are_of(scene)
+  claim if result is some(found) { is_closed(scene, found, axes) }
+
   var moving = Set<Size>(), followed = Set<Size>(), waiting: List<Size> = [start]
   while waiting.pop() is some(box) {
+    invariant are_loose(scene, moving) and has_contents(scene, moving, waiting)
+    invariant has_sets(scene, followed, moving, waiting)
+    invariant every each in moving { follows_sets_of(scene, each, followed, axes) }
+
     if scene.boxes[box].is_pinned { return none }
     if not moving.add(box) { continue }
     waiting.extend(@contents[box])
-    for index in @alignments[box] {
+    for done, index in @alignments[box] {
+      invariant has_contents(scene, moving, waiting) and has_sets(scene, followed, moving, waiting)
+      invariant every each in moving { each == box or follows_sets_of(scene, each, followed, axes) }
+      invariant every i in @alignments[box][..done] {
+        i < scene.alignments.size
+          and (followed.has(i) or not axes.has(scene.alignments[i].edge.axis()))
+      }
+
       alignment = scene.alignments[index]
       if axes.has(alignment.edge.axis()) and followed.add(index) { waiting.extend(alignment.boxes) }
     }

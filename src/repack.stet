@@ -1,7 +1,8 @@
 // The last resort for a tight frame, whose free space may be in scraps that are each too small to
 // use. Its group is lifted out and packed into the top left corner. Settling then loosens it again.
 
-import ./jump { Ties, first_fit }
+import ./jump { Ties, first_fit, is_closed, shift_together }
+import ./rules { rules_hold }
 import ./scene { Axis, Point, Scene }
 import ./sweep
 
@@ -10,6 +11,9 @@ data Piece { box: Size, moving: Set<Size> }
 
 // Returns whether it moved anything. If it did, it has resolved a clash and made none.
 internal fn repack(scene: Scene, ties: Ties, edit positions: List<Point>) -> Bool {
+  proved require ties.are_of(scene) and rules_hold(scene, positions)
+  claim rules_hold(scene, positions)
+
   var rivals = List.filled(positions.size, List<Size>()), has_moved = false
   for clash in sweep.clashes(scene, positions) {
     rivals[clash.first].push(clash.second)
@@ -17,6 +21,8 @@ internal fn repack(scene: Scene, ties: Ties, edit positions: List<Point>) -> Boo
   }
 
   for frame, members in ties.contents {
+    invariant rules_hold(scene, positions)
+
     // Packing an earlier frame may have resolved this one's clashes.
     clashing =
       members.filter(box => rivals[box].any(rival => sweep.is_clash(scene, positions, box, rival)))
@@ -39,6 +45,9 @@ internal fn repack(scene: Scene, ties: Ties, edit positions: List<Point>) -> Boo
 
 // Returns none if a box is pinned, or tied to anything outside itself. Those stay where they are.
 fn loose_piece(scene: Scene, ties: Ties, box: Size) -> Piece? {
+  proved require ties.are_of(scene)
+  claim if result is some(piece) { piece.is_whole(scene) }
+
   moving = try ties.moving_with(scene, box, Axis.all)
   if moving.all(each => each == box or scene.is_inside(each, box)) {
     Piece { box, moving }
@@ -55,8 +64,14 @@ fn area(scene: Scene, box: Size) -> i128 { i128(scene.pitch(box, :x)) * scene.pi
 
 // Cuts the pieces into rows as wide as the frame, by where their homes are.
 fn in_reading_order(scene: Scene, frame: Size, pieces: [Piece]) -> List<Piece> {
+  claim if are_whole(scene, pieces) { are_whole(scene, result) }
+
   var rows = List<List<Piece>>(), room = 0
   for piece in pieces.sorted_by(each => scene.boxes[each.box].y) {
+    invariant if are_whole(scene, pieces) {
+      every row in rows { are_whole(scene, row) }
+    }
+
     width = scene.pitch(piece.box, :x)
     if rows.is_empty() or width > room {
       rows.push([])
@@ -71,15 +86,24 @@ fn in_reading_order(scene: Scene, frame: Size, pieces: [Piece]) -> List<Piece> {
 }
 
 fn pack(scene: Scene, unpacked: [Point], pieces: [Piece]) -> List<Point>? {
+  proved require are_whole(scene, pieces) and rules_hold(scene, unpacked)
+  claim if result is some(packed) { rules_hold(scene, packed) }
+
   var positions = copy unpacked, lifted = Set<Size>()
   for piece in pieces { lifted.add_all(piece.moving) }
   for piece in pieces {
+    invariant rules_hold(scene, positions)
+
     shift = try first_fit(scene, positions, piece.moving, lifted)
-    for box in piece.moving {
-      positions[box] = positions[box].plus(shift)
-      _ = lifted.swap_remove(box)
-    }
+    shift_together(edit positions, piece.moving, shift)
+    for box in piece.moving { _ = lifted.swap_remove(box) }
   }
 
   positions
+}
+
+spec fn Piece.is_whole(self, scene: Scene) -> Bool { is_closed(scene, @moving, [:x, :y]) }
+
+spec fn are_whole(scene: Scene, pieces: [Piece]) -> Bool {
+  every piece in pieces { piece.is_whole(scene) }
 }

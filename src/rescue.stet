@@ -2,19 +2,27 @@
 // or drive it the long way round. These stages mend that, by letting it jump.
 
 import bitset { BitSet }
-import ./jump { Jump, Ties, Tried, jumps }
+import ./jump { Jump, Ties, Tried, jumps, may_shift, shift_together }
+import ./rules { rules_hold }
 import ./scene { Axis, Point, Scene }
 import ./sweep
 
 // Returns whether it moved anything. Each jump resolves a clash and makes none. Outside frames
 // there's always a free spot, so if nothing moves, the clashes there can't be resolved.
 internal fn free_trapped(scene: Scene, ties: Ties, edit positions: List<Point>) -> Bool {
+  proved require ties.are_of(scene) and rules_hold(scene, positions)
+  claim rules_hold(scene, positions)
+
   var has_moved = false, stuck = BitSet.new(), tried = Tried.new()
   for clash in sweep.clashes(scene, positions) {
+    invariant rules_hold(scene, positions)
+
     if not sweep.is_clash(scene, positions, clash.first, clash.second) { continue }
 
     var options = List<Jump>()
     for box in [clash.first, clash.second] {
+      invariant every jump in options { may_shift(scene, positions, jump.boxes, jump.shift) }
+
       if stuck.has(box) { continue }
       useful = jumps(scene, ties, positions, box, edit tried).filter(each => each.resolves_a_clash)
       if useful.is_empty() { stuck.add(box) }
@@ -22,7 +30,7 @@ internal fn free_trapped(scene: Scene, ties: Ties, edit positions: List<Point>) 
     }
 
     cheapest = options.min_by(each => each.price) else continue
-    cheapest.apply(edit positions)
+    shift_together(edit positions, cheapest.boxes, cheapest.shift)
     (has_moved, tried) = (true, Tried.new())
   }
 
@@ -32,8 +40,13 @@ internal fn free_trapped(scene: Scene, ties: Ties, edit positions: List<Point>) 
 // Moves each box that has been pushed right off its home to a much nearer spot, if one is free.
 // Returns whether it moved anything.
 internal fn recall_strays(scene: Scene, ties: Ties, edit positions: List<Point>) -> Bool {
+  proved require ties.are_of(scene) and rules_hold(scene, positions)
+  claim rules_hold(scene, positions)
+
   var has_moved = false, tried = Tried.new()
   for index, box in scene.boxes {
+    invariant rules_hold(scene, positions)
+
     if Axis.all.all(
       axis => (positions[index].on(axis) - box.start(axis)).abs() <= box.length(axis)
     ) {
@@ -46,7 +59,7 @@ internal fn recall_strays(scene: Scene, ties: Ties, edit positions: List<Point>)
     // A small gain isn't worth a change of neighbors, and chasing those in a crowd takes many
     // passes.
     if -cheapest.price * 2 < box.cost_at(positions[index]) { continue }
-    cheapest.apply(edit positions)
+    shift_together(edit positions, cheapest.boxes, cheapest.shift)
     (has_moved, tried) = (true, Tried.new())
   }
 
