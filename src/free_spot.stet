@@ -10,17 +10,36 @@ internal data Area { x: Span, y: Span }
 internal fn nearest_free(target: Point, bounds: Area, take obstacles: List<Area>) -> Point? {
   claim if result is some(spot) { bounds.x.has(spot.x) and bounds.y.has(spot.y) }
 
+  // There's always room beyond the last obstacle.
+  claim if bounds.is_open() { result is not none }
+
   obstacles.sort_by_int(each => each.x.low)
 
   // The nearest point is level with the target or with an edge.
   var rows: List<Int> = [bounds.y.nearest(target.y)]
-  for each in obstacles { rows.extend([each.y.low, each.y.high]) }
+  for done, each in obstacles {
+    invariant rows.has(bounds.y.nearest(target.y))
+    invariant every i in 0..done { rows.has(obstacles[i].y.high) }
+
+    rows.extend([each.y.low, each.y.high])
+  }
+
+  spec last_row = obstacles.max_by(each => each.y.high)?.y.high else bounds.y.nearest(target.y)
+  prove rows.has(last_row) and is_clear(last_row, obstacles)
   rows.retain(y => bounds.y.has(y))
   rows.sort_by(y => ((y - target.y).abs(), y))
   rows.dedup()
 
   var best: Point? = none
-  for y in rows {
+  prove if bounds.y.is_endless() { rows.has(last_row) }
+  prove if bounds.is_open() { rows.has(bounds.y.nearest(target.y)) }
+  for done, y in rows {
+    invariant if bounds.is_open() and best is none {
+      every i in 0..done {
+        not bounds.x.is_endless() and not is_clear(rows[i], obstacles)
+      }
+    }
+
     invariant if best is some(spot) { bounds.x.has(spot.x) and bounds.y.has(spot.y) }
 
     if best is some(point)
@@ -54,8 +73,12 @@ internal fn Area.near(self, point: Point, distance: Int) -> Area {
 
 // Returns the nearest free places on each side of x in a row, which are both x if it's free.
 fn blocked_around(x: Int, y: Int, obstacles: [Area]) -> Span {
+  claim if is_clear(y, obstacles) { result == Span { low: x, high: x } }
+
   var run = Span { low: Int.min_value(), high: Int.min_value() }
   for each in obstacles {
+    invariant if is_clear(y, obstacles) { run.high == Int.min_value() }
+
     if not each.y.surrounds(y) { continue }
     if each.x.low < run.high {
       run.high = max(run.high, each.x.high)
@@ -79,4 +102,17 @@ fn Span.blocks_some_of(self, other: Span) -> Bool { @low < other.high and other.
 
 fn Span.near(self, place: Int, distance: Int) -> Span {
   Span { low: max(@low, place - distance), high: min(@high, place + distance) }
+}
+
+// Whether an area has points, and no end on at least one axis.
+internal spec fn Area.is_open(self) -> Bool {
+  @x.low <= @x.high and @y.low <= @y.high and (@x.is_endless() or @y.is_endless())
+}
+
+internal spec fn Span.is_endless(self) -> Bool {
+  @low == Int.min_value() and @high == Int.max_value()
+}
+
+spec fn is_clear(row: Int, obstacles: [Area]) -> Bool {
+  every each in obstacles { not (each.y.low < row < each.y.high) }
 }

@@ -4,7 +4,7 @@ import ./free_spot { Area, Span, nearest_free }
 import ./rules { rules_hold }
 import ./scene { Axis, Point, Scene }
 
-part proofs/jump
+part proofs/jump, proofs/held
 
 const no_shift = Span { low: 0, high: 0 }
 
@@ -90,6 +90,13 @@ fn best_jump(scene: Scene, positions: [Point], moving: Set<Size>, axes: [Axis]) 
   proved require is_closed(scene, moving, axes) and positions.size == scene.boxes.size
   claim if result is some(jump) { may_shift(scene, positions, jump.boxes, jump.shift) }
 
+  // With no frame to stop them, boxes that clash with others can always get clear.
+  claim if scene.has_no_frames()
+      and axes.size > 0
+      and not is_island(scene, positions, moving.keys()) {
+    result is some(jump) and jump.resolves_a_clash
+  }
+
   bounds = allowed_area(scene, positions, moving, axes)
   target = Point {
     x: homeward(scene, positions, moving, :x),
@@ -124,9 +131,27 @@ fn obstacles(
   lifted: Set<Size>,
   area: Area,
 ) -> List<Area> {
+  proved require positions.size == scene.boxes.size
+  spec is_watching = area.x.has(0) and area.y.has(0)
+  claim if is_watching and result.is_empty() {
+    every box in moving { has_rivals_in(scene, positions, box, lifted.keys()) }
+  }
+
   var found = List<Area>()
   for box in moving {
+    invariant if is_watching and found.is_empty() {
+      every each in moving {
+        _rest.has(each) or has_rivals_in(scene, positions, each, lifted.keys())
+      }
+    }
+
+    spec was_empty = found.is_empty()
     for other in 0..scene.boxes.size {
+      invariant if found.is_empty() { was_empty }
+      invariant if is_watching and found.is_empty() {
+        every i in 0..other { lifted.has(i) or not are_rivals(scene, positions, box, i) }
+      }
+
       obstacle = Area {
         x: clashing_shifts(scene, positions, box, other, :x),
         y: clashing_shifts(scene, positions, box, other, :y),
@@ -169,6 +194,8 @@ fn allowed_shifts(
     result == no_shift
   }
 
+  claim if axes.has(axis) and scene.has_no_frames() { result.is_endless() }
+
   if not axes.has(axis) { return no_shift }
 
   var allowed = Span { low: Int.min_value(), high: Int.max_value() }
@@ -176,6 +203,8 @@ fn allowed_shifts(
     invariant every each in moving {
       _rest.has(each) or stays_framed(scene, positions, moving, each, axis, allowed)
     }
+
+    invariant if scene.has_no_frames() { allowed.is_endless() }
 
     frame = scene.boxes[box].frame else continue
     if moving.has(frame) { continue }
@@ -205,18 +234,18 @@ internal fn Ties.new(scene: Scene) -> Ties {
   empty = List.filled(scene.boxes.size, List<Size>())
   var ties = Ties { contents: empty, alignments: empty }
   for index, box in scene.boxes {
-    invariant ties.contents.size == scene.boxes.size
+    invariant ties.contents.size == scene.boxes.size and ties.invents_no_contents(scene)
     invariant every i in 0..index { ties.has_content(scene, i) }
 
     if box.frame is some(frame) { ties.contents[frame].push(index) }
   }
 
   for index, alignment in scene.alignments {
-    invariant ties.alignments.size == scene.boxes.size
+    invariant ties.alignments.size == scene.boxes.size and ties.invents_no_members(scene)
     invariant every i in 0..index { ties.has_members(scene.alignments[i].boxes, i) }
 
     for done, box in alignment.boxes {
-      invariant ties.alignments.size == scene.boxes.size
+      invariant ties.alignments.size == scene.boxes.size and ties.invents_no_members(scene)
       invariant every i in 0..index { ties.has_members(scene.alignments[i].boxes, i) }
       invariant ties.has_members(alignment.boxes[..done], index)
 
@@ -230,18 +259,31 @@ internal fn Ties.new(scene: Scene) -> Ties {
 // Returns a box with all that has to follow it along some axes, or none if any of that is pinned.
 internal fn Ties.moving_with(self, scene: Scene, start: Size, axes: [Axis]) -> Set<Size>? {
   proved require @are_of(scene)
-  claim if result is some(found) { is_closed(scene, found, axes) }
+  claim if result is some(found) { is_closed(scene, found, axes) and found.has(start) }
+
+  // It takes along nothing that it doesn't have to.
+  claim if scene.has_no_frames() {
+    every boxes: [Size] {
+      if boxes.has(start) and can_slide(scene, boxes, axes) {
+        result is some(found) and every box in found { boxes.has(box) }
+      }
+    }
+  }
 
   var moving = Set<Size>(), followed = Set<Size>(), waiting: List<Size> = [start]
   while waiting.pop() is some(box) {
     invariant are_loose(scene, moving) and has_contents(scene, moving, waiting)
     invariant has_sets(scene, followed, moving, waiting)
     invariant every each in moving { follows_sets_of(scene, each, followed, axes) }
+    invariant moving.has(start) or waiting.has(start)
+    invariant all_follow(scene, start, axes, moving, waiting)
 
     if scene.boxes[box].is_pinned { return none }
     if not moving.add(box) { continue }
     waiting.extend(@contents[box])
     for done, index in @alignments[box] {
+      invariant moving.has(start) or waiting.has(start)
+      invariant all_follow(scene, start, axes, moving, waiting)
       invariant has_contents(scene, moving, waiting) and has_sets(scene, followed, moving, waiting)
       invariant every each in moving { each == box or follows_sets_of(scene, each, followed, axes) }
       invariant every i in @alignments[box][..done] {

@@ -183,6 +183,10 @@ pub spec fn Scene.is_well_formed(self) -> Bool {
     }
 }
 
+pub spec fn Scene.has_no_frames(self) -> Bool {
+  every box in @boxes { box.frame is none }
+}
+
 // Whether one box is at least the gap to the left of, or above, another.
 pub spec fn Scene.is_before(self, positions: [Point], a: Int, b: Int) -> Bool {
   positions[b].x - (positions[a].x + @boxes[a].width) >= @gap
