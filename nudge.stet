@@ -3,7 +3,7 @@
 pub module
 
 import ./src/arrange { arrange }
-import ./src/rules { can_hold, is_apt, keeps_rules, rules_hold }
+import ./src/rules { can_hold, is_apt, is_unavoidable, keeps_rules, rules_hold }
 import ./src/scene as model
 import ./src/sweep
 
@@ -30,6 +30,11 @@ pub fn separate(scene: Scene) -> Layout fails Problem {
   // Every pair has the gap or is listed, and no pair that has the gap is.
   claim if succeeds { scene.has_exactly(result.positions, result.unresolved) }
   claim if succeeds { model.are_in_order(result.unresolved) }
+
+  // Without frames, a pair is listed only if no positions that keep the rules could part it.
+  claim if succeeds and scene.has_no_frames() {
+    every clash in result.unresolved { is_unavoidable(scene, clash) }
+  }
 
   // Pinned boxes haven't moved, aligned ones are aligned, and groups are inside their frames.
   claim if succeeds { rules_hold(scene, result.positions) }

@@ -4,7 +4,7 @@ import ./jump { Ties }
 import ./plan { Plan }
 import ./repack { repack }
 import ./rescue { free_trapped, recall_strays }
-import ./rules { can_hold, is_apt, rules_hold }
+import ./rules { can_hold, is_apt, is_resolved, rules_hold }
 import ./scene { Point, Problem, Scene }
 import ./settle { settle }
 import ./spread { spread }
@@ -13,6 +13,7 @@ pub fn arrange(scene: Scene) -> List<Point> fails Problem {
   proved require scene.is_well_formed()
   claim if fails problem { not can_hold(scene) and is_apt(scene, problem) }
   claim if succeeds { rules_hold(scene, result) }
+  claim if succeeds and scene.has_no_frames() { is_resolved(scene, result) }
 
   start = Plan.new(scene)
   var plan = copy start

@@ -1,8 +1,8 @@
 // Lifts a box out, with all that's tied to it, and finds the free spot that's nearest to its home.
 
 import ./free_spot { Area, Span, nearest_free }
-import ./rules { rules_hold }
-import ./scene { Axis, Point, Scene }
+import ./rules { is_unavoidable, rules_hold }
+import ./scene { Axis, Clash, Point, Scene }
 
 part proofs/jump, proofs/held
 
@@ -52,16 +52,39 @@ internal fn jumps(
   proved require ties.are_of(scene) and positions.size == scene.boxes.size
   claim every jump in result { may_shift(scene, positions, jump.boxes, jump.shift) }
 
+  // If none of them helps, then nothing would.
+  spec was_futile = scene.has_no_frames() and (old tried).is_futile(scene, positions)
+  claim if was_futile and are_futile(result) {
+    tried.is_futile(scene, positions) and is_stuck(scene, positions, box)
+  }
+
   var found = List<Jump>(), most: Size? = none
   choices: List<List<Axis>> = [[:x, :y], [:x], [:y]]
   for choice, axes in choices {
     invariant every jump in found { may_shift(scene, positions, jump.boxes, jump.shift) }
+    invariant if was_futile and are_futile(found) {
+      tried.is_futile(scene, positions)
+        and (if most is some(size) { is_on_island(scene, positions, box, 0, size) })
+        and (choice <= 1 or is_held(scene, positions, box, :x))
+        and (choice <= 2 or is_held(scene, positions, box, :y))
+    }
 
     moving = ties.moving_with(scene, box, axes) else continue
+    proof held_by_island(scene, positions, box, choice, moving)
     if moving.size == most { continue }  // These same boxes have had the run of both axes.
     if axes.size == 2 { most = moving.size }
     if tried.sets.has((box, choice, moving.size)) { continue }
-    for each in moving { tried.sets.add((each, choice, moving.size)) }
+    spec earlier = tried
+    for each in moving {
+      invariant every entry in tried.sets {
+        earlier.sets.has(entry)
+          or (moving.has(entry.0) and entry.1 == choice and entry.2 == moving.size)
+      }
+
+      tried.sets.add((each, choice, moving.size))
+    }
+
+    proof found_island(scene, positions, choice, moving)
     if best_jump(scene, positions, moving, axes) is some(jump) { found.push(jump) }
   }
 

@@ -13,6 +13,7 @@ data Piece { box: Size, moving: Set<Size> }
 internal fn repack(scene: Scene, ties: Ties, edit positions: List<Point>) -> Bool {
   proved require ties.are_of(scene) and rules_hold(scene, positions)
   claim rules_hold(scene, positions)
+  claim result or positions == old positions
 
   var rivals = List.filled(positions.size, List<Size>()), has_moved = false
   for clash in sweep.clashes(scene, positions) {
@@ -21,7 +22,7 @@ internal fn repack(scene: Scene, ties: Ties, edit positions: List<Point>) -> Boo
   }
 
   for frame, members in ties.contents {
-    invariant rules_hold(scene, positions)
+    invariant rules_hold(scene, positions) and (has_moved or positions == old positions)
 
     // Packing an earlier frame may have resolved this one's clashes.
     clashing =

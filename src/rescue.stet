@@ -2,8 +2,8 @@
 // or drive it the long way round. These stages mend that, by letting it jump.
 
 import bitset { BitSet }
-import ./jump { Jump, Ties, Tried, jumps, may_shift, shift_together }
-import ./rules { rules_hold }
+import ./jump { Jump, Ties, Tried, is_stuck, jumps, may_shift, shift_together, stuck_for_good }
+import ./rules { is_resolved, is_unavoidable, rules_hold }
 import ./scene { Axis, Point, Scene }
 import ./sweep
 
@@ -12,21 +12,41 @@ import ./sweep
 internal fn free_trapped(scene: Scene, ties: Ties, edit positions: List<Point>) -> Bool {
   proved require ties.are_of(scene) and rules_hold(scene, positions)
   claim rules_hold(scene, positions)
+  claim result or positions == old positions
+  claim if scene.has_no_frames() and not result { is_resolved(scene, positions) }
 
   var has_moved = false, stuck = BitSet.new(), tried = Tried.new()
-  for clash in sweep.clashes(scene, positions) {
-    invariant rules_hold(scene, positions)
+  clashes = sweep.clashes(scene, positions)
+  for done, clash in clashes {
+    invariant rules_hold(scene, positions) and (has_moved or positions == old positions)
+    invariant if scene.has_no_frames() and not has_moved {
+      tried.is_futile(scene, positions)
+        and are_stuck(scene, positions, stuck)
+        and every i in 0..done { is_unavoidable(scene, clashes[i]) }
+    }
 
     if not sweep.is_clash(scene, positions, clash.first, clash.second) { continue }
 
     var options = List<Jump>()
-    for box in [clash.first, clash.second] {
+    for side, box in [clash.first, clash.second] {
       invariant every jump in options { may_shift(scene, positions, jump.boxes, jump.shift) }
+      invariant if scene.has_no_frames() and not has_moved and options.is_empty() {
+        tried.is_futile(scene, positions)
+          and are_stuck(scene, positions, stuck)
+          and (side < 1 or is_stuck(scene, positions, clash.first))
+          and (side < 2 or is_stuck(scene, positions, clash.second))
+      }
 
       if stuck.has(box) { continue }
       useful = jumps(scene, ties, positions, box, edit tried).filter(each => each.resolves_a_clash)
       if useful.is_empty() { stuck.add(box) }
       options.append(useful)
+    }
+
+    prove if scene.has_no_frames() and not has_moved and options.is_empty() {
+      is_unavoidable(scene, clash)
+    } by {
+      stuck_for_good(scene, positions, clash)
     }
 
     cheapest = options.min_by(each => each.price) else continue
@@ -42,10 +62,11 @@ internal fn free_trapped(scene: Scene, ties: Ties, edit positions: List<Point>) 
 internal fn recall_strays(scene: Scene, ties: Ties, edit positions: List<Point>) -> Bool {
   proved require ties.are_of(scene) and rules_hold(scene, positions)
   claim rules_hold(scene, positions)
+  claim result or positions == old positions
 
   var has_moved = false, tried = Tried.new()
   for index, box in scene.boxes {
-    invariant rules_hold(scene, positions)
+    invariant rules_hold(scene, positions) and (has_moved or positions == old positions)
 
     if Axis.all.all(
       axis => (positions[index].on(axis) - box.start(axis)).abs() <= box.length(axis)
@@ -64,4 +85,10 @@ internal fn recall_strays(scene: Scene, ties: Ties, edit positions: List<Point>)
   }
 
   has_moved
+}
+
+spec fn are_stuck(scene: Scene, positions: [Point], stuck: BitSet) -> Bool {
+  every box: Size {
+    if stuck.has(box) { is_stuck(scene, positions, box) }
+  }
 }

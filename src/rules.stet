@@ -1,7 +1,7 @@
 // Checks that pins, alignments and frames hold. What each rule means is in the spec functions
 // below.
 
-import ./scene { Edge, Point, Problem, Rect, Scene }
+import ./scene { Clash, Edge, Point, Problem, Rect, Scene }
 
 pub fn keeps_rules(scene: Scene, positions: [Point]) -> Bool {
   require positions.size == scene.boxes.size
@@ -38,6 +38,24 @@ pub spec fn rules_hold(scene: Scene, positions: [Point]) -> Bool {
 // Whether any positions at all keep the rules, wherever they are and whatever they overlap.
 pub spec fn can_hold(scene: Scene) -> Bool {
   any positions: [Point] { rules_hold(scene, positions) }
+}
+
+// Whether two boxes lack the gap in all positions that keep the rules.
+pub spec fn is_unavoidable(scene: Scene, clash: Clash) -> Bool {
+  clash.first < scene.boxes.size and clash.second < scene.boxes.size and every positions: [Point] {
+    if rules_hold(scene, positions) { scene.lacks_gap(positions, clash.first, clash.second) }
+  }
+}
+
+// Whether every clash in some positions is unavoidable.
+pub spec fn is_resolved(scene: Scene, positions: [Point]) -> Bool {
+  positions.size == scene.boxes.size and every second in 0..scene.boxes.size {
+    every first in 0..second {
+      if scene.lacks_gap(positions, first, second) {
+        is_unavoidable(scene, Clash { first, second })
+      }
+    }
+  }
 }
 
 // Whether a refusal names a box that has the kind of trouble that it says.
