@@ -9,6 +9,9 @@
   "unchanged" is for scenes that already keep their alignments and frames.
 - **What if pins, alignments and frames contradict each other,** as when a note has outgrown its
   frame? Here the call fails and names a box, and no rule is bent.
+- **May a frame leave a clash that could have been avoided?** SPEC.md only speaks of clashes that pins
+  cause, but no fast method packs every frame. Here it may, and the clash is listed. README.md says
+  how often.
 
 ## Rules that must always hold
 1. A scene with nothing wrong in it comes back unchanged.
@@ -20,6 +23,7 @@
 6. In a scene without frames, a clash is left only if my pins and alignments make it impossible
    to resolve.
 7. Boxes aren't moved for nothing, and a heavy box gives way less than a light one.
+8. My scene is refused only if an index is wrong, or no positions could keep rules 3 to 5.
 
 ## Other rules
 - The gap is measured along an axis. Two boxes that lie corner to corner clash unless one of the two
@@ -29,8 +33,10 @@
 - A box that belongs to a frame and starts outside it is brought in, or the frame comes to it.
 - Two boxes that clash are parted in the order of their centers. They change sides only if there's no
   other way, if that saves much of a long move, or if their frame is repacked.
+- A frame is repacked only while a box in its group has a clash.
 - A box with no width or height still needs the gap.
 - An alignment may be empty, or name a box twice.
-- Clashes are listed by their first index and then their second, with the lower index first.
+- Clashes are listed by their first index and then their second, with the lower index first. No pair
+  is listed twice.
 - The same scene always gets the same answer.
 - A new position may lie beyond the billion that's allowed in a scene.

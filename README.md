@@ -58,8 +58,23 @@ counting all that would be pushed. Each axis is then solved for the least sum of
 Later passes take back movement that's no longer needed, lift out a box that's trapped, and repack a
 tight frame. The movement is small, but it isn't always the least that's possible.
 
-A frame that's more than about 70% full of boxes of mixed sizes may be left with clashes that a
-cleverer packing would avoid. They're listed in `unresolved`.
+**A frame can be left with a clash that a better packing would avoid,** and no fill is known to be
+safe for all shapes. The clash is listed in `unresolved`. It has happened to five ordinary notes that
+filled 56% of their frame, and to long thin boxes that filled 31%. test/packing.stet measures it for
+5, 10 and 20 notes of mixed sizes, in a 400 by 300 frame with a gap of 8:
+
+| The notes' area, without gaps | Frames left with a clash, of those known to have a layout |
+|-|-|
+| 45% of the frame | None of 3,000 |
+| 50 to 55% | Under 1% |
+| 60% | Up to 5% |
+| 65% | 7 to 15% |
+| 70% | 30 to 76% |
+
+Repacking doesn't move a box that's pinned or aligned, so expect a frame that has those to run out
+of room sooner.
+
+## Speed
 
 | Scene | Time on one core |
 |-|-|

@@ -1,4 +1,4 @@
-import nudge { Alignment, Clash, Scene, separate }
+import nudge { Alignment, Clash, Point, Rect, Scene, separate }
 import ./plain { inside, pinned, rect, spots }
 
 type Small = Int where 0 <= it <= 12
@@ -175,6 +175,43 @@ test "boxes in different frames can be aligned, as far as the walls allow" {
   expect spots(separate(scene))[2..] == [(0, 30), (100, 30)]
   scene.boxes[1].y = 31
   expect separate(scene) fails :cannot_fit(3)
+}
+
+// Expects one clash to be left in a 400 by 300 frame, though the group has none at `corners`.
+fn expect_a_miss(gap: Int, group: List<Rect>, corners: List<(Int, Int)>) {
+  scene = Scene { boxes: [rect(0, 0, 400, 300)] + group.map(box => inside(0, box)), gap }
+  tidy = ([(0, 0)] + corners).map(((x, y)) => Point { x, y })
+  expect plain.keeps_rules(scene, tidy) and plain.clashes(scene, tidy) == []
+
+  layout = separate(scene)
+  plain.expect_sound(scene, layout)
+  expect layout.unresolved.size == 1
+}
+
+// README.md gives these two as limits. If packing gets better, change it along with them.
+test "five notes that fill 56% of a frame can be left with a needless clash" {
+  notes = [
+    rect(94, 210, 174, 77),
+    rect(226, 180, 106, 116),
+    rect(144, 83, 90, 114),
+    rect(65, 125, 148, 95),
+    rect(56, 80, 149, 119),
+  ]
+
+  expect_a_miss(8, notes, [(157, 0), (0, 127), (270, 85), (114, 127), (0, 0)])
+}
+
+test "so can long thin boxes that fill 31% of one" {
+  bars = [
+    rect(260, 10, 20, 230),
+    rect(250, 30, 10, 10),
+    rect(0, 50, 380, 30),
+    rect(0, 30, 380, 40),
+    rect(0, 250, 380, 10),
+    rect(150, 30, 10, 230),
+  ]
+
+  expect_a_miss(0, bars, [(380, 0), (10, 70), (0, 0), (0, 30), (10, 230), (0, 70)])
 }
 
 test "groups stay inside nested frames" (shapes: List<(Small, Small, Small, Small, Small)>) {
