@@ -160,7 +160,7 @@ test "a row of notes that have all grown keeps its order" (seed: u32, is_framed:
   expect layout.unresolved == [] and layout.positions[..12].map(at => at.x).is_sorted()
 }
 
-// About half of these can't hold, and many of the rest only just can.
+// The frames are tight, so that many of these scenes only just hold, or only just fail to.
 test "a scene is refused exactly if its rules contradict each other" (seed: u32) {
   var rng = random.new(seed)
   for _ in 0..20 {
@@ -187,4 +187,38 @@ test "a scene is refused exactly if its rules contradict each other" (seed: u32)
       expect not is_answered(scene)
     }
   }
+}
+
+// A length of any scale, and often at the very end of that scale.
+fn any_length(edit rng: random.Rng) -> Int {
+  most = [1, 3, 1000, 125_000_000, 1_000_000_000][rng.below(5)]
+  if rng.chance(0.5) { most - rng.below(2) } else { rng.between(0, most) }
+}
+
+// The solver's forces are floats, and no proof says that their errors can't make it panic or loop.
+test "a scene that mixes the largest numbers with the smallest is answered" (seed: u32) {
+  var rng = random.new(seed)
+  var scene = Scene { boxes: [], gap: any_length(edit rng) }
+  for index in 0..14 {
+    var box = Rect {
+      x: any_length(edit rng) - any_length(edit rng),
+      y: any_length(edit rng) - any_length(edit rng),
+      width: any_length(edit rng),
+      height: any_length(edit rng),
+      weight: [1, 3, 999_999, 1_000_000][rng.below(4)],
+      is_pinned: rng.chance(0.2),
+    }
+
+    if index > 0 and rng.chance(0.3) {
+      frame = rng.below(index)
+      box.width = rng.between(0, scene.boxes[frame].width)
+      box.height = rng.between(0, scene.boxes[frame].height)
+      box = inside(frame, Rect { ..box, is_pinned: false })
+    }
+
+    scene.boxes.push(box)
+  }
+
+  align_some(edit rng, edit scene)
+  plain.expect_sound(scene, separate(scene))
 }
