@@ -58,6 +58,8 @@ pub fn separate(scene: Scene) -> Layout fails Problem {
 
 // Returns the pairs that lack the gap as the scene stands, in order of their indexes.
 pub fn clashes(scene: Scene) -> List<Clash> fails Problem {
+  claim never panics
+  claim terminates
   claim succeeds == scene.is_well_formed()
   claim if fails problem { is_apt(scene, problem) }
   claim if succeeds { scene.has_exactly(scene.homes(), result) }
