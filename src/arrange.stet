@@ -23,6 +23,7 @@ pub fn arrange(scene: Scene) -> List<Point> fails Problem {
   ties = Ties.new(scene)
   var positions = plan.positions()
   loop {
+    // Every stage is given positions that keep the rules, and leaves them so.
     invariant rules_hold(scene, positions)
 
     positions = settle(scene, start, plan, positions)

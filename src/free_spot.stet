@@ -17,13 +17,9 @@ internal fn nearest_free(target: Point, bounds: Area, take obstacles: List<Area>
 
   // The nearest point is level with the target or with an edge.
   var rows: List<Int> = [bounds.y.nearest(target.y)]
-  for done, each in obstacles {
-    invariant rows.has(bounds.y.nearest(target.y))
-    invariant every i in 0..done { rows.has(obstacles[i].y.high) }
+  for each in obstacles { rows.extend([each.y.low, each.y.high]) }
 
-    rows.extend([each.y.low, each.y.high])
-  }
-
+  // Nothing blocks the row at the lowest edge of all.
   spec last_row = obstacles.max_by(each => each.y.high)?.y.high else bounds.y.nearest(target.y)
   prove rows.has(last_row) and is_clear(last_row, obstacles)
   rows.retain(y => bounds.y.has(y))
@@ -32,15 +28,12 @@ internal fn nearest_free(target: Point, bounds: Area, take obstacles: List<Area>
 
   var best: Point? = none
   prove if bounds.y.is_endless() { rows.has(last_row) }
-  prove if bounds.is_open() { rows.has(bounds.y.nearest(target.y)) }
   for done, y in rows {
     invariant if bounds.is_open() and best is none {
       every i in 0..done {
         not bounds.x.is_endless() and not is_clear(rows[i], obstacles)
       }
     }
-
-    invariant if best is some(spot) { bounds.x.has(spot.x) and bounds.y.has(spot.y) }
 
     if best is some(point)
         and Point { x: target.x, y }.distance_squared(target) >= point.distance_squared(target) {
@@ -77,8 +70,6 @@ fn blocked_around(x: Int, y: Int, obstacles: [Area]) -> Span {
 
   var run = Span { low: Int.min_value(), high: Int.min_value() }
   for each in obstacles {
-    invariant if is_clear(y, obstacles) { run.high == Int.min_value() }
-
     if not each.y.surrounds(y) { continue }
     if each.x.low < run.high {
       run.high = max(run.high, each.x.high)

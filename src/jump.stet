@@ -61,7 +61,6 @@ internal fn jumps(
   var found = List<Jump>(), most: Size? = none
   choices: List<List<Axis>> = [[:x, :y], [:x], [:y]]
   for choice, axes in choices {
-    invariant every jump in found { may_shift(scene, positions, jump.boxes, jump.shift) }
     invariant if was_futile and are_futile(found) {
       tried.is_futile(scene, positions)
         and (if most is some(size) { is_on_island(scene, positions, box, 0, size) })
@@ -162,15 +161,7 @@ fn obstacles(
 
   var found = List<Area>()
   for box in moving {
-    invariant if is_watching and found.is_empty() {
-      every each in moving {
-        _rest.has(each) or has_rivals_in(scene, positions, each, lifted.keys())
-      }
-    }
-
-    spec was_empty = found.is_empty()
     for other in 0..scene.boxes.size {
-      invariant if found.is_empty() { was_empty }
       invariant if is_watching and found.is_empty() {
         every i in 0..other { lifted.has(i) or not are_rivals(scene, positions, box, i) }
       }
@@ -223,12 +214,6 @@ fn allowed_shifts(
 
   var allowed = Span { low: Int.min_value(), high: Int.max_value() }
   for box in moving {
-    invariant every each in moving {
-      _rest.has(each) or stays_framed(scene, positions, moving, each, axis, allowed)
-    }
-
-    invariant if scene.has_no_frames() { allowed.is_endless() }
-
     frame = scene.boxes[box].frame else continue
     if moving.has(frame) { continue }
     to_wall = positions[frame].on(axis) - positions[box].on(axis)
@@ -257,7 +242,6 @@ internal fn Ties.new(scene: Scene) -> Ties {
   empty = List.filled(scene.boxes.size, List<Size>())
   var ties = Ties { contents: empty, alignments: empty }
   for index, box in scene.boxes {
-    invariant ties.contents.size == scene.boxes.size and ties.invents_no_contents(scene)
     invariant every i in 0..index { ties.has_content(scene, i) }
 
     if box.frame is some(frame) { ties.contents[frame].push(index) }
@@ -268,8 +252,6 @@ internal fn Ties.new(scene: Scene) -> Ties {
     invariant every i in 0..index { ties.has_members(scene.alignments[i].boxes, i) }
 
     for done, box in alignment.boxes {
-      invariant ties.alignments.size == scene.boxes.size and ties.invents_no_members(scene)
-      invariant every i in 0..index { ties.has_members(scene.alignments[i].boxes, i) }
       invariant ties.has_members(alignment.boxes[..done], index)
 
       ties.alignments[box].push(index)

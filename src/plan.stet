@@ -17,14 +17,12 @@ internal fn Plan.new(scene: Scene) -> Plan fails Problem {
 
   var plan = Plan { x: solver_for(scene, :x), y: solver_for(scene, :y) }
   for done, alignment in scene.alignments {
-    invariant plan.is_solved()
     invariant every positions: [Point] {
       plan.allows(positions) == keeps_first_sets(scene, positions, done)
     }
 
     edge = alignment.edge
     for index in 1..alignment.boxes.size {
-      invariant plan.is_solved()
       invariant every positions: [Point] {
         plan.allows(positions)
           == (keeps_first_sets(scene, positions, done)
@@ -40,7 +38,6 @@ internal fn Plan.new(scene: Scene) -> Plan fails Problem {
   }
 
   for index, box in scene.boxes {
-    invariant plan.is_solved()
     invariant every positions: [Point] {
       plan.allows(positions) == keeps_first_frames(scene, positions, index)
     }

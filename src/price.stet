@@ -62,7 +62,6 @@ fn Solver.reach(
   var reached = List<Reached>(), seen = BitSet.new(), frontier = Heap<Reached>()
   frontier.push(Reached { node: start, slack: 0 }, is_sooner)
   while frontier.pop(is_sooner) is some(next) {
-    invariant every each in reached { @is_pushed(each, start, direction, distance) }
     invariant every each in frontier.items() { @is_pushed(each, start, direction, distance) }
 
     if next.node == other_end { return none }
@@ -71,8 +70,6 @@ fn Solver.reach(
     if @nodes[next.node].body.is_pinned { continue }
 
     for strut in @nodes[next.node].struts {
-      invariant every each in frontier.items() { @is_pushed(each, start, direction, distance) }
-
       separation = @struts[strut].separation
       node = if direction > 0 { separation.after } else { separation.before }
       if seen.has(node) { continue }

@@ -22,8 +22,6 @@ internal fn repack(scene: Scene, ties: Ties, edit positions: List<Point>) -> Boo
   }
 
   for frame, members in ties.contents {
-    invariant rules_hold(scene, positions) and (has_moved or positions == old positions)
-
     // Packing an earlier frame may have resolved this one's clashes.
     clashing =
       members.filter(box => rivals[box].any(rival => sweep.is_clash(scene, positions, box, rival)))
@@ -93,8 +91,6 @@ fn pack(scene: Scene, unpacked: [Point], pieces: [Piece]) -> List<Point>? {
   var positions = copy unpacked, lifted = Set<Size>()
   for piece in pieces { lifted.add_all(piece.moving) }
   for piece in pieces {
-    invariant rules_hold(scene, positions)
-
     shift = try first_fit(scene, positions, piece.moving, lifted)
     shift_together(edit positions, piece.moving, shift)
     for box in piece.moving { _ = lifted.swap_remove(box) }

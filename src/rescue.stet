@@ -66,8 +66,6 @@ internal fn recall_strays(scene: Scene, ties: Ties, edit positions: List<Point>)
 
   var has_moved = false, tried = Tried.new()
   for index, box in scene.boxes {
-    invariant rules_hold(scene, positions) and (has_moved or positions == old positions)
-
     if Axis.all.all(
       axis => (positions[index].on(axis) - box.start(axis)).abs() <= box.length(axis)
     ) {

@@ -19,12 +19,8 @@ internal fn settle(
 
   var best = positions, known = Axis.all.map(axis => plan.on(axis).separations())
   loop {
-    invariant if start.allows(old positions) { start.allows(best) }
-
     var has_improved = false
     for axis in Axis.all {
-      invariant if start.allows(old positions) { start.allows(best) }
-
       slid = slide(scene, start.on(axis), edit known[Int(axis)], best, axis)
       if cost(scene, slid) < cost(scene, best) { (best, has_improved) = (slid, true) }
     }
@@ -53,13 +49,7 @@ fn slide(
 
   var added = 0
   loop {
-    invariant solver.is_sound() and solver.size() == (old solver).size()
-    invariant every places: [Int] {
-      if solver.allows(places) { (old solver).allows(places) }
-    }
-
     for separation in known[added..] {
-      invariant solver.is_sound() and solver.size() == (old solver).size()
       invariant every places: [Int] {
         if solver.allows(places) { (old solver).allows(places) }
       }

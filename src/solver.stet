@@ -168,8 +168,6 @@ fn Solver.tree(self, root: Size, other_end: Size, direction: Int) -> Tree {
   var branches: List<Branch> = [Branch { node: root, parent: 0, strut: @struts.size, share: 0.0 }]
   var weight = 0.0, pin: Size? = none, far_end: Size? = none, at = 0
   while at < branches.size {
-    invariant at <= branches.size and branches.size > 0 and branches[0].node == root
-    invariant far_end is none
     invariant if pin is none {
       every i in 0..at { @is_loose_node(branches[i].node) }
     }
@@ -183,10 +181,7 @@ fn Solver.tree(self, root: Size, other_end: Size, direction: Int) -> Tree {
       break
     }
 
-    spec known = branches
     for strut in node.pushing {
-      invariant known.is_prefix_of(branches)
-
       if strut == branch.strut { continue }
       child = @struts[strut].separation.other_end(branch.node)
       branches.push(Branch { node: child, parent: at, strut, share: 0.0 })
@@ -195,7 +190,6 @@ fn Solver.tree(self, root: Size, other_end: Size, direction: Int) -> Tree {
     at += 1
   }
 
-  spec found = branches
   sink = far_end else pin
   if sink is some(index) {
     branches[index].share = 1.0
@@ -204,9 +198,6 @@ fn Solver.tree(self, root: Size, other_end: Size, direction: Int) -> Tree {
   }
 
   for index in reverse 1..branches.size {
-    invariant branches.size == found.size
-    invariant every i, branch in branches { branch.node == found[i].node }
-
     branches[branches[index].parent].share += branches[index].share
   }
 
@@ -243,8 +234,6 @@ fn Solver.push(edit self, tree: Tree, force: F64) {
   claim @is_intact() and @has_problem_of(old self) and @loses_none_of(old self)
 
   for index in 1..tree.branches.size {
-    invariant @is_intact() and @has_problem_of(old self) and @loses_none_of(old self)
-
     branch = tree.branches[index]
     @struts[branch.strut].force += @rate(tree, branch) * force
   }
@@ -267,7 +256,6 @@ fn Solver.shift(edit self, tree: Tree, steps: Int, fraction: F64) {
   }
 
   for branch in tree.branches {
-    invariant @is_intact() and @has_problem_of(old self)
     invariant every i, node in @nodes {
       node.position == (old @nodes)[i].position
         or (steps != 0 and any each in tree.branches { each.node == i })
@@ -281,13 +269,9 @@ fn Solver.shift(edit self, tree: Tree, steps: Int, fraction: F64) {
   spec moved = self
   for done, branch in tree.branches {
     invariant @is_intact() and @has_problem_of(moved) and @loses_none_of(moved)
-    invariant identical(@nodes, moved.nodes)
     invariant every i in 0..done { @watches_all_at(tree.branches[i].node) }
 
-    spec earlier = self
     for index in 0..@nodes[branch.node].struts.size {
-      invariant @is_intact() and @has_problem_of(earlier) and @loses_none_of(earlier)
-      invariant identical(@nodes, moved.nodes)
       invariant every i in 0..index { @is_watched(@nodes[branch.node].struts[i]) }
 
       @queue_if_unmet(@nodes[branch.node].struts[index])
@@ -302,8 +286,6 @@ fn Solver.release(edit self, strut: Size) {
   separation = @struts[strut].separation
   @struts[strut].force = 0.0
   for node in [separation.before, separation.after] {
-    invariant @is_intact() and @has_problem_of(old self) and @loses_none_of(old self)
-
     @nodes[node].pushing.retain(each => each != strut)
   }
 }

@@ -31,8 +31,6 @@ internal fn spread(scene: Scene, edit plan: Plan) {
     // Parting two frames parts all that's in them, so the outermost clashes go first.
     clashes.sort_by_int(clash => scene.level(clash.first) + scene.level(clash.second))
     for clash in clashes {
-      invariant plan.is_solved() and plan.is_within(old plan)
-
       if is_parted(scene, plan, clash) { continue }
 
       if cheapest_way(scene, plan, clash) is some(way) {

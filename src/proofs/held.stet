@@ -123,10 +123,6 @@ proof fn held_by_island(
   } by {
     pigeonhole(moving.keys(), each => each, island)
   }
-
-  prove every island: [Size] {
-    if can_slide(scene, island, axes_of(0)) { can_slide(scene, island, axes_of(choice)) }
-  }
 }
 
 // Take any other positions that keep the rules. The boxes that have gone as far as a held box has
