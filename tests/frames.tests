@@ -229,4 +229,8 @@ test "groups stay inside nested frames" (shapes: List<(Small, Small, Small, Smal
   layout = separate(scene)
   plain.expect_sound(scene, layout)
   plain.expect_settled(scene, layout)
+
+  // A loose box outside the frames always has somewhere to go. Only box 0 is pinned.
+  is_held = List.filled_by(scene.boxes.size, box => box == 0 or scene.boxes[box].frame is not none)
+  expect layout.unresolved.all(clash => is_held[clash.first] and is_held[clash.second])
 }
