@@ -88,19 +88,30 @@ of room sooner.
 
 ## What's proved
 
-For every call that returns:
+These hold for every call that ends without a panic. The claims are in nudge.stet.
+- `separate` answers, however the boxes clash, unless an index is wrong or no positions at all could
+  keep the pins, alignments and frames. Those scenes it always refuses, and it names a box of the
+  right kind, such as one that has a frame for `:cannot_fit`.
+- Pinned boxes haven't moved, aligned boxes have exactly the same coordinate, and groups are inside
+  their frames. That's proved of the search itself, so there's no check of its answer at run time.
 - Every pair has the gap or is listed as unresolved, apart from a frame and what's inside it. No pair
-  that has the gap is listed. `clashes` is exact in the same way.
+  that has the gap is listed. The list is in order, and has no pair twice.
+- In a scene without frames, a pair is listed only if no positions that keep the pins and alignments
+  could give it the gap.
 - A scene that has no clashes, and already keeps its alignments and frames, comes back unchanged.
 
-**Checked on every call:** pinned boxes haven't moved, aligned boxes have exactly the same coordinate,
-and groups are inside their frames. The check is proved to say just that, and `separate` panics
-rather than return an answer that fails it.
+`clashes` lists exactly the pairs that lack the gap, in order and once each, and refuses only a wrong
+index. It's also proved to end and never to panic, unless memory runs out.
+
+The proofs take the word of Stet's own libraries for what their sorts, sets and heaps do.
 
 **Only tested:**
-- That clashes get resolved. In a scene without frames, a pair is left only if pins and alignments
-  lock it on both axes.
-- That movement is small. Each axis gets the best whole positions for its separations, no box could
-  step toward its home along an axis, a crowded row keeps its order, and a stack stays compact.
-- That a scene is refused as contradictory only when it is.
-- That `separate` ends, and doesn't panic.
+- That `separate` ends, and doesn't panic. Its indexes and sums are guarded at run time. Its solver
+  works out forces in floats, and panics if it finds that its separations contradict each other. No
+  tested scene has done that, including ones that mix the largest numbers with the smallest.
+- That clashes get resolved in a scene that has any frame. A loose box outside the frames gets clear,
+  and a group does within the limits above.
+- That movement is small. Each axis gets the best whole positions for its separations, a heavy box
+  gives way less, a trapped box takes its cheapest jump, no box could step toward its home along an
+  axis, a crowded row keeps its order, and a stack stays compact.
+- Which box a refusal names, when several are involved.
