@@ -177,19 +177,49 @@ test "boxes in different frames can be aligned, as far as the walls allow" {
   expect separate(scene) fails :cannot_fit(3)
 }
 
-// Expects one clash to be left in a 400 by 300 frame, though the group has none at `corners`.
-fn expect_a_miss(gap: Int, group: List<Rect>, corners: List<(Int, Int)>) {
-  scene = Scene { boxes: [rect(0, 0, 400, 300)] + group.map(box => inside(0, box)), gap }
-  tidy = ([(0, 0)] + corners).map(((x, y)) => Point { x, y })
+// Expects no clash to be left, after checking that the boxes would have none at `corners`.
+fn expect_resolved(scene: Scene, corners: List<(Int, Int)>) {
+  tidy = corners.map(((x, y)) => Point { x, y })
   expect plain.keeps_rules(scene, tidy) and plain.clashes(scene, tidy) == []
 
   layout = separate(scene)
   plain.expect_sound(scene, layout)
-  expect layout.unresolved.size == 1
+  expect layout.unresolved == []
 }
 
-// README.md gives these two as limits. If packing gets better, change it along with them.
-test "five notes that fill 56% of a frame can be left with a needless clash" {
+fn in_a_frame(group: List<Rect>) -> List<Rect> {
+  [rect(0, 0, 400, 300)] + group.map(box => inside(0, box))
+}
+
+test "a frame that holds a pin goes round two other pins" {
+  boxes = [
+    rect(100, 130, 260, 280),
+    inside(0, pinned(rect(120, 150, 60, 70))),
+    pinned(rect(150, 30, 120, 90)),
+    pinned(rect(180, 390, 130, 90)),
+  ]
+
+  expect_resolved(Scene { boxes }, [(-80, 130), (120, 150), (150, 30), (180, 390)])
+}
+
+test "three aligned notes are parted in a frame that has room, with no pins" {
+  scene = Scene {
+    boxes: [
+      rect(20, 20, 240, 260),
+      inside(0, rect(110, 230, 120, 30)),
+      inside(0, rect(60, 140, 120, 90)),
+      inside(0, rect(100, 60, 90, 90)),
+    ],
+    alignments: [
+      Alignment { edge: :bottom, boxes: [1, 2] },
+      Alignment { edge: :bottom, boxes: [0, 3] },
+    ],
+  }
+
+  expect_resolved(scene, [(20, 20), (140, 160), (20, 100), (100, 190)])
+}
+
+test "five notes that fill 56% of a frame are parted" {
   notes = [
     rect(94, 210, 174, 77),
     rect(226, 180, 106, 116),
@@ -198,10 +228,17 @@ test "five notes that fill 56% of a frame can be left with a needless clash" {
     rect(56, 80, 149, 119),
   ]
 
-  expect_a_miss(8, notes, [(157, 0), (0, 127), (270, 85), (114, 127), (0, 0)])
+  expect_resolved(Scene { boxes: in_a_frame(notes), gap: 8 }, [
+    (0, 0),
+    (157, 0),
+    (0, 127),
+    (270, 85),
+    (114, 127),
+    (0, 0),
+  ])
 }
 
-test "so can long thin boxes that fill 31% of one" {
+test "so are long thin boxes that fill 31% of one" {
   bars = [
     rect(260, 10, 20, 230),
     rect(250, 30, 10, 10),
@@ -211,7 +248,15 @@ test "so can long thin boxes that fill 31% of one" {
     rect(150, 30, 10, 230),
   ]
 
-  expect_a_miss(0, bars, [(380, 0), (10, 70), (0, 0), (0, 30), (10, 230), (0, 70)])
+  expect_resolved(Scene { boxes: in_a_frame(bars) }, [
+    (0, 0),
+    (380, 0),
+    (10, 70),
+    (0, 0),
+    (0, 30),
+    (10, 230),
+    (0, 70),
+  ])
 }
 
 test "groups stay inside nested frames" (shapes: List<(Small, Small, Small, Small, Small)>) {
