@@ -1,0 +1,83 @@
+// Scenes that are made by shaking up a tidy layout, so that every clash is known to be avoidable.
+
+import nudge { Alignment, Clash, Edge, Rect, Scene, separate }
+import random
+import ./plain { inside, pinned, rect }
+
+fn is_tidy(scene: Scene) -> Bool {
+  corners = plain.corners(scene)
+  plain.keeps_rules(scene, corners) and plain.clashes(scene, corners).is_empty()
+}
+
+// A frame, and boxes in it, around it and in each other, wherever they happen to fit.
+fn tidy_scene(edit rng: random.Rng, most_boxes: Size) -> Scene {
+  var scene = Scene { boxes: [rect(0, 0, 12, 12)], gap: rng.below(2) }
+  for _ in 0..150 {
+    if scene.boxes.size == most_boxes { break }
+    box = rect(rng.between(-4, 13), rng.between(-4, 13), rng.between(1, 9), rng.between(1, 9))
+    frame = if rng.chance(0.6) { 0 } else { rng.below(scene.boxes.size) }
+    scene.boxes.push(if rng.chance(0.9) { inside(frame, box) } else { box })
+    if not is_tidy(scene) { _ = scene.boxes.pop() }
+  }
+
+  // The boxes then grow, often until they have no room to spare.
+  for _ in 0..rng.below(150) {
+    var grown = copy scene
+    edit box = grown.boxes[rng.below(scene.boxes.size)]
+    if rng.chance(0.5) {
+      box.width += 1
+      box.x -= rng.below(2)
+    } else {
+      box.height += 1
+      box.y -= rng.below(2)
+    }
+
+    if grown.boxes[0] == scene.boxes[0] and is_tidy(grown) { scene = grown }
+  }
+
+  for _ in 0..rng.below(40) {
+    boxes = List.filled_by(2, _ => Size(rng.below(scene.boxes.size)))
+    scene.alignments.push(Alignment { edge: Edge.all[rng.below(6)], boxes })
+    if not is_tidy(scene) { _ = scene.alignments.pop() }
+  }
+
+  scene
+}
+
+// Pins some boxes where they are, and moves the rest.
+fn shaken(edit rng: random.Rng, take scene: Scene) -> Scene {
+  for edit box in scene.boxes {
+    box.weight = rng.between(1, 3)
+    box.is_pinned = rng.chance(0.2)
+    if box.is_pinned { continue }
+    box.x += rng.between(-5, 5)
+    box.y += rng.between(-5, 5)
+  }
+
+  scene
+}
+
+test "up to eight boxes that have a layout are left with no clash" (seed: u32) {
+  var rng = random.new(seed)
+  for _ in 0..5 {
+    tidy = tidy_scene(edit rng, rng.between(3, 8))
+    scene = shaken(edit rng, tidy)
+    layout = separate(scene)
+    plain.expect_sound(scene, layout)
+    expect layout.unresolved == []
+  }
+}
+
+test "nor are they on a large board, where another clash can't be resolved" (seed: u32) {
+  var rng = random.new(seed)
+  tidy = tidy_scene(edit rng, 8)
+  var scene = shaken(edit rng, tidy)
+
+  first = scene.boxes.size
+  scene.boxes.extend([pinned(rect(500, 0, 9, 9)), pinned(rect(505, 0, 9, 9))])
+  for index in 0..30 { scene.boxes.push(rect(index * 8, 500, 9, 9)) }
+
+  layout = separate(scene)
+  plain.expect_sound(scene, layout)
+  expect layout.unresolved == [Clash { first, second: first + 1 }]
+}
