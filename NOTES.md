@@ -10,8 +10,9 @@
 - **What if pins, alignments and frames contradict each other,** as when a note has outgrown its
   frame? Here the call fails and names a box, and no rule is bent.
 - **May a frame leave a clash that could have been avoided?** SPEC.md only speaks of clashes that pins
-  cause, but no fast method packs every frame. Here it may, and the clash is listed. README.md says
-  how often.
+  cause, but no fast method packs every frame. Here it may, once a search of up to 24 boxes and
+  2,000 tries has found no way, and the clash is listed. README.md says how often. The alternative is
+  a search with no limit, which could take hours on one crowded frame.
 
 ## Rules that must always hold
 1. A scene with nothing wrong in it comes back unchanged.
@@ -32,8 +33,9 @@
 - A box may touch its frame's edge. When a frame moves, a box inside it moves only if a wall pushes it.
 - A box that belongs to a frame and starts outside it is brought in, or the frame comes to it.
 - Two boxes that clash are parted in the order of their centers. They change sides only if there's no
-  other way, if that saves much of a long move, or if their frame is repacked.
+  other way, if that saves much of a long move, or if their frame is repacked or rearranged.
 - A frame is repacked only while a box in its group has a clash.
+- A frame that's too small for its group may still be rearranged, to leave fewer pairs in a clash.
 - A box with no width or height still needs the gap.
 - An alignment may be empty, or name a box twice.
 - Clashes are listed by their first index and then their second, with the lower index first. No pair

@@ -56,23 +56,22 @@ box is larger than its frame. Each failure holds the box's index.
 It sweeps the scene for clashes, and gives each the cheaper of a sideways and a vertical separation,
 counting all that would be pushed. Each axis is then solved for the least sum of weight × distance².
 Later passes take back movement that's no longer needed, lift out a box that's trapped, and repack a
-tight frame. The movement is small, but it isn't always the least that's possible.
+tight frame. If a clash is still left, it tries the ways to arrange the few boxes that are involved.
+The movement is small, but it isn't always the least that's possible.
 
-**A frame can be left with a clash that a better packing would avoid,** and no fill is known to be
-safe for all shapes. The clash is listed in `unresolved`. It has happened to five ordinary notes that
-filled 56% of their frame, and to long thin boxes that filled 31%. test/packing.stet measures it for
-5, 10 and 20 notes of mixed sizes, in a 400 by 300 frame with a gap of 8:
+**A crowded frame can be left with a clash that a better packing would avoid.** That last search
+gives up on a clash that involves more than 24 boxes, counting their frames and all that's aligned
+with them, or after 2,000 tries. The clash is listed in `unresolved`. test/packing.stet measures how
+often, for notes of mixed sizes in a 400 by 300 frame with a gap of 8. Of up to 1,000 frames that are
+known to have a layout, it missed:
 
-| The notes' area, without gaps | Frames left with a clash, of those known to have a layout |
-|-|-|
-| 45% of the frame | None of 3,000 |
-| 50 to 55% | Under 1% |
-| 60% | Up to 5% |
-| 65% | 7 to 15% |
-| 70% | 30 to 76% |
+| The notes' area, without gaps | 5 notes | 10 notes | 20 notes | 30 notes |
+|-|-|-|-|-|
+| 45 to 60% of the frame | None | None | None | None |
+| 65% | None | None | 1% | 21% |
+| 70% | None | Under 1% | 40% | |
 
-Repacking doesn't move a box that's pinned or aligned, so expect a frame that has those to run out
-of room sooner.
+Expect a large group to run out of room sooner if it has pinned, aligned or long thin boxes.
 
 ## Speed
 
@@ -93,7 +92,8 @@ These hold for every call that ends without a panic. The claims are in nudge.ste
   keep the pins, alignments and frames. Those scenes it always refuses, and it names a box of the
   right kind, such as one that has a frame for `:cannot_fit`.
 - Pinned boxes haven't moved, aligned boxes have exactly the same coordinate, and groups are inside
-  their frames. That's proved of the search itself, so there's no check of its answer at run time.
+  their frames. That's proved of every stage but the last search in frames, whose moves are checked
+  each time that it makes one.
 - Every pair has the gap or is listed as unresolved, apart from a frame and what's inside it. No pair
   that has the gap is listed. The list is in order, and has no pair twice.
 - In a scene without frames, a pair is listed only if no positions that keep the pins and alignments
@@ -110,7 +110,7 @@ The proofs take the word of Stet's own libraries for what their sorts, sets and 
   works out forces in floats, and panics if it finds that its separations contradict each other. No
   tested scene has done that, including ones that mix the largest numbers with the smallest.
 - That clashes get resolved in a scene that has any frame. A loose box outside the frames gets clear,
-  and a group does within the limits above.
+  up to eight boxes that have a layout are given one, and more are within the limits above.
 - That movement is small. Each axis gets the best whole positions for its separations, a heavy box
   gives way less, a trapped box takes its cheapest jump, no box could step toward its home along an
   axis, a crowded row keeps its order, and a stack stays compact.

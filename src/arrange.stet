@@ -5,9 +5,10 @@ import ./plan { Plan }
 import ./repack { repack }
 import ./rescue { free_trapped, recall_strays }
 import ./rules { can_hold, is_apt, is_resolved, rules_hold }
-import ./scene { Point, Problem, Scene }
+import ./scene { Clash, Point, Problem, Scene }
 import ./settle { settle }
 import ./spread { spread }
+import ./untangle { untangle }
 
 pub fn arrange(scene: Scene) -> List<Point> fails Problem {
   proved require scene.is_well_formed()
@@ -21,7 +22,7 @@ pub fn arrange(scene: Scene) -> List<Point> fails Problem {
 
   // Each pass but the last leaves fewer clashes, or as many with less movement, so this ends.
   ties = Ties.new(scene)
-  var positions = plan.positions()
+  var positions = plan.positions(), given_up = Set<Clash>()
   loop {
     // Every stage is given positions that keep the rules, and leaves them so.
     invariant rules_hold(scene, positions)
@@ -30,6 +31,7 @@ pub fn arrange(scene: Scene) -> List<Point> fails Problem {
     has_moved = free_trapped(scene, ties, edit positions)
       or repack(scene, ties, edit positions)
       or recall_strays(scene, ties, edit positions)
+      or untangle(scene, ties, edit positions, edit given_up)
     if not has_moved { return positions }
   }
 }

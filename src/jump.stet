@@ -261,6 +261,10 @@ internal fn Ties.new(scene: Scene) -> Ties {
   ties
 }
 
+internal fn Ties.are_aligned(self, scene: Scene, a: Size, b: Size, axis: Axis) -> Bool {
+  @alignments[a].any(set => scene.alignments[set].edge.axis() == axis and @alignments[b].has(set))
+}
+
 // Returns a box with all that has to follow it along some axes, or none if any of that is pinned.
 internal fn Ties.moving_with(self, scene: Scene, start: Size, axes: [Axis]) -> Set<Size>? {
   proved require @are_of(scene)

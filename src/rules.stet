@@ -19,7 +19,7 @@ pub fn keeps_rules(scene: Scene, positions: [Point]) -> Bool {
   )
 }
 
-fn is_in_frame(scene: Scene, positions: [Point], box: Size, frame: Size) -> Bool {
+internal fn is_in_frame(scene: Scene, positions: [Point], box: Size, frame: Size) -> Bool {
   0 <= positions[box].x - positions[frame].x <= scene.room(box, frame, :x)
     and 0 <= positions[box].y - positions[frame].y <= scene.room(box, frame, :y)
 }

@@ -7,6 +7,17 @@ import random
 const frame = Rect { x: 0, y: 0, width: 400, height: 300 }
 const gap = 8
 const trials = 1000
+const counts = [5, 10, 20, 30]
+
+// README.md's table: for each fill, the percentage of frames that may be missed with each count.
+const most_missed: List<(Int, List<Int>)> = [
+  (45, [0, 0, 0, 0]),
+  (50, [0, 0, 0, 0]),
+  (55, [0, 0, 0, 0]),
+  (60, [0, 0, 0, 0]),
+  (65, [0, 0, 2, 23]),
+  (70, [0, 1, 42]),
+]
 
 // Notes whose sides differ by up to three times, and that cover about `fill` percent of the frame.
 fn notes(edit rng: random.Rng, count: Size, fill: Int) -> List<Rect> {
@@ -50,8 +61,9 @@ fn is_before(a: Rect, b: Rect) -> Bool { a.x + a.width + gap <= b.x or a.y + a.h
 
 fn main() -> u8 {
   var is_as_said = true
-  for (fill, most_percent) in [(45, 0), (50, 1), (55, 1), (60, 5), (65, 15), (70, 76)] {
-    for count in [5, 10, 20] {
+  for (fill, limits) in most_missed {
+    for column, most_percent in limits {
+      count = counts[column]
       var resolved = 0, missed = 0
       for seed in 0..trials {
         var rng = random.new(u32(seed))
