@@ -111,11 +111,12 @@ pub fn spots(layout: Layout) -> List<(Int, Int)> {
   layout.positions.map(point => (point.x, point.y))
 }
 
-// No box could take a step toward its home without breaking a rule or making a new clash.
+// No box could go home, or take a step toward it, without breaking a rule or making a new clash.
 pub fn expect_settled(scene: Scene, layout: Layout) {
   for index, box in scene.boxes {
     at = layout.positions[index]
     for step in [
+      Point { x: box.x, y: box.y },
       Point { ..at, x: at.x + (box.x - at.x).sign() },
       Point { ..at, y: at.y + (box.y - at.y).sign() },
     ] {
