@@ -112,6 +112,6 @@ The proofs take the word of Stet's own libraries for what their sorts, sets and 
 - That clashes get resolved in a scene that has any frame. A loose box outside the frames gets clear,
   up to eight boxes that have a layout are given one, and more are within the limits above.
 - That movement is small. Each axis gets the best whole positions for its separations, a heavy box
-  gives way less, a trapped box takes its cheapest jump, no box could step toward its home along an
-  axis, a crowded row keeps its order, and a stack stays compact.
+  gives way less, a trapped box takes its cheapest jump, no box could go home or step toward it along
+  an axis, a crowded row keeps its order, and a stack stays compact.
 - Which box a refusal names, when several are involved.

@@ -1,5 +1,6 @@
 // Runs the stages that find new positions.
 
+import ./homecoming { send_home }
 import ./jump { Ties }
 import ./plan { Plan }
 import ./repack { repack }
@@ -31,6 +32,7 @@ pub fn arrange(scene: Scene) -> List<Point> fails Problem {
     has_moved = free_trapped(scene, ties, edit positions)
       or repack(scene, ties, edit positions)
       or recall_strays(scene, ties, edit positions)
+      or send_home(scene, edit positions)
       or untangle(scene, ties, edit positions, edit given_up)
     if not has_moved { return positions }
   }

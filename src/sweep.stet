@@ -18,6 +18,10 @@ pub fn is_clash(scene: Scene, positions: [Point], a: Size, b: Size) -> Bool {
     and not scene.is_inside(b, a)
 }
 
+pub fn is_new_clash(scene: Scene, before: [Point], after: [Point], a: Size, b: Size) -> Bool {
+  a != b and is_clash(scene, after, a, b) and not is_clash(scene, before, a, b)
+}
+
 // Returns every clash once, in no particular order.
 pub fn clashes(scene: Scene, positions: [Point]) -> List<Clash> {
   require positions.size == scene.boxes.size

@@ -70,7 +70,7 @@ fn without_clash(scene: Scene, ties: Ties, positions: [Point], clash: Clash) -> 
 
     movers = knot.filter(box => moved[box] != positions[box])
     for other in 0..scene.boxes.size {
-      if movers.any(box => box != other and upsets(scene, ties, positions, moved, box, other))
+      if movers.any(box => upsets(scene, ties, positions, moved, box, other))
           and not knot.has(other) {
         joining.push(other)
       }
@@ -89,7 +89,7 @@ fn upsets(
   box: Size,
   other: Size,
 ) -> Bool {
-  (sweep.is_clash(scene, after, box, other) and not sweep.is_clash(scene, before, box, other))
+  sweep.is_new_clash(scene, before, after, box, other)
     or (scene.boxes[other].frame == box and not is_in_frame(scene, after, other, box))
     or Axis.all.any(
       axis => after[box].on(axis) != before[box].on(axis)
