@@ -1,8 +1,8 @@
-// Boxes aren't moved for nothing.
+// Boxes aren't moved for nothing, and a heavy one isn't moved to spare a light one a little.
 
 import nudge { Rect, Scene, separate }
 import random
-import ./plain { pinned, rect, spots }
+import ./plain { inside, pinned, rect, spots }
 
 // Box 2 is pushed left by box 4, and down by box 1. Each separation then keeps the other in use.
 test "a box that could be at home is, though no step along one axis leads there" {
@@ -17,6 +17,32 @@ test "a box that could be at home is, though no step along one axis leads there"
   }
 
   expect spots(separate(scene)) == [(60, 50), (0, 10), (20, 30), (50, 20), (20, 80)]
+}
+
+// Box 3 is first parted from the pins, in ways that leave it no room to give.
+test "a heavy box isn't shoved aside by a light one that pins have cornered" {
+  scene = Scene {
+    boxes: [
+      Rect { ..rect(80, 100, 120, 70), weight: 1000 },
+      pinned(rect(40, 130, 20, 20)),
+      pinned(rect(90, 30, 30, 50)),
+      rect(60, 40, 110, 80),
+    ],
+  }
+
+  expect spots(separate(scene)) == [(80, 100), (40, 130), (90, 30), (120, 20)]
+}
+
+test "nor by one that's in the corner of their frame" {
+  scene = Scene {
+    boxes: [
+      pinned(rect(0, 0, 300, 200)),
+      inside(0, rect(0, 0, 100, 60)),
+      inside(0, Rect { ..rect(20, 20, 100, 60), weight: 1_000_000 }),
+    ],
+  }
+
+  expect spots(separate(scene)) == [(0, 0), (0, 80), (20, 20)]
 }
 
 // Eight notes and a few pins, which are sometimes all in a frame.
