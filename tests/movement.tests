@@ -1,6 +1,6 @@
 // Boxes aren't moved for nothing, and a heavy one isn't moved to spare a light one a little.
 
-import nudge { Rect, Scene, separate }
+import nudge { Layout, Point, Rect, Scene, separate }
 import random
 import ./plain { inside, pinned, rect, spots }
 
@@ -65,5 +65,41 @@ test "no box is left away from a home that it could go back to" (seed: u32) {
   for _ in 0..40 {
     scene = huddle(edit rng, [1, 2, 1000])
     plain.expect_settled(scene, separate(scene))
+  }
+}
+
+// Expects that putting a box at home and one other box anywhere near its own would make a clash,
+// break a rule or save less than half of what the first box's move costs.
+fn expect_no_bargain(scene: Scene, layout: Layout, box: Size, other: Size) {
+  var moved = copy layout.positions
+  moved[box] = plain.corners(scene)[box]
+  cost = plain.cost(scene, layout.positions)
+  box_cost = cost - plain.cost(scene, moved)
+  if box_cost == 0 { return }
+
+  (a, b) = (scene.boxes[box], scene.boxes[other])
+  reach = max(a.width + b.width, a.height + b.height)
+  for x in b.x - reach..=b.x + reach {
+    for y in b.y - reach..=b.y + reach {
+      moved[other] = Point { x, y }
+      if 2 * (cost - plain.cost(scene, moved)) < box_cost { continue }
+      expect not plain.keeps_rules(scene, moved) or plain.clashes(scene, moved).any(clash => {
+        clash.first == other or clash.second == other or not layout.unresolved.has(clash)
+      })
+    }
+  }
+}
+
+test "no box is kept from its home by a lighter one that could cheaply step aside" (seed: u32) {
+  var rng = random.new(seed)
+  scene = huddle(edit rng, [1, 2, 1000])
+  layout = separate(scene)
+  plain.expect_sound(scene, layout)
+  for box in 0..8 {
+    for other in 0..8 {
+      if scene.boxes[other].weight < scene.boxes[box].weight {
+        expect_no_bargain(scene, layout, box, other)
+      }
+    }
   }
 }
