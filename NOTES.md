@@ -33,7 +33,10 @@
 - A box may touch its frame's edge. When a frame moves, a box inside it moves only if a wall pushes it.
 - A box that belongs to a frame and starts outside it is brought in, or the frame comes to it.
 - Two boxes that clash are parted in the order of their centers. They change sides only if there's no
-  other way, if that saves much of a long move, or if their frame is repacked or rearranged.
+  other way, if that saves much of a long move or a heavier box's move, or if their frame is repacked or rearranged.
+- A box gets its home back from lighter ones, if they can step aside to free spots nearby for no more
+  than half of what its own move costs. That doesn't apply if it's aligned with them, or would have
+  to take an aligned set or a group along.
 - A frame is repacked only while a box in its group has a clash.
 - A frame that's too small for its group may still be rearranged, to leave fewer pairs in a clash.
 - A box with no width or height still needs the gap.

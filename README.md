@@ -55,8 +55,8 @@ box is larger than its frame. Each failure holds the box's index.
 
 It sweeps the scene for clashes, and gives each the cheaper of a sideways and a vertical separation,
 counting all that would be pushed. Each axis is then solved for the least sum of weight × distance².
-Later passes take back movement that's no longer needed, lift out a box that's trapped, and repack a
-tight frame. If a clash is still left, it tries the ways to arrange the few boxes that are involved.
+Later passes take back movement that's no longer needed, lift out a box that's trapped, have a light
+box make way for a heavy one, and repack a tight frame. If a clash is still left, it tries the ways to arrange the few boxes that are involved.
 The movement is small, but it isn't always the least that's possible.
 
 **A crowded frame can be left with a clash that a better packing would avoid.** That last search
@@ -112,6 +112,6 @@ The proofs take the word of Stet's own libraries for what their sorts, sets and 
 - That clashes get resolved in a scene that has any frame. A loose box outside the frames gets clear,
   up to eight boxes that have a layout are given one, and more are within the limits above.
 - That movement is small. Each axis gets the best whole positions for its separations, a heavy box
-  gives way less, a trapped box takes its cheapest jump, no box could go home or step toward it along
+  gives way less and gets its home back from a light one that can step aside, a trapped box takes its cheapest jump, no box could go home or step toward it along
   an axis, a crowded row keeps its order, and a stack stays compact.
 - Which box a refusal names, when several are involved.

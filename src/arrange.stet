@@ -32,7 +32,7 @@ pub fn arrange(scene: Scene) -> List<Point> fails Problem {
     has_moved = free_trapped(scene, ties, edit positions)
       or repack(scene, ties, edit positions)
       or recall_strays(scene, ties, edit positions)
-      or send_home(scene, edit positions)
+      or send_home(scene, ties, edit positions)
       or untangle(scene, ties, edit positions, edit given_up)
     if not has_moved { return positions }
   }

@@ -59,6 +59,8 @@ internal fn Area.blocks_some_of(self, other: Area) -> Bool {
   @x.blocks_some_of(other.x) and @y.blocks_some_of(other.y)
 }
 
+internal fn Area.is_empty(self) -> Bool { @x.low > @x.high or @y.low > @y.high }
+
 // The part of an area that's within a distance of a point, on each axis.
 internal fn Area.near(self, point: Point, distance: Int) -> Area {
   Area { x: @x.near(point.x, distance), y: @y.near(point.y, distance) }

@@ -1,28 +1,82 @@
-// Settling slides a box along one axis at a time, so a neighbor's corner can keep it from a home
-// that's free. This stage puts it straight back.
+// Settling slides a box along one axis at a time and keeps it on its side of each neighbor. So a
+// corner can keep it from a home that's free, and a light box that's backed by a wall or a pin can
+// hold off a heavy one. This stage puts a box straight back, and has lighter ones step out of its
+// way.
 
+import ./jump { Ties, price_of, shift_together, step_aside }
 import ./rules { keeps_rules, rules_hold }
-import ./scene { Point, Scene }
+import ./scene { Axis, Point, Scene }
 import ./sweep
 
 // Returns whether it moved anything. Each move lowers the cost, and makes no clash.
-internal fn send_home(scene: Scene, edit positions: List<Point>) -> Bool {
-  proved require rules_hold(scene, positions)
+internal fn send_home(scene: Scene, ties: Ties, edit positions: List<Point>) -> Bool {
+  proved require ties.are_of(scene) and rules_hold(scene, positions)
   claim rules_hold(scene, positions)
   claim result or positions == old positions
 
   var has_moved = false
   for box, squatters in squatters_by_home(scene, positions) {
-    if positions[box] == scene.boxes[box].home() or not squatters.is_empty() { continue }
-
-    var moved = copy positions
-    moved[box] = scene.boxes[box].home()
-    if keeps_rules(scene, moved) and new_rivals(scene, positions, moved, box).is_empty() {
-      (positions, has_moved) = (moved, true)
-    }
+    if not looks_worthwhile(scene, positions, box, squatters) { continue }
+    positions = with_box_at_home(scene, ties, positions, box) else continue
+    has_moved = true
   }
 
   has_moved
+}
+
+// What others may pay in all for a box to go home. A smaller gain isn't worth a change of
+// neighbors.
+fn budget(scene: Scene, positions: [Point], box: Size) -> i128 {
+  scene.boxes[box].cost_at(positions[box]) / 2
+}
+
+// Trying a box takes a look at the whole scene, so this rules out most of them first. At best, a
+// squatter would end up just clear of the box, on the side that's nearest to its own home.
+fn looks_worthwhile(scene: Scene, positions: [Point], box: Size, squatters: [Size]) -> Bool {
+  owner = scene.boxes[box]
+  if positions[box] == owner.home() { return false }
+
+  var least_price: i128 = 0
+  for index in squatters {
+    squatter = scene.boxes[index]
+    if squatter.is_pinned or squatter.weight >= owner.weight { return false }
+    depth = max(0, min(overlap(scene, box, index, :x), overlap(scene, box, index, :y)))
+    least_price += i128(depth) * depth * squatter.weight - squatter.cost_at(positions[index])
+  }
+
+  least_price <= budget(scene, positions, box)
+}
+
+// The shortest move on an axis that would part two boxes that are at home.
+fn overlap(scene: Scene, a: Size, b: Size, axis: Axis) -> Int {
+  distance = Int(scene.boxes[b].start(axis)) - scene.boxes[a].start(axis)
+  min(scene.pitch(a, axis) - distance, scene.pitch(b, axis) + distance)
+}
+
+fn with_box_at_home(scene: Scene, ties: Ties, positions: [Point], box: Size) -> List<Point>? {
+  proved require ties.are_of(scene)
+  claim if result is some(moved) { rules_hold(scene, moved) }
+
+  var moved = copy positions, price: i128 = 0
+  moved[box] = scene.boxes[box].home()
+  if not keeps_rules(scene, moved) { return none }
+
+  for other in 0..scene.boxes.size {
+    if not sweep.is_new_clash(scene, positions, moved, box, other) { continue }
+    moving = try ties.moving_with(scene, other, Axis.all)
+    if moving.has(box) { return none }
+
+    // The reach is enough to get to any side of the box.
+    reach = max(
+      scene.pitch(box, :x) + scene.pitch(other, :x),
+      scene.pitch(box, :y) + scene.pitch(other, :y),
+    )
+    shift = try step_aside(scene, moved, moving, reach)
+    price += price_of(scene, moved, moving, shift)
+    shift_together(edit moved, moving, shift)
+  }
+
+  if price <= budget(scene, positions, box) { moved } else { none }
 }
 
 // For each box, the others that it would newly clash with at home. One sweep finds them all, by
@@ -39,15 +93,6 @@ fn squatters_by_home(scene: Scene, positions: [Point]) -> List<List<Size>> {
         and not sweep.is_clash(scene, positions, squatter, box) {
       found[box].push(squatter)
     }
-  }
-
-  found
-}
-
-fn new_rivals(scene: Scene, before: [Point], after: [Point], box: Size) -> List<Size> {
-  var found = List<Size>()
-  for other in 0..scene.boxes.size {
-    if sweep.is_new_clash(scene, before, after, box, other) { found.push(other) }
   }
 
   found

@@ -90,6 +90,18 @@ internal fn jumps(
   found
 }
 
+// Returns the shift to the best free spot that's within `reach` of home on both axes. Unlike
+// `jumps`, it's quick in a crowd, where the nearest free spot may be far away.
+internal fn step_aside(scene: Scene, positions: [Point], moving: Set<Size>, reach: Int) -> Point? {
+  proved require is_closed(scene, moving, [:x, :y]) and positions.size == scene.boxes.size
+  claim if result is some(shift) { may_shift(scene, positions, moving, shift) }
+
+  target = homeward(scene, positions, moving)
+  searched = allowed_area(scene, positions, moving, Axis.all).near(target, reach)
+  if searched.is_empty() { return none }
+  nearest_free(target, searched, obstacles(scene, positions, moving, moving, searched))
+}
+
 // Returns the shift to the topmost free spot in a frame, and the leftmost of those. The lifted
 // boxes, which include the moving ones, aren't in the way.
 internal fn first_fit(
@@ -120,10 +132,7 @@ fn best_jump(scene: Scene, positions: [Point], moving: Set<Size>, axes: [Axis]) 
   }
 
   bounds = allowed_area(scene, positions, moving, axes)
-  target = Point {
-    x: homeward(scene, positions, moving, :x),
-    y: homeward(scene, positions, moving, :y),
-  }
+  target = homeward(scene, positions, moving)
 
   // If staying put is possible, then the best spot is no further from the target than that.
   resolves_a_clash =
@@ -135,14 +144,18 @@ fn best_jump(scene: Scene, positions: [Point], moving: Set<Size>, axes: [Axis]) 
   }
 
   shift = try nearest_free(target, searched, obstacles(scene, positions, moving, moving, searched))
+  Jump { boxes: moving, shift, price: price_of(scene, positions, moving, shift), resolves_a_clash }
+}
 
+// How much a shift adds to the cost.
+internal fn price_of(scene: Scene, positions: [Point], moving: Set<Size>, shift: Point) -> i128 {
   var price: i128 = 0
   for box in moving {
     price += scene.boxes[box].cost_at(positions[box].plus(shift))
       - scene.boxes[box].cost_at(positions[box])
   }
 
-  Jump { boxes: moving, shift, price, resolves_a_clash }
+  price
 }
 
 // The shifts in an area at which a moving box would clash with one that hasn't been lifted out.
@@ -225,7 +238,14 @@ fn allowed_shifts(
 }
 
 // The shift that would cost least if nothing were in the way.
-fn homeward(scene: Scene, positions: [Point], moving: Set<Size>, axis: Axis) -> Int {
+fn homeward(scene: Scene, positions: [Point], moving: Set<Size>) -> Point {
+  Point {
+    x: homeward_on(scene, positions, moving, :x),
+    y: homeward_on(scene, positions, moving, :y),
+  }
+}
+
+fn homeward_on(scene: Scene, positions: [Point], moving: Set<Size>, axis: Axis) -> Int {
   var pull: i128 = 0, weight: i128 = 0
   for index in moving {
     box = scene.boxes[index]
