@@ -56,7 +56,7 @@ internal fn nearest_free(target: Point, bounds: Area, take obstacles: List<Area>
 }
 
 internal fn Area.blocks_some_of(self, other: Area) -> Bool {
-  @x.blocks_some_of(other.x) and @y.blocks_some_of(other.y)
+  @x.blocks_some_of(other.x) & @y.blocks_some_of(other.y)
 }
 
 internal fn Area.is_empty(self) -> Bool { @x.low > @x.high or @y.low > @y.high }
@@ -91,7 +91,7 @@ fn Span.surrounds(self, place: Int) -> Bool { @low < place < @high }
 
 fn Span.nearest(self, place: Int) -> Int { place.clamp(@low, @high) }
 
-fn Span.blocks_some_of(self, other: Span) -> Bool { @low < other.high and other.low < @high }
+fn Span.blocks_some_of(self, other: Span) -> Bool { (@low < other.high) & (other.low < @high) }
 
 fn Span.near(self, place: Int, distance: Int) -> Span {
   Span { low: max(@low, place - distance), high: min(@high, place + distance) }

@@ -5,7 +5,7 @@ import ./scene { Axis, Clash, Point, Scene }
 // Whether two boxes are closer than the gap on one axis.
 pub fn are_near(scene: Scene, positions: [Point], a: Size, b: Size, axis: Axis) -> Bool {
   (start_a, start_b) = (positions[a].on(axis), positions[b].on(axis))
-  start_a < start_b + scene.pitch(b, axis) and start_b < start_a + scene.pitch(a, axis)
+  (start_a < start_b + scene.pitch(b, axis)) & (start_b < start_a + scene.pitch(a, axis))
 }
 
 pub fn is_clash(scene: Scene, positions: [Point], a: Size, b: Size) -> Bool {
