@@ -83,21 +83,23 @@ pub fn in_order(positions: [Point], axis: Axis) -> List<Size> {
   order
 }
 
-// Sweeping sideways over a tall column would compare every pair in it, so this picks the axis on
-// which fewer boxes cover an average point.
+// Sweeping sideways over a tall column would compare every pair in it, so this picks the axis that
+// takes fewer comparisons.
 fn roomier_axis(scene: Scene, positions: [Point]) -> Axis {
   if crowding(scene, positions, :x) <= crowding(scene, positions, :y) { :x } else { :y }
 }
 
-fn crowding(scene: Scene, positions: [Point], axis: Axis) -> F64 {
-  var covered = 0.0, low = F64.infinity(), high = -F64.infinity()
+// How many boxes start before each one ends. That's the sweep's comparisons, plus a number that's
+// the same for both axes.
+fn crowding(scene: Scene, positions: [Point], axis: Axis) -> i128 {
+  var starts = positions.map(position => position.on(axis)), total: i128 = 0
+  starts.sort()
   for box, position in positions {
-    covered += F64(scene.pitch(box, axis))
-    low = min(low, F64(position.on(axis)))
-    high = max(high, F64(position.on(axis)))
+    end = position.on(axis) + scene.pitch(box, axis)
+    total += starts.partition_point(start => start < end)
   }
 
-  covered / (high - low + 1.0)
+  total
 }
 
 spec fn are_real(scene: Scene, positions: [Point], found: [Clash]) -> Bool {
