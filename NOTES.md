@@ -11,7 +11,7 @@
   frame? Here the call fails and names a box, and no rule is bent.
 - **May a frame leave a clash that could have been avoided?** SPEC.md only speaks of clashes that pins
   cause, but no fast method packs every frame. Here it may, once a search of up to 24 boxes and
-  2,000 tries has found no way, and the clash is listed. README.md says how often. The alternative is
+  2,000 failed tries has found no way, and the clash is listed. README.md says how often. The alternative is
   a search with no limit, which could take hours on one crowded frame.
 
 ## Rules that must always hold
@@ -38,7 +38,8 @@
   than half of what its own move costs. That doesn't apply if it's aligned with them, or would have
   to take an aligned set or a group along.
 - A frame is repacked only while a box in its group has a clash.
-- A frame that's too small for its group may still be rearranged, to leave fewer pairs in a clash.
+- A group that can't be wholly parted may still be rearranged, to leave fewer pairs in a clash. No
+  search is made for that if the group has more area than its frame.
 - A box with no width or height still needs the gap.
 - An alignment may be empty, or name a box twice.
 - Clashes are listed by their first index and then their second, with the lower index first. No pair

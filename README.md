@@ -61,7 +61,7 @@ The movement is small, but it isn't always the least that's possible.
 
 **A crowded frame can be left with a clash that a better packing would avoid.** That last search
 gives up on a clash that involves more than 24 boxes, counting their frames and all that's aligned
-with them, or after 2,000 tries. The clash is listed in `unresolved`. test/packing.stet measures how
+with them, or after 2,000 failed tries. The clash is listed in `unresolved`. test/packing.stet measures how
 often, for notes of mixed sizes in a 400 by 300 frame with a gap of 8. Of up to 1,000 frames that are
 known to have a layout, it missed:
 
@@ -69,7 +69,7 @@ known to have a layout, it missed:
 |-|-|-|-|-|
 | 45 to 60% of the frame | None | None | None | None |
 | 65% | None | None | 1% | 21% |
-| 70% | None | Under 1% | 40% | |
+| 70% | None | Under 1% | 38% | |
 
 Expect a large group to run out of room sooner if it has pinned, aligned or long thin boxes.
 

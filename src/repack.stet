@@ -27,7 +27,8 @@ internal fn repack(scene: Scene, ties: Ties, edit positions: List<Point>) -> Boo
       members.filter(box => rivals[box].any(rival => sweep.is_clash(scene, positions, box, rival)))
     if clashing.is_empty() { continue }
     pieces = members.filter_map(box => loose_piece(scene, ties, box))
-    if not pieces.any(piece => clashing.has(piece.box)) or not has_area_for(scene, frame, pieces) {
+    if not pieces.any(piece => clashing.has(piece.box))
+        or not scene.has_area_for(frame, pieces.map(piece => piece.box)) {
       continue
     }
 
@@ -54,12 +55,6 @@ fn loose_piece(scene: Scene, ties: Ties, box: Size) -> Piece? {
     none
   }
 }
-
-fn has_area_for(scene: Scene, frame: Size, pieces: [Piece]) -> Bool {
-  pieces.sum(piece => area(scene, piece.box)) <= area(scene, frame)
-}
-
-fn area(scene: Scene, box: Size) -> i128 { i128(scene.pitch(box, :x)) * scene.pitch(box, :y) }
 
 // Cuts the pieces into rows as wide as the frame, by where their homes are.
 fn in_reading_order(scene: Scene, frame: Size, pieces: [Piece]) -> List<Piece> {

@@ -172,6 +172,13 @@ internal fn Scene.room(self, box: Size, frame: Size, axis: Axis) -> Int {
   Int(@boxes[frame].length(axis)) - @boxes[box].length(axis)
 }
 
+// Whether a frame has the area that some boxes need, with their gaps.
+internal fn Scene.has_area_for(self, frame: Size, boxes: [Size]) -> Bool {
+  boxes.sum(box => @area(box)) <= @area(frame)
+}
+
+fn Scene.area(self, box: Size) -> i128 { i128(@pitch(box, :x)) * @pitch(box, :y) }
+
 // Every index names a box, and no box is inside itself.
 pub spec fn Scene.is_well_formed(self) -> Bool {
   (every box in @boxes {

@@ -9,7 +9,8 @@ import ./scene { Axis, Clash, Point, Scene }
 import ./solver { Separation }
 import ./sweep
 
-// The search takes exponential time, so it gives up on a clash after this many boxes or tries.
+// The search takes exponential time, so it gives up on a clash after this many boxes, or this
+// many tries that fail.
 const most_boxes = 24
 const most_tries = 2000
 
@@ -33,9 +34,17 @@ internal fn untangle(
   // Without frames, jumps have already resolved all that can be.
   if scene.boxes.all(box => box.frame is none) { return false }
 
+  // A group that's larger than its frame can't be parted, and each search in it is slow to fail.
+  is_overfull =
+    List.filled_by(positions.size, box => not scene.has_area_for(box, ties.contents[box]))
+
   var has_moved = false
   for clash in sweep.clashes(scene, positions) {
-    if given_up.has(clash) or not sweep.is_clash(scene, positions, clash.first, clash.second) {
+    (a, b) = (clash.first, clash.second)
+    if given_up.has(clash) or not sweep.is_clash(scene, positions, a, b) { continue }
+    if scene.boxes[a].frame is some(frame)
+        and scene.boxes[b].frame == frame
+        and is_overfull[frame] {
       continue
     }
 
@@ -143,12 +152,11 @@ fn search(take draft: Draft, pairs: [List<Way>], edit tries: Int) -> Draft? {
 
   for way in pairs[tightest else return draft] {
     if not draft.on(way.axis).allows(way.separation) { continue }
-    if tries == 0 { return none }
-    tries -= 1
-
     var next = copy draft
     next.on(way.axis).add(way.separation)
     if search(next, pairs, edit tries) is some(found) { return found }
+    if tries == 0 { return none }
+    tries -= 1
 
     // No arrangement parts the two this way, which narrows the search of the other ways.
     if draft.on(way.axis).implies(way.separation) { return none }
