@@ -45,3 +45,15 @@ test "a group that has more area than its frame isn't searched" {
   expect untangled(shelf(29, [(0, 10), (5, 10), (5, 10)])) == [0, 5, 5]
   expect untangled(shelf(30, [(0, 10), (5, 10), (5, 10)])) == [0, 10, 20]
 }
+
+test "a frame stays where it is if its group can be parted inside it" {
+  var scene = shelf(99, [(84, 10), (84, 10)])
+  scene.boxes[0].is_pinned = false
+  expect untangled(scene) == [79, 89]
+}
+
+test "a clash that can't be resolved doesn't hold up another in its knot" {
+  var scene = shelf(40, [(10, 10), (15, 10), (0, 11)])
+  for box in [1, 2] { scene.boxes[box].is_pinned = true }
+  expect untangled(scene) == [10, 15, 25]
+}
