@@ -34,8 +34,6 @@ fn budget(scene: Scene, positions: [Point], box: Size) -> i128 {
 // squatter would end up just clear of the box, on the side that's nearest to its own home.
 fn looks_worthwhile(scene: Scene, positions: [Point], box: Size, squatters: [Size]) -> Bool {
   owner = scene.boxes[box]
-  if positions[box] == owner.home() { return false }
-
   var least_price: i128 = 0
   for index in squatters {
     squatter = scene.boxes[index]
@@ -79,15 +77,20 @@ fn with_box_at_home(scene: Scene, ties: Ties, positions: [Point], box: Size) -> 
   if price <= budget(scene, positions, box) { moved } else { none }
 }
 
-// For each box, the others that it would newly clash with at home. One sweep finds them all, by
-// giving each box a twin that has stayed there.
-fn squatters_by_home(scene: Scene, positions: [Point]) -> List<List<Size>> {
-  count = scene.boxes.size
-  twinned = Scene { boxes: scene.boxes + scene.boxes, gap: scene.gap }
-  var found = List.filled(count, List<Size>())
-  for clash in sweep.clashes(twinned, positions + scene.homes()) {
+// For each box that's away from home, the others that it would newly clash with there. One sweep
+// finds them all, by giving each such box a twin that has stayed behind.
+fn squatters_by_home(scene: Scene, positions: [Point]) -> Map<Size, List<Size>> {
+  var found = Map<Size, List<Size>>()
+  for index, box in scene.boxes {
+    if positions[index] != box.home() { found[index] = [] }
+  }
+
+  (count, away) = (scene.boxes.size, found.keys())
+  twins = away.map(box => scene.boxes[box])
+  twinned = Scene { boxes: scene.boxes + twins, gap: scene.gap }
+  for clash in sweep.clashes(twinned, positions + twins.map(twin => twin.home())) {
     if clash.first >= count or clash.second < count { continue }
-    (squatter, box) = (clash.first, clash.second - count)
+    (squatter, box) = (clash.first, away[clash.second - count])
     if squatter != box
         and not scene.is_inside(squatter, box)
         and not sweep.is_clash(scene, positions, squatter, box) {
