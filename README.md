@@ -56,14 +56,16 @@ box is larger than its frame. Each failure holds the box's index.
 It sweeps the scene for clashes, and gives each the cheaper of a sideways and a vertical separation,
 counting all that would be pushed. Each axis is then solved for the least sum of weight × distance².
 Later passes take back movement that's no longer needed, lift out a box that's trapped, have a light
-box make way for a heavy one, and repack a tight frame. If a clash is still left, it tries the ways to arrange the few boxes that are involved.
-The movement is small, but it isn't always the least that's possible.
+box make way for a heavy one, and repack a tight frame. If a clash is still left, it tries the ways
+to arrange the few boxes that are involved. The movement is small, but it isn't always the least
+that's possible: next to pins, a box has gone four times as far as it had to.
 
 **A crowded frame can be left with a clash that a better packing would avoid.** That last search
 gives up on a clash that involves more than 24 boxes, counting their frames and all that's aligned
-with them, or after 2,000 failed tries. The clash is listed in `unresolved`. test/packing.stet measures how
-often, for notes of mixed sizes in a 400 by 300 frame with a gap of 8. Of up to 1,000 frames that are
-known to have a layout, it missed:
+with them, or after 2,000 failed tries. It isn't made among notes that have more area than their
+frame. The clash is listed in `unresolved`. test/packing.stet measures how often, for notes of mixed
+sizes in a 400 by 300 frame with a gap of 8. Of about 1,000 frames that are known to have a layout,
+it missed:
 
 | The notes' area, without gaps | 5 notes | 10 notes | 20 notes | 30 notes |
 |-|-|-|-|-|
@@ -78,12 +80,18 @@ Expect a large group to run out of room sooner if it has pinned, aligned or long
 | Scene | Time on one core |
 |-|-|
 | 100 notes in one stack | 0.02 s |
-| 10,000 notes that cover a third of the board | 0.2 s |
-| 100,000 such notes | 9 s |
+| 10,000 notes that cover a third of the board | 0.2 s, or 0.8 s with mixed weights |
+| 100,000 such notes | 8 s, or 90 s with mixed weights |
 | 1,000 notes on a board that's too small for them | 1 s |
-| 1,000 notes in a frame that's too small for them | 13 s |
-| 1,000 notes in one stack | 3 to 7 s |
+| 1,000 notes in a frame that's too small for them | 13 to 23 s |
+| 3,000 notes that only just fit their frame | 45 s |
+| 1,000 notes in one stack | 3 to 8 s |
 | 3,000 notes in one stack | 45 s |
+| A table of 1,000 aligned cells that have grown | 0.2 s, or 6 s with 30 pins in its way |
+| An aligned row of 400 among 3,600 notes, a tenth of them pinned | 7 s |
+
+When many boxes push on each other, the time grows at least with the square of their number. A call
+has no time limit.
 
 ## What's proved
 
@@ -92,8 +100,8 @@ These hold for every call that ends without a panic. The claims are in nudge.ste
   keep the pins, alignments and frames. Those scenes it always refuses, and it names a box of the
   right kind, such as one that has a frame for `:cannot_fit`.
 - Pinned boxes haven't moved, aligned boxes have exactly the same coordinate, and groups are inside
-  their frames. That's proved of every stage but the last search in frames, whose moves are checked
-  each time that it makes one.
+  their frames. Most stages are proved to keep that. Putting a box straight back home and the last
+  search in frames have each of their moves checked instead.
 - Every pair has the gap or is listed as unresolved, apart from a frame and what's inside it. No pair
   that has the gap is listed. The list is in order, and has no pair twice.
 - In a scene without frames, a pair is listed only if no positions that keep the pins and alignments
@@ -107,11 +115,13 @@ The proofs take the word of Stet's own libraries for what their sorts, sets and 
 
 **Only tested:**
 - That `separate` ends, and doesn't panic. Its indexes and sums are guarded at run time. Its solver
-  works out forces in floats, and panics if it finds that its separations contradict each other. No
-  tested scene has done that, including ones that mix the largest numbers with the smallest.
+  works out forces in floats, and panics if it finds that its separations contradict each other. The
+  last search panics if a move fails its check. No tested scene has done either, including ones that
+  mix the largest numbers with the smallest.
 - That clashes get resolved in a scene that has any frame. A loose box outside the frames gets clear,
   up to eight boxes that have a layout are given one, and more are within the limits above.
 - That movement is small. Each axis gets the best whole positions for its separations, a heavy box
-  gives way less and gets its home back from a light one that can step aside, a trapped box takes its cheapest jump, no box could go home or step toward it along
-  an axis, a crowded row keeps its order, and a stack stays compact.
+  gives way less and gets its home back from a light one that can step aside, a trapped box takes its
+  cheapest jump, no box could go home or step toward it along an axis, a crowded row keeps its order,
+  and a stack stays compact.
 - Which box a refusal names, when several are involved.
