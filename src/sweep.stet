@@ -62,6 +62,13 @@ pub fn clashes(scene: Scene, positions: [Point]) -> List<Clash> {
     }
   }
 
+  // Both boxes of any pair are somewhere in the order, so the loops have covered it.
+  prove every second in 0..positions.size {
+    every first in 0..second { is_covered(scene, positions, found, first, second) }
+  } by {
+    prove order.has(first) and order.has(second)
+  }
+
   found
 }
 
