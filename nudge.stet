@@ -10,6 +10,7 @@ import ./src/sweep
 pub type Coordinate = model.Coordinate
 pub type Length = model.Length
 pub type Weight = model.Weight
+pub type Padding = model.Padding
 pub type Rect = model.Rect
 pub type Edge = model.Edge
 pub type Alignment = model.Alignment
@@ -36,7 +37,7 @@ pub fn separate(scene: Scene) -> Layout fails Problem {
     every clash in result.unresolved { is_unavoidable(scene, clash) }
   }
 
-  // Pinned boxes haven't moved, aligned ones are aligned, and groups are inside their frames.
+  // Pinned boxes haven't moved, aligned ones are aligned, and groups are inside their padding.
   claim if succeeds { rules_hold(scene, result.positions) }
 
   // A scene with nothing wrong in it comes back unchanged.

@@ -229,9 +229,9 @@ fn allowed_shifts(
   for box in moving {
     frame = scene.boxes[box].frame else continue
     if moving.has(frame) { continue }
-    to_wall = positions[frame].on(axis) - positions[box].on(axis)
-    allowed.low = max(allowed.low, to_wall)
-    allowed.high = min(allowed.high, to_wall + scene.room(box, frame, axis))
+    to_corner = positions[frame].on(axis) - positions[box].on(axis)
+    allowed.low = max(allowed.low, to_corner + scene.inset(frame, axis))
+    allowed.high = min(allowed.high, to_corner + scene.room(box, frame, axis))
   }
 
   allowed

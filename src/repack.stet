@@ -69,7 +69,7 @@ fn in_reading_order(scene: Scene, frame: Size, pieces: [Piece]) -> List<Piece> {
     width = scene.pitch(piece.box, :x)
     if rows.is_empty() or width > room {
       rows.push([])
-      room = scene.pitch(frame, :x)
+      room = scene.boxes[frame].inner_length(:x) + scene.gap
     }
 
     rows[rows.size - 1].push(piece)

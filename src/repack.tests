@@ -1,4 +1,4 @@
-import /tests/plain { inside, pinned, rect }
+import /tests/plain { inside, padded, pinned, rect }
 import ./scene { Alignment, Rect }
 
 // A pinned frame at the origin, and its group.
@@ -23,6 +23,12 @@ test "a group is packed in reading order, if that fits" {
   ])
 
   expect repacked(scene) == [(50, 20), (0, 0), (0, 20), (50, 0)]
+}
+
+test "the rows are as wide as the padding leaves" {
+  var scene = framed(200, 200, [rect(70, 50, 50, 20), rect(60, 51, 50, 20), rect(50, 52, 50, 20)])
+  scene.boxes[0] = padded(50, scene.boxes[0])
+  expect repacked(scene) == [(100, 50), (50, 50), (50, 70)]
 }
 
 // In reading order the two short boxes go side by side, and leave no column for the tall one.

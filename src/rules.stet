@@ -20,8 +20,9 @@ pub fn keeps_rules(scene: Scene, positions: [Point]) -> Bool {
 }
 
 internal fn is_in_frame(scene: Scene, positions: [Point], box: Size, frame: Size) -> Bool {
-  0 <= positions[box].x - positions[frame].x <= scene.room(box, frame, :x)
-    and 0 <= positions[box].y - positions[frame].y <= scene.room(box, frame, :y)
+  (across, down) = (positions[box].x - positions[frame].x, positions[box].y - positions[frame].y)
+  scene.inset(frame, :x) <= across <= scene.room(box, frame, :x)
+    and scene.inset(frame, :y) <= down <= scene.room(box, frame, :y)
 }
 
 fn line(scene: Scene, positions: [Point], box: Size, edge: Edge) -> Int {
@@ -98,15 +99,17 @@ pub spec fn frames_hold(scene: Scene, positions: [Point]) -> Bool {
   every box in 0..scene.boxes.size { is_framed(scene, positions, box) }
 }
 
-// Whether a box is inside its frame, if it has one.
+// Whether a box is inside its frame's padding, if it has a frame.
 pub spec fn is_framed(scene: Scene, positions: [Point], i: Int) -> Bool {
   box = scene.boxes[i]
   if box.frame is some(frame) {
     frame < scene.boxes.size
-      and positions[i].x >= positions[frame].x
-      and positions[i].y >= positions[frame].y
-      and positions[i].x + box.width <= positions[frame].x + scene.boxes[frame].width
-      and positions[i].y + box.height <= positions[frame].y + scene.boxes[frame].height
+      and positions[i].x >= positions[frame].x + scene.boxes[frame].padding.left
+      and positions[i].y >= positions[frame].y + scene.boxes[frame].padding.top
+      and positions[i].x + box.width + scene.boxes[frame].padding.right
+        <= positions[frame].x + scene.boxes[frame].width
+      and positions[i].y + box.height + scene.boxes[frame].padding.bottom
+        <= positions[frame].y + scene.boxes[frame].height
   }
 }
 

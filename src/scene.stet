@@ -5,6 +5,9 @@ pub type Coordinate = Int where -1_000_000_000 <= it <= 1_000_000_000
 pub type Length = Int where 0 <= it <= 1_000_000_000
 pub type Weight = Int where 1 <= it <= 1_000_000
 
+// How far a frame's boxes stay inside each of its edges.
+pub data Padding { left: Length = 0, top: Length = 0, right: Length = 0, bottom: Length = 0 }
+
 // A box. x and y are its top left corner.
 pub data Rect {
   x: Coordinate,
@@ -16,6 +19,8 @@ pub data Rect {
   is_pinned: Bool = false,
   // The box that this one has to stay inside.
   frame: Size? = none,
+  // This only matters if the box is another's frame.
+  padding: Padding = Padding {},
 }
 
 // What aligned boxes have in common. The center of an odd length is rounded toward the top left.
@@ -44,7 +49,8 @@ pub type Problem =
   | no_such_box(Size)
   // Pins or other alignments keep this box from lining up with the rest of a set.
   | cannot_align(Size)
-  // This box is larger than its frame, or pins or alignments keep it out.
+  // This box is too large for its frame and that frame's padding, or pins or alignments keep it
+  // out.
   | cannot_fit(Size)
   // This box is its own frame, directly or through others.
   | inside_itself(Size)
@@ -116,6 +122,20 @@ internal fn Rect.length(self, axis: Axis) -> Length {
   if axis is :x { @width } else { @height }
 }
 
+// The padding on the left or at the top.
+internal fn Padding.before(self, axis: Axis) -> Length {
+  if axis is :x { @left } else { @top }
+}
+
+internal fn Padding.after(self, axis: Axis) -> Length {
+  if axis is :x { @right } else { @bottom }
+}
+
+// The length that a frame's padding leaves for its group.
+internal fn Rect.inner_length(self, axis: Axis) -> Int {
+  Int(@length(axis)) - @padding.before(axis) - @padding.after(axis)
+}
+
 pub fn Scene.check_indexes(self) fails Problem {
   claim succeeds == @is_well_formed()
 
@@ -167,14 +187,18 @@ pub fn Scene.homes(self) -> List<Point> {
 // How far a box's corner has to be before another's, on one axis, for the two to have the gap.
 internal fn Scene.pitch(self, box: Size, axis: Axis) -> Int { @boxes[box].length(axis) + @gap }
 
-// How far a box can slide inside a frame. It's negative if the box doesn't fit.
+// The least that a box's corner can be after its frame's.
+internal fn Scene.inset(self, frame: Size, axis: Axis) -> Int { @boxes[frame].padding.before(axis) }
+
+// The most that it can be. That's less than the inset if the box doesn't fit.
 internal fn Scene.room(self, box: Size, frame: Size, axis: Axis) -> Int {
-  Int(@boxes[frame].length(axis)) - @boxes[box].length(axis)
+  Int(@boxes[frame].length(axis)) - @boxes[frame].padding.after(axis) - @boxes[box].length(axis)
 }
 
 // Whether a frame has the area that some boxes need, with their gaps.
 internal fn Scene.has_area_for(self, frame: Size, boxes: [Size]) -> Bool {
-  boxes.sum(box => @area(box)) <= @area(frame)
+  (width, height) = (@boxes[frame].inner_length(:x), @boxes[frame].inner_length(:y))
+  boxes.sum(box => @area(box)) <= i128(width + @gap) * (height + @gap)
 }
 
 fn Scene.area(self, box: Size) -> i128 { i128(@pitch(box, :x)) * @pitch(box, :y) }

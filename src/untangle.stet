@@ -176,7 +176,10 @@ fn Draft.new(scene: Scene, ties: Ties, positions: [Point], knot: [Size]) -> Draf
       place = positions[box].on(axis)
       if scene.boxes[box].is_pinned { limits.tie(knot.size, i, place, place) }
       for j, other in knot {
-        if scene.boxes[other].frame == box { limits.tie(i, j, 0, scene.room(other, box, axis)) }
+        if scene.boxes[other].frame == box {
+          limits.tie(i, j, scene.inset(box, axis), scene.room(other, box, axis))
+        }
+
         distance = positions[other].on(axis) - place
         if ties.are_aligned(scene, box, other, axis) { limits.tie(i, j, distance, distance) }
       }

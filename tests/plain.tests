@@ -1,13 +1,17 @@
 // Slow, obvious versions of the rules, written from the specification. They call nothing of the
 // package's.
 
-import nudge { Clash, Edge, Layout, Point, Rect, Scene }
+import nudge { Clash, Edge, Layout, Padding, Point, Rect, Scene }
 
 pub fn rect(x: Int, y: Int, width: Int, height: Int) -> Rect { Rect { x, y, width, height } }
 
 pub fn pinned(box: Rect) -> Rect { Rect { ..box, is_pinned: true } }
 
 pub fn inside(frame: Size, box: Rect) -> Rect { Rect { ..box, frame } }
+
+pub fn padded(each: Int, box: Rect) -> Rect {
+  Rect { ..box, padding: Padding { left: each, top: each, right: each, bottom: each } }
+}
 
 pub fn corners(scene: Scene) -> List<Point> { scene.boxes.map(box => Point { x: box.x, y: box.y }) }
 
@@ -46,8 +50,12 @@ pub fn keeps_rules(scene: Scene, positions: [Point]) -> Bool {
     if box.is_pinned and positions[index] != Point { x: box.x, y: box.y } { return false }
     frame = box.frame else continue
     (at, corner, outer) = (positions[index], positions[frame], scene.boxes[frame])
-    if at.x < corner.x or at.x + box.width > corner.x + outer.width { return false }
-    if at.y < corner.y or at.y + box.height > corner.y + outer.height { return false }
+    if at.x - corner.x < outer.padding.left
+        or at.y - corner.y < outer.padding.top
+        or corner.x + outer.width - (at.x + box.width) < outer.padding.right
+        or corner.y + outer.height - (at.y + box.height) < outer.padding.bottom {
+      return false
+    }
   }
 
   scene.alignments.all(set => {
@@ -66,10 +74,14 @@ pub fn can_keep_rules(scene: Scene) -> Bool {
     for index, box in scene.boxes {
       frame = box.frame else continue
       outer = scene.boxes[frame]
-      at[index] = Point { x: max(at[index].x, at[frame].x), y: max(at[index].y, at[frame].y) }
+      at[index] = Point {
+        x: max(at[index].x, at[frame].x + outer.padding.left),
+        y: max(at[index].y, at[frame].y + outer.padding.top),
+      }
+
       at[frame] = Point {
-        x: max(at[frame].x, at[index].x + box.width - outer.width),
-        y: max(at[frame].y, at[index].y + box.height - outer.height),
+        x: max(at[frame].x, at[index].x + box.width + outer.padding.right - outer.width),
+        y: max(at[frame].y, at[index].y + box.height + outer.padding.bottom - outer.height),
       }
     }
 

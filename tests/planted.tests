@@ -1,6 +1,6 @@
 // Scenes that are made by shaking up a tidy layout, so that every clash is known to be avoidable.
 
-import nudge { Alignment, Clash, Edge, Rect, Scene, separate }
+import nudge { Alignment, Clash, Edge, Padding, Rect, Scene, separate }
 import random
 import ./plain { inside, pinned, rect }
 
@@ -66,6 +66,30 @@ test "up to eight boxes that have a layout are left with no clash" (seed: u32) {
     plain.expect_sound(scene, layout)
     expect layout.unresolved == []
   }
+}
+
+test "nor are they if their frames have all the padding that the layout has room for" (seed: u32) {
+  var rng = random.new(seed)
+  var tidy = tidy_scene(edit rng, rng.between(3, 8))
+  for edit box in tidy.boxes {
+    box.padding = Padding { left: 99, top: 99, right: 99, bottom: 99 }
+  }
+
+  for box in copy tidy.boxes {
+    edit frame = tidy.boxes[box.frame else continue]
+    frame.padding = Padding {
+      left: min(frame.padding.left, box.x - frame.x),
+      top: min(frame.padding.top, box.y - frame.y),
+      right: min(frame.padding.right, frame.x + frame.width - box.x - box.width),
+      bottom: min(frame.padding.bottom, frame.y + frame.height - box.y - box.height),
+    }
+  }
+
+  scene = shaken(edit rng, tidy)
+  layout = separate(scene)
+  plain.expect_sound(scene, layout)
+  plain.expect_settled(scene, layout)
+  expect layout.unresolved == []
 }
 
 test "nor are they on a large board, where another clash can't be resolved" (seed: u32) {

@@ -88,7 +88,8 @@ spec fn stays_framed(
     box < positions.size
       and frame < positions.size
       and frame < scene.boxes.size
-      and positions[box].on(axis) + shifts.low >= positions[frame].on(axis)
+      and positions[box].on(axis) + shifts.low
+        >= positions[frame].on(axis) + scene.inset(frame, axis)
       and positions[box].on(axis) + shifts.high
         <= positions[frame].on(axis) + scene.room(box, frame, axis)
   }
