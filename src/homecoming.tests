@@ -1,16 +1,16 @@
 import /tests/plain { inside, pinned, rect }
-import ./scene { Rect }
+import ./input { Rect }
 
 // In a shaft, a box of weight 1 is on another's home, and would have to go down 150 to get clear.
 // Returns where the two end up, when the other starts `drop` below its home.
 fn heights(weight: Int, drop: Int) -> (Int, Int) {
-  scene = Scene {
+  scene = input.to_model(input.Scene {
     boxes: [
       pinned(rect(0, 0, 100, 1000)),
       inside(0, rect(0, 0, 100, 100)),
       inside(0, Rect { ..rect(0, 50, 100, 100), weight }),
     ],
-  }
+  })
 
   var positions = scene.homes()
   positions[2].y += drop

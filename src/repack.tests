@@ -1,16 +1,18 @@
 import /tests/plain { inside, padded, pinned, rect }
-import ./scene { Alignment, Rect }
+import ./input { Rect }
+import ./scene { Alignment }
 
 // A pinned frame at the origin, and its group.
-fn framed(width: Int, height: Int, group: List<Rect>) -> Scene {
-  Scene { boxes: [pinned(rect(0, 0, width, height))] + group.map(box => inside(0, box)) }
+fn framed(width: Int, height: Int, group: List<Rect>) -> input.Scene {
+  input.Scene { boxes: [pinned(rect(0, 0, width, height))] + group.map(box => inside(0, box)) }
 }
 
 // Where each box but the frame ends up.
-fn repacked(scene: Scene) -> List<(Int, Int)> {
+fn repacked(given: input.Scene) -> List<(Int, Int)> {
+  scene = input.to_model(given)
   var positions = scene.homes()
   has_moved = repack(scene, Ties.new(scene), edit positions)
-  expect has_moved == (positions != scene.homes()) and plain.keeps_rules(scene, positions)
+  expect has_moved == (positions != scene.homes()) and plain.keeps_rules(given, positions)
   positions[1..].map(at => (at.x, at.y))
 }
 

@@ -1,15 +1,16 @@
+import ./input
 import ./scene { Alignment }
 
 test "the check notices each kind of broken rule" {
-  scene = Scene {
+  scene = input.to_model(input.Scene {
     boxes: [
-      Rect { x: 0, y: 0, width: 10, height: 10, is_pinned: true },
-      Rect { x: 0, y: 0, width: 10, height: 5, frame: 0 },
-      Rect { x: 20, y: 0, width: 4, height: 4 },
-      Rect { x: 30, y: 0, width: 4, height: 4 },
+      input.Rect { x: 0, y: 0, width: 10, height: 10, is_pinned: true },
+      input.Rect { x: 0, y: 0, width: 10, height: 5, frame: 0 },
+      input.Rect { x: 20, y: 0, width: 4, height: 4 },
+      input.Rect { x: 30, y: 0, width: 4, height: 4 },
     ],
     alignments: [Alignment { edge: :top, boxes: [2, 3] }],
-  }
+  })
 
   expect keeps_rules(scene, scene.homes())
   for (box, x, y) in [(0, 0, -1), (1, 1, 0), (3, 30, 1)] {

@@ -1,4 +1,5 @@
-// What a caller passes in and gets back, and what it means for two boxes to clash.
+// The scene that the stages work on, what a caller gets back, and what it means for two boxes to
+// clash.
 
 // These limits keep the solver's sums far inside an Int, and its forces precise in an F64.
 pub type Coordinate = Int where -1_000_000_000 <= it <= 1_000_000_000
@@ -8,19 +9,16 @@ pub type Weight = Int where 1 <= it <= 1_000_000
 // How far a frame's boxes stay inside each of its edges.
 pub data Padding { left: Length = 0, top: Length = 0, right: Length = 0, bottom: Length = 0 }
 
-// A box. x and y are its top left corner.
+// A box as input.stet describes it, but with room for a larger size.
 pub data Rect {
   x: Coordinate,
   y: Coordinate,
-  width: Length,
-  height: Length,
-  // Reluctance to move. A box with twice the weight gives way half as far.
-  weight: Weight = 1,
-  is_pinned: Bool = false,
-  // The box that this one has to stay inside.
-  frame: Size? = none,
-  // This only matters if the box is another's frame.
-  padding: Padding = Padding {},
+  width: Size,
+  height: Size,
+  weight: Weight,
+  is_pinned: Bool,
+  frame: Size?,
+  padding: Padding,
 }
 
 // What aligned boxes have in common. The center of an odd length is rounded toward the top left.
@@ -33,12 +31,16 @@ pub data Scene { boxes: List<Rect>, gap: Length = 0, alignments: List<Alignment>
 
 pub data Point { x: Int, y: Int }
 
+pub data Extent { width: Size, height: Size }
+
 // Two boxes that lack the gap. `first` is the lower index.
 pub data Clash { first: Size, second: Size }
 
 pub data Layout {
   // The new top left corner of each box.
   positions: List<Point>,
+  // The size of each box.
+  sizes: List<Extent>,
   // The pairs that still lack the gap, in order of their indexes.
   unresolved: List<Clash>,
 }
@@ -73,7 +75,7 @@ internal fn Edge.axis(self) -> Axis {
 }
 
 // How far an edge is from a box's corner.
-internal fn Rect.offset(self, edge: Edge) -> Length {
+internal fn Rect.offset(self, edge: Edge) -> Size {
   match edge {
     :left | :top => 0
     :center_x => @width / 2
@@ -118,7 +120,7 @@ internal fn Rect.start(self, axis: Axis) -> Coordinate {
   if axis is :x { @x } else { @y }
 }
 
-internal fn Rect.length(self, axis: Axis) -> Length {
+internal fn Rect.length(self, axis: Axis) -> Size {
   if axis is :x { @width } else { @height }
 }
 
@@ -182,6 +184,15 @@ pub fn Scene.homes(self) -> List<Point> {
   claim every i, box in @boxes { result[i].x == box.x and result[i].y == box.y }
 
   @boxes.map(box => box.home())
+}
+
+pub fn Scene.sizes(self) -> List<Extent> {
+  claim result.size == @boxes.size
+  claim every i, box in @boxes {
+    result[i].width == box.width and result[i].height == box.height
+  }
+
+  @boxes.map(box => Extent { width: box.width, height: box.height })
 }
 
 // How far a box's corner has to be before another's, on one axis, for the two to have the gap.

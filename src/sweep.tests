@@ -1,10 +1,11 @@
 import random
 import /tests/plain { rect }
+import ./input
 
 // Sideways, the sweep would compare every pair in the column.
 test "a tall column is swept downward, even with a note far off to one side" {
   column = List.filled_by(50, index => rect(0, index * 70, 100, 60))
-  scene = Scene { boxes: column + [rect(1_000_000, 0, 100, 60)] }
+  scene = input.to_model(input.Scene { boxes: column + [rect(1_000_000, 0, 100, 60)] })
   expect roomier_axis(scene, scene.homes()) == :y
 }
 
@@ -27,7 +28,7 @@ test "the sweep takes the axis that has fewer pairs to compare" (seed: u32) {
     rect(rng.below(spread), rng.below(spread), rng.between(1, 30), rng.between(1, 30))
   })
 
-  scene = Scene { boxes, gap: rng.below(3) }
+  scene = input.to_model(input.Scene { boxes, gap: rng.below(3) })
   axis = roomier_axis(scene, scene.homes())
   expect near_pairs(scene, axis) <= near_pairs(scene, axis.other())
 }

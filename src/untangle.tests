@@ -1,16 +1,18 @@
 import /tests/plain { inside, pinned, rect }
-import ./scene { Alignment, Rect }
+import ./input
+import ./scene { Alignment }
 
 // A pinned frame that's 10 high, and a row of boxes in it, each given by its x and width.
-fn shelf(width: Int, row: List<(Int, Int)>) -> Scene {
-  Scene {
+fn shelf(width: Int, row: List<(Int, Int)>) -> input.Scene {
+  input.Scene {
     boxes: [pinned(rect(0, 0, width, 10))]
       + row.map(((x, length)) => inside(0, rect(x, 0, length, 10))),
   }
 }
 
 // Where each box but the frame ends up, from left to right.
-fn untangled(scene: Scene) -> List<Int> {
+fn untangled(given: input.Scene) -> List<Int> {
+  scene = input.to_model(given)
   var positions = scene.homes(), given_up = Set<Clash>()
   has_moved = untangle(scene, Ties.new(scene), edit positions, edit given_up)
   expect has_moved == (positions != scene.homes())

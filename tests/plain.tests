@@ -1,7 +1,7 @@
 // Slow, obvious versions of the rules, written from the specification. They call nothing of the
 // package's.
 
-import nudge { Clash, Edge, Layout, Padding, Point, Rect, Scene }
+import nudge { Clash, Edge, Extent, Layout, Padding, Point, Rect, Scene }
 
 pub fn rect(x: Int, y: Int, width: Int, height: Int) -> Rect { Rect { x, y, width, height } }
 
@@ -14,6 +14,10 @@ pub fn padded(each: Int, box: Rect) -> Rect {
 }
 
 pub fn corners(scene: Scene) -> List<Point> { scene.boxes.map(box => Point { x: box.x, y: box.y }) }
+
+pub fn sizes(scene: Scene) -> List<Extent> {
+  scene.boxes.map(box => Extent { width: box.width, height: box.height })
+}
 
 // Measures the space between every two boxes.
 pub fn clashes(scene: Scene, positions: [Point]) -> List<Clash> {
@@ -40,7 +44,7 @@ fn holds(scene: Scene, outer: Size, inner: Size) -> Bool {
 
 // The rules that every answer has to keep.
 pub fn expect_sound(scene: Scene, layout: Layout) {
-  expect layout.positions.size == scene.boxes.size
+  expect layout.positions.size == scene.boxes.size and layout.sizes == sizes(scene)
   expect layout.unresolved == clashes(scene, layout.positions)
   expect keeps_rules(scene, layout.positions)
 }
