@@ -2,7 +2,7 @@
 
 pub module
 
-import ./src/arrange { arrange }
+import ./src/grow { place }
 import ./src/input
 import ./src/rules { can_hold, is_apt, is_unavoidable, keeps_rules, rules_hold }
 import ./src/scene as model
@@ -12,6 +12,7 @@ pub type Coordinate = model.Coordinate
 pub type Length = model.Length
 pub type Weight = model.Weight
 pub type Padding = model.Padding
+pub type Growth = model.Growth
 pub type Rect = input.Rect
 pub type Edge = model.Edge
 pub type Alignment = model.Alignment
@@ -33,7 +34,10 @@ pub fn separate(scene: Scene) -> Layout fails Problem {
   claim if succeeds { result.positions.size == given.boxes.size }
 
   // Every pair has the gap or is listed, and no pair that has the gap is.
-  claim if succeeds { given.has_exactly(result.positions, result.unresolved) }
+  claim if succeeds {
+    given.resized(result.sizes).has_exactly(result.positions, result.unresolved)
+  }
+
   claim if succeeds { model.are_in_order(result.unresolved) }
 
   // Without frames, a pair is listed only if no positions that keep the rules could part it.
@@ -42,7 +46,7 @@ pub fn separate(scene: Scene) -> Layout fails Problem {
   }
 
   // Pinned boxes haven't moved, aligned ones are aligned, and groups are inside their padding.
-  claim if succeeds { rules_hold(given, result.positions) }
+  claim if succeeds { rules_hold(given.resized(result.sizes), result.positions) }
 
   // A scene with nothing wrong in it comes back unchanged.
   claim if given.is_well_formed()
@@ -58,8 +62,8 @@ pub fn separate(scene: Scene) -> Layout fails Problem {
     return Layout { positions: homes, sizes: board.sizes(), unresolved: [] }
   }
 
-  positions = arrange(board)
-  Layout { unresolved: sorted_clashes(board, positions), positions, sizes: board.sizes() }
+  model.Placement { positions, sizes } = place(board)
+  Layout { unresolved: sorted_clashes(board.resized(sizes), positions), positions, sizes }
 }
 
 // Returns the pairs that lack the gap as the scene stands, in order of their indexes.

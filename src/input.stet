@@ -1,6 +1,6 @@
 // A scene as its caller gives it. The stages work on a copy, whose sizes aren't held to a billion.
 
-import ./scene as model { Alignment, Coordinate, Length, Padding, Weight }
+import ./scene as model { Alignment, Coordinate, Growth, Length, Padding, Weight }
 
 // A box. x and y are its top left corner.
 pub data Rect {
@@ -13,8 +13,9 @@ pub data Rect {
   is_pinned: Bool = false,
   // The box that this one has to stay inside.
   frame: Size? = none,
-  // This only matters if the box is another's frame.
+  // These only matter if the box is another's frame.
   padding: Padding = Padding {},
+  growth: Growth = :fixed,
 }
 
 // Everything else names a box by its index in `boxes`.
@@ -35,6 +36,7 @@ pub fn to_model(scene: Scene) -> model.Scene {
     is_pinned: box.is_pinned,
     frame: box.frame,
     padding: box.padding,
+    growth: box.growth,
   })
 
   model.Scene { boxes, gap: scene.gap, alignments: scene.alignments }
@@ -43,5 +45,5 @@ pub fn to_model(scene: Scene) -> model.Scene {
 spec fn is_copy(made: model.Rect, given: Rect) -> Bool {
   (made.x, made.y, made.width, made.height) == (given.x, given.y, given.width, given.height)
     and (made.weight, made.is_pinned, made.frame) == (given.weight, given.is_pinned, given.frame)
-    and made.padding == given.padding
+    and (made.padding, made.growth) == (given.padding, given.growth)
 }

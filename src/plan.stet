@@ -4,7 +4,7 @@ import ./rules { alignments_hold, are_in_line, can_hold, is_apt, is_framed, pins
 import ./scene { Axis, Point, Problem, Scene, along }
 import ./solver { Body, Separation, Solver }
 
-internal type Plan { x: Solver, y: Solver }
+internal data Plan { x: Solver, y: Solver }
 
 // Starts as near to home as the scene's pins, alignments and frames allow.
 internal fn Plan.new(scene: Scene) -> Plan fails Problem {
@@ -56,7 +56,7 @@ internal fn Plan.new(scene: Scene) -> Plan fails Problem {
 }
 
 // Keeps b's corner between `least` and `most` after a's. Returns false if that can't be done.
-fn Plan.tie(edit self, axis: Axis, a: Size, b: Size, least: Int, most: Int) -> Bool {
+internal fn Plan.tie(edit self, axis: Axis, a: Size, b: Size, least: Int, most: Int) -> Bool {
   proved require @is_solved()
   claim @is_solved()
   claim if result {
@@ -74,7 +74,7 @@ fn Plan.tie(edit self, axis: Axis, a: Size, b: Size, least: Int, most: Int) -> B
     and @try_add(axis, Separation { before: b, after: a, distance: -most })
 }
 
-fn Plan.try_add(edit self, axis: Axis, separation: Separation) -> Bool {
+internal fn Plan.try_add(edit self, axis: Axis, separation: Separation) -> Bool {
   proved require @is_solved()
   claim @is_solved()
   claim if result {
@@ -104,6 +104,24 @@ internal fn Plan.add(edit self, axis: Axis, separation: Separation) {
 
   @on(axis).add(separation)
   @on(axis).solve()
+}
+
+// Adds a separation with as much of its distance as is possible, which has to be at least `least`.
+internal fn Plan.add_most(edit self, axis: Axis, wanted: Separation, least: Int) {
+  proved require @is_solved()
+  claim @is_solved()
+
+  var low = least, high = wanted.distance
+  while low < high {
+    distance = high - (high - low) / 2
+    if @on(axis).price(Separation { ..wanted, distance }) is none {
+      high = distance - 1
+    } else {
+      low = distance
+    }
+  }
+
+  @add(axis, Separation { ..wanted, distance: low })
 }
 
 internal fn Plan.on(self, axis: Axis) -> edit Solver {

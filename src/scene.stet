@@ -9,6 +9,9 @@ pub type Weight = Int where 1 <= it <= 1_000_000
 // How far a frame's boxes stay inside each of its edges.
 pub data Padding { left: Length = 0, top: Length = 0, right: Length = 0, bottom: Length = 0 }
 
+// The axes on which a frame may grow.
+pub type Growth = fixed | width | height | both
+
 // A box as input.stet describes it, but with room for a larger size.
 pub data Rect {
   x: Coordinate,
@@ -19,6 +22,7 @@ pub data Rect {
   is_pinned: Bool,
   frame: Size?,
   padding: Padding,
+  growth: Growth,
 }
 
 // What aligned boxes have in common. The center of an odd length is rounded toward the top left.
@@ -33,13 +37,16 @@ pub data Point { x: Int, y: Int }
 
 pub data Extent { width: Size, height: Size }
 
+// Where the boxes are, and how large.
+pub data Placement { positions: List<Point>, sizes: List<Extent> }
+
 // Two boxes that lack the gap. `first` is the lower index.
 pub data Clash { first: Size, second: Size }
 
 pub data Layout {
   // The new top left corner of each box.
   positions: List<Point>,
-  // The size of each box.
+  // The size of each box, which is the given one unless it's a frame that has grown.
   sizes: List<Extent>,
   // The pairs that still lack the gap, in order of their indexes.
   unresolved: List<Clash>,
@@ -72,6 +79,12 @@ internal type Axis = x | y
 
 internal fn Edge.axis(self) -> Axis {
   if self is :left | :center_x | :right { :x } else { :y }
+}
+
+internal fn Edge.is_center(self) -> Bool { self is :center_x | :center_y }
+
+internal fn Growth.allows(self, axis: Axis) -> Bool {
+  self is :both or (if axis is :x { self is :width } else { self is :height })
 }
 
 // How far an edge is from a box's corner.
@@ -121,6 +134,10 @@ internal fn Rect.start(self, axis: Axis) -> Coordinate {
 }
 
 internal fn Rect.length(self, axis: Axis) -> Size {
+  if axis is :x { @width } else { @height }
+}
+
+internal fn Extent.on(self, axis: Axis) -> Size {
   if axis is :x { @width } else { @height }
 }
 
@@ -193,6 +210,34 @@ pub fn Scene.sizes(self) -> List<Extent> {
   }
 
   @boxes.map(box => Extent { width: box.width, height: box.height })
+}
+
+pub fn Scene.resized(self, sizes: [Extent]) -> Scene {
+  require sizes.size == @boxes.size
+
+  boxes = List.filled_by(sizes.size, box => Rect {
+    ..@boxes[box],
+    width: sizes[box].width,
+    height: sizes[box].height,
+  })
+
+  Scene { boxes, gap: @gap, alignments: @alignments }
+}
+
+// For each box, whether it may grow on an axis.
+internal fn Scene.growable(self, axis: Axis) -> List<Bool> {
+  var may_grow = List.filled(@boxes.size, false)
+  for box in @boxes {
+    frame = box.frame else continue
+    may_grow[frame] = @boxes[frame].growth.allows(axis)
+  }
+
+  for set in @alignments {
+    if set.edge.axis() != axis or not set.edge.is_center() { continue }
+    for box in set.boxes { may_grow[box] = false }
+  }
+
+  may_grow
 }
 
 // How far a box's corner has to be before another's, on one axis, for the two to have the gap.

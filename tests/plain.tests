@@ -1,7 +1,7 @@
 // Slow, obvious versions of the rules, written from the specification. They call nothing of the
 // package's.
 
-import nudge { Clash, Edge, Extent, Layout, Padding, Point, Rect, Scene }
+import nudge { Clash, Edge, Extent, Growth, Layout, Padding, Point, Rect, Scene }
 
 pub fn rect(x: Int, y: Int, width: Int, height: Int) -> Rect { Rect { x, y, width, height } }
 
@@ -13,18 +13,24 @@ pub fn padded(each: Int, box: Rect) -> Rect {
   Rect { ..box, padding: Padding { left: each, top: each, right: each, bottom: each } }
 }
 
+pub fn growing(growth: Growth, box: Rect) -> Rect { Rect { ..box, growth } }
+
 pub fn corners(scene: Scene) -> List<Point> { scene.boxes.map(box => Point { x: box.x, y: box.y }) }
 
 pub fn sizes(scene: Scene) -> List<Extent> {
   scene.boxes.map(box => Extent { width: box.width, height: box.height })
 }
 
-// Measures the space between every two boxes.
 pub fn clashes(scene: Scene, positions: [Point]) -> List<Clash> {
+  clashes_at(scene, positions, sizes(scene))
+}
+
+// Measures the space between every two boxes.
+fn clashes_at(scene: Scene, positions: [Point], extents: [Extent]) -> List<Clash> {
   var found = List<Clash>()
-  for first, a in scene.boxes {
+  for first, a in extents {
     for second in first + 1..scene.boxes.size {
-      (b, p, q) = (scene.boxes[second], positions[first], positions[second])
+      (b, p, q) = (extents[second], positions[first], positions[second])
       sideways = max(q.x - p.x - a.width, p.x - q.x - b.width)
       vertical = max(q.y - p.y - a.height, p.y - q.y - b.height)
       if max(sideways, vertical) < scene.gap
@@ -44,71 +50,146 @@ fn holds(scene: Scene, outer: Size, inner: Size) -> Bool {
 
 // The rules that every answer has to keep.
 pub fn expect_sound(scene: Scene, layout: Layout) {
-  expect layout.positions.size == scene.boxes.size and layout.sizes == sizes(scene)
-  expect layout.unresolved == clashes(scene, layout.positions)
-  expect keeps_rules(scene, layout.positions)
+  expect layout.positions.size == scene.boxes.size and layout.sizes.size == scene.boxes.size
+  expect layout.unresolved == clashes_at(scene, layout.positions, layout.sizes)
+  expect keeps_rules_at(scene, layout.positions, layout.sizes)
+
+  for box, given in sizes(scene) {
+    (at, size) = (layout.positions[box], layout.sizes[box])
+    if size.width != given.width {
+      expect size.width > given.width and may_widen(scene, box)
+      expect_snug(
+        scene,
+        layout,
+        box,
+        Extent { ..size, width: size.width - 1 },
+        Point { ..at, x: at.x + 1 },
+      )
+    }
+
+    if size.height != given.height {
+      expect size.height > given.height and may_deepen(scene, box)
+      expect_snug(
+        scene,
+        layout,
+        box,
+        Extent { ..size, height: size.height - 1 },
+        Point { ..at, y: at.y + 1 },
+      )
+    }
+  }
+}
+
+// A smaller size breaks a rule, whether the box's corner stays or is drawn in.
+fn expect_snug(scene: Scene, layout: Layout, box: Size, smaller: Extent, drawn_in: Point) {
+  var changed = copy layout
+  changed.sizes[box] = smaller
+  expect not keeps_rules_at(scene, changed.positions, changed.sizes)
+  changed.positions[box] = drawn_in
+  expect not keeps_rules_at(scene, changed.positions, changed.sizes)
+}
+
+fn may_widen(scene: Scene, box: Size) -> Bool {
+  scene.boxes[box].growth is :width | :both and is_free_frame(scene, box, :center_x)
+}
+
+fn may_deepen(scene: Scene, box: Size) -> Bool {
+  scene.boxes[box].growth is :height | :both and is_free_frame(scene, box, :center_y)
+}
+
+fn is_free_frame(scene: Scene, box: Size, center: Edge) -> Bool {
+  scene.boxes.any(each => each.frame == box)
+    and not scene.alignments.any(set => set.edge == center and set.boxes.has(box))
 }
 
 pub fn keeps_rules(scene: Scene, positions: [Point]) -> Bool {
+  keeps_rules_at(scene, positions, sizes(scene))
+}
+
+fn keeps_rules_at(scene: Scene, positions: [Point], extents: [Extent]) -> Bool {
   for index, box in scene.boxes {
     if box.is_pinned and positions[index] != Point { x: box.x, y: box.y } { return false }
     frame = box.frame else continue
-    (at, corner, outer) = (positions[index], positions[frame], scene.boxes[frame])
-    if at.x - corner.x < outer.padding.left
-        or at.y - corner.y < outer.padding.top
-        or corner.x + outer.width - (at.x + box.width) < outer.padding.right
-        or corner.y + outer.height - (at.y + box.height) < outer.padding.bottom {
+    (at, corner, padding) = (positions[index], positions[frame], scene.boxes[frame].padding)
+    (inner, outer) = (extents[index], extents[frame])
+    if at.x - corner.x < padding.left
+        or at.y - corner.y < padding.top
+        or corner.x + outer.width - (at.x + inner.width) < padding.right
+        or corner.y + outer.height - (at.y + inner.height) < padding.bottom {
       return false
     }
   }
 
   scene.alignments.all(set => {
-    lines = set.boxes.map(box => line(scene.boxes[box], positions[box], set.edge))
+    lines = set.boxes.map(box => line(extents[box], positions[box], set.edge))
     lines.min() == lines.max()
   })
 }
 
-// Whether any positions keep the pins, alignments and frames. Every loose box starts far up and to
-// the left, and goes right or down only as far as a rule forces it. If the rules can hold at all,
-// then they do after a round for each box, as in Bellman and Ford's algorithm.
+// Whether any positions and allowed sizes keep the pins, alignments and frames. Every loose box
+// starts far up and to the left, and each of its corners goes right or down only as far as a rule
+// forces it. If the rules can hold at all, then they do after a round for each corner, as in
+// Bellman and Ford's algorithm.
 pub fn can_keep_rules(scene: Scene) -> Bool {
-  far = Point { x: -(1 << 50), y: -(1 << 50) }
-  var at = scene.boxes.map(box => if box.is_pinned { Point { x: box.x, y: box.y } } else { far })
-  for _ in scene.boxes {
+  away = Point { x: -(1 << 50), y: -(1 << 50) }
+  var at = scene.boxes.map(box => if box.is_pinned { Point { x: box.x, y: box.y } } else { away })
+  var ends = copy at, extents = sizes(scene)
+  for _ in 0..2 * scene.boxes.size + 1 {
     for index, box in scene.boxes {
       frame = box.frame else continue
-      outer = scene.boxes[frame]
-      at[index] = Point {
-        x: max(at[index].x, at[frame].x + outer.padding.left),
-        y: max(at[index].y, at[frame].y + outer.padding.top),
-      }
-
-      at[frame] = Point {
-        x: max(at[frame].x, at[index].x + box.width + outer.padding.right - outer.width),
-        y: max(at[frame].y, at[index].y + box.height + outer.padding.bottom - outer.height),
-      }
+      padding = scene.boxes[frame].padding
+      push_to(edit at[index], at[frame].x + padding.left, at[frame].y + padding.top)
+      push_to(edit ends[frame], ends[index].x + padding.right, ends[index].y + padding.bottom)
     }
 
     for set in scene.alignments {
-      furthest = set.boxes.map(box => line(scene.boxes[box], at[box], set.edge)).max() else continue
-      for box in set.boxes {
-        lag = furthest - line(scene.boxes[box], at[box], set.edge)
-        if set.edge is :left | :center_x | :right { at[box].x += lag } else { at[box].y += lag }
+      is_far = set.edge is :right | :bottom
+      edit corners = if is_far { ends } else { at }
+      lines = set.boxes.map(
+        box => line(
+          if is_far { Extent { width: 0, height: 0 } } else { sizes(scene)[box] },
+          corners[box],
+          set.edge,
+        )
+      )
+      furthest = lines.max() else continue
+      for index, box in set.boxes {
+        if set.boxes[..index].has(box) { continue }
+        lag = furthest - lines[index]
+        if set.edge is :left | :center_x | :right {
+          corners[box].x += lag
+        } else {
+          corners[box].y += lag
+        }
+      }
+    }
+
+    for index, box in scene.boxes {
+      push_to(edit ends[index], at[index].x + box.width, at[index].y + box.height)
+      if not may_widen(scene, index) { at[index].x = ends[index].x - box.width }
+      if not may_deepen(scene, index) { at[index].y = ends[index].y - box.height }
+      extents[index] = Extent {
+        width: ends[index].x - at[index].x,
+        height: ends[index].y - at[index].y,
       }
     }
   }
 
-  keeps_rules(scene, at)
+  keeps_rules_at(scene, at, extents)
 }
 
-fn line(box: Rect, at: Point, edge: Edge) -> Int {
+fn push_to(edit corner: Point, x: Int, y: Int) {
+  corner = Point { x: max(corner.x, x), y: max(corner.y, y) }
+}
+
+fn line(size: Extent, at: Point, edge: Edge) -> Int {
   match edge {
     :left => at.x
-    :center_x => (2 * at.x + box.width).floor_div(2)
-    :right => at.x + box.width
+    :center_x => (2 * at.x + size.width).floor_div(2)
+    :right => at.x + size.width
     :top => at.y
-    :center_y => (2 * at.y + box.height).floor_div(2)
-    :bottom => at.y + box.height
+    :center_y => (2 * at.y + size.height).floor_div(2)
+    :bottom => at.y + size.height
   }
 }
 
@@ -127,6 +208,14 @@ pub fn spots(layout: Layout) -> List<(Int, Int)> {
   layout.positions.map(point => (point.x, point.y))
 }
 
+// Each box as (x, y, width, height).
+pub fn shapes(layout: Layout) -> List<(Int, Int, Int, Int)> {
+  List.filled_by(layout.sizes.size, box => {
+    (at, size) = (layout.positions[box], layout.sizes[box])
+    (at.x, at.y, Int(size.width), Int(size.height))
+  })
+}
+
 // No box could go home, or take a step toward it, without breaking a rule or making a new clash.
 pub fn expect_settled(scene: Scene, layout: Layout) {
   for index, box in scene.boxes {
@@ -139,8 +228,8 @@ pub fn expect_settled(scene: Scene, layout: Layout) {
       if step == at { continue }
       var moved = copy layout.positions
       moved[index] = step
-      expect not keeps_rules(scene, moved)
-        or clashes(scene, moved).any(clash => not layout.unresolved.has(clash))
+      expect not keeps_rules_at(scene, moved, layout.sizes)
+        or clashes_at(scene, moved, layout.sizes).any(clash => not layout.unresolved.has(clash))
     }
   }
 }

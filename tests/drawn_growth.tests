@@ -1,0 +1,67 @@
+// Drawn scenes whose frames have padding, and may grow.
+
+import nudge { Alignment, Edge, Growth, Padding, Rect, Scene, separate }
+import random
+import ./plain { rect }
+
+// Boxes in and around each other, many of which are too large for their frames.
+fn jumble(edit rng: random.Rng, count: Size, pin_chance: F64) -> Scene {
+  var scene = Scene { boxes: [], gap: rng.below(3) }
+  for index in 0..count {
+    frame: Size? = if index > 0 and rng.chance(0.7) { rng.below(min(index, 4)) } else { none }
+    near = if frame is some(outer) {
+      scene.boxes[outer]
+    } else {
+      rect(rng.below(25), rng.below(25), 0, 0)
+    }
+
+    most = if index < 4 { 24 } else { 12 }
+    scene.boxes.push(Rect {
+      ..rect(
+        near.x + rng.between(-2, 12),
+        near.y + rng.between(-2, 12),
+        rng.below(most),
+        rng.below(most),
+      ),
+      weight: if rng.chance(0.2) { rng.between(1, 1_000_000) } else { 1 },
+      is_pinned: rng.chance(pin_chance),
+      frame,
+      padding: Padding {
+        left: rng.below(3),
+        top: rng.below(3),
+        right: rng.below(3),
+        bottom: rng.below(3),
+      },
+      growth: if rng.chance(0.6) { :both } else { Growth.all[rng.below(4)] },
+    })
+  }
+
+  scene
+}
+
+fn align_some(edit rng: random.Rng, edit scene: Scene) {
+  for _ in 0..rng.below(4) {
+    boxes = List.filled_by(rng.between(1, 3), _ => Size(rng.below(scene.boxes.size)))
+    scene.alignments.push(Alignment { edge: Edge.all[rng.below(6)], boxes })
+  }
+}
+
+fn expect_right(scene: Scene) {
+  layout = separate(scene) catch :cannot_align(_) | :cannot_fit(_) {
+    expect not plain.can_keep_rules(scene)
+    return
+  }
+
+  expect plain.can_keep_rules(scene)
+  plain.expect_sound(scene, layout)
+  plain.expect_settled(scene, layout)
+}
+
+test "every rule holds at the new sizes, unless no sizes could keep them" (seed: u32) {
+  var rng = random.new(seed)
+  for _ in 0..5 {
+    var scene = jumble(edit rng, rng.between(2, 10), 0.2)
+    align_some(edit rng, edit scene)
+    expect_right(scene)
+  }
+}
