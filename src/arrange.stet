@@ -19,11 +19,25 @@ pub fn arrange(scene: Scene) -> List<Point> fails Problem {
 
   start = Plan.new(scene)
   var plan = copy start
-  spread(scene, edit plan)
+  _ = spread(scene, edit plan)
+  improve(scene, start, plan, plan.positions())
+}
+
+// Runs the stages that follow spreading. None of them makes a new clash. `start` and `plan` are as
+// for `settle`.
+internal fn improve(
+  scene: Scene,
+  start: Plan,
+  plan: Plan,
+  take positions: List<Point>,
+) -> List<Point> {
+  proved require start.is_start_of(scene) and rules_hold(scene, positions)
+  claim rules_hold(scene, result)
+  claim if scene.has_no_frames() { is_resolved(scene, result) }
 
   // Each pass but the last leaves fewer clashes, or as many with less movement, so this ends.
   ties = Ties.new(scene)
-  var positions = plan.positions(), given_up = Set<Clash>()
+  var given_up = Set<Clash>()
   loop {
     // Every stage is given positions that keep the rules, and leaves them so.
     invariant rules_hold(scene, positions)

@@ -10,10 +10,7 @@ internal data Plan { x: Solver, y: Solver }
 internal fn Plan.new(scene: Scene) -> Plan fails Problem {
   proved require scene.is_well_formed()
   claim if fails problem { not can_hold(scene) and is_apt(scene, problem) }
-  claim if succeeds { result.is_solved() }
-  claim if succeeds {
-    every positions: [Point] { result.allows(positions) == rules_hold(scene, positions) }
-  }
+  claim if succeeds { result.is_start_of(scene) }
 
   var plan = Plan { x: solver_for(scene, :x), y: solver_for(scene, :y) }
   for done, alignment in scene.alignments {
@@ -139,6 +136,15 @@ internal fn apart(scene: Scene, before: Size, after: Size, axis: Axis) -> Separa
   Separation { before, after, distance: scene.pitch(before, axis) }
 }
 
+// The same in any plan, including a stretchy one, whose boxes have no fixed size.
+internal fn Plan.parting(self, scene: Scene, before: Size, after: Size, axis: Axis) -> Separation {
+  if @x.size() == scene.boxes.size { return apart(scene, before, after, axis) }
+  Separation { before: far(scene, before), after, distance: scene.gap }
+}
+
+// The node of a box's far corner, in a stretchy plan.
+internal fn far(scene: Scene, box: Size) -> Size { scene.boxes.size + box }
+
 fn solver_for(scene: Scene, axis: Axis) -> Solver {
   claim result.is_solved() and result.size() == scene.boxes.size
   claim every places: [Int] {
@@ -162,6 +168,11 @@ internal spec fn Plan.allows(self, positions: [Point]) -> Bool {
 
 internal spec fn Plan.is_solved(self) -> Bool {
   @x.is_solved() and @y.is_solved() and @x.size() == @y.size()
+}
+
+// Whether a plan allows just the positions that keep a scene's rules.
+internal spec fn Plan.is_start_of(self, scene: Scene) -> Bool {
+  @is_solved() and every positions: [Point] { @allows(positions) == rules_hold(scene, positions) }
 }
 
 // Whether a plan allows nothing that another doesn't.

@@ -243,6 +243,18 @@ internal fn Scene.growable(self, axis: Axis) -> List<Bool> {
 // How far a box's corner has to be before another's, on one axis, for the two to have the gap.
 internal fn Scene.pitch(self, box: Size, axis: Axis) -> Int { @boxes[box].length(axis) + @gap }
 
+// Whether putting one box before another reverses the order that their centers had.
+internal fn Scene.is_swap(self, before: Size, after: Size, axis: Axis) -> Bool {
+  (a, b) = (@boxes[before], @boxes[after])
+  2 * a.start(axis) + a.length(axis) > 2 * b.start(axis) + b.length(axis)
+}
+
+// The frame that two boxes are both directly in.
+internal fn Scene.shared_frame(self, clash: Clash) -> Size? {
+  frame = @boxes[clash.first].frame
+  if frame == @boxes[clash.second].frame { frame } else { none }
+}
+
 // The least that a box's corner can be after its frame's.
 internal fn Scene.inset(self, frame: Size, axis: Axis) -> Int { @boxes[frame].padding.before(axis) }
 

@@ -75,7 +75,7 @@ fn slide(
 }
 
 // The separation that two boxes have on an axis, if they have one.
-fn needed(scene: Scene, positions: [Point], a: Size, b: Size, axis: Axis) -> Separation? {
+internal fn needed(scene: Scene, positions: [Point], a: Size, b: Size, axis: Axis) -> Separation? {
   distance = positions[b].on(axis) - positions[a].on(axis)
   if distance >= scene.pitch(a, axis) { return apart(scene, a, b, axis) }
   if -distance >= scene.pitch(b, axis) { return apart(scene, b, a, axis) }

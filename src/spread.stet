@@ -2,27 +2,43 @@
 // that can have one.
 
 import random
-import ./plan { Plan, apart }
+import ./plan { Plan }
 import ./scene { Axis, Clash, Scene }
 import ./solver { Separation }
 import ./sweep
 
 // One of the four ways to resolve a clash.
-data Way { axis: Axis, separation: Separation, shortfall: Int }
+data Way { axis: Axis, before: Size, after: Size, separation: Separation, shortfall: Int }
 
-// Each pass but the last separates a pair for good, so this ends.
-internal fn spread(scene: Scene, edit plan: Plan) {
+// How a clash was parted.
+internal type Outcome = in_order | swapped | stuck
+
+// Returns the clashes that couldn't be parted in order.
+internal fn spread(scene: Scene, edit plan: Plan) -> Map<Clash, Outcome> {
+  proved require plan.is_solved()
+  claim plan.is_solved() and plan.is_within(old plan)
+
+  spread_those(scene, edit plan, current => sweep.clashes(scene, current.positions()))
+}
+
+// The same for just the clashes that `find` returns. Each pass but the last separates a pair for
+// good, so this ends.
+internal fn spread_those(
+  scene: Scene,
+  edit plan: Plan,
+  find: fn(Plan) -> List<Clash>,
+) -> Map<Clash, Outcome> {
   proved require plan.is_solved()
   claim plan.is_solved() and plan.is_within(old plan)
 
   // The seed is fixed, so a scene always gets the same answer.
-  var stuck = Set<Clash>(), rng = random.new(0)
+  var strained = Map<Clash, Outcome>(), rng = random.new(0)
   loop {
     invariant plan.is_solved() and plan.is_within(old plan)
 
-    var clashes = sweep.clashes(scene, plan.positions())
-    clashes.retain(clash => not stuck.has(clash))
-    if clashes.is_empty() { return }
+    var clashes = find(plan)
+    clashes.retain(clash => not strained.has(clash))
+    if clashes.is_empty() { return strained }
 
     // Taking ties in the order of their indexes would lay a stack of copies out in a line.
     rng.shuffle(edit clashes)
@@ -32,14 +48,19 @@ internal fn spread(scene: Scene, edit plan: Plan) {
     clashes.sort_by_int(clash => scene.level(clash.first) + scene.level(clash.second))
     for clash in clashes {
       if is_parted(scene, plan, clash) { continue }
-
-      if cheapest_way(scene, plan, clash) is some(way) {
-        plan.add(way.axis, way.separation)
-      } else {
-        stuck.add(clash)
-      }
+      outcome = part_pair(scene, edit plan, clash)
+      if outcome is not :in_order { strained[clash] = outcome }
     }
   }
+}
+
+internal fn part_pair(scene: Scene, edit plan: Plan, clash: Clash) -> Outcome {
+  proved require plan.is_solved()
+  claim plan.is_solved() and plan.is_within(old plan)
+
+  cheapest = cheapest_way(scene, plan, clash) else return :stuck
+  plan.add(cheapest.axis, cheapest.separation)
+  if cheapest.swaps(scene) { :swapped } else { :in_order }
 }
 
 fn ways(scene: Scene, plan: Plan, clash: Clash) -> [Way; 4] {
@@ -53,8 +74,8 @@ fn ways(scene: Scene, plan: Plan, clash: Clash) -> [Way; 4] {
 }
 
 fn way(scene: Scene, plan: Plan, before: Size, after: Size, axis: Axis) -> Way {
-  separation = apart(scene, before, after, axis)
-  Way { axis, separation, shortfall: plan.on(axis).shortfall(separation) }
+  separation = plan.parting(scene, before, after, axis)
+  Way { axis, before, after, separation, shortfall: plan.on(axis).shortfall(separation) }
 }
 
 // Whether earlier moves have resolved a clash. It doesn't count if the two went through each other,
@@ -89,14 +110,10 @@ fn cheapest_way(scene: Scene, plan: Plan, clash: Clash) -> Way? {
   cheapest
 }
 
-// Whether it reverses the order that the two boxes' centers had.
-fn Way.swaps(self, scene: Scene) -> Bool {
-  (before, after) = (scene.boxes[@separation.before], scene.boxes[@separation.after])
-  2 * before.start(@axis) + before.length(@axis) > 2 * after.start(@axis) + after.length(@axis)
-}
+fn Way.swaps(self, scene: Scene) -> Bool { scene.is_swap(@before, @after, @axis) }
 
 // What it would cost with nothing in the way.
 fn Way.price_if_alone(self, scene: Scene) -> F64 {
-  (a, b) = (F64(scene.boxes[@separation.before].weight), F64(scene.boxes[@separation.after].weight))
+  (a, b) = (F64(scene.boxes[@before].weight), F64(scene.boxes[@after].weight))
   F64(max(@shortfall, 0)).powi(2) * a * b / (a + b)
 }

@@ -5,7 +5,7 @@
 // other, so that they pull together with a great force. The two pulls cancel when the frame moves.
 // So the solver moves boxes before it grows a frame, and its prices put growth before movement.
 
-import ./plan { Plan }
+import ./plan { Plan, apart, far }
 import ./scene { Axis, Edge, Extent, Problem, Scene }
 import ./solver { Body, Separation, Solver }
 
@@ -43,9 +43,6 @@ internal fn stretchy_plan(scene: Scene) -> Plan fails Problem {
 
   plan
 }
-
-// The node of a box's far corner.
-internal fn far(scene: Scene, box: Size) -> Size { scene.boxes.size + box }
 
 // The node that an edge goes with, and how far after that it is. A box that's aligned by its center
 // keeps its size.
@@ -101,7 +98,7 @@ internal fn sizes_in(scene: Scene, plan: Plan) -> List<Extent> {
 }
 
 // Keeps each frame from growing past some size on an axis, which the plan has to allow.
-fn cap(scene: Scene, edit plan: Plan, sizes: [Extent], axis: Axis) {
+internal fn cap(scene: Scene, edit plan: Plan, sizes: [Extent], axis: Axis) {
   for box, may_grow in scene.growable(axis) {
     if may_grow { plan.add(axis, at_most(scene, box, sizes[box].on(axis))) }
   }
@@ -109,7 +106,7 @@ fn cap(scene: Scene, edit plan: Plan, sizes: [Extent], axis: Axis) {
 
 // Makes each frame in turn as short as it can be. They have to be capped, or one could gain what
 // another loses.
-fn tighten(scene: Scene, edit plan: Plan, axis: Axis) {
+internal fn tighten(scene: Scene, edit plan: Plan, axis: Axis) {
   for index, box in scene.boxes {
     length = length_in(scene, plan, index, axis)
     if length > box.length(axis) {
@@ -127,4 +124,21 @@ internal fn least_sizes(scene: Scene, take plan: Plan) -> List<Extent> {
   }
 
   sizes_in(scene, plan)
+}
+
+// Gives a plan for fixed sizes the separations that keep boxes apart in a stretchy one, which has
+// to allow those sizes.
+internal fn copy_partings(sized: Scene, stretchy: Plan, edit plan: Plan) {
+  proved require plan.is_solved()
+  claim plan.is_solved() and plan.is_within(old plan)
+
+  count = sized.boxes.size
+  for axis in Axis.all {
+    // Nothing else leads from one box's far corner to another's near one.
+    for each in stretchy.on(axis).separations() {
+      if each.after < count <= each.before and each.before != far(sized, each.after) {
+        plan.add(axis, apart(sized, each.before - count, each.after, axis))
+      }
+    }
+  }
 }

@@ -65,3 +65,29 @@ test "every rule holds at the new sizes, unless no sizes could keep them" (seed:
     expect_right(scene)
   }
 }
+
+test "with no pins or alignments, frames that can all grow one way are left with no clash" (
+  seed: u32,
+  is_wide: Bool,
+) {
+  var rng = random.new(seed)
+  var scene = jumble(edit rng, rng.between(2, 25), 0.0)
+  for index in reverse 0..scene.boxes.size {
+    box = scene.boxes[index]
+    if box.growth is not :both {
+      scene.boxes[index].growth = if is_wide { :width } else { :height }
+    }
+
+    // The box has to fit the other way.
+    edit outer = scene.boxes[box.frame else continue]
+    if is_wide {
+      outer.height = max(outer.height, box.height + 4)
+    } else {
+      outer.width = max(outer.width, box.width + 4)
+    }
+  }
+
+  layout = separate(scene)
+  plain.expect_sound(scene, layout)
+  expect layout.unresolved == []
+}

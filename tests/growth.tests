@@ -1,6 +1,7 @@
 // Frames that grow. Unless a test says otherwise, the gap and each side's padding are 10.
 
 import nudge { Alignment, Clash, Edge, Growth, Rect, Scene, separate }
+import random
 import ./plain { growing, inside, padded, pinned, rect, shapes }
 
 fn frame(growth: Growth, x: Int, y: Int, width: Int, height: Int) -> Rect {
@@ -96,4 +97,99 @@ test "a new size may pass a billion" {
   most = 1_000_000_000
   expect tidied([growing(:both, padded(most, pinned(rect(0, 0, 0, 0)))), note(0, 0, 0, most, most)])
     == [(0, 0, 3 * most, 3 * most), (most, most, most, most)]
+}
+
+test "a frame grows to part its group, and a stranger gives way" {
+  boxes = [
+    pinned(frame(:height, 0, 0, 120, 150)),
+    note(0, 10, 10, 100, 100),
+    note(0, 10, 80, 100, 60),
+    rect(0, 170, 120, 50),
+  ]
+
+  expect tidied(boxes)
+    == [(0, 0, 120, 190), (10, 10, 100, 100), (10, 120, 100, 60), (0, 200, 120, 50)]
+}
+
+test "a frame that has room doesn't grow, even where that would save movement" {
+  boxes = [
+    pinned(frame(:both, 0, 0, 300, 80)),
+    note(0, 130, 10, 100, 60),
+    note(0, 190, 10, 100, 60),
+  ]
+  expect tidied(boxes) == [(0, 0, 300, 80), (80, 10, 100, 60), (190, 10, 100, 60)]
+}
+
+test "a frame grows on the axis where less is missing" {
+  group = [note(0, 10, 10, 100, 60), note(0, 20, 20, 100, 60)]
+  expect tidied([pinned(frame(:both, 0, 0, 220, 100))] + group)[0] == (0, 0, 230, 100)
+  expect tidied([pinned(frame(:both, 0, 0, 130, 140))] + group)[0] == (0, 0, 130, 150)
+}
+
+// The loose note is before the pin on both axes, and the only room is after it.
+test "a frame grows rather than have two notes change sides" {
+  boxes = [
+    frame(:height, 0, 0, 120, 300),
+    note(0, 10, 10, 100, 60),
+    pinned(note(0, 10, 40, 100, 60)),
+    pinned(note(0, 10, 230, 100, 60)),
+  ]
+  expect tidied(boxes)[..2] == [(0, -40, 120, 340), (10, -30, 100, 60)]
+}
+
+test "a grown frame makes its own frame grow, if the boxes beside it have no room" {
+  boxes = [
+    inside(0, frame(:height, 10, 10, 120, 100)),
+    note(1, 20, 20, 100, 60),
+    note(1, 20, 40, 100, 60),
+    note(0, 10, 120, 120, 40),
+  ]
+
+  for (height, needed) in [(170, 220), (230, 230)] {
+    expect tidied([pinned(frame(:height, 0, 0, 140, height))] + boxes).map(shape => shape.3)
+      == [needed, 150, 60, 60, 40]
+  }
+}
+
+// Three frames in a row, each with three columns of three notes, of which some have doubled.
+fn board(is_tall: fn(Int) -> Bool) -> List<Rect> {
+  var boxes = List<Rect>()
+  for left in [0, 400, 800] {
+    outer = boxes.size
+    boxes.push(frame(:both, left, 0, 360, 240))
+    for cell in 0..9 {
+      (x, y) = (left + 16 + cell % 3 * 114, 16 + cell / 3 * 74)
+      boxes.push(note(outer, x, y, 100, if is_tall(cell) { 120 } else { 60 }))
+    }
+  }
+
+  boxes
+}
+
+// Every box keeps its x, each column its order, and a frame is as tall as its tallest column needs.
+fn expect_columns_kept(boxes: List<Rect>) {
+  after = tidied(boxes)
+  expect after.map(shape => (shape.0, shape.2)) == boxes.map(box => (Int(box.x), Int(box.width)))
+  for outer in [0, 10, 20] {
+    columns = [1, 2, 3].map(top => [outer + top, outer + top + 3, outer + top + 6])
+    expect columns.all(column => column.map(box => after[box].1).is_sorted())
+    tallest = columns.map(column => column.sum(box => Int(boxes[box].height))).max() else 0
+    expect after[outer].3 == max(240, tallest + 40)
+  }
+}
+
+test "frames whose diagonals have doubled grow by 40, and keep their columns" {
+  boxes = board(cell => cell % 4 == 0)
+  expect_columns_kept(boxes)
+  expect [0, 10, 20].map(outer => tidied(boxes)[outer].3) == [280, 280, 280]
+}
+
+test "the columns are kept whichever notes have doubled, pinned frames or not" (
+  seed: u32,
+  is_pinned: Bool,
+) {
+  var rng = random.new(seed)
+  var boxes = board(_ => rng.chance(0.3))
+  for outer in [0, 10, 20] { boxes[outer].is_pinned = is_pinned }
+  expect_columns_kept(boxes)
 }

@@ -1,0 +1,114 @@
+// Finds the frames whose groups can't be pushed apart in order, and parts those groups in a
+// stretchy plan, which grows the frames.
+
+import ./jump { Ties }
+import ./plan { Plan }
+import ./scene { Axis, Clash, Point, Scene }
+import ./spread { part_pair, spread, spread_those }
+import ./stretch { copy_partings, least_sizes, sizes_in }
+import ./sweep
+
+// A scene at some sizes, its starting plan, and that plan once it's been spread.
+internal data Sizing { sized: Scene, start: Plan, plan: Plan }
+
+// Each round spreads the whole scene at the sizes so far, so a frame only grows once that has
+// failed. A round then parts some pair for good or gives up on a frame, so this ends.
+internal fn make_room(scene: Scene, take stretchy: Plan) -> Sizing {
+  (ties, homes) = (Ties.new(scene), scene.homes())
+  (wider, taller) = (scene.growable(:x), scene.growable(:y))
+  var has_hope = List.filled_by(scene.boxes.size, box => wider[box] or taller[box])
+  var opened = Set<Size>()
+  loop {
+    sized = scene.resized(least_sizes(scene, stretchy))
+    start = start_of(sized)
+    var plan = copy start
+    copy_partings(sized, stretchy, edit plan)
+    crowded = innermost_crowds(scene, spread(sized, edit plan).keys(), has_hope)
+    if crowded.is_empty() { return Sizing { sized, start, plan } }
+
+    var stuck = List<Clash>()
+    for frame, clashes in crowded {
+      if opened.add(frame) {
+        keep_neighbors(scene, homes, edit stretchy, frame, ties.contents[frame])
+        continue
+      }
+
+      // The stretchy plan has its boxes in other places, where these pairs may not clash.
+      for clash in clashes {
+        if part_pair(sized, edit stretchy, clash) is :stuck { stuck.push(clash) }
+      }
+    }
+
+    for clash, outcome in spread_those(
+      sized,
+      edit stretchy,
+      current => clashes_in(scene, current, crowded),
+    ) {
+      if outcome is :stuck { stuck.push(clash) }
+    }
+
+    for frame in stuck.filter_map(clash => scene.shared_frame(clash)) { has_hope[frame] = false }
+  }
+}
+
+internal fn start_of(sized: Scene) -> Plan {
+  Plan.new(sized) catch _ { panic("a stretchy plan's sizes can keep the rules") }
+}
+
+// Sorts the clashes within groups by their frames. A frame has to wait for any that's inside it,
+// whose size isn't known yet.
+fn innermost_crowds(scene: Scene, clashes: [Clash], has_hope: [Bool]) -> Map<Size, List<Clash>> {
+  var crowded = Map<Size, List<Clash>>(), waiting = Set<Size>()
+  for clash in clashes {
+    var frame = scene.shared_frame(clash) else continue
+    if not has_hope[frame] { continue }
+    crowded.get_or_insert(frame, []).push(clash)
+    while scene.boxes[frame].frame is some(outer) and waiting.add(outer) { frame = outer }
+  }
+
+  crowded.retain((frame, _) => not waiting.has(frame))
+  crowded
+}
+
+// The clashes that a stretchy plan has within some frames' groups.
+fn clashes_in(scene: Scene, stretchy: Plan, frames: Map<Size, List<Clash>>) -> List<Clash> {
+  positions = stretchy.positions()
+  sweep.clashes(scene.resized(sizes_in(scene, stretchy)), positions[..scene.boxes.size])
+    .filter(clash => scene.shared_frame(clash) is some(frame) and frames.has(frame))
+}
+
+// Keeps each box of a group on its side of the nearest one in each direction that it had the gap
+// from. Otherwise a push into the next column would look free, and the group would be shuffled to
+// fill the frame. Strays have no place to keep.
+fn keep_neighbors(scene: Scene, homes: [Point], edit stretchy: Plan, frame: Size, group: [Size]) {
+  members =
+    group.filter(box => Axis.all.all(axis => sweep.are_near(scene, homes, box, frame, axis)))
+  for axis in Axis.all {
+    var pairs = Set<(Size, Size)>()
+    for box in members {
+      in_line = members.filter(
+        other => other != box and sweep.are_near(scene, homes, box, other, axis.other())
+      )
+      ahead = in_line.filter(other => space(scene, box, other, axis) >= scene.gap)
+      behind = in_line.filter(other => space(scene, other, box, axis) >= scene.gap)
+      if ahead.min_by(other => space(scene, box, other, axis)) is some(next) {
+        pairs.add((box, next))
+      }
+
+      if behind.min_by(other => space(scene, other, box, axis)) is some(last) {
+        pairs.add((last, box))
+      }
+    }
+
+    for (before, after) in pairs {
+      _ = stretchy.try_add(axis, stretchy.parting(scene, before, after, axis))
+    }
+  }
+}
+
+// How far one box's home starts after another's ends.
+fn space(scene: Scene, before: Size, after: Size, axis: Axis) -> Int {
+  Int(scene.boxes[after].start(axis))
+    - scene.boxes[before].start(axis)
+    - scene.boxes[before].length(axis)
+}
