@@ -5,19 +5,17 @@ import ./jump { Ties }
 import ./plan { Plan }
 import ./repack { repack }
 import ./rescue { free_trapped, recall_strays }
-import ./rules { can_hold, is_apt, is_resolved, rules_hold }
-import ./scene { Clash, Point, Problem, Scene }
+import ./rules { is_resolved, rules_hold }
+import ./scene { Clash, Point, Scene }
 import ./settle { settle }
 import ./spread { spread }
 import ./untangle { untangle }
 
-pub fn arrange(scene: Scene) -> List<Point> fails Problem {
-  proved require scene.is_well_formed()
-  claim if fails problem { not can_hold(scene) and is_apt(scene, problem) }
-  claim if succeeds { rules_hold(scene, result) }
-  claim if succeeds and scene.has_no_frames() { is_resolved(scene, result) }
+internal fn arrange(scene: Scene, start: Plan) -> List<Point> {
+  proved require start.is_start_of(scene)
+  claim rules_hold(scene, result)
+  claim if scene.has_no_frames() { is_resolved(scene, result) }
 
-  start = Plan.new(scene)
   var plan = copy start
   _ = spread(scene, edit plan)
   improve(scene, start, plan, plan.positions())

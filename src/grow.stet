@@ -1,19 +1,39 @@
 // Chooses the sizes of the frames that may grow.
 
 import ./arrange { arrange, improve }
+import ./fence { Fence, fences }
 import ./plan { Plan }
 import ./room { Sizing, make_room, start_of }
 import ./scene { Axis, Placement, Problem, Scene }
 import ./squeeze { squeezed }
-import ./stretch { stretchy_plan }
+import ./stretch { least_sizes, stretchy_plan }
+import ./sweep
 
 pub fn place(scene: Scene) -> Placement fails Problem {
   if not Axis.all.any(axis => scene.growable(axis).has(true)) {
-    return Placement { positions: arrange(scene), sizes: scene.sizes() }
+    return Placement { positions: arrange(scene, Plan.new(scene)), sizes: scene.sizes() }
   }
 
   stretchy = stretchy_plan(scene)
-  finish(scene, stretchy, make_room(scene, stretchy))
+  var placed = finish(scene, stretchy, make_room(scene, stretchy))
+  if sweep.clashes(scene.resized(placed.sizes), placed.positions).is_empty() { return placed }
+
+  sizes = least_sizes(scene, stretchy)
+  if sizes == placed.sizes { return placed }
+  least = scene.resized(sizes)
+  baseline = Placement { positions: arrange(least, start_of(least)), sizes }
+
+  // There are only so many fences, so this ends.
+  var fenced = copy stretchy, known = Set<Fence>()
+  loop {
+    count = known.size
+    for fence in fences(scene, stretchy, baseline, placed) {
+      if known.add(fence) { fenced.add(fence.axis, fence.separation) }
+    }
+
+    if known.size == count { return placed }
+    placed = finish(scene, stretchy, make_room(scene, fenced))
+  }
 }
 
 // Each pass but the last makes a frame smaller, so this ends.

@@ -91,3 +91,28 @@ test "with no pins or alignments, frames that can all grow one way are left with
   plain.expect_sound(scene, layout)
   expect layout.unresolved == []
 }
+
+// Each frame starts with room for any one of its notes, so it only ever grows to part them.
+test "growing to part a group never makes a clash outside it" (seed: u32) {
+  var rng = random.new(seed), scene = Scene { boxes: [], gap: 2 }
+  for cell in 0..9 {
+    (x, y, outer) = (cell % 3 * 30 + rng.below(8), cell / 3 * 30 + rng.below(8), scene.boxes.size)
+    scene.boxes.push(Rect {
+      ..rect(x, y, 20, 20),
+      is_pinned: rng.chance(0.8),
+      growth: Growth.all[rng.below(4)],
+    })
+
+    for _ in 0..rng.below(7) {
+      box = rect(x + rng.below(12), y + rng.below(12), rng.between(4, 14), rng.between(4, 14))
+      scene.boxes.push(plain.inside(outer, box))
+    }
+  }
+
+  layout = separate(scene)
+  plain.expect_sound(scene, layout)
+  for clash in layout.unresolved {
+    frame = scene.boxes[clash.first].frame
+    expect frame is not none and frame == scene.boxes[clash.second].frame
+  }
+}

@@ -151,6 +151,73 @@ test "a grown frame makes its own frame grow, if the boxes beside it have no roo
   }
 }
 
+// Returns the first frame's size and the unresolved pairs, for two notes that need 230 by 120 or
+// 120 by 190 between them, and some other boxes.
+fn hemmed_in(growth: Growth, others: List<Rect>) -> ((Int, Int), List<(Int, Int)>) {
+  group = [note(0, 10, 10, 100, 100), note(0, 10, 80, 100, 60)]
+  scene = Scene { boxes: [pinned(frame(growth, 0, 0, 120, 150))] + group + others, gap: 10 }
+  layout = separate(scene)
+  plain.expect_sound(scene, layout)
+  (
+    (shapes(layout)[0].2, shapes(layout)[0].3),
+    layout.unresolved.map(clash => (Int(clash.first), Int(clash.second))),
+  )
+}
+
+test "a frame doesn't grow into a pin to part its group" {
+  expect hemmed_in(:height, [pinned(rect(0, 170, 120, 50))]) == ((120, 150), [(1, 2)])
+  expect hemmed_in(:height, [pinned(rect(0, 199, 120, 50))]) == ((120, 150), [(1, 2)])
+  expect hemmed_in(:height, [pinned(rect(0, 200, 120, 50))]) == ((120, 190), [])
+}
+
+test "it grows the other way, if it may" {
+  expect hemmed_in(:both, [pinned(rect(0, 170, 120, 50))]) == ((230, 150), [])
+}
+
+test "a stranger with a pin behind it still gives way" {
+  expect hemmed_in(:height, [rect(0, 160, 120, 50), pinned(rect(0, 220, 120, 50))])
+    == ((120, 190), [])
+}
+
+test "a frame that already clashes with a pin doesn't grow deeper, but may grow away or alongside" {
+  expect hemmed_in(:height, [pinned(rect(0, 155, 120, 50))]) == ((120, 150), [(0, 3), (1, 2)])
+  expect hemmed_in(:height, [pinned(rect(0, -45, 120, 45))]) == ((120, 190), [(0, 3)])
+  expect hemmed_in(:height, [pinned(rect(125, 0, 50, 400))]) == ((120, 190), [(0, 3)])
+}
+
+test "a frame doesn't grow into boxes that their own frame leaves no room" {
+  for (height, left) in [(329, 1), (330, 0)] {
+    boxes = [
+      pinned(frame(:fixed, 0, 0, 140, height)),
+      inside(0, frame(:height, 10, 10, 120, 150)),
+      note(1, 20, 20, 100, 100),
+      note(1, 20, 90, 100, 60),
+      note(0, 10, 170, 120, 50),
+      note(0, 10, 230, 120, 50),
+    ]
+
+    expect separate(Scene { boxes, gap: 10 }).unresolved
+      == List.filled(left, Clash { first: 2, second: 3 })
+  }
+}
+
+test "nor does it push an aligned box into a pin" {
+  boxes = [
+    pinned(frame(:height, 0, 0, 120, 150)),
+    note(0, 10, 10, 100, 100),
+    note(0, 10, 80, 100, 60),
+    rect(200, 100, 50, 50),
+    pinned(rect(200, 160, 50, 500)),
+  ]
+
+  alignments = [
+    Alignment { edge: :bottom, boxes: [0, 3] },
+    Alignment { edge: :left, boxes: [3, 4] },
+  ]
+  expect separate(Scene { boxes, gap: 10, alignments }).unresolved
+    == [Clash { first: 1, second: 2 }]
+}
+
 // Three frames in a row, each with three columns of three notes, of which some have doubled.
 fn board(is_tall: fn(Int) -> Bool) -> List<Rect> {
   var boxes = List<Rect>()

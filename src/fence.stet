@@ -1,0 +1,91 @@
+// Whether a box can give way to a growing frame is only known once every stage has had its try. So
+// the answer is compared with a baseline, in which no frame grew just to part its group. Each clash
+// that the growth has caused gets a fence, which is a separation that the next try starts with.
+
+import ./plan { Plan }
+import ./scene { Axis, Clash, Placement, Point, Scene }
+import ./settle { needed }
+import ./solver { Separation }
+import ./stretch { at_most }
+import ./sweep
+
+internal data Fence { axis: Axis, separation: Separation }
+
+// A scene at some sizes, and where its boxes are.
+data View { scene: Scene, positions: List<Point> }
+
+// Returns separations for a stretchy plan. They all hold in the baseline, so they can't contradict
+// each other.
+internal fn fences(
+  scene: Scene,
+  stretchy: Plan,
+  baseline: Placement,
+  placed: Placement,
+) -> List<Fence> {
+  before = View { scene: scene.resized(baseline.sizes), positions: baseline.positions }
+  after = View { scene: scene.resized(placed.sizes), positions: placed.positions }
+
+  // A group that has a clash anyway may have other ones instead, unless one of its boxes has grown.
+  var excused = Set.of(before.clashes().filter_map(clash => scene.shared_frame(clash)))
+  for index, box in scene.boxes {
+    if box.frame is some(frame) and placed.sizes[index] != baseline.sizes[index] {
+      _ = excused.swap_remove(frame)
+    }
+  }
+
+  var found = List<Fence>()
+  for clash in after.clashes() {
+    (a, b) = (clash.first, clash.second)
+    if before.is_clash(a, b) {
+      for axis in Axis.all {
+        for (frame, other) in [(a, b), (b, a)] {
+          if grows_deeper(before, after, frame, other, axis) {
+            found.push(Fence {
+              axis,
+              separation: at_most(scene, frame, baseline.sizes[frame].on(axis)),
+            })
+          }
+        }
+      }
+
+      continue
+    }
+
+    if scene.shared_frame(clash) is some(frame) and excused.has(frame) { continue }
+    if is_new_for_frame(before, after, a, b) or is_new_for_frame(before, after, b, a) { continue }
+
+    // Boxes that were corner to corner are kept apart on the axis where that takes less.
+    for axis in Axis.all.sorted_by(each => after.overlap(a, b, each)) {
+      pair = needed(before.scene, before.positions, a, b, axis) else continue
+      found.push(Fence { axis, separation: stretchy.parting(scene, pair.before, pair.after, axis) })
+      break
+    }
+  }
+
+  found
+}
+
+// Whether a frame has grown further into a box, and not just alongside or away from it.
+fn grows_deeper(before: View, after: View, frame: Size, other: Size, axis: Axis) -> Bool {
+  after.scene.boxes[frame].length(axis) > before.scene.boxes[frame].length(axis)
+    and after.overlap(frame, other, axis) > before.overlap(frame, other, axis)
+    and after.overlap(frame, other, axis.other()) > 0
+}
+
+// Whether a box's frame has a new clash with the same box. One fence then does for both.
+fn is_new_for_frame(before: View, after: View, box: Size, other: Size) -> Bool {
+  after.scene.boxes[box].frame is some(frame)
+    and after.is_clash(frame, other)
+    and not before.is_clash(frame, other)
+}
+
+fn View.clashes(self) -> List<Clash> { sweep.clashes(@scene, @positions) }
+
+fn View.is_clash(self, a: Size, b: Size) -> Bool { sweep.is_clash(@scene, @positions, a, b) }
+
+// The length that two boxes share on an axis. It's negative if there's space between them.
+fn View.overlap(self, a: Size, b: Size, axis: Axis) -> Int {
+  (start_a, start_b) = (@positions[a].on(axis), @positions[b].on(axis))
+  min(start_a + @scene.boxes[a].length(axis), start_b + @scene.boxes[b].length(axis))
+    - max(start_a, start_b)
+}
