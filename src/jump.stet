@@ -285,6 +285,10 @@ internal fn Ties.are_aligned(self, scene: Scene, a: Size, b: Size, axis: Axis) -
   @alignments[a].any(set => scene.alignments[set].edge.axis() == axis and @alignments[b].has(set))
 }
 
+internal fn Ties.aligned_with(self, scene: Scene, box: Size) -> List<Size> {
+  @alignments[box].flat_map(set => scene.alignments[set].boxes)
+}
+
 // Returns a box with all that has to follow it along some axes, or none if any of that is pinned.
 internal fn Ties.moving_with(self, scene: Scene, start: Size, axes: [Axis]) -> Set<Size>? {
   proved require @are_of(scene)

@@ -4,9 +4,11 @@
 import ./jump { Ties }
 import ./plan { Plan }
 import ./scene { Axis, Clash, Point, Scene }
+import ./solver { Separation }
 import ./spread { part_pair, spread, spread_those }
 import ./stretch { copy_partings, least_sizes, sizes_in }
 import ./sweep
+import ./untangle { ways_in_order }
 
 // A scene at some sizes, its starting plan, and that plan once it's been spread.
 internal data Sizing { sized: Scene, start: Plan, plan: Plan }
@@ -26,10 +28,19 @@ internal fn make_room(scene: Scene, take stretchy: Plan) -> Sizing {
     crowded = innermost_crowds(scene, spread(sized, edit plan).keys(), has_hope)
     if crowded.is_empty() { return Sizing { sized, start, plan } }
 
+    positions = start.positions()
     var stuck = List<Clash>()
     for frame, clashes in crowded {
       if opened.add(frame) {
-        keep_neighbors(scene, homes, edit stretchy, frame, ties.contents[frame])
+        if ways_in_order(sized, ties, positions, frame) is some(ways) {
+          for way in ways {
+            Separation { before, after, .. } = way.separation
+            _ = stretchy.try_add(way.axis, stretchy.parting(scene, before, after, way.axis))
+          }
+        } else {
+          keep_neighbors(scene, homes, edit stretchy, frame, ties.contents[frame])
+        }
+
         continue
       }
 

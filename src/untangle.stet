@@ -15,7 +15,7 @@ const most_boxes = 24
 const most_tries = 2000
 
 // A separation between two of a knot's boxes, which are numbered by their places in the knot.
-data Way { axis: Axis, separation: Separation }
+internal data Way { axis: Axis, separation: Separation }
 
 // The limits on each axis. The node after the knot's boxes is the origin.
 type Draft { x: Limits, y: Limits }
@@ -87,6 +87,49 @@ fn without_clash(scene: Scene, ties: Ties, positions: [Point], clash: Clash) -> 
 
     if joining.is_empty() { return moved }
   }
+}
+
+// Returns separations that part a frame's whole group in order, with no frame growing, if the
+// search finds some. Unlike a knot's, they name boxes by their indexes in the scene.
+internal fn ways_in_order(scene: Scene, ties: Ties, positions: [Point], frame: Size) -> List<Way>? {
+  group = ties.contents[frame]
+  if group.size >= most_boxes or not scene.has_area_for(frame, group) { return none }
+
+  // The knot has the group first, and then as much as it can of what may hold the group back.
+  var knot = copy group, next = 0
+  while knot.get(next) is some(box) {
+    inner = if scene.is_inside(frame, box) { [] } else { copy ties.contents[box] }
+    for other in [scene.boxes[box].frame else box] + inner + ties.aligned_with(scene, box) {
+      if knot.size < most_boxes { knot.push_unique(other) }
+    }
+
+    next += 1
+  }
+
+  var pairs = List<List<Way>>(), tries = most_tries
+  for j in 0..group.size {
+    for i in 0..j {
+      pairs.push(
+        ways(scene, positions, knot, i, j).filter(
+          way => not scene.is_swap(
+            knot[way.separation.before],
+            knot[way.separation.after],
+            way.axis,
+          )
+        )
+      )
+    }
+  }
+
+  draft = try search(Draft.new(scene, ties, positions, knot), pairs, edit tries)
+  pairs.filter_map(choices => {
+    way = try choices.first_where(each => draft.on(each.axis).implies(each.separation))
+    Separation { before, after, distance } = way.separation
+    Way {
+      axis: way.axis,
+      separation: Separation { before: knot[before], after: knot[after], distance },
+    }
+  })
 }
 
 // Whether a box's move gives another a new clash, leaves it outside its frame or out of line.

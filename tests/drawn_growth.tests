@@ -116,3 +116,61 @@ test "growing to part a group never makes a clash outside it" (seed: u32) {
     expect frame is not none and frame == scene.boxes[clash.second].frame
   }
 }
+
+// Whether some places on an axis keep a group in a frame of this length, with each pair in order.
+fn fits(lengths: [Int], pairs: [(Size, Size)], room: Int) -> Bool {
+  var starts = List.filled(lengths.size, 0)
+  for _ in lengths {
+    for (a, b) in pairs { starts[b] = max(starts[b], starts[a] + lengths[a]) }
+  }
+
+  List.filled_by(lengths.size, box => starts[box] + lengths[box]).all(end => end <= room)
+}
+
+// Tries each axis for each pair of notes, whose centers all differ.
+fn has_room_in_order(notes: [Rect], side: Int) -> Bool {
+  var pairs = List<(Size, Size)>()
+  for b in 0..notes.size {
+    for a in 0..b { pairs.push((a, b)) }
+  }
+
+  for choice in 0..1 << pairs.size {
+    var across = List<(Size, Size)>(), down = List<(Size, Size)>()
+    for bit, (a, b) in pairs {
+      (p, q) = (notes[a], notes[b])
+      if ((choice >> bit) & 1) == 0 {
+        across.push(if 2 * p.x + p.width < 2 * q.x + q.width { (a, b) } else { (b, a) })
+      } else {
+        down.push(if 2 * p.y + p.height < 2 * q.y + q.height { (a, b) } else { (b, a) })
+      }
+    }
+
+    if fits(notes.map(box => Int(box.width)), across, side)
+        and fits(notes.map(box => Int(box.height)), down, side) {
+      return true
+    }
+  }
+
+  false
+}
+
+test "a frame of four notes grows exactly if they can't be parted in order" (
+  seed: u32,
+  is_pinned: Bool,
+) {
+  var rng = random.new(seed)
+  for _ in 0..10 {
+    var columns: List<Int> = [20, 25, 35, 40], rows = copy columns
+    rng.shuffle(edit columns)
+    rng.shuffle(edit rows)
+    notes = List.filled_by(4, index => {
+      (across, down) = (rng.between(7, 19), rng.between(7, 19))
+      plain.inside(0, rect(columns[index] - across, rows[index] - down, 2 * across, 2 * down))
+    })
+
+    scene = Scene { boxes: [Rect { ..rect(0, 0, 60, 60), is_pinned, growth: :both }] + notes }
+    layout = separate(scene)
+    plain.expect_sound(scene, layout)
+    expect (layout.sizes == plain.sizes(scene)) == has_room_in_order(notes, 60)
+  }
+}
