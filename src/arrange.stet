@@ -28,6 +28,7 @@ internal fn improve(
   start: Plan,
   plan: Plan,
   take positions: List<Point>,
+  grown: Set<Size> = Set(),
 ) -> List<Point> {
   proved require start.is_start_of(scene) and rules_hold(scene, positions)
   claim rules_hold(scene, result)
@@ -43,7 +44,7 @@ internal fn improve(
     positions = settle(scene, start, plan, positions)
     has_moved = free_trapped(scene, ties, edit positions)
       or repack(scene, ties, edit positions)
-      or recall_strays(scene, ties, edit positions)
+      or recall_strays(scene, ties, edit positions, grown)
       or send_home(scene, ties, edit positions)
       or untangle(scene, ties, edit positions, edit given_up)
     if not has_moved { return positions }

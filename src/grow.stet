@@ -38,20 +38,27 @@ pub fn place(scene: Scene) -> Placement fails Problem {
 
 // Each pass but the last makes a frame smaller, so this ends.
 fn finish(scene: Scene, stretchy: Plan, sizing: Sizing) -> Placement {
-  Sizing { sized, start, plan } = sizing
-  var placed = Placement {
-    positions: improve(sized, start, plan, plan.positions()),
-    sizes: sized.sizes(),
+  var placed = Placement { positions: sizing.plan.positions(), sizes: sizing.sized.sizes() }
+  loop {
+    sized = scene.resized(placed.sizes)
+    placed.positions =
+      improve(sized, start_of(sized), sizing.plan, placed.positions, grown_frames(scene, placed))
+
+    var has_shrunk = false
+    for axis in Axis.all {
+      placed = squeezed(scene, stretchy, placed, axis) else continue
+      has_shrunk = true
+    }
+
+    if not has_shrunk { return placed }
+  }
+}
+
+fn grown_frames(scene: Scene, placed: Placement) -> Set<Size> {
+  var grown = Set<Size>()
+  for box, size in scene.sizes() {
+    if placed.sizes[box] != size { grown.add(box) }
   }
 
-  loop {
-    next = squeezed(scene, stretchy, placed, :x)
-      else squeezed(scene, stretchy, placed, :y)
-      else return placed
-    smaller = scene.resized(next.sizes)
-    placed = Placement {
-      positions: improve(smaller, start_of(smaller), plan, next.positions),
-      sizes: next.sizes,
-    }
-  }
+  grown
 }

@@ -58,14 +58,21 @@ internal fn free_trapped(scene: Scene, ties: Ties, edit positions: List<Point>) 
 }
 
 // Moves each box that has been pushed right off its home to a much nearer spot, if one is free.
-// Returns whether it moved anything.
-internal fn recall_strays(scene: Scene, ties: Ties, edit positions: List<Point>) -> Bool {
+// Returns whether it moved anything. A frame grows so that its group needn't be shuffled, so the
+// boxes in `grown` frames stay in their order.
+internal fn recall_strays(
+  scene: Scene,
+  ties: Ties,
+  edit positions: List<Point>,
+  grown: Set<Size> = Set(),
+) -> Bool {
   proved require ties.are_of(scene) and rules_hold(scene, positions)
   claim rules_hold(scene, positions)
   claim result or positions == old positions
 
   var has_moved = false, tried = Tried.new()
   for index, box in scene.boxes {
+    if box.frame is some(frame) and grown.has(frame) { continue }
     if Axis.all.all(
       axis => (positions[index].on(axis) - box.start(axis)).abs() <= box.length(axis)
     ) {

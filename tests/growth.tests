@@ -218,6 +218,15 @@ test "nor does it push an aligned box into a pin" {
     == [Clash { first: 1, second: 2 }]
 }
 
+// The last note is pushed far down, past a free spot in the next column that's nearer to its home.
+test "a note in a grown frame isn't moved to another column to save movement" {
+  column = [10, 80, 150].map(y => note(0, 10, y, 100, 200))
+  boxes = [pinned(frame(:height, 0, 0, 230, 300))]
+    + column
+    + [note(0, 10, 220, 100, 200), note(0, 120, 10, 100, 280)]
+  expect tidied(boxes)[4] == (10, 640, 100, 200)
+}
+
 // Three frames in a row, each with three columns of three notes, of which some have doubled.
 fn board(is_tall: fn(Int) -> Bool) -> List<Rect> {
   var boxes = List<Rect>()
