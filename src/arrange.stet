@@ -18,7 +18,8 @@ internal fn arrange(scene: Scene, start: Plan) -> List<Point> {
 
   var plan = copy start
   _ = spread(scene, edit plan)
-  improve(scene, start, plan, plan.positions())
+  var given_up = Set<Clash>()
+  improve(scene, start, plan, plan.positions(), edit given_up)
 }
 
 // Runs the stages that follow spreading. None of them makes a new clash. `start` and `plan` are as
@@ -28,6 +29,7 @@ internal fn improve(
   start: Plan,
   plan: Plan,
   take positions: List<Point>,
+  edit given_up: Set<Clash>,
   grown: Set<Size> = Set(),
 ) -> List<Point> {
   proved require start.is_start_of(scene) and rules_hold(scene, positions)
@@ -36,7 +38,6 @@ internal fn improve(
 
   // Each pass but the last leaves fewer clashes, or as many with less movement, so this ends.
   ties = Ties.new(scene)
-  var given_up = Set<Clash>()
   loop {
     // Every stage is given positions that keep the rules, and leaves them so.
     invariant rules_hold(scene, positions)

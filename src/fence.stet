@@ -65,6 +65,30 @@ internal fn fences(
   found
 }
 
+// The fences that are plain from the start, which saves a slow try. They keep each pinned frame
+// that may grow from the next pinned box in its way.
+internal fn pin_fences(least: Scene, stretchy: Plan) -> List<Fence> {
+  homes = least.homes()
+  pins = List.filled_by(homes.size, box => Size(box)).filter(box => least.boxes[box].is_pinned)
+  var found = List<Fence>()
+  for axis in Axis.all {
+    may_grow = least.growable(axis)
+    for frame in pins.filter(box => may_grow[box]) {
+      ahead = pins.filter(pin => {
+        pin != frame
+          and homes[pin].on(axis) - homes[frame].on(axis) >= least.pitch(frame, axis)
+          and sweep.are_near(least, homes, frame, pin, axis.other())
+          and not (least.is_inside(pin, frame) or least.is_inside(frame, pin))
+      })
+
+      next = ahead.min_by(pin => homes[pin].on(axis)) else continue
+      found.push(Fence { axis, separation: stretchy.parting(least, frame, next, axis) })
+    }
+  }
+
+  found
+}
+
 // Whether a frame has grown further into a box, and not just alongside or away from it.
 fn grows_deeper(before: View, after: View, frame: Size, other: Size, axis: Axis) -> Bool {
   after.scene.boxes[frame].length(axis) > before.scene.boxes[frame].length(axis)

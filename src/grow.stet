@@ -1,10 +1,10 @@
 // Chooses the sizes of the frames that may grow.
 
 import ./arrange { arrange, improve }
-import ./fence { Fence, fences }
+import ./fence { Fence, fences, pin_fences }
 import ./plan { Plan }
 import ./room { Sizing, make_room, start_of }
-import ./scene { Axis, Placement, Problem, Scene }
+import ./scene { Axis, Clash, Placement, Problem, Scene }
 import ./squeeze { squeezed }
 import ./stretch { least_sizes, stretchy_plan }
 import ./sweep
@@ -15,39 +15,40 @@ pub fn place(scene: Scene) -> Placement fails Problem {
   }
 
   stretchy = stretchy_plan(scene)
-  var placed = finish(scene, stretchy, make_room(scene, stretchy))
-  if sweep.clashes(scene.resized(placed.sizes), placed.positions).is_empty() { return placed }
-
   sizes = least_sizes(scene, stretchy)
-  if sizes == placed.sizes { return placed }
   least = scene.resized(sizes)
-  baseline = Placement { positions: arrange(least, start_of(least)), sizes }
+  var fenced = copy stretchy, known = Set<Fence>(), baseline: Placement? = none
+  var wanted = pin_fences(least, stretchy)
 
   // There are only so many fences, so this ends.
-  var fenced = copy stretchy, known = Set<Fence>()
   loop {
-    count = known.size
-    for fence in fences(scene, stretchy, baseline, placed) {
+    for fence in wanted {
       if known.add(fence) { fenced.add(fence.axis, fence.separation) }
     }
 
-    if known.size == count { return placed }
-    placed = finish(scene, stretchy, make_room(scene, fenced))
+    placed = finish(scene, stretchy, make_room(scene, copy fenced))
+    if sweep.clashes(scene.resized(placed.sizes), placed.positions).is_empty() { return placed }
+
+    ungrown = baseline else Placement { positions: arrange(least, start_of(least)), sizes }
+    wanted = fences(scene, stretchy, ungrown, placed)
+    if wanted.all(fence => known.has(fence)) { return placed }
+    baseline = ungrown
   }
 }
 
 // Each pass but the last makes a frame smaller, so this ends.
 fn finish(scene: Scene, stretchy: Plan, sizing: Sizing) -> Placement {
   var placed = Placement { positions: sizing.plan.positions(), sizes: sizing.sized.sizes() }
+  var given_up = Set<Clash>()
   loop {
-    sized = scene.resized(placed.sizes)
+    (sized, grown) = (scene.resized(placed.sizes), grown_frames(scene, placed))
     placed.positions =
-      improve(sized, start_of(sized), sizing.plan, placed.positions, grown_frames(scene, placed))
+      improve(sized, start_of(sized), sizing.plan, placed.positions, edit given_up, grown)
 
     var has_shrunk = false
-    for axis in Axis.all {
-      placed = squeezed(scene, stretchy, placed, axis) else continue
-      has_shrunk = true
+    while (squeezed(scene, stretchy, placed, :x) else squeezed(scene, stretchy, placed, :y))
+        is some(smaller) {
+      (placed, has_shrunk) = (smaller, true)
     }
 
     if not has_shrunk { return placed }

@@ -21,7 +21,7 @@ internal fn make_room(scene: Scene, take stretchy: Plan) -> Sizing {
   var has_hope = List.filled_by(scene.boxes.size, box => wider[box] or taller[box])
   var opened = Set<Size>()
   loop {
-    sized = scene.resized(least_sizes(scene, stretchy))
+    sized = scene.resized(least_sizes(scene, copy stretchy))
     start = start_of(sized)
     var plan = copy start
     copy_partings(sized, stretchy, edit plan)

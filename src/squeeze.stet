@@ -8,9 +8,10 @@ import ./stretch { at_most, cap, sizes_in, tighten }
 import ./sweep
 
 // Returns a placement in which some frame is shorter on an axis, none is longer, and there's no new
-// clash. `plan` is the scene's stretchy plan, with no separations between boxes yet.
-internal fn squeezed(scene: Scene, take plan: Plan, placed: Placement, axis: Axis) -> Placement? {
+// clash. `stretchy` has no separations between boxes yet.
+internal fn squeezed(scene: Scene, stretchy: Plan, placed: Placement, axis: Axis) -> Placement? {
   sized = scene.resized(placed.sizes)
+  var plan = copy stretchy
   cap(scene, edit plan, placed.sizes, axis)
   while can_shrink(scene, plan, placed, axis) {
     var tight = copy plan
