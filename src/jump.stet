@@ -143,7 +143,11 @@ fn best_jump(scene: Scene, positions: [Point], moving: Set<Size>, axes: [Axis]) 
     bounds.near(target, target.x.abs() + target.y.abs())
   }
 
-  shift = try nearest_free(target, searched, obstacles(scene, positions, moving, moving, searched))
+  // Wherever a frame is clear, so is its group.
+  var outermost = copy moving
+  outermost.retain(box => not (scene.boxes[box].frame is some(frame) and moving.has(frame)))
+  shift =
+    try nearest_free(target, searched, obstacles(scene, positions, outermost, moving, searched))
   Jump { boxes: moving, shift, price: price_of(scene, positions, moving, shift), resolves_a_clash }
 }
 
