@@ -6,7 +6,7 @@ import ./plan { Plan }
 import ./scene { Axis, Clash, Point, Scene }
 import ./solver { Separation }
 import ./spread { part_pair, spread, spread_those }
-import ./stretch { copy_partings, least_sizes, sizes_in }
+import ./stretch { at_least, copy_partings, least_sizes, length_in, sizes_in }
 import ./sweep
 import ./untangle { ways_in_order }
 
@@ -58,7 +58,22 @@ internal fn make_room(scene: Scene, take stretchy: Plan) -> Sizing {
       if outcome is :stuck { stuck.push(clash) }
     }
 
-    for frame in stuck.filter_map(clash => scene.shared_frame(clash)) { has_hope[frame] = false }
+    for clash in stuck {
+      frame = scene.shared_frame(clash) else continue
+      has_hope[frame] = false
+      lend_room(sized, edit stretchy, frame, clash)
+    }
+  }
+}
+
+// Separations can trap a box between pins, however far its frame grows. So the frame gets room for
+// one of the two to jump to, or as much as it can have. Squeezing takes back what isn't used.
+fn lend_room(sized: Scene, edit stretchy: Plan, frame: Size, clash: Clash) {
+  loose = [clash.first, clash.second].filter(box => not sized.boxes[box].is_pinned)
+  for axis in Axis.all {
+    extra = loose.map(box => sized.pitch(box, axis)).max() else return
+    length = length_in(sized, stretchy, frame, axis)
+    stretchy.add_most(axis, at_least(sized, frame, length + extra), length)
   }
 }
 

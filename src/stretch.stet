@@ -86,7 +86,7 @@ fn tension(scene: Scene, axis: Axis) -> Int {
   Int(min(64 * weight * (longest + scene.gap), 1 << 50))
 }
 
-fn length_in(scene: Scene, plan: Plan, box: Size, axis: Axis) -> Int {
+internal fn length_in(scene: Scene, plan: Plan, box: Size, axis: Axis) -> Int {
   plan.on(axis).position(far(scene, box)) - plan.on(axis).position(box)
 }
 

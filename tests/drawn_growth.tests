@@ -174,3 +174,30 @@ test "a frame of four notes grows exactly if they can't be parted in order" (
     expect (layout.sizes == plain.sizes(scene)) == has_room_in_order(notes, 60)
   }
 }
+
+test "a frame that can grow freely parts its group, whatever is pinned in it" (
+  seed: u32,
+  growth: Growth,
+) {
+  var rng = random.new(seed)
+  for _ in 0..5 {
+    frame = Rect {
+      ..rect(0, 0, 30, 24),
+      is_pinned: true,
+      growth: if growth is :fixed { :height } else { growth },
+    }
+
+    var scene = Scene { boxes: [frame], gap: 1 }
+    for index in 0..9 {
+      box = rect(rng.below(20), rng.below(15), rng.between(6, 10), rng.between(3, 9))
+      scene.boxes.push(Rect { ..box, frame: 0, is_pinned: index < 4 })
+      if index < 4 and not plain.clashes(scene, plain.corners(scene)).is_empty() {
+        _ = scene.boxes.pop()
+      }
+    }
+
+    layout = separate(scene)
+    plain.expect_sound(scene, layout)
+    expect layout.unresolved == []
+  }
+}
