@@ -26,7 +26,7 @@ pub fn place(scene: Scene) -> Placement fails Problem {
       if known.add(fence) { fenced.add(fence.axis, fence.separation) }
     }
 
-    placed = finish(scene, stretchy, make_room(scene, copy fenced))
+    placed = finish(scene, stretchy, make_room(scene, fenced))
     if sweep.clashes(scene.resized(placed.sizes), placed.positions).is_empty() { return placed }
 
     ungrown = baseline else Placement { positions: arrange(least, start_of(least)), sizes }

@@ -4,58 +4,55 @@
 import ./jump { Ties }
 import ./plan { Plan }
 import ./scene { Axis, Clash, Point, Scene }
-import ./solver { Separation }
-import ./spread { part_pair, spread, spread_those }
+import ./spread { can_part, part_pair, spread, spread_those }
 import ./stretch { at_least, copy_partings, least_sizes, length_in, sizes_in }
 import ./sweep
 import ./untangle { ways_in_order }
 
-// A scene at some sizes, its starting plan, and that plan once it's been spread.
-internal data Sizing { sized: Scene, start: Plan, plan: Plan }
+// A scene at some sizes, and its plan once it's been spread.
+internal data Sizing { sized: Scene, plan: Plan }
 
 // Each round spreads the whole scene at the sizes so far, so a frame only grows once that has
-// failed. A round then parts some pair for good or gives up on a frame, so this ends.
-internal fn make_room(scene: Scene, take stretchy: Plan) -> Sizing {
+// failed. A round then parts some pair for good or gives up on a frame, so this ends. `fenced` is a
+// stretchy plan, and a pair that it can't part at any size is ignored.
+internal fn make_room(scene: Scene, fenced: Plan) -> Sizing {
   (ties, homes) = (Ties.new(scene), scene.homes())
   (wider, taller) = (scene.growable(:x), scene.growable(:y))
   var has_hope = List.filled_by(scene.boxes.size, box => wider[box] or taller[box])
-  var opened = Set<Size>()
+  var stretchy = copy fenced, opened = Set<Size>()
   loop {
     sized = scene.resized(least_sizes(scene, copy stretchy))
     start = start_of(sized)
     var plan = copy start
     copy_partings(sized, stretchy, edit plan)
-    crowded = innermost_crowds(scene, spread(sized, edit plan).keys(), has_hope)
-    if crowded.is_empty() { return Sizing { sized, start, plan } }
+    strained = spread(sized, edit plan).keys().filter(clash => {
+      scene.shared_frame(clash) is some(frame)
+        and has_hope[frame]
+        and can_part(sized, fenced, clash)
+    })
+
+    crowded = innermost_crowds(scene, strained)
+    if crowded.is_empty() { return Sizing { sized, plan } }
 
     positions = start.positions()
     var stuck = List<Clash>()
     for frame, clashes in crowded {
-      if opened.add(frame) {
-        if ways_in_order(sized, ties, positions, frame) is some(ways) {
-          for way in ways {
-            Separation { before, after, .. } = way.separation
-            _ = stretchy.try_add(way.axis, stretchy.parting(scene, before, after, way.axis))
-          }
-        } else {
-          keep_neighbors(scene, homes, edit stretchy, frame, ties.contents[frame])
+      if not opened.add(frame) {
+        // The stretchy plan has its boxes in other places, where these pairs may not clash.
+        for clash in clashes {
+          if part_pair(sized, edit stretchy, clash) is :stuck { stuck.push(clash) }
         }
-
-        continue
-      }
-
-      // The stretchy plan has its boxes in other places, where these pairs may not clash.
-      for clash in clashes {
-        if part_pair(sized, edit stretchy, clash) is :stuck { stuck.push(clash) }
+      } else if ways_in_order(sized, ties, positions, frame, pair => can_part(sized, fenced, pair))
+          is some(ways) {
+        for (before, after, axis) in ways { keep_apart(scene, edit stretchy, before, after, axis) }
+      } else {
+        keep_neighbors(scene, homes, edit stretchy, frame, ties.contents[frame])
       }
     }
 
-    for clash, outcome in spread_those(
-      sized,
-      edit stretchy,
-      current => clashes_in(scene, current, crowded),
-    ) {
-      if outcome is :stuck { stuck.push(clash) }
+    outcomes = spread_those(sized, edit stretchy, current => clashes_in(scene, current, crowded))
+    for clash, outcome in outcomes {
+      if outcome is :stuck and can_part(sized, fenced, clash) { stuck.push(clash) }
     }
 
     for clash in stuck {
@@ -66,12 +63,16 @@ internal fn make_room(scene: Scene, take stretchy: Plan) -> Sizing {
   }
 }
 
+// Does nothing if that isn't possible. Spreading then finds another way.
+fn keep_apart(scene: Scene, edit stretchy: Plan, before: Size, after: Size, axis: Axis) {
+  _ = stretchy.try_add(axis, stretchy.parting(scene, before, after, axis))
+}
+
 // Separations can trap a box between pins, however far its frame grows. So the frame gets room for
 // one of the two to jump to, or as much as it can have. Squeezing takes back what isn't used.
 fn lend_room(sized: Scene, edit stretchy: Plan, frame: Size, clash: Clash) {
-  loose = [clash.first, clash.second].filter(box => not sized.boxes[box].is_pinned)
   for axis in Axis.all {
-    extra = loose.map(box => sized.pitch(box, axis)).max() else return
+    extra = max(sized.pitch(clash.first, axis), sized.pitch(clash.second, axis))
     length = length_in(sized, stretchy, frame, axis)
     stretchy.add_most(axis, at_least(sized, frame, length + extra), length)
   }
@@ -81,13 +82,12 @@ internal fn start_of(sized: Scene) -> Plan {
   Plan.new(sized) catch _ { panic("a stretchy plan's sizes can keep the rules") }
 }
 
-// Sorts the clashes within groups by their frames. A frame has to wait for any that's inside it,
+// Sorts clashes within groups by their frames. A frame has to wait for any that's inside it,
 // whose size isn't known yet.
-fn innermost_crowds(scene: Scene, clashes: [Clash], has_hope: [Bool]) -> Map<Size, List<Clash>> {
+fn innermost_crowds(scene: Scene, clashes: [Clash]) -> Map<Size, List<Clash>> {
   var crowded = Map<Size, List<Clash>>(), waiting = Set<Size>()
   for clash in clashes {
     var frame = scene.shared_frame(clash) else continue
-    if not has_hope[frame] { continue }
     crowded.get_or_insert(frame, []).push(clash)
     while scene.boxes[frame].frame is some(outer) and waiting.add(outer) { frame = outer }
   }
@@ -126,9 +126,7 @@ fn keep_neighbors(scene: Scene, homes: [Point], edit stretchy: Plan, frame: Size
       }
     }
 
-    for (before, after) in pairs {
-      _ = stretchy.try_add(axis, stretchy.parting(scene, before, after, axis))
-    }
+    for (before, after) in pairs { keep_apart(scene, edit stretchy, before, after, axis) }
   }
 }
 

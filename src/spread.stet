@@ -63,6 +63,14 @@ internal fn part_pair(scene: Scene, edit plan: Plan, clash: Clash) -> Outcome {
   if cheapest.swaps(scene) { :swapped } else { :in_order }
 }
 
+internal fn can_part(scene: Scene, plan: Plan, clash: Clash) -> Bool {
+  proved require plan.is_solved()
+
+  ways(scene, plan, clash)
+    .sorted_by(each => each.shortfall)
+    .any(each => plan.on(each.axis).price(each.separation) is not none)
+}
+
 fn ways(scene: Scene, plan: Plan, clash: Clash) -> [Way; 4] {
   (a, b) = (clash.first, clash.second)
   [

@@ -15,7 +15,7 @@ const most_boxes = 24
 const most_tries = 2000
 
 // A separation between two of a knot's boxes, which are numbered by their places in the knot.
-internal data Way { axis: Axis, separation: Separation }
+data Way { axis: Axis, separation: Separation }
 
 // The limits on each axis. The node after the knot's boxes is the origin.
 type Draft { x: Limits, y: Limits }
@@ -89,9 +89,15 @@ fn without_clash(scene: Scene, ties: Ties, positions: [Point], clash: Clash) -> 
   }
 }
 
-// Returns separations that part a frame's whole group in order, with no frame growing, if the
-// search finds some. Unlike a knot's, they name boxes by their indexes in the scene.
-internal fn ways_in_order(scene: Scene, ties: Ties, positions: [Point], frame: Size) -> List<Way>? {
+// Searches for a way to part all the wanted pairs of a frame's group in order, with no frame
+// growing. For each pair, it returns the box that goes before, the other, and the axis.
+internal fn ways_in_order(
+  scene: Scene,
+  ties: Ties,
+  positions: [Point],
+  frame: Size,
+  is_wanted: fn(Clash) -> Bool,
+) -> List<(Size, Size, Axis)>? {
   group = ties.contents[frame]
   if group.size >= most_boxes or not scene.has_area_for(frame, group) { return none }
 
@@ -109,27 +115,23 @@ internal fn ways_in_order(scene: Scene, ties: Ties, positions: [Point], frame: S
   var pairs = List<List<Way>>(), tries = most_tries
   for j in 0..group.size {
     for i in 0..j {
-      pairs.push(
-        ways(scene, positions, knot, i, j).filter(
-          way => not scene.is_swap(
-            knot[way.separation.before],
-            knot[way.separation.after],
-            way.axis,
-          )
-        )
-      )
+      if not is_wanted(Clash { first: group[i], second: group[j] }) { continue }
+      pairs.push(ways(scene, positions, knot, i, j).filter(way => {
+        (before, after, axis) = way.in_scene(knot)
+        not scene.is_swap(before, after, axis)
+      }))
     }
   }
 
   draft = try search(Draft.new(scene, ties, positions, knot), pairs, edit tries)
   pairs.filter_map(choices => {
-    way = try choices.first_where(each => draft.on(each.axis).implies(each.separation))
-    Separation { before, after, distance } = way.separation
-    Way {
-      axis: way.axis,
-      separation: Separation { before: knot[before], after: knot[after], distance },
-    }
+    chosen = try choices.first_where(way => draft.on(way.axis).implies(way.separation))
+    chosen.in_scene(knot)
   })
+}
+
+fn Way.in_scene(self, knot: [Size]) -> (Size, Size, Axis) {
+  (knot[@separation.before], knot[@separation.after], @axis)
 }
 
 // Whether a box's move gives another a new clash, leaves it outside its frame or out of line.

@@ -218,6 +218,21 @@ test "nor does it push an aligned box into a pin" {
     == [Clash { first: 1, second: 2 }]
 }
 
+// Note 2 has no room beside note 1, but there's room below.
+test "two pinned notes that clash don't make their frame grow" {
+  boxes = [
+    pinned(frame(:width, 0, 0, 240, 300)),
+    note(0, 10, 10, 100, 60),
+    note(0, 130, 40, 130, 60),
+    pinned(note(0, 10, 230, 50, 50)),
+    pinned(note(0, 20, 240, 50, 50)),
+  ]
+
+  layout = separate(Scene { boxes, gap: 10 })
+  expect shapes(layout)[0] == (0, 0, 240, 300)
+    and layout.unresolved == [Clash { first: 3, second: 4 }]
+}
+
 // The last note is pushed far down, past a free spot in the next column that's nearer to its home.
 test "a note in a grown frame isn't moved to another column to save movement" {
   column = [10, 80, 150].map(y => note(0, 10, y, 100, 200))
