@@ -1,6 +1,6 @@
 // Scenes that mix pins, weights, alignments and frames, and have little room.
 
-import nudge { Alignment, Edge, Rect, Scene, separate }
+import nudge { Alignment, Edge, Growth, Padding, Rect, Scene, separate }
 import random
 import ./plain { inside, pinned, rect }
 
@@ -217,6 +217,31 @@ test "a scene that mixes the largest numbers with the smallest is answered" (see
     }
 
     scene.boxes.push(box)
+  }
+
+  align_some(edit rng, edit scene)
+  plain.expect_sound(scene, separate(scene))
+}
+
+// A frame's pull on its corners adds the largest forces of all.
+test "so is one whose frames have padding, and grow" (seed: u32) {
+  var rng = random.new(seed)
+  var scene = Scene { boxes: [], gap: any_length(edit rng) }
+  for index in 0..14 {
+    (left, top) = (any_length(edit rng), any_length(edit rng))
+    scene.boxes.push(Rect {
+      x: any_length(edit rng) - any_length(edit rng),
+      y: any_length(edit rng) - any_length(edit rng),
+      width: any_length(edit rng),
+      height: any_length(edit rng),
+      weight: [1, 3, 999_999, 1_000_000][rng.below(4)],
+      is_pinned: rng.chance(0.2),
+      frame: if index > 0 and rng.chance(0.7) { rng.below(min(index, 5)) } else { none },
+      padding: Padding { left, top, right: any_length(edit rng), bottom: any_length(edit rng) },
+      growth: if rng.chance(0.8) { :both } else { Growth.all[rng.below(4)] },
+    })
+
+    if not plain.can_keep_rules(scene) { scene.boxes[index].frame = none }
   }
 
   align_some(edit rng, edit scene)

@@ -66,6 +66,20 @@ test "every rule holds at the new sizes, unless no sizes could keep them" (seed:
   }
 }
 
+test "the same goes for larger scenes, which are drawn so that their rules can hold" (seed: u32) {
+  var rng = random.new(seed)
+  drawn = jumble(edit rng, 20, 0.25)
+  var scene = Scene { boxes: [], gap: drawn.gap }
+  for index, box in drawn.boxes {
+    scene.boxes.push(box)
+    if not plain.can_keep_rules(scene) { scene.boxes[index].frame = none }
+  }
+
+  align_some(edit rng, edit scene)
+  while not plain.can_keep_rules(scene) { _ = scene.alignments.pop() }
+  expect_right(scene)
+}
+
 test "with no pins or alignments, frames that can all grow one way are left with no clash" (
   seed: u32,
   is_wide: Bool,
