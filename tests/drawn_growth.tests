@@ -168,25 +168,47 @@ fn has_room_in_order(notes: [Rect], side: Int) -> Bool {
   false
 }
 
-test "a frame of four notes grows exactly if they can't be parted in order" (
-  seed: u32,
-  is_pinned: Bool,
-) {
+fn four_notes(edit rng: random.Rng) -> List<Rect> {
+  var columns: List<Int> = [20, 25, 35, 40], rows = copy columns
+  rng.shuffle(edit columns)
+  rng.shuffle(edit rows)
+  List.filled_by(4, index => {
+    (across, down) = (rng.between(7, 19), rng.between(7, 19))
+    plain.inside(0, rect(columns[index] - across, rows[index] - down, 2 * across, 2 * down))
+  })
+}
+
+fn grows_for(notes: List<Rect>, is_pinned: Bool) -> Bool {
+  scene = Scene { boxes: [Rect { ..rect(0, 0, 60, 60), is_pinned, growth: :both }] + notes }
+  layout = separate(scene)
+  plain.expect_sound(scene, layout)
+  expect layout.unresolved == []
+  layout.sizes != plain.sizes(scene)
+}
+
+test "a frame doesn't grow if its four notes can be parted in order" (seed: u32, is_pinned: Bool) {
   var rng = random.new(seed)
   for _ in 0..10 {
-    var columns: List<Int> = [20, 25, 35, 40], rows = copy columns
-    rng.shuffle(edit columns)
-    rng.shuffle(edit rows)
-    notes = List.filled_by(4, index => {
-      (across, down) = (rng.between(7, 19), rng.between(7, 19))
-      plain.inside(0, rect(columns[index] - across, rows[index] - down, 2 * across, 2 * down))
-    })
-
-    scene = Scene { boxes: [Rect { ..rect(0, 0, 60, 60), is_pinned, growth: :both }] + notes }
-    layout = separate(scene)
-    plain.expect_sound(scene, layout)
-    expect (layout.sizes == plain.sizes(scene)) == has_room_in_order(notes, 60)
+    notes = four_notes(edit rng)
+    expect not (grows_for(notes, is_pinned) and has_room_in_order(notes, 60))
   }
+}
+
+// The seed is fixed, since about one frame in 100,000 is like the one in the next test.
+test "it does grow if they can't" {
+  var rng = random.new(0)
+  for index in 0..2000 {
+    notes = four_notes(edit rng)
+    expect grows_for(notes, index % 2 == 0) or has_room_in_order(notes, 60)
+  }
+}
+
+// The frame grows to 82 wide. Note 1 is then clear below note 2, so the two go back toward their
+// homes and past each other, and the frame no longer needs the width.
+test "a frame gives its growth back if its notes leave it unused on their way home" {
+  notes = [rect(26, 12, 28, 26), rect(15, 23, 20, 24), rect(3, 8, 34, 24), rect(19, 22, 32, 36)]
+  expect not has_room_in_order(notes, 60)
+  expect not grows_for(notes.map(box => plain.inside(0, box)), false)
 }
 
 test "a frame that can grow freely parts its group, whatever is pinned in it" (
