@@ -44,7 +44,7 @@ internal fn make_room(scene: Scene, fenced: Plan) -> Sizing {
         }
       } else if ways_in_order(sized, ties, positions, frame, pair => can_part(sized, fenced, pair))
           is some(ways) {
-        for (before, after, axis) in ways { keep_apart(scene, edit stretchy, before, after, axis) }
+        for (before, after, axis) in ways { keep_apart(sized, edit stretchy, before, after, axis) }
       } else {
         keep_neighbors(scene, homes, edit stretchy, frame, ties.contents[frame])
       }
@@ -65,6 +65,8 @@ internal fn make_room(scene: Scene, fenced: Plan) -> Sizing {
 
 // Does nothing if that isn't possible. Spreading then finds another way.
 fn keep_apart(scene: Scene, edit stretchy: Plan, before: Size, after: Size, axis: Axis) {
+  // Boxes this thin can't clash, so one would be held back from its home for nothing.
+  if scene.pitch(before, axis) + scene.pitch(after, axis) <= 1 { return }
   _ = stretchy.try_add(axis, stretchy.parting(scene, before, after, axis))
 }
 

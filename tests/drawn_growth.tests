@@ -66,6 +66,20 @@ test "every rule holds at the new sizes, unless no sizes could keep them" (seed:
   }
 }
 
+// Box 3 has no width, and was kept on its side of box 5, which is 1 wide.
+test "a box isn't held back by one that's too thin to clash with it" {
+  boxes = [
+    Rect { ..rect(26, 10, 11, 14), growth: :both, padding: Padding { left: 2, bottom: 1 } },
+    Rect { ..rect(36, 16, 16, 11), is_pinned: true, frame: 0 },
+    Rect { ..rect(35, 9, 9, 3), weight: 514_792 },
+    Rect { ..rect(34, 16, 0, 11), weight: 573_592, frame: 0 },
+    rect(15, 7, 12, 22),
+    Rect { ..rect(30, 14, 1, 3), weight: 543_478, frame: 0 },
+  ]
+
+  expect_right(Scene { boxes })
+}
+
 test "the same goes for larger scenes, which are drawn so that their rules can hold" (seed: u32) {
   var rng = random.new(seed)
   drawn = jumble(edit rng, 20, 0.25)
