@@ -62,8 +62,8 @@ pub fn separate(scene: Scene) -> Layout fails Problem {
     return Layout { positions: homes, sizes: board.sizes(), unresolved: [] }
   }
 
-  model.Placement { positions, sizes } = place(board)
-  Layout { unresolved: sorted_clashes(board.resized(sizes), positions), positions, sizes }
+  model.Placement { scene: grown, positions } = place(board)
+  Layout { unresolved: sorted_clashes(grown, positions), positions, sizes: grown.sizes() }
 }
 
 // Returns the pairs that lack the gap as the scene stands, in order of their indexes.

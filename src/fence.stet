@@ -3,7 +3,7 @@
 // that the growth has caused gets a fence, which is a separation that the next try starts with.
 
 import ./plan { Plan }
-import ./scene { Axis, Clash, Placement, Point, Scene }
+import ./scene { Axis, Clash, Placement, Scene }
 import ./settle { needed }
 import ./solver { Separation }
 import ./stretch { at_most }
@@ -11,38 +11,31 @@ import ./sweep
 
 internal data Fence { axis: Axis, separation: Separation }
 
-// A scene at some sizes, and where its boxes are.
-data View { scene: Scene, positions: List<Point> }
-
-// Returns separations for a stretchy plan. They all hold in the baseline, so they can't contradict
-// each other.
-internal fn fences(
-  scene: Scene,
-  stretchy: Plan,
-  baseline: Placement,
-  placed: Placement,
-) -> List<Fence> {
-  before = View { scene: scene.resized(baseline.sizes), positions: baseline.positions }
-  after = View { scene: scene.resized(placed.sizes), positions: placed.positions }
+// Returns separations for a stretchy plan. They all hold in the baseline, `before`, so they can't
+// contradict each other.
+internal fn fences(stretchy: Plan, before: Placement, after: Placement) -> List<Fence> {
+  scene = before.scene
 
   // A group that has a clash anyway may have other ones instead, unless one of its boxes has grown.
-  var excused = Set.of(before.clashes().filter_map(clash => scene.shared_frame(clash)))
+  var excused = Set.of(
+    sweep.clashes(before.scene, before.positions).filter_map(clash => scene.shared_frame(clash))
+  )
   for index, box in scene.boxes {
-    if box.frame is some(frame) and placed.sizes[index] != baseline.sizes[index] {
+    if box.frame is some(frame) and after.scene.boxes[index] != box {
       _ = excused.swap_remove(frame)
     }
   }
 
   var found = List<Fence>()
-  for clash in after.clashes() {
+  for clash in sweep.clashes(after.scene, after.positions) {
     (a, b) = (clash.first, clash.second)
-    if before.is_clash(a, b) {
+    if is_clash(before, a, b) {
       for axis in Axis.all {
         for (frame, other) in [(a, b), (b, a)] {
           if grows_deeper(before, after, frame, other, axis) {
             found.push(Fence {
               axis,
-              separation: at_most(scene, frame, baseline.sizes[frame].on(axis)),
+              separation: at_most(scene, frame, scene.boxes[frame].length(axis)),
             })
           }
         }
@@ -55,8 +48,8 @@ internal fn fences(
     if is_new_for_frame(before, after, a, b) or is_new_for_frame(before, after, b, a) { continue }
 
     // Boxes that were corner to corner are kept apart on the axis where that takes less.
-    for axis in Axis.all.sorted_by(each => after.overlap(a, b, each)) {
-      pair = needed(before.scene, before.positions, a, b, axis) else continue
+    for axis in Axis.all.sorted_by(each => overlap(after, a, b, each)) {
+      pair = needed(scene, before.positions, a, b, axis) else continue
       found.push(Fence { axis, separation: stretchy.parting(scene, pair.before, pair.after, axis) })
       break
     }
@@ -90,26 +83,25 @@ internal fn pin_fences(least: Scene, stretchy: Plan) -> List<Fence> {
 }
 
 // Whether a frame has grown further into a box, and not just alongside or away from it.
-fn grows_deeper(before: View, after: View, frame: Size, other: Size, axis: Axis) -> Bool {
+fn grows_deeper(before: Placement, after: Placement, frame: Size, other: Size, axis: Axis) -> Bool {
   after.scene.boxes[frame].length(axis) > before.scene.boxes[frame].length(axis)
-    and after.overlap(frame, other, axis) > before.overlap(frame, other, axis)
-    and after.overlap(frame, other, axis.other()) > 0
+    and overlap(after, frame, other, axis) > overlap(before, frame, other, axis)
+    and overlap(after, frame, other, axis.other()) > 0
 }
 
 // Whether a box's frame has a new clash with the same box. One fence then does for both.
-fn is_new_for_frame(before: View, after: View, box: Size, other: Size) -> Bool {
+fn is_new_for_frame(before: Placement, after: Placement, box: Size, other: Size) -> Bool {
   after.scene.boxes[box].frame is some(frame)
-    and after.is_clash(frame, other)
-    and not before.is_clash(frame, other)
+    and is_clash(after, frame, other)
+    and not is_clash(before, frame, other)
 }
 
-fn View.clashes(self) -> List<Clash> { sweep.clashes(@scene, @positions) }
-
-fn View.is_clash(self, a: Size, b: Size) -> Bool { sweep.is_clash(@scene, @positions, a, b) }
+fn is_clash(placed: Placement, a: Size, b: Size) -> Bool {
+  sweep.is_clash(placed.scene, placed.positions, a, b)
+}
 
 // The length that two boxes share on an axis. It's negative if there's space between them.
-fn View.overlap(self, a: Size, b: Size, axis: Axis) -> Int {
-  (start_a, start_b) = (@positions[a].on(axis), @positions[b].on(axis))
-  min(start_a + @scene.boxes[a].length(axis), start_b + @scene.boxes[b].length(axis))
-    - max(start_a, start_b)
+fn overlap(placed: Placement, a: Size, b: Size, axis: Axis) -> Int {
+  min(placed.end(a, axis), placed.end(b, axis))
+    - max(placed.positions[a].on(axis), placed.positions[b].on(axis))
 }

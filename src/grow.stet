@@ -1,4 +1,4 @@
-// Chooses the sizes of the frames that may grow.
+// Runs the stages that find new sizes, around those that find new positions.
 
 import ./arrange { arrange, improve }
 import ./fence { Fence, fences, pin_fences }
@@ -6,17 +6,17 @@ import ./plan { Plan }
 import ./room { Sizing, make_room, start_of }
 import ./scene { Axis, Clash, Placement, Problem, Scene }
 import ./squeeze { squeezed }
-import ./stretch { least_sizes, stretchy_plan }
+import ./stretch { smallest, stretchy_plan }
 import ./sweep
 
-pub fn place(scene: Scene) -> Placement fails Problem {
-  if not Axis.all.any(axis => scene.growable(axis).has(true)) {
-    return Placement { positions: arrange(scene, Plan.new(scene)), sizes: scene.sizes() }
+pub fn place(take scene: Scene) -> Placement fails Problem {
+  if not (scene.growable(:x).has(true) or scene.growable(:y).has(true)) {
+    positions = arrange(scene, Plan.new(scene))
+    return Placement { scene, positions }
   }
 
   stretchy = stretchy_plan(scene)
-  sizes = least_sizes(scene, stretchy)
-  least = scene.resized(sizes)
+  least = smallest(scene, stretchy)
   var fenced = copy stretchy, known = Set<Fence>(), baseline: Placement? = none
   var wanted = pin_fences(least, stretchy)
 
@@ -27,10 +27,11 @@ pub fn place(scene: Scene) -> Placement fails Problem {
     }
 
     placed = finish(scene, stretchy, make_room(scene, fenced))
-    if sweep.clashes(scene.resized(placed.sizes), placed.positions).is_empty() { return placed }
+    if sweep.clashes(placed.scene, placed.positions).is_empty() { return placed }
 
-    ungrown = baseline else Placement { positions: arrange(least, start_of(least)), sizes }
-    wanted = fences(scene, stretchy, ungrown, placed)
+    ungrown = baseline
+      else Placement { scene: copy least, positions: arrange(least, start_of(least)) }
+    wanted = fences(stretchy, ungrown, placed)
     if wanted.all(fence => known.has(fence)) { return placed }
     baseline = ungrown
   }
@@ -38,12 +39,12 @@ pub fn place(scene: Scene) -> Placement fails Problem {
 
 // Each pass but the last makes a frame smaller, so this ends.
 fn finish(scene: Scene, stretchy: Plan, sizing: Sizing) -> Placement {
-  var placed = Placement { positions: sizing.plan.positions(), sizes: sizing.sized.sizes() }
+  var placed = Placement { scene: sizing.sized, positions: sizing.plan.positions() }
   var given_up = Set<Clash>()
   loop {
-    (sized, grown) = (scene.resized(placed.sizes), grown_frames(scene, placed))
+    (start, grown) = (start_of(placed.scene), grown_frames(scene, placed.scene))
     placed.positions =
-      improve(sized, start_of(sized), sizing.plan, placed.positions, edit given_up, grown)
+      improve(placed.scene, start, sizing.plan, placed.positions, edit given_up, grown)
 
     var has_shrunk = false
     while (squeezed(scene, stretchy, placed, :x) else squeezed(scene, stretchy, placed, :y))
@@ -55,10 +56,10 @@ fn finish(scene: Scene, stretchy: Plan, sizing: Sizing) -> Placement {
   }
 }
 
-fn grown_frames(scene: Scene, placed: Placement) -> Set<Size> {
+fn grown_frames(scene: Scene, sized: Scene) -> Set<Size> {
   var grown = Set<Size>()
-  for box, size in scene.sizes() {
-    if placed.sizes[box] != size { grown.add(box) }
+  for index, box in scene.boxes {
+    if sized.boxes[index] != box { grown.add(index) }
   }
 
   grown

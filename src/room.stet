@@ -5,7 +5,7 @@ import ./jump { Ties }
 import ./plan { Plan }
 import ./scene { Axis, Clash, Point, Scene }
 import ./spread { can_part, part_pair, spread, spread_those }
-import ./stretch { at_least, copy_partings, least_sizes, length_in, sizes_in }
+import ./stretch { at_least, copy_partings, length_in, sizes_in, smallest }
 import ./sweep
 import ./untangle { ways_in_order }
 
@@ -21,7 +21,7 @@ internal fn make_room(scene: Scene, fenced: Plan) -> Sizing {
   var has_hope = List.filled_by(scene.boxes.size, box => wider[box] or taller[box])
   var stretchy = copy fenced, opened = Set<Size>()
   loop {
-    sized = scene.resized(least_sizes(scene, copy stretchy))
+    sized = smallest(scene, copy stretchy)
     start = start_of(sized)
     var plan = copy start
     copy_partings(sized, stretchy, edit plan)

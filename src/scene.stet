@@ -37,8 +37,8 @@ pub data Point { x: Int, y: Int }
 
 pub data Extent { width: Size, height: Size }
 
-// Where the boxes are, and how large.
-pub data Placement { positions: List<Point>, sizes: List<Extent> }
+// A scene at its new sizes, and where its boxes are.
+pub data Placement { scene: Scene, positions: List<Point> }
 
 // Two boxes that lack the gap. `first` is the lower index.
 pub data Clash { first: Size, second: Size }
@@ -222,6 +222,10 @@ pub fn Scene.resized(self, sizes: [Extent]) -> Scene {
   })
 
   Scene { boxes, gap: @gap, alignments: @alignments }
+}
+
+internal fn Placement.end(self, box: Size, axis: Axis) -> Int {
+  @positions[box].on(axis) + @scene.boxes[box].length(axis)
 }
 
 // For each box, whether it may grow on an axis.

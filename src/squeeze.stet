@@ -10,17 +10,16 @@ import ./sweep
 // Returns a placement in which some frame is shorter on an axis, none is longer, and there's no new
 // clash. `stretchy` has no separations between boxes yet.
 internal fn squeezed(scene: Scene, stretchy: Plan, placed: Placement, axis: Axis) -> Placement? {
-  sized = scene.resized(placed.sizes)
   var plan = copy stretchy
-  cap(scene, edit plan, placed.sizes, axis)
-  while can_shrink(scene, plan, placed, axis) {
+  cap(placed.scene, edit plan, axis)
+  while can_shrink(scene, plan, placed.scene, axis) {
     var tight = copy plan
     tighten(scene, edit tight, axis)
-    next = with_axis_of(scene, tight, placed, axis)
+    next = with_axis_of(tight, placed, axis)
 
     var is_clear = true
-    for clash in sweep.clashes(scene.resized(next.sizes), next.positions) {
-      pair = needed(sized, placed.positions, clash.first, clash.second, axis) else continue
+    for clash in sweep.clashes(next.scene, next.positions) {
+      pair = needed(placed.scene, placed.positions, clash.first, clash.second, axis) else continue
       plan.add(axis, plan.parting(scene, pair.before, pair.after, axis))
       is_clear = false
     }
@@ -31,9 +30,9 @@ internal fn squeezed(scene: Scene, stretchy: Plan, placed: Placement, axis: Axis
   none
 }
 
-fn can_shrink(scene: Scene, plan: Plan, placed: Placement, axis: Axis) -> Bool {
+fn can_shrink(scene: Scene, plan: Plan, grown: Scene, axis: Axis) -> Bool {
   for index, box in scene.boxes {
-    length = placed.sizes[index].on(axis)
+    length = grown.boxes[index].length(axis)
     if length > box.length(axis)
         and plan.on(axis).price(at_most(scene, index, length - 1)) is not none {
       return true
@@ -44,14 +43,14 @@ fn can_shrink(scene: Scene, plan: Plan, placed: Placement, axis: Axis) -> Bool {
 }
 
 // Takes one axis from a plan, and leaves the other as it is.
-fn with_axis_of(scene: Scene, plan: Plan, placed: Placement, axis: Axis) -> Placement {
+fn with_axis_of(plan: Plan, placed: Placement, axis: Axis) -> Placement {
   var next = copy placed
-  for box, size in sizes_in(scene, plan) {
+  for box, size in sizes_in(placed.scene, plan) {
     next.positions[box] = placed.positions[box].moved_to(plan.on(axis).position(box), axis)
     if axis is :x {
-      next.sizes[box].width = size.width
+      next.scene.boxes[box].width = size.width
     } else {
-      next.sizes[box].height = size.height
+      next.scene.boxes[box].height = size.height
     }
   }
 

@@ -97,10 +97,12 @@ internal fn sizes_in(scene: Scene, plan: Plan) -> List<Extent> {
   })
 }
 
-// Keeps each frame from growing past some size on an axis, which the plan has to allow.
-internal fn cap(scene: Scene, edit plan: Plan, sizes: [Extent], axis: Axis) {
-  for box, may_grow in scene.growable(axis) {
-    if may_grow { plan.add(axis, at_most(scene, box, sizes[box].on(axis))) }
+// Keeps each frame from growing past its size in a scene, which the plan has to allow.
+internal fn cap(sized: Scene, edit plan: Plan, axis: Axis) {
+  for box, may_grow in sized.growable(axis) {
+    if may_grow {
+      plan.add(axis, at_most(sized, box, sized.boxes[box].length(axis)))
+    }
   }
 }
 
@@ -115,15 +117,16 @@ internal fn tighten(scene: Scene, edit plan: Plan, axis: Axis) {
   }
 }
 
-// Returns sizes that a plan allows, of which none could be less unless another were more.
-internal fn least_sizes(scene: Scene, take plan: Plan) -> List<Extent> {
-  sizes = sizes_in(scene, plan)
+// Returns the scene at sizes that a plan allows, of which none could be less unless another were
+// more.
+internal fn smallest(scene: Scene, take plan: Plan) -> Scene {
+  stretched = scene.resized(sizes_in(scene, plan))
   for axis in Axis.all {
-    cap(scene, edit plan, sizes, axis)
+    cap(stretched, edit plan, axis)
     tighten(scene, edit plan, axis)
   }
 
-  sizes_in(scene, plan)
+  scene.resized(sizes_in(scene, plan))
 }
 
 // Gives a plan for fixed sizes the separations that keep boxes apart in a stretchy one, which has
