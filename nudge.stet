@@ -4,7 +4,9 @@ pub module
 
 import ./src/grow { place }
 import ./src/input
-import ./src/rules { can_hold, is_apt, is_unavoidable, keeps_rules, rules_hold }
+import ./src/rules {
+  can_grow_to_hold, can_hold, is_apt, is_snug, is_unavoidable, keeps_rules, rules_hold,
+}
 import ./src/scene as model
 import ./src/sweep
 
@@ -23,15 +25,25 @@ pub type Clash = model.Clash
 pub type Layout = model.Layout
 pub type Problem = model.Problem
 
-// Moves the boxes apart, with small movements, and returns the clashes that are left. It fails if
-// an index is wrong, or if the pins, alignments and frames contradict each other.
+// Moves the boxes apart, with small movements, and grows the frames that may grow and need to. It
+// returns the clashes that are left. It fails if an index is wrong, or if the pins, alignments,
+// frames and padding contradict each other.
 pub fn separate(scene: Scene) -> Layout fails Problem {
   spec given = input.to_model(scene)
 
-  // It answers however the boxes clash, and refuses only a scene that no positions could satisfy.
-  claim succeeds == (given.is_well_formed() and can_hold(given))
+  // It answers however the boxes clash, and refuses only a scene that no positions and allowed
+  // sizes could satisfy.
+  claim if succeeds {
+    given.is_well_formed()
+  } else {
+    not (given.is_well_formed() and can_grow_to_hold(given))
+  }
+
+  claim if given.cannot_grow() { succeeds == (given.is_well_formed() and can_hold(given)) }
   claim if fails problem { is_apt(given, problem) }
-  claim if succeeds { result.positions.size == given.boxes.size }
+  claim if succeeds {
+    result.positions.size == given.boxes.size and result.sizes.size == given.boxes.size
+  }
 
   // Every pair has the gap or is listed, and no pair that has the gap is.
   claim if succeeds {
@@ -48,11 +60,20 @@ pub fn separate(scene: Scene) -> Layout fails Problem {
   // Pinned boxes haven't moved, aligned ones are aligned, and groups are inside their padding.
   claim if succeeds { rules_hold(given.resized(result.sizes), result.positions) }
 
+  // No box has shrunk, only a frame that may has grown, and it's snug.
+  claim if succeeds { given.resized(result.sizes).is_grown_from(given) }
+  claim if succeeds {
+    is_snug(given, given.resized(result.sizes), result.positions)
+  }
+
   // A scene with nothing wrong in it comes back unchanged.
   claim if given.is_well_formed()
       and given.has_exactly(given.homes(), [])
       and rules_hold(given, given.homes()) {
-    succeeds and result.positions == given.homes() and result.unresolved.is_empty()
+    succeeds
+      and result.positions == given.homes()
+      and result.sizes == given.sizes()
+      and result.unresolved.is_empty()
   }
 
   board = input.to_model(scene)
@@ -62,11 +83,13 @@ pub fn separate(scene: Scene) -> Layout fails Problem {
     return Layout { positions: homes, sizes: board.sizes(), unresolved: [] }
   }
 
+  prove not (board.has_exactly(homes, []) and rules_hold(board, homes))
   model.Placement { scene: grown, positions } = place(board)
   Layout { unresolved: sorted_clashes(grown, positions), positions, sizes: grown.sizes() }
 }
 
-// Returns the pairs that lack the gap as the scene stands, in order of their indexes.
+// Returns the pairs that lack the gap as the scene stands, at its given sizes, in order of their
+// indexes.
 pub fn clashes(scene: Scene) -> List<Clash> fails Problem {
   spec given = input.to_model(scene)
 

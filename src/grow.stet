@@ -4,15 +4,23 @@ import ./arrange { arrange, improve }
 import ./fence { Fence, fences, pin_fences }
 import ./plan { Plan }
 import ./room { Sizing, make_room, start_of }
+import ./rules { can_grow_to_hold, can_hold, is_apt, is_resolved, is_snug, is_valid }
 import ./scene { Axis, Clash, Placement, Problem, Scene }
 import ./squeeze { squeezed }
-import ./stretch { smallest, stretchy_plan }
+import ./stretch { admits_all, is_stretchy, smallest, stretchy_plan }
 import ./sweep
 
-pub fn place(take scene: Scene) -> Placement fails Problem {
+pub fn place(scene: Scene) -> Placement fails Problem {
+  proved require scene.is_well_formed()
+  claim if fails problem { not can_grow_to_hold(scene) and is_apt(scene, problem) }
+  claim if scene.cannot_grow() { succeeds == can_hold(scene) }
+  claim if succeeds { is_final(scene, result) }
+  claim if succeeds and scene.has_no_frames() {
+    result.scene == scene and is_resolved(scene, result.positions)
+  }
+
   if not (scene.growable(:x).has(true) or scene.growable(:y).has(true)) {
-    positions = arrange(scene, Plan.new(scene))
-    return Placement { scene, positions }
+    return Placement { scene, positions: arrange(scene, Plan.new(scene)) }
   }
 
   stretchy = stretchy_plan(scene)
@@ -22,6 +30,8 @@ pub fn place(take scene: Scene) -> Placement fails Problem {
 
   // There are only so many fences, so this ends.
   loop {
+    invariant is_stretchy(fenced, scene)
+
     for fence in wanted {
       if known.add(fence) { fenced.add(fence.axis, fence.separation) }
     }
@@ -39,9 +49,17 @@ pub fn place(take scene: Scene) -> Placement fails Problem {
 
 // Each pass but the last makes a frame smaller, so this ends.
 fn finish(scene: Scene, stretchy: Plan, sizing: Sizing) -> Placement {
+  proved require scene.is_well_formed()
+    and is_stretchy(stretchy, scene)
+    and admits_all(stretchy, scene)
+    and sizing.is_of(scene)
+  claim is_final(scene, result)
+
   var placed = Placement { scene: sizing.sized, positions: sizing.plan.positions() }
   var given_up = Set<Clash>()
   loop {
+    invariant is_valid(scene, placed)
+
     (start, grown) = (start_of(placed.scene), grown_frames(scene, placed.scene))
     placed.positions =
       improve(placed.scene, start, sizing.plan, placed.positions, edit given_up, grown)
@@ -63,4 +81,8 @@ fn grown_frames(scene: Scene, sized: Scene) -> Set<Size> {
   }
 
   grown
+}
+
+pub spec fn is_final(scene: Scene, placed: Placement) -> Bool {
+  is_valid(scene, placed) and is_snug(scene, placed.scene, placed.positions)
 }

@@ -53,7 +53,7 @@ internal fn Plan.new(scene: Scene) -> Plan fails Problem {
 }
 
 // Keeps b's corner between `least` and `most` after a's. Returns false if that can't be done.
-internal fn Plan.tie(edit self, axis: Axis, a: Size, b: Size, least: Int, most: Int) -> Bool {
+fn Plan.tie(edit self, axis: Axis, a: Size, b: Size, least: Int, most: Int) -> Bool {
   proved require @is_solved()
   claim @is_solved()
   claim if result {
@@ -85,6 +85,12 @@ internal fn Plan.try_add(edit self, axis: Axis, separation: Separation) -> Bool 
     }
   }
 
+  claim if result {
+    @is_narrowed(old self, axis, separation)
+  } else {
+    identical(self, old self) and @on(axis).rules_out(separation)
+  }
+
   if @on(axis).price(separation) is none { return false }
   @add(axis, separation)
   true
@@ -99,6 +105,8 @@ internal fn Plan.add(edit self, axis: Axis, separation: Separation) {
       == ((old self).allows(positions) and separation.is_met(along(positions, axis)))
   }
 
+  claim @is_narrowed(old self, axis, separation)
+
   @on(axis).add(separation)
   @on(axis).solve()
 }
@@ -106,7 +114,7 @@ internal fn Plan.add(edit self, axis: Axis, separation: Separation) {
 // Adds a separation with as much of its distance as is possible, which has to be at least `least`.
 internal fn Plan.add_most(edit self, axis: Axis, wanted: Separation, least: Int) {
   proved require @is_solved()
-  claim @is_solved()
+  claim @is_solved() and @is_within(old self)
 
   var low = least, high = wanted.distance
   while low < high {
@@ -173,6 +181,16 @@ internal spec fn Plan.is_solved(self) -> Bool {
 // Whether a plan allows just the positions that keep a scene's rules.
 internal spec fn Plan.is_start_of(self, scene: Scene) -> Bool {
   @is_solved() and every positions: [Point] { @allows(positions) == rules_hold(scene, positions) }
+}
+
+// Whether a plan is another with one more separation. A far corner can be beyond what a Point
+// holds, so this is about each axis's places.
+internal spec fn Plan.is_narrowed(self, earlier: Plan, axis: Axis, separation: Separation) -> Bool {
+  @x.size() == earlier.x.size() and every places: [Int] {
+    @x.allows(places) == (earlier.x.allows(places) and (axis is :y or separation.is_met(places)))
+      and @y.allows(places)
+        == (earlier.y.allows(places) and (axis is :x or separation.is_met(places)))
+  }
 }
 
 // Whether a plan allows nothing that another doesn't.

@@ -3,9 +3,10 @@
 
 import ./jump { Ties }
 import ./plan { Plan }
+import ./rules { rules_hold }
 import ./scene { Axis, Clash, Point, Scene }
 import ./spread { can_part, part_pair, spread, spread_those }
-import ./stretch { at_least, copy_partings, length_in, sizes_in, smallest }
+import ./stretch { is_stretchy, at_least, copy_partings, length_in, sizes_in, smallest }
 import ./sweep
 import ./untangle { ways_in_order }
 
@@ -16,11 +17,16 @@ internal data Sizing { sized: Scene, plan: Plan }
 // failed. A round then parts some pair for good or gives up on a frame, so this ends. `fenced` is a
 // stretchy plan, and a pair that it can't part at any size is ignored.
 internal fn make_room(scene: Scene, fenced: Plan) -> Sizing {
+  proved require scene.is_well_formed() and is_stretchy(fenced, scene)
+  claim result.is_of(scene)
+
   (ties, homes) = (Ties.new(scene), scene.homes())
   (wider, taller) = (scene.growable(:x), scene.growable(:y))
   var has_hope = List.filled_by(scene.boxes.size, box => wider[box] or taller[box])
   var stretchy = copy fenced, opened = Set<Size>()
   loop {
+    invariant is_stretchy(stretchy, scene)
+
     sized = smallest(scene, copy stretchy)
     start = start_of(sized)
     var plan = copy start
@@ -65,6 +71,9 @@ internal fn make_room(scene: Scene, fenced: Plan) -> Sizing {
 
 // Does nothing if that isn't possible. Spreading then finds another way.
 fn keep_apart(scene: Scene, edit stretchy: Plan, before: Size, after: Size, axis: Axis) {
+  proved require stretchy.is_solved()
+  claim stretchy.is_solved() and stretchy.is_within(old stretchy)
+
   // Boxes this thin can't clash, so one would be held back from its home for nothing.
   if scene.pitch(before, axis) + scene.pitch(after, axis) <= 1 { return }
   _ = stretchy.try_add(axis, stretchy.parting(scene, before, after, axis))
@@ -73,6 +82,9 @@ fn keep_apart(scene: Scene, edit stretchy: Plan, before: Size, after: Size, axis
 // Separations can trap a box between pins, however far its frame grows. So the frame gets room for
 // one of the two to jump to, or as much as it can have. Squeezing takes back what isn't used.
 fn lend_room(sized: Scene, edit stretchy: Plan, frame: Size, clash: Clash) {
+  proved require stretchy.is_solved()
+  claim stretchy.is_solved() and stretchy.is_within(old stretchy)
+
   for axis in Axis.all {
     extra = max(sized.pitch(clash.first, axis), sized.pitch(clash.second, axis))
     length = length_in(sized, stretchy, frame, axis)
@@ -81,6 +93,9 @@ fn lend_room(sized: Scene, edit stretchy: Plan, frame: Size, clash: Clash) {
 }
 
 internal fn start_of(sized: Scene) -> Plan {
+  proved require sized.is_well_formed()
+  claim result.is_start_of(sized)
+
   Plan.new(sized) catch _ { panic("a stretchy plan's sizes can keep the rules") }
 }
 
@@ -109,6 +124,9 @@ fn clashes_in(scene: Scene, stretchy: Plan, frames: Map<Size, List<Clash>>) -> L
 // from. Otherwise a push into the next column would look free, and the group would be shuffled to
 // fill the frame. Strays have no place to keep.
 fn keep_neighbors(scene: Scene, homes: [Point], edit stretchy: Plan, frame: Size, group: [Size]) {
+  proved require stretchy.is_solved()
+  claim stretchy.is_solved() and stretchy.is_within(old stretchy)
+
   members =
     group.filter(box => Axis.all.all(axis => sweep.are_near(scene, homes, box, frame, axis)))
   for axis in Axis.all {
@@ -137,4 +155,10 @@ fn space(scene: Scene, before: Size, after: Size, axis: Axis) -> Int {
   Int(scene.boxes[after].start(axis))
     - scene.boxes[before].start(axis)
     - scene.boxes[before].length(axis)
+}
+
+internal spec fn Sizing.is_of(self, scene: Scene) -> Bool {
+  @sized.is_grown_from(scene) and @plan.is_solved() and every positions: [Point] {
+    if @plan.allows(positions) { rules_hold(@sized, positions) }
+  }
 }

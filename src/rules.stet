@@ -1,7 +1,7 @@
 // Checks that pins, alignments and frames hold. What each rule means is in the spec functions
 // below.
 
-import ./scene { Clash, Edge, Point, Problem, Rect, Scene }
+import ./scene { Axis, Clash, Edge, Placement, Point, Problem, Rect, Scene }
 
 pub fn keeps_rules(scene: Scene, positions: [Point]) -> Bool {
   require positions.size == scene.boxes.size
@@ -39,6 +39,61 @@ pub spec fn rules_hold(scene: Scene, positions: [Point]) -> Bool {
 // Whether any positions at all keep the rules, wherever they are and whatever they overlap.
 pub spec fn can_hold(scene: Scene) -> Bool {
   any positions: [Point] { rules_hold(scene, positions) }
+}
+
+// The same at any sizes that a scene allows.
+pub spec fn can_grow_to_hold(scene: Scene) -> Bool {
+  any grown: Scene {
+    any positions: [Point] { is_layout(scene, grown, positions) }
+  }
+}
+
+// Whether some allowed sizes and positions keep the rules, with every edge at a place that an Int
+// can say.
+internal spec fn is_layout(given: Scene, grown: Scene, positions: [Point]) -> Bool {
+  grown.is_grown_from(given) and rules_hold(grown, positions) and every i, box in grown.boxes {
+    positions[i].x + box.width <= Int.max_value() and positions[i].y + box.height <= Int.max_value()
+  }
+}
+
+pub spec fn is_valid(given: Scene, placed: Placement) -> Bool {
+  placed.scene.is_grown_from(given) and rules_hold(placed.scene, placed.positions)
+}
+
+pub spec fn is_snug(given: Scene, grown: Scene, positions: [Point]) -> Bool {
+  is_snug_on(given, grown, positions, :x) and is_snug_on(given, grown, positions, :y)
+}
+
+// Whether no edge of a frame that has grown on an axis could be drawn in, alone or along with other
+// frames' edges, without breaking a rule.
+internal spec fn is_snug_on(given: Scene, grown: Scene, positions: [Point], axis: Axis) -> Bool {
+  every smaller: Scene {
+    every moved: [Point] {
+      if is_drawn_in(given, smaller, moved, grown, positions, axis) {
+        every i, box in smaller.boxes { box.length(axis) == grown.boxes[i].length(axis) }
+      }
+    }
+  }
+}
+
+// Whether some allowed sizes and positions keep the rules, with each box's two edges on an axis at
+// or inside where they were.
+internal spec fn is_drawn_in(
+  given: Scene,
+  smaller: Scene,
+  moved: [Point],
+  grown: Scene,
+  positions: [Point],
+  axis: Axis,
+) -> Bool {
+  is_layout(given, smaller, moved)
+    and grown.boxes.size == moved.size
+    and positions.size == moved.size
+    and every i, box in smaller.boxes {
+      moved[i].on(axis) >= positions[i].on(axis)
+        and moved[i].on(axis) + box.length(axis)
+          <= positions[i].on(axis) + grown.boxes[i].length(axis)
+    }
 }
 
 // Whether two boxes lack the gap in all positions that keep the rules.

@@ -214,6 +214,10 @@ pub fn Scene.sizes(self) -> List<Extent> {
 
 pub fn Scene.resized(self, sizes: [Extent]) -> Scene {
   require sizes.size == @boxes.size
+  claim result.is_resized_from(self)
+  claim every i, box in result.boxes {
+    box.width == sizes[i].width and box.height == sizes[i].height
+  }
 
   boxes = List.filled_by(sizes.size, box => Rect {
     ..@boxes[box],
@@ -230,6 +234,9 @@ internal fn Placement.end(self, box: Size, axis: Axis) -> Int {
 
 // For each box, whether it may grow on an axis.
 internal fn Scene.growable(self, axis: Axis) -> List<Bool> {
+  claim result.size == @boxes.size
+  claim every box in 0..@boxes.size { result[box] == @may_grow(box, axis) }
+
   var may_grow = List.filled(@boxes.size, false)
   for box in @boxes {
     frame = box.frame else continue
@@ -290,6 +297,46 @@ pub spec fn Scene.has_no_frames(self) -> Bool {
   every box in @boxes { box.frame is none }
 }
 
+// Only a frame may grow, on an axis that it allows, and unless it's aligned by its center there.
+pub spec fn Scene.may_grow(self, box: Int, axis: Axis) -> Bool {
+  0 <= box < @boxes.size
+    and (@boxes[box].growth is :both
+      or @boxes[box].growth == (if axis is :x { Growth.width } else { Growth.height }))
+    and (any each in @boxes { each.frame is some(frame) and frame == box })
+    and every set in @alignments {
+      if set.edge == (if axis is :x { Edge.center_x } else { Edge.center_y }) {
+        every each in set.boxes { each != box }
+      }
+    }
+}
+
+pub spec fn Scene.cannot_grow(self) -> Bool {
+  every box in 0..@boxes.size { not @may_grow(box, :x) and not @may_grow(box, :y) }
+}
+
+// Whether two scenes differ only in their boxes' sizes.
+pub spec fn Scene.is_resized_from(self, other: Scene) -> Bool {
+  @gap == other.gap
+    and @alignments == other.alignments
+    and @boxes.size == other.boxes.size
+    and every i, box in @boxes {
+      other.boxes[i] == Rect { ..box, width: other.boxes[i].width, height: other.boxes[i].height }
+    }
+}
+
+// Whether a scene is another with sizes that it allows.
+pub spec fn Scene.is_grown_from(self, given: Scene) -> Bool {
+  @is_resized_from(given) and every i, box in @boxes {
+    given.allows_length(i, :x, box.width) and given.allows_length(i, :y, box.height)
+  }
+}
+
+pub spec fn Scene.allows_length(self, box: Int, axis: Axis, length: Int) -> Bool {
+  0 <= box < @boxes.size
+    and (length == @boxes[box].length(axis)
+      or (length > @boxes[box].length(axis) and @may_grow(box, axis)))
+}
+
 // Whether one box is at least the gap to the left of, or above, another.
 pub spec fn Scene.is_before(self, positions: [Point], a: Int, b: Int) -> Bool {
   positions[b].x - (positions[a].x + @boxes[a].width) >= @gap
@@ -330,5 +377,20 @@ pub spec fn are_in_order(clashes: [Clash]) -> Bool {
       clashes[i].first < clashes[j].first
         or (clashes[i].first == clashes[j].first and clashes[i].second < clashes[j].second)
     }
+  }
+}
+
+// Sizes have nothing to do with which box is in which.
+internal proof fn nests_alike(a: Scene, b: Scene, inner: Int, outer: Int, levels: Int) {
+  about a.is_resized_from(b), a.is_within(inner, outer, levels)
+
+  require a.is_resized_from(b)
+
+  claim a.is_within(inner, outer, levels) == b.is_within(inner, outer, levels)
+
+  decreases levels
+
+  if levels > 0 and a.boxes.get(inner)?.frame is some(frame) {
+    nests_alike(a, b, frame, outer, levels - 1)
   }
 }

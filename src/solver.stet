@@ -299,6 +299,10 @@ internal spec fn Solver.allows(self, places: [Int]) -> Bool {
     and every strut in @struts { strut.separation.is_met(places) }
 }
 
+internal spec fn Solver.rules_out(self, separation: Separation) -> Bool {
+  every places: [Int] { not (@allows(places) and separation.is_met(places)) }
+}
+
 internal spec fn Solver.places(self) -> [Int] { @nodes.map(node => node.position) }
 
 internal spec fn Solver.is_solved(self) -> Bool { @is_sound() and @allows(@places()) }

@@ -2,35 +2,60 @@
 // separation that's no longer needed, and its group then spreads out into the space.
 
 import ./plan { Plan }
-import ./scene { Axis, Placement, Scene }
+import ./rules { is_drawn_in, is_snug_on, is_valid, keeps_rules }
+import ./scene { Axis, Placement, Point, Scene }
 import ./settle { needed }
-import ./stretch { at_most, cap, sizes_in, tighten }
+import ./stretch { admits_all, is_stretchy, at_most, cap, edges, sizes_in, tighten }
 import ./sweep
 
 // Returns a placement in which some frame is shorter on an axis, none is longer, and there's no new
 // clash. `stretchy` has no separations between boxes yet.
 internal fn squeezed(scene: Scene, stretchy: Plan, placed: Placement, axis: Axis) -> Placement? {
+  proved require is_stretchy(stretchy, scene)
+    and admits_all(stretchy, scene)
+    and is_valid(scene, placed)
+  claim if result is some(smaller) { is_valid(scene, smaller) }
+  claim if result is none { is_snug_on(scene, placed.scene, placed.positions, axis) }
+
   var plan = copy stretchy
   cap(placed.scene, edit plan, axis)
   while can_shrink(scene, plan, placed.scene, axis) {
+    invariant is_stretchy(plan, scene) and admits_drawn_in(plan, scene, placed, axis)
+
     var tight = copy plan
     tighten(scene, edit tight, axis)
-    next = with_axis_of(tight, placed, axis)
+    next = with_axis_of(scene, tight, placed, axis)
 
     var is_clear = true
     for clash in sweep.clashes(next.scene, next.positions) {
+      invariant is_stretchy(plan, scene) and admits_drawn_in(plan, scene, placed, axis)
+
       pair = needed(placed.scene, placed.positions, clash.first, clash.second, axis) else continue
       plan.add(axis, plan.parting(scene, pair.before, pair.after, axis))
       is_clear = false
     }
 
-    if is_clear { return next }
+    if not is_clear { continue }
+    if not keeps_rules(next.scene, next.positions) { panic("a stretchy plan keeps the rules") }
+    return next
   }
 
   none
 }
 
 fn can_shrink(scene: Scene, plan: Plan, grown: Scene, axis: Axis) -> Bool {
+  proved require plan.is_solved() and grown.is_grown_from(scene)
+  claim if not result {
+    every places: [Int] {
+      if plan.on(axis).allows(places) and places.size == 2 * scene.boxes.size {
+        every i, box in grown.boxes {
+          box.length(axis) == scene.boxes[i].length(axis)
+            or places[scene.boxes.size + i] - places[i] >= box.length(axis)
+        }
+      }
+    }
+  }
+
   for index, box in scene.boxes {
     length = grown.boxes[index].length(axis)
     if length > box.length(axis)
@@ -43,9 +68,14 @@ fn can_shrink(scene: Scene, plan: Plan, grown: Scene, axis: Axis) -> Bool {
 }
 
 // Takes one axis from a plan, and leaves the other as it is.
-fn with_axis_of(plan: Plan, placed: Placement, axis: Axis) -> Placement {
+fn with_axis_of(scene: Scene, plan: Plan, placed: Placement, axis: Axis) -> Placement {
+  proved require is_stretchy(plan, scene) and placed.scene.is_grown_from(scene)
+  claim result.scene.is_grown_from(scene)
+
   var next = copy placed
-  for box, size in sizes_in(placed.scene, plan) {
+  for box, size in sizes_in(scene, plan) {
+    invariant next.scene.is_grown_from(scene)
+
     next.positions[box] = placed.positions[box].moved_to(plan.on(axis).position(box), axis)
     if axis is :x {
       next.scene.boxes[box].width = size.width
@@ -55,4 +85,15 @@ fn with_axis_of(plan: Plan, placed: Placement, axis: Axis) -> Placement {
   }
 
   next
+}
+
+// Whether a plan allows every way to draw in some frames' edges that keeps the rules.
+spec fn admits_drawn_in(plan: Plan, scene: Scene, placed: Placement, axis: Axis) -> Bool {
+  every smaller: Scene {
+    every moved: [Point] {
+      if is_drawn_in(scene, smaller, moved, placed.scene, placed.positions, axis) {
+        plan.on(axis).allows(edges(smaller, moved, axis))
+      }
+    }
+  }
 }

@@ -6,48 +6,88 @@
 // So the solver moves boxes before it grows a frame, and its prices put growth before movement.
 
 import ./plan { Plan, apart, far }
-import ./scene { Axis, Edge, Extent, Problem, Scene }
+import ./rules { can_grow_to_hold, is_apt, is_layout }
+import ./scene { Axis, Edge, Extent, Point, Problem, Scene }
 import ./solver { Body, Separation, Solver }
+
+part proofs/stretch
 
 // Starts with the pins, alignments, frames and padding, and the sizes that the scene allows.
 internal fn stretchy_plan(scene: Scene) -> Plan fails Problem {
+  proved require scene.is_well_formed()
+  claim if fails problem { not can_grow_to_hold(scene) and is_apt(scene, problem) }
+  claim if succeeds { is_stretchy(result, scene) and admits_all(result, scene) }
+
   var plan = Plan { x: solver_for(scene, :x), y: solver_for(scene, :y) }
   for alignment in scene.alignments {
+    invariant is_stretchy(plan, scene) and admits_all(plan, scene)
+
     edge = alignment.edge
     for index in 1..alignment.boxes.size {
+      invariant is_stretchy(plan, scene) and admits_all(plan, scene)
+
       (a, b) = (alignment.boxes[index - 1], alignment.boxes[index])
-      ((node_a, offset_a), (node_b, offset_b)) = (anchor(scene, a, edge), anchor(scene, b, edge))
-      distance = offset_a - offset_b
-      if a != b and not plan.tie(edge.axis(), node_a, node_b, distance, distance) {
-        fail :cannot_align(b)
-      }
+      if a == b { continue }
+      fits = add_rule(scene, edit plan, edge.axis(), in_line(scene, a, b, edge))
+        and add_rule(scene, edit plan, edge.axis(), in_line(scene, b, a, edge))
+      if not fits { fail :cannot_align(b) }
     }
   }
 
   for index, box in scene.boxes {
-    frame = box.frame else continue
-    padding = scene.boxes[frame].padding
-    for axis in Axis.all {
-      near_side = Separation { before: frame, after: index, distance: padding.before(axis) }
-      far_side = Separation {
-        before: far(scene, index),
-        after: far(scene, frame),
-        distance: padding.after(axis),
-      }
+    invariant is_stretchy(plan, scene) and admits_all(plan, scene)
 
-      if not (plan.try_add(axis, near_side) and plan.try_add(axis, far_side)) {
-        fail :cannot_fit(index)
-      }
+    frame = box.frame else continue
+    if not (add_walls(scene, edit plan, index, frame, :x)
+        and add_walls(scene, edit plan, index, frame, :y)) {
+      fail :cannot_fit(index)
     }
   }
 
   plan
 }
 
-// The node that an edge goes with, and how far after that it is. A box that's aligned by its center
-// keeps its size.
-fn anchor(scene: Scene, box: Size, edge: Edge) -> (Size, Int) {
-  if edge is :right | :bottom { (far(scene, box), 0) } else { (box, scene.boxes[box].offset(edge)) }
+// Keeps a box inside its frame's padding on one axis. Returns false if that can't be done.
+fn add_walls(scene: Scene, edit plan: Plan, box: Size, frame: Size, axis: Axis) -> Bool {
+  proved require is_stretchy(plan, scene) and admits_all(plan, scene)
+  proved require box < scene.boxes.size and scene.boxes[box].frame == frame
+  claim is_stretchy(plan, scene) and admits_all(plan, scene)
+  claim result or not can_grow_to_hold(scene)
+
+  padding = scene.boxes[frame].padding
+  near_side = Separation { before: frame, after: box, distance: padding.before(axis) }
+  far_side = Separation {
+    before: far(scene, box),
+    after: far(scene, frame),
+    distance: padding.after(axis),
+  }
+
+  add_rule(scene, edit plan, axis, near_side) and add_rule(scene, edit plan, axis, far_side)
+}
+
+// Adds a separation that the rules call for. Returns false if that can't be done.
+fn add_rule(scene: Scene, edit plan: Plan, axis: Axis, separation: Separation) -> Bool {
+  proved require is_stretchy(plan, scene)
+    and admits_all(plan, scene)
+    and is_implied(scene, axis, separation)
+  claim is_stretchy(plan, scene) and admits_all(plan, scene)
+  claim result or not can_grow_to_hold(scene)
+
+  plan.try_add(axis, separation)
+}
+
+// Keeps b's edge from being before a's. A box that's aligned by its center keeps its size, so only
+// a right or a bottom edge goes with the far corner.
+fn in_line(scene: Scene, a: Size, b: Size, edge: Edge) -> Separation {
+  if edge is :right | :bottom {
+    Separation { before: far(scene, a), after: far(scene, b), distance: 0 }
+  } else {
+    Separation {
+      before: a,
+      after: b,
+      distance: scene.boxes[a].offset(edge) - scene.boxes[b].offset(edge),
+    }
+  }
 }
 
 internal fn at_least(scene: Scene, box: Size, length: Int) -> Separation {
@@ -59,6 +99,11 @@ internal fn at_most(scene: Scene, box: Size, length: Int) -> Separation {
 }
 
 fn solver_for(scene: Scene, axis: Axis) -> Solver {
+  claim result.is_solved() and result.size() == 2 * scene.boxes.size
+  claim every places: [Int] {
+    result.allows(places) == keeps_pins_and_sizes(scene, places, axis, scene.boxes.size)
+  }
+
   (may_grow, force) = (scene.growable(axis), tension(scene, axis))
   var near_corners = List<Body>(), far_corners = List<Body>()
   for index, box in scene.boxes {
@@ -70,6 +115,10 @@ fn solver_for(scene: Scene, axis: Axis) -> Solver {
 
   var solver = Solver.new(near_corners + far_corners)
   for index, box in scene.boxes {
+    invariant every places: [Int] {
+      solver.allows(places) == keeps_pins_and_sizes(scene, places, axis, index)
+    }
+
     solver.add(at_least(scene, index, box.length(axis)))
     if not may_grow[index] { solver.add(at_most(scene, index, box.length(axis))) }
   }
@@ -91,14 +140,30 @@ internal fn length_in(scene: Scene, plan: Plan, box: Size, axis: Axis) -> Int {
 }
 
 internal fn sizes_in(scene: Scene, plan: Plan) -> List<Extent> {
-  List.filled_by(scene.boxes.size, box => Extent {
-    width: length_in(scene, plan, box, :x),
-    height: length_in(scene, plan, box, :y),
+  claim result.size == scene.boxes.size
+  claim if is_stretchy(plan, scene) {
+    every i, size in result {
+      scene.allows_length(i, :x, size.width) and scene.allows_length(i, :y, size.height)
+    }
+  }
+
+  corners = plan.positions()
+  List.filled_by(scene.boxes.size, box => {
+    (start, end) = (corners[box], corners[far(scene, box)])
+    Extent { width: end.x - start.x, height: end.y - start.y }
   })
 }
 
 // Keeps each frame from growing past its size in a scene, which the plan has to allow.
 internal fn cap(sized: Scene, edit plan: Plan, axis: Axis) {
+  proved require plan.is_solved()
+  claim plan.is_solved() and plan.is_within(old plan)
+  claim every places: [Int] {
+    if (old plan).on(axis).allows(places) and is_no_longer(places, sized, axis) {
+      plan.on(axis).allows(places)
+    }
+  }
+
   for box, may_grow in sized.growable(axis) {
     if may_grow {
       plan.add(axis, at_most(sized, box, sized.boxes[box].length(axis)))
@@ -109,6 +174,9 @@ internal fn cap(sized: Scene, edit plan: Plan, axis: Axis) {
 // Makes each frame in turn as short as it can be. They have to be capped, or one could gain what
 // another loses.
 internal fn tighten(scene: Scene, edit plan: Plan, axis: Axis) {
+  proved require plan.is_solved()
+  claim plan.is_solved() and plan.is_within(old plan)
+
   for index, box in scene.boxes {
     length = length_in(scene, plan, index, axis)
     if length > box.length(axis) {
@@ -120,6 +188,9 @@ internal fn tighten(scene: Scene, edit plan: Plan, axis: Axis) {
 // Returns the scene at sizes that a plan allows, of which none could be less unless another were
 // more.
 internal fn smallest(scene: Scene, take plan: Plan) -> Scene {
+  proved require is_stretchy(plan, scene)
+  claim result.is_grown_from(scene)
+
   stretched = scene.resized(sizes_in(scene, plan))
   for axis in Axis.all {
     cap(stretched, edit plan, axis)
