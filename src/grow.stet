@@ -1,14 +1,17 @@
 // Runs the stages that find new sizes, around those that find new positions.
 
 import ./arrange { arrange, improve }
-import ./fence { Fence, fences, pin_fences }
+import ./fence { Fences }
+import ./jump { Ties }
 import ./plan { Plan }
 import ./room { Sizing, make_room, start_of }
 import ./rules { can_grow_to_hold, can_hold, is_apt, is_resolved, is_snug, is_valid }
 import ./scene { Axis, Clash, Placement, Problem, Scene }
+import ./spread { spread }
 import ./squeeze { squeezed }
-import ./stretch { admits_all, is_stretchy, smallest, stretchy_plan }
+import ./stretch { admits_all, is_stretchy, stretchy_plan }
 import ./sweep
+import ./untangle { is_searchable }
 
 pub fn place(scene: Scene) -> Placement fails Problem {
   proved require scene.is_well_formed()
@@ -24,26 +27,24 @@ pub fn place(scene: Scene) -> Placement fails Problem {
   }
 
   stretchy = stretchy_plan(scene)
-  least = smallest(scene, stretchy)
-  var fenced = copy stretchy, known = Set<Fence>(), baseline: Placement? = none
-  var wanted = pin_fences(least, stretchy)
+  ties = Ties.new(scene)
+  var fences = Fences.new(scene, stretchy)
 
   // There are only so many fences, so this ends.
   loop {
-    invariant is_stretchy(fenced, scene)
+    invariant fences.are_of(scene)
 
-    for fence in wanted {
-      if known.add(fence) { fenced.add(fence.axis, fence.separation) }
-    }
+    // The later stages are slow in a large group that's jammed, and seldom help.
+    var sizing = make_room(scene, fences.plan)
+    draft = Placement { scene: sizing.sized, positions: sizing.plan.positions() }
+    jams = sweep.clashes(draft.scene, draft.positions).filter(clash => {
+      scene.shared_frame(clash) is some(frame) and not is_searchable(ties.contents[frame])
+    })
 
-    placed = finish(scene, stretchy, make_room(scene, fenced))
-    if sweep.clashes(placed.scene, placed.positions).is_empty() { return placed }
-
-    ungrown = baseline
-      else Placement { scene: copy least, positions: arrange(least, start_of(least)) }
-    wanted = fences(stretchy, ungrown, placed)
-    if wanted.all(fence => known.has(fence)) { return placed }
-    baseline = ungrown
+    if fences.add_for(draft, jams) { continue }
+    _ = spread(sizing.sized, edit sizing.plan)
+    placed = finish(scene, stretchy, sizing)
+    if not fences.add_for(placed, sweep.clashes(placed.scene, placed.positions)) { return placed }
   }
 }
 

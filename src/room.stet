@@ -5,7 +5,7 @@ import ./jump { Ties }
 import ./plan { Plan }
 import ./rules { rules_hold }
 import ./scene { Axis, Clash, Point, Scene }
-import ./spread { can_part, part_pair, spread, spread_those }
+import ./spread { can_part, part_pair, spread_peers, spread_those }
 import ./stretch { is_stretchy, at_least, copy_partings, length_in, sizes_in, smallest }
 import ./sweep
 import ./untangle { ways_in_order }
@@ -31,7 +31,7 @@ internal fn make_room(scene: Scene, fenced: Plan) -> Sizing {
     start = start_of(sized)
     var plan = copy start
     copy_partings(sized, stretchy, edit plan)
-    strained = spread(sized, edit plan).keys().filter(clash => {
+    strained = spread_peers(sized, edit plan).keys().filter(clash => {
       scene.shared_frame(clash) is some(frame)
         and has_hope[frame]
         and can_part(sized, fenced, clash)
@@ -130,31 +130,42 @@ fn keep_neighbors(scene: Scene, homes: [Point], edit stretchy: Plan, frame: Size
   members =
     group.filter(box => Axis.all.all(axis => sweep.are_near(scene, homes, box, frame, axis)))
   for axis in Axis.all {
-    var pairs = Set<(Size, Size)>()
-    for box in members {
-      in_line = members.filter(
-        other => other != box and sweep.are_near(scene, homes, box, other, axis.other())
-      )
-      ahead = in_line.filter(other => space(scene, box, other, axis) >= scene.gap)
-      behind = in_line.filter(other => space(scene, other, box, axis) >= scene.gap)
-      if ahead.min_by(other => space(scene, box, other, axis)) is some(next) {
-        pairs.add((box, next))
-      }
-
-      if behind.min_by(other => space(scene, other, box, axis)) is some(last) {
-        pairs.add((last, box))
-      }
+    for (before, after) in neighbors(scene, homes, members, axis) {
+      keep_apart(scene, edit stretchy, before, after, axis)
     }
-
-    for (before, after) in pairs { keep_apart(scene, edit stretchy, before, after, axis) }
   }
 }
 
-// How far one box's home starts after another's ends.
-fn space(scene: Scene, before: Size, after: Size, axis: Axis) -> Int {
-  Int(scene.boxes[after].start(axis))
-    - scene.boxes[before].start(axis)
-    - scene.boxes[before].length(axis)
+// Pairs each of some boxes with the nearest one ahead of it on an axis and the nearest one behind,
+// of those that are in line with it and have the gap.
+internal fn neighbors(
+  scene: Scene,
+  positions: [Point],
+  boxes: [Size],
+  axis: Axis,
+) -> Set<(Size, Size)> {
+  var pairs = Set<(Size, Size)>()
+  for box in boxes {
+    in_line = boxes.filter(
+      other => other != box and sweep.are_near(scene, positions, box, other, axis.other())
+    )
+    ahead = in_line.filter(other => slack(scene, positions, box, other, axis) >= 0)
+    behind = in_line.filter(other => slack(scene, positions, other, box, axis) >= 0)
+    if ahead.min_by(other => slack(scene, positions, box, other, axis)) is some(next) {
+      pairs.add((box, next))
+    }
+
+    if behind.min_by(other => slack(scene, positions, other, box, axis)) is some(last) {
+      pairs.add((last, box))
+    }
+  }
+
+  pairs
+}
+
+// How much more than the gap there is from one box to another.
+fn slack(scene: Scene, positions: [Point], before: Size, after: Size, axis: Axis) -> Int {
+  positions[after].on(axis) - positions[before].on(axis) - scene.pitch(before, axis)
 }
 
 internal spec fn Sizing.is_of(self, scene: Scene) -> Bool {

@@ -21,6 +21,17 @@ internal fn spread(scene: Scene, edit plan: Plan) -> Map<Clash, Outcome> {
   spread_those(scene, edit plan, current => sweep.clashes(scene, current.positions()))
 }
 
+// The same for just the pairs that share a frame, or have none. Parting those parts all the rest.
+internal fn spread_peers(scene: Scene, edit plan: Plan) -> Map<Clash, Outcome> {
+  proved require plan.is_solved()
+  claim plan.is_solved() and plan.is_within(old plan)
+
+  spread_those(scene, edit plan, current => {
+    sweep.clashes(scene, current.positions())
+      .filter(clash => scene.boxes[clash.first].frame == scene.boxes[clash.second].frame)
+  })
+}
+
 // The same for just the clashes that `find` returns. Each pass but the last separates a pair for
 // good, so this ends.
 internal fn spread_those(

@@ -89,6 +89,9 @@ fn without_clash(scene: Scene, ties: Ties, positions: [Point], clash: Clash) -> 
   }
 }
 
+// Whether a group fits in a knot, along with its frame.
+internal fn is_searchable(group: [Size]) -> Bool { group.size < most_boxes }
+
 // Searches for a way to part all the wanted pairs of a frame's group in order, with no frame
 // growing. For each pair, it returns the box that goes before, the other, and the axis.
 internal fn ways_in_order(
@@ -99,7 +102,7 @@ internal fn ways_in_order(
   is_wanted: fn(Clash) -> Bool,
 ) -> List<(Size, Size, Axis)>? {
   group = ties.contents[frame]
-  if group.size >= most_boxes or not scene.has_area_for(frame, group) { return none }
+  if not is_searchable(group) or not scene.has_area_for(frame, group) { return none }
 
   // The knot has the group first, and then as much as it can of what may hold the group back.
   var knot = copy group, next = 0

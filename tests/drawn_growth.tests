@@ -121,13 +121,13 @@ test "with no pins or alignments, frames that can all grow one way are left with
 }
 
 // Each frame starts with room for any one of its notes, so it only ever grows to part them.
-test "growing to part a group never makes a clash outside it" (seed: u32) {
+test "growing to part a group never makes a clash outside it" (seed: u32, is_walled: Bool) {
   var rng = random.new(seed), scene = Scene { boxes: [], gap: 2 }
   for cell in 0..9 {
     (x, y, outer) = (cell % 3 * 30 + rng.below(8), cell / 3 * 30 + rng.below(8), scene.boxes.size)
     scene.boxes.push(Rect {
       ..rect(x, y, 20, 20),
-      is_pinned: rng.chance(0.8),
+      is_pinned: rng.chance(if is_walled { 0.3 } else { 0.8 }),
       growth: Growth.all[rng.below(4)],
     })
 
@@ -137,11 +137,17 @@ test "growing to part a group never makes a clash outside it" (seed: u32) {
     }
   }
 
+  wall = scene.boxes.size
+  if is_walled {
+    for edit box in scene.boxes { box.frame = box.frame else wall }
+    scene.boxes.push(rect(0, 0, 88, 88))
+  }
+
   layout = separate(scene)
   plain.expect_sound(scene, layout)
   for clash in layout.unresolved {
     frame = scene.boxes[clash.first].frame
-    expect frame is not none and frame == scene.boxes[clash.second].frame
+    expect (frame else wall) != wall and frame == scene.boxes[clash.second].frame
   }
 }
 

@@ -201,6 +201,25 @@ test "a frame doesn't grow into boxes that their own frame leaves no room" {
   }
 }
 
+// Each of the eight columns has room for one of its three frames to grow.
+test "the same goes for a frame that holds too many frames to search" {
+  var boxes: List<Rect> = [pinned(frame(:fixed, 0, 0, 1050, 530))]
+  for cell in 0..24 {
+    (x, y, outer) = (10 + cell % 8 * 130, 10 + cell / 8 * 160, boxes.size)
+    boxes.extend([
+      inside(0, frame(:height, x, y, 120, 150)),
+      note(outer, x + 10, y + 10, 100, 100),
+      note(outer, x + 10, y + 80, 100, 60),
+    ])
+  }
+
+  scene = Scene { boxes, gap: 10 }
+  layout = separate(scene)
+  plain.expect_sound(scene, layout)
+  expect layout.unresolved.size == 16
+  expect layout.unresolved.all(clash => clash.first % 3 == 2 and clash.second == clash.first + 1)
+}
+
 test "nor does it push an aligned box into a pin" {
   boxes = [
     pinned(frame(:height, 0, 0, 120, 150)),
