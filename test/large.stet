@@ -1,6 +1,6 @@
 // Runs scenes that are too large for the ordinary tests, and prints how long each takes.
 
-import nudge { Alignment, Rect, Scene }
+import nudge { Alignment, Padding, Rect, Scene }
 import random
 
 // Notes of about 100 by 60, dropped at random in a square.
@@ -40,6 +40,41 @@ fn many_frames() -> Scene {
   Scene { boxes, gap: 4 }
 }
 
+// Ten rows of ten frames, each with three columns of three notes, of which 30% have doubled.
+fn growing_frames() -> Scene {
+  padding = Padding { left: 10, top: 10, right: 10, bottom: 10 }
+  var boxes = List<Rect>(), rng = random.new(3)
+  for index in 0..100 {
+    (x, y, frame) = (index % 10 * 400, index / 10 * 280, boxes.size)
+    boxes.push(Rect { x, y, width: 360, height: 240, padding, growth: :both })
+    for cell in 0..9 {
+      height = if rng.chance(0.3) { 120 } else { 60 }
+      boxes.push(Rect {
+        x: x + 16 + cell % 3 * 114,
+        y: y + 16 + cell / 3 * 74,
+        width: 100,
+        height,
+        frame,
+      })
+    }
+  }
+
+  Scene { boxes, gap: 10 }
+}
+
+// The frames can't all grow, which takes several tries to find out. Only notes may be left to
+// clash.
+fn is_walled_in_soundly() -> Bool {
+  var scene = growing_frames()
+  for edit box in scene.boxes { box.frame = box.frame else 1000 }
+  scene.boxes.push(Rect { x: 0, y: 0, width: 3960, height: 2800 })
+  start = Clock.monotonic()
+  left = nudge.separate(scene).unresolved
+  time = Clock.monotonic() - start
+  Console.print("the same in a frame that's too small: {left.size} unresolved, in {time}")
+  time < 30s and left.all(clash => clash.first % 10 != 0 and clash.first / 10 == clash.second / 10)
+}
+
 // The largest numbers that the types allow.
 fn giants() -> Scene {
   most = 1_000_000_000
@@ -55,11 +90,12 @@ fn giants() -> Scene {
   Scene { boxes, gap: most }
 }
 
-fn is_resolved(name: Str, scene: Scene) -> Bool {
+fn is_resolved(name: Str, scene: Scene, limit: Duration? = none) -> Bool {
   start = Clock.monotonic()
   left = nudge.separate(scene).unresolved.size
-  Console.print("{name}: {left} unresolved, in {Clock.monotonic() - start}")
-  left == 0
+  time = Clock.monotonic() - start
+  Console.print("{name}: {left} unresolved, in {time}")
+  left == 0 and time <= (limit else time)
 }
 
 fn main() -> u8 {
@@ -70,6 +106,8 @@ fn main() -> u8 {
     is_resolved("an aligned row of 3,000", long_row()),
     is_resolved("400 frames of 12", many_frames()),
     is_resolved("200 giants", giants()),
+    is_resolved("100 growing frames of 9", growing_frames(), 1s),
+    is_walled_in_soundly(),
   ]
 
   if results.has(false) { 1 } else { 0 }
