@@ -7,6 +7,9 @@
   into that box to part its group, but it may grow away from it or alongside it.
 - **May a group be shuffled if its frame can't grow enough?** Here it may, as in a frame that can't
   grow at all, since that's better than a clash.
+- **Which matters more in a growing frame, its group's order or rule 7?** Here a group is parted in
+  order, but a box then goes back toward its home if nothing stops it, even past another. Growth that
+  this leaves unused is taken back. The alternative is to hold boxes away from free homes.
 
 ## Rules that must always hold
 All of them go by the sizes in the answer.
@@ -44,6 +47,8 @@ All of them go by the sizes in the answer.
 - A frame doesn't grow if it's enough to push its boxes apart in their order, bring a stray one in,
   or move the frame. Otherwise it grows, rather than have its group shuffled, and only by what's
   missing.
+- A group that makes its frame grow keeps its rows and columns, even if moving a box to another column
+  would take less growth or movement.
 - Growing doesn't count as movement, but a corner that moves does.
 - An alignment by the right or the bottom uses the new edge. A frame that's named in an alignment by
   its center keeps its size on that axis.
@@ -55,8 +60,8 @@ All of them go by the sizes in the answer.
 - A box may touch its frame's padding. When a frame moves, a box inside it moves only if a wall pushes it.
 - A box that belongs to a frame and starts outside it is brought in, or the frame comes to it.
 - Two boxes that clash are parted in the order of their centers. They change sides only if there's no
-  other way, if that saves much of a long move or of a heavier box's move, or if their frame is
-  repacked or rearranged.
+  other way, if that saves much of a heavier box's move, or of a long move outside a grown frame, or
+  if their frame is repacked or rearranged.
 - A box gets its home back from lighter ones, if they can step aside to free spots nearby for no more
   than half of what its own move costs. That doesn't apply if it's aligned with them, or would have
   to take an aligned set or a group along.

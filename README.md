@@ -2,7 +2,7 @@
 
 A Stet package that removes overlaps among rectangles, such as notes on a whiteboard or nodes in a
 diagram, with small movements. Pinned boxes stay still, aligned ones stay aligned, and groups stay
-inside their frames.
+inside their frames, which can have padding and can grow to fit them.
 
 Add it to your project with `stet add PATH/TO/THIS/FOLDER boards/nudge`, and then:
 
@@ -27,29 +27,70 @@ fn main() {
 ```
 
 demo/main.stet is a larger example. Build it with `stet build demo/main.stet -o tmp/demo`, and
-`tmp/demo > tmp/board.svg` draws a whiteboard before and after.
+`tmp/demo > tmp/board.svg` draws a whiteboard before and after, with a titled frame that grows.
 
 ## Calls
 
 | Call | What it returns |
 |-|-|
-| `separate(scene)` | A `Layout`: each box's new top left corner in `positions`, and the pairs that still lack the gap in `unresolved` |
-| `clashes(scene)` | The pairs that lack the gap now |
+| `separate(scene)` | A `Layout`: each box's new top left corner in `positions`, its width and height in `sizes`, and the pairs that still lack the gap in `unresolved` |
+| `clashes(scene)` | The pairs that lack the gap now, at the sizes that you gave |
 
 A box is named by its index in `scene.boxes`. Numbers are whole, so that gaps and alignments are
-exact. For fractions of a pixel, use a smaller unit. Coordinates, sizes and the gap go up to a billion.
+exact. For fractions of a pixel, use a smaller unit. Coordinates, sizes, padding and the gap go up
+to a billion, though a new position or size may pass that.
 
 | In a scene | Meaning |
 |-|-|
 | `gap` | The space that two boxes need, sideways or vertically. It's 0 by default, which lets them touch |
 | A box's `weight` | Reluctance to move, from 1 to a million. With twice the weight, a box gives way half as far |
-| A box's `is_pinned` | It never moves |
-| A box's `frame` | Another box, which it has to stay inside. The two need no gap. Frames can be nested, pinned and aligned, and never change size |
+| A box's `is_pinned` | It never moves. A frame that grows keeps its top left corner |
+| A box's `frame` | Another box, which it has to stay inside. The two need no gap. Frames can be nested, pinned and aligned |
+| A frame's `padding` | How far its boxes stay inside its `left`, `top`, `right` and `bottom`. Each is 0 by default |
+| A frame's `growth` | Whether it may grow in `:width`, in `:height` or in `:both`. It's `:fixed` by default |
 | `alignments` | Sets of boxes that share a `:left`, `:center_x`, `:right`, `:top`, `:center_y` or `:bottom`. A set that starts out of line is lined up |
 
 Both calls fail with `:no_such_box` or `:inside_itself` if an index is wrong. `separate` fails with
-`:cannot_align` or `:cannot_fit` if the pins, alignments and frames contradict each other, as when a
-box is larger than its frame. Each failure holds the box's index.
+`:cannot_align` or `:cannot_fit` if the pins, alignments, frames and padding contradict each other, as
+when a box is larger than a frame that can't grow. Each failure holds the box's index.
+
+## Padding and growth
+
+This frame keeps 40 clear for its title, and grows to 200 by 200 to hold its note:
+
+```stet
+padding = Padding { left: 10, top: 40, right: 10, bottom: 10 }
+frame = Rect { x: 0, y: 0, width: 200, height: 100, is_pinned: true, padding, growth: :height }
+note = Rect { x: 0, y: 0, width: 180, height: 150, frame: 0 }
+
+layout = nudge.separate(Scene { boxes: [frame, note] })
+Console.print("{layout.sizes[0].height}, {layout.positions[1].y}")  // 200, 40
+```
+
+A box that starts in the padding is put right, like one that sticks out. Neither option means
+anything on a box that holds no other.
+
+- **Room comes first.** A frame doesn't grow if it's enough to push its boxes apart in the order of
+  their centers, bring a stray one in, or move the frame. Otherwise it grows, rather than have its
+  group shuffled, and only by what's missing. Growing doesn't count as movement, but a corner that
+  moves does.
+- **Everything goes by the new size,** including `unresolved`. Strangers give way to a grown frame,
+  and its own frame may grow in turn.
+- **An alignment by the right or the bottom uses the new edge,** so one frame's growth can make
+  another grow. A frame that's aligned by its center keeps its size on that axis.
+- **A frame doesn't grow into a box that can't give way, just to part its group.** The clash stays in
+  the group, and is listed. It does grow into one to hold its boxes or keep an alignment, and those
+  clashes are listed too.
+
+These have limits:
+- The search for room in order takes up to 23 boxes and 2,000 failed tries. Past that, a frame may
+  grow though its group could have been parted.
+- What's missing goes by the way that was chosen to part each pair, and another choice might need
+  less. Rows and columns are kept, and notes that start in a heap fill 50 to 75% of their grown frame.
+- Boxes still go back toward their homes once they're parted, which can take one past another. In
+  frames of nine scattered notes, that reversed some pair in about one frame in seven.
+- Once growth has jammed the boxes in an outer frame, they all keep their sides. So a frame among them
+  may be left with a clash that moving a neighbor elsewhere would have avoided.
 
 ## How it works
 
@@ -58,14 +99,20 @@ counting all that would be pushed. Each axis is then solved for the least sum of
 Later passes take back movement that's no longer needed, lift out a box that's trapped, have a light
 box make way for a heavy one, and repack a tight frame. If a clash is still left, it tries the ways
 to arrange the few boxes that are involved. The movement is small, but it isn't always the least
-that's possible: next to pins, a box has gone four times as far as it had to.
+that's possible: next to pins, a box has gone four times as far as it had to. The order of two boxes
+comes before their weights, so a heavy box can still give way where a third box would have to move
+to make room.
 
-**A crowded frame can be left with a clash that a better packing would avoid.** That last search
-gives up on a clash that involves more than 24 boxes, counting their frames and all that's aligned
-with them, or after 2,000 failed tries. It isn't made among notes that have more area than their
-frame. The clash is listed in `unresolved`. test/packing.stet measures how often, for notes of mixed
-sizes in a 400 by 300 frame with a gap of 8. Of about 1,000 frames that are known to have a layout,
-it missed:
+A group that has no room is parted again, with its frame's edges as part of the solve. Growth that's
+no longer needed is taken back, as movement is. If growth has caused a clash outside the group, it
+starts over with that pair kept apart.
+
+**A crowded frame that can't grow enough can be left with a clash that a better packing would
+avoid.** The last search gives up on a clash that involves more than 24 boxes, counting their frames
+and all that's aligned with them, or after 2,000 failed tries. It isn't made among notes that have
+more area than their frame. The clash is listed in `unresolved`. test/packing.stet measures how
+often, for notes of mixed sizes in a 400 by 300 frame with a gap of 8. Of about 1,000 frames that are
+known to have a layout, it missed:
 
 | The notes' area, without gaps | 5 notes | 10 notes | 20 notes | 30 notes |
 |-|-|-|-|-|
@@ -89,24 +136,34 @@ Expect a large group to run out of room sooner if it has pinned, aligned or long
 | 3,000 notes in one stack | 45 s |
 | A table of 1,000 aligned cells that have grown | 0.2 s, or 6 s with 30 pins in its way |
 | An aligned row of 400 among 3,600 notes, a tenth of them pinned | 7 s |
+| 100 growing frames of nine notes | 0.1 s, or 0.3 to 0.9 s if they're pinned, aligned or very crowded |
+| The same in one stack, or in a frame that's too small for them | 0.5 to 3 s |
+| 900 growing frames of nine notes | 18 s |
+| 700 notes that make one frame grow | 4 s |
+| 100 growing frames, each inside the last | 3 s |
 
 When many boxes push on each other, the time grows at least with the square of their number. A call
 has no time limit.
 
 ## What's proved
 
-These hold for every call that ends without a panic. The claims are in nudge.stet.
-- `separate` answers, however the boxes clash, unless an index is wrong or no positions at all could
-  keep the pins, alignments and frames. Those scenes it always refuses, and it names a box of the
-  right kind, such as one that has a frame for `:cannot_fit`.
+These hold for every call that ends without a panic, at the sizes in its answer. The claims are in
+nudge.stet.
+- `separate` answers, however the boxes clash, unless an index is wrong or no positions and allowed
+  sizes that fit in an Int could keep the pins, alignments, frames and padding. Those scenes it always
+  refuses, and it names a box of the right kind, such as one that has a frame for `:cannot_fit`.
 - Pinned boxes haven't moved, aligned boxes have exactly the same coordinate, and groups are inside
-  their frames. Most stages are proved to keep that. Putting a box straight back home and the last
-  search in frames have each of their moves checked instead.
+  their frames' padding. Most stages are proved to keep that. Putting a box straight back home, the
+  last search in frames and taking back growth have each of their moves checked instead.
+- No box has shrunk. Only a frame has grown, on an axis that it allows and isn't centered on.
+- A frame that has grown is snug. Neither edge on that axis could be drawn in, alone or along with
+  other frames' edges, without breaking padding, a pin or an alignment.
 - Every pair has the gap or is listed as unresolved, apart from a frame and what's inside it. No pair
   that has the gap is listed. The list is in order, and has no pair twice.
 - In a scene without frames, a pair is listed only if no positions that keep the pins and alignments
   could give it the gap.
-- A scene that has no clashes, and already keeps its alignments and frames, comes back unchanged.
+- A scene that has no clashes, and already keeps its alignments, frames and padding, keeps its
+  positions and sizes.
 
 `clashes` lists exactly the pairs that lack the gap, in order and once each, and refuses only a wrong
 index. It's also proved to end and never to panic, unless memory runs out.
@@ -116,10 +173,14 @@ The proofs take the word of Stet's own libraries for what their sorts, sets and 
 **Only tested:**
 - That `separate` ends, and doesn't panic. Its indexes and sums are guarded at run time. Its solver
   works out forces in floats, and panics if it finds that its separations contradict each other. The
-  last search panics if a move fails its check. No tested scene has done either, including ones that
-  mix the largest numbers with the smallest.
+  last search and taking back growth panic if a move fails its check, and so does growing a frame to
+  sizes that can't keep the rules. No tested scene has done any of that, including ones that mix the
+  largest numbers with the smallest.
 - That clashes get resolved in a scene that has any frame. A loose box outside the frames gets clear,
-  up to eight boxes that have a layout are given one, and more are within the limits above.
+  up to eight boxes that have a layout are given one, and more are within the limits above. With no
+  pins or alignments, no clash is left if all the frames may grow in height, or all in width.
+- When a frame grows, and by how much: that room comes first, that columns keep their order, and that
+  growing to part a group makes no clash outside it.
 - That movement is small. Each axis gets the best whole positions for its separations, a heavy box
   gives way less and gets its home back from a light one that can step aside, a trapped box takes its
   cheapest jump, no box could go home or step toward it along an axis, a crowded row keeps its order,

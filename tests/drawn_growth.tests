@@ -214,7 +214,7 @@ test "a frame doesn't grow if its four notes can be parted in order" (seed: u32,
   }
 }
 
-// The seed is fixed, since about one frame in 100,000 is like the one in the next test.
+// The seed is fixed, since a rare frame is like the one in the next test.
 test "it does grow if they can't" {
   var rng = random.new(0)
   for index in 0..2000 {
