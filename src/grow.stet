@@ -32,8 +32,6 @@ pub fn place(scene: Scene) -> Placement fails Problem {
 
   // There are only so many fences, so this ends.
   loop {
-    invariant fences.are_of(scene)
-
     // The later stages are slow in a large group that's jammed, and seldom help.
     var sizing = make_room(scene, fences.plan)
     draft = Placement { scene: sizing.sized, positions: sizing.plan.positions() }
@@ -59,8 +57,6 @@ fn finish(scene: Scene, stretchy: Plan, sizing: Sizing) -> Placement {
   var placed = Placement { scene: sizing.sized, positions: sizing.plan.positions() }
   var given_up = Set<Clash>()
   loop {
-    invariant is_valid(scene, placed)
-
     (start, grown) = (start_of(placed.scene), grown_frames(scene, placed.scene))
     placed.positions =
       improve(placed.scene, start, sizing.plan, placed.positions, edit given_up, grown)

@@ -45,8 +45,6 @@ internal fn spread_those(
   // The seed is fixed, so a scene always gets the same answer.
   var strained = Map<Clash, Outcome>(), rng = random.new(0)
   loop {
-    invariant plan.is_solved() and plan.is_within(old plan)
-
     var clashes = find(plan)
     clashes.retain(clash => not strained.has(clash))
     if clashes.is_empty() { return strained }

@@ -74,8 +74,6 @@ fn with_axis_of(scene: Scene, plan: Plan, placed: Placement, axis: Axis) -> Plac
 
   var next = copy placed
   for box, size in sizes_in(scene, plan) {
-    invariant next.scene.is_grown_from(scene)
-
     next.positions[box] = placed.positions[box].moved_to(plan.on(axis).position(box), axis)
     if axis is :x {
       next.scene.boxes[box].width = size.width

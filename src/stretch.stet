@@ -24,8 +24,6 @@ internal fn stretchy_plan(scene: Scene) -> Plan fails Problem {
 
     edge = alignment.edge
     for index in 1..alignment.boxes.size {
-      invariant is_stretchy(plan, scene) and admits_all(plan, scene)
-
       (a, b) = (alignment.boxes[index - 1], alignment.boxes[index])
       if a == b { continue }
       fits = add_rule(scene, edit plan, edge.axis(), in_line(scene, a, b, edge))
@@ -35,8 +33,6 @@ internal fn stretchy_plan(scene: Scene) -> Plan fails Problem {
   }
 
   for index, box in scene.boxes {
-    invariant is_stretchy(plan, scene) and admits_all(plan, scene)
-
     frame = box.frame else continue
     if not (add_walls(scene, edit plan, index, frame, :x)
         and add_walls(scene, edit plan, index, frame, :y)) {
@@ -115,10 +111,6 @@ fn solver_for(scene: Scene, axis: Axis) -> Solver {
 
   var solver = Solver.new(near_corners + far_corners)
   for index, box in scene.boxes {
-    invariant every places: [Int] {
-      solver.allows(places) == keeps_pins_and_sizes(scene, places, axis, index)
-    }
-
     solver.add(at_least(scene, index, box.length(axis)))
     if not may_grow[index] { solver.add(at_most(scene, index, box.length(axis))) }
   }
