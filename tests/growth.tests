@@ -4,16 +4,16 @@ import nudge { Alignment, Clash, Edge, Growth, Rect, Scene, separate }
 import random
 import ./plain { growing, inside, padded, pinned, rect, shapes }
 
-fn frame(growth: Growth, x: Int, y: Int, width: Int, height: Int) -> Rect {
+pub fn frame(growth: Growth, x: Int, y: Int, width: Int, height: Int) -> Rect {
   growing(growth, padded(10, rect(x, y, width, height)))
 }
 
-fn note(outer: Size, x: Int, y: Int, width: Int, height: Int) -> Rect {
+pub fn note(outer: Size, x: Int, y: Int, width: Int, height: Int) -> Rect {
   inside(outer, rect(x, y, width, height))
 }
 
 // Returns each box's (x, y, width, height), and expects no clash to be left.
-fn tidied(boxes: List<Rect>, alignments: List<Alignment> = []) -> List<(Int, Int, Int, Int)> {
+pub fn tidied(boxes: List<Rect>, alignments: List<Alignment> = []) -> List<(Int, Int, Int, Int)> {
   scene = Scene { boxes, gap: 10, alignments }
   layout = separate(scene)
   plain.expect_sound(scene, layout)

@@ -1,7 +1,7 @@
 // Slow, obvious versions of the rules, written from the specification. They call nothing of the
 // package's.
 
-import nudge { Clash, Edge, Extent, Growth, Layout, Padding, Point, Rect, Scene }
+import nudge { Alignment, Clash, Edge, Extent, Growth, Layout, Padding, Point, Rect, Scene }
 
 pub fn rect(x: Int, y: Int, width: Int, height: Int) -> Rect { Rect { x, y, width, height } }
 
@@ -14,6 +14,32 @@ pub fn padded(each: Int, box: Rect) -> Rect {
 }
 
 pub fn growing(growth: Growth, box: Rect) -> Rect { Rect { ..box, growth } }
+
+// A scene with x and y swapped, so that its columns are rows.
+pub fn turned(scene: Scene) -> Scene {
+  boxes = scene.boxes.map(box => Rect {
+    ..box,
+    x: box.y,
+    y: box.x,
+    width: box.height,
+    height: box.width,
+    padding: Padding {
+      left: box.padding.top,
+      top: box.padding.left,
+      right: box.padding.bottom,
+      bottom: box.padding.right,
+    },
+    growth: match box.growth {
+      :width => :height
+      :height => :width
+      else => box.growth
+    },
+  })
+
+  alignments =
+    scene.alignments.map(set => Alignment { ..set, edge: Edge.all[(Int(set.edge) + 3) % 6] })
+  Scene { boxes, gap: scene.gap, alignments }
+}
 
 pub fn corners(scene: Scene) -> List<Point> { scene.boxes.map(box => Point { x: box.x, y: box.y }) }
 

@@ -1,0 +1,90 @@
+// Groups that stand in columns. Each scene is also tried with x and y swapped, for rows. The gap
+// and each side's padding are 10.
+
+import nudge { Alignment, Growth, Rect, Scene }
+import ./growth { frame, note, tidied }
+import ./plain { pinned, rect }
+
+// Expects these boxes to get these shapes, every other to keep its own, and no clash to be left.
+fn expect_changes(
+  boxes: List<Rect>,
+  changes: List<(Size, (Int, Int, Int, Int))>,
+  alignments: List<Alignment> = [],
+) {
+  var expected = boxes.map(box => (Int(box.x), Int(box.y), Int(box.width), Int(box.height)))
+  for (box, shape) in changes { expected[box] = shape }
+  expect tidied(boxes, alignments) == expected
+
+  rows = plain.turned(Scene { boxes, alignments })
+  expect tidied(rows.boxes, rows.alignments) == expected.map(((x, y, w, h)) => (y, x, h, w))
+}
+
+// A pinned frame of three by three notes, row by row. Some are `tall`, and the rest are 60.
+fn grid(growth: Growth, tall: Int, is_tall: fn(Size) -> Bool) -> List<Rect> {
+  var boxes: List<Rect> = [pinned(frame(growth, 0, 0, 360, 240))]
+  for cell in 0..9 {
+    height = if is_tall(cell + 1) { tall } else { 60 }
+    boxes.push(note(0, 16 + cell % 3 * 114, 16 + cell / 3 * 74, 100, height))
+  }
+
+  boxes
+}
+
+test "a frame grows by what a column lacks, though its notes would fit in other columns" {
+  expect_changes(grid(:height, 80, box => box is 2 | 8), [
+    (0, (0, 0, 360, 260)),
+    (2, (130, 10, 100, 80)),
+    (5, (130, 100, 100, 60)),
+    (8, (130, 170, 100, 80)),
+  ])
+}
+
+test "a frame that may grow both ways doesn't start a new column" {
+  expect_changes(grid(:both, 150, box => box is 4 | 6 | 7 | 9), [
+    (0, (0, 0, 360, 400)),
+    (1, (16, 10, 100, 60)),
+    (4, (16, 80, 100, 150)),
+    (7, (16, 240, 100, 150)),
+    (3, (244, 10, 100, 60)),
+    (6, (244, 80, 100, 150)),
+    (9, (244, 240, 100, 150)),
+  ])
+}
+
+test "a card that gets longer stays first, whether or not its list has to grow" {
+  cards = [note(0, 10, 10, 200, 220), note(0, 10, 80, 200, 60), note(0, 10, 150, 200, 60)]
+  height = each(300, 400)
+  expect_changes([pinned(frame(:height, 0, 0, 220, height))] + cards, [
+    (0, (0, 0, 220, max(height, 380))),
+    (2, (10, 240, 200, 60)),
+    (3, (10, 310, 200, 60)),
+  ])
+}
+
+// Two notes that clash, with room beside them and none below.
+fn pair(growth: Growth, second_x: Int) -> List<Rect> {
+  [pinned(frame(growth, 0, 0, 400, 160)), note(0, 10, 10, 100, 100), note(0, second_x, 80, 100, 60)]
+}
+
+test "a note stays in its column, even if there's room beside it" {
+  expect_changes(pair(:both, 10), [(0, (0, 0, 400, 190)), (2, (10, 120, 100, 60))])
+}
+
+test "it takes that room if the two aren't a column, or their frame can't grow in height" {
+  boxes = each(pair(:both, 11), pair(:fixed, 10), pair(:width, 10))
+  expect_changes(boxes, [(2, (120, 80, 100, 60))])
+}
+
+test "it also does if a pin is in the frame's way" {
+  expect_changes(pair(:both, 10) + [pinned(rect(0, 170, 400, 50))], [(2, (120, 80, 100, 60))])
+}
+
+test "a column's notes give way by weight, in the order of their top edges" {
+  boxes = [
+    pinned(frame(:height, 0, 0, 400, 600)),
+    note(0, 10, 200, 100, 200),
+    Rect { ..note(0, 10, 270, 100, 60), weight: 6 },
+  ]
+
+  expect_changes(boxes, [(1, (10, 80, 100, 200)), (2, (10, 290, 100, 60))])
+}
