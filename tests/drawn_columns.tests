@@ -1,0 +1,143 @@
+// Drawn groups that stand in columns, with nothing in their way. Half are turned into rows.
+
+import nudge { Growth, Layout, Padding, Rect, Scene, separate }
+import random
+import ./plain { rect }
+
+// Adds a frame that may grow in height, and up to four columns of notes, in no order. The notes
+// have any sizes and weights, and may stick out above or below. Returns the frame's index.
+fn add_board(edit rng: random.Rng, edit scene: Scene, x: Int, y: Int) -> Size {
+  (outer, height) = (scene.boxes.size, rng.between(20, 300))
+  padding = Padding {
+    left: rng.below(9),
+    top: rng.below(9),
+    right: rng.below(9),
+    bottom: rng.below(9),
+  }
+
+  var notes = List<Rect>(), left = x + padding.left
+  for _ in 0..rng.between(1, 4) {
+    left += rng.below(2) * rng.below(60)
+    var top = y + rng.between(-30, 60), widest = 0
+    for _ in 0..rng.between(1, 5) {
+      box = rect(left, top, rng.between(1, 40), rng.below(if rng.chance(0.3) { 200 } else { 40 }))
+      weight = if rng.chance(0.3) { rng.between(1, 10).pow(6) } else { rng.between(1, 3) }
+      notes.push(Rect { ..box, weight, frame: outer })
+      (top, widest) = (top + rng.between(1, 60), max(widest, box.width))
+    }
+
+    left += widest + scene.gap
+  }
+
+  rng.shuffle(edit notes)
+  scene.boxes.push(Rect {
+    ..rect(x, y, left - scene.gap + padding.right + rng.below(2) * rng.below(100) - x, height),
+    is_pinned: rng.chance(0.5),
+    padding,
+    growth: if rng.chance(0.5) { :both } else { :height },
+  })
+
+  scene.boxes.extend(notes)
+  outer
+}
+
+// Separates a scene, or else turns it first and turns the answer back.
+fn separated(scene: Scene, as_rows: Bool) -> Layout {
+  var layout = separate(if as_rows { plain.turned(scene) } else { scene })
+  if as_rows {
+    for edit at in layout.positions { (at.x, at.y) = (at.y, at.x) }
+    for edit size in layout.sizes { (size.width, size.height) = (size.height, size.width) }
+  }
+
+  plain.expect_sound(scene, layout)
+  layout
+}
+
+// The boxes of each of a frame's columns, from the top down.
+fn columns_of(scene: Scene, frame: Size) -> List<List<Size>> {
+  List
+    .filled_by(scene.boxes.size, box => Size(box))
+    .filter(box => scene.boxes[box].frame == frame)
+    .sorted_by(box => scene.boxes[box].y)
+    .group_by(box => scene.boxes[box].x)
+    .values()
+}
+
+// Every box keeps its x and each column its order. The frame keeps its width, and is as tall as it
+// was or as its longest column needs.
+fn expect_columns_kept(scene: Scene, layout: Layout, frame: Size) {
+  outer = scene.boxes[frame]
+  var height = Int(outer.height)
+  for column in columns_of(scene, frame) {
+    expect column.all(box => layout.positions[box].x == scene.boxes[box].x)
+    for rank in 1..column.size {
+      (above, below) = (column[rank - 1], column[rank])
+      expect layout.positions[above].y + layout.sizes[above].height + scene.gap
+        <= layout.positions[below].y
+    }
+
+    length = column.sum(box => layout.sizes[box].height + scene.gap) - scene.gap
+    height = max(height, outer.padding.top + length + outer.padding.bottom)
+  }
+
+  expect layout.sizes[frame].width == outer.width and layout.sizes[frame].height == height
+}
+
+// The tops that cost least for a column between two walls. With the lengths above each note taken
+// away, they're the closest rising sequence to the homes, whose formula is the largest of the least
+// weighted means of the runs around a note.
+fn best_tops(notes: [Rect], gap: Int, ceiling: Int, floor: Int) -> List<F64> {
+  above = List.filled_by(notes.size + 1, rank => notes[..rank].sum(box => box.height + gap))
+  List.filled_by(notes.size, rank => {
+    var best = F64(ceiling)
+    for first in 0..=rank {
+      var least = F64(floor + gap - above[notes.size]), pull = 0, weight = 0
+      for last in first..notes.size {
+        pull += notes[last].weight * (notes[last].y - above[last])
+        weight += notes[last].weight
+        if last >= rank { least = min(least, F64(pull) / F64(weight)) }
+      }
+
+      best = max(best, least)
+    }
+
+    best + F64(above[rank])
+  })
+}
+
+test "columns are kept, in a frame that's just as tall as it has to be" (seed: u32, as_rows: Bool) {
+  var rng = random.new(seed), scene = Scene { boxes: [], gap: rng.below(2) * rng.below(12) }
+  frames = List.filled_by(3, index => add_board(edit rng, edit scene, index * 1000, 0))
+  layout = separated(scene, as_rows)
+  expect layout.unresolved == []
+  for frame in frames { expect_columns_kept(scene, layout, frame) }
+}
+
+test "within its order, a column moves as little as it can" (seed: u32, as_rows: Bool) {
+  var rng = random.new(seed), scene = Scene { boxes: [], gap: rng.below(12) }
+  frame = add_board(edit rng, edit scene, 0, 0)
+  scene.boxes[frame].is_pinned = true
+  layout = separated(scene, as_rows)
+  padding = scene.boxes[frame].padding
+  for column in columns_of(scene, frame) {
+    notes = column.map(box => scene.boxes[box])
+    floor = layout.sizes[frame].height - padding.bottom
+    for rank, top in best_tops(notes, scene.gap, padding.top, floor) {
+      expect (F64(layout.positions[column[rank]].y) - top).abs() < 0.501
+    }
+  }
+}
+
+test "a grid keeps its columns, whichever of its notes get taller" {
+  (tall, growth) = (each(80, 150), each(Growth.height, Growth.both))
+  for chosen in 0..512 {
+    frame = plain.growing(growth, plain.padded(10, plain.pinned(rect(0, 0, 360, 240))))
+    notes = List.filled_by(9, cell => {
+      height = if ((chosen >> cell) & 1) == 1 { tall } else { 60 }
+      plain.inside(0, rect(16 + cell % 3 * 114, 16 + cell / 3 * 74, 100, height))
+    })
+
+    scene = Scene { boxes: [frame] + notes, gap: 10 }
+    expect_columns_kept(scene, separated(scene, false), 0)
+  }
+}
