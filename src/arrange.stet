@@ -1,5 +1,6 @@
 // Runs the stages that find new positions.
 
+import ./columns { Columns, keep_columns }
 import ./homecoming { send_home }
 import ./jump { Ties }
 import ./plan { Plan }
@@ -23,7 +24,7 @@ internal fn arrange(scene: Scene, start: Plan) -> List<Point> {
 }
 
 // Runs the stages that follow spreading. None of them makes a new clash. `start` and `plan` are as
-// for `settle`.
+// for `settle`. Only those that resolve a clash may break up the `held` columns.
 internal fn improve(
   scene: Scene,
   start: Plan,
@@ -31,6 +32,7 @@ internal fn improve(
   take positions: List<Point>,
   edit given_up: Set<Clash>,
   grown: Set<Size> = Set(),
+  held: [Columns] = [],
 ) -> List<Point> {
   proved require start.is_start_of(scene) and rules_hold(scene, positions)
   claim rules_hold(scene, result)
@@ -42,11 +44,13 @@ internal fn improve(
     // Every stage is given positions that keep the rules, and leaves them so.
     invariant rules_hold(scene, positions)
 
-    positions = settle(scene, start, plan, positions)
+    var in_columns = copy start
+    keep_columns(scene, edit in_columns, held, positions)
+    positions = settle(scene, in_columns, plan, positions)
     has_moved = free_trapped(scene, ties, edit positions)
       or repack(scene, ties, edit positions)
-      or recall_strays(scene, ties, edit positions, grown)
-      or send_home(scene, ties, edit positions)
+      or recall_strays(scene, ties, edit positions, grown, held)
+      or send_home(scene, ties, edit positions, held)
       or untangle(scene, ties, edit positions, edit given_up)
     if not has_moved { return positions }
   }

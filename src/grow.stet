@@ -1,6 +1,7 @@
 // Runs the stages that find new sizes, around those that find new positions.
 
 import ./arrange { arrange, improve }
+import ./columns { Columns, find_columns, hold, not_kept }
 import ./fence { Fences }
 import ./jump { Ties }
 import ./plan { Plan }
@@ -28,12 +29,33 @@ pub fn place(scene: Scene) -> Placement fails Problem {
 
   stretchy = stretchy_plan(scene)
   ties = Ties.new(scene)
+  var groups = find_columns(scene, ties)
+
+  // Each pass but the last gives up on some group's columns, so this ends.
+  loop {
+    (placed, held) = grow(scene, stretchy, ties, groups)
+    broken = not_kept(scene, ties, held, placed)
+    if broken.is_empty() { return placed }
+    groups.retain(group => not broken.has(group))
+  }
+}
+
+// Also returns those of the groups whose columns there was room to hold.
+fn grow(scene: Scene, stretchy: Plan, ties: Ties, groups: [Columns]) -> (Placement, List<Columns>) {
+  proved require scene.is_well_formed()
+    and is_stretchy(stretchy, scene)
+    and admits_all(stretchy, scene)
+  claim is_final(scene, result.0)
+
   var fences = Fences.new(scene, stretchy)
 
   // There are only so many fences, so this ends.
   loop {
+    var fenced = copy fences.plan
+    held = hold(scene, edit fenced, groups)
+
     // The later stages are slow in a large group that's jammed, and seldom help.
-    var sizing = make_room(scene, fences.plan)
+    var sizing = make_room(scene, fenced, held)
     draft = Placement { scene: sizing.sized, positions: sizing.plan.positions() }
     jams = sweep.clashes(draft.scene, draft.positions).filter(clash => {
       scene.shared_frame(clash) is some(frame) and not is_searchable(ties.contents[frame])
@@ -41,13 +63,15 @@ pub fn place(scene: Scene) -> Placement fails Problem {
 
     if fences.add_for(draft, jams) { continue }
     _ = spread(sizing.sized, edit sizing.plan)
-    placed = finish(scene, stretchy, sizing)
-    if not fences.add_for(placed, sweep.clashes(placed.scene, placed.positions)) { return placed }
+    placed = finish(scene, stretchy, sizing, held)
+    if not fences.add_for(placed, sweep.clashes(placed.scene, placed.positions)) {
+      return (placed, held)
+    }
   }
 }
 
 // Each pass but the last makes a frame smaller, so this ends.
-fn finish(scene: Scene, stretchy: Plan, sizing: Sizing) -> Placement {
+fn finish(scene: Scene, stretchy: Plan, sizing: Sizing, held: [Columns]) -> Placement {
   proved require scene.is_well_formed()
     and is_stretchy(stretchy, scene)
     and admits_all(stretchy, scene)
@@ -59,10 +83,11 @@ fn finish(scene: Scene, stretchy: Plan, sizing: Sizing) -> Placement {
   loop {
     (start, grown) = (start_of(placed.scene), grown_frames(scene, placed.scene))
     placed.positions =
-      improve(placed.scene, start, sizing.plan, placed.positions, edit given_up, grown)
+      improve(placed.scene, start, sizing.plan, placed.positions, edit given_up, grown, held)
 
     var has_shrunk = false
-    while (squeezed(scene, stretchy, placed, :x) else squeezed(scene, stretchy, placed, :y))
+    while (squeezed(scene, stretchy, placed, held, :x)
+          else squeezed(scene, stretchy, placed, held, :y))
         is some(smaller) {
       (placed, has_shrunk) = (smaller, true)
     }

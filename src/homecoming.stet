@@ -3,13 +3,19 @@
 // hold off a heavy one. This stage puts a box straight back, and has lighter ones step out of its
 // way.
 
+import ./columns { Columns, breaks_columns }
 import ./jump { Ties, price_of, shift_together, step_aside }
 import ./rules { keeps_rules, rules_hold }
 import ./scene { Axis, Point, Scene }
 import ./sweep
 
 // Returns whether it moved anything. Each move lowers the cost, and makes no clash.
-internal fn send_home(scene: Scene, ties: Ties, edit positions: List<Point>) -> Bool {
+internal fn send_home(
+  scene: Scene,
+  ties: Ties,
+  edit positions: List<Point>,
+  held: [Columns] = [],
+) -> Bool {
   proved require ties.are_of(scene) and rules_hold(scene, positions)
   claim rules_hold(scene, positions)
   claim result or positions == old positions
@@ -17,8 +23,9 @@ internal fn send_home(scene: Scene, ties: Ties, edit positions: List<Point>) -> 
   var has_moved = false
   for box, squatters in squatters_by_home(scene, positions) {
     if not looks_worthwhile(scene, positions, box, squatters) { continue }
-    positions = with_box_at_home(scene, ties, positions, box) else continue
-    has_moved = true
+    moved = with_box_at_home(scene, ties, positions, box) else continue
+    if breaks_columns(scene, held, positions, moved) { continue }
+    (positions, has_moved) = (moved, true)
   }
 
   has_moved

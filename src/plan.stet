@@ -96,6 +96,18 @@ internal fn Plan.try_add(edit self, axis: Axis, separation: Separation) -> Bool 
   true
 }
 
+// Returns false at the first separation that isn't possible, and keeps those before it.
+internal fn Plan.try_add_all(edit self, axis: Axis, separations: [Separation]) -> Bool {
+  proved require @is_solved()
+  claim @is_solved() and @is_within(old self)
+
+  for separation in separations {
+    if not @try_add(axis, separation) { return false }
+  }
+
+  true
+}
+
 // Moves the boxes to meet one more separation, which has to be possible.
 internal fn Plan.add(edit self, axis: Axis, separation: Separation) {
   proved require @is_solved()

@@ -2,6 +2,7 @@
 // or drive it the long way round. These stages mend that, by letting it jump.
 
 import bitset { BitSet }
+import ./columns { Columns, breaks_columns }
 import ./jump { Jump, Ties, Tried, is_stuck, jumps, may_shift, shift_together, stuck_for_good }
 import ./rules { is_resolved, is_unavoidable, rules_hold }
 import ./scene { Axis, Point, Scene }
@@ -65,6 +66,7 @@ internal fn recall_strays(
   ties: Ties,
   edit positions: List<Point>,
   grown: Set<Size> = Set(),
+  held: [Columns] = [],
 ) -> Bool {
   proved require ties.are_of(scene) and rules_hold(scene, positions)
   claim rules_hold(scene, positions)
@@ -85,11 +87,18 @@ internal fn recall_strays(
     // A small gain isn't worth a change of neighbors, and chasing those in a crowd takes many
     // passes.
     if -cheapest.price * 2 < box.cost_at(positions[index]) { continue }
+    if is_shuffle(scene, held, positions, cheapest) { continue }
     shift_together(edit positions, cheapest.boxes, cheapest.shift)
     (has_moved, tried) = (true, Tried.new())
   }
 
   has_moved
+}
+
+fn is_shuffle(scene: Scene, held: [Columns], positions: [Point], jump: Jump) -> Bool {
+  var moved = copy positions
+  shift_together(edit moved, jump.boxes, jump.shift)
+  breaks_columns(scene, held, positions, moved)
 }
 
 spec fn are_stuck(scene: Scene, positions: [Point], stuck: BitSet) -> Bool {

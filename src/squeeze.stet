@@ -1,6 +1,7 @@
 // Takes back needless growth, as settling does with movement. A frame may have grown for a
 // separation that's no longer needed, and its group then spreads out into the space.
 
+import ./columns { Columns, keep_columns }
 import ./plan { Plan }
 import ./rules { is_drawn_in, is_snug_on, is_valid, keeps_rules }
 import ./scene { Axis, Placement, Point, Scene }
@@ -10,7 +11,13 @@ import ./sweep
 
 // Returns a placement in which some frame is shorter on an axis, none is longer, and there's no new
 // clash. `stretchy` has no separations between boxes yet.
-internal fn squeezed(scene: Scene, stretchy: Plan, placed: Placement, axis: Axis) -> Placement? {
+internal fn squeezed(
+  scene: Scene,
+  stretchy: Plan,
+  placed: Placement,
+  held: [Columns],
+  axis: Axis,
+) -> Placement? {
   proved require is_stretchy(stretchy, scene)
     and admits_all(stretchy, scene)
     and is_valid(scene, placed)
@@ -19,11 +26,22 @@ internal fn squeezed(scene: Scene, stretchy: Plan, placed: Placement, axis: Axis
 
   var plan = copy stretchy
   cap(placed.scene, edit plan, axis)
+
+  // Otherwise a box could pass right through the next in its column, and no clash would show it.
+  for (a, b) in held.filter(group => group.axis == axis).flat_map(group => group.pairs()) {
+    invariant is_stretchy(plan, scene) and admits_drawn_in(plan, scene, placed, axis)
+
+    if not sweep.are_near(placed.scene, placed.positions, a, b, axis.other()) { continue }
+    pair = needed(placed.scene, placed.positions, a, b, axis) else continue
+    plan.add(axis, plan.parting(scene, pair.before, pair.after, axis))
+  }
+
   while can_shrink(scene, plan, placed.scene, axis) {
     invariant is_stretchy(plan, scene) and admits_drawn_in(plan, scene, placed, axis)
 
     var tight = copy plan
     tighten(scene, edit tight, axis)
+    keep_columns(scene, edit tight, held, placed.positions)
     next = with_axis_of(scene, tight, placed, axis)
 
     var is_clear = true

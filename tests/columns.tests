@@ -88,3 +88,60 @@ test "a column's notes give way by weight, in the order of their top edges" {
 
   expect_changes(boxes, [(1, (10, 80, 100, 200)), (2, (10, 290, 100, 60))])
 }
+
+// The alignment takes the first card down to 300, which leaves the second one's home free.
+test "a card doesn't pass the one above it to get back to a free home" {
+  boxes = [
+    pinned(frame(:height, 0, 0, 400, 600)),
+    note(0, 10, 10, 100, 60),
+    note(0, 10, 80, 100, 60),
+    pinned(rect(500, 300, 50, 50)),
+  ]
+
+  expect_changes(
+    boxes,
+    [(1, (10, 300, 100, 60)), (2, (10, 370, 100, 60))],
+    [Alignment { edge: :top, boxes: [1, 3] }],
+  )
+}
+
+test "a frame grows for the cards after a pinned one, though there's room before it" {
+  boxes = [
+    pinned(frame(:height, 0, 0, 400, 300)),
+    pinned(note(0, 10, 200, 100, 80)),
+    note(0, 10, 210, 100, 60),
+  ]
+
+  expect_changes(boxes, [(0, (0, 0, 400, 360)), (2, (10, 290, 100, 60))])
+}
+
+test "a note leaves its column if a pinned note, an alignment or an outer frame leaves no way" {
+  (outer, first, second) = (pair(:both, 10)[0], pair(:both, 10)[1], pair(:both, 10)[2])
+  expect_changes([outer, first, pinned(second)], [(1, (120, 10, 100, 100))])
+  expect_changes(
+    [outer, first, second, pinned(rect(200, 500, 50, 50))],
+    [(2, (200, 80, 100, 60))],
+    [Alignment { edge: :left, boxes: [2, 3] }],
+  )
+
+  expect_changes(
+    [Rect { ..outer, frame: 3 }, first, second, pinned(rect(0, 0, 400, 189))],
+    [(2, (120, 80, 100, 60))],
+  )
+}
+
+// Passing over the second column would be a shorter move for the first.
+test "a frame that's pushed sideways pushes its columns along" {
+  boxes = [
+    frame(:height, 0, 0, 400, 1000),
+    note(0, 10, 100, 100, 60),
+    note(0, 120, 150, 100, 60),
+    pinned(rect(-100, -5000, 190, 10_000)),
+  ]
+
+  expect_changes(boxes, [
+    (0, (100, 0, 400, 1000)),
+    (1, (110, 100, 100, 60)),
+    (2, (220, 150, 100, 60)),
+  ])
+}

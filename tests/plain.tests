@@ -242,7 +242,39 @@ pub fn shapes(layout: Layout) -> List<(Int, Int, Int, Int)> {
   })
 }
 
-// No box could go home, or take a step toward it, without breaking a rule or making a new clash.
+// Whether a frame may grow in height, and its group stands in columns.
+pub fn has_columns(scene: Scene, frame: Size) -> Bool {
+  (outer, group) = (scene.boxes[frame], scene.boxes.filter(box => box.frame == frame))
+  for index, a in group {
+    if a.x < outer.x + outer.padding.left
+        or a.x + a.width > outer.x + outer.width - outer.padding.right
+        or group[..index].any(b => {
+          max(a.x - b.x - b.width, b.x - a.x - a.width) < scene.gap and (a.x != b.x or a.y == b.y)
+        }) {
+      return false
+    }
+  }
+
+  may_deepen(scene, frame)
+}
+
+// Whether a move takes a box's top edge to or past that of another in its column.
+fn passes_in_column(scene: Scene, box: Size, before: [Point], after: [Point]) -> Bool {
+  frame = scene.boxes[box].frame else return false
+  has_columns(scene, frame) and List.filled_by(before.size, other => other).any(other => {
+    (a, b) = (scene.boxes[box], scene.boxes[other])
+    side = (a.y - b.y).sign()
+    b.frame == frame
+      and b.x == a.x
+      and (before[box].y - before[other].y).sign() != -side
+      and (after[box].y - after[other].y).sign() != side
+  })
+}
+
+fn turned_points(points: [Point]) -> List<Point> { points.map(at => Point { x: at.y, y: at.x }) }
+
+// No box could go home, or take a step toward it, without breaking a rule, making a new clash or
+// changing the order of its column or row.
 pub fn expect_settled(scene: Scene, layout: Layout) {
   for index, box in scene.boxes {
     at = layout.positions[index]
@@ -256,6 +288,13 @@ pub fn expect_settled(scene: Scene, layout: Layout) {
       moved[index] = step
       expect not keeps_rules_at(scene, moved, layout.sizes)
         or clashes_at(scene, moved, layout.sizes).any(clash => not layout.unresolved.has(clash))
+        or passes_in_column(scene, index, layout.positions, moved)
+        or passes_in_column(
+          turned(scene),
+          index,
+          turned_points(layout.positions),
+          turned_points(moved),
+        )
     }
   }
 }

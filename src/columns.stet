@@ -1,0 +1,213 @@
+// A group that stands in columns, in a frame that may grow in height, is parted only up and down,
+// and each column keeps its order. The words here are for columns. Rows are the same, on the other
+// axis.
+
+import ./jump { Ties }
+import ./plan { Plan }
+import ./rules { is_in_frame }
+import ./scene { Axis, Placement, Point, Scene }
+import ./solver { Separation }
+import ./sweep
+
+// A frame's group, whose columns run along `axis`. They're listed from the left, and each from the
+// top.
+internal data Columns { frame: Size, axis: Axis, lines: List<List<Size>> }
+
+// Returns the groups that stand in columns and whose frames may grow along them, innermost first.
+internal fn find_columns(scene: Scene, ties: Ties) -> List<Columns> {
+  var found = List<Columns>()
+  for axis in Axis.all {
+    for frame, may_grow in scene.growable(axis) {
+      if not may_grow { continue }
+      group = Columns { frame, axis, lines: lines_of(scene, ties.contents[frame], axis) }
+      if group.stands(scene) { found.push(group) }
+    }
+  }
+
+  found.sorted_by(group => -scene.level(group.frame))
+}
+
+// A box with no width and no gap can't clash with those at its x, so it's a column by itself.
+fn lines_of(scene: Scene, group: [Size], axis: Axis) -> List<List<Size>> {
+  across = axis.other()
+  sorted = group.sorted_by(box => {
+    (scene.boxes[box].start(across), scene.pitch(box, across) > 0, scene.boxes[box].start(axis))
+  })
+
+  sorted
+    .chunks_by(
+      box => (scene.boxes[box].start(across), if scene.pitch(box, across) > 0 { -1 } else { box })
+    )
+    .map(line => copy line)
+}
+
+// Whether, at their homes, the boxes are inside the padding sideways, the columns have the gap, and
+// no two boxes of a column are level.
+fn Columns.stands(self, scene: Scene) -> Bool {
+  across = @axis.other()
+  @boxes().all(box => {
+    scene.inset(@frame, across) <= @indent(scene, box) <= scene.room(box, @frame, across)
+  })
+    and @sides(scene)
+      .all(side => @indent(scene, side.after) - @indent(scene, side.before) >= side.distance)
+    and @pairs().all(((a, b)) => scene.boxes[a].start(@axis) < scene.boxes[b].start(@axis))
+}
+
+fn Columns.boxes(self) -> List<Size> { @lines.flat_map(line => line) }
+
+// How far a box's home is to the right of its frame's.
+fn Columns.indent(self, scene: Scene, box: Size) -> Int {
+  Int(scene.boxes[box].start(@axis.other())) - scene.boxes[@frame].start(@axis.other())
+}
+
+// Each box with the next one down.
+internal fn Columns.pairs(self) -> List<(Size, Size)> {
+  @lines.flat_map(line => List.filled_by(line.size - 1, rank => (line[rank], line[rank + 1])))
+}
+
+// Keeps each top edge above the next one, even if a push has parted the two boxes sideways.
+fn Columns.order(self, scene: Scene) -> List<Separation> {
+  @pairs().map(((before, after)) => {
+    Separation { before, after, distance: min(scene.pitch(before, @axis), 1) }
+  })
+}
+
+// Has each column push the next one along when their frame is pushed sideways. They go through the
+// next column's top box, so there's no need of one for each pair.
+fn Columns.sides(self, scene: Scene) -> List<Separation> {
+  var found = List<Separation>()
+  for index in 1..@lines.size {
+    top = @lines[index][0]
+    for box in @lines[index - 1] {
+      found.push(Separation { before: box, after: top, distance: scene.pitch(box, @axis.other()) })
+    }
+
+    for box in @lines[index][1..] {
+      found.push(Separation { before: top, after: box, distance: 0 })
+    }
+  }
+
+  found
+}
+
+// Parts each group's columns in a stretchy plan, which grows the frames. Returns the groups for
+// which that's possible, and leaves the others alone.
+internal fn hold(scene: Scene, edit stretchy: Plan, groups: [Columns]) -> List<Columns> {
+  proved require stretchy.is_solved()
+  claim stretchy.is_solved() and stretchy.is_within(old stretchy)
+
+  var held = List<Columns>()
+  for group in groups {
+    var tried = copy stretchy
+    partings = group.pairs().map(((a, b)) => stretchy.parting(scene, a, b, group.axis))
+    if tried.try_add_all(group.axis, partings)
+        and tried.try_add_all(group.axis.other(), group.sides(scene)) {
+      stretchy = tried
+      held.push(group)
+    }
+  }
+
+  held
+}
+
+// Gives a plan for fixed sizes the part of `hold` that `copy_partings` leaves out.
+internal fn keep_sides(scene: Scene, edit plan: Plan, held: [Columns]) {
+  proved require plan.is_solved()
+  claim plan.is_solved() and plan.is_within(old plan)
+
+  for group in held { _ = plan.try_add_all(group.axis.other(), group.sides(scene)) }
+}
+
+// Keeps a plan from undoing what some positions have kept of the columns.
+internal fn keep_columns(scene: Scene, edit plan: Plan, held: [Columns], positions: [Point]) {
+  proved require plan.is_solved()
+  claim plan.is_solved() and plan.is_within(old plan)
+  claim if (old plan).allows(positions) { plan.allows(positions) }
+
+  for group in held {
+    for each in group.order(scene) {
+      if is_met(each, positions, group.axis) { _ = plan.try_add(group.axis, each) }
+    }
+  }
+}
+
+// Whether a move takes a box past another in its column, or sideways from its home without its
+// frame.
+internal fn breaks_columns(scene: Scene, held: [Columns], before: [Point], after: [Point]) -> Bool {
+  held.any(group => {
+    (axis, across) = (group.axis, group.axis.other())
+    group.order(scene).any(each => is_met(each, before, axis) and not is_met(each, after, axis))
+      or (after[group.frame].on(across) == before[group.frame].on(across)
+        and group.boxes()
+          .any(box => group.keeps_x(scene, before, box) and not group.keeps_x(scene, after, box)))
+  })
+}
+
+// Returns the groups whose columns a placement hasn't kept.
+internal fn not_kept(
+  scene: Scene,
+  ties: Ties,
+  held: [Columns],
+  placed: Placement,
+) -> List<Columns> {
+  pushed = Axis.all.map(axis => {
+    pushed_frames(ties, held.filter(group => group.axis != axis), placed, axis)
+  })
+
+  held.filter(group => {
+    (frame, across) = (group.frame, group.axis.other())
+    placed.scene.boxes[frame].length(across) > scene.boxes[frame].length(across)
+      or not group.order(scene).all(each => is_met(each, placed.positions, group.axis))
+      or not (pushed[Int(across)].has(frame)
+        or group.boxes().all(box => group.keeps_x(scene, placed.positions, box)))
+  })
+}
+
+// Returns those of some groups' frames that something outside keeps from their homes on an axis.
+// The rest are at home, or were only pulled away by their own boxes.
+fn pushed_frames(ties: Ties, groups: [Columns], placed: Placement, axis: Axis) -> Set<Size> {
+  (scene, positions) = (placed.scene, placed.positions)
+  var back = copy positions, pushed = Set<Size>()
+  for group in groups {
+    back[group.frame] = back[group.frame].moved_to(scene.boxes[group.frame].start(axis), axis)
+  }
+
+  // A frame that can't go back may be in the way of the next.
+  loop {
+    blocked = Set.of(
+      sweep.clashes(scene, back)
+        .filter(clash => {
+          scene.boxes[clash.first].frame == scene.boxes[clash.second].frame
+            and not sweep.is_clash(scene, positions, clash.first, clash.second)
+        })
+        .flat_map(clash => [clash.first, clash.second])
+    )
+
+    stuck = groups.map(group => group.frame).filter(frame => {
+      shift = back[frame].on(axis) - positions[frame].on(axis)
+      shift != 0
+        and (blocked.has(frame)
+          or (scene.boxes[frame].frame is some(outer)
+            and not is_in_frame(scene, back, frame, outer))
+          or ties.aligned_with(scene, frame).any(other => {
+            ties.are_aligned(scene, frame, other, axis)
+              and back[other].on(axis) - positions[other].on(axis) != shift
+          }))
+    })
+
+    if stuck.is_empty() { return pushed }
+    for frame in stuck {
+      back[frame] = positions[frame]
+      pushed.add(frame)
+    }
+  }
+}
+
+fn Columns.keeps_x(self, scene: Scene, positions: [Point], box: Size) -> Bool {
+  positions[box].on(@axis.other()) == scene.boxes[box].start(@axis.other())
+}
+
+fn is_met(separation: Separation, positions: [Point], axis: Axis) -> Bool {
+  positions[separation.after].on(axis) - positions[separation.before].on(axis)
+    >= separation.distance
+}
