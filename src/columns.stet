@@ -7,11 +7,21 @@ import ./plan { Plan }
 import ./rules { is_in_frame }
 import ./scene { Axis, Placement, Point, Scene }
 import ./solver { Separation }
+import ./stretch { at_least, at_most }
 import ./sweep
 
-// A frame's group, whose columns run along `axis`. They're listed from the left, and each from the
-// top.
-internal data Columns { frame: Size, axis: Axis, lines: List<List<Size>> }
+// A frame's group, whose columns run along `axis`.
+internal data Columns {
+  frame: Size,
+  axis: Axis,
+  // The columns from the left, each with its boxes from the top.
+  lines: List<List<Size>>,
+  // Whether the boxes are held at their x. That would keep their frame from giving way sideways, so
+  // it's only done once a try has shown that an alignment, say, pulls one out of its column.
+  is_anchored: Bool = false,
+  // The boxes that were wider in that try, with their widths.
+  widened: List<(Size, Size)> = [],
+}
 
 // Returns the groups that stand in columns and whose frames may grow along them, innermost first.
 internal fn find_columns(scene: Scene, ties: Ties) -> List<Columns> {
@@ -90,18 +100,30 @@ fn Columns.sides(self, scene: Scene) -> List<Separation> {
   found
 }
 
+// Ties each box to its place in the frame, at the widths that the boxes turned out to need.
+fn Columns.anchors(self, scene: Scene) -> List<Separation> {
+  var found: List<Separation> = [at_most(scene, @frame, scene.boxes[@frame].length(@axis.other()))]
+  for box in @boxes() {
+    found.push(Separation { before: @frame, after: box, distance: @indent(scene, box) })
+    found.push(Separation { before: box, after: @frame, distance: -@indent(scene, box) })
+  }
+
+  found + @widened.map(((box, width)) => at_least(scene, box, width))
+}
+
 // Parts each group's columns in a stretchy plan, which grows the frames. Returns the groups for
 // which that's possible, and leaves the others alone.
 internal fn hold(scene: Scene, edit stretchy: Plan, groups: [Columns]) -> List<Columns> {
   proved require stretchy.is_solved()
   claim stretchy.is_solved() and stretchy.is_within(old stretchy)
 
+  // A group may stand in rows too. If it can't keep both, it keeps those that its boxes grew along.
   var held = List<Columns>()
-  for group in groups {
+  for group in groups.sorted_by(each => (each.is_anchored, not each.widened.is_empty())) {
     var tried = copy stretchy
     partings = group.pairs().map(((a, b)) => stretchy.parting(scene, a, b, group.axis))
-    if tried.try_add_all(group.axis, partings)
-        and tried.try_add_all(group.axis.other(), group.sides(scene)) {
+    sideways = if group.is_anchored { group.anchors(scene) } else { group.sides(scene) }
+    if tried.try_add_all(group.axis, partings) and tried.try_add_all(group.axis.other(), sideways) {
       stretchy = tried
       held.push(group)
     }
@@ -116,6 +138,7 @@ internal fn keep_sides(scene: Scene, edit plan: Plan, held: [Columns]) {
   claim plan.is_solved() and plan.is_within(old plan)
 
   for group in held { _ = plan.try_add_all(group.axis.other(), group.sides(scene)) }
+  for axis in Axis.all { pin_anchored(scene, edit plan, held, scene.homes(), axis) }
 }
 
 // Keeps a plan from undoing what some positions have kept of the columns.
@@ -124,11 +147,30 @@ internal fn keep_columns(scene: Scene, edit plan: Plan, held: [Columns], positio
   claim plan.is_solved() and plan.is_within(old plan)
   claim if (old plan).allows(positions) { plan.allows(positions) }
 
+  for axis in Axis.all { pin_anchored(scene, edit plan, held, positions, axis) }
   for group in held {
     for each in group.order(scene) {
       if is_met(each, positions, group.axis) { _ = plan.try_add(group.axis, each) }
     }
   }
+}
+
+// On one axis, pins each anchored group that's at home in some positions, if the plan allows that.
+fn pin_anchored(scene: Scene, edit plan: Plan, held: [Columns], positions: [Point], axis: Axis) {
+  proved require plan.is_solved()
+  claim plan.is_solved() and plan.is_within(old plan)
+  claim if (old plan).allows(positions) { plan.allows(positions) }
+
+  groups = held.filter(group => {
+    group.is_anchored and group.axis != axis and group.keeps_every_x(scene, positions)
+  })
+
+  // Pinning is slow, so they only take turns if they can't all be pinned.
+  if groups.is_empty() or plan.try_pin(axis, groups.flat_map(group => group.boxes()), positions) {
+    return
+  }
+
+  for group in groups { _ = plan.try_pin(axis, group.boxes(), positions) }
 }
 
 // Whether a move takes a box past another in its column, or sideways from its home without its
@@ -143,24 +185,48 @@ internal fn breaks_columns(scene: Scene, held: [Columns], before: [Point], after
   })
 }
 
-// Returns the groups whose columns a placement hasn't kept.
-internal fn not_kept(
+// Anchors each held group whose columns a placement hasn't kept, or gives up on it if it was
+// anchored already. Returns whether there were any.
+internal fn revise(
   scene: Scene,
   ties: Ties,
+  edit groups: List<Columns>,
   held: [Columns],
   placed: Placement,
-) -> List<Columns> {
+) -> Bool {
   pushed = Axis.all.map(axis => {
     pushed_frames(ties, held.filter(group => group.axis != axis), placed, axis)
   })
 
-  held.filter(group => {
-    (frame, across) = (group.frame, group.axis.other())
-    placed.scene.boxes[frame].length(across) > scene.boxes[frame].length(across)
-      or not group.order(scene).all(each => is_met(each, placed.positions, group.axis))
-      or not (pushed[Int(across)].has(frame)
-        or group.boxes().all(box => group.keeps_x(scene, placed.positions, box)))
+  broken = held.filter(group => {
+    not group.is_kept(scene, placed, pushed[Int(group.axis.other())].has(group.frame))
   })
+
+  groups.retain(group => not (group.is_anchored and broken.has(group)))
+  for edit group in groups {
+    if not broken.has(group) { continue }
+    across = group.axis.other()
+    group.is_anchored = true
+    group.widened = group.boxes()
+      .map(box => (box, placed.scene.boxes[box].length(across)))
+      .filter(((box, width)) => width > scene.boxes[box].length(across))
+  }
+
+  not broken.is_empty()
+}
+
+fn Columns.is_kept(self, scene: Scene, placed: Placement, is_pushed: Bool) -> Bool {
+  (given, grown) = (scene.boxes[@frame], placed.scene.boxes[@frame])
+  longest = @lines.map(line => line.sum(box => placed.scene.pitch(box, @axis))).max() else 0
+
+  // A box that has widened into the next column may be parted from it, but not by growth.
+  has_excess = grown.length(@axis) > given.length(@axis)
+    and grown.inner_length(@axis) > longest - scene.gap
+    and not @stands(placed.scene)
+  grown.length(@axis.other()) == given.length(@axis.other())
+    and not has_excess
+    and @order(scene).all(each => is_met(each, placed.positions, @axis))
+    and (is_pushed or @keeps_every_x(scene, placed.positions))
 }
 
 // Returns those of some groups' frames that something outside keeps from their homes on an axis.
@@ -205,6 +271,10 @@ fn pushed_frames(ties: Ties, groups: [Columns], placed: Placement, axis: Axis) -
 
 fn Columns.keeps_x(self, scene: Scene, positions: [Point], box: Size) -> Bool {
   positions[box].on(@axis.other()) == scene.boxes[box].start(@axis.other())
+}
+
+fn Columns.keeps_every_x(self, scene: Scene, positions: [Point]) -> Bool {
+  @boxes().all(box => @keeps_x(scene, positions, box))
 }
 
 fn is_met(separation: Separation, positions: [Point], axis: Axis) -> Bool {

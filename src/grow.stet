@@ -1,7 +1,7 @@
 // Runs the stages that find new sizes, around those that find new positions.
 
 import ./arrange { arrange, improve }
-import ./columns { Columns, find_columns, hold, not_kept }
+import ./columns { Columns, find_columns, hold, revise }
 import ./fence { Fences }
 import ./jump { Ties }
 import ./plan { Plan }
@@ -31,12 +31,10 @@ pub fn place(scene: Scene) -> Placement fails Problem {
   ties = Ties.new(scene)
   var groups = find_columns(scene, ties)
 
-  // Each pass but the last gives up on some group's columns, so this ends.
+  // Each pass but the last anchors some group or gives up on it, so this ends.
   loop {
     (placed, held) = grow(scene, stretchy, ties, groups)
-    broken = not_kept(scene, ties, held, placed)
-    if broken.is_empty() { return placed }
-    groups.retain(group => not broken.has(group))
+    if not revise(scene, ties, edit groups, held, placed) { return placed }
   }
 }
 

@@ -108,6 +108,19 @@ internal fn Plan.try_add_all(edit self, axis: Axis, separations: [Separation]) -
   true
 }
 
+// Pins some boxes on one axis, where some positions have them. Returns false if that isn't
+// possible.
+internal fn Plan.try_pin(edit self, axis: Axis, boxes: [Size], positions: [Point]) -> Bool {
+  proved require @is_solved()
+  claim @is_solved() and @is_within(old self)
+  claim if (old self).allows(positions) { @allows(positions) }
+
+  pins = Map.of(boxes, box => (box, positions[box].on(axis)))
+  pinned = @on(axis).with_pins(pins) else return false
+  if axis is :x { @x = pinned } else { @y = pinned }
+  true
+}
+
 // Moves the boxes to meet one more separation, which has to be possible.
 internal fn Plan.add(edit self, axis: Axis, separation: Separation) {
   proved require @is_solved()

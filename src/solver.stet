@@ -93,6 +93,34 @@ internal fn Solver.solve(edit self) {
   }
 }
 
+// Returns a solver that also pins some nodes at the given places, or none if that isn't possible.
+// It has to start over, since a tree can only have one pin.
+internal fn Solver.with_pins(self, pins: Map<Size, Int>) -> Solver? {
+  claim if result is some(pinned) {
+    pinned.is_solved() and pinned.size() == @size() and every places: [Int] {
+      (if pinned.allows(places) { @allows(places) })
+        and (if @allows(places) and are_at(places, pins) { pinned.allows(places) })
+    }
+  }
+
+  var solver = Solver.new(List.filled_by(@nodes.size, node => {
+    body = @nodes[node].body
+    if pins.get(node) is some(home) and not body.is_pinned {
+      Body { ..body, home, is_pinned: true }
+    } else {
+      body
+    }
+  }))
+
+  for strut in @struts {
+    _ = try solver.price(strut.separation)
+    solver.add(strut.separation)
+    solver.solve()
+  }
+
+  solver
+}
+
 internal fn Solver.shortfall(self, separation: Separation) -> Int {
   separation.distance - (@position(separation.after) - @position(separation.before))
 }
@@ -309,6 +337,10 @@ internal spec fn Solver.is_solved(self) -> Bool { @is_sound() and @allows(@place
 
 internal spec fn Separation.is_met(self, places: [Int]) -> Bool {
   @before < places.size and @after < places.size and places[@after] - places[@before] >= @distance
+}
+
+internal spec fn are_at(places: [Int], pins: Map<Size, Int>) -> Bool {
+  every node, place in pins { node < places.size and places[node] == place }
 }
 
 internal spec fn keeps_pins(bodies: [Body], places: [Int]) -> Bool {

@@ -41,6 +41,9 @@ internal fn squeezed(
 
     var tight = copy plan
     tighten(scene, edit tight, axis)
+
+    // Keeping the columns mustn't win any growth back, or this might never end.
+    cap(scene.resized(sizes_in(scene, tight)), edit tight, axis)
     keep_columns(scene, edit tight, held, placed.positions)
     next = with_axis_of(scene, tight, placed, axis)
 

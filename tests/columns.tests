@@ -3,7 +3,7 @@
 
 import nudge { Alignment, Growth, Rect, Scene }
 import ./growth { frame, note, tidied }
-import ./plain { pinned, rect }
+import ./plain { inside, pinned, rect }
 
 // Expects these boxes to get these shapes, every other to keep its own, and no clash to be left.
 fn expect_changes(
@@ -144,4 +144,69 @@ test "a frame that's pushed sideways pushes its columns along" {
     (1, (110, 100, 100, 60)),
     (2, (220, 150, 100, 60)),
   ])
+}
+
+test "a loose box that's aligned with a note comes to its column" {
+  boxes = pair(:both, 10) + [Rect { ..rect(200, 500, 50, 50), weight: 1000 }]
+  expect_changes(
+    boxes,
+    [(0, (0, 0, 400, 190)), (2, (10, 120, 100, 60)), (3, (10, 500, 50, 50))],
+    [Alignment { edge: :left, boxes: [2, 3] }],
+  )
+}
+
+// A frame in the left column of another, which has a second column at 220. The inner frame's two
+// notes are a row that needs this width.
+fn nested(width: Int, is_pinned: Bool, neighbor_y: Int) -> List<Rect> {
+  [
+    Rect { ..frame(:height, 0, 0, 330, 305), is_pinned },
+    inside(0, frame(:width, 50, 10, 120, 80)),
+    note(1, 60, 20, width - 70, 60),
+    note(1, 70, 20, 40, 60),
+    note(0, 50, 100, 120, 195),
+    note(0, 220, neighbor_y, 100, 100),
+  ]
+}
+
+test "a frame in a column keeps its x, however its own notes push and though it widens" {
+  width = each(120, 160, 270)
+  boxes = nested(width, each(false, true), 190)
+  expect_changes(boxes, [(1, (50, 10, width, 80)), (3, (width, 20, 40, 60))])
+}
+
+test "if it widens into the next column, the two are parted up and down where there's room" {
+  expect_changes(nested(200, true, 80), [
+    (1, (50, 10, 200, 80)),
+    (3, (200, 20, 40, 60)),
+    (5, (220, 100, 100, 100)),
+  ])
+}
+
+test "it leaves its column if they'd need more height than any column does" {
+  var boxes = nested(200, true, 10)
+  boxes[5].height = 280
+  expect tidied(boxes)[1] == (10, 10, 200, 80)
+  expect tidied(boxes)[5] == (220, 10, 100, 280)
+}
+
+test "it also does if it widens past the padding" {
+  expect tidied(nested(310, true, 190))[1] == (10, 10, 310, 80)
+}
+
+// The board stands in both rows and columns.
+test "lists on a board stay level as they grow, and keep their columns if they can't stay level" {
+  lists = [
+    inside(0, frame(:height, 10, 50, 120, 100)),
+    inside(0, frame(:height, 140, 50, 120, 100)),
+    note(1, 20, 60, 100, 100),
+    note(1, 20, 80, 100, 60),
+    note(2, 150, 60, 100, 60),
+  ]
+
+  board: List<Rect> = [frame(:both, 0, 0, 600, 400)]
+  expect_changes(board + lists, [(1, (10, 50, 120, 190)), (4, (20, 170, 100, 60))])
+
+  after = tidied(board + lists + [note(0, 10, 160, 120, 50)])
+  expect after[1].0 == 10 and after[6].0 == 10 and after[6].1 == after[1].1 + 200
+  expect after[0].2 == 600 and after[0].3 == 400
 }

@@ -1,6 +1,6 @@
 // Drawn groups that stand in columns, with nothing in their way. Half are turned into rows.
 
-import nudge { Growth, Layout, Padding, Rect, Scene, separate }
+import nudge { Alignment, Edge, Growth, Layout, Padding, Rect, Scene, separate }
 import random
 import ./plain { rect }
 
@@ -111,6 +111,40 @@ test "columns are kept, in a frame that's just as tall as it has to be" (seed: u
   layout = separated(scene, as_rows)
   expect layout.unresolved == []
   for frame in frames { expect_columns_kept(scene, layout, frame) }
+}
+
+// Each note becomes a frame, with loose notes that push on its walls, or is aligned with a loose
+// box.
+fn expect_kept_when_pulled(seed: u32, as_rows: Bool) {
+  var rng = random.new(seed), scene = Scene { boxes: [], gap: rng.below(12) }
+  frame = add_board(edit rng, edit scene, 0, 0)
+  for index in frame + 1..scene.boxes.size {
+    box = scene.boxes[index]
+    if rng.chance(0.3) {
+      edge = [Edge.left, Edge.center_x, Edge.right][rng.below(3)]
+      scene.alignments.push(Alignment { edge, boxes: [index, scene.boxes.size] })
+      scene.boxes.push(rect(rng.below(300), 100_000 + index * 100, 20, 20))
+    }
+
+    scene.boxes[index].growth = :height
+    for _ in 0..rng.below(4) {
+      (x, y) = (box.x + rng.between(-10, 30), box.y + rng.between(-10, 30))
+      scene.boxes.push(plain.inside(index, rect(x, y, rng.between(1, box.width), rng.below(20))))
+    }
+  }
+
+  layout = separated(scene, as_rows)
+  expect layout.unresolved == []
+  expect_columns_kept(scene, layout, frame)
+}
+
+test "they're kept whatever pulls their boxes sideways" (seed: u32, as_rows: Bool) {
+  expect_kept_when_pulled(seed, as_rows)
+}
+
+// Squeezing took growth from a frame here, and gave it back to keep a column's order, for ever.
+test "taking back growth ends, though a column's order wants it" {
+  expect_kept_when_pulled(65_535, false)
 }
 
 test "within its order, a column moves as little as it can" (seed: u32, as_rows: Bool) {
