@@ -111,15 +111,15 @@ fn Columns.anchors(self, scene: Scene) -> List<Separation> {
   found + @widened.map(((box, width)) => at_least(scene, box, width))
 }
 
-// Parts each group's columns in a stretchy plan, which grows the frames. Returns the groups for
-// which that's possible, and leaves the others alone.
-internal fn hold(scene: Scene, edit stretchy: Plan, groups: [Columns]) -> List<Columns> {
+// Parts each group's columns in a stretchy plan, which grows the frames. Gives up on the groups for
+// which that isn't possible, and then returns false.
+internal fn hold(scene: Scene, edit stretchy: Plan, edit held: List<Columns>) -> Bool {
   proved require stretchy.is_solved()
   claim stretchy.is_solved() and stretchy.is_within(old stretchy)
 
   // A group may stand in rows too. If it can't keep both, it keeps those that its boxes grew along.
-  var held = List<Columns>()
-  for group in groups.sorted_by(each => (each.is_anchored, not each.widened.is_empty())) {
+  groups = replace(edit held, []).sorted_by(each => (each.is_anchored, not each.widened.is_empty()))
+  for group in groups {
     var tried = copy stretchy
     partings = group.pairs().map(((a, b)) => stretchy.parting(scene, a, b, group.axis))
     sideways = if group.is_anchored { group.anchors(scene) } else { group.sides(scene) }
@@ -129,7 +129,7 @@ internal fn hold(scene: Scene, edit stretchy: Plan, groups: [Columns]) -> List<C
     }
   }
 
-  held
+  held.size == groups.size
 }
 
 // Gives a plan for fixed sizes the part of `hold` that `copy_partings` leaves out.
@@ -187,13 +187,7 @@ internal fn breaks_columns(scene: Scene, held: [Columns], before: [Point], after
 
 // Anchors each held group whose columns a placement hasn't kept, or gives up on it if it was
 // anchored already. Returns whether there were any.
-internal fn revise(
-  scene: Scene,
-  ties: Ties,
-  edit groups: List<Columns>,
-  held: [Columns],
-  placed: Placement,
-) -> Bool {
+internal fn revise(scene: Scene, ties: Ties, edit held: List<Columns>, placed: Placement) -> Bool {
   pushed = Axis.all.map(axis => {
     pushed_frames(ties, held.filter(group => group.axis != axis), placed, axis)
   })
@@ -202,8 +196,8 @@ internal fn revise(
     not group.is_kept(scene, placed, pushed[Int(group.axis.other())].has(group.frame))
   })
 
-  groups.retain(group => not (group.is_anchored and broken.has(group)))
-  for edit group in groups {
+  held.retain(group => not (group.is_anchored and broken.has(group)))
+  for edit group in held {
     if not broken.has(group) { continue }
     across = group.axis.other()
     group.is_anchored = true
@@ -267,6 +261,34 @@ fn pushed_frames(ties: Ties, groups: [Columns], placed: Placement, axis: Axis) -
       pushed.add(frame)
     }
   }
+}
+
+// The frame of each box that clashes. A group's clashes among itself count once, since their number
+// in a crowd is partly luck.
+internal fn troubles(placed: Placement) -> List<Size> {
+  scene = placed.scene
+  var crowded = Set<Size>(), found = List<Size>()
+  for clash in sweep.clashes(scene, placed.positions) {
+    if scene.shared_frame(clash) is some(frame) {
+      crowded.add(frame)
+    } else {
+      found.append([clash.first, clash.second].filter_map(box => scene.boxes[box].frame))
+    }
+  }
+
+  found + crowded.keys()
+}
+
+// How many of some troubles the columns may have caused. Those are the ones inside their frame, and
+// if it has grown, those above and below it in any frame around it, whose room it may have taken.
+internal fn Columns.blame(self, scene: Scene, placed: Placement, troubles: [Size]) -> Int {
+  has_grown = placed.scene.boxes[@frame] != scene.boxes[@frame]
+  var outer = @frame
+  while has_grown and scene.boxes[outer].frame is some(frame) { outer = frame }
+  troubles.count(frame => {
+    (frame == outer or scene.is_inside(frame, outer))
+      and sweep.are_near(placed.scene, placed.positions, frame, @frame, @axis.other())
+  })
 }
 
 fn Columns.keeps_x(self, scene: Scene, positions: [Point], box: Size) -> Bool {

@@ -19,6 +19,8 @@ data Fence { axis: Axis, separation: Separation }
 internal type Fences {
   internal readonly plan: Plan,
   known: Set<Fence> = Set(),
+  // The plan and the fences that every try starts with.
+  first: (Plan, Set<Fence>),
   least: Scene,
   baseline: Placement? = none,
 }
@@ -27,9 +29,21 @@ internal fn Fences.new(scene: Scene, stretchy: Plan) -> Fences {
   proved require scene.is_well_formed() and is_stretchy(stretchy, scene)
   claim result.are_of(scene)
 
-  var fences = Fences { plan: stretchy, least: smallest(scene, stretchy) }
+  var fences = Fences { plan: stretchy, first: (stretchy, Set()), least: smallest(scene, stretchy) }
   _ = fences.add(pin_fences(fences.least, stretchy))
+  fences.first = (fences.plan, fences.known)
   fences
+}
+
+// Takes down the fences that clashes called for. Returns whether there were any.
+internal fn Fences.start_over(edit self) -> Bool {
+  claim every scene: Scene {
+    if (old self).are_of(scene) { @are_of(scene) }
+  }
+
+  if @known.size == @first.1.size { return false }
+  (@plan, @known) = @first
+  true
 }
 
 // Adds the fences that some of a placement's clashes call for. Returns whether there were any new
@@ -50,7 +64,8 @@ internal fn Fences.add_for(edit self, placed: Placement, clashes: [Clash]) -> Bo
 
 fn Fences.add(edit self, fences: [Fence]) -> Bool {
   proved require @plan.is_solved()
-  claim @least == old @least and @plan.is_solved() and @plan.is_within(old @plan)
+  claim @least == old @least and identical(@first, old @first)
+  claim @plan.is_solved() and @plan.is_within(old @plan)
 
   count = @known.size
   for fence in fences {
@@ -178,5 +193,5 @@ fn overlap(placed: Placement, a: Size, b: Size, axis: Axis) -> Int {
 }
 
 internal spec fn Fences.are_of(self, scene: Scene) -> Bool {
-  @least.is_well_formed() and is_stretchy(@plan, scene)
+  @least.is_well_formed() and is_stretchy(@plan, scene) and is_stretchy(@first.0, scene)
 }

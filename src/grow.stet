@@ -1,7 +1,7 @@
 // Runs the stages that find new sizes, around those that find new positions.
 
 import ./arrange { arrange, improve }
-import ./columns { Columns, find_columns, hold, revise }
+import ./columns { Columns, find_columns, hold, revise, troubles }
 import ./fence { Fences }
 import ./jump { Ties }
 import ./plan { Plan }
@@ -29,28 +29,46 @@ pub fn place(scene: Scene) -> Placement fails Problem {
 
   stretchy = stretchy_plan(scene)
   ties = Ties.new(scene)
-  var groups = find_columns(scene, ties)
+  var held = find_columns(scene, ties), fences = Fences.new(scene, stretchy)
 
   // Each pass but the last anchors some group or gives up on it, so this ends.
   loop {
-    (placed, held) = grow(scene, stretchy, ties, groups)
-    if not revise(scene, ties, edit groups, held, placed) { return placed }
+    placed = grow(scene, stretchy, ties, edit fences, edit held)
+    if revise(scene, ties, edit held, placed) { continue }
+
+    // Only a try without them shows whether columns are to blame for a clash.
+    found = troubles(placed)
+    var others = held.filter(group => group.blame(scene, placed, found) == 0)
+    if others.size == held.size { return placed }
+    left = troubles(grow(scene, stretchy, ties, edit fences, edit others))
+    count = held.size
+    held.retain(group => group.blame(scene, placed, left) >= group.blame(scene, placed, found))
+    if held.size == count { return placed }
   }
 }
 
-// Also returns those of the groups whose columns there was room to hold.
-fn grow(scene: Scene, stretchy: Plan, ties: Ties, groups: [Columns]) -> (Placement, List<Columns>) {
+// Gives up on the columns that there's no room to hold.
+fn grow(
+  scene: Scene,
+  stretchy: Plan,
+  ties: Ties,
+  edit fences: Fences,
+  edit held: List<Columns>,
+) -> Placement {
   proved require scene.is_well_formed()
     and is_stretchy(stretchy, scene)
     and admits_all(stretchy, scene)
-  claim is_final(scene, result.0)
+    and fences.are_of(scene)
+  claim is_final(scene, result) and fences.are_of(scene)
 
-  var fences = Fences.new(scene, stretchy)
+  _ = fences.start_over()
 
-  // There are only so many fences, so this ends.
+  // There are only so many fences and groups, so this ends.
   loop {
     var fenced = copy fences.plan
-    held = hold(scene, edit fenced, groups)
+
+    // The fences that a group's columns called for would cramp it, once those are given up.
+    if not hold(scene, edit fenced, edit held) and fences.start_over() { continue }
 
     // The later stages are slow in a large group that's jammed, and seldom help.
     var sizing = make_room(scene, fenced, held)
@@ -62,9 +80,7 @@ fn grow(scene: Scene, stretchy: Plan, ties: Ties, groups: [Columns]) -> (Placeme
     if fences.add_for(draft, jams) { continue }
     _ = spread(sizing.sized, edit sizing.plan)
     placed = finish(scene, stretchy, sizing, held)
-    if not fences.add_for(placed, sweep.clashes(placed.scene, placed.positions)) {
-      return (placed, held)
-    }
+    if not fences.add_for(placed, sweep.clashes(placed.scene, placed.positions)) { return placed }
   }
 }
 

@@ -1,7 +1,7 @@
 // Groups that stand in columns. Each scene is also tried with x and y swapped, for rows. The gap
 // and each side's padding are 10.
 
-import nudge { Alignment, Growth, Rect, Scene }
+import nudge { Alignment, Clash, Growth, Rect, Scene, separate }
 import ./growth { frame, note, tidied }
 import ./plain { inside, pinned, rect }
 
@@ -209,4 +209,48 @@ test "lists on a board stay level as they grow, and keep their columns if they c
   after = tidied(board + lists + [note(0, 10, 160, 120, 50)])
   expect after[1].0 == 10 and after[6].0 == 10 and after[6].1 == after[1].1 + 200
   expect after[0].2 == 600 and after[0].3 == 400
+}
+
+// The pin stops the outer frame, so the inner one can only grow if the note below it steps aside.
+test "a column is given up if it would leave a clash in one of its frames" {
+  boxes = [
+    pinned(frame(:height, 0, 0, 400, 240)),
+    pinned(inside(0, frame(:height, 10, 10, 120, 150))),
+    note(1, 20, 20, 100, 100),
+    note(1, 20, 90, 100, 60),
+    note(0, 10, 170, 120, 60),
+    pinned(rect(0, 250, 400, 50)),
+  ]
+
+  expect_changes(boxes, [
+    (1, (10, 10, 120, 190)),
+    (3, (20, 130, 100, 60)),
+    (4, (140, 170, 120, 60)),
+  ])
+
+  // The inner frame's notes are now loose, so the column isn't known to be in their way at first.
+  var loose = copy boxes
+  loose[3] = note(1, 21, 90, 99, 60)
+  expect_changes(loose, [(1, (10, 10, 120, 190)), (3, (21, 130, 99, 60)), (4, (140, 170, 120, 60))])
+}
+
+test "it's kept if that clash would be there anyway" {
+  boxes = pair(:both, 10) + [note(1, 10, 10, 80, 80), note(1, 20, 20, 80, 80)]
+  layout = separate(Scene { boxes, gap: 10 })
+  expect plain.shapes(layout)[..3] == [(0, 0, 400, 190), (10, 10, 100, 100), (10, 120, 100, 60)]
+  expect layout.unresolved == [Clash { first: 3, second: 4 }]
+}
+
+// The outer frame has room for one of the two to grow, and only the first has room beside its
+// notes.
+test "a column is given up if it would take the room that another frame needs" {
+  boxes = pair(:both, 10) + [
+    pinned(frame(:fixed, -10, -10, 420, 385)),
+    inside(3, frame(:height, 0, 170, 120, 150)),
+    note(4, 10, 180, 100, 100),
+    note(4, 11, 250, 99, 60),
+  ]
+
+  after = tidied([inside(3, boxes[0])] + boxes[1..])
+  expect after[0] == (0, 0, 400, 160) and after[2] == (120, 80, 100, 60) and after[4].3 == 190
 }
