@@ -3,7 +3,7 @@
 // axis.
 
 import ./jump { Ties }
-import ./plan { Plan }
+import ./plan { Plan, apart }
 import ./rules { is_in_frame }
 import ./scene { Axis, Placement, Point, Scene }
 import ./solver { Separation }
@@ -75,11 +75,10 @@ internal fn Columns.pairs(self) -> List<(Size, Size)> {
   @lines.flat_map(line => List.filled_by(line.size - 1, rank => (line[rank], line[rank + 1])))
 }
 
-// Keeps each top edge above the next one, even if a push has parted the two boxes sideways.
-fn Columns.order(self, scene: Scene) -> List<Separation> {
-  @pairs().map(((before, after)) => {
-    Separation { before, after, distance: min(scene.pitch(before, @axis), 1) }
-  })
+// Whether one box is at least the gap above another. In a column that has to hold even if a push
+// has parted the two sideways.
+fn Columns.is_above(self, scene: Scene, positions: [Point], a: Size, b: Size) -> Bool {
+  positions[b].on(@axis) - positions[a].on(@axis) >= scene.pitch(a, @axis)
 }
 
 // Has each column push the next one along when their frame is pushed sideways. They go through the
@@ -149,20 +148,30 @@ internal fn keep_columns(scene: Scene, edit plan: Plan, held: [Columns], positio
 
   for axis in Axis.all { pin_anchored(scene, edit plan, held, positions, axis) }
   for group in held {
-    for each in group.order(scene) {
-      if is_met(each, positions, group.axis) { _ = plan.try_add(group.axis, each) }
+    for (a, b) in group.pairs() {
+      if group.is_above(scene, positions, a, b) {
+        _ = plan.try_add(group.axis, apart(scene, a, b, group.axis))
+      }
     }
   }
 }
 
 // On one axis, pins each anchored group that's at home in some positions, if the plan allows that.
-fn pin_anchored(scene: Scene, edit plan: Plan, held: [Columns], positions: [Point], axis: Axis) {
+internal fn pin_anchored(
+  scene: Scene,
+  edit plan: Plan,
+  held: [Columns],
+  positions: [Point],
+  axis: Axis,
+) {
   proved require plan.is_solved()
   claim plan.is_solved() and plan.is_within(old plan)
   claim if (old plan).allows(positions) { plan.allows(positions) }
 
   groups = held.filter(group => {
-    group.is_anchored and group.axis != axis and group.keeps_every_x(scene, positions)
+    group.is_anchored
+      and group.axis != axis
+      and group.boxes().all(box => group.shift(scene, positions, box) == 0)
   })
 
   // Pinning is slow, so they only take turns if they can't all be pinned.
@@ -173,15 +182,17 @@ fn pin_anchored(scene: Scene, edit plan: Plan, held: [Columns], positions: [Poin
   for group in groups { _ = plan.try_pin(axis, group.boxes(), positions) }
 }
 
-// Whether a move takes a box past another in its column, or sideways from its home without its
-// frame.
+// Whether a move takes a box beside or past the next in its column, or sideways from its home
+// without its frame.
 internal fn breaks_columns(scene: Scene, held: [Columns], before: [Point], after: [Point]) -> Bool {
   held.any(group => {
-    (axis, across) = (group.axis, group.axis.other())
-    group.order(scene).any(each => is_met(each, before, axis) and not is_met(each, after, axis))
+    across = group.axis.other()
+    group.pairs().any(((a, b)) => {
+      group.is_above(scene, before, a, b) and not group.is_above(scene, after, a, b)
+    })
       or (after[group.frame].on(across) == before[group.frame].on(across)
         and group.boxes()
-          .any(box => group.keeps_x(scene, before, box) and not group.keeps_x(scene, after, box)))
+          .any(box => group.shift(scene, before, box) == 0 and group.shift(scene, after, box) != 0))
   })
 }
 
@@ -193,7 +204,7 @@ internal fn revise(scene: Scene, ties: Ties, edit held: List<Columns>, placed: P
   })
 
   broken = held.filter(group => {
-    not group.is_kept(scene, placed, pushed[Int(group.axis.other())].has(group.frame))
+    not group.is_kept(scene, ties, placed, pushed[Int(group.axis.other())].has(group.frame))
   })
 
   held.retain(group => not (group.is_anchored and broken.has(group)))
@@ -209,8 +220,9 @@ internal fn revise(scene: Scene, ties: Ties, edit held: List<Columns>, placed: P
   not broken.is_empty()
 }
 
-fn Columns.is_kept(self, scene: Scene, placed: Placement, is_pushed: Bool) -> Bool {
+fn Columns.is_kept(self, scene: Scene, ties: Ties, placed: Placement, is_pushed: Bool) -> Bool {
   (given, grown) = (scene.boxes[@frame], placed.scene.boxes[@frame])
+  push = if is_pushed { @shift(scene, placed.positions, @frame) } else { 0 }
   longest = @lines.map(line => line.sum(box => placed.scene.pitch(box, @axis))).max() else 0
 
   // A box that has widened into the next column may be parted from it, but not by growth.
@@ -219,8 +231,13 @@ fn Columns.is_kept(self, scene: Scene, placed: Placement, is_pushed: Bool) -> Bo
     and not @stands(placed.scene)
   grown.length(@axis.other()) == given.length(@axis.other())
     and not has_excess
-    and @order(scene).all(each => is_met(each, placed.positions, @axis))
-    and (is_pushed or @keeps_every_x(scene, placed.positions))
+    and @pairs().all(((a, b)) => @is_above(placed.scene, placed.positions, a, b))
+    and @boxes().all(box => {
+      // A frame that's pushed may take a box as far as it goes itself. It can't be anchored, so a
+      // frame inside it is also left to the pull of its own boxes.
+      shift = @shift(scene, placed.positions, box)
+      min(push, 0) <= shift <= max(push, 0) or (push != 0 and not ties.contents[box].is_empty())
+    })
 }
 
 // Returns those of some groups' frames that something outside keeps from their homes on an axis.
@@ -291,15 +308,7 @@ internal fn Columns.blame(self, scene: Scene, placed: Placement, troubles: [Size
   })
 }
 
-fn Columns.keeps_x(self, scene: Scene, positions: [Point], box: Size) -> Bool {
-  positions[box].on(@axis.other()) == scene.boxes[box].start(@axis.other())
-}
-
-fn Columns.keeps_every_x(self, scene: Scene, positions: [Point]) -> Bool {
-  @boxes().all(box => @keeps_x(scene, positions, box))
-}
-
-fn is_met(separation: Separation, positions: [Point], axis: Axis) -> Bool {
-  positions[separation.after].on(axis) - positions[separation.before].on(axis)
-    >= separation.distance
+// How far a box is to the right of its home.
+fn Columns.shift(self, scene: Scene, positions: [Point], box: Size) -> Int {
+  positions[box].on(@axis.other()) - scene.boxes[box].start(@axis.other())
 }

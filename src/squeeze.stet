@@ -1,7 +1,7 @@
 // Takes back needless growth, as settling does with movement. A frame may have grown for a
 // separation that's no longer needed, and its group then spreads out into the space.
 
-import ./columns { Columns, keep_columns }
+import ./columns { Columns, pin_anchored }
 import ./plan { Plan }
 import ./rules { is_drawn_in, is_snug_on, is_valid, keeps_rules }
 import ./scene { Axis, Placement, Point, Scene }
@@ -31,7 +31,6 @@ internal fn squeezed(
   for (a, b) in held.filter(group => group.axis == axis).flat_map(group => group.pairs()) {
     invariant is_stretchy(plan, scene) and admits_drawn_in(plan, scene, placed, axis)
 
-    if not sweep.are_near(placed.scene, placed.positions, a, b, axis.other()) { continue }
     pair = needed(placed.scene, placed.positions, a, b, axis) else continue
     plan.add(axis, plan.parting(scene, pair.before, pair.after, axis))
   }
@@ -42,9 +41,9 @@ internal fn squeezed(
     var tight = copy plan
     tighten(scene, edit tight, axis)
 
-    // Keeping the columns mustn't win any growth back, or this might never end.
+    // Pinning mustn't win any growth back, or this might never end.
     cap(scene.resized(sizes_in(scene, tight)), edit tight, axis)
-    keep_columns(scene, edit tight, held, placed.positions)
+    pin_anchored(scene, edit tight, held, placed.positions, axis)
     next = with_axis_of(scene, tight, placed, axis)
 
     var is_clear = true

@@ -43,10 +43,10 @@ fn add_board(edit rng: random.Rng, edit scene: Scene, x: Int, y: Int) -> Size {
 
 // Separates a scene, or else turns it first and turns the answer back.
 fn separated(scene: Scene, as_rows: Bool) -> Layout {
-  var layout = separate(if as_rows { plain.turned(scene) } else { scene })
-  if as_rows {
-    for edit at in layout.positions { (at.x, at.y) = (at.y, at.x) }
-    for edit size in layout.sizes { (size.width, size.height) = (size.height, size.width) }
+  layout = if as_rows {
+    plain.turned_layout(separate(plain.turned(scene)))
+  } else {
+    separate(scene)
   }
 
   plain.expect_sound(scene, layout)
@@ -63,13 +63,20 @@ fn columns_of(scene: Scene, frame: Size) -> List<List<Size>> {
     .values()
 }
 
-// Every box keeps its x and each column its order. The frame keeps its width, and is as tall as it
-// was or as its longest column needs.
 fn expect_columns_kept(scene: Scene, layout: Layout, frame: Size) {
+  for index, box in scene.boxes {
+    if index == frame or box.frame == frame { expect layout.positions[index].x == box.x }
+  }
+
+  expect_order_kept(scene, layout, frame)
+}
+
+// Each column keeps its order. The frame keeps its width, and is as tall as it was or as its
+// longest column needs.
+fn expect_order_kept(scene: Scene, layout: Layout, frame: Size) {
   outer = scene.boxes[frame]
   var height = Int(outer.height)
   for column in columns_of(scene, frame) {
-    expect column.all(box => layout.positions[box].x == scene.boxes[box].x)
     for rank in 1..column.size {
       (above, below) = (column[rank - 1], column[rank])
       expect layout.positions[above].y + layout.sizes[above].height + scene.gap
@@ -145,6 +152,28 @@ test "they're kept whatever pulls their boxes sideways" (seed: u32, as_rows: Boo
 // Squeezing took growth from a frame here, and gave it back to keep a column's order, for ever.
 test "taking back growth ends, though a column's order wants it" {
   expect_kept_when_pulled(65_535, false)
+}
+
+test "frames that push each other about keep their order and size" (seed: u32, as_rows: Bool) {
+  var rng = random.new(seed), scene = Scene { boxes: [], gap: rng.below(12) }
+  frames = List.filled_by(3, _ => add_board(edit rng, edit scene, rng.below(400), rng.below(400)))
+  for frame in frames { scene.boxes[frame].is_pinned = false }
+  scene.boxes.push(plain.pinned(rect(rng.below(400), rng.below(400), 100, 100)))
+  if rng.chance(0.5) {
+    outer = scene.boxes.size
+    for edit box in scene.boxes { box.frame = box.frame else outer }
+    scene.boxes.push(plain.growing(:both, rect(0, 0, 600, 600)))
+  }
+
+  layout = separated(scene, as_rows)
+  expect layout.unresolved == []
+  plain.expect_settled(scene, layout)
+  for frame in frames {
+    expect_order_kept(scene, layout, frame)
+    if layout.positions[frame].x == scene.boxes[frame].x {
+      expect_columns_kept(scene, layout, frame)
+    }
+  }
 }
 
 test "within its order, a column moves as little as it can" (seed: u32, as_rows: Bool) {

@@ -243,7 +243,7 @@ pub fn shapes(layout: Layout) -> List<(Int, Int, Int, Int)> {
 }
 
 // Whether a frame may grow in height, and its group stands in columns.
-pub fn has_columns(scene: Scene, frame: Size) -> Bool {
+fn has_columns(scene: Scene, frame: Size) -> Bool {
   (outer, group) = (scene.boxes[frame], scene.boxes.filter(box => box.frame == frame))
   for index, a in group {
     if a.x < outer.x + outer.padding.left
@@ -258,23 +258,26 @@ pub fn has_columns(scene: Scene, frame: Size) -> Bool {
   may_deepen(scene, frame)
 }
 
-// Whether a move takes a box's top edge to or past that of another in its column.
-fn passes_in_column(scene: Scene, box: Size, before: [Point], after: [Point]) -> Bool {
+// Whether a box's move takes it beside or past another in its column.
+fn breaks_column(scene: Scene, layout: Layout, box: Size, to: Point) -> Bool {
   frame = scene.boxes[box].frame else return false
-  has_columns(scene, frame) and List.filled_by(before.size, other => other).any(other => {
-    (a, b) = (scene.boxes[box], scene.boxes[other])
-    side = (a.y - b.y).sign()
+  has_columns(scene, frame) and List.filled_by(scene.boxes.size, other => other).any(other => {
+    (a, b, at) = (scene.boxes[box], scene.boxes[other], layout.positions[other])
     b.frame == frame
       and b.x == a.x
-      and (before[box].y - before[other].y).sign() != -side
-      and (after[box].y - after[other].y).sign() != side
+      and ((a.y < b.y and to.y + layout.sizes[box].height + scene.gap > at.y)
+        or (b.y < a.y and at.y + layout.sizes[other].height + scene.gap > to.y))
   })
 }
 
-fn turned_points(points: [Point]) -> List<Point> { points.map(at => Point { x: at.y, y: at.x }) }
+pub fn turned_layout(take layout: Layout) -> Layout {
+  for edit at in layout.positions { (at.x, at.y) = (at.y, at.x) }
+  for edit size in layout.sizes { (size.width, size.height) = (size.height, size.width) }
+  layout
+}
 
 // No box could go home, or take a step toward it, without breaking a rule, making a new clash or
-// changing the order of its column or row.
+// going beside or past another in its column or row.
 pub fn expect_settled(scene: Scene, layout: Layout) {
   for index, box in scene.boxes {
     at = layout.positions[index]
@@ -288,13 +291,11 @@ pub fn expect_settled(scene: Scene, layout: Layout) {
       moved[index] = step
       expect not keeps_rules_at(scene, moved, layout.sizes)
         or clashes_at(scene, moved, layout.sizes).any(clash => not layout.unresolved.has(clash))
-        or passes_in_column(scene, index, layout.positions, moved)
-        or passes_in_column(
-          turned(scene),
-          index,
-          turned_points(layout.positions),
-          turned_points(moved),
-        )
+        or (step.y != at.y and breaks_column(scene, layout, index, step))
+        or (step.x != at.x and breaks_column(turned(scene), turned_layout(layout), index, Point {
+          x: step.y,
+          y: step.x,
+        }))
     }
   }
 }
