@@ -296,15 +296,25 @@ internal fn troubles(placed: Placement) -> List<Size> {
   found + crowded.keys()
 }
 
-// How many of some troubles the columns may have caused. Those are the ones inside their frame, and
-// if it has grown, those above and below it in any frame around it, whose room it may have taken.
-internal fn Columns.blame(self, scene: Scene, placed: Placement, troubles: [Size]) -> Int {
+// How many of some troubles the columns may have caused. Those are the ones inside their frame, or
+// in or around a box that's aligned with it or its group. If it has grown, they're also those above
+// and below it in any frame around it, whose room it may have taken.
+internal fn Columns.blame(
+  self,
+  scene: Scene,
+  ties: Ties,
+  placed: Placement,
+  troubles: [Size],
+) -> Int {
   has_grown = placed.scene.boxes[@frame] != scene.boxes[@frame]
   var outer = @frame
   while has_grown and scene.boxes[outer].frame is some(frame) { outer = frame }
+  aligned = Set.of((@boxes() + [@frame]).flat_map(box => ties.aligned_with(scene, box)))
   troubles.count(frame => {
-    (frame == outer or scene.is_inside(frame, outer))
-      and sweep.are_near(placed.scene, placed.positions, frame, @frame, @axis.other())
+    aligned.has(frame)
+      or ties.contents[frame].any(box => aligned.has(box))
+      or ((frame == outer or scene.is_inside(frame, outer))
+        and sweep.are_near(placed.scene, placed.positions, frame, @frame, @axis.other()))
   })
 }
 

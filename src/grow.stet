@@ -38,11 +38,13 @@ pub fn place(scene: Scene) -> Placement fails Problem {
 
     // Only a try without them shows whether columns are to blame for a clash.
     found = troubles(placed)
-    var others = held.filter(group => group.blame(scene, placed, found) == 0)
+    var others = held.filter(group => group.blame(scene, ties, placed, found) == 0)
     if others.size == held.size { return placed }
     left = troubles(grow(scene, stretchy, ties, edit fences, edit others))
     count = held.size
-    held.retain(group => group.blame(scene, placed, left) >= group.blame(scene, placed, found))
+    held.retain(
+      group => group.blame(scene, ties, placed, left) >= group.blame(scene, ties, placed, found)
+    )
     if held.size == count { return placed }
   }
 }

@@ -254,3 +254,20 @@ test "a column is given up if it would take the room that another frame needs" {
   after = tidied([inside(3, boxes[0])] + boxes[1..])
   expect after[0] == (0, 0, 400, 160) and after[2] == (120, 80, 100, 60) and after[4].3 == 190
 }
+
+// The second frame's two notes are neither a row nor a column, and need it 30 wider.
+test "a column is given up if its width would leave a clash in a frame that's aligned with it" {
+  boxes = [
+    pinned(frame(:both, 0, 0, 200, 160)),
+    note(0, 10, 10, 100, 60),
+    pinned(frame(:width, 0, 300, 200, 81)),
+    note(2, 10, 310, 100, 60),
+    note(2, 90, 311, 100, 60),
+  ]
+
+  expect_changes(
+    boxes,
+    [(0, (0, 0, 230, 160)), (2, (0, 300, 230, 81)), (4, (120, 311, 100, 60))],
+    [Alignment { edge: :right, boxes: [0, 2] }],
+  )
+}
