@@ -30,22 +30,32 @@ pub fn place(scene: Scene) -> Placement fails Problem {
   stretchy = stretchy_plan(scene)
   ties = Ties.new(scene)
   var held = find_columns(scene, ties), fences = Fences.new(scene, stretchy)
+  var placed = grow(scene, stretchy, ties, edit fences, edit held)
 
   // Each pass but the last anchors some group or gives up on it, so this ends.
   loop {
-    placed = grow(scene, stretchy, ties, edit fences, edit held)
-    if revise(scene, ties, edit held, placed) { continue }
+    if revise(scene, ties, edit held, placed) {
+      placed = grow(scene, stretchy, ties, edit fences, edit held)
+      continue
+    }
 
     // Only a try without them shows whether columns are to blame for a clash.
     found = troubles(placed)
     var others = held.filter(group => group.blame(scene, ties, placed, found) == 0)
-    if others.size == held.size { return placed }
-    left = troubles(grow(scene, stretchy, ties, edit fences, edit others))
-    count = held.size
-    held.retain(
-      group => group.blame(scene, ties, placed, left) >= group.blame(scene, ties, placed, found)
-    )
-    if held.size == count { return placed }
+    if others == held { return placed }
+    freed = grow(scene, stretchy, ties, edit fences, edit others)
+    left = troubles(freed)
+    blameless = held.filter(group => {
+      group.blame(scene, ties, placed, left) >= group.blame(scene, ties, placed, found)
+    })
+
+    if blameless == held { return placed }
+    held = blameless
+    placed = if held == others {
+      freed
+    } else {
+      grow(scene, stretchy, ties, edit fences, edit held)
+    }
   }
 }
 
