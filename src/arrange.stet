@@ -23,8 +23,8 @@ internal fn arrange(scene: Scene, start: Plan) -> List<Point> {
   improve(scene, start, plan, plan.positions(), edit given_up)
 }
 
-// Runs the stages that follow spreading. None of them makes a new clash. `start` and `plan` are as
-// for `settle`. Only those that resolve a clash may break up the `held` columns.
+// Runs the stages that follow spreading. None of them makes a new clash, or breaks up the `held`
+// columns. `start` and `plan` are as for `settle`.
 internal fn improve(
   scene: Scene,
   start: Plan,
@@ -36,7 +36,7 @@ internal fn improve(
 ) -> List<Point> {
   proved require start.is_start_of(scene) and rules_hold(scene, positions)
   claim rules_hold(scene, result)
-  claim if scene.has_no_frames() { is_resolved(scene, result) }
+  claim if scene.has_no_frames() and held.is_empty() { is_resolved(scene, result) }
 
   // Each pass but the last leaves fewer clashes, or as many with less movement, so this ends.
   ties = Ties.new(scene)
@@ -47,11 +47,11 @@ internal fn improve(
     var in_columns = copy start
     keep_columns(scene, edit in_columns, held, positions)
     positions = settle(scene, in_columns, plan, positions)
-    has_moved = free_trapped(scene, ties, edit positions)
-      or repack(scene, ties, edit positions)
+    has_moved = free_trapped(scene, ties, edit positions, held)
+      or repack(scene, ties, edit positions, held)
       or recall_strays(scene, ties, edit positions, grown, held)
       or send_home(scene, ties, edit positions, held)
-      or untangle(scene, ties, edit positions, edit given_up)
+      or untangle(scene, ties, edit positions, edit given_up, held)
     if not has_moved { return positions }
   }
 }

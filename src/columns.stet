@@ -182,17 +182,21 @@ internal fn pin_anchored(
   for group in groups { _ = plan.try_pin(axis, group.boxes(), positions) }
 }
 
-// Whether a move takes a box beside or past the next in its column, or sideways from its home
-// without its frame.
+// Whether a move takes a box beside or past the next in its column, or sideways to anywhere but its
+// own x. A group that isn't anchored may go sideways along with its frame.
 internal fn breaks_columns(scene: Scene, held: [Columns], before: [Point], after: [Point]) -> Bool {
   held.any(group => {
-    across = group.axis.other()
-    group.pairs().any(((a, b)) => {
+    has_moved = group.shift(scene, after, group.frame) != group.shift(scene, before, group.frame)
+    is_reordered = group.pairs().any(((a, b)) => {
       group.is_above(scene, before, a, b) and not group.is_above(scene, after, a, b)
     })
-      or (after[group.frame].on(across) == before[group.frame].on(across)
-        and group.boxes()
-          .any(box => group.shift(scene, before, box) == 0 and group.shift(scene, after, box) != 0))
+
+    is_strayed = group.boxes().any(box => {
+      shift = group.shift(scene, after, box)
+      shift != 0 and shift != group.shift(scene, before, box)
+    })
+
+    is_reordered or (is_strayed and (group.is_anchored or not has_moved))
   })
 }
 
@@ -233,10 +237,11 @@ fn Columns.is_kept(self, scene: Scene, ties: Ties, placed: Placement, is_pushed:
     and not has_excess
     and @pairs().all(((a, b)) => @is_above(placed.scene, placed.positions, a, b))
     and @boxes().all(box => {
-      // A frame that's pushed may take a box as far as it goes itself. It can't be anchored, so a
-      // frame inside it is also left to the pull of its own boxes.
+      // Anchoring would keep a pushed frame from giving way. So it's only done if an alignment has
+      // taken a box where the push couldn't have.
       shift = @shift(scene, placed.positions, box)
-      min(push, 0) <= shift <= max(push, 0) or (push != 0 and not ties.contents[box].is_empty())
+      min(push, 0) <= shift <= max(push, 0)
+        or (push != 0 and not ties.are_aligned(scene, box, box, @axis.other()))
     })
 }
 

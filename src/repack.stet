@@ -1,6 +1,7 @@
 // The last resort for a tight frame, whose free space may be in scraps that are each too small to
 // use. Its group is lifted out and packed into the top left corner. Settling then loosens it again.
 
+import ./columns { Columns, breaks_columns }
 import ./jump { Ties, first_fit, is_closed, shift_together }
 import ./rules { rules_hold }
 import ./scene { Axis, Point, Scene }
@@ -10,7 +11,12 @@ import ./sweep
 data Piece { box: Size, moving: Set<Size> }
 
 // Returns whether it moved anything. If it did, it has resolved a clash and made none.
-internal fn repack(scene: Scene, ties: Ties, edit positions: List<Point>) -> Bool {
+internal fn repack(
+  scene: Scene,
+  ties: Ties,
+  edit positions: List<Point>,
+  held: [Columns] = [],
+) -> Bool {
   proved require ties.are_of(scene) and rules_hold(scene, positions)
   claim rules_hold(scene, positions)
   claim result or positions == old positions
@@ -34,10 +40,11 @@ internal fn repack(scene: Scene, ties: Ties, edit positions: List<Point>) -> Boo
 
     // Reading order moves the boxes less, and taking the tallest first wastes less space.
     by_height = pieces.sorted_by(piece => -scene.boxes[piece.box].height)
-    positions = pack(scene, positions, in_reading_order(scene, frame, pieces))
+    packed = pack(scene, positions, in_reading_order(scene, frame, pieces))
       else pack(scene, positions, by_height)
       else continue
-    has_moved = true
+    if breaks_columns(scene, held, positions, packed) { continue }
+    (positions, has_moved) = (packed, true)
   }
 
   has_moved

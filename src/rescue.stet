@@ -10,17 +10,25 @@ import ./sweep
 
 // Returns whether it moved anything. Each jump resolves a clash and makes none. Outside frames
 // there's always a free spot, so if nothing moves, the clashes there can't be resolved.
-internal fn free_trapped(scene: Scene, ties: Ties, edit positions: List<Point>) -> Bool {
+internal fn free_trapped(
+  scene: Scene,
+  ties: Ties,
+  edit positions: List<Point>,
+  held: [Columns] = [],
+) -> Bool {
   proved require ties.are_of(scene) and rules_hold(scene, positions)
   claim rules_hold(scene, positions)
   claim result or positions == old positions
-  claim if scene.has_no_frames() and not result { is_resolved(scene, positions) }
+  claim if scene.has_no_frames() and held.is_empty() and not result {
+    is_resolved(scene, positions)
+  }
 
+  spec is_free = scene.has_no_frames() and held.is_empty()
   var has_moved = false, stuck = BitSet.new(), tried = Tried.new()
   clashes = sweep.clashes(scene, positions)
   for done, clash in clashes {
     invariant rules_hold(scene, positions) and (has_moved or positions == old positions)
-    invariant if scene.has_no_frames() and not has_moved {
+    invariant if is_free and not has_moved {
       tried.is_futile(scene, positions)
         and are_stuck(scene, positions, stuck)
         and every i in 0..done { is_unavoidable(scene, clashes[i]) }
@@ -31,7 +39,7 @@ internal fn free_trapped(scene: Scene, ties: Ties, edit positions: List<Point>) 
     var options = List<Jump>()
     for side, box in [clash.first, clash.second] {
       invariant every jump in options { may_shift(scene, positions, jump.boxes, jump.shift) }
-      invariant if scene.has_no_frames() and not has_moved and options.is_empty() {
+      invariant if is_free and not has_moved and options.is_empty() {
         tried.is_futile(scene, positions)
           and are_stuck(scene, positions, stuck)
           and (side < 1 or is_stuck(scene, positions, clash.first))
@@ -44,12 +52,11 @@ internal fn free_trapped(scene: Scene, ties: Ties, edit positions: List<Point>) 
       options.append(useful)
     }
 
-    prove if scene.has_no_frames() and not has_moved and options.is_empty() {
-      is_unavoidable(scene, clash)
-    } by {
+    prove if is_free and not has_moved and options.is_empty() { is_unavoidable(scene, clash) } by {
       stuck_for_good(scene, positions, clash)
     }
 
+    options.retain(jump => not is_shuffle(scene, held, positions, jump))
     cheapest = options.min_by(each => each.price) else continue
     shift_together(edit positions, cheapest.boxes, cheapest.shift)
     (has_moved, tried) = (true, Tried.new())

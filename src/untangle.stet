@@ -2,6 +2,7 @@
 // way out. This one backtracks. It takes the few boxes that a clash involves, which are its knot,
 // and tries the ways to put each two of them side by side or one above the other.
 
+import ./columns { Columns, breaks_columns }
 import ./jump { Ties }
 import ./limits { Limits }
 import ./rules { is_in_frame, keeps_rules, rules_hold }
@@ -26,6 +27,7 @@ internal fn untangle(
   ties: Ties,
   edit positions: List<Point>,
   edit given_up: Set<Clash>,
+  held: [Columns] = [],
 ) -> Bool {
   proved require rules_hold(scene, positions)
   claim rules_hold(scene, positions)
@@ -48,7 +50,8 @@ internal fn untangle(
       continue
     }
 
-    if without_clash(scene, ties, positions, clash) is some(moved) {
+    if without_clash(scene, ties, positions, clash) is some(moved)
+        and not breaks_columns(scene, held, positions, moved) {
       if not keeps_rules(scene, moved) { panic("a knot has every box that it's tied to") }
       (positions, has_moved) = (moved, true)
     } else {

@@ -271,3 +271,18 @@ test "a column is given up if its width would leave a clash in a frame that's al
     [Alignment { edge: :right, boxes: [0, 2] }],
   )
 }
+
+// Both are pinned, so the stranger clashes with the frame whatever is done.
+test "a note avoids a stranger along its column if it can, and otherwise leaves it" {
+  height = each(300, 160)
+  boxes = [
+    pinned(frame(:height, 0, 0, 400, height)),
+    note(0, 10, 10, 100, 60),
+    note(0, 10, 80, 100, 60),
+    pinned(rect(-50, 100, 60, 60)),
+  ]
+
+  layout = separate(Scene { boxes, gap: 10 })
+  expect layout.unresolved == [Clash { first: 0, second: 3 }]
+  expect plain.spots(layout)[1..3] == [(10, 10), if height == 300 { (10, 170) } else { (20, 80) }]
+}

@@ -154,7 +154,7 @@ test "taking back growth ends, though a column's order wants it" {
   expect_kept_when_pulled(65_535, false)
 }
 
-test "frames that push each other about keep their order and size" (seed: u32, as_rows: Bool) {
+fn expect_kept_when_pushed(seed: u32, as_rows: Bool) {
   var rng = random.new(seed), scene = Scene { boxes: [], gap: rng.below(12) }
   frames = List.filled_by(3, _ => add_board(edit rng, edit scene, rng.below(400), rng.below(400)))
   for frame in frames { scene.boxes[frame].is_pinned = false }
@@ -174,6 +174,19 @@ test "frames that push each other about keep their order and size" (seed: u32, a
       expect_columns_kept(scene, layout, frame)
     }
   }
+}
+
+test "frames that push each other about keep their order and size" (seed: u32, as_rows: Bool) {
+  expect_kept_when_pushed(seed, as_rows)
+}
+
+test "a note doesn't jump out of its column while its frame is pushed far from home" {
+  expect_kept_when_pushed(1602, true)
+  expect_kept_when_pushed(2079, false)
+}
+
+test "a pushed frame keeps its columns' order, though a narrow note ends up left of its home" {
+  expect_kept_when_pushed(593, false)
 }
 
 test "within its order, a column moves as little as it can" (seed: u32, as_rows: Bool) {
