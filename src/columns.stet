@@ -146,9 +146,14 @@ internal fn keep_columns(scene: Scene, edit plan: Plan, held: [Columns], positio
   claim plan.is_solved() and plan.is_within(old plan)
   claim if (old plan).allows(positions) { plan.allows(positions) }
 
-  for axis in Axis.all { pin_anchored(scene, edit plan, held, positions, axis) }
+  pin_anchored(scene, edit plan, held, positions, :x)
+  pin_anchored(scene, edit plan, held, positions, :y)
   for group in held {
+    invariant if (old plan).allows(positions) { plan.allows(positions) }
+
     for (a, b) in group.pairs() {
+      invariant if (old plan).allows(positions) { plan.allows(positions) }
+
       if group.is_above(scene, positions, a, b) {
         _ = plan.try_add(group.axis, apart(scene, a, b, group.axis))
       }

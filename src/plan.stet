@@ -115,8 +115,8 @@ internal fn Plan.try_pin(edit self, axis: Axis, boxes: [Size], positions: [Point
   claim @is_solved() and @is_within(old self)
   claim if (old self).allows(positions) { @allows(positions) }
 
-  pins = Map.of(boxes, box => (box, positions[box].on(axis)))
-  pinned = @on(axis).with_pins(pins) else return false
+  places = positions.map(position => position.on(axis))
+  pinned = @on(axis).with_pins(Set.of(boxes), places) else return false
   if axis is :x { @x = pinned } else { @y = pinned }
   true
 }

@@ -93,20 +93,22 @@ internal fn Solver.solve(edit self) {
   }
 }
 
-// Returns a solver that also pins some nodes at the given places, or none if that isn't possible.
+// Returns a solver that also pins some nodes where `at` has them, or none if that isn't possible.
 // It has to start over, since a tree can only have one pin.
-internal fn Solver.with_pins(self, pins: Map<Size, Int>) -> Solver? {
+internal fn Solver.with_pins(self, pins: Set<Size>, at: [Int]) -> Solver? {
   claim if result is some(pinned) {
-    pinned.is_solved() and pinned.size() == @size() and every places: [Int] {
-      (if pinned.allows(places) { @allows(places) })
-        and (if @allows(places) and are_at(places, pins) { pinned.allows(places) })
-    }
+    pinned.is_solved()
+      and pinned.size() == @size()
+      and (if @allows(at) { pinned.allows(at) })
+      and every places: [Int] {
+        if pinned.allows(places) { @allows(places) }
+      }
   }
 
   var solver = Solver.new(List.filled_by(@nodes.size, node => {
     body = @nodes[node].body
-    if pins.get(node) is some(home) and not body.is_pinned {
-      Body { ..body, home, is_pinned: true }
+    if pins.has(node) and not body.is_pinned {
+      Body { ..body, home: at[node], is_pinned: true }
     } else {
       body
     }
@@ -337,10 +339,6 @@ internal spec fn Solver.is_solved(self) -> Bool { @is_sound() and @allows(@place
 
 internal spec fn Separation.is_met(self, places: [Int]) -> Bool {
   @before < places.size and @after < places.size and places[@after] - places[@before] >= @distance
-}
-
-internal spec fn are_at(places: [Int], pins: Map<Size, Int>) -> Bool {
-  every node, place in pins { node < places.size and places[node] == place }
 }
 
 internal spec fn keeps_pins(bodies: [Body], places: [Int]) -> Bool {

@@ -31,28 +31,20 @@ internal fn squeezed(
   for (a, b) in held.filter(group => group.axis == axis).flat_map(group => group.pairs()) {
     invariant is_stretchy(plan, scene) and admits_drawn_in(plan, scene, placed, axis)
 
-    pair = needed(placed.scene, placed.positions, a, b, axis) else continue
-    plan.add(axis, plan.parting(scene, pair.before, pair.after, axis))
+    _ = keep_parted(scene, edit plan, placed, a, b, axis)
   }
 
   while can_shrink(scene, plan, placed.scene, axis) {
     invariant is_stretchy(plan, scene) and admits_drawn_in(plan, scene, placed, axis)
 
-    var tight = copy plan
-    tighten(scene, edit tight, axis)
-
-    // Pinning mustn't win any growth back, or this might never end.
-    cap(scene.resized(sizes_in(scene, tight)), edit tight, axis)
-    pin_anchored(scene, edit tight, held, placed.positions, axis)
-    next = with_axis_of(scene, tight, placed, axis)
+    next =
+      with_axis_of(scene, tightened(scene, copy plan, held, placed.positions, axis), placed, axis)
 
     var is_clear = true
     for clash in sweep.clashes(next.scene, next.positions) {
       invariant is_stretchy(plan, scene) and admits_drawn_in(plan, scene, placed, axis)
 
-      pair = needed(placed.scene, placed.positions, clash.first, clash.second, axis) else continue
-      plan.add(axis, plan.parting(scene, pair.before, pair.after, axis))
-      is_clear = false
+      if keep_parted(scene, edit plan, placed, clash.first, clash.second, axis) { is_clear = false }
     }
 
     if not is_clear { continue }
@@ -61,6 +53,43 @@ internal fn squeezed(
   }
 
   none
+}
+
+// Keeps two boxes in the order that they have on an axis. Returns false if they lack the gap there.
+fn keep_parted(
+  scene: Scene,
+  edit plan: Plan,
+  placed: Placement,
+  a: Size,
+  b: Size,
+  axis: Axis,
+) -> Bool {
+  proved require is_stretchy(plan, scene)
+    and admits_drawn_in(plan, scene, placed, axis)
+    and is_valid(scene, placed)
+  claim is_stretchy(plan, scene) and admits_drawn_in(plan, scene, placed, axis)
+
+  pair = needed(placed.scene, placed.positions, a, b, axis) else return false
+  plan.add(axis, plan.parting(scene, pair.before, pair.after, axis))
+  true
+}
+
+fn tightened(
+  scene: Scene,
+  take plan: Plan,
+  held: [Columns],
+  positions: [Point],
+  axis: Axis,
+) -> Plan {
+  proved require is_stretchy(plan, scene)
+  claim is_stretchy(result, scene)
+
+  tighten(scene, edit plan, axis)
+
+  // Pinning mustn't win any growth back, or squeezing might never end.
+  cap(scene.resized(sizes_in(scene, plan)), edit plan, axis)
+  pin_anchored(scene, edit plan, held, positions, axis)
+  plan
 }
 
 fn can_shrink(scene: Scene, plan: Plan, grown: Scene, axis: Axis) -> Bool {
