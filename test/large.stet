@@ -75,6 +75,21 @@ fn is_walled_in_soundly() -> Bool {
   time < 30s and left.all(clash => clash.first % 10 != 0 and clash.first / 10 == clash.second / 10)
 }
 
+// A list whose cards are 70 apart, and have grown to as much as 200.
+fn long_list() -> Scene {
+  var rng = random.new(4)
+  cards = List.filled_by(3000, index => Rect {
+    x: 0,
+    y: index * 70,
+    width: 100,
+    height: rng.between(40, 200),
+    frame: 3000,
+  })
+
+  list = Rect { x: 0, y: 0, width: 100, height: 3000 * 70, is_pinned: true, growth: :height }
+  Scene { boxes: cards + [list], gap: 10 }
+}
+
 // The largest numbers that the types allow.
 fn giants() -> Scene {
   most = 1_000_000_000
@@ -108,6 +123,7 @@ fn main() -> u8 {
     is_resolved("200 giants", giants()),
     is_resolved("100 growing frames of 9", growing_frames(), 1s),
     is_walled_in_soundly(),
+    is_resolved("a growing list of 3,000", long_list()),
   ]
 
   if results.has(false) { 1 } else { 0 }
