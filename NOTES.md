@@ -1,15 +1,14 @@
 # Notes
 
 ## Open questions
-- **Which way does a frame grow, if it may grow both ways and either would do?** The ticket only says
-  "by what's missing". Here each clash takes the axis on which less is missing.
-- **What if a frame already clashes with a box that can't give way?** Here it doesn't grow any deeper
-  into that box to part its group, but it may grow away from it or alongside it.
-- **May a group be shuffled if its frame can't grow enough?** Here it may, as in a frame that can't
-  grow at all, since that's better than a clash.
-- **Which matters more in a growing frame, its group's order or rule 7?** Here a group is parted in
-  order, but a box then goes back toward its home if nothing stops it, even past another. Growth that
-  this leaves unused is taken back. The alternative is to hold boxes away from free homes.
+- **May a pinned note make its frame grow more than its column's length?** The ticket names growth for
+  what a column lacks and for alignments. Here the notes after a pinned one stay after it, and the
+  frame grows for them even if there's room above the pin. The alternative is to shuffle that group.
+- **Whose room is it, if an outer frame can't let all its frames grow?** Here columns are given up if
+  that resolves a clash above or below them. So on a board that's much too small, most may go, though
+  some clashes are left anyway. The alternative is to keep more columns and list more clashes.
+- **Should a column stay straight when its frame is pushed sideways?** Here it stays stacked and in
+  order, but each box goes only as far as it's pushed, by rule 7.
 
 ## Rules that must always hold
 All of them go by the sizes in the answer.
@@ -21,8 +20,8 @@ All of them go by the sizes in the answer.
 5. A group is inside its frame's padding.
 6. In a scene without frames, a clash is left only if my pins and alignments make it impossible
    to resolve.
-7. Boxes aren't moved for nothing, and a heavy box gives way less than a light one. The rule below on
-   order and weight says where that stops.
+7. Boxes aren't moved for nothing, and a heavy box gives way less than a light one. Rule 11, and the rule
+   below on order and weight, say where that stops.
 8. My scene is refused only if an index is wrong, or no positions and allowed sizes could keep rules
    3 to 5.
 9. No box shrinks, and only a frame grows, on an axis that I allowed. Where it grew, it's snug:
@@ -30,6 +29,10 @@ All of them go by the sizes in the answer.
    its padding, a pin or an alignment.
 10. If a scene has no pins or alignments, and all its frames may grow in height, or all in width, its
     answer has no clash left.
+11. If nothing is in its way, a group that stands in columns, in a frame that may grow in height, keeps
+    every x and each column's order. The frame keeps its width, and its height is the one that I gave
+    or what its longest column needs, whichever is more. Likewise for rows. README.md says what
+    standing in columns is, and what can be in the way.
 
 ## Other rules
 - A frame is a box that other boxes name as theirs. It can move unless it's pinned, and keeps
@@ -42,29 +45,41 @@ All of them go by the sizes in the answer.
   to 24 boxes and 2,000 failed tries has found no way. The clash is listed.
 - The order of two boxes comes before a heavy box's place. The heavy box gets its place back only if
   the light ones can step into free spots.
-- No size of scene has to be quick, except that 100 growing frames of nine notes take under a second.
+- No size of scene has to be quick, except that 100 growing frames of nine notes that lie side by
+  side take under a second.
 - Padding and growth mean nothing on a box that holds no other.
 - A frame doesn't grow if it's enough to push its boxes apart in their order, bring a stray one in,
   or move the frame. Otherwise it grows, rather than have its group shuffled, and only by what's
-  missing.
-- A group that makes its frame grow keeps its rows and columns, even if moving a box to another column
-  would take less growth or movement.
+  missing. Under rule 11, room beside a column doesn't count.
+- In a frame that may grow both ways, each clash of a group that isn't in columns or rows takes the
+  axis on which less is missing.
+- Such a group is parted in order, but a box then goes back toward its home if nothing stops it, even
+  past another. Growth that this leaves unused is taken back.
+- A group may be shuffled if its frame can't grow enough, since that's better than a clash.
+- A box that's aligned with one in a column comes all the way to it, whatever their weights, and a
+  frame in a column doesn't give way sideways to its own boxes.
+- A box that widens into the next column is parted from it up and down, unless that takes more height
+  than the longest column needs.
+- A group that stands in both columns and rows keeps both if it can. If one of its boxes grows so that
+  it can't, it keeps those that the box grew along.
+- With a gap of 0, a box with no width can't clash with its column, and isn't held in its order.
 - Growing doesn't count as movement, but a corner that moves does.
 - An alignment by the right or the bottom uses the new edge. A frame that's named in an alignment by
   its center keeps its size on that axis.
 - A frame grows into a box that can't give way only to hold its boxes or keep an alignment, and never
-  just to part its group.
+  just to part its group. If it already clashes with that box, it grows no deeper into it for that, but
+  may grow away from it or alongside it.
 - The gap is measured along an axis. Two boxes that lie corner to corner clash unless one of the two
   axes has the whole gap.
 - The center of an odd width or height is rounded toward the top left.
 - A box may touch its frame's padding. When a frame moves, a box inside it moves only if a wall pushes it.
 - A box that belongs to a frame and starts outside it is brought in, or the frame comes to it.
-- Two boxes that clash are parted in the order of their centers. They change sides only if there's no
-  other way, if that saves much of a heavier box's move, or of a long move outside a grown frame, or
-  if their frame is repacked or rearranged.
+- Except under rule 11, two boxes that clash are parted in the order of their centers. They change
+  sides only if there's no other way, if that saves much of a heavier box's move, or of a long move
+  outside a grown frame, or if their frame is repacked or rearranged.
 - A box gets its home back from lighter ones, if they can step aside to free spots nearby for no more
-  than half of what its own move costs. That doesn't apply if it's aligned with them, or would have
-  to take an aligned set or a group along.
+  than half of what its own move costs. That doesn't apply if it's aligned with them, would have to
+  take an aligned set or a group along, or would break rule 11.
 - A frame is repacked only while a box in its group has a clash.
 - A group that can't be wholly parted may still be rearranged, to leave fewer pairs in a clash. No
   search is made for that if the group has more area than its frame.

@@ -73,7 +73,7 @@ anything on a box that holds no other.
 - **Room comes first.** A frame doesn't grow if it's enough to push its boxes apart in the order of
   their centers, bring a stray one in, or move the frame. Otherwise it grows, rather than have its
   group shuffled, and only by what's missing. Growing doesn't count as movement, but a corner that
-  moves does.
+  moves does. Columns and rows have a stricter rule, which is below.
 - **Everything goes by the new size,** including `unresolved`. Strangers give way to a grown frame,
   and its own frame may grow in turn.
 - **An alignment by the right or the bottom uses the new edge,** so one frame's growth can make
@@ -82,15 +82,42 @@ anything on a box that holds no other.
   the group, and is listed. It does grow into one to hold its boxes or keep an alignment, and those
   clashes are listed too.
 
-These have limits:
+For a group that isn't kept in columns or rows, these have limits:
 - The search for room in order takes up to 23 boxes and 2,000 failed tries. Past that, a frame may
   grow though its group could have been parted.
 - What's missing goes by the way that was chosen to part each pair, and another choice might need
-  less. Rows and columns are kept, and notes that start in a heap fill 50 to 75% of their grown frame.
+  less. Notes that start in a heap fill 50 to 75% of their grown frame.
 - Boxes still go back toward their homes once they're parted, which can take one past another. In
   frames of nine scattered notes, that reversed some pair in about one frame in seven.
 - Once growth has jammed the boxes in an outer frame, they all keep their sides. So a frame among them
   may be left with a clash that moving a neighbor elsewhere would have avoided.
+
+## Columns and rows
+
+A group **stands in columns** if none of its boxes sticks out of the padding sideways, and any two of
+them either have the gap sideways, or have the same x and a different y. Boxes with the same x are a
+column. This goes by the scene as you gave it. If such a group's frame may grow in height:
+
+- **The group is parted only up and down,** even if there's room beside a column, or that would be a
+  shorter move.
+- **Each column keeps the order of its top edges,** whatever the boxes' centers and weights. Within
+  that order, movement is small and goes by weight.
+- **The frame keeps its width.** It grows in height only by what its longest column lacks, or as an
+  alignment requires. A column can't use the room above a pinned box for the boxes that come after it.
+
+The same goes for a group that **stands in rows**, in a frame that may grow in width, with the axes
+swapped. No other group is promised its rows or columns: not one whose notes are out of line by 1, nor
+one whose frame can't grow that way.
+
+The rule has limits:
+- It doesn't apply if a pin, an alignment, an outer frame or a box of the group that widens leaves no
+  way to keep it without a clash or a broken rule. The whole group is then parted like any other.
+- Whether there's a way is found by trying, so one can be missed where a frame is hemmed in. If several
+  frames compete for room, all that have grown above or below a clash may lose their columns to resolve
+  it, though fewer might have done.
+- A frame that's pushed sideways pushes its boxes along. Each column stays stacked and in order, but its
+  boxes may no longer have the same x.
+- With a gap of 0, a box that has no width isn't held in its column's order.
 
 ## How it works
 
@@ -106,6 +133,10 @@ to make room.
 A group that has no room is parted again, with its frame's edges as part of the solve. Growth that's
 no longer needed is taken back, as movement is. If growth has caused a clash outside the group, it
 starts over with that pair kept apart.
+
+Columns are parted before anything else, and no later pass may break them up. If an alignment or an
+inner frame's notes pull a box sideways, it starts over with that group held at its x. If a clash is
+left in or near columns, it tries without them, and gives them up if that resolves it.
 
 **A crowded frame that can't grow enough can be left with a clash that a better packing would
 avoid.** The last search gives up on a clash that involves more than 24 boxes, counting their frames
@@ -136,10 +167,12 @@ Expect a large group to run out of room sooner if it has pinned, aligned or long
 | 3,000 notes in one stack | 45 s |
 | A table of 1,000 aligned cells that have grown | 0.2 s, or 6 s with 30 pins in its way |
 | An aligned row of 400 among 3,600 notes, a tenth of them pinned | 7 s |
-| 100 growing frames of nine notes | 0.1 s, or 0.3 to 0.9 s if they're pinned, aligned or very crowded |
-| The same in one stack, or in a frame that's too small for them | 0.5 to 3 s |
+| 100 growing frames of nine notes, side by side | 0.1 s, or 0.2 to 0.9 s if they're pinned, aligned or very crowded |
+| The same in one stack | 1 to 2 s |
+| The same in a frame that's too small for them | 0.5 to 6 s |
 | 900 growing frames of nine notes | 18 s |
-| 700 notes that make one frame grow | 4 s |
+| 700 notes that make one frame grow | 4 s, or under 0.3 s if they stand in columns |
+| A growing list of 3,000 cards | 2 s |
 | 100 growing frames, each inside the last | 3 s |
 
 When many boxes push on each other, the time grows at least with the square of their number. A call
@@ -179,10 +212,12 @@ The proofs take the word of Stet's own libraries for what their sorts, sets and 
 - That clashes get resolved in a scene that has any frame. A loose box outside the frames gets clear,
   up to eight boxes that have a layout are given one, and more are within the limits above. With no
   pins or alignments, no clash is left if all the frames may grow in height, or all in width.
-- When a frame grows, and by how much: that room comes first, that columns keep their order, and that
-  growing to part a group makes no clash outside it.
+- When a frame grows, and by how much: that room comes first, and that growing to part a group makes
+  no clash outside it.
+- The rule for columns and rows. Drawn groups are compared with a plain model of their order, their
+  frame's size and their best positions. What happens when something is in the way has only examples.
 - That movement is small. Each axis gets the best whole positions for its separations, a heavy box
   gives way less and gets its home back from a light one that can step aside, a trapped box takes its
-  cheapest jump, no box could go home or step toward it along an axis, a crowded row keeps its order,
-  and a stack stays compact.
+  cheapest jump, no box could go home or step toward it along an axis unless its column holds it, a
+  crowded row keeps its order, and a stack stays compact.
 - Which box a refusal names, when several are involved.
