@@ -152,8 +152,6 @@ internal fn keep_columns(scene: Scene, edit plan: Plan, held: [Columns], positio
     invariant if (old plan).allows(positions) { plan.allows(positions) }
 
     for (a, b) in group.pairs() {
-      invariant if (old plan).allows(positions) { plan.allows(positions) }
-
       if group.is_above(scene, positions, a, b) {
         _ = plan.try_add(group.axis, apart(scene, a, b, group.axis))
       }
