@@ -20,8 +20,8 @@ All of them go by the sizes in the answer.
 5. A group is inside its frame's padding.
 6. In a scene without frames, a clash is left only if my pins and alignments make it impossible
    to resolve.
-7. Boxes aren't moved for nothing, and a heavy box gives way less than a light one. Rule 11, and the rule
-   below on order and weight, say where that stops.
+7. Boxes aren't moved for nothing, and a heavy box gives way less than a light one. Rule 11, and the
+   rule below on order and weight, say where that stops.
 8. My scene is refused only if an index is wrong, or no positions and allowed sizes could keep rules
    3 to 5.
 9. No box shrinks, and only a frame grows, on an axis that I allowed. Where it grew, it's snug:
@@ -29,10 +29,10 @@ All of them go by the sizes in the answer.
    its padding, a pin or an alignment.
 10. If a scene has no pins or alignments, and all its frames may grow in height, or all in width, its
     answer has no clash left.
-11. If nothing is in its way, a group that stands in columns, in a frame that may grow in height, keeps
-    every x and each column's order. The frame keeps its width, and its height is the one that I gave
-    or what its longest column needs, whichever is more. Likewise for rows. README.md says what
-    standing in columns is, and what can be in the way.
+11. If nothing is in its way, a group that stands in columns, in a frame that may grow in height,
+    keeps every x and each column's order. The frame keeps its width, and its height is the one that
+    I gave or what its longest column needs, whichever is more. Likewise for rows. README.md says
+    what standing in columns is, and what can be in the way.
 
 ## Other rules
 - A frame is a box that other boxes name as theirs. It can move unless it's pinned, and keeps
@@ -57,7 +57,8 @@ All of them go by the sizes in the answer.
   past another. Growth that this leaves unused is taken back.
 - A group may be shuffled if its frame can't grow enough, since that's better than a clash.
 - A box that's aligned with one in a column comes all the way to it, whatever their weights, and a
-  frame in a column doesn't give way sideways to its own boxes.
+  frame in a column doesn't give way sideways to its own boxes. Neither is promised while the column's
+  frame is pushed sideways.
 - A box that widens into the next column is parted from it up and down, unless that takes more height
   than the longest column needs.
 - A group that stands in both columns and rows keeps both if it can. If one of its boxes grows so that
@@ -66,13 +67,14 @@ All of them go by the sizes in the answer.
 - Growing doesn't count as movement, but a corner that moves does.
 - An alignment by the right or the bottom uses the new edge. A frame that's named in an alignment by
   its center keeps its size on that axis.
-- A frame grows into a box that can't give way only to hold its boxes or keep an alignment, and never
-  just to part its group. If it already clashes with that box, it grows no deeper into it for that, but
-  may grow away from it or alongside it.
+- A frame grows into a box that can't give way only to hold its boxes or keep an alignment, and
+  never just to part its group. If it already clashes with that box, it grows no deeper into it for
+  that, but may grow away from it or alongside it.
 - The gap is measured along an axis. Two boxes that lie corner to corner clash unless one of the two
   axes has the whole gap.
 - The center of an odd width or height is rounded toward the top left.
-- A box may touch its frame's padding. When a frame moves, a box inside it moves only if a wall pushes it.
+- A box may touch its frame's padding. When a frame moves, a box inside it moves only if a wall
+  pushes it.
 - A box that belongs to a frame and starts outside it is brought in, or the frame comes to it.
 - Except under rule 11, two boxes that clash are parted in the order of their centers. They change
   sides only if there's no other way, if that saves much of a heavier box's move, or of a long move

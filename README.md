@@ -112,11 +112,11 @@ one whose frame can't grow that way.
 The rule has limits:
 - It doesn't apply if a pin, an alignment, an outer frame or a box of the group that widens leaves no
   way to keep it without a clash or a broken rule. The whole group is then parted like any other.
-- Whether there's a way is found by trying, so one can be missed where a frame is hemmed in. If several
-  frames compete for room, all that have grown above or below a clash may lose their columns to resolve
-  it, though fewer might have done.
-- A frame that's pushed sideways pushes its boxes along. Each column stays stacked and in order, but its
-  boxes may no longer have the same x.
+- Whether there's a way is found by trying, so one can be missed where a frame is hemmed in. If
+  several frames compete for room, all that have grown above or below a clash may lose their columns
+  to resolve it, though fewer might have done.
+- A frame that's pushed sideways pushes its boxes along. Each column stays stacked and in order, but
+  its boxes may no longer have the same x.
 - With a gap of 0, a box that has no width isn't held in its column's order.
 
 ## How it works
