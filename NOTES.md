@@ -1,14 +1,14 @@
 # Notes
 
 ## Open questions
-- **May a pinned note make its frame grow more than its column's length?** The ticket names growth for
-  what a column lacks and for alignments. Here the notes after a pinned one stay after it, and the
-  frame grows for them even if there's room above the pin. The alternative is to shuffle that group.
-- **Whose room is it, if an outer frame can't let all its frames grow?** Here columns are given up if
-  that resolves a clash above or below them. So on a board that's much too small, most may go, though
-  some clashes are left anyway. The alternative is to keep more columns and list more clashes.
-- **Should a column stay straight when its frame is pushed sideways?** Here it stays stacked and in
-  order, but each box goes only as far as it's pushed, by rule 7.
+- **Should a frame leave a pinned note behind, if nothing else resolves a clash?** The ticket says
+  that a push never rearranges a tidy group. So here a pinned note holds its frame still, and a clash
+  with another pin is listed. So is one that a note's alignment keeps its frame from leaving. The
+  alternative is to let the frame slip, as it used to.
+- **May a tidy group change while its frame stays where it is?** The ticket only speaks of frames
+  that move. So here, as before, a note still goes alone to meet its own alignment, and the notes of
+  a pinned frame still step aside from a stranger that can't give way. The alternative is to move the
+  whole frame for the first, and to list more clashes for the second.
 
 ## Rules that must always hold
 All of them go by the sizes in the answer.
@@ -20,8 +20,8 @@ All of them go by the sizes in the answer.
 5. A group is inside its frame's padding.
 6. In a scene without frames, a clash is left only if my pins and alignments make it impossible
    to resolve.
-7. Boxes aren't moved for nothing, and a heavy box gives way less than a light one. Rule 11, and the
-   rule below on order and weight, say where that stops.
+7. Boxes aren't moved for nothing, and a heavy box gives way less than a light one. Rules 11 and 12,
+   and the rule below on order and weight, say where that stops.
 8. My scene is refused only if an index is wrong, or no positions and allowed sizes could keep rules
    3 to 5.
 9. No box shrinks, and only a frame grows, on an axis that I allowed. Where it grew, it's snug:
@@ -33,6 +33,9 @@ All of them go by the sizes in the answer.
     keeps every x and each column's order. The frame keeps its width, and its height is the one that
     I gave or what its longest column needs, whichever is more. Likewise for rows. README.md says
     what standing in columns is, and what can be in the way.
+12. Pushing a frame never rearranges its tidy group: each box, at every depth, ends as far from the
+    frame's top left corner as it began, on both axes. README.md says what tidy is.
+13. A scene that has no tidy group gets the answer that it got before frames carried their groups.
 
 ## Other rules
 - A frame is a box that other boxes name as theirs. It can move unless it's pinned, and keeps
@@ -56,6 +59,12 @@ All of them go by the sizes in the answer.
 - Such a group is parted in order, but a box then goes back toward its home if nothing stops it, even
   past another. Growth that this leaves unused is taken back.
 - A group may be shuffled if its frame can't grow enough, since that's better than a clash.
+- The notes after a pinned one in a column stay after it, and the frame grows for them even if there's
+  room above the pin.
+- If an outer frame can't let all its frames grow, columns are given up where that resolves a clash
+  above or below them. On a board that's much too small, most may go, though some clashes are left.
+- A tidy column stays straight when its frame is pushed sideways. Any other stays stacked and in
+  order, but each box goes only as far as it's pushed.
 - A box that's aligned with one in a column comes all the way to it, whatever their weights, and a
   frame in a column doesn't give way sideways to its own boxes. Neither is promised while the column's
   frame is pushed sideways.
@@ -73,8 +82,11 @@ All of them go by the sizes in the answer.
 - The gap is measured along an axis. Two boxes that lie corner to corner clash unless one of the two
   axes has the whole gap.
 - The center of an odd width or height is rounded toward the top left.
-- A box may touch its frame's padding. When a frame moves, a box inside it moves only if a wall
-  pushes it.
+- A box may touch its frame's padding. When a frame moves, a box of a group that isn't tidy moves
+  only if a wall pushes it.
+- Carried boxes count by their weights, so a frame and its tidy group give way like one box.
+- A frame that's lined up, or brought inside its outer frame, takes its tidy group along unless that
+  would break rule 3, 4, 5, 8 or 9.
 - A box that belongs to a frame and starts outside it is brought in, or the frame comes to it.
 - Except under rule 11, two boxes that clash are parted in the order of their centers. They change
   sides only if there's no other way, if that saves much of a heavier box's move, or of a long move
