@@ -1,7 +1,7 @@
 // Checks that pins, alignments and frames hold. What each rule means is in the spec functions
 // below.
 
-import ./scene { Axis, Clash, Edge, Placement, Point, Problem, Rect, Scene }
+import ./scene { Alignment, Axis, Clash, Edge, Placement, Point, Problem, Rect, Scene }
 
 pub fn keeps_rules(scene: Scene, positions: [Point]) -> Bool {
   require positions.size == scene.boxes.size
@@ -12,10 +12,12 @@ pub fn keeps_rules(scene: Scene, positions: [Point]) -> Bool {
     if box.frame is some(frame) and not is_in_frame(scene, positions, index, frame) { return false }
   }
 
-  scene.alignments.all(
-    set => set.boxes.all(
-      box => line(scene, positions, box, set.edge) == line(scene, positions, set.boxes[0], set.edge)
-    )
+  scene.alignments.all(set => is_in_line(scene, positions, set))
+}
+
+internal fn is_in_line(scene: Scene, positions: [Point], set: Alignment) -> Bool {
+  set.boxes.all(
+    box => line(scene, positions, box, set.edge) == line(scene, positions, set.boxes[0], set.edge)
   )
 }
 

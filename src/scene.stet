@@ -12,13 +12,13 @@ pub data Padding { left: Length = 0, top: Length = 0, right: Length = 0, bottom:
 // The axes on which a frame may grow.
 pub type Growth = fixed | width | height | both
 
-// A box as input.stet describes it, but with room for a larger size.
+// A box as input.stet describes it, but with room for a larger size and weight.
 pub data Rect {
   x: Coordinate,
   y: Coordinate,
   width: Size,
   height: Size,
-  weight: Weight,
+  weight: Size,
   is_pinned: Bool,
   frame: Size?,
   padding: Padding,
@@ -112,6 +112,8 @@ internal fn Point.moved_to(self, place: Int, axis: Axis) -> Point {
 
 internal fn Point.plus(self, shift: Point) -> Point { Point { x: @x + shift.x, y: @y + shift.y } }
 
+internal fn Point.minus(self, other: Point) -> Point { Point { x: @x - other.x, y: @y - other.y } }
+
 internal fn Point.distance_squared(self, other: Point) -> i128 {
   (across, down) = (i128(@x - other.x), i128(@y - other.y))
   across * across + down * down
@@ -195,6 +197,17 @@ internal fn Scene.level(self, box: Size) -> Int {
   level
 }
 
+// The frames themselves, from the innermost out.
+internal fn Scene.frames_around(self, box: Size) -> List<Size> {
+  var frames = List<Size>(), outer = box
+  while @boxes[outer].frame is some(frame) {
+    frames.push(frame)
+    outer = frame
+  }
+
+  frames
+}
+
 // Where the caller put each box.
 pub fn Scene.homes(self) -> List<Point> {
   claim result.size == @boxes.size
@@ -230,6 +243,11 @@ pub fn Scene.resized(self, sizes: [Extent]) -> Scene {
 
 internal fn Placement.end(self, box: Size, axis: Axis) -> Int {
   @positions[box].on(axis) + @scene.boxes[box].length(axis)
+}
+
+// How far a box is from its home.
+internal fn Placement.shift(self, box: Size) -> Point {
+  @positions[box].minus(@scene.boxes[box].home())
 }
 
 // For each box, whether it may grow on an axis.

@@ -6,7 +6,7 @@ import ./growth { frame, note, tidied }
 import ./plain { inside, pinned, rect }
 
 // Expects these boxes to get these shapes, every other to keep its own, and no clash to be left.
-fn expect_changes(
+pub fn expect_changes(
   boxes: List<Rect>,
   changes: List<(Size, (Int, Int, Int, Int))>,
   alignments: List<Alignment> = [],

@@ -48,8 +48,8 @@ test "a box that has grown past its frame's edge is brought back in" {
     == [(5, 0), (54, 0)]
 }
 
-test "a frame that's pushed takes along what its wall meets" {
-  scene = Scene {
+test "a frame that's pushed takes along what its wall meets, or all of a tidy group" {
+  var scene = Scene {
     boxes: [
       pinned(rect(0, 0, 30, 200)),
       rect(10, 0, 200, 200),
@@ -58,7 +58,9 @@ test "a frame that's pushed takes along what its wall meets" {
     ],
   }
 
-  expect spots(separate(scene)) == [(0, 0), (30, 0), (30, 0), (99, 0)]
+  expect spots(separate(scene)) == [(0, 0), (30, 0), (35, 0), (119, 0)]
+  scene.boxes.push(inside(1, rect(117, 0, 20, 20)))
+  expect spots(separate(scene)) == [(0, 0), (30, 0), (30, 0), (98, 0), (118, 0)]
 }
 
 test "a stranger is moved off a frame, and doesn't disturb the group" {

@@ -276,11 +276,54 @@ pub fn turned_layout(take layout: Layout) -> Layout {
   layout
 }
 
-// No box could go home, or take a step toward it, without breaking a rule, making a new clash or
-// going beside or past another in its column or row.
-pub fn expect_settled(scene: Scene, layout: Layout) {
+// All that's inside a box, at any depth.
+pub fn contents(scene: Scene, frame: Size) -> List<Size> {
+  List.filled_by(scene.boxes.size, box => Size(box)).filter(box => holds(scene, frame, box))
+}
+
+// The frames whose groups are tidy.
+pub fn tidy_frames(scene: Scene) -> List<Size> {
+  found = clashes(scene, corners(scene))
+  List
+    .filled_by(scene.boxes.size, box => Size(box))
+    .filter(frame => scene.boxes.any(box => box.frame == frame) and is_tidy(scene, found, frame))
+}
+
+fn is_tidy(scene: Scene, found: [Clash], frame: Size) -> Bool {
+  outer = scene.boxes[frame]
   for index, box in scene.boxes {
+    if box.frame != frame { continue }
+    if box.x < outer.x + outer.padding.left
+        or box.y < outer.y + outer.padding.top
+        or box.x + box.width > outer.x + outer.width - outer.padding.right
+        or box.y + box.height > outer.y + outer.height - outer.padding.bottom
+        or found.any(clash => clash.first == index and scene.boxes[clash.second].frame == frame)
+        or not is_tidy(scene, found, index) {
+      return false
+    }
+  }
+
+  true
+}
+
+pub fn shift(scene: Scene, layout: Layout, box: Size) -> (Int, Int) {
+  (layout.positions[box].x - scene.boxes[box].x, layout.positions[box].y - scene.boxes[box].y)
+}
+
+// Whether all that's in a frame has moved just as the frame has.
+pub fn is_carried(scene: Scene, layout: Layout, frame: Size) -> Bool {
+  contents(scene, frame).all(box => shift(scene, layout, box) == shift(scene, layout, frame))
+}
+
+// No box could go home, or take a step toward it, without breaking a rule, making a new clash or
+// going beside or past another in its column or row. A tidy group that's been carried only goes
+// along with its frame.
+pub fn expect_settled(scene: Scene, layout: Layout) {
+  carriers = tidy_frames(scene).filter(frame => is_carried(scene, layout, frame))
+  for index, box in scene.boxes {
+    if carriers.any(frame => holds(scene, frame, index)) { continue }
     at = layout.positions[index]
+    load = if carriers.has(index) { contents(scene, index) } else { [] }
     for step in [
       Point { x: box.x, y: box.y },
       Point { ..at, x: at.x + (box.x - at.x).sign() },
@@ -289,6 +332,10 @@ pub fn expect_settled(scene: Scene, layout: Layout) {
       if step == at { continue }
       var moved = copy layout.positions
       moved[index] = step
+      for each in load {
+        moved[each] = Point { x: moved[each].x + step.x - at.x, y: moved[each].y + step.y - at.y }
+      }
+
       expect not keeps_rules_at(scene, moved, layout.sizes)
         or clashes_at(scene, moved, layout.sizes).any(clash => not layout.unresolved.has(clash))
         or (step.y != at.y and breaks_column(scene, layout, index, step))

@@ -1,0 +1,20 @@
+// Has each frame take its tidy group along, around the stages that find new sizes and positions.
+
+import ./fold { Fold }
+import ./grow { place }
+import ./scene { Placement, Problem, Scene }
+import ./tidy { tidy_frames }
+
+pub fn place_carrying(scene: Scene) -> Placement fails Problem {
+  tidy = tidy_frames(scene)
+  if tidy.is_empty() { return place(scene) }
+
+  fold = Fold.new(scene, tidy)
+  placed = place(fold.scene) catch _ {
+    // The refusal has to name a box of the given scene.
+    _ = place(scene)
+    panic("a group is only folded if its frame can carry it anywhere")
+  }
+
+  fold.unfolded(scene, placed)
+}

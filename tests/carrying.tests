@@ -1,0 +1,137 @@
+// Frames that take their tidy groups along. Each scene is also tried with x and y swapped. The gap
+// and each side's padding are 10.
+
+import nudge { Alignment, Rect, Scene, separate }
+import ./columns { expect_changes }
+import ./growth { frame, note }
+import ./plain { inside, pinned, rect }
+
+// A frame at some height, with two notes that are laid out with care.
+fn pair(y: Int) -> List<Rect> {
+  [frame(:fixed, 0, y, 300, 200), note(0, 30, 130, 100, 60), note(0, 160, 150, 100, 60)]
+}
+
+test "a frame that gives way to a pin takes its notes along" {
+  expect_changes(pair(80) + [pinned(rect(0, 0, 300, 100))], [
+    (0, (0, 110, 300, 200)),
+    (1, (30, 160, 100, 60)),
+    (2, (160, 180, 100, 60)),
+  ])
+}
+
+test "so do the frames below one that grows" {
+  boxes = [
+    pinned(frame(:height, 0, 0, 220, 150)),
+    note(0, 10, 10, 200, 100),
+    note(0, 10, 80, 200, 60),
+    frame(:height, 0, 160, 220, 200),
+    note(3, 10, 200, 200, 60),
+    note(3, 10, 280, 200, 60),
+    frame(:fixed, 0, 380, 220, 200),
+    note(6, 10, 450, 200, 60),
+  ]
+
+  expect_changes(boxes, [
+    (0, (0, 0, 220, 190)),
+    (2, (10, 120, 200, 60)),
+    (3, (0, 200, 220, 200)),
+    (4, (10, 240, 200, 60)),
+    (5, (10, 320, 200, 60)),
+    (6, (0, 410, 220, 200)),
+    (7, (10, 480, 200, 60)),
+  ])
+}
+
+test "the carried notes' moves count by their weights" {
+  (weight, down) = each((1, 10), (5, 5))
+  var boxes = pair(70) + [rect(0, 0, 300, 100)]
+  boxes[1].weight = weight
+  expect_changes(boxes, [
+    (0, (0, 70 + down, 300, 200)),
+    (1, (30, 130 + down, 100, 60)),
+    (2, (160, 150 + down, 100, 60)),
+    (3, (0, down - 40, 300, 100)),
+  ])
+}
+
+test "together they may weigh more than any one box can" {
+  boxes = (pair(70) + [rect(0, 0, 300, 100)]).map(box => Rect { ..box, weight: 1_000_000 })
+  expect plain.spots(separate(Scene { boxes, gap: 10 }))
+    == [(0, 80), (30, 140), (160, 160), (0, -30)]
+}
+
+test "a tidy column stays straight when its frame is pushed sideways" {
+  boxes = [
+    frame(:height, 0, 0, 300, 400),
+    note(0, 80, 20, 200, 60),
+    note(0, 80, 100, 100, 60),
+    pinned(rect(260, 0, 100, 400)),
+  ]
+
+  expect_changes(boxes, [(0, (-50, 0, 300, 400)), (1, (30, 20, 200, 60)), (2, (30, 100, 100, 60))])
+}
+
+fn nest() -> List<Rect> {
+  [
+    frame(:fixed, 0, 60, 400, 300),
+    inside(0, frame(:fixed, 40, 140, 200, 150)),
+    note(1, 80, 190, 100, 60),
+    pinned(rect(0, 0, 400, 100)),
+  ]
+}
+
+test "a group is carried at every depth" {
+  expect_changes(nest(), [
+    (0, (0, 110, 400, 300)),
+    (1, (40, 190, 200, 150)),
+    (2, (80, 240, 100, 60)),
+  ])
+}
+
+test "a frame that's lined up takes its note along" {
+  expect_changes(
+    [pinned(rect(0, 0, 100, 100)), frame(:fixed, 200, 30, 300, 200), note(1, 230, 100, 100, 60)],
+    [(1, (200, 0, 300, 200)), (2, (230, 70, 100, 60))],
+    [Alignment { edge: :top, boxes: [0, 1] }],
+  )
+}
+
+test "so does one that's brought inside its outer frame" {
+  expect_changes(
+    [
+      pinned(frame(:fixed, 0, 50, 400, 400)),
+      inside(0, frame(:fixed, 20, 30, 300, 200)),
+      note(1, 50, 100, 100, 60),
+    ],
+    [(1, (20, 60, 300, 200)), (2, (50, 130, 100, 60))],
+  )
+}
+
+test "a group whose notes lack the gap stays behind" {
+  var boxes = pair(80) + [pinned(rect(0, 0, 300, 100))]
+  boxes[2] = note(0, 120, 130, 100, 60)
+  expect_changes(boxes, [
+    (0, (0, 110, 300, 200)),
+    (1, (20, 130, 100, 60)),
+    (2, (130, 130, 100, 60)),
+  ])
+}
+
+test "so does one with a note in the padding, at any depth" {
+  var boxes = nest()
+  boxes[2].x = 49
+  expect_changes(boxes, [(0, (0, 110, 400, 300)), (1, (39, 140, 200, 150))])
+}
+
+test "a stranger that lies over the notes doesn't make them untidy" {
+  expect_changes(pair(80) + [pinned(rect(0, 0, 300, 170))], [
+    (0, (0, 180, 300, 200)),
+    (1, (30, 230, 100, 60)),
+    (2, (160, 250, 100, 60)),
+  ])
+}
+
+test "a refusal names its box, whatever is carried" {
+  boxes = pair(80) + [frame(:fixed, 0, 0, 50, 50), note(3, 0, 0, 60, 60)]
+  expect separate(Scene { boxes, gap: 10 }) fails :cannot_fit(4)
+}
