@@ -2,7 +2,9 @@
 
 import ./fold { Fold }
 import ./grow { place }
+import ./rules { keeps_rules }
 import ./scene { Placement, Problem, Scene }
+import ./snug { slack_frames }
 import ./tidy { tidy_frames }
 
 pub fn place_carrying(scene: Scene) -> Placement fails Problem {
@@ -16,5 +18,10 @@ pub fn place_carrying(scene: Scene) -> Placement fails Problem {
     panic("a group is only folded if its frame can carry it anywhere")
   }
 
-  fold.unfolded(scene, placed)
+  whole = fold.unfolded(scene, placed)
+  if not (keeps_rules(whole.scene, whole.positions) and slack_frames(scene, whole).is_empty()) {
+    panic("a folded group has no part in any rule")
+  }
+
+  whole
 }

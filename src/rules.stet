@@ -27,7 +27,7 @@ internal fn is_in_frame(scene: Scene, positions: [Point], box: Size, frame: Size
     and scene.inset(frame, :y) <= down <= scene.room(box, frame, :y)
 }
 
-fn line(scene: Scene, positions: [Point], box: Size, edge: Edge) -> Int {
+internal fn line(scene: Scene, positions: [Point], box: Size, edge: Edge) -> Int {
   positions[box].on(edge.axis()) + scene.boxes[box].offset(edge)
 }
 
