@@ -4,6 +4,7 @@ import ./fold { Fold }
 import ./grow { place }
 import ./rules { keeps_rules }
 import ./scene { Placement, Problem, Scene }
+import ./seats { place_seated }
 import ./snug { slack_frames }
 import ./tidy { tidy_frames }
 
@@ -12,7 +13,7 @@ pub fn place_carrying(scene: Scene) -> Placement fails Problem {
   if tidy.is_empty() { return place(scene) }
 
   fold = Fold.new(scene, tidy)
-  placed = place(fold.scene) catch _ {
+  placed = place_seated(fold.scene) catch _ {
     // The refusal has to name a box of the given scene.
     _ = place(scene)
     panic("a group is only folded if its frame can carry it anywhere")

@@ -56,7 +56,7 @@ fn lines_of(scene: Scene, group: [Size], axis: Axis) -> List<List<Size>> {
 fn Columns.stands(self, scene: Scene) -> Bool {
   across = @axis.other()
   @boxes().all(box => {
-    scene.inset(@frame, across) <= @indent(scene, box) <= scene.room(box, @frame, across)
+    scene.inset(box, @frame, across) <= @indent(scene, box) <= scene.room(box, @frame, across)
   })
     and @sides(scene)
       .all(side => @indent(scene, side.after) - @indent(scene, side.before) >= side.distance)

@@ -46,4 +46,5 @@ spec fn is_copy(made: model.Rect, given: Rect) -> Bool {
   (made.x, made.y, made.width, made.height) == (given.x, given.y, given.width, given.height)
     and (made.weight, made.is_pinned, made.frame) == (given.weight, given.is_pinned, given.frame)
     and (made.padding, made.growth) == (given.padding, given.growth)
+    and made.seat is none
 }

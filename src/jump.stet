@@ -234,7 +234,7 @@ fn allowed_shifts(
     frame = scene.boxes[box].frame else continue
     if moving.has(frame) { continue }
     to_corner = positions[frame].on(axis) - positions[box].on(axis)
-    allowed.low = max(allowed.low, to_corner + scene.inset(frame, axis))
+    allowed.low = max(allowed.low, to_corner + scene.inset(box, frame, axis))
     allowed.high = min(allowed.high, to_corner + scene.room(box, frame, axis))
   }
 
@@ -318,6 +318,10 @@ internal fn Ties.moving_with(self, scene: Scene, start: Size, axes: [Axis]) -> S
     if scene.boxes[box].is_pinned { return none }
     if not moving.add(box) { continue }
     waiting.extend(@contents[box])
+    if scene.boxes[box].frame is some(frame) and scene.boxes[box].seat is not none {
+      waiting.push(frame)
+    }
+
     for done, index in @alignments[box] {
       invariant moving.has(start) or waiting.has(start)
       invariant all_follow(scene, start, axes, moving, waiting)

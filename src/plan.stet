@@ -44,8 +44,8 @@ internal fn Plan.new(scene: Scene) -> Plan fails Problem {
       if rules_hold(scene, positions) { is_framed(scene, positions, index) }
     }
 
-    fits = plan.tie(:x, frame, index, scene.inset(frame, :x), scene.room(index, frame, :x))
-      and plan.tie(:y, frame, index, scene.inset(frame, :y), scene.room(index, frame, :y))
+    fits = plan.tie(:x, frame, index, scene.inset(index, frame, :x), scene.room(index, frame, :x))
+      and plan.tie(:y, frame, index, scene.inset(index, frame, :y), scene.room(index, frame, :y))
     if not fits { fail :cannot_fit(index) }
   }
 

@@ -23,8 +23,8 @@ internal fn is_in_line(scene: Scene, positions: [Point], set: Alignment) -> Bool
 
 internal fn is_in_frame(scene: Scene, positions: [Point], box: Size, frame: Size) -> Bool {
   (across, down) = (positions[box].x - positions[frame].x, positions[box].y - positions[frame].y)
-  scene.inset(frame, :x) <= across <= scene.room(box, frame, :x)
-    and scene.inset(frame, :y) <= down <= scene.room(box, frame, :y)
+  scene.inset(box, frame, :x) <= across <= scene.room(box, frame, :x)
+    and scene.inset(box, frame, :y) <= down <= scene.room(box, frame, :y)
 }
 
 internal fn line(scene: Scene, positions: [Point], box: Size, edge: Edge) -> Int {
@@ -156,7 +156,7 @@ pub spec fn frames_hold(scene: Scene, positions: [Point]) -> Bool {
   every box in 0..scene.boxes.size { is_framed(scene, positions, box) }
 }
 
-// Whether a box is inside its frame's padding, if it has a frame.
+// Whether a box is inside its frame's padding and in any seat, if it has a frame.
 pub spec fn is_framed(scene: Scene, positions: [Point], i: Int) -> Bool {
   box = scene.boxes[i]
   if box.frame is some(frame) {
@@ -167,6 +167,10 @@ pub spec fn is_framed(scene: Scene, positions: [Point], i: Int) -> Bool {
         <= positions[frame].x + scene.boxes[frame].width
       and positions[i].y + box.height + scene.boxes[frame].padding.bottom
         <= positions[frame].y + scene.boxes[frame].height
+      and if box.seat is some(seat) {
+        positions[i].x == positions[frame].x + seat.x
+          and positions[i].y == positions[frame].y + seat.y
+      }
   }
 }
 

@@ -23,6 +23,8 @@ pub data Rect {
   frame: Size?,
   padding: Padding,
   growth: Growth,
+  // If it has one, its corner has to be just this far from its frame's. A caller can't give one.
+  seat: Point? = none,
 }
 
 // What aligned boxes have in common. The center of an odd length is rounded toward the top left.
@@ -285,11 +287,16 @@ internal fn Scene.shared_frame(self, clash: Clash) -> Size? {
 }
 
 // The least that a box's corner can be after its frame's.
-internal fn Scene.inset(self, frame: Size, axis: Axis) -> Int { @boxes[frame].padding.before(axis) }
+internal fn Scene.inset(self, box: Size, frame: Size, axis: Axis) -> Int {
+  least = Int(@boxes[frame].padding.before(axis))
+  if @boxes[box].seat is some(seat) { max(least, seat.on(axis)) } else { least }
+}
 
 // The most that it can be. That's less than the inset if the box doesn't fit.
 internal fn Scene.room(self, box: Size, frame: Size, axis: Axis) -> Int {
-  Int(@boxes[frame].length(axis)) - @boxes[frame].padding.after(axis) - @boxes[box].length(axis)
+  most =
+    Int(@boxes[frame].length(axis)) - @boxes[frame].padding.after(axis) - @boxes[box].length(axis)
+  if @boxes[box].seat is some(seat) { min(most, seat.on(axis)) } else { most }
 }
 
 // Whether a frame has the area that some boxes need, with their gaps.

@@ -43,7 +43,8 @@ internal fn stretchy_plan(scene: Scene) -> Plan fails Problem {
   plan
 }
 
-// Keeps a box inside its frame's padding on one axis. Returns false if that can't be done.
+// Keeps a box inside its frame's padding and in any seat, on one axis. Returns false if that can't
+// be done.
 fn add_walls(scene: Scene, edit plan: Plan, box: Size, frame: Size, axis: Axis) -> Bool {
   proved require is_stretchy(plan, scene) and admits_all(plan, scene)
   proved require box < scene.boxes.size and scene.boxes[box].frame == frame
@@ -51,14 +52,24 @@ fn add_walls(scene: Scene, edit plan: Plan, box: Size, frame: Size, axis: Axis) 
   claim result or not can_grow_to_hold(scene)
 
   padding = scene.boxes[frame].padding
-  near_side = Separation { before: frame, after: box, distance: padding.before(axis) }
+  near_side = Separation { before: frame, after: box, distance: scene.inset(box, frame, axis) }
   far_side = Separation {
     before: far(scene, box),
     after: far(scene, frame),
     distance: padding.after(axis),
   }
 
-  add_rule(scene, edit plan, axis, near_side) and add_rule(scene, edit plan, axis, far_side)
+  if not (add_rule(scene, edit plan, axis, near_side)
+      and add_rule(scene, edit plan, axis, far_side)) {
+    return false
+  }
+
+  seat = scene.boxes[box].seat else return true
+  add_rule(scene, edit plan, axis, Separation {
+    before: box,
+    after: frame,
+    distance: -seat.on(axis),
+  })
 }
 
 // Adds a separation that the rules call for. Returns false if that can't be done.

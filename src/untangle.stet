@@ -228,7 +228,7 @@ fn Draft.new(scene: Scene, ties: Ties, positions: [Point], knot: [Size]) -> Draf
       if scene.boxes[box].is_pinned { limits.tie(knot.size, i, place, place) }
       for j, other in knot {
         if scene.boxes[other].frame == box {
-          limits.tie(i, j, scene.inset(box, axis), scene.room(other, box, axis))
+          limits.tie(i, j, scene.inset(other, box, axis), scene.room(other, box, axis))
         }
 
         distance = positions[other].on(axis) - place

@@ -1,7 +1,7 @@
 // Frames that take their tidy groups along. Each scene is also tried with x and y swapped. The gap
 // and each side's padding are 10.
 
-import nudge { Alignment, Rect, Scene, separate }
+import nudge { Alignment, Clash, Growth, Rect, Scene, separate }
 import ./columns { expect_changes }
 import ./growth { frame, note }
 import ./plain { inside, pinned, rect }
@@ -134,4 +134,97 @@ test "a stranger that lies over the notes doesn't make them untidy" {
 test "a refusal names its box, whatever is carried" {
   boxes = pair(80) + [frame(:fixed, 0, 0, 50, 50), note(3, 0, 0, 60, 60)]
   expect separate(Scene { boxes, gap: 10 }) fails :cannot_fit(4)
+}
+
+fn with_a_pin(y: Int, growth: Growth = :fixed) -> List<Rect> {
+  var boxes = pair(y)
+  (boxes[0].growth, boxes[1].is_pinned) = (growth, true)
+  boxes
+}
+
+test "a pinned note holds its frame still, so a stranger goes all the way" {
+  stranger = Rect { ..rect(0, 0, 300, 100), weight: 1000 }
+  expect_changes(with_a_pin(80) + [stranger], [(3, (0, -30, 300, 100))])
+}
+
+test "if the stranger is pinned too, the clash is listed" {
+  scene = Scene { boxes: with_a_pin(80) + [pinned(rect(0, 0, 300, 100))], gap: 10 }
+  layout = separate(scene)
+  expect layout.positions == plain.corners(scene)
+  expect layout.unresolved == [Clash { first: 0, second: 3 }]
+}
+
+test "a pin holds every tidy frame around it" {
+  var boxes = nest()
+  (boxes[2].is_pinned, boxes[3].is_pinned) = (true, false)
+  expect_changes(boxes, [(3, (0, -50, 400, 100))])
+}
+
+test "a loose box comes to be lined up with such a frame" {
+  expect_changes(
+    with_a_pin(80) + [rect(400, 100, 50, 50)],
+    [(3, (400, 80, 50, 50))],
+    [Alignment { edge: :top, boxes: [0, 3] }],
+  )
+}
+
+test "a frame that has to be lined up or brought in, and can't take its group, goes alone" {
+  expect_changes(
+    with_a_pin(80) + [pinned(rect(400, 100, 50, 50))],
+    [(0, (0, 100, 300, 200))],
+    [Alignment { edge: :top, boxes: [0, 3] }],
+  )
+
+  var boxes = with_a_pin(80) + [pinned(frame(:fixed, -10, 90, 400, 400))]
+  boxes[0].frame = 3
+  expect_changes(boxes, [(0, (0, 100, 300, 200))])
+}
+
+// It could keep its corner by growing, but wouldn't be snug.
+test "it does so rather than grow" {
+  expect_changes(
+    with_a_pin(80, :height) + [pinned(rect(400, 250, 50, 50))],
+    [(0, (0, 100, 300, 200))],
+    [Alignment { edge: :bottom, boxes: [0, 3] }],
+  )
+}
+
+// The loose box can only get clear of the pin by going down, or far to the side.
+test "nor does a push make it grow, or leave its pinned note" {
+  boxes = with_a_pin(80, :height) + [rect(400, 230, 50, 50), pinned(rect(400, -500, 50, 740))]
+  scene = Scene {
+    boxes,
+    gap: 10,
+    alignments: [
+      Alignment { edge: :bottom, boxes: [0, 3] },
+      Alignment { edge: :left, boxes: [3, 4] },
+    ],
+  }
+
+  layout = separate(scene)
+  expect layout.positions == plain.corners(scene) and layout.sizes == plain.sizes(scene)
+  expect layout.unresolved == [Clash { first: 3, second: 4 }]
+}
+
+test "a tidy list that's pushed carries its card, and still grows along with its neighbor" {
+  boxes = [
+    frame(:height, 0, 0, 120, 150),
+    note(0, 10, 10, 100, 100),
+    note(0, 10, 80, 100, 60),
+    frame(:height, 130, 0, 120, 150),
+    note(3, 140, 60, 100, 60),
+    pinned(rect(-500, -100, 1000, 120)),
+  ]
+
+  expect_changes(
+    boxes,
+    [
+      (0, (0, 30, 120, 190)),
+      (1, (10, 40, 100, 100)),
+      (2, (10, 150, 100, 60)),
+      (3, (130, 30, 120, 190)),
+      (4, (140, 90, 100, 60)),
+    ],
+    [Alignment { edge: :top, boxes: [0, 3] }, Alignment { edge: :bottom, boxes: [0, 3] }],
+  )
 }

@@ -193,15 +193,17 @@ fn in_a_frame(group: List<Rect>) -> List<Rect> {
   [rect(0, 0, 400, 300)] + group.map(box => inside(0, box))
 }
 
+// The last note is outside the frame, so the group isn't tidy.
 test "a frame that holds a pin goes round two other pins" {
   boxes = [
     rect(100, 130, 260, 280),
     inside(0, pinned(rect(120, 150, 60, 70))),
     pinned(rect(150, 30, 120, 90)),
     pinned(rect(180, 390, 130, 90)),
+    inside(0, rect(99, 300, 10, 10)),
   ]
 
-  expect_resolved(Scene { boxes }, [(-80, 130), (120, 150), (150, 30), (180, 390)])
+  expect_resolved(Scene { boxes }, [(-80, 130), (120, 150), (150, 30), (180, 390), (99, 300)])
 }
 
 test "three aligned notes are parted in a frame that has room, with no pins" {

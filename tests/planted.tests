@@ -1,6 +1,6 @@
 // Scenes that are made by shaking up a tidy layout, so that every clash is known to be avoidable.
 
-import nudge { Alignment, Clash, Edge, Padding, Rect, Scene, separate }
+import nudge { Alignment, Clash, Edge, Layout, Padding, Rect, Scene, separate }
 import random
 import ./plain { inside, pinned, rect }
 
@@ -57,6 +57,19 @@ fn shaken(edit rng: random.Rng, take scene: Scene) -> Scene {
   scene
 }
 
+// Whether a shaken scene can't count on its old layout. That's so if shaking has left a loose frame
+// with a group that's tidy in some new way, and that has a part in a pin or an alignment.
+fn has_lost_layout(tidy: Scene, scene: Scene) -> Bool {
+  planted = Layout { positions: plain.corners(tidy), sizes: plain.sizes(tidy), unresolved: [] }
+  plain.tidy_frames(scene).any(frame => {
+    is_tied = plain.contents(scene, frame).any(box => {
+      scene.boxes[box].is_pinned or scene.alignments.any(set => set.boxes.has(box))
+    })
+
+    is_tied and not scene.boxes[frame].is_pinned and not plain.is_carried(scene, planted, frame)
+  })
+}
+
 test "up to eight boxes that have a layout are left with no clash" (seed: u32) {
   var rng = random.new(seed)
   for _ in 0..5 {
@@ -64,7 +77,7 @@ test "up to eight boxes that have a layout are left with no clash" (seed: u32) {
     scene = shaken(edit rng, tidy)
     layout = separate(scene)
     plain.expect_sound(scene, layout)
-    expect layout.unresolved == []
+    expect layout.unresolved == [] or has_lost_layout(tidy, scene)
   }
 }
 
@@ -89,7 +102,7 @@ test "nor are they if their frames have all the padding that the layout has room
   layout = separate(scene)
   plain.expect_sound(scene, layout)
   plain.expect_settled(scene, layout)
-  expect layout.unresolved == []
+  expect layout.unresolved == [] or has_lost_layout(tidy, scene)
 }
 
 test "nor are they on a large board, where another clash can't be resolved" (seed: u32) {
@@ -104,4 +117,5 @@ test "nor are they on a large board, where another clash can't be resolved" (see
   layout = separate(scene)
   plain.expect_sound(scene, layout)
   expect layout.unresolved == [Clash { first, second: first + 1 }]
+    or has_lost_layout(tidy, Scene { ..scene, boxes: scene.boxes[..first] })
 }

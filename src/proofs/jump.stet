@@ -89,7 +89,7 @@ spec fn stays_framed(
       and frame < positions.size
       and frame < scene.boxes.size
       and positions[box].on(axis) + shifts.low
-        >= positions[frame].on(axis) + scene.inset(frame, axis)
+        >= positions[frame].on(axis) + scene.inset(box, frame, axis)
       and positions[box].on(axis) + shifts.high
         <= positions[frame].on(axis) + scene.room(box, frame, axis)
   }
