@@ -6,7 +6,7 @@ import ./rules { keeps_rules }
 import ./scene { Placement, Problem, Scene }
 import ./seats { place_seated }
 import ./snug { slack_frames }
-import ./tidy { tidy_frames }
+import ./tidy { slipped_frames, tidy_frames }
 
 pub fn place_carrying(scene: Scene) -> Placement fails Problem {
   tidy = tidy_frames(scene)
@@ -22,6 +22,11 @@ pub fn place_carrying(scene: Scene) -> Placement fails Problem {
   whole = fold.unfolded(scene, placed)
   if not (keeps_rules(whole.scene, whole.positions) and slack_frames(scene, whole).is_empty()) {
     panic("a folded group has no part in any rule")
+  }
+
+  if not slipped_frames(scene, tidy, whole.positions).is_empty()
+      and keeps_rules(scene, scene.homes()) {
+    panic("a group can always be carried in a scene that starts in line")
   }
 
   whole

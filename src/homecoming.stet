@@ -62,7 +62,9 @@ fn with_box_at_home(scene: Scene, ties: Ties, positions: [Point], box: Size) -> 
   proved require ties.are_of(scene)
   claim if result is some(moved) { rules_hold(scene, moved) }
 
-  var moved = copy positions, price: i128 = 0
+  (load, way_home) = (seated_in(scene, ties, box), scene.boxes[box].home().minus(positions[box]))
+  var moved = copy positions, price = price_of(scene, positions, load, way_home)
+  shift_together(edit moved, load, way_home)
   moved[box] = scene.boxes[box].home()
   if not keeps_rules(scene, moved) { return none }
 
@@ -81,7 +83,26 @@ fn with_box_at_home(scene: Scene, ties: Ties, positions: [Point], box: Size) -> 
     shift_together(edit moved, moving, shift)
   }
 
+  // A stranger that clashes with the frame anyway may be in the way of its load.
+  for each in load {
+    for other in 0..scene.boxes.size {
+      if sweep.is_new_clash(scene, positions, moved, each, other) { return none }
+    }
+  }
+
   if price <= budget(scene, positions, box) { moved } else { none }
+}
+
+// The boxes that seats tie to a frame, at any depth.
+fn seated_in(scene: Scene, ties: Ties, frame: Size) -> Set<Size> {
+  var found = Set<Size>(), waiting = copy ties.contents[frame]
+  while waiting.pop() is some(box) {
+    if scene.boxes[box].seat is none { continue }
+    found.add(box)
+    waiting.extend(ties.contents[box])
+  }
+
+  found
 }
 
 // For each box that's away from home, the others that it would newly clash with there. One sweep

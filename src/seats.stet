@@ -8,27 +8,36 @@ import ./scene { Axis, Placement, Problem, Scene }
 import ./snug { slack_frames }
 import ./solver { Separation }
 import ./stretch { at_most, stretchy_plan }
-import ./tidy { pulled_frames, tidy_frames }
+import ./tidy { pulled_frames, slipped_frames, tidy_frames }
 
 internal fn place_seated(scene: Scene) -> Placement fails Problem {
   tidy = tidy_frames(scene)
   if tidy.is_empty() { return place(scene) }
 
+  // A box may go alone to meet its own alignment. So a group that one can pull on is only seated
+  // once a try has shown that its frame moves without it.
+  var wanted = tidy.difference(pulled_frames(scene)), stiff = Set<Size>()
   (stretchy, ties) = (stretchy_plan(scene), Ties.new(scene))
-  wanted = tidy.difference(pulled_frames(scene))
-  var stiff = Set<Size>()
 
-  // Each pass but the last makes some frame stiff, so this ends.
+  // Each pass but the last makes some frame stiff or wanted, so this ends.
   loop {
-    frames = tidy.keys()
-      .filter(frame => (scene.frames_around(frame) + [frame]).any(each => wanted.has(each)))
+    frames = tidy.keys().filter(frame => {
+      wanted.has(frame) or scene.frames_around(frame).any(outer => wanted.has(outer))
+    })
+
     placed = place(seated(scene, stretchy, ties, frames, stiff))
 
     // A frame that seats hold back may grow where it should have moved, and is then not snug.
     slack = slack_frames(scene, placed)
-    if slack.is_empty() { return placed }
-    if slack.all(frame => stiff.has(frame)) { panic("only seats can keep a frame from being snug") }
-    stiff.extend(slack)
+    if not slack.is_empty() {
+      if slack.all(frame => stiff.has(frame)) { panic("only seats can keep a frame slack") }
+      stiff.extend(slack)
+      continue
+    }
+
+    slipped = slipped_frames(scene, tidy, placed.positions)
+    if wanted.has_all(slipped) { return placed }
+    wanted.add_all(slipped)
   }
 }
 

@@ -2,7 +2,7 @@
 // by the scene as it was given.
 
 import ./rules { is_in_frame, is_in_line }
-import ./scene { Scene }
+import ./scene { Point, Scene }
 import ./sweep
 
 // The frames whose boxes, at every depth, have the gap from their peers and are inside the padding.
@@ -47,4 +47,21 @@ internal fn pulled_frames(scene: Scene) -> Set<Size> {
   }
 
   frames
+}
+
+// Those of some frames that have moved, and have a box at some depth that hasn't moved with them.
+internal fn slipped_frames(scene: Scene, frames: Set<Size>, positions: [Point]) -> Set<Size> {
+  var slipped = Set<Size>()
+  for index, box in scene.boxes {
+    for frame in scene.frames_around(index) {
+      home = scene.boxes[frame].home()
+      if frames.has(frame)
+          and positions[frame] != home
+          and positions[index].minus(positions[frame]) != box.home().minus(home) {
+        slipped.add(frame)
+      }
+    }
+  }
+
+  slipped
 }

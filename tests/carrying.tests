@@ -228,3 +228,47 @@ test "a tidy list that's pushed carries its card, and still grows along with its
     [Alignment { edge: :top, boxes: [0, 3] }, Alignment { edge: :bottom, boxes: [0, 3] }],
   )
 }
+
+// The first note is aligned by the top with the fourth box.
+fn expect_aligned(boxes: List<Rect>, changes: List<(Size, (Int, Int, Int, Int))>) {
+  expect_changes(boxes, changes, [Alignment { edge: :top, boxes: [1, 3] }])
+}
+
+test "a carried note takes along a box that it's aligned with" {
+  expect_aligned(pair(80) + [rect(400, 130, 50, 50), pinned(rect(0, 0, 300, 100))], [
+    (0, (0, 110, 300, 200)),
+    (1, (30, 160, 100, 60)),
+    (2, (160, 180, 100, 60)),
+    (3, (400, 160, 50, 50)),
+  ])
+}
+
+test "if that box is pinned, the frame gives way on the other axis" {
+  expect_aligned(pair(80) + [pinned(rect(900, 130, 50, 50)), pinned(rect(0, 0, 100, 100))], [
+    (0, (110, 80, 300, 200)),
+    (1, (140, 130, 100, 60)),
+    (2, (270, 150, 100, 60)),
+  ])
+}
+
+test "a note goes alone to meet its own alignment, while its frame stays where it is" {
+  expect_aligned(pair(80) + [pinned(rect(400, 100, 50, 50))], [(1, (30, 100, 100, 60))])
+}
+
+test "the whole group goes, if the frame has to move for that" {
+  expect_aligned(pair(80) + [pinned(rect(400, 80, 50, 50))], [
+    (0, (0, 30, 300, 200)),
+    (1, (30, 80, 100, 60)),
+    (2, (160, 100, 100, 60)),
+  ])
+}
+
+test "a frame that has to grow to be lined up still takes its group along" {
+  var boxes = pair(80) + [pinned(rect(400, 60, 50, 300))]
+  boxes[0].growth = :height
+  expect_changes(
+    boxes,
+    [(0, (0, 60, 300, 300)), (1, (30, 110, 100, 60)), (2, (160, 130, 100, 60))],
+    [Alignment { edge: :top, boxes: [0, 3] }, Alignment { edge: :bottom, boxes: [0, 3] }],
+  )
+}

@@ -1,6 +1,6 @@
 // Drawn boards whose frames hold tidy groups, and overlap each other.
 
-import nudge { Growth, Padding, Rect, Scene, separate }
+import nudge { Alignment, Edge, Growth, Layout, Padding, Rect, Scene, separate }
 import random
 import ./plain { rect }
 
@@ -61,4 +61,91 @@ test "a frame and its tidy group give way just like one box with all their weigh
   plain.expect_settled(scene, layout)
   expect layout.positions[..count] == separate(Scene { boxes: merged, gap: scene.gap }).positions
   for frame in 0..count { expect plain.is_carried(scene, layout, frame) }
+}
+
+// Aligns some pairs that are already in line, after giving a few boxes a loose twin to be in line
+// with.
+fn align_some(edit rng: random.Rng, edit scene: Scene) {
+  for _ in 0..rng.below(4) {
+    twin = Rect { ..scene.boxes[rng.below(scene.boxes.size)], frame: none }
+    shift = rng.between(-400, 400)
+    scene.boxes.push(
+      if rng.chance(0.5) {
+        Rect { ..twin, x: twin.x + shift }
+      } else {
+        Rect { ..twin, y: twin.y + shift }
+      }
+    )
+  }
+
+  (corners, sizes) = (plain.corners(scene), plain.sizes(scene))
+  for b in 0..corners.size {
+    for a in 0..b {
+      for edge in Edge.all {
+        if plain.line(sizes[a], corners[a], edge) == plain.line(sizes[b], corners[b], edge)
+            and rng.chance(0.4) {
+          scene.alignments.push(Alignment { edge, boxes: [a, b] })
+        }
+      }
+    }
+  }
+}
+
+// A board that starts in line, with pins and alignments anywhere. Some boxes then get a clashing
+// copy, which makes their groups untidy.
+fn tied_board(edit rng: random.Rng) -> Scene {
+  var scene = board(edit rng, rng.between(2, 5))
+  for edit box in scene.boxes {
+    if rng.chance(0.05) { box.is_pinned = true }
+  }
+
+  align_some(edit rng, edit scene)
+  for _ in 0..rng.below(3) { scene.boxes.push(scene.boxes[rng.below(scene.boxes.size)]) }
+  scene
+}
+
+test "a push never rearranges a tidy group, whatever is pinned or aligned" (seed: u32) {
+  var rng = random.new(seed)
+  scene = tied_board(edit rng)
+  layout = separate(scene)
+  plain.expect_sound(scene, layout)
+  plain.expect_settled(scene, layout)
+  expect_carried(scene, layout)
+}
+
+fn expect_carried(scene: Scene, layout: Layout) {
+  for frame in plain.tidy_frames(scene) {
+    expect plain.is_carried(scene, layout, frame) or plain.shift(scene, layout, frame) == (0, 0)
+  }
+}
+
+// The same, with alignments that start out of line, and with a frame around some of it.
+fn ragged_board(edit rng: random.Rng) -> Scene {
+  var scene = tied_board(edit rng)
+  for _ in 0..rng.below(4) {
+    boxes = List.filled_by(2, _ => Size(rng.below(scene.boxes.size)))
+    scene.alignments.push(Alignment { edge: Edge.all[rng.below(6)], boxes })
+  }
+
+  outer = scene.boxes.size
+  for edit box in scene.boxes {
+    if box.frame is none and rng.chance(0.3) { box.frame = outer }
+  }
+
+  scene.boxes.push(Rect { ..rect(0, 0, 600, 600), is_pinned: rng.chance(0.5), growth: :both })
+  scene
+}
+
+test "frames that are lined up or brought in take their groups along, if they all can" (seed: u32) {
+  var rng = random.new(seed)
+  scene = ragged_board(edit rng)
+  layout = separate(scene) catch :cannot_align(_) | :cannot_fit(_) {
+    expect not plain.can_keep_rules(scene)
+    return
+  }
+
+  plain.expect_sound(scene, layout)
+  plain.expect_settled(scene, layout)
+  fixed = Scene { ..scene, boxes: scene.boxes.map(box => plain.growing(:fixed, box)) }
+  if plain.can_keep_rules(fixed, plain.tidy_frames(scene)) { expect_carried(scene, layout) }
 }

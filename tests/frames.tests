@@ -97,7 +97,7 @@ test "a stranger is parted from a frame before the group is, however deep their 
 
 // By their centers, box 2 belongs to the left of the pin. Its frame's wall takes it to the right.
 test "a box may pass a stranger, as its frame does" {
-  scene = Scene {
+  var scene = Scene {
     boxes: [
       rect(10, 40, 40, 100),
       inside(0, rect(40, 50, 10, 10)),
@@ -107,6 +107,10 @@ test "a box may pass a stranger, as its frame does" {
     alignments: [Alignment { edge: :top, boxes: [2, 0] }],
   }
 
+  expect spots(separate(scene)) == [(40, 40), (70, 50), (40, 40), (10, 40)]
+
+  // The group is no longer tidy.
+  scene.boxes[1].x = 41
   expect spots(separate(scene)) == [(40, 40), (60, 50), (40, 40), (10, 40)]
 }
 

@@ -155,8 +155,8 @@ fn keeps_rules_at(scene: Scene, positions: [Point], extents: [Extent]) -> Bool {
 // Whether any positions and allowed sizes keep the pins, alignments and frames. Every loose box
 // starts far up and to the left, and each of its corners goes right or down only as far as a rule
 // forces it. If the rules can hold at all, then they do after a round for each corner, as in
-// Bellman and Ford's algorithm.
-pub fn can_keep_rules(scene: Scene) -> Bool {
+// Bellman and Ford's algorithm. The `carriers` also have to keep their boxes' places in them.
+pub fn can_keep_rules(scene: Scene, carriers: [Size] = []) -> Bool {
   away = Point { x: -(1 << 50), y: -(1 << 50) }
   var at = scene.boxes.map(box => if box.is_pinned { Point { x: box.x, y: box.y } } else { away })
   var ends = copy at, extents = sizes(scene)
@@ -166,6 +166,10 @@ pub fn can_keep_rules(scene: Scene) -> Bool {
       padding = scene.boxes[frame].padding
       push_to(edit at[index], at[frame].x + padding.left, at[frame].y + padding.top)
       push_to(edit ends[frame], ends[index].x + padding.right, ends[index].y + padding.bottom)
+      if not carriers.has(frame) { continue }
+      (across, down) = (box.x - scene.boxes[frame].x, box.y - scene.boxes[frame].y)
+      push_to(edit at[index], at[frame].x + across, at[frame].y + down)
+      push_to(edit at[frame], at[index].x - across, at[index].y - down)
     }
 
     for set in scene.alignments {
@@ -201,14 +205,15 @@ pub fn can_keep_rules(scene: Scene) -> Bool {
     }
   }
 
-  keeps_rules_at(scene, at, extents)
+  layout = Layout { positions: at, sizes: extents, unresolved: [] }
+  keeps_rules_at(scene, at, extents) and carriers.all(frame => is_carried(scene, layout, frame))
 }
 
 fn push_to(edit corner: Point, x: Int, y: Int) {
   corner = Point { x: max(corner.x, x), y: max(corner.y, y) }
 }
 
-fn line(size: Extent, at: Point, edge: Edge) -> Int {
+pub fn line(size: Extent, at: Point, edge: Edge) -> Int {
   match edge {
     :left => at.x
     :center_x => (2 * at.x + size.width).floor_div(2)
@@ -316,12 +321,13 @@ pub fn is_carried(scene: Scene, layout: Layout, frame: Size) -> Bool {
 }
 
 // No box could go home, or take a step toward it, without breaking a rule, making a new clash or
-// going beside or past another in its column or row. A tidy group that's been carried only goes
-// along with its frame.
+// going beside or past another in its column or row. A frame that has moved only goes back along
+// with its tidy group, and isn't tried if a rule kept it from carrying all of that.
 pub fn expect_settled(scene: Scene, layout: Layout) {
-  carriers = tidy_frames(scene).filter(frame => is_carried(scene, layout, frame))
+  carriers = tidy_frames(scene).filter(frame => shift(scene, layout, frame) != (0, 0))
   for index, box in scene.boxes {
     if carriers.any(frame => holds(scene, frame, index)) { continue }
+    if carriers.has(index) and not is_carried(scene, layout, index) { continue }
     at = layout.positions[index]
     load = if carriers.has(index) { contents(scene, index) } else { [] }
     for step in [
