@@ -1,13 +1,15 @@
 // A tidy group can't be folded into its frame if it has a part in a pin or an alignment. Its boxes
 // are given seats instead, which are fixed places in the frame that every stage has to keep.
 
+import ./columns { Columns, breaks_columns, find_columns }
 import ./grow { place }
 import ./jump { Ties }
 import ./plan { Plan }
-import ./scene { Axis, Placement, Problem, Scene }
+import ./scene { Axis, Placement, Point, Problem, Scene }
 import ./snug { slack_frames }
 import ./solver { Separation }
-import ./stretch { at_most, stretchy_plan }
+import ./stretch { at_most, sizes_in, stretchy_plan }
+import ./sweep
 import ./tidy { pulled_frames, slipped_frames, tidy_frames }
 
 internal fn place_seated(scene: Scene) -> Placement fails Problem {
@@ -44,36 +46,69 @@ internal fn place_seated(scene: Scene) -> Placement fails Problem {
 // Returns the scene with seats for the groups of those frames whose rules allow it, innermost
 // first. A `stiff` frame that has a seat, or whose group does, may no longer grow.
 fn seated(scene: Scene, take plan: Plan, ties: Ties, frames: [Size], stiff: Set<Size>) -> Scene {
+  columns = find_columns(scene, ties)
   var changed = copy scene
   for frame in frames.sorted_by(each => -scene.level(each)) {
     group = ties.contents[frame]
     fixed = (group + [frame]).filter(box => stiff.has(box))
-    plan = with_seats(scene, copy plan, frame, group, fixed) else continue
+    plan = with_seats(scene, copy plan, columns, frame, group, fixed) else continue
     for box in fixed { changed.boxes[box].growth = :fixed }
     for box in group {
-      changed.boxes[box].seat = scene.boxes[box].home().minus(scene.boxes[frame].home())
+      changed.boxes[box].seat = Point {
+        x: plan.x.position(box) - plan.x.position(frame),
+        y: plan.y.position(box) - plan.y.position(frame),
+      }
     }
   }
 
   changed
 }
 
-// Adds a group's seats to a stretchy plan, and keeps the `fixed` frames at their sizes. Returns
-// none if that isn't possible.
-fn with_seats(scene: Scene, take plan: Plan, frame: Size, group: [Size], fixed: [Size]) -> Plan? {
-  homes = scene.homes()
+// Adds a group's seats to a stretchy plan, and keeps the `fixed` frames at their sizes. On an axis
+// where the rules force a change on the group, it's seated as they leave it, so that a push does no
+// more. Returns none if that would spoil the group, or if a fixed frame has to grow.
+fn with_seats(
+  scene: Scene,
+  take plan: Plan,
+  columns: [Columns],
+  frame: Size,
+  group: [Size],
+  fixed: [Size],
+) -> Plan? {
+  var is_changed = false
   for axis in Axis.all {
     caps = fixed.map(box => at_most(scene, box, scene.boxes[box].length(axis)))
-    seats = group.flat_map(box => tie(frame, box, homes[box].minus(homes[frame]).on(axis)))
-    if not plan.try_add_all(axis, caps + seats) { return none }
+    if not plan.try_add_all(axis, caps) { return none }
+
+    unseated = copy plan.on(axis)
+    if plan.try_add_all(axis, seats(frame, group, box => scene.boxes[box].start(axis))) { continue }
+    plan.on(axis) = unseated
+    if not plan.try_add_all(axis, seats(frame, group, box => unseated.position(box))) {
+      panic("a plan allows the places that it has")
+    }
+
+    is_changed = true
   }
 
-  plan
+  if is_changed and is_spoiled(scene, plan, columns, frame) { none } else { plan }
 }
 
-fn tie(frame: Size, box: Size, distance: Int) -> List<Separation> {
-  [
-    Separation { before: frame, after: box, distance },
-    Separation { before: box, after: frame, distance: -distance },
-  ]
+// Ties each box of a group to its frame, as far from it as some places have them.
+fn seats(frame: Size, group: [Size], place_of: fn(Size) -> Int) -> List<Separation> {
+  var found = List<Separation>()
+  for box in group {
+    distance = place_of(box) - place_of(frame)
+    found.push(Separation { before: frame, after: box, distance })
+    found.push(Separation { before: box, after: frame, distance: -distance })
+  }
+
+  found
+}
+
+// Whether a stretchy plan has a clash in a frame's group, or has broken up its columns.
+fn is_spoiled(scene: Scene, plan: Plan, columns: [Columns], frame: Size) -> Bool {
+  (sized, corners) = (scene.resized(sizes_in(scene, plan)), plan.positions())
+  positions = corners[..scene.boxes.size]
+  sweep.clashes(sized, positions).any(clash => scene.shared_frame(clash) == frame)
+    or breaks_columns(sized, columns.filter(each => each.frame == frame), scene.homes(), positions)
 }

@@ -272,3 +272,47 @@ test "a frame that has to grow to be lined up still takes its group along" {
     [Alignment { edge: :top, boxes: [0, 3] }, Alignment { edge: :bottom, boxes: [0, 3] }],
   )
 }
+
+// The first two notes each go 10 to be level, and the push adds 30 for all three.
+test "notes that have to be lined up with each other are carried from there" {
+  expect_changes(
+    pair(80) + [note(0, 30, 220, 50, 40), pinned(rect(0, 0, 300, 100))],
+    [
+      (0, (0, 110, 300, 200)),
+      (1, (30, 170, 100, 60)),
+      (2, (160, 170, 100, 60)),
+      (3, (30, 250, 50, 40)),
+    ],
+    [Alignment { edge: :top, boxes: [1, 2] }],
+  )
+}
+
+test "if that makes them clash, they're parted like any other group" {
+  expect_changes(
+    pair(80) + [note(0, 30, 200, 100, 40), pinned(rect(0, 0, 300, 100))],
+    [
+      (0, (0, 110, 300, 200)),
+      (1, (30, 137, 100, 60)),
+      (2, (160, 137, 100, 60)),
+      (3, (30, 207, 100, 40)),
+    ],
+    [Alignment { edge: :top, boxes: [1, 2] }],
+  )
+}
+
+// Lining up alone would take the first card past the second, and make no clash.
+test "a column keeps its order, though a card is lined up and its frame is pushed" {
+  boxes = [
+    frame(:height, 0, 0, 300, 600),
+    note(0, 10, 10, 100, 60),
+    note(0, 10, 80, 100, 60),
+    Rect { ..note(0, 150, 300, 100, 60), weight: 1_000_000 },
+    pinned(rect(-100, -5000, 110, 10_000)),
+  ]
+
+  expect_changes(
+    boxes,
+    [(0, (20, 0, 300, 600)), (1, (30, 300, 100, 60)), (2, (30, 370, 100, 60))],
+    [Alignment { edge: :top, boxes: [1, 3] }],
+  )
+}
