@@ -13,15 +13,15 @@ import ./sweep
 import ./tidy { pulled_frames, slipped_frames, tidy_frames }
 
 internal fn place_seated(scene: Scene) -> Placement fails Problem {
-  tidy = tidy_frames(scene)
+  var tidy = tidy_frames(scene)
   if tidy.is_empty() { return place(scene) }
 
   // A box may go alone to meet its own alignment. So a group that one can pull on is only seated
   // once a try has shown that its frame moves without it.
-  var wanted = tidy.difference(pulled_frames(scene)), stiff = Set<Size>()
-  (stretchy, ties) = (stretchy_plan(scene), Ties.new(scene))
+  (stretchy, ties, pulled) = (stretchy_plan(scene), Ties.new(scene), pulled_frames(scene))
+  var wanted = tidy.difference(pulled), stiff = Set<Size>()
 
-  // Each pass but the last makes some frame stiff or wanted, so this ends.
+  // Each pass but the last makes some frame stiff or wanted, or gives up on it, so this ends.
   loop {
     frames = tidy.keys().filter(frame => {
       wanted.has(frame) or scene.frames_around(frame).any(outer => wanted.has(outer))
@@ -37,10 +37,27 @@ internal fn place_seated(scene: Scene) -> Placement fails Problem {
       continue
     }
 
+    idle = Set.of(frames.filter(frame => has_idle_seat(ties, pulled, placed, frame)))
+    if not idle.is_empty() {
+      tidy = tidy.difference(idle)
+      continue
+    }
+
     slipped = slipped_frames(scene, tidy, placed.positions)
     if wanted.has_all(slipped) { return placed }
     wanted.add_all(slipped)
   }
+}
+
+// Whether a frame has stayed at home, and a box of its group is off its own just for its seat. That
+// seat was made for a move that the frame was then kept from.
+fn has_idle_seat(ties: Ties, pulled: Set<Size>, placed: Placement, frame: Size) -> Bool {
+  scene = placed.scene
+  placed.positions[frame] == scene.boxes[frame].home() and ties.contents[frame].any(box => {
+    scene.boxes[box].seat is not none and not pulled.has(box) and Axis.all.any(axis => {
+      placed.shift(box).on(axis) != 0 and not ties.are_aligned(scene, box, box, axis)
+    })
+  })
 }
 
 // Returns the scene with seats for the groups of those frames whose rules allow it, innermost

@@ -136,7 +136,7 @@ fn ragged_board(edit rng: random.Rng) -> Scene {
   scene
 }
 
-test "frames that are lined up or brought in take their groups along, if they all can" (seed: u32) {
+fn expect_carried_if_possible(seed: u32) {
   var rng = random.new(seed)
   scene = ragged_board(edit rng)
   layout = separate(scene) catch :cannot_align(_) | :cannot_fit(_) {
@@ -148,4 +148,13 @@ test "frames that are lined up or brought in take their groups along, if they al
   plain.expect_settled(scene, layout)
   fixed = Scene { ..scene, boxes: scene.boxes.map(box => plain.growing(:fixed, box)) }
   if plain.can_keep_rules(fixed, plain.tidy_frames(scene)) { expect_carried(scene, layout) }
+}
+
+test "frames that are lined up or brought in take their groups along, if they all can" (seed: u32) {
+  expect_carried_if_possible(seed)
+}
+
+// Each has a frame that would move to be lined up, but that stays at home after all.
+test "a note isn't carried anywhere by a frame that doesn't move" {
+  expect_carried_if_possible(each(1811, 2523, 6144))
 }
