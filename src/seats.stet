@@ -27,7 +27,7 @@ internal fn place_seated(scene: Scene) -> Placement fails Problem {
       wanted.has(frame) or scene.frames_around(frame).any(outer => wanted.has(outer))
     })
 
-    placed = place(seated(scene, stretchy, ties, frames, stiff))
+    placed = place(seated(scene, copy stretchy, ties, frames, stiff))
 
     // A frame that seats hold back may grow where it should have moved, and is then not snug.
     slack = slack_frames(scene, placed)
@@ -68,7 +68,7 @@ fn seated(scene: Scene, take plan: Plan, ties: Ties, frames: [Size], stiff: Set<
   for frame in frames.sorted_by(each => -scene.level(each)) {
     group = ties.contents[frame]
     fixed = (group + [frame]).filter(box => stiff.has(box))
-    plan = with_seats(scene, copy plan, columns, frame, group, fixed) else continue
+    plan = with_seats(scene, plan, columns, frame, group, fixed) else continue
     for box in fixed { changed.boxes[box].growth = :fixed }
     for box in group {
       changed.boxes[box].seat = Point {
@@ -86,28 +86,26 @@ fn seated(scene: Scene, take plan: Plan, ties: Ties, frames: [Size], stiff: Set<
 // more. Returns none if that would spoil the group, or if a fixed frame has to grow.
 fn with_seats(
   scene: Scene,
-  take plan: Plan,
+  plan: Plan,
   columns: [Columns],
   frame: Size,
   group: [Size],
   fixed: [Size],
 ) -> Plan? {
-  var is_changed = false
+  var tried = copy plan, is_changed = false
   for axis in Axis.all {
     caps = fixed.map(box => at_most(scene, box, scene.boxes[box].length(axis)))
-    if not plan.try_add_all(axis, caps) { return none }
+    as_given = seats(frame, group, box => scene.boxes[box].start(axis))
+    if tried.try_add_all(axis, caps + as_given) { continue }
 
-    unseated = copy plan.on(axis)
-    if plan.try_add_all(axis, seats(frame, group, box => scene.boxes[box].start(axis))) { continue }
-    plan.on(axis) = unseated
-    if not plan.try_add_all(axis, seats(frame, group, box => unseated.position(box))) {
-      panic("a plan allows the places that it has")
-    }
-
+    tried.on(axis) = plan.on(axis)
+    if not tried.try_add_all(axis, caps) { return none }
+    as_left = seats(frame, group, box => tried.on(axis).position(box))
+    if not tried.try_add_all(axis, as_left) { panic("a plan allows the places that it has") }
     is_changed = true
   }
 
-  if is_changed and is_spoiled(scene, plan, columns, frame) { none } else { plan }
+  if is_changed and is_spoiled(scene, tried, columns, frame) { none } else { tried }
 }
 
 // Ties each box of a group to its frame, as far from it as some places have them.

@@ -90,6 +90,35 @@ fn long_list() -> Scene {
   Scene { boxes: cards + [list], gap: 10 }
 }
 
+// A frame with a square of tidy notes, which a pin pushes down by 30. The first note may be aligned
+// with a box outside.
+fn is_carried(name: Str, side: Size, is_aligned: Bool) -> Bool {
+  var scene = Scene {
+    boxes: [
+      Rect { x: 0, y: -100, width: side * 120, height: 120, is_pinned: true },
+      Rect { x: 0, y: 0, width: side * 120, height: side * 80 + 50 },
+      Rect { x: -500, y: 50, width: 50, height: 50 },
+    ],
+    gap: 10,
+    alignments: if is_aligned { [Alignment { edge: :top, boxes: [2, 3] }] } else { [] },
+  }
+
+  for cell in 0..side * side {
+    (x, y) = (cell % side * 120, 50 + cell / side * 80)
+    scene.boxes.push(Rect { x, y, width: 100, height: 60, frame: 1 })
+  }
+
+  start = Clock.monotonic()
+  layout = nudge.separate(scene)
+  Console.print("{name}: {layout.unresolved.size} unresolved, in {Clock.monotonic() - start}")
+  for index, box in scene.boxes {
+    at = layout.positions[index]
+    if box.frame is not none and (at.x != box.x or at.y != box.y + 30) { return false }
+  }
+
+  layout.unresolved.is_empty()
+}
+
 // The largest numbers that the types allow.
 fn giants() -> Scene {
   most = 1_000_000_000
@@ -124,6 +153,8 @@ fn main() -> u8 {
     is_resolved("100 growing frames of 9", growing_frames(), 1s),
     is_walled_in_soundly(),
     is_resolved("a growing list of 3,000", long_list()),
+    is_carried("a frame that carries 100,000 notes", 317, false),
+    is_carried("one that carries 10,000, of which one is aligned", 100, true),
   ]
 
   if results.has(false) { 1 } else { 0 }
