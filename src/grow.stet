@@ -31,6 +31,7 @@ pub fn place(scene: Scene) -> Placement fails Problem {
   ties = Ties.new(scene)
   var held = find_columns(scene, ties), fences = Fences.new(scene, stretchy)
   var placed = grow(scene, stretchy, ties, edit fences, edit held)
+  var last_others = copy held, freed = copy placed
 
   // Each pass but the last anchors some group or gives up on it, so this ends.
   loop {
@@ -43,7 +44,11 @@ pub fn place(scene: Scene) -> Placement fails Problem {
     found = troubles(placed)
     var others = held.filter(group => group.blame(scene, ties, placed, found) == 0)
     if others == held { return placed }
-    freed = grow(scene, stretchy, ties, edit fences, edit others)
+    if others != last_others {
+      freed = grow(scene, stretchy, ties, edit fences, edit others)
+      last_others = others
+    }
+
     left = troubles(freed)
     blameless = held.filter(group => {
       group.blame(scene, ties, placed, left) >= group.blame(scene, ties, placed, found)
