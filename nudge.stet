@@ -9,6 +9,7 @@ import ./src/rules {
 }
 import ./src/scene as model
 import ./src/sweep
+import ./src/tidy { are_carried }
 
 pub type Coordinate = model.Coordinate
 pub type Length = model.Length
@@ -65,6 +66,10 @@ pub fn separate(scene: Scene) -> Layout fails Problem {
   claim if succeeds {
     is_snug(given, given.resized(result.sizes), result.positions)
   }
+
+  // In a scene that starts in line, only a push moves a frame. One that has moved has carried its
+  // tidy group.
+  claim if succeeds and rules_hold(given, given.homes()) { are_carried(given, result.positions) }
 
   // A scene with nothing wrong in it comes back unchanged.
   claim if given.is_well_formed()

@@ -34,6 +34,8 @@ internal fn Fold.new(given: Scene, tidy: Set<Size>) -> Fold {
 
 // Turns an answer for the folded scene into one for the given scene.
 internal fn Fold.unfolded(self, given: Scene, placed: Placement) -> Placement {
+  claim result.scene.is_resized_from(given) and result.positions.size == given.boxes.size
+
   (given_sizes, new_sizes) = (given.sizes(), placed.scene.sizes())
   sizes = List.filled_by(given.boxes.size, box => {
     if @is_folded[box] { given_sizes[box] } else { new_sizes[@stand_ins[box]] }

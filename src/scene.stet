@@ -201,10 +201,17 @@ internal fn Scene.level(self, box: Size) -> Int {
 
 // The frames themselves, from the innermost out.
 internal fn Scene.frames_around(self, box: Size) -> List<Size> {
+  claim every frame: Size { result.has(frame) == @is_within(box, frame, @boxes.size) }
+
   var frames = List<Size>(), outer = box
-  while @boxes[outer].frame is some(frame) {
-    frames.push(frame)
-    outer = frame
+  for level in 0..@boxes.size {
+    invariant every frame: Size {
+      @is_within(box, frame, @boxes.size)
+        == (frames.has(frame) or @is_within(outer, frame, @boxes.size - level))
+    }
+
+    outer = @boxes[outer].frame else break
+    frames.push(outer)
   }
 
   frames

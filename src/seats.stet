@@ -13,6 +13,8 @@ import ./sweep
 import ./tidy { pulled_frames, slipped_frames, tidy_frames }
 
 internal fn place_seated(scene: Scene) -> Placement fails Problem {
+  proved require scene.is_well_formed()
+
   var tidy = tidy_frames(scene)
   if tidy.is_empty() { return place(scene) }
 
@@ -27,7 +29,9 @@ internal fn place_seated(scene: Scene) -> Placement fails Problem {
       wanted.has(frame) or scene.frames_around(frame).any(outer => wanted.has(outer))
     })
 
-    placed = place(seated(scene, copy stretchy, ties, frames, stiff))
+    tried = seated(scene, copy stretchy, ties, frames, stiff)
+    tried.check_indexes()
+    placed = place(tried)
 
     // A frame that seats hold back may grow where it should have moved, and is then not snug.
     slack = slack_frames(scene, placed)
@@ -63,12 +67,14 @@ fn has_idle_seat(ties: Ties, pulled: Set<Size>, placed: Placement, frame: Size) 
 // Returns the scene with seats for the groups of those frames whose rules allow it, innermost
 // first. A `stiff` frame that has a seat, or whose group does, may no longer grow.
 fn seated(scene: Scene, take plan: Plan, ties: Ties, frames: [Size], stiff: Set<Size>) -> Scene {
+  proved require plan.is_solved()
+
   columns = find_columns(scene, ties)
   var changed = copy scene
   for frame in frames.sorted_by(each => -scene.level(each)) {
     group = ties.contents[frame]
     fixed = (group + [frame]).filter(box => stiff.has(box))
-    plan = with_seats(scene, plan, columns, frame, group, fixed) else continue
+    if not add_seats(scene, edit plan, columns, frame, group, fixed) { continue }
     for box in fixed { changed.boxes[box].growth = :fixed }
     for box in group {
       changed.boxes[box].seat = Point {
@@ -83,15 +89,18 @@ fn seated(scene: Scene, take plan: Plan, ties: Ties, frames: [Size], stiff: Set<
 
 // Adds a group's seats to a stretchy plan, and keeps the `fixed` frames at their sizes. On an axis
 // where the rules force a change on the group, it's seated as they leave it, so that a push does no
-// more. Returns none if that would spoil the group, or if a fixed frame has to grow.
-fn with_seats(
+// more. Returns false if that would spoil the group, or if a fixed frame has to grow.
+fn add_seats(
   scene: Scene,
-  plan: Plan,
+  edit plan: Plan,
   columns: [Columns],
   frame: Size,
   group: [Size],
   fixed: [Size],
-) -> Plan? {
+) -> Bool {
+  proved require plan.is_solved()
+  claim plan.is_solved()
+
   var tried = copy plan, is_changed = false
   for axis in Axis.all {
     caps = fixed.map(box => at_most(scene, box, scene.boxes[box].length(axis)))
@@ -99,13 +108,15 @@ fn with_seats(
     if tried.try_add_all(axis, caps + as_given) { continue }
 
     tried.on(axis) = plan.on(axis)
-    if not tried.try_add_all(axis, caps) { return none }
+    if not tried.try_add_all(axis, caps) { return false }
     as_left = seats(frame, group, box => tried.on(axis).position(box))
     if not tried.try_add_all(axis, as_left) { panic("a plan allows the places that it has") }
     is_changed = true
   }
 
-  if is_changed and is_spoiled(scene, tried, columns, frame) { none } else { tried }
+  if is_changed and is_spoiled(scene, tried, columns, frame) { return false }
+  plan = tried
+  true
 }
 
 // Ties each box of a group to its frame, as far from it as some places have them.
