@@ -8,7 +8,7 @@ import ./plan { Plan }
 import ./scene { Axis, Placement, Point, Problem, Scene }
 import ./snug { slack_frames }
 import ./solver { Separation }
-import ./stretch { at_most, sizes_in, stretchy_plan }
+import ./stretch { at_most, cap, sizes_in, smallest, stretchy_plan }
 import ./sweep
 import ./tidy { pulled_frames, slipped_frames, tidy_frames }
 
@@ -18,9 +18,14 @@ internal fn place_seated(scene: Scene) -> Placement fails Problem {
   var tidy = tidy_frames(scene)
   if tidy.is_empty() { return place(scene) }
 
+  // Seats mustn't call for any growth that the rules don't.
+  var start = stretchy_plan(scene)
+  least = smallest(scene, copy start)
+  for axis in Axis.all { cap(least, edit start, axis) }
+
   // A box may go alone to meet its own alignment. So a group that one can pull on is only seated
   // once a try has shown that its frame moves without it.
-  (stretchy, ties, pulled) = (stretchy_plan(scene), Ties.new(scene), pulled_frames(scene))
+  (ties, pulled) = (Ties.new(scene), pulled_frames(scene))
   var wanted = tidy.difference(pulled), stiff = Set<Size>()
 
   // Each pass but the last makes some frame stiff or wanted, or gives up on it, so this ends.
@@ -29,7 +34,7 @@ internal fn place_seated(scene: Scene) -> Placement fails Problem {
       wanted.has(frame) or scene.frames_around(frame).any(outer => wanted.has(outer))
     })
 
-    tried = seated(scene, copy stretchy, ties, frames, stiff)
+    tried = seated(scene, copy start, ties, frames, stiff)
     tried.check_indexes()
     placed = place(tried)
 

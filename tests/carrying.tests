@@ -316,3 +316,9 @@ test "a column keeps its order, though a card is lined up and its frame is pushe
     [Alignment { edge: :top, boxes: [1, 3] }],
   )
 }
+
+test "an outer frame doesn't grow to spare a frame from being brought in without its group" {
+  var boxes = with_a_pin(80) + [pinned(frame(:height, -10, 0, 400, 270))]
+  boxes[0].frame = 3
+  expect_changes(boxes, [(0, (0, 60, 300, 200))])
+}
