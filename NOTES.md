@@ -45,11 +45,12 @@ All of them go by the sizes in the answer.
 - If pins, alignments, frames and padding contradict each other, the call fails and names a box. No
   rule is bent.
 - A frame that can't grow enough may leave a clash that could have been avoided, once a search of up
-  to 24 boxes and 2,000 failed tries has found no way. The clash is listed.
+  to 24 boxes and 2,000 failed tries has found no way. The clash is listed. So is one that a frame
+  could only have avoided by leaving its tidy group behind.
 - The order of two boxes comes before a heavy box's place. The heavy box gets its place back only if
   the light ones can step into free spots.
 - No size of scene has to be quick, except that 100 growing frames of nine notes that lie side by
-  side take under a second.
+  side take under a second. If their notes are aligned from frame to frame, it can be a little over.
 - Padding and growth mean nothing on a box that holds no other.
 - A frame doesn't grow if it's enough to push its boxes apart in their order, bring a stray one in,
   or move the frame. Otherwise it grows, rather than have its group shuffled, and only by what's
@@ -86,7 +87,10 @@ All of them go by the sizes in the answer.
   only if a wall pushes it.
 - Carried boxes count by their weights, so a frame and its tidy group give way like one box.
 - A frame that's lined up, or brought inside its outer frame, takes its tidy group along unless that
-  would break rule 3, 4, 5, 8 or 9.
+  would break rule 3, 4, 5, 8 or 9, or take growth that those rules don't call for.
+- If a pin or an alignment has to change a tidy group, rules 3 to 5 outrank rule 12, and a push carries
+  the group as they leave it. If that change makes its boxes clash or breaks up its columns, the group
+  is treated as untidy.
 - A box that belongs to a frame and starts outside it is brought in, or the frame comes to it.
 - Except under rule 11, two boxes that clash are parted in the order of their centers. They change
   sides only if there's no other way, if that saves much of a heavier box's move, or of a long move

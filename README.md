@@ -2,7 +2,7 @@
 
 A Stet package that removes overlaps among rectangles, such as notes on a whiteboard or nodes in a
 diagram, with small movements. Pinned boxes stay still, aligned ones stay aligned, and groups stay
-inside their frames, which can have padding and can grow to fit them.
+inside their frames, which can have padding, grow to fit them and take them along.
 
 Add it to your project with `stet add PATH/TO/THIS/FOLDER boards/nudge`, and then:
 
@@ -115,9 +115,34 @@ The rule has limits:
 - Whether there's a way is found by trying, so one can be missed where a frame is hemmed in. If
   several frames compete for room, all that have grown above or below a clash may lose their columns
   to resolve it, though fewer might have done.
-- A frame that's pushed sideways pushes its boxes along. Each column stays stacked and in order, but
-  its boxes may no longer have the same x.
+- A frame that's pushed sideways pushes its boxes along. A tidy column stays straight. Any other stays
+  stacked and in order, but its boxes may no longer have the same x.
 - With a gap of 0, a box that has no width isn't held in its column's order.
+
+## Frames carry tidy groups
+
+A group is **tidy** if its boxes have the gap from one another and lie inside their frame's padding,
+and any groups inside it are tidy too. This goes by the scene as you gave it. A stranger that lies
+over the frame or its boxes doesn't make the group untidy.
+
+- **When a frame gives way, its tidy group moves with it** by the same amount, at every depth. That's
+  so even if a box's old place is still free.
+- **The carried boxes' moves count by their weights.** A frame of weight 1 with two notes of weight 1
+  gives way like one box of weight 3.
+- **A frame that's lined up, or brought inside its outer frame, takes a tidy group along too,** if it
+  can. It can't if that would break a pin, an alignment or padding, or take growth that they don't
+  call for.
+- **A group that isn't tidy stays behind** until its frame's walls push it.
+
+Pins and alignments still come first:
+- A pinned note holds its tidy frame still against any push, and a note that's aligned with a pinned
+  box does so on that axis. The other box gives way, or else the clash is listed.
+- While a frame stays where it is, a note goes alone to meet its own alignment, and the notes of a
+  pinned frame step aside from a stranger that can't give way.
+- If a pin or an alignment has to change a tidy group, as when two of its notes start out of line, a
+  push carries the group as that leaves it. If the change makes its boxes clash or breaks up its
+  columns, the group is treated as untidy. Where two groups can't both be kept as they are, only
+  one may be.
 
 ## How it works
 
@@ -138,9 +163,13 @@ Columns are parted before anything else, and no later pass may break them up. If
 inner frame's notes pull a box sideways, it starts over with that group held at its x. If a clash is
 left in or near columns, it tries without them, and gives them up if that resolves it.
 
+Before all that, a tidy group is folded into its frame, which then moves as one heavy box. If the
+group has a part in a pin or an alignment, its boxes are tied to their places in the frame instead.
+Where a box's own alignment could pull it, that's only done once a try has shown that the frame moves.
+
 **A crowded frame that can't grow enough can be left with a clash that a better packing would
 avoid.** The last search gives up on a clash that involves more than 24 boxes, counting their frames
-and all that's aligned with them, or after 2,000 failed tries. It isn't made among notes that have
+and all that's aligned or tied to them, or after 2,000 failed tries. It isn't made among notes that have
 more area than their frame. The clash is listed in `unresolved`. test/packing.stet measures how
 often, for notes of mixed sizes in a 400 by 300 frame with a gap of 8. Of about 1,000 frames that are
 known to have a layout, it missed:
@@ -168,11 +197,14 @@ Expect a large group to run out of room sooner if it has pinned, aligned or long
 | A table of 1,000 aligned cells that have grown | 0.2 s, or 6 s with 30 pins in its way |
 | An aligned row of 400 among 3,600 notes, a tenth of them pinned | 7 s |
 | 100 growing frames of nine notes, side by side | 0.1 s, or 0.2 to 0.9 s if they're pinned, aligned or very crowded |
+| The same with notes aligned from frame to frame | 0.4 to 1.3 s |
 | The same in one stack | 1 to 2 s |
-| The same in a frame that's too small for them | 0.5 to 6 s |
+| The same in a frame that's too small for them | 0.5 to 17 s |
 | 900 growing frames of nine notes | 18 s |
 | 700 notes that make one frame grow | 4 s, or under 0.3 s if they stand in columns |
 | A growing list of 3,000 cards | 2 s |
+| A frame that carries 100,000 notes | 0.2 s |
+| One that carries 10,000, if a note is aligned or the frame may grow to an alignment | 2 s |
 | 100 growing frames, each inside the last | 3 s |
 
 When many boxes push on each other, the time grows at least with the square of their number. A call
@@ -197,6 +229,13 @@ nudge.stet.
   could give it the gap.
 - A scene that has no clashes, and already keeps its alignments, frames and padding, keeps its
   positions and sizes.
+- In a scene that starts with its alignments in line and every box inside its frame's padding, a
+  frame that has moved has carried its tidy group, at every depth.
+
+If a frame that isn't pinned has a tidy group, the rules above for pins, alignments, padding, sizes,
+snugness and carrying are checked on every call, which panics rather than break one. It's proved that
+those checks are right, and that such groups are all found. In any other scene, it's proved that the
+stages for carrying leave the answer alone.
 
 `clashes` lists exactly the pairs that lack the gap, in order and once each, and refuses only a wrong
 index. It's also proved to end and never to panic, unless memory runs out.
@@ -207,17 +246,21 @@ The proofs take the word of Stet's own libraries for what their sorts, sets and 
 - That `separate` ends, and doesn't panic. Its indexes and sums are guarded at run time. Its solver
   works out forces in floats, and panics if it finds that its separations contradict each other. The
   last search and taking back growth panic if a move fails its check, and so does growing a frame to
-  sizes that can't keep the rules. No tested scene has done any of that, including ones that mix the
-  largest numbers with the smallest.
+  sizes that can't keep the rules. Carrying panics if it can't place a scene whose rules can hold. No
+  tested scene has done any of that, including ones that mix the largest numbers with the smallest.
 - That clashes get resolved in a scene that has any frame. A loose box outside the frames gets clear,
-  up to eight boxes that have a layout are given one, and more are within the limits above. With no
-  pins or alignments, no clash is left if all the frames may grow in height, or all in width.
+  up to eight boxes are given a layout if they have one that keeps their tidy groups as they are, and
+  more are within the limits above. With no pins or alignments, no clash is left if all the frames may
+  grow in height, or all in width.
 - When a frame grows, and by how much: that room comes first, and that growing to part a group makes
   no clash outside it.
 - The rule for columns and rows. Drawn groups are compared with a plain model of their order, their
   frame's size and their best positions. What happens when something is in the way has only examples.
+- That carried boxes count by their weights, and that a frame that's lined up or brought in takes its
+  group along. Drawn boards are compared with ones that have a single box for each frame, and with a
+  plain model of when all groups can be carried. What happens when they can't has only examples.
 - That movement is small. Each axis gets the best whole positions for its separations, a heavy box
   gives way less and gets its home back from a light one that can step aside, a trapped box takes its
-  cheapest jump, no box could go home or step toward it along an axis unless its column holds it, a
-  crowded row keeps its order, and a stack stays compact.
+  cheapest jump, no box could go home or step toward it along an axis unless its column or its tidy
+  group holds it, a crowded row keeps its order, and a stack stays compact.
 - Which box a refusal names, when several are involved.
