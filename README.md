@@ -218,8 +218,7 @@ nudge.stet.
   sizes that fit in an Int could keep the pins, alignments, frames and padding. Those scenes it always
   refuses, and it names a box of the right kind, such as one that has a frame for `:cannot_fit`.
 - Pinned boxes haven't moved, aligned boxes have exactly the same coordinate, and groups are inside
-  their frames' padding. Most stages are proved to keep that. Putting a box straight back home, the
-  last search in frames and taking back growth have each of their moves checked instead.
+  their frames' padding.
 - No box has shrunk. Only a frame has grown, on an axis that it allows and isn't centered on.
 - A frame that has grown is snug. Neither edge on that axis could be drawn in, alone or along with
   other frames' edges, without breaking padding, a pin or an alignment.
@@ -229,13 +228,20 @@ nudge.stet.
   could give it the gap.
 - A scene that has no clashes, and already keeps its alignments, frames and padding, keeps its
   positions and sizes.
-- In a scene that starts with its alignments in line and every box inside its frame's padding, a
-  frame that has moved has carried its tidy group, at every depth.
+- A frame that has moved has carried its tidy group, at every depth. That's proved only if the whole
+  scene starts with its alignments in line and every box inside its frame's padding. If even one note
+  sticks out of another frame, it's only tested.
+- Carrying makes no difference to a scene in which no unpinned frame has a tidy group.
 
-If a frame that isn't pinned has a tidy group, the rules above for pins, alignments, padding, sizes,
-snugness and carrying are checked on every call, which panics rather than break one. It's proved that
-those checks are right, and that such groups are all found. In any other scene, it's proved that the
-stages for carrying leave the answer alone.
+Some of these hold because the call checks its own work, and the check is what's proved. Where an
+unpinned frame has a tidy group, the rules for pins, alignments, padding, sizes, snugness and carrying
+are checked on every call, which panics rather than break one. In other scenes, a few kinds of move
+are checked against the pins, alignments and padding, and the rest are proved to keep them.
+
+**With frames, nothing proves that the answer is better than the scene that you gave.** Its clashes
+are all listed, but it can have more than you began with, and notes that were apart can end up on top
+of one another. That happens when a frame is too full, or a pinned box lies over a pinned frame. Nor
+is it proved that a tidy group stays as it is while its frame stays still. REVIEWS.md has examples.
 
 `clashes` lists exactly the pairs that lack the gap, in order and once each, and refuses only a wrong
 index. It's also proved to end and never to panic, unless memory runs out.
@@ -249,9 +255,9 @@ The proofs take the word of Stet's own libraries for what their sorts, sets and 
   sizes that can't keep the rules. Carrying panics if it can't place a scene whose rules can hold. No
   tested scene has done any of that, including ones that mix the largest numbers with the smallest.
 - That clashes get resolved in a scene that has any frame. A loose box outside the frames gets clear,
-  up to eight boxes are given a layout if they have one that keeps their tidy groups as they are, and
-  more are within the limits above. With no pins or alignments, no clash is left if all the frames may
-  grow in height, or all in width.
+  up to eight boxes are given a layout if they have one that keeps their sizes and tidy groups as they
+  are, and more are within the limits above. With no pins or alignments, no clash is left if all the
+  frames may grow in height, or all in width.
 - When a frame grows, and by how much: that room comes first, and that growing to part a group makes
   no clash outside it.
 - The rule for columns and rows. Drawn groups are compared with a plain model of their order, their
