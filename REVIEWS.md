@@ -76,3 +76,52 @@ README.md or NOTES.md allows each of these, or leaves it open. I tried them, and
   100 frames took 7 s, 200 took 23 s (5 s before carrying), and 300 took 82 s. With no alignments, 100
   took 2 ms. A stack of 1,000 frames of three notes, aligned down the stack and pushed by the first,
   hadn't finished after 100 s.
+
+## 2027-01-07, second review, at 1fbfa31
+
+The code hasn't changed since the review above, so its bugs and gaps are still open. I looked where
+it hadn't: at tables, trees and grids with no frame, at lists whose cards are aligned in rows, and at
+scenes built from a known answer. I also changed one thing in a scene and compared the answers, by
+adding a pin or far-off boxes, forbidding growth, shifting to the limit, scaling the sizes or weights,
+and feeding an answer back in. None of over 300,000 drawn scenes panicked or hung. The slowest of
+30,000 boards of up to a dozen full frames took 17 s. Both of README.md's examples give what it says,
+from a project that added the package. Boxes are written as above.
+
+### Bugs
+
+**4. A list's cards are left overlapping, if they're aligned in rows with those of a tidy list.**
+
+- Input: a frame (0, 0, 220, 400) holds (10, 10, 200, 100) and (10, 80, 200, 60). A frame
+  (230, 0, 220, 400) holds (240, 10, 200, 60) and (240, 80, 200, 60). Both may grow in height. Boxes 1
+  and 4 share a top, and so do 2 and 5. Nothing is pinned, and the one clash is (1, 2).
+- Right answer: no clash. Boxes 2 and 5 can go down to y = 120, with all else left as it is. Rule 11
+  asks for the column to be parted, since the alignments leave a way. Rule 12 isn't in the way, since
+  no frame has to move, and README.md says that "while a frame stays where it is, a note goes alone to
+  meet its own alignment". The program gives just that answer if either frame is pinned.
+- What it did: nothing moves, and (1, 2) is listed, though both lists are more than half empty.
+- With room beside the cards, it breaks up the column instead, against rule 11. Make the first frame
+  500 wide, and put the second and its cards 280 further right. The first frame goes to (-70, 0), box
+  1 to (-60, 10) and box 2 to (150, 80), beside it.
+- It's common. I drew 3,511 boards of 2 to 6 such lists with 2 to 8 rows, in which some cards had
+  grown into a clash, and 1,320 came back with a clash. None did with the lists pinned, or with the
+  code from before carrying (0893d31).
+- The boxes that clash needn't be in a frame. (0, 10, 100, 100) and (0, 80, 100, 60) share a left, and
+  each shares a top with a card of the second list above. Their clash is listed too.
+
+### For the owner to decide
+
+README.md or NOTES.md allows each of these, or leaves it open.
+- **A grid whose notes all grow is scrambled, and moves further than if it were kept.** There are no
+  frames or pins. Take the notes (110i, 70j, 120, 80), for j and then i from 0 to 7. Spreading the grid
+  evenly moves no note more than 70 on an axis. In the answer 23 go further, one by 195, and the sum of
+  squares is 1.8 times as large. The note from (220, 140) ends at (185, -26), higher than the one from
+  (220, 70), which ends at (55, 40). Asking for a gap of 12 in a 32 by 32 grid that has 10 moves a note
+  by 217, where 31 would do. README.md's worst case is four times as far, and next to pins.
+- **A tall cell swaps two rows of an aligned table.** The cells are (0, 0, 100, 201), (110, 0, 100, 60),
+  (0, 70, 100, 60) and (110, 70, 100, 60). Each row shares a top, and each column a left. The first row
+  goes to y = 70 and the second to y = 0, so a heading ends up under its data. At a height of 200 the
+  order is kept. That follows from parting by centers, but the rows are declared by their tops.
+- **Boxes far away change how a group is laid out, and how much its frame grows.** A frame
+  (140, 160, 120, 140) may grow in width, and holds (150, 210, 70, 60), (180, 230, 70, 40) and
+  (180, 200, 30, 50). It grows to 130. Add (5000, 5000, 100, 60) and (5000, 5100, 100, 60), which clash
+  with nothing, and it grows to 170, with its notes arranged another way.
