@@ -1,0 +1,52 @@
+// Groups that can't be wholly parted. The gap and each side's padding are 10.
+
+import nudge { Alignment, Rect, Scene, separate }
+import ./growth { frame, note }
+import ./plain { pinned, rect }
+
+// Expects these boxes to get these shapes, every other to keep its own, and these pairs to be
+// listed. The scene is also tried with x and y swapped.
+pub fn expect_listed(
+  boxes: List<Rect>,
+  changes: List<(Size, (Int, Int, Int, Int))>,
+  pairs: List<(Size, Size)>,
+  alignments: List<Alignment> = [],
+) {
+  var expected = boxes.map(box => (Int(box.x), Int(box.y), Int(box.width), Int(box.height)))
+  for (box, shape) in changes { expected[box] = shape }
+
+  scene = Scene { boxes, gap: 10, alignments }
+  for layout in [separate(scene), plain.turned_layout(separate(plain.turned(scene)))] {
+    expect plain.shapes(layout) == expected
+    expect layout.unresolved.map(clash => (clash.first, clash.second)) == pairs
+    plain.expect_sound(scene, layout)
+  }
+}
+
+// A list of five notes that was full before the second grew to some height.
+fn full_list(height: Int, is_pinned: Bool) -> List<Rect> {
+  [Rect { ..frame(:fixed, 0, 0, 100, 260), is_pinned }]
+    + [10, 60, 110, 160, 210].map(y => note(0, 10, y, 80, if y == 60 { height } else { 40 }))
+}
+
+test "a full list keeps its layout when one note outgrows it" {
+  is_pinned = each(false, true)
+  expect_listed(full_list(110, is_pinned), [], [(2, 3), (2, 4)])
+  expect_listed(full_list(50, is_pinned), [], [(2, 3)])
+}
+
+fn full_grid() -> List<Rect> {
+  [pinned(frame(:fixed, 0, 0, 1110, 710))] + List.filled_by(100, cell => {
+    note(0, 10 + cell / 10 * 110, 10 + cell % 10 * 70, 100, if cell == 11 { 70 } else { 60 })
+  })
+}
+
+test "so does a full grid" { expect_listed(full_grid(), [], [(12, 13)]) }
+
+test "a clash elsewhere on the board is still resolved" {
+  expect_listed(
+    full_grid() + [rect(5000, 0, 100, 60), rect(5080, 0, 100, 60)],
+    [(101, (4985, 0, 100, 60)), (102, (5095, 0, 100, 60))],
+    [(12, 13)],
+  )
+}
