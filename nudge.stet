@@ -2,8 +2,8 @@
 
 pub module
 
-import ./src/carry { place_carrying }
 import ./src/input
+import ./src/retry { place_retrying }
 import ./src/rules {
   can_grow_to_hold, can_hold, is_apt, is_snug, is_unavoidable, keeps_rules, rules_hold,
 }
@@ -89,7 +89,7 @@ pub fn separate(scene: Scene) -> Layout fails Problem {
   }
 
   prove not (board.has_exactly(homes, []) and rules_hold(board, homes))
-  model.Placement { scene: grown, positions } = place_carrying(board)
+  model.Placement { scene: grown, positions } = place_retrying(board)
   Layout { unresolved: sorted_clashes(grown, positions), positions, sizes: grown.sizes() }
 }
 

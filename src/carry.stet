@@ -3,32 +3,34 @@
 import ./fold { Fold }
 import ./grow { is_final, place }
 import ./rules { can_grow_to_hold, can_hold, is_apt, is_resolved, keeps_rules, rules_hold }
-import ./scene { Axis, Placement, Problem, Scene }
+import ./scene { Axis, Placement, Problem, Remedy, Scene }
 import ./seats { place_seated }
 import ./snug { slack_frames }
 import ./tidy { are_carried, is_carrier, slipped_frames, tidy_frames }
 
-pub fn place_carrying(scene: Scene) -> Placement fails Problem {
+pub fn place_carrying(scene: Scene, remedies: [Remedy] = []) -> Placement fails Problem {
   proved require scene.is_well_formed()
   claim if fails problem { not can_grow_to_hold(scene) and is_apt(scene, problem) }
   claim if scene.cannot_grow() { succeeds == can_hold(scene) }
   claim if succeeds { is_final(scene, result) }
-  claim if succeeds and scene.has_no_frames() {
+  claim if succeeds and scene.has_no_frames() and remedies.is_empty() {
     result.scene == scene and is_resolved(scene, result.positions)
   }
 
   claim if succeeds and rules_hold(scene, scene.homes()) { are_carried(scene, result.positions) }
 
   // With no tidy group, carrying makes no difference.
-  claim if succeeds and every frame in 0..scene.boxes.size { not is_carrier(scene, frame) } {
+  claim if succeeds
+      and remedies.is_empty()
+      and every frame in 0..scene.boxes.size { not is_carrier(scene, frame) } {
     result == place(scene)
   }
 
   tidy = tidy_frames(scene)
-  if tidy.is_empty() { return place(scene) }
+  if tidy.is_empty() and remedies.is_empty() { return place(scene) }
 
-  prove is_carrier(scene, tidy.keys()[0])
-  fold = Fold.new(scene, tidy)
+  prove if remedies.is_empty() { is_carrier(scene, tidy.keys()[0]) }
+  fold = Fold.new(scene, tidy, remedies)
   placed = {
     fold.scene.check_indexes()
     place_seated(fold.scene)
@@ -48,7 +50,7 @@ pub fn place_carrying(scene: Scene) -> Placement fails Problem {
   whole
 }
 
-fn is_sound(given: Scene, placed: Placement) -> Bool {
+internal fn is_sound(given: Scene, placed: Placement) -> Bool {
   proved require placed.scene.is_resized_from(given) and placed.positions.size == given.boxes.size
   claim if result { is_final(given, placed) }
 

@@ -1,13 +1,13 @@
 // A frame gives way along with its tidy group, like one box that has all their weight. So most such
 // groups are folded into their frames, and the other stages never see them.
 
-import ./scene { Alignment, Axis, Placement, Rect, Scene }
+import ./scene { Alignment, Axis, Placement, Rect, Remedy, Scene }
 import ./tidy { pulled_frames }
 
 // `stand_ins` has the index in the folded scene of each box, or of the frame that it's folded into.
 internal type Fold { internal readonly scene: Scene, stand_ins: List<Size>, is_folded: List<Bool> }
 
-internal fn Fold.new(given: Scene, tidy: Set<Size>) -> Fold {
+internal fn Fold.new(given: Scene, tidy: Set<Size>, remedies: [Remedy]) -> Fold {
   (count, solid) = (given.boxes.size, solid_frames(given, tidy))
   carriers = List.filled_by(count, box => {
     given.frames_around(box).last_where(frame => solid.has(frame)) else Size(box)
@@ -29,7 +29,20 @@ internal fn Fold.new(given: Scene, tidy: Set<Size>) -> Fold {
   alignments = given.alignments
     .filter(set => not set.boxes.any(box => is_folded[box]))
     .map(set => Alignment { edge: set.edge, boxes: set.boxes.map(box => stand_ins[box]) })
-  Fold { scene: Scene { boxes, gap: given.gap, alignments }, stand_ins, is_folded }
+  scene = Scene {
+    boxes,
+    gap: given.gap,
+    alignments,
+    remedies: remedies.map(remedy => renumbered(remedy, stand_ins)),
+  }
+
+  Fold { scene, stand_ins, is_folded }
+}
+
+fn renumbered(remedy: Remedy, stand_ins: [Size]) -> Remedy {
+  match remedy {
+    :keep_places(frame) => :keep_places(stand_ins[frame])
+  }
 }
 
 // Turns an answer for the folded scene into one for the given scene.

@@ -285,6 +285,17 @@ internal fn Ties.new(scene: Scene) -> Ties {
   ties
 }
 
+// All that's inside a box, at any depth.
+internal fn Ties.within(self, frame: Size) -> List<Size> {
+  var found = copy @contents[frame], next = 0
+  while found.get(next) is some(box) {
+    found.extend(@contents[box])
+    next += 1
+  }
+
+  found
+}
+
 internal fn Ties.are_aligned(self, scene: Scene, a: Size, b: Size, axis: Axis) -> Bool {
   @alignments[a].any(set => scene.alignments[set].edge.axis() == axis and @alignments[b].has(set))
 }

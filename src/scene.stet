@@ -32,8 +32,18 @@ pub type Edge = left | center_x | right | top | center_y | bottom
 
 pub data Alignment { edge: Edge, boxes: List<Size> }
 
+// What a try has to do besides keeping the rules, because an earlier one came back spoiled.
+pub type Remedy =
+  // This frame's boxes keep their places in it.
+  | keep_places(Size)
+
 // Everything else names a box by its index in `boxes`.
-pub data Scene { boxes: List<Rect>, gap: Length = 0, alignments: List<Alignment> = [] }
+pub data Scene {
+  boxes: List<Rect>,
+  gap: Length = 0,
+  alignments: List<Alignment> = [],
+  remedies: List<Remedy> = [],
+}
 
 pub data Point { x: Int, y: Int }
 
@@ -247,7 +257,7 @@ pub fn Scene.resized(self, sizes: [Extent]) -> Scene {
     height: sizes[box].height,
   })
 
-  Scene { boxes, gap: @gap, alignments: @alignments }
+  Scene { boxes, gap: @gap, alignments: @alignments, remedies: @remedies }
 }
 
 internal fn Placement.end(self, box: Size, axis: Axis) -> Int {

@@ -1,5 +1,6 @@
 // A tidy group can't be folded into its frame if it has a part in a pin or an alignment. Its boxes
-// are given seats instead, which are fixed places in the frame that every stage has to keep.
+// are given seats instead, which are fixed places in the frame that every stage has to keep. So
+// are those of a group that has to keep its places because it can't be parted.
 
 import ./columns { Columns, breaks_columns, find_columns }
 import ./grow { place }
@@ -16,7 +17,11 @@ internal fn place_seated(scene: Scene) -> Placement fails Problem {
   proved require scene.is_well_formed()
 
   var tidy = tidy_frames(scene)
-  if tidy.is_empty() { return place(scene) }
+  jammed = scene.remedies.map(remedy => match remedy {
+    :keep_places(frame) => frame
+  })
+
+  if tidy.is_empty() and jammed.is_empty() { return place(scene) }
 
   // Seats mustn't call for any growth that the rules don't.
   var start = stretchy_plan(scene)
@@ -34,7 +39,7 @@ internal fn place_seated(scene: Scene) -> Placement fails Problem {
       wanted.has(frame) or scene.frames_around(frame).any(outer => wanted.has(outer))
     })
 
-    tried = seated(scene, copy start, ties, frames, stiff)
+    tried = seated(scene, copy start, ties, frames + copy jammed, stiff)
     tried.check_indexes()
     placed = place(tried)
 
@@ -125,7 +130,7 @@ fn add_seats(
 }
 
 // Ties each box of a group to its frame, as far from it as some places have them.
-fn seats(frame: Size, group: [Size], place_of: fn(Size) -> Int) -> List<Separation> {
+internal fn seats(frame: Size, group: [Size], place_of: fn(Size) -> Int) -> List<Separation> {
   var found = List<Separation>()
   for box in group {
     distance = place_of(box) - place_of(frame)

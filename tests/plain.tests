@@ -320,11 +320,22 @@ pub fn is_carried(scene: Scene, layout: Layout, frame: Size) -> Bool {
   contents(scene, frame).all(box => shift(scene, layout, box) == shift(scene, layout, frame))
 }
 
+// The same for just the boxes that are directly in it.
+fn keeps_places(scene: Scene, layout: Layout, frame: Size) -> Bool {
+  contents(scene, frame).all(box => {
+    scene.boxes[box].frame != frame or shift(scene, layout, box) == shift(scene, layout, frame)
+  })
+}
+
 // No box could go home, or take a step toward it, without breaking a rule, making a new clash or
 // going beside or past another in its column or row. A frame that has moved only goes back along
-// with its tidy group, and isn't tried if a rule kept it from carrying all of that.
+// with its tidy group, and isn't tried if a rule kept it from carrying all of that. The same goes
+// for a group that still has a clash, and has kept its places.
 pub fn expect_settled(scene: Scene, layout: Layout) {
-  carriers = tidy_frames(scene).filter(frame => shift(scene, layout, frame) != (0, 0))
+  jammed = layout.unresolved
+    .flat_map(clash => [clash.first, clash.second].filter_map(box => scene.boxes[box].frame))
+    .filter(frame => keeps_places(scene, layout, frame))
+  carriers = (tidy_frames(scene) + jammed).filter(frame => shift(scene, layout, frame) != (0, 0))
   for index, box in scene.boxes {
     if carriers.any(frame => holds(scene, frame, index)) { continue }
     if carriers.has(index) and not is_carried(scene, layout, index) { continue }

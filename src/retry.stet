@@ -1,0 +1,41 @@
+// Some faults only show once every stage has had its try. So the answer is searched for them, and
+// the scene is placed again with their remedies. An answer that has none stays as it is.
+
+import ./carry { place_carrying }
+import ./fault { Fault }
+import ./grow { is_final }
+import ./jam { scrambled_groups }
+import ./jump { Ties }
+import ./merge { Attempt, merged }
+import ./rules { can_grow_to_hold, can_hold, is_apt, is_resolved, rules_hold }
+import ./scene { Placement, Problem, Remedy, Scene }
+import ./tidy { are_carried }
+
+pub fn place_retrying(scene: Scene) -> Placement fails Problem {
+  proved require scene.is_well_formed()
+  claim if fails problem { not can_grow_to_hold(scene) and is_apt(scene, problem) }
+  claim if scene.cannot_grow() { succeeds == can_hold(scene) }
+  claim if succeeds { is_final(scene, result) }
+  claim if succeeds and scene.has_no_frames() { is_resolved(scene, result.positions) }
+  claim if succeeds and rules_hold(scene, scene.homes()) { are_carried(scene, result.positions) }
+
+  ties = Ties.new(scene)
+  var best = Attempt.new(place_carrying(scene)), mended = List<Fault>(), tried = Set<Remedy>()
+
+  // No remedy is tried for a second fault, so this ends.
+  loop {
+    faults = scrambled_groups(scene, ties, best, tried)
+    if faults.is_empty() { return best.placed }
+
+    all = copy mended + faults
+    remedies = all.flat_map(fault => fault.remedies)
+    retried = Attempt.new(place_carrying(scene, remedies))
+    next = merged(scene, best, retried, all.flat_map(fault => fault.wishes))
+    mended.append(faults.filter(fault => {
+      fault.boxes.any(box => next.placed.positions[box] != best.placed.positions[box])
+    }))
+
+    tried.extend(remedies)
+    best = next
+  }
+}
