@@ -50,7 +50,14 @@ pub fn place_carrying(scene: Scene, remedies: [Remedy] = []) -> Placement fails 
   whole
 }
 
-internal fn is_sound(given: Scene, placed: Placement) -> Bool {
+// Checks an answer that has been pieced together from others.
+internal fn is_answer(scene: Scene, placed: Placement) -> Bool {
+  is_sound(scene, placed)
+    and (slipped_frames(scene, tidy_frames(scene), placed.positions).is_empty()
+      or not keeps_rules(scene, scene.homes()))
+}
+
+fn is_sound(given: Scene, placed: Placement) -> Bool {
   proved require placed.scene.is_resized_from(given) and placed.positions.size == given.boxes.size
   claim if result { is_final(given, placed) }
 

@@ -1,6 +1,7 @@
 // Parting a group that has no room only passes its clashes on, and scrambles it. So its boxes keep
 // their places in their frame, unless moving them leaves fewer clashes.
 
+import ./carry { is_answer }
 import ./fault { Fault }
 import ./jump { Ties }
 import ./merge { Attempt, Wish }
@@ -9,40 +10,59 @@ import ./scene { Axis, Placement, Point, Remedy, Scene }
 import ./seats { seats }
 import ./sweep
 
-// Finds the groups that have a clash and have been rearranged, and that could be put back in their
-// places, one after another, with no more clashes. Only a try shows what an alignment makes of
-// that.
+// Finds the groups that would be no worse off in place. Putting one back may break an alignment or
+// leave a frame moved for nothing, so it's best done by another try.
 internal fn scrambled_groups(
   scene: Scene,
   ties: Ties,
   attempt: Attempt,
   tried: Set<Remedy>,
 ) -> List<Fault> {
+  var imagined = copy attempt
+  put_back_groups(scene, ties, edit imagined, (frame, _) => not tried.has(:keep_places(frame)))
+    .map(frame => {
+      group = ties.contents[frame]
+      wishes = Axis.all.flat_map(axis => {
+        seats(frame, group, box => scene.boxes[box].start(axis))
+          .map(separation => Wish { axis, separation })
+      })
+
+      Fault { boxes: group + [frame], remedies: [:keep_places(frame)], wishes }
+    })
+}
+
+// Another try can leave more clashes near a group, and so be passed over. This puts such groups
+// straight back, where the rules allow it. Each pass but the last puts some back, so this ends.
+internal fn unscrambled(scene: Scene, ties: Ties, take attempt: Attempt) -> Attempt {
+  while not put_back_groups(scene, ties, edit attempt, (_, placed) => is_answer(scene, placed))
+    .is_empty() {}
+  attempt
+}
+
+// Puts each rearranged group that has a clash back in its places, if that's allowed and leaves no
+// more clashes. Returns their frames.
+fn put_back_groups(
+  scene: Scene,
+  ties: Ties,
+  edit attempt: Attempt,
+  is_allowed: fn(Size, Placement) -> Bool,
+) -> List<Size> {
   jammed = Set.of(attempt.clashes.flat_map(clash => {
     [clash.first, clash.second].filter_map(box => scene.boxes[box].frame)
   }))
 
-  var placed = copy attempt.placed, count = attempt.clashes.size, found = List<Fault>()
+  var frames = List<Size>()
   for frame in jammed.difference(crooked_groups(scene)) {
-    group = ties.contents[frame]
-    if tried.has(:keep_places(frame))
-        or group.all(box => placed.shift(box) == placed.shift(frame)) {
-      continue
+    placed = attempt.placed
+    if ties.contents[frame].all(box => placed.shift(box) == placed.shift(frame)) { continue }
+    next = Attempt.new(Placement { ..placed, positions: put_back(ties, placed, frame) })
+    if next.clashes.size <= attempt.clashes.size and is_allowed(frame, next.placed) {
+      attempt = next
+      frames.push(frame)
     }
-
-    positions = put_back(ties, placed, frame)
-    left = sweep.clashes(placed.scene, positions).size
-    if left > count { continue }
-    (placed.positions, count) = (positions, left)
-    wishes = Axis.all.flat_map(axis => {
-      seats(frame, group, box => scene.boxes[box].start(axis))
-        .map(separation => Wish { axis, separation })
-    })
-
-    found.push(Fault { boxes: group + [frame], remedies: [:keep_places(frame)], wishes })
   }
 
-  found
+  frames
 }
 
 // The frames that have a box which starts out of line, or isn't inside their padding.

@@ -2,7 +2,7 @@
 // bearing on each other, so each part is judged alone, and bad luck in one can't spoil another.
 
 import graph { UnionFind }
-import ./carry { is_sound }
+import ./carry { is_answer }
 import ./scene { Axis, Clash, Extent, Placement, Point, Scene }
 import ./solver { Separation }
 import ./sweep
@@ -35,7 +35,7 @@ internal fn merged(scene: Scene, first: Attempt, second: Attempt, wishes: [Wish]
   }
 
   best = Attempt.new(Placement { scene: scene.resized(sizes), positions })
-  if not is_sound(scene, best.placed) { panic("no rule ties one part to another") }
+  if not is_answer(scene, best.placed) { panic("no rule ties one part to another") }
   best
 }
 

@@ -4,7 +4,7 @@
 import ./carry { place_carrying }
 import ./fault { Fault }
 import ./grow { is_final }
-import ./jam { scrambled_groups }
+import ./jam { scrambled_groups, unscrambled }
 import ./jump { Ties }
 import ./merge { Attempt, merged }
 import ./rules { can_grow_to_hold, can_hold, is_apt, is_resolved, rules_hold }
@@ -25,7 +25,7 @@ pub fn place_retrying(scene: Scene) -> Placement fails Problem {
   // No remedy is tried for a second fault, so this ends.
   loop {
     faults = scrambled_groups(scene, ties, best, tried)
-    if faults.is_empty() { return best.placed }
+    if faults.is_empty() { return unscrambled(scene, ties, best).placed }
 
     all = copy mended + faults
     remedies = all.flat_map(fault => fault.remedies)

@@ -50,3 +50,17 @@ test "a clash elsewhere on the board is still resolved" {
     [(12, 13)],
   )
 }
+
+// With the first group held, another try puts the second frame's notes in a worse place.
+test "a group is put back even if placing the scene again doesn't help" {
+  boxes = [
+    pinned(frame(:fixed, 80, 140, 120, 150)),
+    note(0, 90, 150, 100, 60),
+    note(0, 90, 220, 100, 60),
+    pinned(frame(:fixed, 80, 50, 120, 170)),
+    note(3, 90, 60, 100, 60),
+    note(3, 90, 130, 100, 80),
+  ]
+
+  expect_listed(boxes, [], [(0, 3), (0, 5), (1, 3), (1, 5), (2, 3)])
+}
