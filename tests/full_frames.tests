@@ -64,3 +64,24 @@ test "a group is put back even if placing the scene again doesn't help" {
 
   expect_listed(boxes, [], [(0, 3), (0, 5), (1, 3), (1, 5), (2, 3)])
 }
+
+// The loose note only gets clear of the pinned ones if the frame takes it under the stranger.
+fn cornered() -> List<Rect> {
+  [
+    frame(:fixed, 0, 0, 190, 200),
+    pinned(note(0, 110, 100, 70, 80)),
+    note(0, 50, 10, 100, 70),
+    pinned(note(0, 50, 20, 60, 60)),
+    pinned(rect(220, -80, 200, 250)),
+  ]
+}
+
+test "one clash isn't traded for two" { expect_listed(cornered(), [], [(2, 3)]) }
+
+test "nor is it when that would be made up for elsewhere" {
+  expect_listed(
+    cornered() + [rect(5000, 0, 100, 60), rect(5080, 0, 100, 60)],
+    [(5, (4985, 0, 100, 60)), (6, (5095, 0, 100, 60))],
+    [(2, 3)],
+  )
+}
