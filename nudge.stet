@@ -71,6 +71,12 @@ pub fn separate(scene: Scene) -> Layout fails Problem {
   // tidy group.
   claim if succeeds and rules_hold(given, given.homes()) { are_carried(given, result.positions) }
 
+  // A scene that starts in line comes back with fewer clashes, or else unchanged.
+  claim if succeeds and rules_hold(given, given.homes()) {
+    result.unresolved.size < sweep.clashes(given, given.homes()).size
+      or (result.positions == given.homes() and result.sizes == given.sizes())
+  }
+
   // A scene with nothing wrong in it comes back unchanged.
   claim if given.is_well_formed()
       and given.has_exactly(given.homes(), [])

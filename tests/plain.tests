@@ -79,6 +79,10 @@ pub fn expect_sound(scene: Scene, layout: Layout) {
   expect layout.positions.size == scene.boxes.size and layout.sizes.size == scene.boxes.size
   expect layout.unresolved == clashes_at(scene, layout.positions, layout.sizes)
   expect keeps_rules_at(scene, layout.positions, layout.sizes)
+  if keeps_rules(scene, corners(scene)) {
+    expect layout.unresolved.size < clashes(scene, corners(scene)).size
+      or (layout.positions == corners(scene) and layout.sizes == sizes(scene))
+  }
 
   for box, given in sizes(scene) {
     (at, size) = (layout.positions[box], layout.sizes[box])
