@@ -7,7 +7,7 @@ import ./grow { is_final }
 import ./jam { scrambled_groups, unscrambled }
 import ./jump { Ties }
 import ./merge { Attempt, merged }
-import ./rules { can_grow_to_hold, can_hold, is_apt, is_resolved, rules_hold }
+import ./rules { can_grow_to_hold, can_hold, is_apt, is_resolved, keeps_rules, rules_hold }
 import ./scene { Placement, Problem, Remedy, Scene }
 import ./tidy { are_carried }
 
@@ -25,7 +25,7 @@ pub fn place_retrying(scene: Scene) -> Placement fails Problem {
   // No remedy is tried for a second fault, so this ends.
   loop {
     faults = scrambled_groups(scene, ties, best, tried)
-    if faults.is_empty() { return unscrambled(scene, ties, best).placed }
+    if faults.is_empty() { break }
 
     all = copy mended + faults
     remedies = all.flat_map(fault => fault.remedies)
@@ -38,4 +38,11 @@ pub fn place_retrying(scene: Scene) -> Placement fails Problem {
     tried.extend(remedies)
     best = next
   }
+
+  best = unscrambled(scene, ties, best)
+  if best.clashes.is_empty() or not keeps_rules(scene, scene.homes()) { return best.placed }
+
+  // The scene as it was given is an answer too, and a part of it only changes for fewer clashes.
+  given = Attempt.new(Placement { scene, positions: scene.homes() })
+  merged(scene, given, best, []).placed
 }

@@ -360,6 +360,7 @@ pub spec fn Scene.cannot_grow(self) -> Bool {
 pub spec fn Scene.is_resized_from(self, other: Scene) -> Bool {
   @gap == other.gap
     and @alignments == other.alignments
+    and @remedies == other.remedies
     and @boxes.size == other.boxes.size
     and every i, box in @boxes {
       other.boxes[i] == Rect { ..box, width: other.boxes[i].width, height: other.boxes[i].height }
