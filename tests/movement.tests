@@ -103,3 +103,25 @@ test "no box is kept from its home by a lighter one that could cheaply step asid
     }
   }
 }
+
+// The first frame can't leave its pinned note, so it takes a while to find how it can give way. By
+// then the second frame's notes have stepped aside, and each is on another's home.
+test "a pinned frame's tidy notes are all at home once a stranger has given way" {
+  boxes = [
+    plain.growing(:height, plain.padded(10, rect(140, 190, 160, 310))),
+    inside(0, rect(190, 210, 40, 50)),
+    inside(0, rect(170, 290, 40, 50)),
+    inside(0, pinned(rect(240, 380, 51, 70))),
+    plain.padded(10, pinned(rect(10, 100, 300, 230))),
+    inside(4, rect(30, 120, 160, 56)),
+    inside(4, rect(30, 185, 200, 40)),
+    inside(4, rect(60, 240, 210, 40)),
+  ]
+
+  scene = Scene { boxes, gap: 8 }
+  layout = separate(scene)
+  plain.expect_sound(scene, layout)
+  expect layout.unresolved == [] and layout.sizes == plain.sizes(scene)
+  expect spots(layout)[..3] == [(141, 338), (190, 348), (170, 406)]
+  expect layout.positions[3..] == plain.corners(scene)[3..]
+}
