@@ -1,6 +1,6 @@
 // Boxes aren't moved for nothing, and a heavy one isn't moved to spare a light one a little.
 
-import nudge { Layout, Point, Rect, Scene, separate }
+import nudge { Growth, Layout, Point, Rect, Scene, separate }
 import random
 import ./plain { inside, pinned, rect, spots }
 
@@ -124,4 +124,34 @@ test "a pinned frame's tidy notes are all at home once a stranger has given way"
   expect layout.unresolved == [] and layout.sizes == plain.sizes(scene)
   expect spots(layout)[..3] == [(141, 338), (190, 348), (170, 406)]
   expect layout.positions[3..] == plain.corners(scene)[3..]
+}
+
+// A pinned list, under a frame whose pinned note makes it slow to give way.
+fn list_under_a_frame(edit rng: random.Rng) -> Scene {
+  var boxes: List<Rect> = [plain.padded(10, pinned(rect(0, 0, 300, 230)))]
+  for rank in 0..3 {
+    width = rng.between(150, 280)
+    (x, y) = (rng.between(10, 290 - width), 10 + rank * 70 + rng.below(3))
+    boxes.push(inside(0, rect(x, y, width, rng.between(30, 60))))
+  }
+
+  (x, y) = (rng.below(200), rng.between(50, 150))
+  boxes.extend([
+    plain.growing(Growth.all[rng.below(4)], plain.padded(10, rect(x, y, 160, 310))),
+    inside(4, rect(x + rng.between(10, 100), y + 20, 40, 50)),
+    inside(4, rect(x + rng.between(10, 100), y + rng.between(60, 100), 40, 50)),
+    inside(4, pinned(rect(x + rng.between(10, 100), y + 190, 50, 70))),
+  ])
+
+  Scene { boxes, gap: 8 }
+}
+
+test "no tidy group is left away from homes that it could all go back to" (seed: u32) {
+  var rng = random.new(seed)
+  for _ in 0..5 {
+    scene = list_under_a_frame(edit rng)
+    layout = separate(scene)
+    plain.expect_sound(scene, layout)
+    plain.expect_settled(scene, layout)
+  }
 }

@@ -336,6 +336,7 @@ fn keeps_places(scene: Scene, layout: Layout, frame: Size) -> Bool {
 // with its tidy group, and isn't tried if a rule kept it from carrying all of that. The same goes
 // for a group that still has a clash, and has kept its places.
 pub fn expect_settled(scene: Scene, layout: Layout) {
+  expect_groups_settled(scene, layout)
   jammed = layout.unresolved
     .flat_map(clash => [clash.first, clash.second].filter_map(box => scene.boxes[box].frame))
     .filter(frame => keeps_places(scene, layout, frame))
@@ -365,6 +366,17 @@ pub fn expect_settled(scene: Scene, layout: Layout) {
           y: step.x,
         }))
     }
+  }
+}
+
+// Nor could all that's in a frame go home together, where the frame is at home itself.
+fn expect_groups_settled(scene: Scene, layout: Layout) {
+  for frame in tidy_frames(scene).filter(each => shift(scene, layout, each) == (0, 0)) {
+    var moved = copy layout.positions
+    for box in contents(scene, frame) { moved[box] = corners(scene)[box] }
+    expect moved == layout.positions
+      or not keeps_rules_at(scene, moved, layout.sizes)
+      or clashes_at(scene, moved, layout.sizes).any(clash => not layout.unresolved.has(clash))
   }
 }
 
