@@ -1,7 +1,7 @@
 // Runs the stages that find new positions.
 
 import ./columns { Columns, keep_columns }
-import ./homecoming { send_home }
+import ./homecoming { send_groups_home, send_home }
 import ./jump { Ties }
 import ./plan { Plan }
 import ./repack { repack }
@@ -52,6 +52,7 @@ internal fn improve(
       or recall_strays(scene, ties, edit positions, grown, held)
       or send_home(scene, ties, edit positions, held)
       or untangle(scene, ties, edit positions, edit given_up, held)
+      or send_groups_home(scene, ties, edit positions, held)
     if not has_moved { return positions }
   }
 }

@@ -31,6 +31,46 @@ internal fn send_home(
   has_moved
 }
 
+// Boxes that have stepped aside can end up on each other's homes, so that none can go back alone.
+// This sends a whole group back, if its frame is at home. Returns whether it moved anything.
+internal fn send_groups_home(
+  scene: Scene,
+  ties: Ties,
+  edit positions: List<Point>,
+  held: [Columns] = [],
+) -> Bool {
+  proved require rules_hold(scene, positions)
+  claim rules_hold(scene, positions)
+  claim result or positions == old positions
+
+  var has_moved = false
+  for frame, box in scene.boxes {
+    if positions[frame] != box.home() { continue }
+    away = ties.within(frame).filter(each => positions[each] != scene.boxes[each].home())
+    if away.is_empty() { continue }
+
+    var moved = copy positions
+    for each in away { moved[each] = scene.boxes[each].home() }
+    if keeps_rules(scene, moved)
+        and not makes_a_clash(scene, positions, moved, away)
+        and not breaks_columns(scene, held, positions, moved) {
+      (positions, has_moved) = (moved, true)
+    }
+  }
+
+  has_moved
+}
+
+fn makes_a_clash(scene: Scene, before: [Point], after: [Point], movers: [Size]) -> Bool {
+  for box in movers {
+    for other in 0..scene.boxes.size {
+      if sweep.is_new_clash(scene, before, after, box, other) { return true }
+    }
+  }
+
+  false
+}
+
 // What others may pay in all for a box to go home. A smaller gain isn't worth a change of
 // neighbors.
 fn budget(scene: Scene, positions: [Point], box: Size) -> i128 {
@@ -84,12 +124,7 @@ fn with_box_at_home(scene: Scene, ties: Ties, positions: [Point], box: Size) -> 
   }
 
   // A stranger that clashes with the frame anyway may be in the way of its load.
-  for each in load {
-    for other in 0..scene.boxes.size {
-      if sweep.is_new_clash(scene, positions, moved, each, other) { return none }
-    }
-  }
-
+  if makes_a_clash(scene, positions, moved, load.keys()) { return none }
   if price <= budget(scene, positions, box) { moved } else { none }
 }
 
