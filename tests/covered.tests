@@ -1,6 +1,7 @@
 // Pinned frames with a pinned stranger over their notes. The gap and each side's padding are 10.
 
-import nudge { Growth, Rect }
+import nudge { Growth, Rect, Scene, separate }
+import random
 import ./full_frames { expect_listed }
 import ./growth { frame, note }
 import ./plain { pinned, rect }
@@ -27,4 +28,46 @@ test "a pinned frame grows so that its notes get clear of a pinned box" {
 
 test "if it can't grow, its notes stay as they are" {
   expect_listed(covered_list(:fixed), [], [(0, 5), (2, 5), (3, 5), (4, 5)])
+}
+
+// A pinned frame that may grow, with a grid of notes that may be a little out of line, and one or
+// two pinned boxes that are dropped on or near it.
+fn covered_grid(edit rng: random.Rng) -> Scene {
+  (columns, rows, jitter) = (rng.between(1, 3), rng.between(1, 5), rng.below(2) * 9)
+  (width, height) = (10 + columns * 120 + rng.below(40), 10 + rows * 60 + rng.below(40))
+  var boxes: List<Rect> = [pinned(frame(Growth.all[rng.between(1, 3)], 0, 0, width, height))]
+  for cell in 0..rows * columns {
+    (x, y) = (10 + cell / rows * 120, 10 + cell % rows * 60)
+    box = note(0, x + rng.between(0, jitter), y + rng.between(0, jitter), 100, 40)
+    boxes.push(Rect { ..box, weight: rng.between(1, 3) })
+  }
+
+  // They may stick out on any side, but each starts on the frame.
+  for _ in 0..rng.between(1, 2) {
+    (x, y) = (rng.between(-20, width), rng.between(-20, height))
+    boxes.push(pinned(rect(x, y, rng.between(20, 200), rng.between(20, 200))))
+  }
+
+  Scene { boxes, gap: 10 }
+}
+
+test "the notes of a frame that may grow always get clear of pinned boxes" (seed: u32) {
+  var rng = random.new(seed)
+  scene = covered_grid(edit rng)
+  layout = separate(scene)
+  plain.expect_sound(scene, layout)
+  plain.expect_settled(scene, layout)
+  for clash in layout.unresolved {
+    expect scene.boxes[clash.first].is_pinned and scene.boxes[clash.second].is_pinned
+  }
+
+  // Where they stand in columns that can get longer, those keep their order too.
+  if not plain.has_columns(scene, 0) or scene.boxes[0].growth is :both { return }
+  for i, a in scene.boxes {
+    for j, b in scene.boxes {
+      if a.frame == 0 and b.frame == 0 and a.x == b.x and a.y < b.y {
+        expect layout.positions[i].y + a.height + scene.gap <= layout.positions[j].y
+      }
+    }
+  }
 }

@@ -252,7 +252,7 @@ pub fn shapes(layout: Layout) -> List<(Int, Int, Int, Int)> {
 }
 
 // Whether a frame may grow in height, and its group stands in columns.
-fn has_columns(scene: Scene, frame: Size) -> Bool {
+pub fn has_columns(scene: Scene, frame: Size) -> Bool {
   (outer, group) = (scene.boxes[frame], scene.boxes.filter(box => box.frame == frame))
   for index, a in group {
     if a.x < outer.x + outer.padding.left
