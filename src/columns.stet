@@ -24,11 +24,16 @@ internal data Columns {
 }
 
 // Returns the groups that stand in columns and whose frames may grow along them, innermost first.
+// Rows are left out if their frame is to grow in height, to get them clear of a stranger.
 internal fn find_columns(scene: Scene, ties: Ties) -> List<Columns> {
   var found = List<Columns>()
+  covers = scene.covers()
   for axis in Axis.all {
     for frame, may_grow in scene.growable(axis) {
-      if not may_grow { continue }
+      if not may_grow or covers.any(cover => cover.frame == frame and cover.axis != axis) {
+        continue
+      }
+
       group = Columns { frame, axis, lines: lines_of(scene, ties.contents[frame], axis) }
       if group.stands(scene) { found.push(group) }
     }

@@ -87,7 +87,10 @@ fn fences_for(
   for clash in clashes {
     (a, b) = (clash.first, clash.second)
     if is_clash(before, a, b) {
-      found.append(caps(before, after, a, b) + caps(before, after, b, a))
+      if not (is_growing_clear(scene, a, b) or is_growing_clear(scene, b, a)) {
+        found.append(caps(before, after, a, b) + caps(before, after, b, a))
+      }
+
       continue
     }
 
@@ -173,6 +176,13 @@ fn caps(before: Placement, after: Placement, frame: Size, other: Size) -> List<F
   }
 
   found
+}
+
+// Whether a frame, or one inside it, has to grow right through a stranger to get its boxes clear.
+fn is_growing_clear(scene: Scene, frame: Size, stranger: Size) -> Bool {
+  scene.covers().any(cover => {
+    cover.stranger == stranger and (cover.frame == frame or scene.is_inside(cover.frame, frame))
+  })
 }
 
 // Whether a box's frame has a new clash with the same box. One fence then does for both.

@@ -2,6 +2,7 @@
 
 import ./arrange { arrange, improve }
 import ./columns { Columns, find_columns, hold, revise, troubles }
+import ./cover { clear_covers }
 import ./fence { Fences }
 import ./jump { Ties }
 import ./plan { Plan }
@@ -86,6 +87,7 @@ fn grow(
 
     // The fences that a group's columns called for would cramp it, once those are given up.
     if not hold(scene, edit fenced, edit held) and fences.start_over() { continue }
+    clear_covers(scene, ties, edit fenced)
 
     // The later stages are slow in a large group that's jammed, and seldom help.
     var sizing = make_room(scene, fenced, held)

@@ -2,6 +2,7 @@
 // the scene is placed again with their remedies. An answer that has none stays as it is.
 
 import ./carry { place_carrying }
+import ./cover { covered_groups }
 import ./fault { Fault }
 import ./grow { is_final }
 import ./jam { scrambled_groups, unscrambled }
@@ -24,7 +25,7 @@ pub fn place_retrying(scene: Scene) -> Placement fails Problem {
 
   // No remedy is tried for a second fault, so this ends.
   loop {
-    faults = scrambled_groups(scene, ties, best, tried)
+    faults = faults_in(scene, ties, best, tried)
     if faults.is_empty() { break }
 
     all = copy mended + faults
@@ -45,4 +46,10 @@ pub fn place_retrying(scene: Scene) -> Placement fails Problem {
   // The scene as it was given is an answer too, and a part of it only changes for fewer clashes.
   given = Attempt.new(Placement { scene, positions: scene.homes() })
   merged(scene, given, best, []).placed
+}
+
+// Returns faults of one kind. A group is only left with its clashes once all else has been tried.
+fn faults_in(scene: Scene, ties: Ties, attempt: Attempt, tried: Set<Remedy>) -> List<Fault> {
+  covered = covered_groups(scene, ties, attempt, tried)
+  if covered.is_empty() { scrambled_groups(scene, ties, attempt, tried) } else { covered }
 }

@@ -59,7 +59,8 @@ internal fn make_room(scene: Scene, fenced: Plan, held: [Columns]) -> Sizing {
       }
     }
 
-    outcomes = spread_those(sized, edit stretchy, current => clashes_in(scene, current, crowded))
+    frames = Set.of(crowded.keys())
+    outcomes = spread_those(sized, edit stretchy, current => clashes_in(scene, current, frames))
     for clash, outcome in outcomes {
       if outcome is :stuck and can_part(sized, fenced, clash) { stuck.push(clash) }
     }
@@ -117,7 +118,7 @@ fn innermost_crowds(scene: Scene, clashes: [Clash]) -> Map<Size, List<Clash>> {
 }
 
 // The clashes that a stretchy plan has within some frames' groups.
-fn clashes_in(scene: Scene, stretchy: Plan, frames: Map<Size, List<Clash>>) -> List<Clash> {
+internal fn clashes_in(scene: Scene, stretchy: Plan, frames: Set<Size>) -> List<Clash> {
   positions = stretchy.positions()
   sweep.clashes(scene.resized(sizes_in(scene, stretchy)), positions[..scene.boxes.size])
     .filter(clash => scene.shared_frame(clash) is some(frame) and frames.has(frame))
@@ -126,7 +127,13 @@ fn clashes_in(scene: Scene, stretchy: Plan, frames: Map<Size, List<Clash>>) -> L
 // Keeps each box of a group on its side of the nearest one in each direction that it had the gap
 // from. Otherwise a push into the next column would look free, and the group would be shuffled to
 // fill the frame. Strays have no place to keep.
-fn keep_neighbors(scene: Scene, homes: [Point], edit stretchy: Plan, frame: Size, group: [Size]) {
+internal fn keep_neighbors(
+  scene: Scene,
+  homes: [Point],
+  edit stretchy: Plan,
+  frame: Size,
+  group: [Size],
+) {
   proved require stretchy.is_solved()
   claim stretchy.is_solved() and stretchy.is_within(old stretchy)
 

@@ -36,6 +36,10 @@ pub data Alignment { edge: Edge, boxes: List<Size> }
 pub type Remedy =
   // This frame's boxes keep their places in it.
   | keep_places(Size)
+  // A frame grows so that its boxes get clear of a stranger.
+  | grow_clear(Cover)
+
+pub data Cover { frame: Size, stranger: Size, axis: Axis }
 
 // Everything else names a box by its index in `boxes`.
 pub data Scene {
@@ -87,7 +91,7 @@ Problem is Shown {
   }
 }
 
-internal type Axis = x | y
+pub type Axis = x | y
 
 internal fn Edge.axis(self) -> Axis {
   if self is :left | :center_x | :right { :x } else { :y }
@@ -258,6 +262,10 @@ pub fn Scene.resized(self, sizes: [Extent]) -> Scene {
   })
 
   Scene { boxes, gap: @gap, alignments: @alignments, remedies: @remedies }
+}
+
+internal fn Scene.covers(self) -> List<Cover> {
+  @remedies.filter_map(remedy => if remedy is :grow_clear(cover) { cover } else { none })
 }
 
 internal fn Placement.end(self, box: Size, axis: Axis) -> Int {

@@ -17,10 +17,7 @@ internal fn place_seated(scene: Scene) -> Placement fails Problem {
   proved require scene.is_well_formed()
 
   var tidy = tidy_frames(scene)
-  jammed = scene.remedies.map(remedy => match remedy {
-    :keep_places(frame) => frame
-  })
-
+  jammed = scene.remedies.filter_map(each => if each is :keep_places(frame) { frame } else { none })
   if tidy.is_empty() and jammed.is_empty() { return place(scene) }
 
   // Seats mustn't call for any growth that the rules don't.

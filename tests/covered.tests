@@ -71,3 +71,27 @@ test "the notes of a frame that may grow always get clear of pinned boxes" (seed
     }
   }
 }
+
+test "it grows right through a stranger that sticks out beyond it" {
+  var boxes = covered_list(:height)
+  boxes[5] = pinned(rect(0, 170, 180, 100))
+  expect_listed(boxes, [(0, (0, 0, 240, 330)), (4, (10, 280, 200, 40))], [(0, 5)])
+}
+
+test "it doesn't grow into another pinned box" {
+  boxes = covered_list(:height) + [pinned(rect(0, 220, 240, 50))]
+  expect_listed(boxes, [], [(0, 5), (2, 5), (3, 5), (4, 5)])
+}
+
+test "it then grows the other way, if it may" {
+  expect_listed(
+    covered_list(:both) + [pinned(rect(0, 220, 240, 50))],
+    [
+      (0, (0, 0, 400, 210)),
+      (2, (190, 60, 200, 40)),
+      (3, (190, 110, 200, 40)),
+      (4, (190, 160, 200, 40)),
+    ],
+    [(0, 5)],
+  )
+}
