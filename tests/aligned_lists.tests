@@ -1,6 +1,7 @@
 // Lists whose cards are aligned in rows. The gap and each side's padding are 10.
 
-import nudge { Alignment, Rect }
+import nudge { Alignment, Rect, Scene, separate }
+import random
 import ./columns { expect_changes }
 import ./growth { frame, note }
 import ./plain { rect }
@@ -30,4 +31,56 @@ test "it also does if that one is in no frame" {
     [(2, (240, 120, 200, 60)), (4, (0, 120, 100, 60))],
     rows() + [Alignment { edge: :left, boxes: [3, 4] }],
   )
+}
+
+// Lists side by side, of any lengths, with or without room to spare. Some cards have grown.
+fn board(edit rng: random.Rng) -> Scene {
+  (count, headroom) = (rng.between(2, 8), rng.below(2) * rng.below(40))
+  var boxes = List<Rect>(), by_row = List.filled(count, List<Size>()), x = 0
+  for _ in 0..rng.between(2, 6) {
+    (outer, cards) = (boxes.size, if rng.chance(0.7) { count } else { rng.between(1, count) })
+    (width, height) = (220 + rng.below(2) * 280, headroom + cards * 70 + 10 + rng.below(2) * 200)
+    boxes.push(Rect { ..frame(:height, x, 0, width, height), is_pinned: rng.chance(0.1) })
+    for row in 0..cards {
+      y = 10 + headroom + row * 70
+      tall = if rng.chance(0.15) { min(rng.between(61, 250), height - 10 - y) } else { 60 }
+      by_row[row].push(boxes.size)
+      boxes.push(Rect { ..note(outer, x + 10, y, 200, tall), weight: rng.between(1, 3) })
+    }
+
+    x += width + 10
+  }
+
+  Scene { boxes, gap: 10, alignments: by_row.map(row => Alignment { edge: :top, boxes: row }) }
+}
+
+fn expect_lists_kept(seed: u32, is_turned: Bool) {
+  var rng = random.new(seed)
+  scene = board(edit rng)
+  layout = if is_turned {
+    plain.turned_layout(separate(plain.turned(scene)))
+  } else {
+    separate(scene)
+  }
+
+  plain.expect_sound(scene, layout)
+  plain.expect_settled(scene, layout)
+  expect layout.unresolved == []
+  for index, box in scene.boxes {
+    expect layout.positions[index].x == box.x
+    if box.frame is not none and scene.boxes[index - 1].frame == box.frame {
+      expect layout.positions[index - 1].y < layout.positions[index].y
+    }
+  }
+
+  for outer in plain.tidy_frames(scene) {
+    expect plain.is_carried(scene, layout, outer) or plain.shift(scene, layout, outer) == (0, 0)
+  }
+}
+
+test "lists that may grow have no clash left, and keep every x and their order" (
+  seed: u32,
+  is_turned: Bool,
+) {
+  expect_lists_kept(seed, is_turned)
 }
