@@ -4,8 +4,8 @@ import ./fold { Fold }
 import ./grow { is_final, place }
 import ./rules { can_grow_to_hold, can_hold, is_apt, is_resolved, keeps_rules, rules_hold }
 import ./scene { Axis, Placement, Problem, Remedy, Scene }
-import ./seats { place_seated }
 import ./snug { slack_frames }
+import ./stay { place_pinned }
 import ./tidy { are_carried, is_carrier, slipped_frames, tidy_frames }
 
 pub fn place_carrying(scene: Scene, remedies: [Remedy] = []) -> Placement fails Problem {
@@ -33,7 +33,7 @@ pub fn place_carrying(scene: Scene, remedies: [Remedy] = []) -> Placement fails 
   fold = Fold.new(scene, tidy, remedies)
   placed = {
     fold.scene.check_indexes()
-    place_seated(fold.scene)
+    place_pinned(fold.scene)
   } catch _ {
     // The refusal has to name a box of the given scene.
     _ = place(scene)

@@ -42,6 +42,7 @@ internal fn Fold.new(given: Scene, tidy: Set<Size>, remedies: [Remedy]) -> Fold 
 fn renumbered(remedy: Remedy, stand_ins: [Size]) -> Remedy {
   match remedy {
     :keep_places(frame) => :keep_places(stand_ins[frame])
+    :stay_home(frame) => :stay_home(stand_ins[frame])
     :grow_clear(cover) => :grow_clear(Cover {
       ..cover,
       frame: stand_ins[cover.frame],

@@ -1,7 +1,6 @@
 // Some faults only show once every stage has had its try. So the answer is searched for them, and
 // the scene is placed again with their remedies. An answer that has none stays as it is.
 
-import ./carry { place_carrying }
 import ./cover { covered_groups }
 import ./fault { Fault }
 import ./grow { is_final }
@@ -10,6 +9,7 @@ import ./jump { Ties }
 import ./merge { Attempt, merged }
 import ./rules { can_grow_to_hold, can_hold, is_apt, is_resolved, keeps_rules, rules_hold }
 import ./scene { Placement, Problem, Remedy, Scene }
+import ./stay { place_staying }
 import ./tidy { are_carried }
 
 pub fn place_retrying(scene: Scene) -> Placement fails Problem {
@@ -21,7 +21,7 @@ pub fn place_retrying(scene: Scene) -> Placement fails Problem {
   claim if succeeds and rules_hold(scene, scene.homes()) { are_carried(scene, result.positions) }
 
   ties = Ties.new(scene)
-  var best = Attempt.new(place_carrying(scene)), mended = List<Fault>(), tried = Set<Remedy>()
+  var best = place_staying(scene, ties, [], []), mended = List<Fault>(), tried = Set<Remedy>()
 
   // No remedy is tried for a second fault, so this ends.
   loop {
@@ -30,8 +30,8 @@ pub fn place_retrying(scene: Scene) -> Placement fails Problem {
 
     all = copy mended + faults
     remedies = all.flat_map(fault => fault.remedies)
-    retried = Attempt.new(place_carrying(scene, remedies))
-    next = merged(scene, best, retried, all.flat_map(fault => fault.wishes))
+    wishes = all.flat_map(fault => fault.wishes)
+    next = merged(scene, best, place_staying(scene, ties, remedies, wishes), wishes)
     mended.append(faults.filter(fault => {
       fault.boxes.any(box => next.placed.positions[box] != best.placed.positions[box])
     }))

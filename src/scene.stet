@@ -38,6 +38,8 @@ pub type Remedy =
   | keep_places(Size)
   // A frame grows so that its boxes get clear of a stranger.
   | grow_clear(Cover)
+  // This frame doesn't move, so that its tidy group needn't be carried.
+  | stay_home(Size)
 
 pub data Cover { frame: Size, stranger: Size, axis: Axis }
 

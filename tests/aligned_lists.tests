@@ -3,6 +3,7 @@
 import nudge { Alignment, Rect, Scene, separate }
 import random
 import ./columns { expect_changes }
+import ./full_frames { expect_listed }
 import ./growth { frame, note }
 import ./plain { rect }
 
@@ -83,4 +84,38 @@ test "lists that may grow have no clash left, and keep every x and their order" 
   is_turned: Bool,
 ) {
   expect_lists_kept(seed, is_turned)
+}
+
+// The tidy list has 20 to spare above its cards, and has to grow by 20 all the same.
+fn with_headroom(others: List<Rect>) -> List<Rect> {
+  [frame(:height, 230, -20, 220, 170)]
+    + tidy_list(230)[1..]
+    + [note(5, 10, 10, 200, 100), note(5, 10, 80, 200, 60), frame(:height, 0, 0, 220, 400)]
+    + others
+}
+
+test "a short list is carried along, so that a long one can be snug" {
+  var sets = rows()
+  sets[0].boxes.push(7)
+  expect_changes(
+    with_headroom([frame(:height, 460, 0, 220, 80), note(6, 470, 10, 200, 60)]),
+    [
+      (0, (230, -20, 220, 190)),
+      (1, (240, -10, 200, 60)),
+      (2, (240, 100, 200, 60)),
+      (3, (10, -10, 200, 100)),
+      (4, (10, 100, 200, 60)),
+      (5, (0, -20, 220, 400)),
+      (6, (460, -20, 220, 80)),
+      (7, (470, -10, 200, 60)),
+    ],
+    sets,
+  )
+}
+
+// The tidy list can't move without its cards, and wouldn't be snug if it grew where it is.
+test "the clash is listed if a pin keeps the cards from filling a tidy list that has to grow" {
+  var boxes = with_headroom([])
+  boxes[5].is_pinned = true
+  expect_listed(boxes, [], [(3, 4)], rows())
 }
