@@ -93,7 +93,7 @@ fn expect_order_kept(scene: Scene, layout: Layout, frame: Size) {
 // The tops that cost least for a column between two walls. With the lengths above each note taken
 // away, they're the closest rising sequence to the homes, whose formula is the largest of the least
 // weighted means of the runs around a note.
-fn best_tops(notes: [Rect], gap: Int, ceiling: Int, floor: Int) -> List<F64> {
+pub fn best_tops(notes: [Rect], gap: Int, ceiling: Int, floor: Int) -> List<F64> {
   above = List.filled_by(notes.size + 1, rank => notes[..rank].sum(box => box.height + gap))
   List.filled_by(notes.size, rank => {
     var best = F64(ceiling)
