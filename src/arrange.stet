@@ -10,6 +10,7 @@ import ./rules { is_resolved, rules_hold }
 import ./scene { Clash, Point, Scene }
 import ./settle { settle }
 import ./spread { spread }
+import ./tables { keep_orders, part_tables }
 import ./untangle { untangle }
 
 internal fn arrange(scene: Scene, start: Plan) -> List<Point> {
@@ -18,6 +19,7 @@ internal fn arrange(scene: Scene, start: Plan) -> List<Point> {
   claim if scene.has_no_frames() { is_resolved(scene, result) }
 
   var plan = copy start
+  part_tables(scene, edit plan)
   _ = spread(scene, edit plan)
   var given_up = Set<Clash>()
   improve(scene, start, plan, plan.positions(), edit given_up)
@@ -46,6 +48,7 @@ internal fn improve(
 
     var in_columns = copy start
     keep_columns(scene, edit in_columns, held, positions)
+    keep_orders(scene, edit in_columns, positions)
     positions = settle(scene, in_columns, plan, positions)
     has_moved = free_trapped(scene, ties, edit positions, held)
       or repack(scene, ties, edit positions, held)

@@ -191,21 +191,23 @@ internal fn pin_anchored(
 }
 
 // Whether a move takes a box beside or past the next in its column, or sideways to anywhere but its
-// own x. A group that isn't anchored may go sideways along with its frame.
+// own x. A group that isn't anchored may go sideways along with its frame. A table's rows and
+// columns only have their order to keep.
 internal fn breaks_columns(scene: Scene, held: [Columns], before: [Point], after: [Point]) -> Bool {
-  held.any(group => {
-    has_moved = group.shift(scene, after, group.frame) != group.shift(scene, before, group.frame)
-    is_reordered = group.pairs().any(((a, b)) => {
-      group.is_above(scene, before, a, b) and not group.is_above(scene, after, a, b)
-    })
+  scene.orders().any(each => each.is_kept(before) and not each.is_kept(after))
+    or held.any(group => {
+      has_moved = group.shift(scene, after, group.frame) != group.shift(scene, before, group.frame)
+      is_reordered = group.pairs().any(((a, b)) => {
+        group.is_above(scene, before, a, b) and not group.is_above(scene, after, a, b)
+      })
 
-    is_strayed = group.boxes().any(box => {
-      shift = group.shift(scene, after, box)
-      shift != 0 and shift != group.shift(scene, before, box)
-    })
+      is_strayed = group.boxes().any(box => {
+        shift = group.shift(scene, after, box)
+        shift != 0 and shift != group.shift(scene, before, box)
+      })
 
-    is_reordered or (is_strayed and (group.is_anchored or not has_moved))
-  })
+      is_reordered or (is_strayed and (group.is_anchored or not has_moved))
+    })
 }
 
 // Anchors each held group whose columns a placement hasn't kept, or gives up on it if it was

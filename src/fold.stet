@@ -1,7 +1,7 @@
 // A frame gives way along with its tidy group, like one box that has all their weight. So most such
 // groups are folded into their frames, and the other stages never see them.
 
-import ./scene { Alignment, Axis, Cover, Placement, Rect, Remedy, Scene }
+import ./scene { Alignment, Axis, Cover, Order, Placement, Rect, Remedy, Scene }
 import ./tidy { pulled_frames }
 
 // `stand_ins` has the index in the folded scene of each box, or of the frame that it's folded into.
@@ -43,6 +43,8 @@ fn renumbered(remedy: Remedy, stand_ins: [Size]) -> Remedy {
   match remedy {
     :keep_places(frame) => :keep_places(stand_ins[frame])
     :stay_home(frame) => :stay_home(stand_ins[frame])
+    :keep_order(order) =>
+      :keep_order(Order { ..order, before: stand_ins[order.before], after: stand_ins[order.after] })
     :grow_clear(cover) => :grow_clear(Cover {
       ..cover,
       frame: stand_ins[cover.frame],

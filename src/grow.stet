@@ -13,6 +13,7 @@ import ./spread { spread }
 import ./squeeze { squeezed }
 import ./stretch { admits_all, is_stretchy, stretchy_plan }
 import ./sweep
+import ./tables { part_tables }
 import ./untangle { is_searchable }
 
 pub fn place(scene: Scene) -> Placement fails Problem {
@@ -87,6 +88,7 @@ fn grow(
 
     // The fences that a group's columns called for would cramp it, once those are given up.
     if not hold(scene, edit fenced, edit held) and fences.start_over() { continue }
+    part_tables(scene, edit fenced)
     clear_covers(scene, ties, edit fenced)
 
     // The later stages are slow in a large group that's jammed, and seldom help.

@@ -10,6 +10,7 @@ import ./merge { Attempt, merged }
 import ./rules { can_grow_to_hold, can_hold, is_apt, is_resolved, keeps_rules, rules_hold }
 import ./scene { Placement, Problem, Remedy, Scene }
 import ./stay { place_staying }
+import ./tables { reordered_tables }
 import ./tidy { are_carried }
 
 pub fn place_retrying(scene: Scene) -> Placement fails Problem {
@@ -50,6 +51,8 @@ pub fn place_retrying(scene: Scene) -> Placement fails Problem {
 
 // Returns faults of one kind. A group is only left with its clashes once all else has been tried.
 fn faults_in(scene: Scene, ties: Ties, attempt: Attempt, tried: Set<Remedy>) -> List<Fault> {
+  reordered = reordered_tables(scene, attempt, tried)
+  if not reordered.is_empty() { return reordered }
   covered = covered_groups(scene, ties, attempt, tried)
   if covered.is_empty() { scrambled_groups(scene, ties, attempt, tried) } else { covered }
 }

@@ -9,6 +9,7 @@ import ./scene { Axis, Clash, Point, Scene }
 import ./spread { can_part, part_pair, spread_peers, spread_those }
 import ./stretch { is_stretchy, at_least, copy_partings, length_in, sizes_in, smallest }
 import ./sweep
+import ./tables { keep_orders }
 import ./untangle { ways_in_order }
 
 // A scene at some sizes, and its plan once it's been spread.
@@ -34,6 +35,7 @@ internal fn make_room(scene: Scene, fenced: Plan, held: [Columns]) -> Sizing {
     var plan = copy start
     copy_partings(sized, stretchy, edit plan)
     keep_sides(scene, edit plan, held)
+    keep_orders(scene, edit plan, homes)
     strained = spread_peers(sized, edit plan).keys().filter(clash => {
       scene.shared_frame(clash) is some(frame)
         and has_hope[frame]

@@ -1,6 +1,8 @@
 // The scene that the stages work on, what a caller gets back, and what it means for two boxes to
 // clash.
 
+import ./solver { Separation }
+
 // These limits keep the solver's sums far inside an Int, and its forces precise in an F64.
 pub type Coordinate = Int where -1_000_000_000 <= it <= 1_000_000_000
 pub type Length = Int where 0 <= it <= 1_000_000_000
@@ -40,8 +42,12 @@ pub type Remedy =
   | grow_clear(Cover)
   // This frame doesn't move, so that its tidy group needn't be carried.
   | stay_home(Size)
+  // One box's corner stays before another's.
+  | keep_order(Order)
 
 pub data Cover { frame: Size, stranger: Size, axis: Axis }
+
+pub data Order { axis: Axis, before: Size, after: Size }
 
 // Everything else names a box by its index in `boxes`.
 pub data Scene {
@@ -266,8 +272,20 @@ pub fn Scene.resized(self, sizes: [Extent]) -> Scene {
   Scene { boxes, gap: @gap, alignments: @alignments, remedies: @remedies }
 }
 
+internal fn Order.separation(self) -> Separation {
+  Separation { before: @before, after: @after, distance: 1 }
+}
+
+internal fn Order.is_kept(self, positions: [Point]) -> Bool {
+  positions[@before].on(@axis) < positions[@after].on(@axis)
+}
+
 internal fn Scene.covers(self) -> List<Cover> {
   @remedies.filter_map(remedy => if remedy is :grow_clear(cover) { cover } else { none })
+}
+
+internal fn Scene.orders(self) -> List<Order> {
+  @remedies.filter_map(remedy => if remedy is :keep_order(order) { order } else { none })
 }
 
 internal fn Placement.end(self, box: Size, axis: Axis) -> Int {

@@ -34,6 +34,17 @@ internal fn squeezed(
     _ = keep_parted(scene, edit plan, placed, a, b, axis)
   }
 
+  // An order mustn't keep a frame from being snug, so one that has grown is only kept clear.
+  for order in scene.orders().filter(each => each.axis == axis and each.is_kept(placed.positions)) {
+    invariant is_stretchy(plan, scene) and admits_drawn_in(plan, scene, placed, axis)
+
+    if placed.scene.boxes[order.before].length(axis) == scene.boxes[order.before].length(axis) {
+      plan.add(axis, order.separation())
+    } else {
+      _ = keep_parted(scene, edit plan, placed, order.before, order.after, axis)
+    }
+  }
+
   while can_shrink(scene, plan, placed.scene, axis) {
     invariant is_stretchy(plan, scene) and admits_drawn_in(plan, scene, placed, axis)
 

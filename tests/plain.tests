@@ -279,6 +279,24 @@ fn breaks_column(scene: Scene, layout: Layout, box: Size, to: Point) -> Bool {
   })
 }
 
+// Whether a box's move takes it level with or past another cell of its table.
+fn breaks_table(scene: Scene, layout: Layout, box: Size, to: Point) -> Bool {
+  var cells = Set.of([box]), edges = Set<Edge>()
+  for _ in scene.alignments {
+    for set in scene.alignments {
+      if set.edge is not :left | :top or not set.boxes.any(each => cells.has(each)) { continue }
+      cells.extend(set.boxes)
+      edges.add(set.edge)
+    }
+  }
+
+  edges.size == 2 and cells.any(other => {
+    (a, b, at) = (scene.boxes[box], scene.boxes[other], layout.positions[other])
+    (a.x != b.x and (to.x - at.x).sign() != (Int(a.x) - b.x).sign())
+      or (a.y != b.y and (to.y - at.y).sign() != (Int(a.y) - b.y).sign())
+  })
+}
+
 pub fn turned_layout(take layout: Layout) -> Layout {
   for edit at in layout.positions { (at.x, at.y) = (at.y, at.x) }
   for edit size in layout.sizes { (size.width, size.height) = (size.height, size.width) }
@@ -332,9 +350,9 @@ fn keeps_places(scene: Scene, layout: Layout, frame: Size) -> Bool {
 }
 
 // No box could go home, or take a step toward it, without breaking a rule, making a new clash or
-// going beside or past another in its column or row. A frame that has moved only goes back along
-// with its tidy group, and isn't tried if a rule kept it from carrying all of that. The same goes
-// for a group that still has a clash, and has kept its places.
+// going beside or past another in its column, row or table. A frame that has moved only goes back
+// along with its tidy group, and isn't tried if a rule kept it from carrying all of that. The same
+// goes for a group that still has a clash, and has kept its places.
 pub fn expect_settled(scene: Scene, layout: Layout) {
   expect_groups_settled(scene, layout)
   jammed = layout.unresolved
@@ -360,6 +378,7 @@ pub fn expect_settled(scene: Scene, layout: Layout) {
 
       expect not keeps_rules_at(scene, moved, layout.sizes)
         or clashes_at(scene, moved, layout.sizes).any(clash => not layout.unresolved.has(clash))
+        or breaks_table(scene, layout, index, step)
         or (step.y != at.y and breaks_column(scene, layout, index, step))
         or (step.x != at.x and breaks_column(turned(scene), turned_layout(layout), index, Point {
           x: step.y,

@@ -6,7 +6,7 @@ import random
 import ./columns { expect_changes }
 import ./drawn_columns { best_tops }
 import ./growth { frame }
-import ./plain { rect }
+import ./plain { inside, pinned, rect }
 
 // Two rows of two cells, of which the first is very tall.
 fn cells() -> List<Rect> {
@@ -34,6 +34,33 @@ fn rows_at(first: Int, second: Int) -> List<(Size, (Int, Int, Int, Int))> {
 
 test "a tall cell doesn't swap two rows" { expect_changes(cells(), rows_at(-90, 160), lines()) }
 
+test "its rows give way by weight, or all the way to a pinned one" {
+  var boxes = cells()
+  boxes[3].weight = 9
+  expect_changes(boxes, rows_at(-150, 100), lines())
+  boxes[1].is_pinned = true
+  expect_changes(boxes, rows_at(0, 250), lines())
+}
+
+test "a cell that's alone in its row keeps its place in its column" {
+  expect_changes(
+    cells()[..3],
+    [(0, (0, -60, 100, 240)), (1, (110, -60, 100, 60)), (2, (0, 190, 100, 60))],
+    [lines()[0], lines()[2]],
+  )
+}
+
+test "a frame grows to keep the order, if it may" {
+  boxes = cells().map(box => inside(4, box)) + [pinned(frame(:height, -10, -10, 230, 260))]
+  expect_changes(boxes, rows_at(0, 250) + [(4, (-10, -10, 230, 330))], lines())
+}
+
+test "the rows change places if a pin and a frame leave no other way" {
+  var boxes = cells().map(box => inside(4, box)) + [pinned(frame(:fixed, -10, -80, 230, 330))]
+  boxes[1].is_pinned = true
+  expect_changes(boxes, rows_at(0, -70), lines())
+}
+
 // A table whose cells have any sizes and weights, and are given in no order. Some may be missing.
 fn drawn_table(edit rng: random.Rng, hole_chance: F64) -> Scene {
   (rows, columns) = (rng.between(2, 5), rng.between(2, 5))
@@ -57,6 +84,7 @@ fn drawn_table(edit rng: random.Rng, hole_chance: F64) -> Scene {
 // Expects that a scene's first boxes have kept the order of their tops and of their lefts.
 fn expect_in_order(scene: Scene, layout: Layout, count: Size) {
   plain.expect_sound(scene, layout)
+  plain.expect_settled(scene, layout)
   expect layout.unresolved == []
   for i, a in scene.boxes[..count] {
     for j, b in scene.boxes[..count] {
@@ -77,6 +105,17 @@ test "a table keeps its order, alone, among loose boxes or in a frame that may g
 
   for _ in 0..rng.below(3) {
     scene.boxes.push(Rect { ..rect(rng.below(400), rng.below(300), 80, 80), weight: 100 })
+  }
+
+  expect_in_order(scene, separate(scene), count)
+}
+
+test "so does one among pinned boxes, which it can always go round" (seed: u32) {
+  var rng = random.new(seed)
+  var scene = drawn_table(edit rng, 0.2)
+  count = scene.boxes.size
+  for index in 0..rng.between(1, 6) {
+    scene.boxes.push(pinned(rect(index * 150 - 200, rng.between(-300, 600), 80, 80)))
   }
 
   expect_in_order(scene, separate(scene), count)
