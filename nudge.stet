@@ -3,6 +3,7 @@
 pub module
 
 import ./src/input
+import ./src/merge { Attempt }
 import ./src/retry { place_retrying }
 import ./src/rules {
   can_grow_to_hold, can_hold, is_apt, is_snug, is_unavoidable, keeps_rules, rules_hold,
@@ -90,13 +91,25 @@ pub fn separate(scene: Scene) -> Layout fails Problem {
   board = input.to_model(scene)
   board.check_indexes()
   homes = board.homes()
-  if keeps_rules(board, homes) and sweep.clashes(board, homes).is_empty() {
+  to_beat: Size? = if keeps_rules(board, homes) { sweep.clashes(board, homes).size } else { none }
+  if to_beat == 0 {
     return Layout { positions: homes, sizes: board.sizes(), unresolved: [] }
   }
 
   prove not (board.has_exactly(homes, []) and rules_hold(board, homes))
-  model.Placement { scene: grown, positions } = place_retrying(board)
-  Layout { unresolved: sorted_clashes(grown, positions), positions, sizes: grown.sizes() }
+  Attempt { placed, clashes: left } = place_retrying(board)
+  if to_beat is some(count)
+      and left.size >= count
+      and (placed.positions != homes or placed.scene != board) {
+    panic("a part of the scene only changes for fewer clashes")
+  }
+
+  prove board.resized(placed.scene.sizes()) == placed.scene
+  prove if board.has_no_frames() {
+    every clash in left { is_unavoidable(board, clash) }
+  }
+
+  Layout { positions: placed.positions, sizes: placed.scene.sizes(), unresolved: in_order(left) }
 }
 
 // Returns the pairs that lack the gap as the scene stands, at its given sizes, in order of their
@@ -113,11 +126,10 @@ pub fn clashes(scene: Scene) -> List<Clash> fails Problem {
 
   board = input.to_model(scene)
   board.check_indexes()
-  sorted_clashes(board, board.homes())
+  in_order(sweep.clashes(board, board.homes()))
 }
 
-fn sorted_clashes(scene: model.Scene, positions: [Point]) -> List<Clash> {
-  var found = sweep.clashes(scene, positions)
+fn in_order(take found: List<Clash>) -> List<Clash> {
   found.sort_by(clash => (clash.first, clash.second))
   found
 }

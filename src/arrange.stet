@@ -16,7 +16,7 @@ import ./untangle { untangle }
 internal fn arrange(scene: Scene, start: Plan) -> List<Point> {
   proved require start.is_start_of(scene)
   claim rules_hold(scene, result)
-  claim if scene.has_no_frames() { is_resolved(scene, result) }
+  claim if scene.is_open() { is_resolved(scene, result) }
 
   var plan = copy start
   part_tables(scene, edit plan)
@@ -38,7 +38,7 @@ internal fn improve(
 ) -> List<Point> {
   proved require start.is_start_of(scene) and rules_hold(scene, positions)
   claim rules_hold(scene, result)
-  claim if scene.has_no_frames() and held.is_empty() { is_resolved(scene, result) }
+  claim if scene.is_open() and held.is_empty() { is_resolved(scene, result) }
 
   // Each pass but the last leaves fewer clashes, or as many with less movement, so this ends.
   ties = Ties.new(scene)

@@ -13,7 +13,7 @@ pub fn place_carrying(scene: Scene, remedies: [Remedy] = []) -> Placement fails 
   claim if fails problem { not can_grow_to_hold(scene) and is_apt(scene, problem) }
   claim if scene.cannot_grow() { succeeds == can_hold(scene) }
   claim if succeeds { is_final(scene, result) }
-  claim if succeeds and scene.has_no_frames() and remedies.is_empty() {
+  claim if succeeds and scene.is_open() and remedies.is_empty() {
     result.scene == scene and is_resolved(scene, result.positions)
   }
 
@@ -52,7 +52,13 @@ pub fn place_carrying(scene: Scene, remedies: [Remedy] = []) -> Placement fails 
 
 // Checks an answer that has been pieced together from others.
 internal fn is_answer(scene: Scene, placed: Placement) -> Bool {
-  is_sound(scene, placed)
+  proved require scene.is_well_formed()
+  claim if result { is_final(scene, placed) }
+  claim if result and rules_hold(scene, scene.homes()) { are_carried(scene, placed.positions) }
+
+  placed.positions.size == scene.boxes.size
+    and placed.scene == scene.resized(placed.scene.sizes())
+    and is_sound(scene, placed)
     and (slipped_frames(scene, tidy_frames(scene), placed.positions).is_empty()
       or not keeps_rules(scene, scene.homes()))
 }

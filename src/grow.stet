@@ -21,7 +21,7 @@ pub fn place(scene: Scene) -> Placement fails Problem {
   claim if fails problem { not can_grow_to_hold(scene) and is_apt(scene, problem) }
   claim if scene.cannot_grow() { succeeds == can_hold(scene) }
   claim if succeeds { is_final(scene, result) }
-  claim if succeeds and scene.has_no_frames() {
+  claim if succeeds and scene.is_open() {
     result.scene == scene and is_resolved(scene, result.positions)
   }
 

@@ -25,6 +25,7 @@ pub fn to_model(scene: Scene) -> model.Scene {
   claim result.boxes.size == scene.boxes.size
     and result.gap == scene.gap
     and result.alignments == scene.alignments
+    and result.remedies.is_empty()
   claim every i, box in scene.boxes { is_copy(result.boxes[i], box) }
 
   boxes = scene.boxes.map(box => model.Rect {

@@ -34,6 +34,8 @@ internal fn scrambled_groups(
 // Another try can leave more clashes near a group, and so be passed over. This puts such groups
 // straight back, where the rules allow it. Each pass but the last puts some back, so this ends.
 internal fn unscrambled(scene: Scene, ties: Ties, take attempt: Attempt) -> Attempt {
+  proved require scene.is_well_formed()
+
   while not put_back_groups(scene, ties, edit attempt, (_, placed) => is_answer(scene, placed))
     .is_empty() {}
   attempt

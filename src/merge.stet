@@ -2,18 +2,19 @@
 // bearing on each other, so each part is judged alone, and bad luck in one can't spoil another.
 
 import graph { UnionFind }
-import ./carry { is_answer }
 import ./scene { Axis, Clash, Extent, Placement, Point, Scene }
 import ./solver { Separation }
 import ./sweep
 
 // An answer with its clashes.
-internal data Attempt { placed: Placement, clashes: List<Clash> }
+pub data Attempt { placed: Placement, clashes: List<Clash> }
 
 // Something of the given layout that an answer should keep, unless that takes more clashes.
 internal data Wish { axis: Axis, separation: Separation }
 
 internal fn Attempt.new(take placed: Placement) -> Attempt {
+  claim result.placed == old placed and result.is_listed()
+
   Attempt { clashes: sweep.clashes(placed.scene, placed.positions), placed }
 }
 
@@ -34,9 +35,7 @@ internal fn merged(scene: Scene, first: Attempt, second: Attempt, wishes: [Wish]
     }
   }
 
-  best = Attempt.new(Placement { scene: scene.resized(sizes), positions })
-  if not is_answer(scene, best.placed) { panic("no rule ties one part to another") }
-  best
+  Attempt.new(Placement { scene: scene.resized(sizes), positions })
 }
 
 // For each part, how many clashes it has, and how many wishes it doesn't meet.
@@ -104,4 +103,8 @@ fn crossings(scene: Scene, first: Placement, second: Placement) -> List<Clash> {
   }
 
   sweep.clashes(scene.resized(sizes), corners)
+}
+
+pub spec fn Attempt.is_listed(self) -> Bool {
+  @placed.scene.has_exactly(@placed.positions, @clashes) and sweep.has_no_repeats(@clashes)
 }

@@ -19,11 +19,9 @@ internal fn free_trapped(
   proved require ties.are_of(scene) and rules_hold(scene, positions)
   claim rules_hold(scene, positions)
   claim result or positions == old positions
-  claim if scene.has_no_frames() and held.is_empty() and not result {
-    is_resolved(scene, positions)
-  }
+  claim if scene.is_open() and held.is_empty() and not result { is_resolved(scene, positions) }
 
-  spec is_free = scene.has_no_frames() and held.is_empty()
+  spec is_free = scene.is_open() and held.is_empty()
   var has_moved = false, stuck = BitSet.new(), tried = Tried.new()
   clashes = sweep.clashes(scene, positions)
   for done, clash in clashes {

@@ -1,6 +1,7 @@
 // Some faults only show once every stage has had its try. So the answer is searched for them, and
 // the scene is placed again with their remedies. An answer that has none stays as it is.
 
+import ./carry { is_answer, place_carrying }
 import ./cover { covered_groups }
 import ./fault { Fault }
 import ./grow { is_final }
@@ -9,31 +10,72 @@ import ./jump { Ties }
 import ./merge { Attempt, merged }
 import ./rules { can_grow_to_hold, can_hold, is_apt, is_resolved, keeps_rules, rules_hold }
 import ./scene { Placement, Problem, Remedy, Scene }
-import ./stay { place_staying }
+import ./stay { with_frames_staying }
 import ./tables { reordered_tables }
 import ./tidy { are_carried }
 
-pub fn place_retrying(scene: Scene) -> Placement fails Problem {
-  proved require scene.is_well_formed()
+pub fn place_retrying(scene: Scene) -> Attempt fails Problem {
+  proved require scene.is_well_formed() and scene.remedies.is_empty()
   claim if fails problem { not can_grow_to_hold(scene) and is_apt(scene, problem) }
   claim if scene.cannot_grow() { succeeds == can_hold(scene) }
-  claim if succeeds { is_final(scene, result) }
-  claim if succeeds and scene.has_no_frames() { is_resolved(scene, result.positions) }
-  claim if succeeds and rules_hold(scene, scene.homes()) { are_carried(scene, result.positions) }
+  claim if succeeds { is_final(scene, result.placed) and result.is_listed() }
+  claim if succeeds and scene.has_no_frames() {
+    result.placed.scene == scene and is_resolved(scene, result.placed.positions)
+  }
+
+  claim if succeeds and rules_hold(scene, scene.homes()) {
+    are_carried(scene, result.placed.positions)
+  }
+
+  first = Attempt.new(place_carrying(scene))
+  checked(scene, first, mended(scene, first).placed)
+}
+
+// Nothing is proved of how an answer is mended, so one that has changed is checked.
+fn checked(scene: Scene, first: Attempt, placed: Placement) -> Attempt {
+  proved require scene.is_well_formed() and is_final(scene, first.placed) and first.is_listed()
+  claim is_final(scene, result.placed) and result.is_listed()
+  claim if rules_hold(scene, scene.homes()) and are_carried(scene, first.placed.positions) {
+    are_carried(scene, result.placed.positions)
+  }
+
+  claim if scene.has_no_frames() and is_resolved(scene, first.placed.positions) {
+    result.placed.scene == scene and is_resolved(scene, result.placed.positions)
+  }
+
+  if placed == first.placed { return first }
+  best = Attempt.new(placed)
+  if not is_answer(scene, best.placed) { panic("no rule ties one part of an answer to another") }
+  if best.clashes.size > first.clashes.size { panic("mending leaves no more clashes") }
+
+  // Every answer has the first one's clashes if those are unavoidable, so this has no others.
+  prove if scene.has_no_frames() and is_resolved(scene, first.placed.positions) {
+    best.placed.scene == scene and every clash in best.clashes { first.clashes.has(clash) }
+  } by {
+    prove first.placed.scene == scene and best.placed.scene == scene
+    pigeonhole(first.clashes, clash => clash, best.clashes)
+  }
+
+  best
+}
+
+fn mended(scene: Scene, first: Attempt) -> Attempt {
+  proved require scene.is_well_formed()
 
   ties = Ties.new(scene)
-  var best = place_staying(scene, ties, [], []), mended = List<Fault>(), tried = Set<Remedy>()
+  var best = with_frames_staying(scene, ties, first, [], [])
+  var cured = List<Fault>(), tried = Set<Remedy>()
 
-  // No remedy is tried for a second fault, so this ends.
+  // Each pass but the last tries some remedy for the first time, so this ends.
   loop {
     faults = faults_in(scene, ties, best, tried)
     if faults.is_empty() { break }
 
-    all = copy mended + faults
-    remedies = all.flat_map(fault => fault.remedies)
-    wishes = all.flat_map(fault => fault.wishes)
-    next = merged(scene, best, place_staying(scene, ties, remedies, wishes), wishes)
-    mended.append(faults.filter(fault => {
+    all = copy cured + faults
+    (remedies, wishes) = (all.flat_map(each => each.remedies), all.flat_map(each => each.wishes))
+    retried = with_frames_staying(scene, ties, retry(scene, remedies), remedies, wishes)
+    next = merged(scene, best, retried, wishes)
+    cured.append(faults.filter(fault => {
       fault.boxes.any(box => next.placed.positions[box] != best.placed.positions[box])
     }))
 
@@ -42,11 +84,17 @@ pub fn place_retrying(scene: Scene) -> Placement fails Problem {
   }
 
   best = unscrambled(scene, ties, best)
-  if best.clashes.is_empty() or not keeps_rules(scene, scene.homes()) { return best.placed }
+  if best.clashes.is_empty() or not keeps_rules(scene, scene.homes()) { return best }
 
   // The scene as it was given is an answer too, and a part of it only changes for fewer clashes.
-  given = Attempt.new(Placement { scene, positions: scene.homes() })
-  merged(scene, given, best, []).placed
+  merged(scene, Attempt.new(Placement { scene, positions: scene.homes() }), best, [])
+}
+
+// Places a scene that has been answered once already.
+internal fn retry(scene: Scene, remedies: [Remedy]) -> Attempt {
+  proved require scene.is_well_formed()
+
+  Attempt.new(place_carrying(scene, remedies) catch _ { panic("a remedy never refuses a scene") })
 }
 
 // Returns faults of one kind. A group is only left with its clashes once all else has been tried.

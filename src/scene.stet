@@ -367,6 +367,9 @@ pub spec fn Scene.has_no_frames(self) -> Bool {
   every box in @boxes { box.frame is none }
 }
 
+// Whether nothing but pins and alignments can hold a box back.
+pub spec fn Scene.is_open(self) -> Bool { @has_no_frames() and @remedies.is_empty() }
+
 // Only a frame may grow, on an axis that it allows, and unless it's aligned by its center there.
 pub spec fn Scene.may_grow(self, box: Int, axis: Axis) -> Bool {
   0 <= box < @boxes.size

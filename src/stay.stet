@@ -3,20 +3,26 @@
 // Its boxes may go alone while it stays at home, so that's tried as well.
 
 import graph { UnionFind }
-import ./carry { place_carrying }
 import ./columns { find_columns }
 import ./jump { Ties }
 import ./merge { Attempt, Wish, merged }
 import ./plan { apart }
+import ./retry { retry }
 import ./scene { Axis, Placement, Problem, Remedy, Scene }
 import ./seats { place_seated }
 import ./snug { slack_frames }
 import ./tidy { pulled_frames, tidy_frames }
 
-// Places a scene with some remedies, and has frames stay at home where that's better.
-internal fn place_staying(scene: Scene, ties: Ties, remedies: [Remedy], wishes: [Wish]) -> Attempt
-    fails Problem {
-  carried = Attempt.new(place_carrying(scene, remedies))
+// Returns the answer that some remedies led to, but with frames at home where that's better.
+internal fn with_frames_staying(
+  scene: Scene,
+  ties: Ties,
+  carried: Attempt,
+  remedies: [Remedy],
+  wishes: [Wish],
+) -> Attempt {
+  proved require scene.is_well_formed()
+
   pulled = pulled_frames(scene)
   if pulled.is_empty() { return carried }
 
@@ -33,8 +39,8 @@ internal fn place_staying(scene: Scene, ties: Ties, remedies: [Remedy], wishes: 
 
   frames = tied_to(scene, tidy_frames(scene).intersection(pulled).keys(), spoiled)
   if frames.is_empty() { return carried }
-  staying = place_carrying(scene, remedies + frames.map(frame => Remedy.stay_home(frame)))
-  merged(scene, carried, Attempt.new(staying), wishes + in_order)
+  staying = retry(scene, remedies + frames.map(frame => Remedy.stay_home(frame)))
+  merged(scene, carried, staying, wishes + in_order)
 }
 
 // Those of some frames that a chain of groups and alignments ties to any of some boxes.
