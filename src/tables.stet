@@ -45,17 +45,23 @@ fn chains(scene: Scene, sets: [Alignment]) -> List<Size> {
   List.filled_by(scene.boxes.size, box => chained.find(box))
 }
 
-// The orders among a table's rows, and within each of its columns, which may have cells that are in
-// no row. `lines` has each box's column, and then each box's row.
+// The orders among a table's rows, and within each of its columns. `lines` has each box's column,
+// and then each box's row. A cell that's in no row only counts once there are two rows and two
+// columns, since a set or two that merely share a box aren't meant as a table.
 fn orders_of(scene: Scene, sets: [Alignment], lines: [List<Size>]) -> List<Order> {
+  aligned = Axis.all.map(axis => {
+    Set.of(sets.filter(set => set.edge.axis() == axis).flat_map(set => set.boxes))
+  })
+
+  rows = Axis.all.map(axis => aligned[Int(axis)].keys().group_by(box => lines[Int(axis)][box]))
+  is_full_size = rows.all(each => each.size >= 2)
   var found = List<Order>()
   for axis in Axis.all {
-    rows = Set.of(sets.filter(set => set.edge.axis() == axis).flat_map(set => set.boxes))
-      .keys()
-      .group_by(box => lines[Int(axis)][box])
-    if rows.is_empty() { return [] }
-    found.append(orders_among(scene, rows.keys(), axis))
-    for _, row in rows { found.append(orders_among(scene, row, axis.other())) }
+    found.append(orders_among(scene, rows[Int(axis)].keys(), axis))
+    for _, column in rows[Int(axis.other())] {
+      cells = column.filter(box => is_full_size or aligned[Int(axis)].has(box))
+      found.append(orders_among(scene, cells, axis))
+    }
   }
 
   found

@@ -281,16 +281,16 @@ fn breaks_column(scene: Scene, layout: Layout, box: Size, to: Point) -> Bool {
 
 // Whether a box's move takes it level with or past another cell of its table.
 fn breaks_table(scene: Scene, layout: Layout, box: Size, to: Point) -> Bool {
-  var cells = Set.of([box]), edges = Set<Edge>()
+  var cells = Set.of([box]), used = Set<Size>()
   for _ in scene.alignments {
-    for set in scene.alignments {
+    for index, set in scene.alignments {
       if set.edge is not :left | :top or not set.boxes.any(each => cells.has(each)) { continue }
       cells.extend(set.boxes)
-      edges.add(set.edge)
+      used.add(index)
     }
   }
 
-  edges.size == 2 and cells.any(other => {
+  used.size >= 3 and cells.any(other => {
     (a, b, at) = (scene.boxes[box], scene.boxes[other], layout.positions[other])
     (a.x != b.x and (to.x - at.x).sign() != (Int(a.x) - b.x).sign())
       or (a.y != b.y and (to.y - at.y).sign() != (Int(a.y) - b.y).sign())

@@ -43,9 +43,16 @@ test "its rows give way by weight, or all the way to a pinned one" {
 }
 
 test "a cell that's alone in its row keeps its place in its column" {
+  var boxes = cells() + [rect(0, 140, 100, 60)], sets = lines()
+  boxes[1].is_pinned = true
+  sets[2].boxes.push(4)
+  expect_changes(boxes, rows_at(0, 250) + [(4, (0, 320, 100, 60))], sets)
+}
+
+test "one row and one column aren't a table, and are parted by their centers" {
   expect_changes(
     cells()[..3],
-    [(0, (0, -60, 100, 240)), (1, (110, -60, 100, 60)), (2, (0, 190, 100, 60))],
+    [(0, (0, 47, 100, 240)), (1, (110, 47, 100, 60)), (2, (0, -23, 100, 60))],
     [lines()[0], lines()[2]],
   )
 }
