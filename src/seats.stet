@@ -17,8 +17,7 @@ internal fn place_seated(scene: Scene) -> Placement fails Problem {
   proved require scene.is_well_formed()
 
   var tidy = tidy_frames(scene)
-  jammed = scene.remedies.filter_map(each => if each is :keep_places(frame) { frame } else { none })
-  if tidy.is_empty() and jammed.is_empty() { return place(scene) }
+  if tidy.is_empty() and jammed_frames(scene).is_empty() { return place(scene) }
 
   // Seats mustn't call for any growth that the rules don't.
   var start = stretchy_plan(scene)
@@ -36,7 +35,7 @@ internal fn place_seated(scene: Scene) -> Placement fails Problem {
       wanted.has(frame) or scene.frames_around(frame).any(outer => wanted.has(outer))
     })
 
-    tried = seated(scene, copy start, ties, frames + copy jammed, stiff)
+    tried = seated(scene, copy start, ties, frames, stiff)
     tried.check_indexes()
     placed = place(tried)
 
@@ -60,6 +59,10 @@ internal fn place_seated(scene: Scene) -> Placement fails Problem {
   }
 }
 
+fn jammed_frames(scene: Scene) -> List<Size> {
+  scene.remedies.filter_map(remedy => if remedy is :keep_places(frame) { frame } else { none })
+}
+
 // Whether a frame has stayed at home, and a box of its group is off its own just for its seat. That
 // seat was made for a move that the frame was then kept from.
 fn has_idle_seat(ties: Ties, pulled: Set<Size>, placed: Placement, frame: Size) -> Bool {
@@ -71,17 +74,18 @@ fn has_idle_seat(ties: Ties, pulled: Set<Size>, placed: Placement, frame: Size) 
   })
 }
 
-// Returns the scene with seats for the groups of those frames whose rules allow it, innermost
-// first. A `stiff` frame that has a seat, or whose group does, may no longer grow.
-fn seated(scene: Scene, take plan: Plan, ties: Ties, frames: [Size], stiff: Set<Size>) -> Scene {
+// Returns the scene with seats for the jammed groups and some tidy ones, as far as the rules allow,
+// innermost first. A `stiff` frame that has a seat, or whose group does, may no longer grow.
+fn seated(scene: Scene, take plan: Plan, ties: Ties, tidy: [Size], stiff: Set<Size>) -> Scene {
   proved require plan.is_solved()
 
   columns = find_columns(scene, ties)
   var changed = copy scene
-  for frame in frames.sorted_by(each => -scene.level(each)) {
+  jammed = Set.of(jammed_frames(scene)).difference(Set.of(tidy))
+  for frame in (tidy + jammed.keys()).sorted_by(each => -scene.level(each)) {
     group = ties.contents[frame]
     fixed = (group + [frame]).filter(box => stiff.has(box))
-    if not add_seats(scene, edit plan, columns, frame, group, fixed) { continue }
+    if not add_seats(scene, edit plan, columns, frame, group, fixed, jammed.has(frame)) { continue }
     for box in fixed { changed.boxes[box].growth = :fixed }
     for box in group {
       changed.boxes[box].seat = Point {
@@ -96,7 +100,8 @@ fn seated(scene: Scene, take plan: Plan, ties: Ties, frames: [Size], stiff: Set<
 
 // Adds a group's seats to a stretchy plan, and keeps the `fixed` frames at their sizes. On an axis
 // where the rules force a change on the group, it's seated as they leave it, so that a push does no
-// more. Returns false if that would spoil the group, or if a fixed frame has to grow.
+// more. Returns false if that would spoil the group, if it's jammed and so only wants its own
+// places, or if a fixed frame has to grow.
 fn add_seats(
   scene: Scene,
   edit plan: Plan,
@@ -104,6 +109,7 @@ fn add_seats(
   frame: Size,
   group: [Size],
   fixed: [Size],
+  is_jammed: Bool,
 ) -> Bool {
   proved require plan.is_solved()
   claim plan.is_solved()
@@ -113,6 +119,7 @@ fn add_seats(
     caps = fixed.map(box => at_most(scene, box, scene.boxes[box].length(axis)))
     as_given = seats(frame, group, box => scene.boxes[box].start(axis))
     if tried.try_add_all(axis, caps + as_given) { continue }
+    if is_jammed { return false }
 
     tried.on(axis) = plan.on(axis)
     if not tried.try_add_all(axis, caps) { return false }

@@ -89,7 +89,7 @@ test "without frames, only what pins and alignments lock is left" (seed: u32) {
   expect layout.unresolved.all(clash => plain.are_locked(scene, clash))
 }
 
-test "with frames too, every rule holds" (seed: u32) {
+fn expect_rules_with_frames(seed: u32) {
   var rng = random.new(seed)
   var scene = crowd(edit rng, 3)
   for edit frame in scene.boxes {
@@ -113,6 +113,13 @@ test "with frames too, every rule holds" (seed: u32) {
   layout = separate(scene)
   plain.expect_sound(scene, layout)
   plain.expect_settled(scene, layout)
+}
+
+test "with frames too, every rule holds" (seed: u32) { expect_rules_with_frames(seed) }
+
+// An alignment deep inside a frame keeps its group from its places. It was seated 1 off them.
+test "a group that can't keep its places isn't held in other ones" {
+  expect_rules_with_frames(3_637_366_396)
 }
 
 test "notes of one size fill a frame that has exactly enough room" (seed: u32) {
