@@ -1,6 +1,6 @@
 // Runs scenes that are too large for the ordinary tests, and prints how long each takes.
 
-import nudge { Alignment, Padding, Rect, Scene }
+import nudge { Alignment, Growth, Padding, Rect, Scene }
 import random
 
 // Notes of about 100 by 60, dropped at random in a square.
@@ -119,6 +119,67 @@ fn is_carried(name: Str, side: Size, is_aligned: Bool) -> Bool {
   layout.unresolved.is_empty()
 }
 
+// Fifty rows of twenty boxes, aligned by their tops, of which some have grown. They're a table, or
+// else each column is in a list, and most lists are tidy.
+fn aligned_rows(is_table: Bool) -> Scene {
+  var rng = random.new(5), scene = Scene { boxes: [], gap: 10 }
+  for cell in 0..1000 {
+    (column, row) = (cell % 20, cell / 20)
+    height = if column % 5 == 0 and row < 45 and rng.chance(0.2) { 300 } else { 60 }
+    frame: Size? = if is_table { none } else { 1000 + column }
+    scene.boxes.push(Rect { x: column * 110, y: row * 70, width: 100, height, frame })
+  }
+
+  for row in 0..50 {
+    boxes = List.filled_by(20, column => Size(row * 20 + column))
+    scene.alignments.push(Alignment { edge: :top, boxes })
+  }
+
+  for column in 0..20 {
+    if is_table {
+      boxes = List.filled_by(50, row => Size(row * 20 + column))
+      scene.alignments.push(Alignment { edge: :left, boxes })
+    } else {
+      scene.boxes.push(Rect { x: column * 110, y: 0, width: 100, height: 3490, growth: :height })
+    }
+  }
+
+  scene
+}
+
+fn keeps_its_rows(name: Str, scene: Scene) -> Bool {
+  start = Clock.monotonic()
+  layout = nudge.separate(scene)
+  Console.print("{name}: {layout.unresolved.size} unresolved, in {Clock.monotonic() - start}")
+  layout.unresolved.is_empty()
+    and List.filled_by(50, row => layout.positions[row * 20].y).is_sorted()
+    and layout.positions.map(at => at.x) == scene.boxes.map(box => Int(box.x))
+}
+
+// A full list of 1,000 cards, with a pinned box over the third.
+fn is_cleared_or_kept(growth: Growth) -> Bool {
+  boxes = List.filled_by(1000, row => Rect {
+    x: 0,
+    y: row * 50,
+    width: 200,
+    height: 40,
+    frame: 1000,
+  })
+    + [
+      Rect { x: 0, y: 0, width: 200, height: 49_990, is_pinned: true, growth },
+      Rect { x: 0, y: 100, width: 180, height: 40, is_pinned: true },
+    ]
+
+  start = Clock.monotonic()
+  layout = nudge.separate(Scene { boxes, gap: 10 })
+  (left, time) = (layout.unresolved.size, Clock.monotonic() - start)
+  Console.print(
+    "a covered list of 1,000 whose growth is {growth.name}: {left} unresolved, in {time}"
+  )
+  left == (if growth is :fixed { 2 } else { 1 })
+    and layout.positions[..1000].map(at => at.y).is_sorted()
+}
+
 // The largest numbers that the types allow.
 fn giants() -> Scene {
   most = 1_000_000_000
@@ -155,6 +216,10 @@ fn main() -> u8 {
     is_resolved("a growing list of 3,000", long_list()),
     is_carried("a frame that carries 100,000 notes", 317, false),
     is_carried("one that carries 10,000, of which one is aligned", 100, true),
+    keeps_its_rows("a table of 1,000", aligned_rows(true)),
+    keeps_its_rows("20 lists of 50, aligned in rows", aligned_rows(false)),
+    is_cleared_or_kept(:height),
+    is_cleared_or_kept(:fixed),
   ]
 
   if results.has(false) { 1 } else { 0 }

@@ -267,6 +267,23 @@ test "so are long thin boxes that fill 31% of one" {
   ])
 }
 
+// They have a layout, which the search misses.
+test "six notes that fill 73% of one are left with one clash at most" {
+  notes = [
+    rect(264, 201, 124, 86),
+    rect(230, 60, 95, 94),
+    rect(176, 198, 183, 89),
+    rect(212, 16, 168, 82),
+    rect(189, 176, 157, 83),
+    rect(215, 44, 182, 138),
+  ]
+
+  scene = Scene { boxes: in_a_frame(notes), gap: 8 }
+  layout = separate(scene)
+  plain.expect_sound(scene, layout)
+  expect layout.unresolved.size <= 1
+}
+
 test "groups stay inside nested frames" (shapes: List<(Small, Small, Small, Small, Small)>) {
   var scene = Scene {
     boxes: [pinned(rect(0, 0, 40, 40)), inside(0, rect(5, 5, 20, 20)), rect(30, 9, 25, 15)],
