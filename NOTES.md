@@ -1,14 +1,15 @@
 # Notes
 
 ## Open questions
-- **Should a frame leave a pinned note behind, if nothing else resolves a clash?** The ticket says
-  that a push never rearranges a tidy group. So here a pinned note holds its frame still, and a clash
-  with another pin is listed. So is one that a note's alignment keeps its frame from leaving. The
-  alternative is to let the frame slip, as it used to.
-- **May a tidy group change while its frame stays where it is?** The ticket only speaks of frames
-  that move. So here, as before, a note still goes alone to meet its own alignment, and the notes of
-  a pinned frame still step aside from a stranger that can't give way. The alternative is to move the
-  whole frame for the first, and to list more clashes for the second.
+- **May a tidy list keep room above its first card when it grows?** Say that its cards are aligned in
+  rows with another list's, and that a pinned or tidy list keeps the first row from rising. To follow
+  its rows, it would have to grow and not be snug, against rule 9, or move without its cards, against
+  rule 12. Here those two outrank rule 15, so the clash is listed, or a card goes beside its column.
+  It happens when lists have different room above their cards. The alternative is to count such a
+  list as pinned in rule 9.
+- **Is a step to the side a shuffle?** The ticket has a pinned frame grow rather than have its notes
+  shuffled by a pinned box. Here notes that can all get clear in their order still do so without
+  growth, even if one leaves its x. The alternative is to grow, and keep every x.
 
 ## Rules that must always hold
 All of them go by the sizes in the answer.
@@ -20,8 +21,9 @@ All of them go by the sizes in the answer.
 5. A group is inside its frame's padding.
 6. In a scene without frames, a clash is left only if my pins and alignments make it impossible
    to resolve.
-7. Boxes aren't moved for nothing, and a heavy box gives way less than a light one. Rules 11 and 12,
-   and the rule below on order and weight, say where that stops.
+7. Boxes aren't moved for nothing, and a heavy box gives way less than a light one. Rules 11, 12 and
+   16, and the rules below on order and weight and on groups that can't be parted, say where that
+   stops.
 8. My scene is refused only if an index is wrong, or no positions and allowed sizes could keep rules
    3 to 5.
 9. No box shrinks, and only a frame grows, on an axis that I allowed. Where it grew, it's snug:
@@ -35,7 +37,15 @@ All of them go by the sizes in the answer.
     what standing in columns is, and what can be in the way.
 12. Pushing a frame never rearranges its tidy group: each box, at every depth, ends as far from the
     frame's top left corner as it began, on both axes. README.md says what tidy is.
-13. A scene that has no tidy group gets the answer that it got before frames carried their groups.
+13. A scene that has no tidy group gets the answer that it got before frames carried their groups,
+    except where rules 14 to 16 need another, or those below on groups that can't be parted, on
+    strangers over pinned frames and on groups that can go home.
+14. A scene that starts with its alignments in line and every box inside its frame's padding comes
+    back with fewer clashes than it had, or else unchanged.
+15. Lists that may grow in height, with their cards aligned in rows, come back with no clash, every x
+    kept and each list in order, if nothing else is in their way.
+16. An aligned table keeps the order of its rows and columns, if nothing is in its way. README.md says
+    what a table is, and what can be in the way.
 
 ## Other rules
 - A frame is a box that other boxes name as theirs. It can move unless it's pinned, and keeps
@@ -59,7 +69,7 @@ All of them go by the sizes in the answer.
   axis on which less is missing.
 - Such a group is parted in order, but a box then goes back toward its home if nothing stops it, even
   past another. Growth that this leaves unused is taken back.
-- A group may be shuffled if its frame can't grow enough, since that's better than a clash.
+- A group may be shuffled if its frame can't grow enough, where that leaves fewer clashes.
 - The notes after a pinned one in a column stay after it, and the frame grows for them even if there's
   room above the pin.
 - If an outer frame can't let all its frames grow, columns are given up where that resolves a clash
@@ -80,11 +90,21 @@ All of them go by the sizes in the answer.
 - A frame grows into a box that can't give way only to hold its boxes or keep an alignment, and
   never just to part its group. If it already clashes with that box, it grows no deeper into it for
   that, but may grow away from it or alongside it.
+- A pinned frame grows to get its boxes clear of a stranger that lies over it and can't give way,
+  rather than leave one in a clash or have them shuffled. It may grow right through that stranger.
 - The gap is measured along an axis. Two boxes that lie corner to corner clash unless one of the two
   axes has the whole gap.
 - The center of an odd width or height is rounded toward the top left.
 - A box may touch its frame's padding. When a frame moves, a box of a group that isn't tidy moves
-  only if a wall pushes it.
+  only if a wall pushes it, unless the group can't be parted and keeps its places.
+- A push never makes a frame leave a pinned note of its tidy group behind. The note holds the frame
+  still, and a clash with another pin is listed. So is one that a note's alignment keeps its frame
+  from leaving.
+- A tidy group may change while its frame stays where it is. A note goes alone to meet its own
+  alignment, and the notes of a pinned frame step aside from a stranger that can't give way. A frame
+  stays for that, rather than carry its group, where this leaves fewer clashes or keeps a column whole.
+- A group whose frame is at home goes back to its homes, if it can all do so without a new clash or a
+  broken rule.
 - Carried boxes count by their weights, so a frame and its tidy group give way like one box.
 - A frame that's lined up, or brought inside its outer frame, takes its tidy group along unless that
   would break rule 3, 4, 5, 8 or 9, or take growth that those rules don't call for.
@@ -92,15 +112,16 @@ All of them go by the sizes in the answer.
   the group as they leave it. If that change makes its boxes clash or breaks up its columns, the group
   is treated as untidy.
 - A box that belongs to a frame and starts outside it is brought in, or the frame comes to it.
-- Except under rule 11, two boxes that clash are parted in the order of their centers. They change
+- Except under rules 11 and 16, two boxes that clash are parted in the order of their centers. They change
   sides only if there's no other way, if that saves much of a heavier box's move, or of a long move
   outside a grown frame, or if their frame is repacked or rearranged.
 - A box gets its home back from lighter ones, if they can step aside to free spots nearby for no more
   than half of what its own move costs. That doesn't apply if it's aligned with them, would have to
   take an aligned set or a group along, or would break rule 11.
 - A frame is repacked only while a box in its group has a clash.
-- A group that can't be wholly parted may still be rearranged, to leave fewer pairs in a clash. No
-  search is made for that if the group has more area than its frame.
+- A group that starts in line and inside its padding, and can't be wholly parted, keeps its places in
+  its frame unless moving its boxes leaves fewer pairs in a clash. No search is made for that if the
+  group has more area than its frame. Rarely, a box that had made way for its notes stays moved.
 - A box with no width or height still needs the gap.
 - An alignment may be empty, or name a box twice.
 - Clashes are listed by their first index and then their second, with the lower index first. No pair

@@ -1,5 +1,8 @@
 # Reviews
 
+Each review describes the code at its own commit. Bugs 1 to 4 and the tall cell that swaps two rows
+have since been fixed, and README.md gives the limits that remain.
+
 ## 2027-01-07, at a809796
 
 I read the code, and ran over 700,000 drawn scenes through a caller and a separate model of the
