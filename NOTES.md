@@ -112,9 +112,9 @@ All of them go by the sizes in the answer.
   the group as they leave it. If that change makes its boxes clash or breaks up its columns, the group
   is treated as untidy.
 - A box that belongs to a frame and starts outside it is brought in, or the frame comes to it.
-- Except under rules 11 and 16, two boxes that clash are parted in the order of their centers. They change
-  sides only if there's no other way, if that saves much of a heavier box's move, or of a long move
-  outside a grown frame, or if their frame is repacked or rearranged.
+- Except under rules 11 and 16, two boxes that clash are parted in the order of their centers. They
+  change sides only if there's no other way, if that saves much of a heavier box's move, or of a long
+  move outside a grown frame, or if their frame is repacked or rearranged.
 - A box gets its home back from lighter ones, if they can step aside to free spots nearby for no more
   than half of what its own move costs. That doesn't apply if it's aligned with them, would have to
   take an aligned set or a group along, or would break rule 11.

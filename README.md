@@ -110,7 +110,8 @@ column. This goes by the scene as you gave it. If such a group's frame may grow 
 - **Each column keeps the order of its top edges,** whatever the boxes' centers and weights. Within
   that order, movement is small and goes by weight.
 - **The frame keeps its width.** It grows in height only by what its longest column lacks, or as an
-  alignment or a stranger that lies over it requires. A column can't use the room above a pinned box for the boxes that come after it.
+  alignment or a stranger that lies over it requires. A column can't use the room above a pinned box
+  for the boxes that come after it.
 
 The same goes for a group that **stands in rows**, in a frame that may grow in width, with the axes
 swapped. No other group is promised its rows or columns: not one whose notes are out of line by 1, nor

@@ -84,6 +84,8 @@ fn grow(
 
   // There are only so many fences and groups, so this ends.
   loop {
+    invariant fences.are_of(scene)
+
     var fenced = copy fences.plan
 
     // The fences that a group's columns called for would cramp it, once those are given up.
