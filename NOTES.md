@@ -1,16 +1,5 @@
 # Notes
 
-## Open questions
-- **May a tidy list keep room above its first card when it grows?** Say that its cards are aligned in
-  rows with another list's, and that a pinned or tidy list keeps the first row from rising. To follow
-  its rows, it would have to grow and not be snug, against rule 9, or move without its cards, against
-  rule 12. Here those two outrank rule 15, so the clash is listed, or a card goes beside its column.
-  It happens when lists have different room above their cards. The alternative is to count such a
-  list as pinned in rule 9.
-- **Is a step to the side a shuffle?** The ticket has a pinned frame grow rather than have its notes
-  shuffled by a pinned box. Here notes that can all get clear in their order still do so without
-  growth, even if one leaves its x. The alternative is to grow, and keep every x.
-
 ## Rules that must always hold
 All of them go by the sizes in the answer.
 1. A scene with nothing wrong in it keeps its positions and sizes.
@@ -48,6 +37,10 @@ All of them go by the sizes in the answer.
     what a table is, and what can be in the way.
 
 ## Other rules
+- Rules 9 and 12 outrank rule 15. So if an unpinned tidy list has to grow to follow its rows, and its
+  first card can't rise to its padding, the clash is listed or a card goes beside its column.
+- A step to the side isn't a shuffle. Notes that can all get clear of a pinned stranger in their
+  order do so, even if one leaves its x, and their pinned frame doesn't grow.
 - A frame is a box that other boxes name as theirs. It can move unless it's pinned, and keeps
   strangers out. A frame and what's inside it are the one kind of pair that needs no gap.
 - A scene that starts out of line, or with a box in its frame's padding or sticking out, is put right
