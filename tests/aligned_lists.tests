@@ -5,7 +5,7 @@ import random
 import ./columns { expect_changes }
 import ./full_frames { expect_listed }
 import ./growth { frame, note }
-import ./plain { rect }
+import ./plain { pinned, rect }
 
 // A tidy list of two cards, which is the scene's first three boxes.
 fn tidy_list(x: Int) -> List<Rect> {
@@ -118,4 +118,21 @@ test "the clash is listed if a pin keeps the cards from filling a tidy list that
   var boxes = with_headroom([])
   boxes[5].is_pinned = true
   expect_listed(boxes, [], [(3, 4)], rows())
+}
+
+test "a pinned list keeps the room above its first card when it grows to follow its rows" {
+  boxes = [
+    pinned(frame(:height, 230, -20, 220, 170)),
+    note(0, 240, 10, 200, 60),
+    note(0, 240, 80, 200, 60),
+    pinned(frame(:height, 0, 0, 220, 400)),
+    note(3, 10, 10, 200, 100),
+    note(3, 10, 80, 200, 60),
+  ]
+
+  expect_changes(
+    boxes,
+    [(0, (230, -20, 220, 210)), (2, (240, 120, 200, 60)), (5, (10, 120, 200, 60))],
+    [Alignment { edge: :top, boxes: [1, 4] }, Alignment { edge: :top, boxes: [2, 5] }],
+  )
 }

@@ -322,3 +322,27 @@ test "an outer frame doesn't grow to spare a frame from being brought in without
   boxes[0].frame = 3
   expect_changes(boxes, [(0, (0, 60, 300, 200))])
 }
+
+// The alignment has to change one of the two groups.
+test "where only one of two nested tidy groups can be kept, it's the inner one" {
+  boxes = [
+    pinned(rect(0, 0, 400, 100)),
+    frame(:fixed, 0, 60, 600, 400),
+    inside(1, frame(:fixed, 40, 110, 260, 200)),
+    note(2, 60, 120, 100, 60),
+    note(2, 180, 210, 100, 60),
+    note(1, 400, 80, 100, 60),
+  ]
+
+  expect_changes(
+    boxes,
+    [
+      (1, (0, 110, 600, 400)),
+      (2, (40, 127, 260, 200)),
+      (3, (60, 137, 100, 60)),
+      (4, (180, 227, 100, 60)),
+      (5, (400, 227, 100, 60)),
+    ],
+    [Alignment { edge: :top, boxes: [4, 5] }],
+  )
+}

@@ -95,3 +95,16 @@ test "it then grows the other way, if it may" {
     [(0, 5)],
   )
 }
+
+// A full grid of four notes, and a stranger over the last.
+fn covered_corner(width: Int, height: Int) -> List<Rect> {
+  [pinned(frame(:both, 0, 0, 230, 150))]
+    + [(10, 10), (120, 10), (10, 80), (120, 80)].map(((x, y)) => note(0, x, y, 100, 60))
+    + [pinned(rect(130, 90, width, height))]
+}
+
+test "a grid grows where its notes have less far to go" {
+  (wide, tall) = (covered_corner(200, 20), covered_corner(20, 200))
+  expect_listed(wide, [(0, (0, 0, 230, 190)), (4, (120, 120, 100, 60))], [(0, 5)])
+  expect_listed(tall, [(0, (0, 0, 270, 150)), (4, (160, 80, 100, 60))], [(0, 5)])
+}

@@ -1,7 +1,8 @@
 // Frames that grow. Unless a test says otherwise, the gap and each side's padding are 10.
 
-import nudge { Alignment, Clash, Edge, Growth, Rect, Scene, separate }
+import nudge { Alignment, Clash, Edge, Growth, Padding, Rect, Scene, separate }
 import random
+import ./full_frames { expect_listed }
 import ./plain { growing, inside, padded, pinned, rect, shapes }
 
 pub fn frame(growth: Growth, x: Int, y: Int, width: Int, height: Int) -> Rect {
@@ -183,6 +184,18 @@ test "a frame that already clashes with a pin doesn't grow deeper, but may grow 
   expect hemmed_in(:height, [pinned(rect(0, 155, 120, 50))]) == ((120, 150), [(0, 3), (1, 2)])
   expect hemmed_in(:height, [pinned(rect(0, -45, 120, 45))]) == ((120, 190), [(0, 3)])
   expect hemmed_in(:height, [pinned(rect(125, 0, 50, 400))]) == ((120, 190), [(0, 3)])
+}
+
+test "nor does it grow deeper into a pin that comes before it in the list" {
+  padding = Padding { left: 10, top: 10, right: 40, bottom: 10 }
+  boxes = [
+    pinned(rect(130, 155, 50, 50)),
+    Rect { ..pinned(frame(:height, 0, 0, 150, 150)), padding },
+    note(1, 10, 10, 100, 100),
+    note(1, 10, 80, 100, 60),
+  ]
+
+  expect_listed(boxes, [], [(0, 1), (2, 3)])
 }
 
 test "a frame doesn't grow into boxes that their own frame leaves no room" {

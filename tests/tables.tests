@@ -57,6 +57,12 @@ test "one row and one column aren't a table, and are parted by their centers" {
   )
 }
 
+test "rows and columns that start out of line aren't one either" {
+  var boxes = cells()
+  boxes[3].y = 72
+  expect_changes(boxes, rows_at(70, 0), lines())
+}
+
 test "a frame grows to keep the order, if it may" {
   boxes = cells().map(box => inside(4, box)) + [pinned(frame(:height, -10, -10, 230, 260))]
   expect_changes(boxes, rows_at(0, 250) + [(4, (-10, -10, 230, 330))], lines())
