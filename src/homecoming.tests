@@ -1,4 +1,4 @@
-import /tests/plain { inside, pinned, rect }
+import /tests/helpers { inside, pinned, rect }
 import ./input { Rect }
 
 // In a shaft, a box of weight 1 is on another's home, and would have to go down 150 to get clear.

@@ -1,4 +1,5 @@
-import /tests/plain { inside, padded, pinned, rect }
+import /tests/helpers { inside, padded, pinned, rect }
+import /tests/plain
 import ./input { Rect }
 import ./scene { Alignment }
 

@@ -1,5 +1,6 @@
 import random
-import /tests/plain { inside, pinned, rect }
+import /tests/helpers { inside, pinned, rect }
+import /tests/plain
 import ./input { Rect }
 import ./scene { Alignment }
 

@@ -1,5 +1,5 @@
 import random
-import /tests/plain { rect }
+import /tests/helpers { rect }
 import ./input
 
 // Sideways, the sweep would compare every pair in the column.

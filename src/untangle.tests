@@ -1,4 +1,4 @@
-import /tests/plain { inside, pinned, rect }
+import /tests/helpers { inside, pinned, rect }
 import ./input
 import ./scene { Alignment }
 

@@ -1,11 +1,9 @@
 // Lists whose cards are aligned in rows. The gap and each side's padding are 10.
 
-import nudge { Alignment, Rect, Scene, separate }
+import nudge { Alignment, Rect, Scene }
 import random
-import ./columns { expect_changes }
-import ./full_frames { expect_listed }
-import ./growth { frame, note }
-import ./plain { pinned, rect }
+import ./helpers { expect_changes, frame, note, pinned, rect, separated }
+import ./plain
 
 // A tidy list of two cards, which is the scene's first three boxes.
 fn tidy_list(x: Int) -> List<Rect> {
@@ -58,13 +56,7 @@ fn board(edit rng: random.Rng) -> Scene {
 fn expect_lists_kept(seed: u32, is_turned: Bool) {
   var rng = random.new(seed)
   scene = board(edit rng)
-  layout = if is_turned {
-    plain.turned_layout(separate(plain.turned(scene)))
-  } else {
-    separate(scene)
-  }
-
-  plain.expect_sound(scene, layout)
+  layout = separated(scene, is_turned)
   plain.expect_settled(scene, layout)
   expect layout.unresolved == []
   for index, box in scene.boxes {
@@ -117,7 +109,7 @@ test "a short list is carried along, so that a long one can be snug" {
 test "the clash is listed if a pin keeps the cards from filling a tidy list that has to grow" {
   var boxes = with_headroom([])
   boxes[5].is_pinned = true
-  expect_listed(boxes, [], [(3, 4)], rows())
+  expect_changes(boxes, [], rows(), listed: [(3, 4)])
 }
 
 test "a pinned list keeps the room above its first card when it grows to follow its rows" {

@@ -1,7 +1,6 @@
 import nudge { Alignment, Clash, Edge, Scene, separate }
-import ./plain { pinned, rect, spots }
-
-type Small = Int where 0 <= it <= 12
+import ./helpers { Small, pinned, rect, spots }
+import ./plain
 
 fn aligned(edge: Edge, boxes: List<Size>) -> Alignment { Alignment { edge, boxes } }
 

@@ -2,9 +2,8 @@
 // and each side's padding are 10.
 
 import nudge { Alignment, Clash, Growth, Rect, Scene, separate }
-import ./columns { expect_changes }
-import ./growth { frame, note }
-import ./plain { inside, pinned, rect }
+import ./helpers { Shape, expect_changes, frame, inside, note, pinned, rect, spots }
+import ./plain
 
 // A frame at some height, with two notes that are laid out with care.
 fn pair(y: Int) -> List<Rect> {
@@ -56,8 +55,7 @@ test "the carried notes' moves count by their weights" {
 
 test "together they may weigh more than any one box can" {
   boxes = (pair(70) + [rect(0, 0, 300, 100)]).map(box => Rect { ..box, weight: 1_000_000 })
-  expect plain.spots(separate(Scene { boxes, gap: 10 }))
-    == [(0, 80), (30, 140), (160, 160), (0, -30)]
+  expect spots(separate(Scene { boxes, gap: 10 })) == [(0, 80), (30, 140), (160, 160), (0, -30)]
 }
 
 test "a tidy column stays straight when its frame is pushed sideways" {
@@ -230,7 +228,7 @@ test "a tidy list that's pushed carries its card, and still grows along with its
 }
 
 // The first note is aligned by the top with the fourth box.
-fn expect_aligned(boxes: List<Rect>, changes: List<(Size, (Int, Int, Int, Int))>) {
+fn expect_aligned(boxes: List<Rect>, changes: List<(Size, Shape)>) {
   expect_changes(boxes, changes, [Alignment { edge: :top, boxes: [1, 3] }])
 }
 

@@ -1,7 +1,6 @@
 import nudge { Clash, Scene }
-import ./plain { rect }
-
-type Small = Int where 0 <= it <= 12
+import ./helpers { Small, rect }
+import ./plain
 
 test "the gap may be on either axis, and exactly the gap is enough" {
   boxes = [rect(0, 0, 10, 10), rect(13, 0, 10, 10), rect(0, 12, 10, 10)]

@@ -2,22 +2,7 @@
 // and each side's padding are 10.
 
 import nudge { Alignment, Clash, Growth, Rect, Scene, separate }
-import ./growth { frame, note, tidied }
-import ./plain { inside, pinned, rect }
-
-// Expects these boxes to get these shapes, every other to keep its own, and no clash to be left.
-pub fn expect_changes(
-  boxes: List<Rect>,
-  changes: List<(Size, (Int, Int, Int, Int))>,
-  alignments: List<Alignment> = [],
-) {
-  var expected = boxes.map(box => (Int(box.x), Int(box.y), Int(box.width), Int(box.height)))
-  for (box, shape) in changes { expected[box] = shape }
-  expect tidied(boxes, alignments) == expected
-
-  rows = plain.turned(Scene { boxes, alignments })
-  expect tidied(rows.boxes, rows.alignments) == expected.map(((x, y, w, h)) => (y, x, h, w))
-}
+import ./helpers { expect_changes, frame, inside, note, pinned, rect, resolved, shapes, spots }
 
 // A pinned frame of three by three notes, row by row. Some are `tall`, and the rest are 60.
 fn grid(growth: Growth, tall: Int, is_tall: fn(Size) -> Bool) -> List<Rect> {
@@ -185,12 +170,12 @@ test "if it widens into the next column, the two are parted up and down where th
 test "it leaves its column if they'd need more height than any column does" {
   var boxes = nested(200, true, 10)
   boxes[5].height = 280
-  expect tidied(boxes)[1] == (10, 10, 200, 80)
-  expect tidied(boxes)[5] == (220, 10, 100, 280)
+  expect resolved(boxes)[1] == (10, 10, 200, 80)
+  expect resolved(boxes)[5] == (220, 10, 100, 280)
 }
 
 test "it also does if it widens past the padding" {
-  expect tidied(nested(310, true, 190))[1] == (10, 10, 310, 80)
+  expect resolved(nested(310, true, 190))[1] == (10, 10, 310, 80)
 }
 
 // The board stands in both rows and columns.
@@ -206,7 +191,7 @@ test "lists on a board stay level as they grow, and keep their columns if they c
   board: List<Rect> = [frame(:both, 0, 0, 600, 400)]
   expect_changes(board + lists, [(1, (10, 50, 120, 190)), (4, (20, 170, 100, 60))])
 
-  after = tidied(board + lists + [note(0, 10, 160, 120, 50)])
+  after = resolved(board + lists + [note(0, 10, 160, 120, 50)])
   expect after[1].0 == 10 and after[6].0 == 10 and after[6].1 == after[1].1 + 200
   expect after[0].2 == 600 and after[0].3 == 400
 }
@@ -237,7 +222,7 @@ test "a column is given up if it would leave a clash in one of its frames" {
 test "it's kept if that clash would be there anyway" {
   boxes = pair(:both, 10) + [note(1, 10, 10, 80, 80), note(1, 20, 20, 80, 80)]
   layout = separate(Scene { boxes, gap: 10 })
-  expect plain.shapes(layout)[..3] == [(0, 0, 400, 190), (10, 10, 100, 100), (10, 120, 100, 60)]
+  expect shapes(layout)[..3] == [(0, 0, 400, 190), (10, 10, 100, 100), (10, 120, 100, 60)]
   expect layout.unresolved == [Clash { first: 3, second: 4 }]
 }
 
@@ -251,7 +236,7 @@ test "a column is given up if it would take the room that another frame needs" {
     note(4, 11, 250, 99, 60),
   ]
 
-  after = tidied([inside(3, boxes[0])] + boxes[1..])
+  after = resolved([inside(3, boxes[0])] + boxes[1..])
   expect after[0] == (0, 0, 400, 160) and after[2] == (120, 80, 100, 60) and after[4].3 == 190
 }
 
@@ -284,5 +269,5 @@ test "a note avoids a stranger along its column if it can, and otherwise leaves 
 
   layout = separate(Scene { boxes, gap: 10 })
   expect layout.unresolved == [Clash { first: 0, second: 3 }]
-  expect plain.spots(layout)[1..3] == [(10, 10), if height == 300 { (10, 170) } else { (20, 80) }]
+  expect spots(layout)[1..3] == [(10, 10), if height == 300 { (10, 170) } else { (20, 80) }]
 }

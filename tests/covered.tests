@@ -2,9 +2,8 @@
 
 import nudge { Growth, Rect, Scene, separate }
 import random
-import ./full_frames { expect_listed }
-import ./growth { frame, note }
-import ./plain { pinned, rect }
+import ./helpers { expect_changes, frame, note, pinned, rect }
+import ./plain
 
 // A full list of four notes, and a stranger that lacks the gap from the last three.
 fn covered_list(growth: Growth) -> List<Rect> {
@@ -14,7 +13,7 @@ fn covered_list(growth: Growth) -> List<Rect> {
 }
 
 test "a pinned frame grows so that its notes get clear of a pinned box" {
-  expect_listed(
+  expect_changes(
     covered_list(each(Growth.both, Growth.height)),
     [
       (0, (0, 0, 240, 330)),
@@ -22,12 +21,12 @@ test "a pinned frame grows so that its notes get clear of a pinned box" {
       (3, (10, 230, 200, 40)),
       (4, (10, 280, 200, 40)),
     ],
-    [(0, 5)],
+    listed: [(0, 5)],
   )
 }
 
 test "if it can't grow, its notes stay as they are" {
-  expect_listed(covered_list(:fixed), [], [(0, 5), (2, 5), (3, 5), (4, 5)])
+  expect_changes(covered_list(:fixed), [], listed: [(0, 5), (2, 5), (3, 5), (4, 5)])
 }
 
 // A pinned frame that may grow, with a grid of notes that may be a little out of line, and one or
@@ -75,16 +74,16 @@ test "the notes of a frame that may grow always get clear of pinned boxes" (seed
 test "it grows right through a stranger that sticks out beyond it" {
   var boxes = covered_list(:height)
   boxes[5] = pinned(rect(0, 170, 180, 100))
-  expect_listed(boxes, [(0, (0, 0, 240, 330)), (4, (10, 280, 200, 40))], [(0, 5)])
+  expect_changes(boxes, [(0, (0, 0, 240, 330)), (4, (10, 280, 200, 40))], listed: [(0, 5)])
 }
 
 test "it doesn't grow into another pinned box" {
   boxes = covered_list(:height) + [pinned(rect(0, 220, 240, 50))]
-  expect_listed(boxes, [], [(0, 5), (2, 5), (3, 5), (4, 5)])
+  expect_changes(boxes, [], listed: [(0, 5), (2, 5), (3, 5), (4, 5)])
 }
 
 test "it then grows the other way, if it may" {
-  expect_listed(
+  expect_changes(
     covered_list(:both) + [pinned(rect(0, 220, 240, 50))],
     [
       (0, (0, 0, 400, 210)),
@@ -92,7 +91,7 @@ test "it then grows the other way, if it may" {
       (3, (190, 110, 200, 40)),
       (4, (190, 160, 200, 40)),
     ],
-    [(0, 5)],
+    listed: [(0, 5)],
   )
 }
 
@@ -105,6 +104,6 @@ fn covered_corner(width: Int, height: Int) -> List<Rect> {
 
 test "a grid grows where its notes have less far to go" {
   (wide, tall) = (covered_corner(200, 20), covered_corner(20, 200))
-  expect_listed(wide, [(0, (0, 0, 230, 190)), (4, (120, 120, 100, 60))], [(0, 5)])
-  expect_listed(tall, [(0, (0, 0, 270, 150)), (4, (160, 80, 100, 60))], [(0, 5)])
+  expect_changes(wide, [(0, (0, 0, 230, 190)), (4, (120, 120, 100, 60))], listed: [(0, 5)])
+  expect_changes(tall, [(0, (0, 0, 270, 150)), (4, (160, 80, 100, 60))], listed: [(0, 5)])
 }

@@ -2,7 +2,8 @@
 
 import nudge { Alignment, Edge, Growth, Padding, Rect, Scene, separate }
 import random
-import ./plain { inside, pinned, rect }
+import ./helpers { inside, pinned, rect }
+import ./plain
 
 fn crowd(edit rng: random.Rng, count: Size) -> Scene {
   boxes = List.filled_by(count, _ => Rect {

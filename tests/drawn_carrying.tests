@@ -2,7 +2,8 @@
 
 import nudge { Alignment, Edge, Growth, Layout, Padding, Rect, Scene, separate }
 import random
-import ./plain { rect }
+import ./helpers { growing, rect }
+import ./plain
 
 // Fills a frame with up to nine boxes, each somewhere in its own cell. Some are frames in turn.
 fn fill(edit rng: random.Rng, edit scene: Scene, frame: Size) {
@@ -146,7 +147,7 @@ fn expect_carried_if_possible(seed: u32) {
 
   plain.expect_sound(scene, layout)
   plain.expect_settled(scene, layout)
-  fixed = Scene { ..scene, boxes: scene.boxes.map(box => plain.growing(:fixed, box)) }
+  fixed = Scene { ..scene, boxes: scene.boxes.map(box => growing(:fixed, box)) }
   if plain.can_keep_rules(fixed, plain.tidy_frames(scene)) { expect_carried(scene, layout) }
 }
 

@@ -1,8 +1,9 @@
 // Drawn groups that stand in columns, with nothing in their way. Half are turned into rows.
 
-import nudge { Alignment, Edge, Growth, Layout, Padding, Rect, Scene, separate }
+import nudge { Alignment, Edge, Growth, Layout, Padding, Rect, Scene }
 import random
-import ./plain { rect }
+import ./helpers { growing, inside, padded, pinned, rect, separated }
+import ./plain
 
 // Adds a frame that may grow in height, and up to four columns of notes, in no order. The notes
 // have any sizes and weights, and may stick out above or below. Returns the frame's index.
@@ -39,18 +40,6 @@ fn add_board(edit rng: random.Rng, edit scene: Scene, x: Int, y: Int) -> Size {
 
   scene.boxes.extend(notes)
   outer
-}
-
-// Separates a scene, or else turns it first and turns the answer back.
-fn separated(scene: Scene, as_rows: Bool) -> Layout {
-  layout = if as_rows {
-    plain.turned_layout(separate(plain.turned(scene)))
-  } else {
-    separate(scene)
-  }
-
-  plain.expect_sound(scene, layout)
-  layout
 }
 
 // The boxes of each of a frame's columns, from the top down.
@@ -90,28 +79,6 @@ fn expect_order_kept(scene: Scene, layout: Layout, frame: Size) {
   expect layout.sizes[frame].width == outer.width and layout.sizes[frame].height == height
 }
 
-// The tops that cost least for a column between two walls. With the lengths above each note taken
-// away, they're the closest rising sequence to the homes, whose formula is the largest of the least
-// weighted means of the runs around a note.
-pub fn best_tops(notes: [Rect], gap: Int, ceiling: Int, floor: Int) -> List<F64> {
-  above = List.filled_by(notes.size + 1, rank => notes[..rank].sum(box => box.height + gap))
-  List.filled_by(notes.size, rank => {
-    var best = F64(ceiling)
-    for first in 0..=rank {
-      var least = F64(floor + gap - above[notes.size]), pull = 0, weight = 0
-      for last in first..notes.size {
-        pull += notes[last].weight * (notes[last].y - above[last])
-        weight += notes[last].weight
-        if last >= rank { least = min(least, F64(pull) / F64(weight)) }
-      }
-
-      best = max(best, least)
-    }
-
-    best + F64(above[rank])
-  })
-}
-
 test "columns are kept, in a frame that's just as tall as it has to be" (seed: u32, as_rows: Bool) {
   var rng = random.new(seed), scene = Scene { boxes: [], gap: rng.below(2) * rng.below(12) }
   frames = List.filled_by(3, index => add_board(edit rng, edit scene, index * 1000, 0))
@@ -136,7 +103,7 @@ fn expect_kept_when_pulled(seed: u32, as_rows: Bool) {
     scene.boxes[index].growth = :height
     for _ in 0..rng.below(4) {
       (x, y) = (box.x + rng.between(-10, 30), box.y + rng.between(-10, 30))
-      scene.boxes.push(plain.inside(index, rect(x, y, rng.between(1, box.width), rng.below(20))))
+      scene.boxes.push(inside(index, rect(x, y, rng.between(1, box.width), rng.below(20))))
     }
   }
 
@@ -158,11 +125,11 @@ fn expect_kept_when_pushed(seed: u32, as_rows: Bool) {
   var rng = random.new(seed), scene = Scene { boxes: [], gap: rng.below(12) }
   frames = List.filled_by(3, _ => add_board(edit rng, edit scene, rng.below(400), rng.below(400)))
   for frame in frames { scene.boxes[frame].is_pinned = false }
-  scene.boxes.push(plain.pinned(rect(rng.below(400), rng.below(400), 100, 100)))
+  scene.boxes.push(pinned(rect(rng.below(400), rng.below(400), 100, 100)))
   if rng.chance(0.5) {
     outer = scene.boxes.size
     for edit box in scene.boxes { box.frame = box.frame else outer }
-    scene.boxes.push(plain.growing(:both, rect(0, 0, 600, 600)))
+    scene.boxes.push(growing(:both, rect(0, 0, 600, 600)))
   }
 
   layout = separated(scene, as_rows)
@@ -198,7 +165,7 @@ test "within its order, a column moves as little as it can" (seed: u32, as_rows:
   for column in columns_of(scene, frame) {
     notes = column.map(box => scene.boxes[box])
     floor = layout.sizes[frame].height - padding.bottom
-    for rank, top in best_tops(notes, scene.gap, padding.top, floor) {
+    for rank, top in plain.best_tops(notes, scene.gap, padding.top, floor) {
       expect (F64(layout.positions[column[rank]].y) - top).abs() < 0.501
     }
   }
@@ -207,10 +174,10 @@ test "within its order, a column moves as little as it can" (seed: u32, as_rows:
 test "a grid keeps its columns, whichever of its notes get taller" {
   (tall, growth) = (each(80, 150), each(Growth.height, Growth.both))
   for chosen in 0..512 {
-    frame = plain.growing(growth, plain.padded(10, plain.pinned(rect(0, 0, 360, 240))))
+    frame = growing(growth, padded(10, pinned(rect(0, 0, 360, 240))))
     notes = List.filled_by(9, cell => {
       height = if ((chosen >> cell) & 1) == 1 { tall } else { 60 }
-      plain.inside(0, rect(16 + cell % 3 * 114, 16 + cell / 3 * 74, 100, height))
+      inside(0, rect(16 + cell % 3 * 114, 16 + cell / 3 * 74, 100, height))
     })
 
     scene = Scene { boxes: [frame] + notes, gap: 10 }

@@ -2,8 +2,8 @@
 
 import nudge { Alignment, Layout, Rect, Scene, separate }
 import random
-import ./growth { frame, note }
-import ./plain { rect }
+import ./helpers { frame, note, rect }
+import ./plain
 
 // Adds a frame that can't grow, with a grid of notes and little room to spare. Returns its index.
 fn add_grid(edit rng: random.Rng, edit scene: Scene, x: Int, rows: Int) -> Size {
@@ -22,7 +22,7 @@ fn add_grid(edit rng: random.Rng, edit scene: Scene, x: Int, rows: Int) -> Size 
 }
 
 // Two boxes far from all the rest, whose clash is easy to resolve.
-pub fn add_far_pair(edit scene: Scene) {
+fn add_far_pair(edit scene: Scene) {
   scene.boxes.extend([rect(9000, 9000, 100, 60), rect(9080, 9000, 100, 60)])
 }
 

@@ -2,7 +2,8 @@
 
 import nudge { Alignment, Edge, Growth, Padding, Rect, Scene, separate }
 import random
-import ./plain { rect }
+import ./helpers { inside, rect }
+import ./plain
 
 // Boxes in and around each other, many of which are too large for their frames.
 fn jumble(edit rng: random.Rng, count: Size, pin_chance: F64) -> Scene {
@@ -133,7 +134,7 @@ test "growing to part a group never makes a clash outside it" (seed: u32, is_wal
 
     for _ in 0..rng.below(7) {
       box = rect(x + rng.below(12), y + rng.below(12), rng.between(4, 14), rng.between(4, 14))
-      scene.boxes.push(plain.inside(outer, box))
+      scene.boxes.push(inside(outer, box))
     }
   }
 
@@ -194,7 +195,7 @@ fn four_notes(edit rng: random.Rng) -> List<Rect> {
   rng.shuffle(edit rows)
   List.filled_by(4, index => {
     (across, down) = (rng.between(7, 19), rng.between(7, 19))
-    plain.inside(0, rect(columns[index] - across, rows[index] - down, 2 * across, 2 * down))
+    inside(0, rect(columns[index] - across, rows[index] - down, 2 * across, 2 * down))
   })
 }
 
@@ -228,7 +229,7 @@ test "it does grow if they can't" {
 test "a frame gives its growth back if its notes leave it unused on their way home" {
   notes = [rect(26, 12, 28, 26), rect(15, 23, 20, 24), rect(3, 8, 34, 24), rect(19, 22, 32, 36)]
   expect not has_room_in_order(notes, 60)
-  expect not grows_for(notes.map(box => plain.inside(0, box)), false)
+  expect not grows_for(notes.map(box => inside(0, box)), false)
 }
 
 test "a frame that can grow freely parts its group, whatever is pinned in it" (

@@ -1,7 +1,6 @@
 import nudge { Alignment, Clash, Point, Rect, Scene, separate }
-import ./plain { inside, pinned, rect, spots }
-
-type Small = Int where 0 <= it <= 12
+import ./helpers { Small, inside, pinned, rect, spots }
+import ./plain
 
 test "a frame doesn't clash with what's inside it, at any depth" {
   scene = Scene {

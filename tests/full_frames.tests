@@ -1,27 +1,7 @@
 // Groups that can't be wholly parted. The gap and each side's padding are 10.
 
-import nudge { Alignment, Rect, Scene, separate }
-import ./growth { frame, note }
-import ./plain { pinned, rect }
-
-// Expects these boxes to get these shapes, every other to keep its own, and these pairs to be
-// listed. The scene is also tried with x and y swapped.
-pub fn expect_listed(
-  boxes: List<Rect>,
-  changes: List<(Size, (Int, Int, Int, Int))>,
-  pairs: List<(Size, Size)>,
-  alignments: List<Alignment> = [],
-) {
-  var expected = boxes.map(box => (Int(box.x), Int(box.y), Int(box.width), Int(box.height)))
-  for (box, shape) in changes { expected[box] = shape }
-
-  scene = Scene { boxes, gap: 10, alignments }
-  for layout in [separate(scene), plain.turned_layout(separate(plain.turned(scene)))] {
-    expect plain.shapes(layout) == expected
-    expect layout.unresolved.map(clash => (clash.first, clash.second)) == pairs
-    plain.expect_sound(scene, layout)
-  }
-}
+import nudge { Rect }
+import ./helpers { expect_changes, frame, note, pinned, rect }
 
 // A list of five notes that was full before the second grew to some height.
 fn full_list(height: Int, is_pinned: Bool) -> List<Rect> {
@@ -31,8 +11,8 @@ fn full_list(height: Int, is_pinned: Bool) -> List<Rect> {
 
 test "a full list keeps its layout when one note outgrows it" {
   is_pinned = each(false, true)
-  expect_listed(full_list(110, is_pinned), [], [(2, 3), (2, 4)])
-  expect_listed(full_list(50, is_pinned), [], [(2, 3)])
+  expect_changes(full_list(110, is_pinned), [], listed: [(2, 3), (2, 4)])
+  expect_changes(full_list(50, is_pinned), [], listed: [(2, 3)])
 }
 
 fn full_grid() -> List<Rect> {
@@ -41,13 +21,13 @@ fn full_grid() -> List<Rect> {
   })
 }
 
-test "so does a full grid" { expect_listed(full_grid(), [], [(12, 13)]) }
+test "so does a full grid" { expect_changes(full_grid(), [], listed: [(12, 13)]) }
 
 test "a clash elsewhere on the board is still resolved" {
-  expect_listed(
+  expect_changes(
     full_grid() + [rect(5000, 0, 100, 60), rect(5080, 0, 100, 60)],
     [(101, (4985, 0, 100, 60)), (102, (5095, 0, 100, 60))],
-    [(12, 13)],
+    listed: [(12, 13)],
   )
 }
 
@@ -62,7 +42,7 @@ test "a group is put back even if placing the scene again doesn't help" {
     note(3, 90, 130, 100, 80),
   ]
 
-  expect_listed(boxes, [], [(0, 3), (0, 5), (1, 3), (1, 5), (2, 3)])
+  expect_changes(boxes, [], listed: [(0, 3), (0, 5), (1, 3), (1, 5), (2, 3)])
 }
 
 // The loose note only gets clear of the pinned ones if the frame takes it under the stranger.
@@ -76,12 +56,12 @@ fn cornered() -> List<Rect> {
   ]
 }
 
-test "one clash isn't traded for two" { expect_listed(cornered(), [], [(2, 3)]) }
+test "one clash isn't traded for two" { expect_changes(cornered(), [], listed: [(2, 3)]) }
 
 test "nor is it when that would be made up for elsewhere" {
-  expect_listed(
+  expect_changes(
     cornered() + [rect(5000, 0, 100, 60), rect(5080, 0, 100, 60)],
     [(5, (4985, 0, 100, 60)), (6, (5095, 0, 100, 60))],
-    [(2, 3)],
+    listed: [(2, 3)],
   )
 }

@@ -1,57 +1,42 @@
 // Frames that grow. Unless a test says otherwise, the gap and each side's padding are 10.
 
-import nudge { Alignment, Clash, Edge, Growth, Padding, Rect, Scene, separate }
+import nudge { Alignment, Clash, Growth, Padding, Rect, Scene, separate }
 import random
-import ./full_frames { expect_listed }
-import ./plain { growing, inside, padded, pinned, rect, shapes }
-
-pub fn frame(growth: Growth, x: Int, y: Int, width: Int, height: Int) -> Rect {
-  growing(growth, padded(10, rect(x, y, width, height)))
+import ./helpers {
+  expect_changes, frame, growing, inside, note, padded, pinned, rect, resolved, shapes,
 }
-
-pub fn note(outer: Size, x: Int, y: Int, width: Int, height: Int) -> Rect {
-  inside(outer, rect(x, y, width, height))
-}
-
-// Returns each box's (x, y, width, height), and expects no clash to be left.
-pub fn tidied(boxes: List<Rect>, alignments: List<Alignment> = []) -> List<(Int, Int, Int, Int)> {
-  scene = Scene { boxes, gap: 10, alignments }
-  layout = separate(scene)
-  plain.expect_sound(scene, layout)
-  expect layout.unresolved == []
-  shapes(layout)
-}
+import ./plain
 
 test "a frame grows to hold a note, on an axis that it may" {
   tall = note(0, 10, 10, 180, 150)
-  expect tidied([frame(:height, 0, 0, 200, 100), tall]) == [(0, 0, 200, 170), (10, 10, 180, 150)]
-  expect tidied([frame(:width, 0, 0, 200, 100), tall]) fails :cannot_fit(1)
-  expect tidied([frame(:both, 0, 0, 50, 50), tall])[0] == (0, 0, 200, 170)
+  expect resolved([frame(:height, 0, 0, 200, 100), tall]) == [(0, 0, 200, 170), (10, 10, 180, 150)]
+  expect resolved([frame(:width, 0, 0, 200, 100), tall]) fails :cannot_fit(1)
+  expect resolved([frame(:both, 0, 0, 50, 50), tall])[0] == (0, 0, 200, 170)
 }
 
 test "growth isn't movement, but the corner's move is shared with the note" {
-  expect tidied([frame(:height, 0, 0, 200, 100), note(0, 10, 50, 180, 150)])
+  expect resolved([frame(:height, 0, 0, 200, 100), note(0, 10, 50, 180, 150)])
     == [(0, 20, 200, 170), (10, 30, 180, 150)]
 }
 
 test "a stray is brought in, however heavy it is and however far off" {
   stray = Rect { ..note(0, 10, 1_000_000_000, 20, 20), weight: 1_000_000 }
-  expect tidied([pinned(frame(:both, 0, 0, 100, 100)), stray])
+  expect resolved([pinned(frame(:both, 0, 0, 100, 100)), stray])
     == [(0, 0, 100, 100), (10, 70, 20, 20)]
 }
 
 test "a frame goes to a pinned stray, and only grows to it if it's pinned too" {
   (loose, stray) = (frame(:both, 0, 0, 100, 100), pinned(note(0, 10, 200, 20, 20)))
-  expect tidied([loose, stray])[0] == (0, 130, 100, 100)
-  expect tidied([pinned(loose), stray])[0] == (0, 0, 100, 230)
-  expect tidied([pinned(loose), Rect { ..stray, y: 9 }]) fails :cannot_fit(1)
+  expect resolved([loose, stray])[0] == (0, 130, 100, 100)
+  expect resolved([pinned(loose), stray])[0] == (0, 0, 100, 230)
+  expect resolved([pinned(loose), Rect { ..stray, y: 9 }]) fails :cannot_fit(1)
 }
 
 test "an outer frame grows in turn, if it may" {
   rest = [inside(0, frame(:height, 10, 10, 120, 100)), note(1, 20, 20, 100, 200)]
-  expect tidied([pinned(frame(:height, 0, 0, 140, 120))] + rest)
+  expect resolved([pinned(frame(:height, 0, 0, 140, 120))] + rest)
     == [(0, 0, 140, 240), (10, 10, 120, 220), (20, 20, 100, 200)]
-  expect tidied([pinned(frame(:fixed, 0, 0, 140, 120))] + rest) fails :cannot_fit(2)
+  expect resolved([pinned(frame(:fixed, 0, 0, 140, 120))] + rest) fails :cannot_fit(2)
 }
 
 test "frames that are aligned by the bottom grow together, and by the center not at all" {
@@ -62,15 +47,15 @@ test "frames that are aligned by the bottom grow together, and by the center not
     note(1, 140, 10, 100, 60),
   ]
 
-  expect tidied(boxes, [Alignment { edge: :bottom, boxes: [0, 1] }])
+  expect resolved(boxes, [Alignment { edge: :bottom, boxes: [0, 1] }])
     == [(0, 0, 120, 170), (130, 0, 120, 170), (10, 10, 100, 150), (140, 10, 100, 60)]
-  expect tidied(boxes, [Alignment { edge: :center_y, boxes: [0, 1] }]) fails :cannot_fit(2)
-  expect tidied(boxes, [Alignment { edge: :center_y, boxes: [0] }]) fails :cannot_fit(2)
-  expect tidied(boxes, [Alignment { edge: :center_x, boxes: [0] }])[0] == (0, 0, 120, 170)
+  expect resolved(boxes, [Alignment { edge: :center_y, boxes: [0, 1] }]) fails :cannot_fit(2)
+  expect resolved(boxes, [Alignment { edge: :center_y, boxes: [0] }]) fails :cannot_fit(2)
+  expect resolved(boxes, [Alignment { edge: :center_x, boxes: [0] }])[0] == (0, 0, 120, 170)
 }
 
 test "growth means nothing on a box that holds no other" {
-  expect tidied(
+  expect resolved(
     [pinned(frame(:both, 0, 0, 50, 50)), pinned(rect(99, 0, 50, 60))],
     [Alignment { edge: :bottom, boxes: [0, 1] }],
   ) fails :cannot_align(1)
@@ -96,8 +81,10 @@ test "a frame grows into a pin to hold its note, and the clashes are listed" {
 
 test "a new size may pass a billion" {
   most = 1_000_000_000
-  expect tidied([growing(:both, padded(most, pinned(rect(0, 0, 0, 0)))), note(0, 0, 0, most, most)])
-    == [(0, 0, 3 * most, 3 * most), (most, most, most, most)]
+  expect resolved([
+    growing(:both, padded(most, pinned(rect(0, 0, 0, 0)))),
+    note(0, 0, 0, most, most),
+  ]) == [(0, 0, 3 * most, 3 * most), (most, most, most, most)]
 }
 
 test "a frame grows to part its group, and a stranger gives way" {
@@ -108,7 +95,7 @@ test "a frame grows to part its group, and a stranger gives way" {
     rect(0, 170, 120, 50),
   ]
 
-  expect tidied(boxes)
+  expect resolved(boxes)
     == [(0, 0, 120, 190), (10, 10, 100, 100), (10, 120, 100, 60), (0, 200, 120, 50)]
 }
 
@@ -118,13 +105,13 @@ test "a frame that has room doesn't grow, even where that would save movement" {
     note(0, 130, 10, 100, 60),
     note(0, 190, 10, 100, 60),
   ]
-  expect tidied(boxes) == [(0, 0, 300, 80), (80, 10, 100, 60), (190, 10, 100, 60)]
+  expect resolved(boxes) == [(0, 0, 300, 80), (80, 10, 100, 60), (190, 10, 100, 60)]
 }
 
 test "a frame grows on the axis where less is missing" {
   group = [note(0, 10, 10, 100, 60), note(0, 20, 20, 100, 60)]
-  expect tidied([pinned(frame(:both, 0, 0, 220, 100))] + group)[0] == (0, 0, 230, 100)
-  expect tidied([pinned(frame(:both, 0, 0, 130, 140))] + group)[0] == (0, 0, 130, 150)
+  expect resolved([pinned(frame(:both, 0, 0, 220, 100))] + group)[0] == (0, 0, 230, 100)
+  expect resolved([pinned(frame(:both, 0, 0, 130, 140))] + group)[0] == (0, 0, 130, 150)
 }
 
 // The loose note is before the pin on both axes, and the only room is after it.
@@ -135,7 +122,7 @@ test "a frame grows rather than have two notes change sides" {
     pinned(note(0, 10, 40, 100, 60)),
     pinned(note(0, 10, 230, 100, 60)),
   ]
-  expect tidied(boxes)[..2] == [(0, -40, 120, 340), (10, -30, 100, 60)]
+  expect resolved(boxes)[..2] == [(0, -40, 120, 340), (10, -30, 100, 60)]
 }
 
 test "a grown frame makes its own frame grow, if the boxes beside it have no room" {
@@ -147,7 +134,7 @@ test "a grown frame makes its own frame grow, if the boxes beside it have no roo
   ]
 
   for (height, needed) in [(170, 220), (230, 230)] {
-    expect tidied([pinned(frame(:height, 0, 0, 140, height))] + boxes).map(shape => shape.3)
+    expect resolved([pinned(frame(:height, 0, 0, 140, height))] + boxes).map(shape => shape.3)
       == [needed, 150, 60, 60, 40]
   }
 }
@@ -195,7 +182,7 @@ test "nor does it grow deeper into a pin that comes before it in the list" {
     note(1, 10, 80, 100, 60),
   ]
 
-  expect_listed(boxes, [], [(0, 1), (2, 3)])
+  expect_changes(boxes, [], listed: [(0, 1), (2, 3)])
 }
 
 test "a frame doesn't grow into boxes that their own frame leaves no room" {
@@ -271,7 +258,7 @@ test "a note in a grown frame isn't moved to another column to save movement" {
   boxes = [pinned(frame(:height, 0, 0, 230, 300))]
     + column
     + [note(0, 10, 220, 100, 200), note(0, 120, 10, 100, 280)]
-  expect tidied(boxes)[4] == (10, 640, 100, 200)
+  expect resolved(boxes)[4] == (10, 640, 100, 200)
 }
 
 // Three frames in a row, each with three columns of three notes, of which some have doubled.
@@ -291,7 +278,7 @@ fn board(is_tall: fn(Int) -> Bool) -> List<Rect> {
 
 // Every box keeps its x, each column its order, and a frame is as tall as its tallest column needs.
 fn expect_columns_kept(boxes: List<Rect>) {
-  after = tidied(boxes)
+  after = resolved(boxes)
   expect after.map(shape => (shape.0, shape.2)) == boxes.map(box => (Int(box.x), Int(box.width)))
   for outer in [0, 10, 20] {
     columns = [1, 2, 3].map(top => [outer + top, outer + top + 3, outer + top + 6])
@@ -304,7 +291,7 @@ fn expect_columns_kept(boxes: List<Rect>) {
 test "frames whose diagonals have doubled grow by 40, and keep their columns" {
   boxes = board(cell => cell % 4 == 0)
   expect_columns_kept(boxes)
-  expect [0, 10, 20].map(outer => tidied(boxes)[outer].3) == [280, 280, 280]
+  expect [0, 10, 20].map(outer => resolved(boxes)[outer].3) == [280, 280, 280]
 }
 
 test "the columns are kept whichever notes have doubled, pinned frames or not" (

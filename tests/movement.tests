@@ -2,7 +2,8 @@
 
 import nudge { Growth, Layout, Point, Rect, Scene, separate }
 import random
-import ./plain { inside, pinned, rect, spots }
+import ./helpers { growing, inside, padded, pinned, rect, spots }
+import ./plain
 
 // Box 2 is pushed left by box 4, and down by box 1. Each separation then keeps the other in use.
 test "a box that could be at home is, though no step along one axis leads there" {
@@ -108,11 +109,11 @@ test "no box is kept from its home by a lighter one that could cheaply step asid
 // then the second frame's notes have stepped aside, and each is on another's home.
 test "a pinned frame's tidy notes are all at home once a stranger has given way" {
   boxes = [
-    plain.growing(:height, plain.padded(10, rect(140, 190, 160, 310))),
+    growing(:height, padded(10, rect(140, 190, 160, 310))),
     inside(0, rect(190, 210, 40, 50)),
     inside(0, rect(170, 290, 40, 50)),
     inside(0, pinned(rect(240, 380, 51, 70))),
-    plain.padded(10, pinned(rect(10, 100, 300, 230))),
+    padded(10, pinned(rect(10, 100, 300, 230))),
     inside(4, rect(30, 120, 160, 56)),
     inside(4, rect(30, 185, 200, 40)),
     inside(4, rect(60, 240, 210, 40)),
@@ -128,7 +129,7 @@ test "a pinned frame's tidy notes are all at home once a stranger has given way"
 
 // A pinned list, under a frame whose pinned note makes it slow to give way.
 fn list_under_a_frame(edit rng: random.Rng) -> Scene {
-  var boxes: List<Rect> = [plain.padded(10, pinned(rect(0, 0, 300, 230)))]
+  var boxes: List<Rect> = [padded(10, pinned(rect(0, 0, 300, 230)))]
   for rank in 0..3 {
     width = rng.between(150, 280)
     (x, y) = (rng.between(10, 290 - width), 10 + rank * 70 + rng.below(3))
@@ -137,7 +138,7 @@ fn list_under_a_frame(edit rng: random.Rng) -> Scene {
 
   (x, y) = (rng.below(200), rng.between(50, 150))
   boxes.extend([
-    plain.growing(Growth.all[rng.below(4)], plain.padded(10, rect(x, y, 160, 310))),
+    growing(Growth.all[rng.below(4)], padded(10, rect(x, y, 160, 310))),
     inside(4, rect(x + rng.between(10, 100), y + 20, 40, 50)),
     inside(4, rect(x + rng.between(10, 100), y + rng.between(60, 100), 40, 50)),
     inside(4, pinned(rect(x + rng.between(10, 100), y + 190, 50, 70))),

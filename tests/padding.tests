@@ -1,5 +1,5 @@
 import nudge { Padding, Rect, Scene, separate }
-import ./plain { inside, padded, pinned, rect, spots }
+import ./helpers { inside, padded, pinned, rect, spots }
 
 fn under_a_title(width: Int) -> Scene {
   padding = Padding { left: 10, top: 40, right: 10, bottom: 10 }

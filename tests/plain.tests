@@ -1,19 +1,7 @@
 // Slow, obvious versions of the rules, written from the specification. They call nothing of the
 // package's.
 
-import nudge { Alignment, Clash, Edge, Extent, Growth, Layout, Padding, Point, Rect, Scene }
-
-pub fn rect(x: Int, y: Int, width: Int, height: Int) -> Rect { Rect { x, y, width, height } }
-
-pub fn pinned(box: Rect) -> Rect { Rect { ..box, is_pinned: true } }
-
-pub fn inside(frame: Size, box: Rect) -> Rect { Rect { ..box, frame } }
-
-pub fn padded(each: Int, box: Rect) -> Rect {
-  Rect { ..box, padding: Padding { left: each, top: each, right: each, bottom: each } }
-}
-
-pub fn growing(growth: Growth, box: Rect) -> Rect { Rect { ..box, growth } }
+import nudge { Alignment, Clash, Edge, Extent, Layout, Padding, Point, Rect, Scene }
 
 // A scene with x and y swapped, so that its columns are rows.
 pub fn turned(scene: Scene) -> Scene {
@@ -239,15 +227,25 @@ pub fn cost(scene: Scene, positions: [Point]) -> Int {
   total
 }
 
-pub fn spots(layout: Layout) -> List<(Int, Int)> {
-  layout.positions.map(point => (point.x, point.y))
-}
+// The tops that cost least for a column between two walls. With the lengths above each note taken
+// away, they're the closest rising sequence to the homes, whose formula is the largest of the least
+// weighted means of the runs around a note.
+pub fn best_tops(notes: [Rect], gap: Int, ceiling: Int, floor: Int) -> List<F64> {
+  above = List.filled_by(notes.size + 1, rank => notes[..rank].sum(box => box.height + gap))
+  List.filled_by(notes.size, rank => {
+    var best = F64(ceiling)
+    for first in 0..=rank {
+      var least = F64(floor + gap - above[notes.size]), pull = 0, weight = 0
+      for last in first..notes.size {
+        pull += notes[last].weight * (notes[last].y - above[last])
+        weight += notes[last].weight
+        if last >= rank { least = min(least, F64(pull) / F64(weight)) }
+      }
 
-// Each box as (x, y, width, height).
-pub fn shapes(layout: Layout) -> List<(Int, Int, Int, Int)> {
-  List.filled_by(layout.sizes.size, box => {
-    (at, size) = (layout.positions[box], layout.sizes[box])
-    (at.x, at.y, Int(size.width), Int(size.height))
+      best = max(best, least)
+    }
+
+    best + F64(above[rank])
   })
 }
 

@@ -1,8 +1,9 @@
 // Scenes that are made by shaking up a tidy layout, so that every clash is known to be avoidable.
 
-import nudge { Alignment, Clash, Edge, Layout, Padding, Rect, Scene, separate }
+import nudge { Alignment, Clash, Edge, Layout, Padding, Scene, separate }
 import random
-import ./plain { inside, pinned, rect }
+import ./helpers { inside, pinned, rect }
+import ./plain
 
 fn is_tidy(scene: Scene) -> Bool {
   corners = plain.corners(scene)

@@ -1,7 +1,6 @@
 import nudge { Clash, Rect, Scene, separate }
-import ./plain { pinned, rect, spots }
-
-type Small = Int where 0 <= it <= 12
+import ./helpers { Small, pinned, rect, spots }
+import ./plain
 
 expect spots(separate(Scene { boxes: [] })) == []
 

@@ -3,10 +3,8 @@
 
 import nudge { Alignment, Layout, Rect, Scene, separate }
 import random
-import ./columns { expect_changes }
-import ./drawn_columns { best_tops }
-import ./growth { frame }
-import ./plain { inside, pinned, rect }
+import ./helpers { Shape, expect_changes, frame, inside, pinned, rect, separated }
+import ./plain
 
 // Two rows of two cells, of which the first is very tall.
 fn cells() -> List<Rect> {
@@ -23,7 +21,7 @@ fn lines() -> List<Alignment> {
 }
 
 // The changes that take the two rows to these tops.
-fn rows_at(first: Int, second: Int) -> List<(Size, (Int, Int, Int, Int))> {
+fn rows_at(first: Int, second: Int) -> List<(Size, Shape)> {
   [
     (0, (0, first, 100, 240)),
     (1, (110, first, 100, 60)),
@@ -138,12 +136,7 @@ test "so does one among pinned boxes, which it can always go round" (seed: u32) 
 test "within that order, its rows move as little as they can" (seed: u32, is_turned: Bool) {
   var rng = random.new(seed)
   scene = drawn_table(edit rng, 0.0)
-  layout = if is_turned {
-    plain.turned_layout(separate(plain.turned(scene)))
-  } else {
-    separate(scene)
-  }
-
+  layout = separated(scene, is_turned)
   rows = scene.alignments
     .filter(set => set.edge is :top)
     .map(set => set.boxes)
@@ -154,7 +147,7 @@ test "within that order, its rows move as little as they can" (seed: u32, is_tur
     weight: row.sum(box => scene.boxes[box].weight),
   })
 
-  for rank, top in best_tops(notes, scene.gap, -100_000, 100_000) {
+  for rank, top in plain.best_tops(notes, scene.gap, -100_000, 100_000) {
     expect (F64(layout.positions[rows[rank][0]].y) - top).abs() < 0.501
   }
 }
