@@ -1,7 +1,16 @@
 // Runs scenes that are too large for the ordinary tests, and prints how long each takes.
 
-import nudge { Alignment, Growth, Padding, Rect, Scene }
+import nudge { Alignment, Growth, Layout, Padding, Rect, Scene }
 import random
+
+// Separates a scene, and prints how long that took.
+fn timed(name: Str, scene: Scene) -> (Layout, Duration) {
+  start = Clock.monotonic()
+  layout = nudge.separate(scene)
+  time = Clock.monotonic() - start
+  Console.print("{name}: {layout.unresolved.size} unresolved, in {time}")
+  (layout, time)
+}
 
 // Notes of about 100 by 60, dropped at random in a square.
 fn scattered(count: Size, side: Int) -> List<Rect> {
@@ -68,10 +77,8 @@ fn is_walled_in_soundly() -> Bool {
   var scene = growing_frames()
   for edit box in scene.boxes { box.frame = box.frame else 1000 }
   scene.boxes.push(Rect { x: 0, y: 0, width: 3960, height: 2800 })
-  start = Clock.monotonic()
-  left = nudge.separate(scene).unresolved
-  time = Clock.monotonic() - start
-  Console.print("the same in a frame that's too small: {left.size} unresolved, in {time}")
+  (layout, time) = timed("the same in a frame that's too small", scene)
+  left = layout.unresolved
   time < 30s and left.all(clash => clash.first % 10 != 0 and clash.first / 10 == clash.second / 10)
 }
 
@@ -108,9 +115,7 @@ fn is_carried(name: Str, side: Size, is_aligned: Bool) -> Bool {
     scene.boxes.push(Rect { x, y, width: 100, height: 60, frame: 1 })
   }
 
-  start = Clock.monotonic()
-  layout = nudge.separate(scene)
-  Console.print("{name}: {layout.unresolved.size} unresolved, in {Clock.monotonic() - start}")
+  (layout, _) = timed(name, scene)
   for index, box in scene.boxes {
     at = layout.positions[index]
     if box.frame is not none and (at.x != box.x or at.y != box.y + 30) { return false }
@@ -148,9 +153,7 @@ fn aligned_rows(is_table: Bool) -> Scene {
 }
 
 fn keeps_its_rows(name: Str, scene: Scene) -> Bool {
-  start = Clock.monotonic()
-  layout = nudge.separate(scene)
-  Console.print("{name}: {layout.unresolved.size} unresolved, in {Clock.monotonic() - start}")
+  (layout, _) = timed(name, scene)
   layout.unresolved.is_empty()
     and List.filled_by(50, row => layout.positions[row * 20].y).is_sorted()
     and layout.positions.map(at => at.x) == scene.boxes.map(box => Int(box.x))
@@ -170,13 +173,9 @@ fn is_cleared_or_kept(growth: Growth) -> Bool {
       Rect { x: 0, y: 100, width: 180, height: 40, is_pinned: true },
     ]
 
-  start = Clock.monotonic()
-  layout = nudge.separate(Scene { boxes, gap: 10 })
-  (left, time) = (layout.unresolved.size, Clock.monotonic() - start)
-  Console.print(
-    "a covered list of 1,000 whose growth is {growth.name}: {left} unresolved, in {time}"
-  )
-  left == (if growth is :fixed { 2 } else { 1 })
+  name = "a covered list of 1,000 whose growth is {growth.name}"
+  (layout, _) = timed(name, Scene { boxes, gap: 10 })
+  layout.unresolved.size == (if growth is :fixed { 2 } else { 1 })
     and layout.positions[..1000].map(at => at.y).is_sorted()
 }
 
@@ -196,11 +195,8 @@ fn giants() -> Scene {
 }
 
 fn is_resolved(name: Str, scene: Scene, limit: Duration? = none) -> Bool {
-  start = Clock.monotonic()
-  left = nudge.separate(scene).unresolved.size
-  time = Clock.monotonic() - start
-  Console.print("{name}: {left} unresolved, in {time}")
-  left == 0 and time <= (limit else time)
+  (layout, time) = timed(name, scene)
+  layout.unresolved.is_empty() and time <= (limit else time)
 }
 
 fn main() -> u8 {
