@@ -1,4 +1,4 @@
-// Tidies a small whiteboard, and prints an SVG picture of it before and after.
+// Separates the notes on a small whiteboard, and prints an SVG picture of it before and after.
 
 import markup
 import nudge { Alignment, Extent, Padding, Point, Rect, Scene }

@@ -184,8 +184,8 @@ test "boxes in different frames can be aligned, as far as the walls allow" {
 
 // Expects no clash to be left, after checking that the boxes would have none at `corners`.
 fn expect_resolved(scene: Scene, corners: List<(Int, Int)>) {
-  tidy = corners.map(((x, y)) => Point { x, y })
-  expect plain.keeps_rules(scene, tidy) and plain.clashes(scene, tidy) == []
+  known = corners.map(((x, y)) => Point { x, y })
+  expect plain.keeps_rules(scene, known) and plain.clashes(scene, known) == []
 
   layout = separate(scene)
   plain.expect_sound(scene, layout)

@@ -1,24 +1,26 @@
-// Scenes that are made by shaking up a tidy layout, so that every clash is known to be avoidable.
+// Scenes that are made by shaking up a layout, so that every clash is known to be avoidable. The
+// package doesn't promise to find every layout, even of a few boxes, and frames.tests has one that
+// it misses. These tests show that it finds those of the small scenes that are drawn here.
 
 import nudge { Alignment, Clash, Edge, Layout, Padding, Scene, separate }
 import random
 import ./helpers { inside, pinned, rect }
 import ./plain
 
-fn is_tidy(scene: Scene) -> Bool {
+fn has_nothing_wrong(scene: Scene) -> Bool {
   corners = plain.corners(scene)
   plain.keeps_rules(scene, corners) and plain.clashes(scene, corners).is_empty()
 }
 
 // A frame, and boxes in it, around it and in each other, wherever they happen to fit.
-fn tidy_scene(edit rng: random.Rng, most_boxes: Size) -> Scene {
+fn planted_scene(edit rng: random.Rng, most_boxes: Size) -> Scene {
   var scene = Scene { boxes: [rect(0, 0, 12, 12)], gap: rng.below(2) }
   for _ in 0..150 {
     if scene.boxes.size == most_boxes { break }
     box = rect(rng.between(-4, 13), rng.between(-4, 13), rng.between(1, 9), rng.between(1, 9))
     frame = if rng.chance(0.6) { 0 } else { rng.below(scene.boxes.size) }
     scene.boxes.push(if rng.chance(0.9) { inside(frame, box) } else { box })
-    if not is_tidy(scene) { _ = scene.boxes.pop() }
+    if not has_nothing_wrong(scene) { _ = scene.boxes.pop() }
   }
 
   // The boxes then grow, often until they have no room to spare.
@@ -33,13 +35,13 @@ fn tidy_scene(edit rng: random.Rng, most_boxes: Size) -> Scene {
       box.y -= rng.below(2)
     }
 
-    if grown.boxes[0] == scene.boxes[0] and is_tidy(grown) { scene = grown }
+    if grown.boxes[0] == scene.boxes[0] and has_nothing_wrong(grown) { scene = grown }
   }
 
   for _ in 0..rng.below(40) {
     boxes = List.filled_by(2, _ => Size(rng.below(scene.boxes.size)))
     scene.alignments.push(Alignment { edge: Edge.all[rng.below(6)], boxes })
-    if not is_tidy(scene) { _ = scene.alignments.pop() }
+    if not has_nothing_wrong(scene) { _ = scene.alignments.pop() }
   }
 
   scene
@@ -60,37 +62,37 @@ fn shaken(edit rng: random.Rng, take scene: Scene) -> Scene {
 
 // Whether a shaken scene can't count on its old layout. That's so if shaking has left a loose frame
 // with a group that's tidy in some new way, and that has a part in a pin or an alignment.
-fn has_lost_layout(tidy: Scene, scene: Scene) -> Bool {
-  planted = Layout { positions: plain.corners(tidy), sizes: plain.sizes(tidy), unresolved: [] }
+fn has_lost_layout(planted: Scene, scene: Scene) -> Bool {
+  layout = Layout { positions: plain.corners(planted), sizes: plain.sizes(planted), unresolved: [] }
   plain.tidy_frames(scene).any(frame => {
     is_tied = plain.contents(scene, frame).any(box => {
       scene.boxes[box].is_pinned or scene.alignments.any(set => set.boxes.has(box))
     })
 
-    is_tied and not scene.boxes[frame].is_pinned and not plain.is_carried(scene, planted, frame)
+    is_tied and not scene.boxes[frame].is_pinned and not plain.is_carried(scene, layout, frame)
   })
 }
 
-test "up to eight boxes that have a layout are left with no clash" (seed: u32) {
+test "the search finds a layout for these shaken scenes of three to eight boxes" (seed: u32) {
   var rng = random.new(seed)
   for _ in 0..5 {
-    tidy = tidy_scene(edit rng, rng.between(3, 8))
-    scene = shaken(edit rng, tidy)
+    planted = planted_scene(edit rng, rng.between(3, 8))
+    scene = shaken(edit rng, planted)
     layout = separate(scene)
     plain.expect_sound(scene, layout)
-    expect layout.unresolved == [] or has_lost_layout(tidy, scene)
+    expect layout.unresolved == [] or has_lost_layout(planted, scene)
   }
 }
 
-test "nor are they if their frames have all the padding that the layout has room for" (seed: u32) {
+test "it also does if their frames have all the padding that there is room for" (seed: u32) {
   var rng = random.new(seed)
-  var tidy = tidy_scene(edit rng, rng.between(3, 8))
-  for edit box in tidy.boxes {
+  var planted = planted_scene(edit rng, rng.between(3, 8))
+  for edit box in planted.boxes {
     box.padding = Padding { left: 99, top: 99, right: 99, bottom: 99 }
   }
 
-  for box in copy tidy.boxes {
-    edit frame = tidy.boxes[box.frame else continue]
+  for box in copy planted.boxes {
+    edit frame = planted.boxes[box.frame else continue]
     frame.padding = Padding {
       left: min(frame.padding.left, box.x - frame.x),
       top: min(frame.padding.top, box.y - frame.y),
@@ -99,17 +101,17 @@ test "nor are they if their frames have all the padding that the layout has room
     }
   }
 
-  scene = shaken(edit rng, tidy)
+  scene = shaken(edit rng, planted)
   layout = separate(scene)
   plain.expect_sound(scene, layout)
   plain.expect_settled(scene, layout)
-  expect layout.unresolved == [] or has_lost_layout(tidy, scene)
+  expect layout.unresolved == [] or has_lost_layout(planted, scene)
 }
 
-test "nor are they on a large board, where another clash can't be resolved" (seed: u32) {
+test "it also does on a large board, where another clash can't be resolved" (seed: u32) {
   var rng = random.new(seed)
-  tidy = tidy_scene(edit rng, 8)
-  var scene = shaken(edit rng, tidy)
+  planted = planted_scene(edit rng, 8)
+  var scene = shaken(edit rng, planted)
 
   first = scene.boxes.size
   scene.boxes.extend([pinned(rect(500, 0, 9, 9)), pinned(rect(505, 0, 9, 9))])
@@ -118,5 +120,5 @@ test "nor are they on a large board, where another clash can't be resolved" (see
   layout = separate(scene)
   plain.expect_sound(scene, layout)
   expect layout.unresolved == [Clash { first, second: first + 1 }]
-    or has_lost_layout(tidy, Scene { ..scene, boxes: scene.boxes[..first] })
+    or has_lost_layout(planted, Scene { ..scene, boxes: scene.boxes[..first] })
 }
