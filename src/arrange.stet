@@ -5,7 +5,7 @@ import ./homecoming { send_groups_home, send_home }
 import ./jump { Ties }
 import ./plan { Plan }
 import ./repack { repack }
-import ./rescue { free_trapped, recall_strays }
+import ./rescue { free_trapped, recall_displaced }
 import ./rules { is_resolved, rules_hold }
 import ./scene { Clash, Point, Scene }
 import ./settle { settle }
@@ -52,7 +52,7 @@ internal fn improve(
     positions = settle(scene, in_columns, plan, positions)
     has_moved = free_trapped(scene, ties, edit positions, held)
       or repack(scene, ties, edit positions, held)
-      or recall_strays(scene, ties, edit positions, grown, held)
+      or recall_displaced(scene, ties, edit positions, grown, held)
       or send_home(scene, ties, edit positions, held)
       or untangle(scene, ties, edit positions, edit given_up, held)
       or send_groups_home(scene, ties, edit positions, held)

@@ -201,12 +201,12 @@ internal fn breaks_columns(scene: Scene, held: [Columns], before: [Point], after
         group.is_above(scene, before, a, b) and not group.is_above(scene, after, a, b)
       })
 
-      is_strayed = group.boxes().any(box => {
+      has_drifted = group.boxes().any(box => {
         shift = group.shift(scene, after, box)
         shift != 0 and shift != group.shift(scene, before, box)
       })
 
-      is_reordered or (is_strayed and (group.is_anchored or not has_moved))
+      is_reordered or (has_drifted and (group.is_anchored or not has_moved))
     })
 }
 

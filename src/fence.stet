@@ -101,7 +101,7 @@ fn fences_for(
     }
 
     // Boxes that were corner to corner are kept apart on the axis where that takes less.
-    for axis in Axis.all.sorted_by(each => overlap(after, a, b, each)) {
+    for axis in Axis.all.sorted_by(each => shared_length(after, a, b, each)) {
       pair = needed(scene, before.positions, a, b, axis) else continue
       found.push(between(scene, stretchy, pair.before, pair.after, axis))
       break
@@ -169,8 +169,8 @@ fn caps(before: Placement, after: Placement, frame: Size, other: Size) -> List<F
   for axis in Axis.all {
     length = before.scene.boxes[frame].length(axis)
     if after.scene.boxes[frame].length(axis) > length
-        and overlap(after, frame, other, axis) > overlap(before, frame, other, axis)
-        and overlap(after, frame, other, axis.other()) > 0 {
+        and shared_length(after, frame, other, axis) > shared_length(before, frame, other, axis)
+        and shared_length(after, frame, other, axis.other()) > 0 {
       found.push(Fence { axis, separation: at_most(before.scene, frame, length) })
     }
   }
@@ -197,7 +197,7 @@ fn is_clash(placed: Placement, a: Size, b: Size) -> Bool {
 }
 
 // The length that two boxes share on an axis. It's negative if there's space between them.
-fn overlap(placed: Placement, a: Size, b: Size, axis: Axis) -> Int {
+fn shared_length(placed: Placement, a: Size, b: Size, axis: Axis) -> Int {
   min(placed.end(a, axis), placed.end(b, axis))
     - max(placed.positions[a].on(axis), placed.positions[b].on(axis))
 }

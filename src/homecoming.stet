@@ -85,7 +85,7 @@ fn looks_worthwhile(scene: Scene, positions: [Point], box: Size, squatters: [Siz
   for index in squatters {
     squatter = scene.boxes[index]
     if squatter.is_pinned or squatter.weight >= owner.weight { return false }
-    depth = max(0, min(overlap(scene, box, index, :x), overlap(scene, box, index, :y)))
+    depth = max(0, min(depth_at_home(scene, box, index, :x), depth_at_home(scene, box, index, :y)))
     least_price += i128(depth) * depth * squatter.weight - squatter.cost_at(positions[index])
   }
 
@@ -93,7 +93,7 @@ fn looks_worthwhile(scene: Scene, positions: [Point], box: Size, squatters: [Siz
 }
 
 // The shortest move on an axis that would part two boxes that are at home.
-fn overlap(scene: Scene, a: Size, b: Size, axis: Axis) -> Int {
+fn depth_at_home(scene: Scene, a: Size, b: Size, axis: Axis) -> Int {
   distance = Int(scene.boxes[b].start(axis)) - scene.boxes[a].start(axis)
   min(scene.pitch(a, axis) - distance, scene.pitch(b, axis) + distance)
 }

@@ -2,8 +2,8 @@
 
 part of solver
 
-// A node that a push reaches once it has gone as far as `slack`.
-data Reached { node: Size, slack: Int }
+// A node that a push reaches once it has gone as far as `leeway`.
+data Reached { node: Size, leeway: Int }
 
 // Returns the extra cost of meeting a separation by pushing its boxes apart, along with all that's
 // in their way, or none if no positions could meet it. The solver has to be solved. The real cost
@@ -54,13 +54,13 @@ fn Solver.reach(
   }
 
   claim if result is none {
-    any slack: Int {
-      @is_pushed(Reached { node: other_end, slack }, start, direction, distance)
+    any leeway: Int {
+      @is_pushed(Reached { node: other_end, leeway }, start, direction, distance)
     }
   }
 
   var reached = List<Reached>(), seen = BitSet.new(), frontier = Heap<Reached>()
-  frontier.push(Reached { node: start, slack: 0 }, is_sooner)
+  frontier.push(Reached { node: start, leeway: 0 }, is_sooner)
   while frontier.pop(is_sooner) is some(next) {
     invariant every each in frontier.items() { @is_pushed(each, start, direction, distance) }
 
@@ -73,26 +73,26 @@ fn Solver.reach(
       separation = @struts[strut].separation
       node = if direction > 0 { separation.after } else { separation.before }
       if seen.has(node) { continue }
-      slack = next.slack - @shortfall(separation)
-      if slack < distance { frontier.push(Reached { node, slack }, is_sooner) }
+      leeway = next.leeway - @shortfall(separation)
+      if leeway < distance { frontier.push(Reached { node, leeway }, is_sooner) }
     }
   }
 
   reached
 }
 
-fn is_sooner(a: Reached, b: Reached) -> Bool { a.slack < b.slack }
+fn is_sooner(a: Reached, b: Reached) -> Bool { a.leeway < b.leeway }
 
 // How much of a distance a push can go before it meets a pin.
 fn Solver.room(self, reached: [Reached], distance: Int) -> Int {
-  reached.first_where(each => @nodes[each.node].body.is_pinned)?.slack else distance
+  reached.first_where(each => @nodes[each.node].body.is_pinned)?.leeway else distance
 }
 
 fn Solver.push_cost(self, reached: [Reached], direction: Int, distance: Int) -> F64 {
   var cost = 0.0
   for each in reached {
-    if each.slack >= distance { break }
-    cost += @nodes[each.node].move_cost(0, direction * (distance - each.slack))
+    if each.leeway >= distance { break }
+    cost += @nodes[each.node].move_cost(0, direction * (distance - each.leeway))
   }
 
   cost
@@ -102,8 +102,8 @@ fn Solver.push_cost(self, reached: [Reached], direction: Int, distance: Int) -> 
 fn Solver.step_cost(self, reached: [Reached], direction: Int, distance: Int) -> F64 {
   var cost = 0.0
   for each in reached {
-    if each.slack > distance { break }
-    moved = distance - each.slack
+    if each.leeway > distance { break }
+    moved = distance - each.leeway
     cost += @nodes[each.node].move_cost(direction * moved, direction * (moved + 1))
   }
 
@@ -116,14 +116,14 @@ fn Node.move_cost(self, from: Int, to: Int) -> F64 {
 }
 
 // Whether, in any places that the solver allows, a node has gone as far as `start` has, less its
-// slack.
+// leeway.
 spec fn Solver.is_pushed(self, each: Reached, start: Size, direction: Int, distance: Int) -> Bool {
   each.node < @nodes.size
     and start < @nodes.size
-    and 0 <= each.slack < distance
+    and 0 <= each.leeway < distance
     and every places: [Int] {
       if @allows(places) {
-        @travel(places, each.node, direction) >= @travel(places, start, direction) - each.slack
+        @travel(places, each.node, direction) >= @travel(places, start, direction) - each.leeway
       }
     }
 }

@@ -66,7 +66,7 @@ internal fn free_trapped(
 // Moves each box that has been pushed right off its home to a much nearer spot, if one is free.
 // Returns whether it moved anything. A frame grows so that its group needn't be shuffled, so the
 // boxes in `grown` frames stay in their order.
-internal fn recall_strays(
+internal fn recall_displaced(
   scene: Scene,
   ties: Ties,
   edit positions: List<Point>,

@@ -16,7 +16,7 @@ fn freed(given: input.Scene) -> List<Point> {
 
 fn recalled(given: input.Scene, take positions: List<Point>) -> List<Point> {
   scene = input.to_model(given)
-  _ = recall_strays(scene, Ties.new(scene), edit positions)
+  _ = recall_displaced(scene, Ties.new(scene), edit positions)
   positions
 }
 
@@ -83,13 +83,13 @@ test "a box can jump inside nested frames" {
   expect freed(scene)[3] == at(30, 0)
 }
 
-test "a stray comes back only if that saves at least half of its cost" {
+test "a displaced box comes back only if that saves at least half of its cost" {
   scene = input.Scene { boxes: [pinned(rect(-90, -90, 190, 190)), rect(10, 0, 10, 10)] }
   expect recalled(scene, [at(-90, -90), at(138, 0)])[1] == at(100, 0)  // 128² is over twice 90².
   expect recalled(scene, [at(-90, -90), at(137, 0)])[1] == at(137, 0)
 }
 
-test "a stray row comes back as one, to where its weights balance" {
+test "a displaced row comes back as one, to where its weights balance" {
   scene = input.Scene {
     boxes: [Rect { ..rect(0, 0, 10, 10), weight: 3 }, rect(50, 40, 10, 10)],
     alignments: [Alignment { edge: :top, boxes: [0, 1] }],

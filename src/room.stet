@@ -128,7 +128,7 @@ internal fn clashes_in(scene: Scene, stretchy: Plan, frames: Set<Size>) -> List<
 
 // Keeps each box of a group on its side of the nearest one in each direction that it had the gap
 // from. Otherwise a push into the next column would look free, and the group would be shuffled to
-// fill the frame. Strays have no place to keep.
+// fill the frame. A box that starts outside the frame has no place to keep.
 internal fn keep_neighbors(
   scene: Scene,
   homes: [Point],
@@ -161,13 +161,13 @@ internal fn neighbors(
     in_line = boxes.filter(
       other => other != box and sweep.are_near(scene, positions, box, other, axis.other())
     )
-    ahead = in_line.filter(other => slack(scene, positions, box, other, axis) >= 0)
-    behind = in_line.filter(other => slack(scene, positions, other, box, axis) >= 0)
-    if ahead.min_by(other => slack(scene, positions, box, other, axis)) is some(next) {
+    ahead = in_line.filter(other => spare_space(scene, positions, box, other, axis) >= 0)
+    behind = in_line.filter(other => spare_space(scene, positions, other, box, axis) >= 0)
+    if ahead.min_by(other => spare_space(scene, positions, box, other, axis)) is some(next) {
       pairs.add((box, next))
     }
 
-    if behind.min_by(other => slack(scene, positions, other, box, axis)) is some(last) {
+    if behind.min_by(other => spare_space(scene, positions, other, box, axis)) is some(last) {
       pairs.add((last, box))
     }
   }
@@ -176,7 +176,7 @@ internal fn neighbors(
 }
 
 // How much more than the gap there is from one box to another.
-fn slack(scene: Scene, positions: [Point], before: Size, after: Size, axis: Axis) -> Int {
+fn spare_space(scene: Scene, positions: [Point], before: Size, after: Size, axis: Axis) -> Int {
   positions[after].on(axis) - positions[before].on(axis) - scene.pitch(before, axis)
 }
 

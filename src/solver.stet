@@ -169,8 +169,8 @@ fn Solver.meet(edit self, strut: Size) {
     @struts[strut].force += force
     @push(ahead, force)
     @push(behind, force)
-    if released is some(slack) {
-      @release(slack)
+    if released is some(spent) {
+      @release(spent)
       continue
     }
 

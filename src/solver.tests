@@ -72,8 +72,8 @@ test "the positions are the best that meet the separations" (
     Body { home: if pin == 0 { hidden * 5 } else { home }, weight, is_pinned: pin == 0 }
   })
 
-  separations = links.filter(link => link.0 != link.1).map(((before, after, slack)) => {
-    apart(before, after, (nodes[after].1 - nodes[before].1) * 5 - slack)
+  separations = links.filter(link => link.0 != link.1).map(((before, after, spare)) => {
+    apart(before, after, (nodes[after].1 - nodes[before].1) * 5 - spare)
   })
 
   positions = solved(bodies, separations)

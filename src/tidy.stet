@@ -16,24 +16,24 @@ internal fn tidy_frames(scene: Scene) -> Set<Size> {
   if frames.is_empty() { return frames }
 
   var untidy = Set<Size>()
-  for box, is_astray in strays(scene) {
+  for box, is_misplaced in misplaced_boxes(scene) {
     invariant every frame: Size {
       untidy.has(frame) == any i in 0..box {
         scene.is_within(i, frame, scene.boxes.size) and not is_in_place(scene, i)
       }
     }
 
-    if is_astray { untidy.extend(scene.frames_around(box)) }
+    if is_misplaced { untidy.extend(scene.frames_around(box)) }
   }
 
   frames.difference(untidy)
 }
 
 // For each box, whether it keeps its group from being tidy.
-fn strays(scene: Scene) -> List<Bool> {
+fn misplaced_boxes(scene: Scene) -> List<Bool> {
   proved require scene.is_well_formed()
   claim result.size == scene.boxes.size
-  claim every box, is_astray in result { is_astray != is_in_place(scene, box) }
+  claim every box, is_misplaced in result { is_misplaced != is_in_place(scene, box) }
 
   homes = scene.homes()
   crowded = Set.of(
