@@ -2,7 +2,6 @@
 
 import ./columns { Columns, keep_columns }
 import ./homecoming { send_groups_home, send_home }
-import ./jump { Ties }
 import ./plan { Plan }
 import ./repack { repack }
 import ./rescue { free_trapped, recall_displaced }
@@ -11,6 +10,7 @@ import ./scene { Clash, Point, Scene }
 import ./settle { settle }
 import ./spread { spread }
 import ./tables { keep_orders, part_tables }
+import ./ties { Ties }
 import ./untangle { untangle }
 
 internal fn arrange(scene: Scene, start: Plan) -> List<Point> {

@@ -2,13 +2,13 @@
 // and each column keeps its order. The words here are for columns. Rows are the same, on the other
 // axis.
 
-import ./jump { Ties }
 import ./plan { Plan, apart }
 import ./rules { is_in_frame }
 import ./scene { Axis, Placement, Point, Scene }
 import ./solver { Separation }
 import ./stretch { at_least, at_most }
 import ./sweep
+import ./ties { Ties }
 
 // A frame's group, whose columns run along `axis`.
 internal data Columns {

@@ -2,7 +2,6 @@
 // aside, the frame grows, so that they can get past the stranger in their order.
 
 import ./fault { Fault }
-import ./jump { Ties }
 import ./merge { Attempt, Wish }
 import ./plan { Plan, apart }
 import ./room { clashes_in, keep_neighbors, neighbors }
@@ -10,6 +9,7 @@ import ./scene { Axis, Cover, Point, Remedy, Scene }
 import ./solver { Separation }
 import ./spread { spread_those }
 import ./sweep
+import ./ties { Ties }
 
 // Finds the frames whose boxes have been left in a clash, or shuffled, on account of strangers.
 // Each is to grow on the best axis that hasn't been tried.

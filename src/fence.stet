@@ -3,7 +3,6 @@
 // that the growth has caused gets a fence, which is a separation that the next try starts with.
 
 import ./arrange { arrange }
-import ./jump { Ties }
 import ./plan { Plan }
 import ./room { neighbors, start_of }
 import ./scene { Axis, Clash, Placement, Scene }
@@ -11,6 +10,7 @@ import ./settle { needed }
 import ./solver { Separation }
 import ./stretch { at_most, is_stretchy, smallest }
 import ./sweep
+import ./ties { Ties }
 
 data Fence { axis: Axis, separation: Separation }
 

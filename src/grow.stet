@@ -4,16 +4,16 @@ import ./arrange { arrange, improve }
 import ./columns { Columns, find_columns, hold, revise, troubles }
 import ./cover { clear_covers }
 import ./fence { Fences }
-import ./jump { Ties }
 import ./plan { Plan }
 import ./room { Sizing, make_room, start_of }
 import ./rules { can_grow_to_hold, can_hold, is_apt, is_resolved, is_snug, is_valid }
-import ./scene { Axis, Clash, Placement, Problem, Scene }
+import ./scene { Clash, Placement, Problem, Scene }
 import ./spread { spread }
 import ./squeeze { squeezed }
 import ./stretch { admits_all, is_stretchy, stretchy_plan }
 import ./sweep
 import ./tables { part_tables }
+import ./ties { Ties }
 import ./untangle { is_searchable }
 
 pub fn place(scene: Scene) -> Placement fails Problem {

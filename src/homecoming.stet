@@ -4,10 +4,11 @@
 // way.
 
 import ./columns { Columns, breaks_columns }
-import ./jump { Ties, price_of, shift_together, step_aside }
+import ./jump { moving_with, price_of, shift_together, step_aside }
 import ./rules { keeps_rules, rules_hold }
 import ./scene { Axis, Point, Scene }
 import ./sweep
+import ./ties { Ties }
 
 // Returns whether it moved anything. Each move lowers the cost, and makes no clash.
 internal fn send_home(
@@ -110,7 +111,7 @@ fn with_box_at_home(scene: Scene, ties: Ties, positions: [Point], box: Size) -> 
 
   for other in 0..scene.boxes.size {
     if not sweep.is_new_clash(scene, positions, moved, box, other) { continue }
-    moving = try ties.moving_with(scene, other, Axis.all)
+    moving = try moving_with(scene, ties, other, Axis.all)
     if moving.has(box) { return none }
 
     // The reach is enough to get to any side of the box.

@@ -3,12 +3,11 @@
 
 import ./carry { is_answer }
 import ./fault { Fault }
-import ./jump { Ties }
 import ./merge { Attempt, Wish }
 import ./rules { is_in_frame, is_in_line }
 import ./scene { Axis, Placement, Point, Remedy, Scene }
 import ./seats { seats }
-import ./sweep
+import ./ties { Ties }
 
 // Finds the groups that would be no worse off in place. Putting one back may break an alignment or
 // leave a frame moved for nothing, so it's best done by another try.

@@ -3,13 +3,11 @@
 import ./free_spot { Area, Span, nearest_free }
 import ./rules { is_unavoidable, rules_hold }
 import ./scene { Axis, Clash, Point, Scene }
+import ./ties { Ties }
 
 part proofs/jump, proofs/held
 
 const no_shift = Span { low: 0, high: 0 }
-
-// For each box, the boxes that it's the frame of, and the alignments that it's in.
-internal type Ties { internal readonly contents: List<List<Size>>, alignments: List<List<Size>> }
 
 // The sets that have been tried at the present positions, so that a long aligned row isn't tried
 // again for each of its boxes. A box's set is part of any set that has the box, so its size
@@ -68,7 +66,7 @@ internal fn jumps(
         and (choice <= 2 or is_held(scene, positions, box, :y))
     }
 
-    moving = ties.moving_with(scene, box, axes) else continue
+    moving = moving_with(scene, ties, box, axes) else continue
     proof held_by_island(scene, positions, box, choice, moving)
     if moving.size == most { continue }  // These same boxes have had the run of both axes.
     if axes.size == 2 { most = moving.size }
@@ -260,53 +258,9 @@ fn homeward_on(scene: Scene, positions: [Point], moving: Set<Size>, axis: Axis) 
   Int(pull / weight)
 }
 
-internal fn Ties.new(scene: Scene) -> Ties {
-  claim result.are_of(scene)
-
-  empty = List.filled(scene.boxes.size, List<Size>())
-  var ties = Ties { contents: empty, alignments: empty }
-  for index, box in scene.boxes {
-    invariant every i in 0..index { ties.has_content(scene, i) }
-
-    if box.frame is some(frame) { ties.contents[frame].push(index) }
-  }
-
-  for index, alignment in scene.alignments {
-    invariant ties.alignments.size == scene.boxes.size and ties.invents_no_members(scene)
-    invariant every i in 0..index { ties.has_members(scene.alignments[i].boxes, i) }
-
-    for done, box in alignment.boxes {
-      invariant ties.has_members(alignment.boxes[..done], index)
-
-      ties.alignments[box].push(index)
-    }
-  }
-
-  ties
-}
-
-// All that's inside a box, at any depth.
-internal fn Ties.within(self, frame: Size) -> List<Size> {
-  var found = copy @contents[frame], next = 0
-  while found.get(next) is some(box) {
-    found.extend(@contents[box])
-    next += 1
-  }
-
-  found
-}
-
-internal fn Ties.are_aligned(self, scene: Scene, a: Size, b: Size, axis: Axis) -> Bool {
-  @alignments[a].any(set => scene.alignments[set].edge.axis() == axis and @alignments[b].has(set))
-}
-
-internal fn Ties.aligned_with(self, scene: Scene, box: Size) -> List<Size> {
-  @alignments[box].flat_map(set => scene.alignments[set].boxes)
-}
-
 // Returns a box with all that has to follow it along some axes, or none if any of that is pinned.
-internal fn Ties.moving_with(self, scene: Scene, start: Size, axes: [Axis]) -> Set<Size>? {
-  proved require @are_of(scene)
+internal fn moving_with(scene: Scene, ties: Ties, start: Size, axes: [Axis]) -> Set<Size>? {
+  proved require ties.are_of(scene)
   claim if result is some(found) { is_closed(scene, found, axes) and found.has(start) }
 
   // It takes along nothing that it doesn't have to.
@@ -328,17 +282,17 @@ internal fn Ties.moving_with(self, scene: Scene, start: Size, axes: [Axis]) -> S
 
     if scene.boxes[box].is_pinned { return none }
     if not moving.add(box) { continue }
-    waiting.extend(@contents[box])
+    waiting.extend(ties.contents[box])
     if scene.boxes[box].frame is some(frame) and scene.boxes[box].seat is not none {
       waiting.push(frame)
     }
 
-    for done, index in @alignments[box] {
+    for done, index in ties.alignments[box] {
       invariant moving.has(start) or waiting.has(start)
       invariant all_follow(scene, start, axes, moving, waiting)
       invariant has_contents(scene, moving, waiting) and has_sets(scene, followed, moving, waiting)
       invariant every each in moving { each == box or follows_sets_of(scene, each, followed, axes) }
-      invariant every i in @alignments[box][..done] {
+      invariant every i in ties.alignments[box][..done] {
         i < scene.alignments.size
           and (followed.has(i) or not axes.has(scene.alignments[i].edge.axis()))
       }

@@ -2,10 +2,11 @@
 // use. Its group is lifted out and packed into the top left corner. Settling then loosens it again.
 
 import ./columns { Columns, breaks_columns }
-import ./jump { Ties, first_fit, is_closed, shift_together }
+import ./jump { first_fit, is_closed, moving_with, shift_together }
 import ./rules { rules_hold }
 import ./scene { Axis, Point, Scene }
 import ./sweep
+import ./ties { Ties }
 
 // A member of a group, and all that's inside it.
 data Piece { box: Size, moving: Set<Size> }
@@ -55,7 +56,7 @@ fn loose_piece(scene: Scene, ties: Ties, box: Size) -> Piece? {
   proved require ties.are_of(scene)
   claim if result is some(piece) { piece.is_whole(scene) }
 
-  moving = try ties.moving_with(scene, box, Axis.all)
+  moving = try moving_with(scene, ties, box, Axis.all)
   if moving.all(each => each == box or scene.is_inside(each, box)) {
     Piece { box, moving }
   } else {

@@ -3,10 +3,11 @@
 
 import bitset { BitSet }
 import ./columns { Columns, breaks_columns }
-import ./jump { Jump, Ties, Tried, is_stuck, jumps, may_shift, shift_together, stuck_for_good }
+import ./jump { Jump, Tried, is_stuck, jumps, may_shift, shift_together, stuck_for_good }
 import ./rules { is_resolved, is_unavoidable, rules_hold }
 import ./scene { Axis, Point, Scene }
 import ./sweep
+import ./ties { Ties }
 
 // Returns whether it moved anything. Each jump resolves a clash and makes none. Outside frames
 // there's always a free spot, so if nothing moves, the clashes there can't be resolved.

@@ -6,13 +6,13 @@ import ./cover { covered_groups }
 import ./fault { Fault }
 import ./grow { is_final }
 import ./jam { scrambled_groups, unscrambled }
-import ./jump { Ties }
 import ./merge { Attempt, merged }
 import ./rules { can_grow_to_hold, can_hold, is_apt, is_resolved, keeps_rules, rules_hold }
 import ./scene { Placement, Problem, Remedy, Scene }
 import ./stay { with_frames_staying }
 import ./tables { reordered_tables }
 import ./tidy { are_carried }
+import ./ties { Ties }
 
 pub fn place_retrying(scene: Scene) -> Attempt fails Problem {
   proved require scene.is_well_formed() and scene.remedies.is_empty()

@@ -2,14 +2,14 @@
 // stretchy plan, which grows the frames.
 
 import ./columns { Columns, keep_sides }
-import ./jump { Ties }
 import ./plan { Plan }
 import ./rules { rules_hold }
 import ./scene { Axis, Clash, Point, Scene }
 import ./spread { can_part, part_pair, spread_peers, spread_those }
-import ./stretch { is_stretchy, at_least, copy_partings, length_in, sizes_in, smallest }
+import ./stretch { at_least, copy_partings, is_stretchy, length_in, sizes_in, smallest }
 import ./sweep
 import ./tables { keep_orders }
+import ./ties { Ties }
 import ./untangle { ways_in_order }
 
 // A scene at some sizes, and its plan once it's been spread.

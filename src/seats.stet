@@ -4,7 +4,6 @@
 
 import ./columns { Columns, breaks_columns, find_columns }
 import ./grow { place }
-import ./jump { Ties }
 import ./plan { Plan }
 import ./scene { Axis, Placement, Point, Problem, Scene }
 import ./snug { slack_frames }
@@ -12,6 +11,7 @@ import ./solver { Separation }
 import ./stretch { at_most, cap, sizes_in, smallest, stretchy_plan }
 import ./sweep
 import ./tidy { pulled_frames, slipped_frames, tidy_frames }
+import ./ties { Ties }
 
 internal fn place_seated(scene: Scene) -> Placement fails Problem {
   proved require scene.is_well_formed()

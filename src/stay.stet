@@ -4,7 +4,6 @@
 
 import graph { UnionFind }
 import ./columns { find_columns }
-import ./jump { Ties }
 import ./merge { Attempt, Wish, merged }
 import ./plan { apart }
 import ./retry { retry }
@@ -12,6 +11,7 @@ import ./scene { Axis, Placement, Problem, Remedy, Scene }
 import ./seats { place_seated }
 import ./snug { slack_frames }
 import ./tidy { pulled_frames, tidy_frames }
+import ./ties { Ties }
 
 // Returns the answer that some remedies led to, but with frames at home where that's better.
 internal fn with_frames_staying(

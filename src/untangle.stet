@@ -3,12 +3,12 @@
 // and tries the ways to put each two of them side by side or one above the other.
 
 import ./columns { Columns, breaks_columns }
-import ./jump { Ties }
 import ./limits { Limits }
 import ./rules { is_in_frame, keeps_rules, rules_hold }
 import ./scene { Axis, Clash, Point, Scene }
 import ./solver { Separation }
 import ./sweep
+import ./ties { Ties }
 
 // The search takes exponential time, so it gives up on a clash after this many boxes, or this
 // many tries that fail.

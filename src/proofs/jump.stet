@@ -94,37 +94,3 @@ spec fn stays_framed(
         <= positions[frame].on(axis) + scene.room(box, frame, axis)
   }
 }
-
-// Whether the ties are exactly a scene's frames and alignments.
-internal spec fn Ties.are_of(self, scene: Scene) -> Bool {
-  @invents_no_contents(scene)
-    and @invents_no_members(scene)
-    and (every box in 0..scene.boxes.size { @has_content(scene, box) })
-    and every i, set in scene.alignments { @has_members(set.boxes, i) }
-}
-
-spec fn Ties.has_content(self, scene: Scene, box: Int) -> Bool {
-  if scene.boxes.get(box)?.frame is some(frame) {
-    frame < @contents.size and @contents[frame].has(box)
-  }
-}
-
-spec fn Ties.has_members(self, boxes: [Size], set: Int) -> Bool {
-  every box in boxes { box < @alignments.size and @alignments[box].has(set) }
-}
-
-spec fn Ties.invents_no_contents(self, scene: Scene) -> Bool {
-  every frame, boxes in @contents {
-    every box in boxes {
-      box < scene.boxes.size and scene.boxes[box].frame is some(outer) and outer == frame
-    }
-  }
-}
-
-spec fn Ties.invents_no_members(self, scene: Scene) -> Bool {
-  every box, sets in @alignments {
-    every set in sets {
-      set < scene.alignments.size and scene.alignments[set].boxes.has(box)
-    }
-  }
-}
