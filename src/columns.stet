@@ -2,7 +2,7 @@
 // and each column keeps its order. The words here are for columns. Rows are the same, on the other
 // axis.
 
-import ./plan { Plan, apart }
+import ./plan { Plan, apart, seats }
 import ./rules { is_in_frame }
 import ./scene { Axis, Placement, Point, Scene }
 import ./solver { Separation }
@@ -106,13 +106,10 @@ fn Columns.sides(self, scene: Scene) -> List<Separation> {
 
 // Ties each box to its place in the frame, at the widths that the boxes turned out to need.
 fn Columns.anchors(self, scene: Scene) -> List<Separation> {
-  var found: List<Separation> = [at_most(scene, @frame, scene.boxes[@frame].length(@axis.other()))]
-  for box in @boxes() {
-    found.push(Separation { before: @frame, after: box, distance: @indent(scene, box) })
-    found.push(Separation { before: box, after: @frame, distance: -@indent(scene, box) })
-  }
-
-  found + @widened.map(((box, width)) => at_least(scene, box, width))
+  across = @axis.other()
+  [at_most(scene, @frame, scene.boxes[@frame].length(across))]
+    + seats(@frame, @boxes(), box => scene.boxes[box].start(across))
+    + @widened.map(((box, width)) => at_least(scene, box, width))
 }
 
 // Parts each group's columns in a stretchy plan, which grows the frames. Gives up on the groups for

@@ -4,9 +4,9 @@
 import ./carry { is_answer }
 import ./fault { Fault }
 import ./merge { Attempt, Wish }
+import ./plan { seats }
 import ./rules { is_in_frame, is_in_line }
 import ./scene { Axis, Placement, Point, Remedy, Scene }
-import ./seats { seats }
 import ./ties { Ties }
 
 // Finds the groups that would be no worse off in place. Putting one back may break an alignment or

@@ -175,6 +175,18 @@ internal fn Plan.parting(self, scene: Scene, before: Size, after: Size, axis: Ax
   Separation { before: far(scene, before), after, distance: scene.gap }
 }
 
+// Ties each box of a group to its frame, as far from it as some places have them.
+internal fn seats(frame: Size, group: [Size], place_of: fn(Size) -> Int) -> List<Separation> {
+  var found = List<Separation>()
+  for box in group {
+    distance = place_of(box) - place_of(frame)
+    found.push(Separation { before: frame, after: box, distance })
+    found.push(Separation { before: box, after: frame, distance: -distance })
+  }
+
+  found
+}
+
 // The node of a box's far corner, in a stretchy plan.
 internal fn far(scene: Scene, box: Size) -> Size { scene.boxes.size + box }
 

@@ -4,10 +4,9 @@
 
 import ./columns { Columns, breaks_columns, find_columns }
 import ./grow { place }
-import ./plan { Plan }
+import ./plan { Plan, seats }
 import ./scene { Axis, Placement, Point, Problem, Scene }
 import ./snug { slack_frames }
-import ./solver { Separation }
 import ./stretch { at_most, cap, sizes_in, smallest, stretchy_plan }
 import ./sweep
 import ./tidy { pulled_frames, slipped_frames, tidy_frames }
@@ -131,18 +130,6 @@ fn add_seats(
   if is_changed and is_spoiled(scene, tried, columns, frame) { return false }
   plan = tried
   true
-}
-
-// Ties each box of a group to its frame, as far from it as some places have them.
-internal fn seats(frame: Size, group: [Size], place_of: fn(Size) -> Int) -> List<Separation> {
-  var found = List<Separation>()
-  for box in group {
-    distance = place_of(box) - place_of(frame)
-    found.push(Separation { before: frame, after: box, distance })
-    found.push(Separation { before: box, after: frame, distance: -distance })
-  }
-
-  found
 }
 
 // Whether a stretchy plan has a clash in a frame's group, or has broken up its columns.

@@ -2,7 +2,6 @@
 // it then holds all that's aligned with it rigid too, which can leave a clash or break up a column.
 // Its boxes may go alone while it stays at home, so that's tried as well.
 
-import graph { UnionFind }
 import ./columns { find_columns }
 import ./merge { Attempt, Wish, merged }
 import ./plan { apart }
@@ -11,7 +10,7 @@ import ./scene { Axis, Placement, Problem, Remedy, Scene }
 import ./seats { place_seated }
 import ./snug { slack_frames }
 import ./tidy { pulled_frames, tidy_frames }
-import ./ties { Ties }
+import ./ties { Ties, chains }
 
 // Returns the answer that some remedies led to, but with frames at home where that's better.
 internal fn with_frames_staying(
@@ -45,16 +44,7 @@ internal fn with_frames_staying(
 
 // Those of some frames that a chain of groups and alignments ties to any of some boxes.
 fn tied_to(scene: Scene, frames: [Size], boxes: [Size]) -> List<Size> {
-  var chains = UnionFind.new()
-  for index, box in scene.boxes {
-    if box.frame is some(frame) { _ = chains.union(index, frame) }
-  }
-
-  for set in scene.alignments {
-    for box in set.boxes { _ = chains.union(box, set.boxes[0]) }
-  }
-
-  labels = chains.labels(scene.boxes.size)
+  labels = chains(scene, scene.alignments, through_frames: true)
   wanted = Set.of(boxes.map(box => labels[box]))
   frames.filter(frame => wanted.has(labels[frame]))
 }

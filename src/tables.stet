@@ -2,13 +2,13 @@
 // table. This finds the tables whose rows or columns have changed places, and keeps them in order
 // in another try. The words here are for rows. Columns are the same, on the other axis.
 
-import graph { UnionFind }
 import ./fault { Fault }
 import ./merge { Attempt, Wish }
 import ./plan { Plan }
 import ./rules { is_in_line }
 import ./scene { Alignment, Axis, Order, Point, Remedy, Scene }
 import ./sweep
+import ./ties { chains }
 
 internal fn reordered_tables(scene: Scene, attempt: Attempt, tried: Set<Remedy>) -> List<Fault> {
   sets = scene.alignments.filter(set => set.edge is :left | :top and not set.boxes.is_empty())
@@ -33,16 +33,6 @@ internal fn reordered_tables(scene: Scene, attempt: Attempt, tried: Set<Remedy>)
   }
 
   found
-}
-
-// For each box, a box that stands for all that some sets chain it to.
-fn chains(scene: Scene, sets: [Alignment]) -> List<Size> {
-  var chained = UnionFind.new()
-  for set in sets {
-    for box in set.boxes { _ = chained.union(box, set.boxes[0]) }
-  }
-
-  List.filled_by(scene.boxes.size, box => chained.find(box))
 }
 
 // The orders among a table's rows, and within each of its columns. `lines` has each box's column,

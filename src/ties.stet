@@ -1,6 +1,7 @@
 // Looks up what frames and alignments tie each box to.
 
-import ./scene { Axis, Scene }
+import graph { UnionFind }
+import ./scene { Alignment, Axis, Scene }
 
 // For each box, the boxes that it's the frame of, and the alignments that it's in.
 internal type Ties {
@@ -50,6 +51,23 @@ internal fn Ties.are_aligned(self, scene: Scene, a: Size, b: Size, axis: Axis) -
 
 internal fn Ties.aligned_with(self, scene: Scene, box: Size) -> List<Size> {
   @alignments[box].flat_map(set => scene.alignments[set].boxes)
+}
+
+// For each box, a box that stands for all that some sets chain it to. With `through_frames`, a
+// chain also leads from any box to its frame.
+internal fn chains(scene: Scene, sets: [Alignment], through_frames: Bool = false) -> List<Size> {
+  var chained = UnionFind.new()
+  for set in sets {
+    for box in set.boxes { _ = chained.union(box, set.boxes[0]) }
+  }
+
+  if through_frames {
+    for index, box in scene.boxes {
+      if box.frame is some(frame) { _ = chained.union(index, frame) }
+    }
+  }
+
+  List.filled_by(scene.boxes.size, box => chained.find(box))
 }
 
 // Whether the ties are exactly a scene's frames and alignments.
