@@ -1,12 +1,12 @@
 // Has each frame take its tidy group along, around the stages that find new sizes and positions.
 
+import ./check { is_sound }
 import ./fold { Fold }
-import ./grow { is_final, place }
-import ./rules { can_grow_to_hold, can_hold, is_apt, is_resolved, keeps_rules, rules_hold }
-import ./scene { Axis, Placement, Problem, Remedy, Scene }
-import ./snug { slack_frames }
+import ./grow { place }
+import ./rules { can_grow_to_hold, can_hold, is_apt, is_final, is_resolved, rules_hold }
+import ./scene { Placement, Problem, Remedy, Scene }
 import ./stay { place_pinned }
-import ./tidy { are_carried, is_carrier, slipped_frames, tidy_frames }
+import ./tidy { are_carried, is_carrier, tidy_frames }
 
 pub fn place_carrying(scene: Scene, remedies: [Remedy] = []) -> Placement fails Problem {
   proved require scene.is_well_formed()
@@ -41,46 +41,6 @@ pub fn place_carrying(scene: Scene, remedies: [Remedy] = []) -> Placement fails 
   }
 
   whole = fold.unfolded(scene, placed)
-  if not is_sound(scene, whole) { panic("a folded group has no part in any rule") }
-  if not slipped_frames(scene, tidy, whole.positions).is_empty()
-      and keeps_rules(scene, scene.homes()) {
-    panic("a group can always be carried in a scene that starts in line")
-  }
-
+  if not is_sound(scene, tidy, whole) { panic("folding and seats keep every rule") }
   whole
-}
-
-// Checks an answer that has been pieced together from others.
-internal fn is_answer(scene: Scene, placed: Placement) -> Bool {
-  proved require scene.is_well_formed()
-  claim if result { is_final(scene, placed) }
-  claim if result and rules_hold(scene, scene.homes()) { are_carried(scene, placed.positions) }
-
-  placed.positions.size == scene.boxes.size
-    and placed.scene == scene.resized(placed.scene.sizes())
-    and is_sound(scene, placed)
-    and (slipped_frames(scene, tidy_frames(scene), placed.positions).is_empty()
-      or not keeps_rules(scene, scene.homes()))
-}
-
-fn is_sound(given: Scene, placed: Placement) -> Bool {
-  proved require placed.scene.is_resized_from(given) and placed.positions.size == given.boxes.size
-  claim if result { is_final(given, placed) }
-
-  has_allowed_lengths(given, placed.scene, :x)
-    and has_allowed_lengths(given, placed.scene, :y)
-    and keeps_rules(placed.scene, placed.positions)
-    and slack_frames(given, placed).is_empty()
-}
-
-fn has_allowed_lengths(given: Scene, grown: Scene, axis: Axis) -> Bool {
-  proved require grown.boxes.size == given.boxes.size
-  claim result == every i, box in grown.boxes { given.allows_length(i, axis, box.length(axis)) }
-
-  for box, may_grow in given.growable(axis) {
-    growth = grown.boxes[box].length(axis) - given.boxes[box].length(axis)
-    if growth < 0 or (growth > 0 and not may_grow) { return false }
-  }
-
-  true
 }

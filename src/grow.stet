@@ -6,7 +6,7 @@ import ./cover { clear_covers }
 import ./fence { Fences }
 import ./plan { Plan }
 import ./room { Sizing, make_room, start_of }
-import ./rules { can_grow_to_hold, can_hold, is_apt, is_resolved, is_snug, is_valid }
+import ./rules { can_grow_to_hold, can_hold, is_apt, is_final, is_resolved }
 import ./scene { Clash, Placement, Problem, Scene }
 import ./spread { spread }
 import ./squeeze { squeezed }
@@ -140,8 +140,4 @@ fn grown_frames(scene: Scene, sized: Scene) -> Set<Size> {
   }
 
   grown
-}
-
-pub spec fn is_final(scene: Scene, placed: Placement) -> Bool {
-  is_valid(scene, placed) and is_snug(scene, placed.scene, placed.positions)
 }

@@ -1,7 +1,7 @@
 // Parting a group that has no room only passes its clashes on, and scrambles it. So its boxes keep
 // their places in their frame, unless moving them leaves fewer clashes.
 
-import ./carry { is_answer }
+import ./check { is_answer }
 import ./fault { Fault }
 import ./merge { Attempt, Wish }
 import ./plan { seats }

@@ -1,13 +1,15 @@
 // Some faults only show once every stage has had its try. So the answer is searched for them, and
 // the scene is placed again with their remedies. An answer that has none stays as it is.
 
-import ./carry { is_answer, place_carrying }
+import ./carry { place_carrying }
+import ./check { is_answer }
 import ./cover { covered_groups }
 import ./fault { Fault }
-import ./grow { is_final }
 import ./jam { scrambled_groups, unscrambled }
 import ./merge { Attempt, merged }
-import ./rules { can_grow_to_hold, can_hold, is_apt, is_resolved, keeps_rules, rules_hold }
+import ./rules {
+  can_grow_to_hold, can_hold, is_apt, is_final, is_resolved, keeps_rules, rules_hold,
+}
 import ./scene { Placement, Problem, Remedy, Scene }
 import ./stay { with_frames_staying }
 import ./tables { reordered_tables }

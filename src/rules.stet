@@ -62,6 +62,11 @@ pub spec fn is_valid(given: Scene, placed: Placement) -> Bool {
   placed.scene.is_grown_from(given) and rules_hold(placed.scene, placed.positions)
 }
 
+// All that an answer has to be, apart from carrying tidy groups.
+pub spec fn is_final(scene: Scene, placed: Placement) -> Bool {
+  is_valid(scene, placed) and is_snug(scene, placed.scene, placed.positions)
+}
+
 pub spec fn is_snug(given: Scene, grown: Scene, positions: [Point]) -> Bool {
   is_snug_on(given, grown, positions, :x) and is_snug_on(given, grown, positions, :y)
 }
