@@ -4,16 +4,16 @@ import ./check { is_sound }
 import ./fold { Fold }
 import ./grow { place }
 import ./rules { can_grow_to_hold, can_hold, is_apt, is_final, is_resolved, rules_hold }
-import ./scene { Placement, Problem, Remedy, Scene }
+import ./scene { Placement, Problem, Scene }
 import ./stay { place_pinned }
 import ./tidy { are_carried, is_carrier, tidy_frames }
 
-pub fn place_carrying(scene: Scene, remedies: [Remedy] = []) -> Placement fails Problem {
+pub fn place_carrying(scene: Scene) -> Placement fails Problem {
   proved require scene.is_well_formed()
   claim if fails problem { not can_grow_to_hold(scene) and is_apt(scene, problem) }
   claim if scene.cannot_grow() { succeeds == can_hold(scene) }
   claim if succeeds { is_final(scene, result) }
-  claim if succeeds and scene.is_open() and remedies.is_empty() {
+  claim if succeeds and scene.is_open() {
     result.scene == scene and is_resolved(scene, result.positions)
   }
 
@@ -21,16 +21,16 @@ pub fn place_carrying(scene: Scene, remedies: [Remedy] = []) -> Placement fails 
 
   // With no tidy group, carrying makes no difference.
   claim if succeeds
-      and remedies.is_empty()
+      and scene.remedies.is_empty()
       and every frame in 0..scene.boxes.size { not is_carrier(scene, frame) } {
     result == place(scene)
   }
 
   tidy = tidy_frames(scene)
-  if tidy.is_empty() and remedies.is_empty() { return place(scene) }
+  if tidy.is_empty() and scene.remedies.is_empty() { return place(scene) }
 
-  prove if remedies.is_empty() { is_carrier(scene, tidy.keys()[0]) }
-  fold = Fold.new(scene, tidy, remedies)
+  prove if scene.remedies.is_empty() { is_carrier(scene, tidy.keys()[0]) }
+  fold = Fold.new(scene, tidy)
   placed = {
     fold.scene.check_indexes()
     place_pinned(fold.scene)

@@ -7,7 +7,7 @@ import ./tidy { pulled_frames }
 // `stand_ins` has the index in the folded scene of each box, or of the frame that it's folded into.
 internal type Fold { internal readonly scene: Scene, stand_ins: List<Size>, is_folded: List<Bool> }
 
-internal fn Fold.new(given: Scene, tidy: Set<Size>, remedies: [Remedy]) -> Fold {
+internal fn Fold.new(given: Scene, tidy: Set<Size>) -> Fold {
   (count, solid) = (given.boxes.size, solid_frames(given, tidy))
   carriers = List.filled_by(count, box => {
     given.frames_around(box).last_where(frame => solid.has(frame)) else Size(box)
@@ -33,7 +33,7 @@ internal fn Fold.new(given: Scene, tidy: Set<Size>, remedies: [Remedy]) -> Fold 
     boxes,
     gap: given.gap,
     alignments,
-    remedies: remedies.map(remedy => renumbered(remedy, stand_ins)),
+    remedies: given.remedies.map(remedy => renumbered(remedy, stand_ins)),
   }
 
   Fold { scene, stand_ins, is_folded }

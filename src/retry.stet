@@ -92,11 +92,13 @@ fn mended(scene: Scene, first: Attempt) -> Attempt {
   merged(scene, Attempt.new(Placement { scene, positions: scene.homes() }), best, [])
 }
 
-// Places a scene that has been answered once already.
+// Places a scene that has been answered once already. The answer's scene still has the remedies, so
+// it's only ever merged into another.
 internal fn retry(scene: Scene, remedies: [Remedy]) -> Attempt {
   proved require scene.is_well_formed()
 
-  Attempt.new(place_carrying(scene, remedies) catch _ { panic("a remedy never refuses a scene") })
+  remedied = Scene { ..scene, remedies }
+  Attempt.new(place_carrying(remedied) catch _ { panic("a remedy never refuses a scene") })
 }
 
 // Returns faults of one kind. A group is only left with its clashes once all else has been tried.
