@@ -2,9 +2,9 @@
 // and each column keeps its order. The words here are for columns. Rows are the same, on the other
 // axis.
 
-import ./plan { Plan, apart, seats }
+import ./plan { Plan, seats }
 import ./rules { is_in_frame }
-import ./scene { Axis, Placement, Point, Scene }
+import ./scene { Axis, Order, Placement, Point, Scene }
 import ./solver { Separation }
 import ./stretch { at_least, at_most }
 import ./sweep
@@ -65,7 +65,9 @@ fn Columns.stands(self, scene: Scene) -> Bool {
   })
     and @sides(scene)
       .all(side => @indent(scene, side.after) - @indent(scene, side.before) >= side.distance)
-    and @pairs().all(((a, b)) => scene.boxes[a].start(@axis) < scene.boxes[b].start(@axis))
+    and @orders().all(each => {
+      scene.boxes[each.before].start(@axis) < scene.boxes[each.after].start(@axis)
+    })
 }
 
 fn Columns.boxes(self) -> List<Size> { @lines.flat_map(line => line) }
@@ -76,14 +78,12 @@ fn Columns.indent(self, scene: Scene, box: Size) -> Int {
 }
 
 // Each box with the next one down.
-internal fn Columns.pairs(self) -> List<(Size, Size)> {
-  @lines.flat_map(line => List.filled_by(line.size - 1, rank => (line[rank], line[rank + 1])))
-}
-
-// Whether one box is at least the gap above another. In a column that has to hold even if a push
-// has parted the two sideways.
-fn Columns.is_above(self, scene: Scene, positions: [Point], a: Size, b: Size) -> Bool {
-  positions[b].on(@axis) - positions[a].on(@axis) >= scene.pitch(a, @axis)
+internal fn Columns.orders(self) -> List<Order> {
+  @lines.flat_map(line => {
+    List.filled_by(line.size - 1, rank => {
+      Order { axis: @axis, before: line[rank], after: line[rank + 1], needs_gap: true }
+    })
+  })
 }
 
 // Has each column push the next one along when their frame is pushed sideways. They go through the
@@ -122,7 +122,8 @@ internal fn hold(scene: Scene, edit stretchy: Plan, edit held: List<Columns>) ->
   groups = replace(edit held, []).sorted_by(each => (each.is_anchored, not each.widened.is_empty()))
   for group in groups {
     var tried = copy stretchy
-    partings = group.pairs().map(((a, b)) => stretchy.parting(scene, a, b, group.axis))
+    partings =
+      group.orders().map(each => stretchy.parting(scene, each.before, each.after, each.axis))
     sideways = if group.is_anchored { group.anchors(scene) } else { group.sides(scene) }
     if tried.try_add_all(group.axis, partings) and tried.try_add_all(group.axis.other(), sideways) {
       stretchy = tried
@@ -153,10 +154,8 @@ internal fn keep_columns(scene: Scene, edit plan: Plan, held: [Columns], positio
   for group in held {
     invariant if (old plan).allows(positions) { plan.allows(positions) }
 
-    for (a, b) in group.pairs() {
-      if group.is_above(scene, positions, a, b) {
-        _ = plan.try_add(group.axis, apart(scene, a, b, group.axis))
-      }
+    for order in group.orders() {
+      if order.is_kept(scene, positions) { _ = plan.try_add(order.axis, order.separation(scene)) }
     }
   }
 }
@@ -191,11 +190,11 @@ internal fn pin_anchored(
 // own x. A group that isn't anchored may go sideways along with its frame. A table's rows and
 // columns only have their order to keep.
 internal fn breaks_columns(scene: Scene, held: [Columns], before: [Point], after: [Point]) -> Bool {
-  scene.orders().any(each => each.is_kept(before) and not each.is_kept(after))
+  scene.orders().any(each => each.is_kept(scene, before) and not each.is_kept(scene, after))
     or held.any(group => {
       has_moved = group.shift(scene, after, group.frame) != group.shift(scene, before, group.frame)
-      is_reordered = group.pairs().any(((a, b)) => {
-        group.is_above(scene, before, a, b) and not group.is_above(scene, after, a, b)
+      is_reordered = group.orders().any(each => {
+        each.is_kept(scene, before) and not each.is_kept(scene, after)
       })
 
       has_drifted = group.boxes().any(box => {
@@ -242,7 +241,7 @@ fn Columns.is_kept(self, scene: Scene, ties: Ties, placed: Placement, is_pushed:
     and not @stands(placed.scene)
   grown.length(@axis.other()) == given.length(@axis.other())
     and not has_excess
-    and @pairs().all(((a, b)) => @is_above(placed.scene, placed.positions, a, b))
+    and @orders().all(each => each.is_kept(placed.scene, placed.positions))
     and @boxes().all(box => {
       // Anchoring would keep a pushed frame from giving way. So it's only done if an alignment has
       // taken a box where the push couldn't have.

@@ -42,12 +42,14 @@ pub type Remedy =
   | grow_clear(Cover)
   // This frame doesn't move, so that its tidy group needn't be carried.
   | stay_home(Size)
-  // One box's corner stays before another's.
+  // Two cells of a table keep their order.
   | keep_order(Order)
 
 pub data Cover { frame: Size, stranger: Size, axis: Axis }
 
-pub data Order { axis: Axis, before: Size, after: Size }
+// Two boxes that are to stay in order. In a table it's enough that one corner is before the other.
+// In a column the two need the gap on that axis, even if a push has parted them sideways.
+pub data Order { axis: Axis, before: Size, after: Size, needs_gap: Bool = false }
 
 // Everything else names a box by its index in `boxes`.
 pub data Scene {
@@ -272,12 +274,13 @@ pub fn Scene.resized(self, sizes: [Extent]) -> Scene {
   Scene { boxes, gap: @gap, alignments: @alignments, remedies: @remedies }
 }
 
-internal fn Order.separation(self) -> Separation {
-  Separation { before: @before, after: @after, distance: 1 }
+internal fn Order.separation(self, scene: Scene) -> Separation {
+  distance = if @needs_gap { scene.pitch(@before, @axis) } else { 1 }
+  Separation { before: @before, after: @after, distance }
 }
 
-internal fn Order.is_kept(self, positions: [Point]) -> Bool {
-  positions[@before].on(@axis) < positions[@after].on(@axis)
+internal fn Order.is_kept(self, scene: Scene, positions: [Point]) -> Bool {
+  positions[@after].on(@axis) - positions[@before].on(@axis) >= @separation(scene).distance
 }
 
 internal fn Scene.covers(self) -> List<Cover> {

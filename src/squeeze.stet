@@ -28,18 +28,19 @@ internal fn squeezed(
   cap(placed.scene, edit plan, axis)
 
   // Otherwise a box could pass right through the next in its column, and no clash would show it.
-  for (a, b) in held.filter(group => group.axis == axis).flat_map(group => group.pairs()) {
+  for order in held.filter(group => group.axis == axis).flat_map(group => group.orders()) {
     invariant is_stretchy(plan, scene) and admits_drawn_in(plan, scene, placed, axis)
 
-    _ = keep_parted(scene, edit plan, placed, a, b, axis)
+    _ = keep_parted(scene, edit plan, placed, order.before, order.after, axis)
   }
 
   // An order mustn't keep a frame from being snug, so one that has grown is only kept clear.
-  for order in scene.orders().filter(each => each.axis == axis and each.is_kept(placed.positions)) {
+  for order in scene.orders()
+      .filter(each => each.axis == axis and each.is_kept(scene, placed.positions)) {
     invariant is_stretchy(plan, scene) and admits_drawn_in(plan, scene, placed, axis)
 
     if placed.scene.boxes[order.before].length(axis) == scene.boxes[order.before].length(axis) {
-      plan.add(axis, order.separation())
+      plan.add(axis, order.separation(scene))
     } else {
       _ = keep_parted(scene, edit plan, placed, order.before, order.after, axis)
     }

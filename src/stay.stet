@@ -4,7 +4,6 @@
 
 import ./columns { find_columns }
 import ./merge { Attempt, Wish, merged }
-import ./plan { apart }
 import ./retry { retry }
 import ./scene { Axis, Placement, Problem, Remedy, Scene }
 import ./seats { place_seated }
@@ -25,11 +24,9 @@ internal fn with_frames_staying(
   pulled = pulled_frames(scene)
   if pulled.is_empty() { return carried }
 
-  in_order = find_columns(scene, ties).flat_map(group => {
-    group.pairs()
-      .map(((a, b)) => Wish { axis: group.axis, separation: apart(scene, a, b, group.axis) })
-  })
-
+  in_order = find_columns(scene, ties)
+    .flat_map(group => group.orders())
+    .map(order => Wish { axis: order.axis, separation: order.separation(scene) })
   spoiled = carried.clashes.flat_map(clash => [clash.first, clash.second])
     + in_order
       .filter(wish => not wish.is_met(carried.placed.positions))

@@ -20,7 +20,7 @@ internal fn reordered_tables(scene: Scene, attempt: Attempt, tried: Set<Remedy>)
   for _, own in sets.group_by(set => tables[set.boxes[0]]) {
     if not own.all(set => is_in_line(scene, homes, set)) { continue }
     orders = orders_of(scene, own, lines)
-    if orders.all(each => each.is_kept(attempt.placed.positions))
+    if orders.all(each => each.is_kept(scene, attempt.placed.positions))
         or tried.has(:keep_order(orders[0])) {
       continue
     }
@@ -28,7 +28,7 @@ internal fn reordered_tables(scene: Scene, attempt: Attempt, tried: Set<Remedy>)
     found.push(Fault {
       boxes: own.flat_map(set => set.boxes),
       remedies: orders.map(each => :keep_order(each)),
-      wishes: orders.map(each => Wish { axis: each.axis, separation: each.separation() }),
+      wishes: orders.map(each => Wish { axis: each.axis, separation: each.separation(scene) }),
     })
   }
 
@@ -79,7 +79,7 @@ internal fn part_tables(scene: Scene, edit plan: Plan) {
 
   homes = scene.homes()
   keep_orders(scene, edit plan, homes)
-  for Order { axis, before, after } in scene.orders() {
+  for Order { axis, before, after, .. } in scene.orders() {
     across = axis.other()
     if homes[before].on(across) == homes[after].on(across)
         and sweep.are_near(scene, homes, before, after, across) {
@@ -95,6 +95,6 @@ internal fn keep_orders(scene: Scene, edit plan: Plan, positions: [Point]) {
   claim if (old plan).allows(positions) { plan.allows(positions) }
 
   for order in scene.orders() {
-    if order.is_kept(positions) { _ = plan.try_add(order.axis, order.separation()) }
+    if order.is_kept(scene, positions) { _ = plan.try_add(order.axis, order.separation(scene)) }
   }
 }
