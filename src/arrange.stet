@@ -1,6 +1,6 @@
 // Runs the stages that find new positions.
 
-import ./columns { Columns, keep_columns }
+import ./held { Held }
 import ./homecoming { send_groups_home, send_home }
 import ./plan { Plan }
 import ./repack { repack }
@@ -9,7 +9,6 @@ import ./rules { is_resolved, rules_hold }
 import ./scene { Clash, Point, Scene }
 import ./settle { settle }
 import ./spread { spread }
-import ./tables { keep_orders, part_tables }
 import ./ties { Ties }
 import ./untangle { untangle }
 
@@ -18,27 +17,28 @@ internal fn arrange(scene: Scene, start: Plan) -> List<Point> {
   claim rules_hold(scene, result)
   claim if scene.is_open() { is_resolved(scene, result) }
 
+  held = Held.new(scene)
   var plan = copy start
-  part_tables(scene, edit plan)
+  held.part_tables(scene, edit plan)
   _ = spread(scene, edit plan)
   var given_up = Set<Clash>()
-  improve(scene, start, plan, plan.positions(), edit given_up)
+  improve(scene, start, plan, plan.positions(), edit given_up, Set(), held)
 }
 
-// Runs the stages that follow spreading. None of them makes a new clash, or breaks up the `held`
-// columns. `start` and `plan` are as for `settle`.
+// Runs the stages that follow spreading. None of them makes a new clash, or undoes what's `held`.
+// `start` and `plan` are as for `settle`.
 internal fn improve(
   scene: Scene,
   start: Plan,
   plan: Plan,
   take positions: List<Point>,
   edit given_up: Set<Clash>,
-  grown: Set<Size> = Set(),
-  held: [Columns] = [],
+  grown: Set<Size>,
+  held: Held,
 ) -> List<Point> {
   proved require start.is_start_of(scene) and rules_hold(scene, positions)
   claim rules_hold(scene, result)
-  claim if scene.is_open() and held.is_empty() { is_resolved(scene, result) }
+  claim if scene.has_no_frames() and held.is_empty() { is_resolved(scene, result) }
 
   // Each pass but the last leaves fewer clashes, or as many with less movement, so this ends.
   ties = Ties.new(scene)
@@ -46,10 +46,9 @@ internal fn improve(
     // Every stage is given positions that keep the rules, and leaves them so.
     invariant rules_hold(scene, positions)
 
-    var in_columns = copy start
-    keep_columns(scene, edit in_columns, held, positions)
-    keep_orders(scene, edit in_columns, positions)
-    positions = settle(scene, in_columns, plan, positions)
+    var holding = copy start
+    held.keep(scene, edit holding, positions)
+    positions = settle(scene, holding, plan, positions)
     has_moved = free_trapped(scene, ties, edit positions, held)
       or repack(scene, ties, edit positions, held)
       or recall_displaced(scene, ties, edit positions, grown, held)

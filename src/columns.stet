@@ -70,7 +70,7 @@ fn Columns.stands(self, scene: Scene) -> Bool {
     })
 }
 
-fn Columns.boxes(self) -> List<Size> { @lines.flat_map(line => line) }
+internal fn Columns.boxes(self) -> List<Size> { @lines.flat_map(line => line) }
 
 // How far a box's home is to the right of its frame's.
 fn Columns.indent(self, scene: Scene, box: Size) -> Int {
@@ -88,7 +88,7 @@ internal fn Columns.orders(self) -> List<Order> {
 
 // Has each column push the next one along when their frame is pushed sideways. They go through the
 // next column's top box, so there's no need of one for each pair.
-fn Columns.sides(self, scene: Scene) -> List<Separation> {
+internal fn Columns.sides(self, scene: Scene) -> List<Separation> {
   var found = List<Separation>()
   for index in 1..@lines.size {
     top = @lines[index][0]
@@ -132,78 +132,6 @@ internal fn hold(scene: Scene, edit stretchy: Plan, edit held: List<Columns>) ->
   }
 
   held.size == groups.size
-}
-
-// Gives a plan for fixed sizes the part of `hold` that `copy_partings` leaves out.
-internal fn keep_sides(scene: Scene, edit plan: Plan, held: [Columns]) {
-  proved require plan.is_solved()
-  claim plan.is_solved() and plan.is_within(old plan)
-
-  for group in held { _ = plan.try_add_all(group.axis.other(), group.sides(scene)) }
-  for axis in Axis.all { pin_anchored(scene, edit plan, held, scene.homes(), axis) }
-}
-
-// Keeps a plan from undoing what some positions have kept of the columns.
-internal fn keep_columns(scene: Scene, edit plan: Plan, held: [Columns], positions: [Point]) {
-  proved require plan.is_solved()
-  claim plan.is_solved() and plan.is_within(old plan)
-  claim if (old plan).allows(positions) { plan.allows(positions) }
-
-  pin_anchored(scene, edit plan, held, positions, :x)
-  pin_anchored(scene, edit plan, held, positions, :y)
-  for group in held {
-    invariant if (old plan).allows(positions) { plan.allows(positions) }
-
-    for order in group.orders() {
-      if order.is_kept(scene, positions) { _ = plan.try_add(order.axis, order.separation(scene)) }
-    }
-  }
-}
-
-// On one axis, pins each anchored group that's at home in some positions, if the plan allows that.
-internal fn pin_anchored(
-  scene: Scene,
-  edit plan: Plan,
-  held: [Columns],
-  positions: [Point],
-  axis: Axis,
-) {
-  proved require plan.is_solved()
-  claim plan.is_solved() and plan.is_within(old plan)
-  claim if (old plan).allows(positions) { plan.allows(positions) }
-
-  groups = held.filter(group => {
-    group.is_anchored
-      and group.axis != axis
-      and group.boxes().all(box => group.shift(scene, positions, box) == 0)
-  })
-
-  // Pinning is slow, so they only take turns if they can't all be pinned.
-  if groups.is_empty() or plan.try_pin(axis, groups.flat_map(group => group.boxes()), positions) {
-    return
-  }
-
-  for group in groups { _ = plan.try_pin(axis, group.boxes(), positions) }
-}
-
-// Whether a move takes a box beside or past the next in its column, or sideways to anywhere but its
-// own x. A group that isn't anchored may go sideways along with its frame. A table's rows and
-// columns only have their order to keep.
-internal fn breaks_columns(scene: Scene, held: [Columns], before: [Point], after: [Point]) -> Bool {
-  scene.orders().any(each => each.is_kept(scene, before) and not each.is_kept(scene, after))
-    or held.any(group => {
-      has_moved = group.shift(scene, after, group.frame) != group.shift(scene, before, group.frame)
-      is_reordered = group.orders().any(each => {
-        each.is_kept(scene, before) and not each.is_kept(scene, after)
-      })
-
-      has_drifted = group.boxes().any(box => {
-        shift = group.shift(scene, after, box)
-        shift != 0 and shift != group.shift(scene, before, box)
-      })
-
-      is_reordered or (has_drifted and (group.is_anchored or not has_moved))
-    })
 }
 
 // Anchors each held group whose columns a placement hasn't kept, or gives up on it if it was
@@ -330,6 +258,6 @@ internal fn Columns.blame(
 }
 
 // How far a box is to the right of its home.
-fn Columns.shift(self, scene: Scene, positions: [Point], box: Size) -> Int {
+internal fn Columns.shift(self, scene: Scene, positions: [Point], box: Size) -> Int {
   positions[box].on(@axis.other()) - scene.boxes[box].start(@axis.other())
 }

@@ -4,6 +4,7 @@ import ./arrange { arrange, improve }
 import ./columns { Columns, find_columns, hold, revise, troubles }
 import ./cover { clear_covers }
 import ./fence { Fences }
+import ./held { Held }
 import ./plan { Plan }
 import ./room { Sizing, make_room, start_of }
 import ./rules { can_grow_to_hold, can_hold, is_apt, is_final, is_resolved }
@@ -12,7 +13,6 @@ import ./spread { spread }
 import ./squeeze { squeezed }
 import ./stretch { admits_all, is_stretchy, stretchy_plan }
 import ./sweep
-import ./tables { part_tables }
 import ./ties { Ties }
 import ./untangle { is_searchable }
 
@@ -72,7 +72,7 @@ fn grow(
   stretchy: Plan,
   ties: Ties,
   edit fences: Fences,
-  edit held: List<Columns>,
+  edit columns: List<Columns>,
 ) -> Placement {
   proved require scene.is_well_formed()
     and is_stretchy(stretchy, scene)
@@ -89,8 +89,9 @@ fn grow(
     var fenced = copy fences.plan
 
     // The fences that a group's columns called for would cramp it, once those are given up.
-    if not hold(scene, edit fenced, edit held) and fences.start_over() { continue }
-    part_tables(scene, edit fenced)
+    if not hold(scene, edit fenced, edit columns) and fences.start_over() { continue }
+    held = Held.new(scene, columns)
+    held.part_tables(scene, edit fenced)
     clear_covers(scene, ties, edit fenced)
 
     // The later stages are slow in a large group that's jammed, and seldom help.
@@ -108,7 +109,7 @@ fn grow(
 }
 
 // Each pass but the last makes a frame smaller, so this ends.
-fn finish(scene: Scene, stretchy: Plan, sizing: Sizing, held: [Columns]) -> Placement {
+fn finish(scene: Scene, stretchy: Plan, sizing: Sizing, held: Held) -> Placement {
   proved require scene.is_well_formed()
     and is_stretchy(stretchy, scene)
     and admits_all(stretchy, scene)

@@ -3,7 +3,7 @@
 // hold off a heavy one. This stage puts a box straight back, and has lighter ones step out of its
 // way.
 
-import ./columns { Columns, breaks_columns }
+import ./held { Held }
 import ./jump { moving_with, price_of, shift_together, step_aside }
 import ./rules { keeps_rules, rules_hold }
 import ./scene { Axis, Point, Scene }
@@ -11,12 +11,7 @@ import ./sweep
 import ./ties { Ties }
 
 // Returns whether it moved anything. Each move lowers the cost, and makes no clash.
-internal fn send_home(
-  scene: Scene,
-  ties: Ties,
-  edit positions: List<Point>,
-  held: [Columns] = [],
-) -> Bool {
+internal fn send_home(scene: Scene, ties: Ties, edit positions: List<Point>, held: Held) -> Bool {
   proved require ties.are_of(scene) and rules_hold(scene, positions)
   claim rules_hold(scene, positions)
   claim result or positions == old positions
@@ -25,7 +20,7 @@ internal fn send_home(
   for box, squatters in squatters_by_home(scene, positions) {
     if not looks_worthwhile(scene, positions, box, squatters) { continue }
     moved = with_box_at_home(scene, ties, positions, box) else continue
-    if breaks_columns(scene, held, positions, moved) { continue }
+    if held.forbids(scene, positions, moved) { continue }
     (positions, has_moved) = (moved, true)
   }
 
@@ -38,7 +33,7 @@ internal fn send_groups_home(
   scene: Scene,
   ties: Ties,
   edit positions: List<Point>,
-  held: [Columns] = [],
+  held: Held,
 ) -> Bool {
   proved require rules_hold(scene, positions)
   claim rules_hold(scene, positions)
@@ -54,7 +49,7 @@ internal fn send_groups_home(
     for each in away { moved[each] = scene.boxes[each].home() }
     if keeps_rules(scene, moved)
         and not makes_a_clash(scene, positions, moved, away)
-        and not breaks_columns(scene, held, positions, moved) {
+        and not held.forbids(scene, positions, moved) {
       (positions, has_moved) = (moved, true)
     }
   }

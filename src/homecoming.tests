@@ -14,7 +14,7 @@ fn heights(weight: Int, drop: Int) -> (Int, Int) {
 
   var positions = scene.homes()
   positions[2].y += drop
-  _ = send_home(scene, Ties.new(scene), edit positions)
+  _ = send_home(scene, Ties.new(scene), edit positions, Held.new(scene))
   (positions[1].y, positions[2].y)
 }
 

@@ -5,7 +5,7 @@ import ./rules { is_unavoidable, rules_hold }
 import ./scene { Axis, Clash, Point, Scene }
 import ./ties { Ties }
 
-part proofs/jump, proofs/held
+part proofs/jump, proofs/stuck
 
 const no_shift = Span { low: 0, high: 0 }
 

@@ -1,7 +1,7 @@
 // The last resort for a tight frame, whose free space may be in scraps that are each too small to
 // use. Its group is lifted out and packed into the top left corner. Settling then loosens it again.
 
-import ./columns { Columns, breaks_columns }
+import ./held { Held }
 import ./jump { first_fit, is_closed, moving_with, shift_together }
 import ./rules { rules_hold }
 import ./scene { Axis, Point, Scene }
@@ -12,12 +12,7 @@ import ./ties { Ties }
 data Piece { box: Size, moving: Set<Size> }
 
 // Returns whether it moved anything. If it did, it has resolved a clash and made none.
-internal fn repack(
-  scene: Scene,
-  ties: Ties,
-  edit positions: List<Point>,
-  held: [Columns] = [],
-) -> Bool {
+internal fn repack(scene: Scene, ties: Ties, edit positions: List<Point>, held: Held) -> Bool {
   proved require ties.are_of(scene) and rules_hold(scene, positions)
   claim rules_hold(scene, positions)
   claim result or positions == old positions
@@ -44,7 +39,7 @@ internal fn repack(
     packed = pack(scene, positions, in_reading_order(scene, frame, pieces))
       else pack(scene, positions, by_height)
       else continue
-    if breaks_columns(scene, held, positions, packed) { continue }
+    if held.forbids(scene, positions, packed) { continue }
     (positions, has_moved) = (packed, true)
   }
 

@@ -12,7 +12,7 @@ fn framed(width: Int, height: Int, group: List<Rect>) -> input.Scene {
 fn repacked(given: input.Scene) -> List<(Int, Int)> {
   scene = input.to_model(given)
   var positions = scene.homes()
-  has_moved = repack(scene, Ties.new(scene), edit positions)
+  has_moved = repack(scene, Ties.new(scene), edit positions, Held.new(scene))
   expect has_moved == (positions != scene.homes()) and plain.keeps_rules(given, positions)
   positions[1..].map(at => (at.x, at.y))
 }

@@ -2,7 +2,7 @@
 // or drive it the long way round. These stages mend that, by letting it jump.
 
 import bitset { BitSet }
-import ./columns { Columns, breaks_columns }
+import ./held { Held }
 import ./jump { Jump, Tried, is_stuck, jumps, may_shift, shift_together, stuck_for_good }
 import ./rules { is_resolved, is_unavoidable, rules_hold }
 import ./scene { Axis, Point, Scene }
@@ -15,14 +15,16 @@ internal fn free_trapped(
   scene: Scene,
   ties: Ties,
   edit positions: List<Point>,
-  held: [Columns] = [],
+  held: Held,
 ) -> Bool {
   proved require ties.are_of(scene) and rules_hold(scene, positions)
   claim rules_hold(scene, positions)
   claim result or positions == old positions
-  claim if scene.is_open() and held.is_empty() and not result { is_resolved(scene, positions) }
+  claim if scene.has_no_frames() and held.is_empty() and not result {
+    is_resolved(scene, positions)
+  }
 
-  spec is_free = scene.is_open() and held.is_empty()
+  spec is_free = scene.has_no_frames() and held.is_empty()
   var has_moved = false, stuck = BitSet.new(), tried = Tried.new()
   clashes = sweep.clashes(scene, positions)
   for done, clash in clashes {
@@ -71,8 +73,8 @@ internal fn recall_displaced(
   scene: Scene,
   ties: Ties,
   edit positions: List<Point>,
-  grown: Set<Size> = Set(),
-  held: [Columns] = [],
+  grown: Set<Size>,
+  held: Held,
 ) -> Bool {
   proved require ties.are_of(scene) and rules_hold(scene, positions)
   claim rules_hold(scene, positions)
@@ -101,10 +103,10 @@ internal fn recall_displaced(
   has_moved
 }
 
-fn is_shuffle(scene: Scene, held: [Columns], positions: [Point], jump: Jump) -> Bool {
+fn is_shuffle(scene: Scene, held: Held, positions: [Point], jump: Jump) -> Bool {
   var moved = copy positions
   shift_together(edit moved, jump.boxes, jump.shift)
-  breaks_columns(scene, held, positions, moved)
+  held.forbids(scene, positions, moved)
 }
 
 spec fn are_stuck(scene: Scene, positions: [Point], stuck: BitSet) -> Bool {

@@ -9,14 +9,14 @@ fn at(x: Int, y: Int) -> Point { Point { x, y } }
 fn freed(given: input.Scene) -> List<Point> {
   scene = input.to_model(given)
   var positions = scene.homes()
-  has_moved = free_trapped(scene, Ties.new(scene), edit positions)
+  has_moved = free_trapped(scene, Ties.new(scene), edit positions, Held.new(scene))
   expect has_moved == (positions != scene.homes())
   positions
 }
 
 fn recalled(given: input.Scene, take positions: List<Point>) -> List<Point> {
   scene = input.to_model(given)
-  _ = recall_displaced(scene, Ties.new(scene), edit positions)
+  _ = recall_displaced(scene, Ties.new(scene), edit positions, Set(), Held.new(scene))
   positions
 }
 

@@ -1,14 +1,13 @@
 // Finds the frames whose groups can't be pushed apart in order, and parts those groups in a
 // stretchy plan, which grows the frames.
 
-import ./columns { Columns, keep_sides }
+import ./held { Held }
 import ./plan { Plan }
 import ./rules { rules_hold }
 import ./scene { Axis, Clash, Point, Scene }
 import ./spread { can_part, part_pair, spread_peers, spread_those }
 import ./stretch { at_least, copy_partings, is_stretchy, length_in, sizes_in, smallest }
 import ./sweep
-import ./tables { keep_orders }
 import ./ties { Ties }
 import ./untangle { ways_in_order }
 
@@ -17,9 +16,9 @@ internal data Sizing { sized: Scene, plan: Plan }
 
 // Each round spreads the whole scene at the sizes so far, so a frame only grows once that has
 // failed. A round then parts some pair for good or gives up on a frame, so this ends. `fenced` is a
-// stretchy plan, and a pair that it can't part at any size is ignored. It has the `held` columns
-// parted already.
-internal fn make_room(scene: Scene, fenced: Plan, held: [Columns]) -> Sizing {
+// stretchy plan, and a pair that it can't part at any size is ignored. It has what's `held` parted
+// already.
+internal fn make_room(scene: Scene, fenced: Plan, held: Held) -> Sizing {
   proved require scene.is_well_formed() and is_stretchy(fenced, scene)
   claim result.is_of(scene)
 
@@ -34,8 +33,7 @@ internal fn make_room(scene: Scene, fenced: Plan, held: [Columns]) -> Sizing {
     start = start_of(sized)
     var plan = copy start
     copy_partings(sized, stretchy, edit plan)
-    keep_sides(scene, edit plan, held)
-    keep_orders(scene, edit plan, homes)
+    held.complete(scene, edit plan)
     strained = spread_peers(sized, edit plan).keys().filter(clash => {
       scene.shared_frame(clash) is some(frame)
         and has_hope[frame]

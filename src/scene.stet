@@ -287,10 +287,6 @@ internal fn Scene.covers(self) -> List<Cover> {
   @remedies.filter_map(remedy => if remedy is :grow_clear(cover) { cover } else { none })
 }
 
-internal fn Scene.orders(self) -> List<Order> {
-  @remedies.filter_map(remedy => if remedy is :keep_order(order) { order } else { none })
-}
-
 internal fn Placement.end(self, box: Size, axis: Axis) -> Int {
   @positions[box].on(axis) + @scene.boxes[box].length(axis)
 }

@@ -2,8 +2,9 @@
 // are given seats instead, which are fixed places in the frame that every stage has to keep. So
 // are those of a group that has to keep its places because it can't be parted.
 
-import ./columns { Columns, breaks_columns, find_columns }
+import ./columns { Columns, find_columns }
 import ./grow { place }
+import ./held { Held }
 import ./plan { Plan, seats }
 import ./scene { Axis, Placement, Point, Problem, Scene }
 import ./snug { slack_frames }
@@ -132,10 +133,12 @@ fn add_seats(
   true
 }
 
-// Whether a stretchy plan has a clash in a frame's group, or has broken up its columns.
+// Whether a stretchy plan has a clash in a frame's group, or has broken up its columns or a table
+// that's held.
 fn is_spoiled(scene: Scene, plan: Plan, columns: [Columns], frame: Size) -> Bool {
   (sized, corners) = (scene.resized(sizes_in(scene, plan)), plan.positions())
   positions = corners[..scene.boxes.size]
+  held = Held.new(scene, columns.filter(each => each.frame == frame))
   sweep.clashes(sized, positions).any(clash => scene.shared_frame(clash) == frame)
-    or breaks_columns(sized, columns.filter(each => each.frame == frame), scene.homes(), positions)
+    or held.forbids(sized, scene.homes(), positions)
 }

@@ -1,12 +1,12 @@
 // Takes back needless growth, as settling does with movement. A frame may have grown for a
 // separation that's no longer needed, and its group then spreads out into the space.
 
-import ./columns { Columns, pin_anchored }
+import ./held { Held }
 import ./plan { Plan }
 import ./rules { is_drawn_in, is_snug_on, is_valid, keeps_rules }
 import ./scene { Axis, Placement, Point, Scene }
 import ./settle { needed }
-import ./stretch { admits_all, is_stretchy, at_most, cap, edges, sizes_in, tighten }
+import ./stretch { admits_all, at_most, cap, edges, is_stretchy, sizes_in, tighten }
 import ./sweep
 
 // Returns a placement in which some frame is shorter on an axis, none is longer, and there's no new
@@ -15,7 +15,7 @@ internal fn squeezed(
   scene: Scene,
   stretchy: Plan,
   placed: Placement,
-  held: [Columns],
+  held: Held,
   axis: Axis,
 ) -> Placement? {
   proved require is_stretchy(stretchy, scene)
@@ -27,22 +27,19 @@ internal fn squeezed(
   var plan = copy stretchy
   cap(placed.scene, edit plan, axis)
 
-  // Otherwise a box could pass right through the next in its column, and no clash would show it.
-  for order in held.filter(group => group.axis == axis).flat_map(group => group.orders()) {
+  // Otherwise a box could pass right through the next in its order, and no clash would show it.
+  for order in held.orders {
     invariant is_stretchy(plan, scene) and admits_drawn_in(plan, scene, placed, axis)
 
-    _ = keep_parted(scene, edit plan, placed, order.before, order.after, axis)
-  }
+    if order.axis != axis or not order.is_kept(placed.scene, placed.positions) { continue }
 
-  // An order mustn't keep a frame from being snug, so one that has grown is only kept clear.
-  for order in scene.orders()
-      .filter(each => each.axis == axis and each.is_kept(scene, placed.positions)) {
-    invariant is_stretchy(plan, scene) and admits_drawn_in(plan, scene, placed, axis)
-
-    if placed.scene.boxes[order.before].length(axis) == scene.boxes[order.before].length(axis) {
-      plan.add(axis, order.separation(scene))
-    } else {
+    // Holding the corner of a frame that has grown could keep it from being snug.
+    has_grown =
+      placed.scene.boxes[order.before].length(axis) != scene.boxes[order.before].length(axis)
+    if order.needs_gap or has_grown {
       _ = keep_parted(scene, edit plan, placed, order.before, order.after, axis)
+    } else {
+      plan.add(axis, order.separation(scene))
     }
   }
 
@@ -86,13 +83,7 @@ fn keep_parted(
   true
 }
 
-fn tightened(
-  scene: Scene,
-  take plan: Plan,
-  held: [Columns],
-  positions: [Point],
-  axis: Axis,
-) -> Plan {
+fn tightened(scene: Scene, take plan: Plan, held: Held, positions: [Point], axis: Axis) -> Plan {
   proved require is_stretchy(plan, scene)
   claim is_stretchy(result, scene)
 
@@ -100,7 +91,7 @@ fn tightened(
 
   // Pinning mustn't win any growth back, or squeezing might never end.
   cap(scene.resized(sizes_in(scene, plan)), edit plan, axis)
-  pin_anchored(scene, edit plan, held, positions, axis)
+  held.pin_anchored(scene, edit plan, positions, axis)
   plan
 }
 

@@ -4,10 +4,8 @@
 
 import ./fault { Fault }
 import ./merge { Attempt, Wish }
-import ./plan { Plan }
 import ./rules { is_in_line }
-import ./scene { Alignment, Axis, Order, Point, Remedy, Scene }
-import ./sweep
+import ./scene { Alignment, Axis, Order, Remedy, Scene }
 import ./ties { chains }
 
 internal fn reordered_tables(scene: Scene, attempt: Attempt, tried: Set<Remedy>) -> List<Fault> {
@@ -69,32 +67,4 @@ fn orders_among(scene: Scene, boxes: [Size], axis: Axis) -> List<Order> {
   }
 
   found
-}
-
-// Starts a plan with the orders, as far as it allows them, and parts the cells of each column. If
-// that came later, a cell could be parted from a stranger in a way that leaves the rows no room.
-internal fn part_tables(scene: Scene, edit plan: Plan) {
-  proved require plan.is_solved()
-  claim plan.is_solved() and plan.is_within(old plan)
-
-  homes = scene.homes()
-  keep_orders(scene, edit plan, homes)
-  for Order { axis, before, after, .. } in scene.orders() {
-    across = axis.other()
-    if homes[before].on(across) == homes[after].on(across)
-        and sweep.are_near(scene, homes, before, after, across) {
-      _ = plan.try_add(axis, plan.parting(scene, before, after, axis))
-    }
-  }
-}
-
-// Keeps a plan from undoing the orders that some positions have kept.
-internal fn keep_orders(scene: Scene, edit plan: Plan, positions: [Point]) {
-  proved require plan.is_solved()
-  claim plan.is_solved() and plan.is_within(old plan)
-  claim if (old plan).allows(positions) { plan.allows(positions) }
-
-  for order in scene.orders() {
-    if order.is_kept(scene, positions) { _ = plan.try_add(order.axis, order.separation(scene)) }
-  }
 }

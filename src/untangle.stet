@@ -2,7 +2,7 @@
 // way out. This one backtracks. It takes the few boxes that a clash involves, which are its knot,
 // and tries the ways to put each two of them side by side or one above the other.
 
-import ./columns { Columns, breaks_columns }
+import ./held { Held }
 import ./limits { Limits }
 import ./rules { is_in_frame, keeps_rules, rules_hold }
 import ./scene { Axis, Clash, Point, Scene }
@@ -27,7 +27,7 @@ internal fn untangle(
   ties: Ties,
   edit positions: List<Point>,
   edit given_up: Set<Clash>,
-  held: [Columns] = [],
+  held: Held,
 ) -> Bool {
   proved require rules_hold(scene, positions)
   claim rules_hold(scene, positions)
@@ -51,7 +51,7 @@ internal fn untangle(
     }
 
     if without_clash(scene, ties, positions, clash) is some(moved)
-        and not breaks_columns(scene, held, positions, moved) {
+        and not held.forbids(scene, positions, moved) {
       if not keeps_rules(scene, moved) { panic("a knot has every box that it's tied to") }
       (positions, has_moved) = (moved, true)
     } else {

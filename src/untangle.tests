@@ -14,7 +14,7 @@ fn shelf(width: Int, row: List<(Int, Int)>) -> input.Scene {
 fn untangled(given: input.Scene) -> List<Int> {
   scene = input.to_model(given)
   var positions = scene.homes(), given_up = Set<Clash>()
-  has_moved = untangle(scene, Ties.new(scene), edit positions, edit given_up)
+  has_moved = untangle(scene, Ties.new(scene), edit positions, edit given_up, Held.new(scene))
   expect has_moved == (positions != scene.homes())
   positions[1..].map(at => at.x)
 }

@@ -1,7 +1,9 @@
+import ./columns { find_columns }
 import ./input
 import ./repack { repack }
 import ./rescue { free_trapped }
 import ./scene { Clash }
+import ./ties { Ties }
 import ./untangle { untangle }
 
 type Stage = jumping | repacking | untangling
@@ -18,7 +20,7 @@ fn x_after(stage: Stage, is_held: Bool) -> Int {
   })
 
   ties = Ties.new(scene)
-  held = if is_held { find_columns(scene, ties) } else { [] }
+  held = Held.new(scene, if is_held { find_columns(scene, ties) } else { [] })
   var positions = scene.homes(), given_up = Set<Clash>()
   _ = match stage {
     :jumping => free_trapped(scene, ties, edit positions, held)
