@@ -3,8 +3,8 @@
 pub module
 
 import ./src/input
-import ./src/merge { Attempt }
-import ./src/retry { place_retrying }
+import ./src/mend/merge { Attempt }
+import ./src/mend/retry { place_retrying }
 import ./src/rules {
   can_grow_to_hold, can_hold, is_apt, is_snug, is_unavoidable, keeps_rules, rules_hold,
 }

@@ -1,50 +1,9 @@
-// A frame that moves has to carry its tidy group just as it is. If alignments pull on that group,
-// it then holds all that's aligned with it rigid too, which can leave a clash or break up a column.
-// Its boxes may go alone while it stays at home, so that's tried as well.
+// Keeps at home the frames whose tidy groups an earlier try found too rigid. A pinned frame carries
+// nothing, so their boxes are then free to go alone.
 
-import ./columns { find_columns }
-import ./merge { Attempt, Wish, merged }
-import ./retry { retry }
-import ./scene { Axis, Placement, Problem, Remedy, Scene }
+import ./scene { Axis, Placement, Problem, Scene }
 import ./seats { place_seated }
 import ./snug { slack_frames }
-import ./tidy { pulled_frames, tidy_frames }
-import ./ties { Ties, chains }
-
-// Returns the answer that some remedies led to, but with frames at home where that's better.
-internal fn with_frames_staying(
-  scene: Scene,
-  ties: Ties,
-  carried: Attempt,
-  remedies: [Remedy],
-  wishes: [Wish],
-) -> Attempt {
-  proved require scene.is_well_formed()
-
-  pulled = pulled_frames(scene)
-  if pulled.is_empty() { return carried }
-
-  in_order = find_columns(scene, ties)
-    .flat_map(group => group.orders())
-    .map(order => Wish { axis: order.axis, separation: order.separation(scene) })
-  spoiled = carried.clashes.flat_map(clash => [clash.first, clash.second])
-    + in_order
-      .filter(wish => not wish.is_met(carried.placed.positions))
-      .map(wish => wish.separation.after)
-  if spoiled.is_empty() { return carried }
-
-  frames = tied_to(scene, tidy_frames(scene).intersection(pulled).keys(), spoiled)
-  if frames.is_empty() { return carried }
-  staying = retry(scene, remedies + frames.map(frame => Remedy.stay_home(frame)))
-  merged(scene, carried, staying, wishes + in_order)
-}
-
-// Those of some frames that a chain of groups and alignments ties to any of some boxes.
-fn tied_to(scene: Scene, frames: [Size], boxes: [Size]) -> List<Size> {
-  labels = chains(scene, scene.alignments, through_frames: true)
-  wanted = Set.of(boxes.map(box => labels[box]))
-  frames.filter(frame => wanted.has(labels[frame]))
-}
 
 // Pins the frames that are to stay at home, as far as the rules allow.
 internal fn place_pinned(scene: Scene) -> Placement fails Problem {

@@ -1,12 +1,12 @@
 // Boxes are parted in the order of their centers, so a tall cell can pass the next row of its
-// table. This finds the tables whose rows or columns have changed places, and keeps them in order
-// in another try. The words here are for rows. Columns are the same, on the other axis.
+// table. This finds the tables whose rows or columns have changed places, so that another try can
+// hold their order. The words here are for rows. Columns are the same, on the other axis.
 
+import /src/rules { is_in_line }
+import /src/scene { Alignment, Axis, Order, Remedy, Scene }
+import /src/ties { chains }
 import ./fault { Fault }
 import ./merge { Attempt, Wish }
-import ./rules { is_in_line }
-import ./scene { Alignment, Axis, Order, Remedy, Scene }
-import ./ties { chains }
 
 internal fn reordered_tables(scene: Scene, attempt: Attempt, tried: Set<Remedy>) -> List<Fault> {
   sets = scene.alignments.filter(set => set.edge is :left | :top and not set.boxes.is_empty())

@@ -1,20 +1,20 @@
 // Some faults only show once every stage has had its try. So the answer is searched for them, and
 // the scene is placed again with their remedies. An answer that has none stays as it is.
 
-import ./carry { place_carrying }
-import ./check { is_answer }
-import ./cover { covered_groups }
-import ./fault { Fault }
-import ./jam { scrambled_groups, unscrambled }
-import ./merge { Attempt, merged }
-import ./rules {
+import /src/carry { place_carrying }
+import /src/check { is_answer }
+import /src/rules {
   can_grow_to_hold, can_hold, is_apt, is_final, is_resolved, keeps_rules, rules_hold,
 }
-import ./scene { Placement, Problem, Remedy, Scene }
-import ./stay { with_frames_staying }
-import ./tables { reordered_tables }
-import ./tidy { are_carried }
-import ./ties { Ties }
+import /src/scene { Placement, Problem, Remedy, Scene }
+import /src/tidy { are_carried }
+import /src/ties { Ties }
+import ./covered { covered_groups }
+import ./fault { Fault }
+import ./merge { Attempt, Wish, merged }
+import ./reordered { reordered_tables }
+import ./rigid { rigid_groups }
+import ./scrambled { scrambled_groups, unscrambled }
 
 pub fn place_retrying(scene: Scene) -> Attempt fails Problem {
   proved require scene.is_well_formed() and scene.remedies.is_empty()
@@ -92,9 +92,23 @@ fn mended(scene: Scene, first: Attempt) -> Attempt {
   merged(scene, Attempt.new(Placement { scene, positions: scene.homes() }), best, [])
 }
 
+// Returns the answer that some remedies led to, but with frames at home where that's better.
+fn with_frames_staying(
+  scene: Scene,
+  ties: Ties,
+  carried: Attempt,
+  remedies: [Remedy],
+  wishes: [Wish],
+) -> Attempt {
+  proved require scene.is_well_formed()
+
+  fault = rigid_groups(scene, ties, carried) else return carried
+  merged(scene, carried, retry(scene, remedies + fault.remedies), wishes + fault.wishes)
+}
+
 // Places a scene that has been answered once already. The answer's scene still has the remedies, so
 // it's only ever merged into another.
-internal fn retry(scene: Scene, remedies: [Remedy]) -> Attempt {
+fn retry(scene: Scene, remedies: [Remedy]) -> Attempt {
   proved require scene.is_well_formed()
 
   remedied = Scene { ..scene, remedies }
