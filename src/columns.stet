@@ -134,9 +134,14 @@ internal fn hold(scene: Scene, edit stretchy: Plan, edit held: List<Columns>) ->
   held.size == groups.size
 }
 
-// Anchors each held group whose columns a placement hasn't kept, or gives up on it if it was
-// anchored already. Returns whether there were any.
-internal fn revise(scene: Scene, ties: Ties, edit held: List<Columns>, placed: Placement) -> Bool {
+// Returns the columns to hold next, or none if a placement has kept all that were `held`. Each
+// group that it hasn't kept is anchored, or is given up if it was anchored already.
+internal fn revised(
+  scene: Scene,
+  ties: Ties,
+  held: [Columns],
+  placed: Placement,
+) -> List<Columns>? {
   pushed = Axis.all.map(axis => {
     pushed_frames(ties, held.filter(group => group.axis != axis), placed, axis)
   })
@@ -145,8 +150,9 @@ internal fn revise(scene: Scene, ties: Ties, edit held: List<Columns>, placed: P
     not group.is_kept(scene, ties, placed, pushed[Int(group.axis.other())].has(group.frame))
   })
 
-  held.retain(group => not (group.is_anchored and broken.has(group)))
-  for edit group in held {
+  if broken.is_empty() { return none }
+  var next = held.filter(group => not (group.is_anchored and broken.has(group)))
+  for edit group in next {
     if not broken.has(group) { continue }
     across = group.axis.other()
     group.is_anchored = true
@@ -155,7 +161,7 @@ internal fn revise(scene: Scene, ties: Ties, edit held: List<Columns>, placed: P
       .filter(((box, width)) => width > scene.boxes[box].length(across))
   }
 
-  not broken.is_empty()
+  next
 }
 
 fn Columns.is_kept(self, scene: Scene, ties: Ties, placed: Placement, is_pushed: Bool) -> Bool {

@@ -1,7 +1,7 @@
 // Runs the stages that find new sizes, around those that find new positions.
 
 import ./arrange { arrange, improve }
-import ./columns { Columns, find_columns, hold, revise, troubles }
+import ./columns { Columns, find_columns, hold, revised, troubles }
 import ./cover { clear_covers }
 import ./fence { Fences }
 import ./held { Held }
@@ -16,6 +16,14 @@ import ./sweep
 import ./ties { Ties }
 import ./untangle { is_searchable }
 
+// What every trial of one scene starts from.
+type Grower { scene: Scene, stretchy: Plan, ties: Ties, fences: Fences }
+
+// A placement, and the columns that were held to get it.
+data Trial { columns: List<Columns>, placed: Placement }
+
+// Holds every group's columns at first, and then tries again until those that it holds are whole
+// and cause no clash.
 pub fn place(scene: Scene) -> Placement fails Problem {
   proved require scene.is_well_formed()
   claim if fails problem { not can_grow_to_hold(scene) and is_apt(scene, problem) }
@@ -30,84 +38,85 @@ pub fn place(scene: Scene) -> Placement fails Problem {
   }
 
   stretchy = stretchy_plan(scene)
-  ties = Ties.new(scene)
-  var held = find_columns(scene, ties), fences = Fences.new(scene, stretchy)
-  var placed = grow(scene, stretchy, ties, edit fences, edit held)
-  var last_others = copy held, freed = copy placed
+  fences = Fences.new(scene, stretchy)
+  var grower = Grower { scene, stretchy, ties: Ties.new(scene), fences }
+  var trial = grower.grow(find_columns(scene, grower.ties))
+  var control = copy trial
 
   // Each pass but the last anchors some group or gives up on it, so this ends.
   loop {
-    if revise(scene, ties, edit held, placed) {
-      placed = grow(scene, stretchy, ties, edit fences, edit held)
-      continue
-    }
+    invariant grower.is_ready() and grower.scene == scene
+    invariant is_final(scene, trial.placed) and is_final(scene, control.placed)
 
-    // Only a try without them shows whether columns are to blame for a clash.
-    found = troubles(placed)
-    var others = held.filter(group => group.blame(scene, ties, placed, found) == 0)
-    if others == held { return placed }
-    if others != last_others {
-      freed = grow(scene, stretchy, ties, edit fences, edit others)
-      last_others = others
-    }
-
-    left = troubles(freed)
-    blameless = held.filter(group => {
-      group.blame(scene, ties, placed, left) >= group.blame(scene, ties, placed, found)
-    })
-
-    if blameless == held { return placed }
-    held = blameless
-    placed = if held == others {
-      freed
+    if revised(scene, grower.ties, trial.columns, trial.placed) is some(columns) {
+      trial = grower.grow(columns)
     } else {
-      grow(scene, stretchy, ties, edit fences, edit held)
+      trial = grower.without_culprits(trial, edit control) else return trial.placed
     }
   }
 }
 
-// Gives up on the columns that there's no room to hold.
-fn grow(
-  scene: Scene,
-  stretchy: Plan,
-  ties: Ties,
-  edit fences: Fences,
-  edit columns: List<Columns>,
-) -> Placement {
-  proved require scene.is_well_formed()
-    and is_stretchy(stretchy, scene)
-    and admits_all(stretchy, scene)
-    and fences.are_of(scene)
-  claim is_final(scene, result) and fences.are_of(scene)
+// Returns a trial without the columns that cause clashes in this one, or none if there are no such
+// columns. Only a trial without the suspects can tell, which is the `control`. Trials are slow, so
+// the last control is used again if it holds the right columns.
+fn Grower.without_culprits(edit self, trial: Trial, edit control: Trial) -> Trial? {
+  proved require @is_ready() and is_final(@scene, control.placed)
+  claim @is_ready() and @scene == old @scene and is_final(@scene, control.placed)
+  claim if result is some(next) { is_final(@scene, next.placed) }
 
-  _ = fences.start_over()
+  found = troubles(trial.placed)
+  unsuspected = trial.columns.filter(group => group.blame(@scene, @ties, trial.placed, found) == 0)
+  if unsuspected == trial.columns { return none }
+  if unsuspected != control.columns { control = @grow(unsuspected) }
+
+  // A suspect is cleared if the control has just as much trouble around it.
+  left = troubles(control.placed)
+  cleared = trial.columns.filter(group => {
+    group.blame(@scene, @ties, trial.placed, left)
+      >= group.blame(@scene, @ties, trial.placed, found)
+  })
+
+  if cleared == trial.columns { return none }
+  if cleared == control.columns { control } else { @grow(cleared) }
+}
+
+// Places the scene with some columns held, giving up on those that there's no room for. If growth
+// causes a clash, it starts over with a fence between that pair.
+fn Grower.grow(edit self, take columns: List<Columns>) -> Trial {
+  proved require @is_ready()
+  claim @is_ready() and @scene == old @scene and is_final(@scene, result.placed)
+
+  _ = @fences.start_over()
 
   // There are only so many fences and groups, so this ends.
   loop {
-    invariant fences.are_of(scene)
+    invariant @is_ready() and @scene == old @scene
 
-    var fenced = copy fences.plan
+    var fenced = copy @fences.plan
 
     // The fences that a group's columns called for would cramp it, once those are given up.
-    if not hold(scene, edit fenced, edit columns) and fences.start_over() { continue }
-    held = Held.new(scene, columns)
-    held.part_tables(scene, edit fenced)
-    clear_covers(scene, ties, edit fenced)
+    if not hold(@scene, edit fenced, edit columns) and @fences.start_over() { continue }
+    held = Held.new(@scene, columns)
+    held.part_tables(@scene, edit fenced)
+    clear_covers(@scene, @ties, edit fenced)
 
     // The later stages are slow in a large group that's jammed, and seldom help.
-    var sizing = make_room(scene, fenced, held)
+    var sizing = make_room(@scene, fenced, held)
     draft = Placement { scene: sizing.sized, positions: sizing.plan.positions() }
     jams = sweep.clashes(draft.scene, draft.positions).filter(clash => {
-      scene.shared_frame(clash) is some(frame) and not is_searchable(ties.contents[frame])
+      @scene.shared_frame(clash) is some(frame) and not is_searchable(@ties.contents[frame])
     })
 
-    if fences.add_for(draft, jams) { continue }
+    if @fences.add_for(draft, jams) { continue }
     _ = spread(sizing.sized, edit sizing.plan)
-    placed = finish(scene, stretchy, sizing, held)
-    if not fences.add_for(placed, sweep.clashes(placed.scene, placed.positions)) { return placed }
+    placed = finish(@scene, @stretchy, sizing, held)
+    if not @fences.add_for(placed, sweep.clashes(placed.scene, placed.positions)) {
+      return Trial { columns, placed }
+    }
   }
 }
 
+// Improves the positions and takes back growth, in turns.
 // Each pass but the last makes a frame smaller, so this ends.
 fn finish(scene: Scene, stretchy: Plan, sizing: Sizing, held: Held) -> Placement {
   proved require scene.is_well_formed()
@@ -141,4 +150,11 @@ fn grown_frames(scene: Scene, sized: Scene) -> Set<Size> {
   }
 
   grown
+}
+
+spec fn Grower.is_ready(self) -> Bool {
+  @scene.is_well_formed()
+    and is_stretchy(@stretchy, @scene)
+    and admits_all(@stretchy, @scene)
+    and @fences.are_of(@scene)
 }
