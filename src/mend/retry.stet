@@ -61,26 +61,29 @@ fn checked(scene: Scene, first: Attempt, placed: Placement) -> Attempt {
   best
 }
 
+// Tries remedies until no fault has a new one, and keeps the best of each part of the answers.
 fn mended(scene: Scene, first: Attempt) -> Attempt {
   proved require scene.is_well_formed()
 
   ties = Ties.new(scene)
   var best = with_frames_staying(scene, ties, first, [], [])
-  var cured = List<Fault>(), tried = Set<Remedy>()
 
-  // Each pass but the last tries some remedy for the first time, so this ends.
+  // Every try starts from the scene as it was given. So it needs the remedies that have helped so
+  // far, or their faults would come back. Those that didn't help are left out, since they could
+  // only get in the way.
+  var helped = List<Fault>()
+
+  // A fault is only found if it has a remedy that hasn't been tried, so this ends.
+  var tried = Set<Remedy>()
   loop {
     faults = faults_in(scene, ties, best, tried)
     if faults.is_empty() { break }
 
-    all = copy cured + faults
+    all = copy helped + faults
     (remedies, wishes) = (all.flat_map(each => each.remedies), all.flat_map(each => each.wishes))
     retried = with_frames_staying(scene, ties, retry(scene, remedies), remedies, wishes)
     next = merged(scene, best, retried, wishes)
-    cured.append(faults.filter(fault => {
-      fault.boxes.any(box => next.placed.positions[box] != best.placed.positions[box])
-    }))
-
+    helped.append(faults.filter(fault => fault.was_helped(best, next)))
     tried.extend(remedies)
     best = next
   }
