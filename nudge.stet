@@ -97,6 +97,8 @@ pub fn separate(scene: Scene) -> Layout fails Problem {
   }
 
   prove not (board.has_exactly(homes, []) and rules_hold(board, homes))
+
+  // src/README.md gives the steps from here to the solver, in order.
   Attempt { placed, clashes: left } = place_retrying(board)
   if to_beat is some(count)
       and left.size >= count

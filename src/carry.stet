@@ -2,10 +2,10 @@
 
 import ./check { is_sound }
 import ./fold { Fold }
-import ./grow { place }
+import ./grow { place_growing }
 import ./rules { can_grow_to_hold, can_hold, is_apt, is_final, is_resolved, rules_hold }
 import ./scene { Placement, Problem, Scene }
-import ./stay { place_pinned }
+import ./stay { place_staying }
 import ./tidy { are_carried, is_carrier, tidy_frames }
 
 pub fn place_carrying(scene: Scene) -> Placement fails Problem {
@@ -23,20 +23,20 @@ pub fn place_carrying(scene: Scene) -> Placement fails Problem {
   claim if succeeds
       and scene.remedies.is_empty()
       and every frame in 0..scene.boxes.size { not is_carrier(scene, frame) } {
-    result == place(scene)
+    result == place_growing(scene)
   }
 
   tidy = tidy_frames(scene)
-  if tidy.is_empty() and scene.remedies.is_empty() { return place(scene) }
+  if tidy.is_empty() and scene.remedies.is_empty() { return place_growing(scene) }
 
   prove if scene.remedies.is_empty() { is_carrier(scene, tidy.keys()[0]) }
   fold = Fold.new(scene, tidy)
   placed = {
     fold.scene.check_indexes()
-    place_pinned(fold.scene)
+    place_staying(fold.scene)
   } catch _ {
     // The refusal has to name a box of the given scene.
-    _ = place(scene)
+    _ = place_growing(scene)
     panic("a group is only folded if its frame can carry it anywhere")
   }
 

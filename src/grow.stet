@@ -24,7 +24,7 @@ data Trial { columns: List<Columns>, placed: Placement }
 
 // Holds every group's columns at first, and then tries again until those that it holds are whole
 // and cause no clash.
-pub fn place(scene: Scene) -> Placement fails Problem {
+pub fn place_growing(scene: Scene) -> Placement fails Problem {
   proved require scene.is_well_formed()
   claim if fails problem { not can_grow_to_hold(scene) and is_apt(scene, problem) }
   claim if scene.cannot_grow() { succeeds == can_hold(scene) }
@@ -116,8 +116,8 @@ fn Grower.grow(edit self, take columns: List<Columns>) -> Trial {
   }
 }
 
-// Improves the positions and takes back growth, in turns.
-// Each pass but the last makes a frame smaller, so this ends.
+// Improves the positions and takes back growth, in turns. Each pass but the last makes a frame
+// smaller, so this ends.
 fn finish(scene: Scene, stretchy: Plan, sizing: Sizing, held: Held) -> Placement {
   proved require scene.is_well_formed()
     and is_stretchy(stretchy, scene)

@@ -3,7 +3,7 @@
 // are those of a group that has to keep its places because it can't be parted.
 
 import ./columns { Columns, find_columns }
-import ./grow { place }
+import ./grow { place_growing }
 import ./held { Held }
 import ./plan { Plan, seats }
 import ./scene { Axis, Placement, Point, Problem, Scene }
@@ -17,7 +17,7 @@ internal fn place_seated(scene: Scene) -> Placement fails Problem {
   proved require scene.is_well_formed()
 
   var tidy = tidy_frames(scene)
-  if tidy.is_empty() and jammed_frames(scene).is_empty() { return place(scene) }
+  if tidy.is_empty() and jammed_frames(scene).is_empty() { return place_growing(scene) }
 
   // Seats mustn't call for any growth that the rules don't.
   var start = stretchy_plan(scene)
@@ -37,7 +37,7 @@ internal fn place_seated(scene: Scene) -> Placement fails Problem {
 
     tried = seated(scene, copy start, ties, frames, stiff)
     tried.check_indexes()
-    placed = place(tried)
+    placed = place_growing(tried)
 
     // A frame that seats hold back may grow where it should have moved, and is then not snug.
     slack = slack_frames(scene, placed)

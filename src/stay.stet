@@ -6,7 +6,7 @@ import ./seats { place_seated }
 import ./snug { slack_frames }
 
 // Pins the frames that are to stay at home, as far as the rules allow.
-internal fn place_pinned(scene: Scene) -> Placement fails Problem {
+internal fn place_staying(scene: Scene) -> Placement fails Problem {
   proved require scene.is_well_formed()
 
   var staying =
