@@ -1,11 +1,11 @@
 // Finds the pinned frames that should grow, to get their boxes clear of a stranger that can't give
 // way. cover.stet does that in another try.
 
-import /src/plan { apart }
-import /src/room { neighbors }
-import /src/scene { Axis, Cover, Point, Remedy, Scene }
-import /src/sweep
-import /src/ties { Ties }
+import ../plan { apart }
+import ../room { neighbors }
+import ../scene { Axis, Cover, Point, Remedy, Scene }
+import ../sweep
+import ../ties { Ties }
 import ./fault { Fault }
 import ./merge { Attempt, Wish }
 

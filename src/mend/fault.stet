@@ -1,6 +1,6 @@
 // A part of an answer that has come back spoiled.
 
-import /src/scene { Remedy }
+import ../scene { Remedy }
 import ./merge { Attempt, Wish }
 
 // `remedies` are what another try should do about it, and `wishes` say which answer is better.

@@ -2,9 +2,9 @@
 // bearing on each other, so each part is judged alone, and bad luck in one can't spoil another.
 
 import graph { UnionFind }
-import /src/scene { Axis, Clash, Extent, Placement, Point, Scene }
-import /src/solver { Separation }
-import /src/sweep
+import ../scene { Axis, Clash, Extent, Placement, Point, Scene }
+import ../solver { Separation }
+import ../sweep
 
 // An answer with its clashes.
 pub data Attempt { placed: Placement, clashes: List<Clash> }

@@ -2,9 +2,9 @@
 // table. This finds the tables whose rows or columns have changed places, so that another try can
 // hold their order. The words here are for rows. Columns are the same, on the other axis.
 
-import /src/rules { is_in_line }
-import /src/scene { Alignment, Axis, Order, Remedy, Scene }
-import /src/ties { chains }
+import ../rules { is_in_line }
+import ../scene { Alignment, Axis, Order, Remedy, Scene }
+import ../ties { chains }
 import ./fault { Fault }
 import ./merge { Attempt, Wish }
 

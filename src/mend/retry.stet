@@ -1,14 +1,14 @@
 // Some faults only show once every stage has had its try. So the answer is searched for them, and
 // the scene is placed again with their remedies. An answer that has none stays as it is.
 
-import /src/carry { place_carrying }
-import /src/check { is_answer }
-import /src/rules {
+import ../carry { place_carrying }
+import ../check { is_answer }
+import ../rules {
   can_grow_to_hold, can_hold, is_apt, is_final, is_resolved, keeps_rules, rules_hold,
 }
-import /src/scene { Placement, Problem, Remedy, Scene }
-import /src/tidy { are_carried }
-import /src/ties { Ties }
+import ../scene { Placement, Problem, Remedy, Scene }
+import ../tidy { are_carried }
+import ../ties { Ties }
 import ./covered { covered_groups }
 import ./fault { Fault }
 import ./merge { Attempt, Wish, merged }

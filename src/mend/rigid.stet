@@ -2,10 +2,10 @@
 // it then holds all that's aligned with it rigid too, which can leave a clash or break up a column.
 // Its boxes may go alone while it stays at home, so that's tried as well.
 
-import /src/columns { find_columns }
-import /src/scene { Scene }
-import /src/tidy { pulled_frames, tidy_frames }
-import /src/ties { Ties, chains }
+import ../columns { find_columns }
+import ../scene { Scene }
+import ../tidy { pulled_frames, tidy_frames }
+import ../ties { Ties, chains }
 import ./fault { Fault }
 import ./merge { Attempt, Wish }
 

@@ -1,11 +1,11 @@
 // Parting a group that has no room only passes its clashes on, and scrambles it. So its boxes keep
 // their places in their frame, unless moving them leaves fewer clashes.
 
-import /src/check { is_answer }
-import /src/plan { seats }
-import /src/rules { is_in_frame, is_in_line }
-import /src/scene { Axis, Placement, Point, Remedy, Scene }
-import /src/ties { Ties }
+import ../check { is_answer }
+import ../plan { seats }
+import ../rules { is_in_frame, is_in_line }
+import ../scene { Axis, Placement, Point, Remedy, Scene }
+import ../ties { Ties }
 import ./fault { Fault }
 import ./merge { Attempt, Wish }
 
