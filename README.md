@@ -346,5 +346,6 @@ The proofs take the word of Stet's own libraries for what their sorts, sets and 
   cheapest jump, no box could go home or step toward it along an axis unless its column, its table
   or its group holds it, a tidy group is at home if it all could be, a crowded row keeps its order, and
   a stack stays compact. On a few drawn boards in 100,000, a box still makes way for notes that have
-  since been put back in their places.
+  since been put back in their places. With a gap of 0, a box can also stop short of where it could
+  step to, if its frame may grow and holds a box with no width or no height.
 - Which box a refusal names, when several are involved.

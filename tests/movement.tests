@@ -69,6 +69,28 @@ test "no box is left away from a home that it could go back to" (seed: u32) {
   }
 }
 
+// Box 1 has no width, so it counts as a column of its own, which stays before box 2's. The pin
+// pushes their frame to the left, and box 2 then takes box 1 along, though they couldn't clash.
+test "with a gap of 0, a box with no width can be left a step further from home than it need be" {
+  var scene = Scene {
+    boxes: [
+      growing(:both, rect(1, 0, 3, 1)),
+      inside(0, rect(2, 0, 0, 2)),
+      inside(0, rect(2, 4, 1, 4)),
+      pinned(rect(2, 2, 5, 1)),
+    ],
+  }
+
+  layout = separate(scene)
+  plain.expect_sound(scene, layout)
+  expect spots(layout) == [(-1, 1), (1, 1), (1, 1), (2, 2)]
+
+  scene.boxes[0].height = layout.sizes[0].height
+  var nearer = copy layout.positions
+  nearer[1].x += 1
+  expect plain.keeps_rules(scene, nearer) and plain.clashes(scene, nearer) == []
+}
+
 // Expects that putting a box at home and one other box anywhere near its own would make a clash,
 // break a rule or save less than half of what the first box's move costs.
 fn expect_no_bargain(scene: Scene, layout: Layout, box: Size, other: Size) {
