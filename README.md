@@ -1,157 +1,232 @@
 # nudge
 
-A Stet package that removes overlaps among rectangles, such as notes on a whiteboard or nodes in a
-diagram, with small movements. Pinned boxes stay still, aligned ones stay aligned, and groups stay
-inside their frames, which can have padding, grow to fit them and take them along.
+Notes on a whiteboard and nodes in a diagram pile up when their contents grow. This Stet package moves
+such boxes apart, with small movements, until they have the gap that you ask for. Pinned boxes stay
+still, aligned ones stay aligned, and groups stay inside their frames, which can grow to fit them.
 
-Add it to your project with `stet add PATH/TO/THIS/FOLDER boards/nudge`, and then:
+## Example
+
+Run `stet add PATH/TO/THIS/FOLDER boards/nudge` in your project, and put this in src/main.stet. It has
+two notes that overlap, in a frame that's too short for the first.
 
 ```stet
-import boards/nudge { Alignment, Rect, Scene }
+import boards/nudge { Alignment, Padding, Rect, Scene }
 
 fn main() {
+  padding = Padding { left: 10, top: 40, right: 10, bottom: 10 }
   scene = Scene {
     boxes: [
-      Rect { x: 0, y: 0, width: 300, height: 200, is_pinned: true },
-      Rect { x: 50, y: 20, width: 100, height: 60, frame: 0, weight: 3 },
-      Rect { x: 140, y: 20, width: 100, height: 40, frame: 0 },
+      Rect { x: 0, y: 0, width: 300, height: 100, is_pinned: true, padding, growth: :height },
+      Rect { x: 50, y: 40, width: 100, height: 80, frame: 0, weight: 3 },
+      Rect { x: 140, y: 40, width: 100, height: 40, frame: 0 },
     ],
     gap: 10,
     alignments: [Alignment { edge: :top, boxes: [1, 2] }],
   }
 
   layout = nudge.separate(scene)
-  for at in layout.positions { Console.print("{at.x}, {at.y}") }  // 0, 0 then 45, 20 then 155, 20
-  for clash in layout.unresolved { Console.print("{clash.first} and {clash.second} still clash") }
+  for box, at in layout.positions {
+    size = layout.sizes[box]
+    Console.print("Box {box} is at ({at.x}, {at.y}), and is {size.width} by {size.height}.")
+  }
+
+  for clash in layout.unresolved { Console.print("{clash.first} and {clash.second} still clash.") }
 }
 ```
 
-demo/main.stet is a larger example. Build it with `stet build demo/main.stet -o tmp/demo`, and
-`tmp/demo > tmp/board.svg` draws a whiteboard before and after, with a titled frame that grows.
+`stet run` then prints:
 
-## Calls
-
-| Call | What it returns |
-|-|-|
-| `separate(scene)` | A `Layout`: each box's new top left corner in `positions`, its width and height in `sizes`, and the pairs that still lack the gap in `unresolved` |
-| `clashes(scene)` | The pairs that lack the gap now, at the sizes that you gave |
-
-A box is named by its index in `scene.boxes`. Numbers are whole, so that gaps and alignments are
-exact. For fractions of a pixel, use a smaller unit. Coordinates, sizes, padding and the gap go up
-to a billion, though a new position or size may pass that.
-
-| In a scene | Meaning |
-|-|-|
-| `gap` | The space that two boxes need, sideways or vertically. It's 0 by default, which lets them touch |
-| A box's `weight` | Reluctance to move, from 1 to a million. With twice the weight, a box gives way half as far |
-| A box's `is_pinned` | It never moves. A frame that grows keeps its top left corner |
-| A box's `frame` | Another box, which it has to stay inside. The two need no gap. Frames can be nested, pinned and aligned |
-| A frame's `padding` | How far its boxes stay inside its `left`, `top`, `right` and `bottom`. Each is 0 by default |
-| A frame's `growth` | Whether it may grow in `:width`, in `:height` or in `:both`. It's `:fixed` by default |
-| `alignments` | Sets of boxes that share a `:left`, `:center_x`, `:right`, `:top`, `:center_y` or `:bottom`. A set that starts out of line is lined up |
-
-Both calls fail with `:no_such_box` or `:inside_itself` if an index is wrong. `separate` fails with
-`:cannot_align` or `:cannot_fit` if the pins, alignments, frames and padding contradict each other, as
-when a box is larger than a frame that can't grow. Each failure holds the box's index.
-
-## Padding and growth
-
-This frame keeps 40 clear for its title, and grows to 200 by 200 to hold its note:
-
-```stet
-padding = Padding { left: 10, top: 40, right: 10, bottom: 10 }
-frame = Rect { x: 0, y: 0, width: 200, height: 100, is_pinned: true, padding, growth: :height }
-note = Rect { x: 0, y: 0, width: 180, height: 150, frame: 0 }
-
-layout = nudge.separate(Scene { boxes: [frame, note] })
-Console.print("{layout.sizes[0].height}, {layout.positions[1].y}")  // 200, 40
+```text
+Box 0 is at (0, 0), and is 300 by 130.
+Box 1 is at (45, 40), and is 100 by 80.
+Box 2 is at (155, 40), and is 100 by 40.
 ```
 
-A box that starts in the padding is put right, like one that sticks out. Neither option means
-anything on a box that holds no other.
+Two boxes **clash** if they lack the gap. `separate` returns each box's new top left corner and size,
+and lists the clashes that are left. `nudge.clashes(scene)` lists them without moving anything.
+
+For a picture of a whiteboard before and after, run `stet run demo/main.stet > board.svg` here.
+
+## What's proved
+
+These hold for every call of `separate` that ends without a panic, at the sizes in its answer. The
+claims are in nudge.stet. A scene starts **in line** if its alignments hold, and every box is inside
+its frame's padding.
+
+- Pinned boxes haven't moved, aligned boxes have exactly the same coordinate, and every box is inside
+  its frame's padding, even if the scene didn't start in line.
+- Just the pairs that still clash are listed, once each, by their lower index and then their higher.
+- In a scene without frames, a pair is listed only if no positions that keep the pins and alignments
+  could give it the gap.
+- A scene that starts in line comes back with fewer clashes, or else unchanged. So if it has none, it
+  comes back unchanged.
+- In such a scene, a frame that has moved has taken its [tidy group](#tidy-groups) along.
+- No box has shrunk. Only a frame has grown, and only on an axis that it allows and on which it isn't
+  aligned by its center.
+- A frame that has grown is **snug.** Neither edge on that axis could be drawn in, alone or along with
+  other frames' edges, without breaking padding, a pin or an alignment.
+- A scene is refused just when an index is wrong, or no positions and allowed sizes that fit in an Int
+  could keep its pins, alignments and padding. The refusal names a box of the right kind, such as one
+  that has a frame for `:cannot_fit`.
+
+Some of these hold because the call checks its own work, and would panic rather than break the rule.
+That a scene gets fewer clashes or stays unchanged is checked on every call. So are pins, alignments,
+padding, sizes, snugness and carrying, if an unpinned frame has a tidy group or the answer is put
+together from several tries. Otherwise only a few kinds of move are checked, and the rest are proved.
+
+`clashes` is proved to list exactly the clashes, in the same order, to refuse only a wrong index, and
+to end without a panic unless memory runs out. All the proofs trust Stet's own sorts, sets and heaps.
+
+## What's only tested
+
+- **In a scene with frames, nothing proves that any clash gets resolved.** Tests show that a loose box
+  outside the frames gets clear, and how often a [crowded frame](#crowded-frames) keeps a clash.
+- It's only tested that `separate` ends and doesn't panic. It guards its indexes and sums, and panics
+  if a check of its own fails, or if its solver, which uses floats, meets a contradiction. No tested
+  scene has made it panic, even one that mixes the largest numbers with the smallest.
+- It's only tested which box a refusal names, when several are involved.
+- **All the [rules and limits](#rules-and-limits) below are only tested,** where they go beyond what's
+  proved above. That includes small movement, when a frame grows, the order of columns and tables,
+  carrying in a scene that starts out of line, and what a tidy group does while its frame stays still.
+  Random columns, tables and tidy groups are compared with plain models. What happens when something
+  is in the way of a column, or of carrying, has only examples.
+
+## Describing a scene
+
+A box is named by its index in `scene.boxes`. Numbers are whole, so use a smaller unit for fractions of
+a pixel. Coordinates, sizes, padding and the gap go up to a billion, though an answer may pass that.
+
+| Field | Meaning |
+|-|-|
+| `gap` | Two boxes need all of this space on one axis, even if they lie corner to corner. The default of 0 lets them touch |
+| `alignments` | Each set of boxes has to share a `:left`, `:center_x`, `:right`, `:top`, `:center_y` or `:bottom` |
+| A box's `weight` | With twice the weight, a box gives way half as far. It goes from 1, the default, to a million |
+| A box's `is_pinned` | Its top left corner never moves, though a pinned frame can still grow |
+| A box's `frame` | It has to stay inside that other box, and needs no gap from it. Frames can move, and can be nested, pinned and aligned |
+| A frame's `padding` | Its boxes stay at least this far inside its `left`, `top`, `right` and `bottom`. Each is 0 by default |
+| A frame's `growth` | It may grow in `:width`, in `:height` or in `:both`. It's `:fixed` by default |
+
+Padding and growth mean nothing on a box that holds no other.
+
+Both calls fail with `:no_such_box` or `:inside_itself` if an index is wrong. `separate` fails with
+`:cannot_align` or `:cannot_fit` if the scene contradicts itself, as when a box is larger than a frame
+that can't grow. Each failure holds the box's index.
+
+## Rules and limits
+
+A box's **home** is the position that you gave it. A frame's boxes are its **group,** and the boxes that
+it has to keep out are **strangers.** Whether boxes are a column, a table or a tidy group goes by the
+scene as you gave it. NOTES.md has a few finer rules, and src/README.md says how the code works.
+
+### Movement
+
+The package keeps the sum of weight × distance² small. Each clash is parted sideways or vertically,
+whichever is cheaper, and each axis gets the best whole positions for those choices. A trapped box
+takes its cheapest jump, a crowded row keeps its order, and a stack stays compact.
+
+**In an answer, no box could go home or step toward it along an axis** without making a new clash or
+breaking a rule, such as that of its column, its table or its group. Nor could a whole group go home,
+if its frame is at home. There are two exceptions:
+- With a gap of 0, a box can be left short if its frame may grow, and holds a box with no width or no
+  height.
+- On a few random boards in 100,000, a box still makes way for notes that have since been put back.
+
+The movement isn't always the least that's possible. Next to pins, a box has gone four times as far as
+it had to. The order of two boxes comes before their weights, so a heavy box can still give way where
+a third would have to move to make room. **Boxes far away can change how a group is laid out, and how
+much its frame grows,** even if they clash with nothing.
+
+### Growing frames
 
 - **Room comes first.** A frame doesn't grow if it's enough to push its boxes apart in the order of
   their centers, bring a stray one in, or move the frame. Otherwise it grows, rather than have its
   group shuffled, and only by what's missing. Growing doesn't count as movement, but a corner that
-  moves does. Columns and rows have a stricter rule, which is below.
-- **Everything goes by the new size,** including `unresolved`. Strangers give way to a grown frame,
-  and its own frame may grow in turn.
-- **An alignment by the right or the bottom uses the new edge,** so one frame's growth can make
-  another grow. A frame that's aligned by its center keeps its size on that axis.
+  moves does.
+- **Everything goes by the new size.** Strangers give way to a grown frame. Its own frame may grow in
+  turn, and so may one that's aligned with it by the right or the bottom.
+- **No clash is left if all frames may grow in height,** or all in width, and nothing is pinned or
+  aligned.
 - **A frame doesn't grow into a box that can't give way, just to part its group.** The clash stays in
-  the group, and is listed. It does grow into one to hold its boxes or keep an alignment, and those
-  clashes are listed too.
+  the group. It does grow into one to hold its boxes or keep an alignment.
 - **A pinned frame grows to get its boxes clear of a stranger that lies over it and can't give way,**
-  unless they can all step aside in their order. They go before or after the stranger, and the frame
-  may grow right through it for that, but not into another such box. A list grows along its length if
-  it may, and a grid where its boxes have less far to go.
+  unless they can all step aside in their order. It may grow right through that stranger, but not into
+  another such box. A list grows along its length if it may, and a grid where its boxes have less far
+  to go.
 
-A frame may not grow to part two boxes outside it that are aligned with it or its notes. Their clash is
-listed, though a larger frame would have resolved it.
-
-For a group that isn't kept in columns or rows, these have limits:
-- The search for room in order takes up to 23 boxes and 2,000 failed tries. Past that, a frame may
-  grow though its group could have been parted.
-- What's missing goes by the way that was chosen to part each pair, and another choice might need
-  less. Notes that start in a heap fill 50 to 75% of their grown frame.
-- Boxes still go back toward their homes once they're parted, which can take one past another. In
-  frames of nine scattered notes, that reversed some pair in about one frame in seven.
+A frame may fail to grow where that would part two strangers that are aligned with it or its notes. A
+group that isn't kept in columns or rows has more limits:
+- The search for room takes up to 23 boxes and 2,000 failed tries. Past that, a frame may grow though
+  its group could have been parted.
+- What's missing goes by the way that was chosen to part each pair, and another way might need less.
+  Notes that start in a heap fill 50 to 75% of their grown frame.
+- Parted boxes go back toward their homes, even past one another, and any growth that this leaves
+  unused is taken back. That reversed some pair in about one in seven frames of nine scattered notes.
 - Once growth has jammed the boxes in an outer frame, they all keep their sides. So a frame among them
-  may be left with a clash that moving a neighbor elsewhere would have avoided.
+  may keep a clash that moving a neighbor elsewhere would have avoided.
 
-## Columns and rows
+### Crowded frames
+
+A group that starts in line and can't be wholly parted keeps its places in its frame, even if the frame
+is pushed, unless moving its boxes leaves at least one clash fewer. That counts clashes with a stranger
+that can't give way. Clashes elsewhere are still resolved. In a scene that starts in line, each part
+that has no bearing on the rest gets fewer clashes or stays unchanged. There are limits:
+- A scene that starts out of line can come back with more clashes than it had.
+- A group that's nested in or overlaps other frames, and is tied to them by alignments or growth, can
+  on rare boards stay rearranged for no gain.
+- **A frame that can't grow enough can keep a clash that a better packing would avoid.** It has
+  happened with just six notes that fill 73% of their frame. The search for a packing gives up after
+  2,000 failed tries, or if a clash involves more than 24 boxes, counting their frames and all that's
+  tied to them. It isn't made for notes that have more area than their frame.
+
+test/packing.stet tries notes of mixed sizes in a 400 by 300 frame, with a gap of 8. Of about 1,000
+frames that have a layout, it misses these shares. Expect more with pinned, aligned or long thin boxes.
+
+| The notes' area, without gaps | 5 notes | 10 notes | 20 notes | 30 notes |
+|-|-|-|-|-|
+| 45 to 60% of the frame | None | None | None | None |
+| 65% | None | None | 1% | 21% |
+| 70% | None | Under 1% | 38% | |
+
+### Columns and lists
 
 A group **stands in columns** if none of its boxes sticks out of the padding sideways, and any two of
-them either have the gap sideways, or have the same x and a different y. Boxes with the same x are a
-column. This goes by the scene as you gave it. If such a group's frame may grow in height:
-
-- **The group is parted only up and down,** even if there's room beside a column, or that would be a
-  shorter move.
+them either have the gap sideways, or have the same x and a different y. If such a group's frame may
+grow in height:
+- **The group is parted only up and down,** even if there's room beside a column.
 - **Each column keeps the order of its top edges,** whatever the boxes' centers and weights. Within
   that order, movement is small and goes by weight.
 - **The frame keeps its width.** It grows in height only by what its longest column lacks, or as an
-  alignment or a stranger that lies over it requires. A column can't use the room above a pinned box
-  for the boxes that come after it.
+  alignment or a stranger that lies over it requires. The boxes after a pinned one can't use the room
+  above it.
+- **Such lists, with their cards aligned in rows, come back with no clash,** if nothing else is in
+  their way. A tidy list stays where it is, and its cards go alone to meet their rows.
 
-The same goes for a group that **stands in rows**, in a frame that may grow in width, with the axes
-swapped. No other group is promised its rows or columns: not one whose notes are out of line by 1, nor
-one whose frame can't grow that way.
-
-The rule has limits:
-- It doesn't apply if a pin, an alignment, an outer frame or a box of the group that widens leaves no
-  way to keep it without a clash or a broken rule. The whole group is then parted like any other.
-- Whether there's a way is found by trying, so one can be missed where a frame is hemmed in. If
-  several frames compete for room, all that have grown above or below a clash may lose their columns
-  to resolve it, though fewer might have done.
-- A frame that's pushed sideways pushes its boxes along. A tidy column stays straight. Any other stays
-  stacked and in order, but its boxes may no longer have the same x.
+The same goes for rows, in a frame that may grow in width. No other group is promised its columns, even
+if it's out of line by only 1. There are limits:
+- If a pin, an alignment, an outer frame or a box that widens leaves no way to keep the columns without
+  a clash or a broken rule, the whole group is parted like any other.
+- A way can be missed where a frame is hemmed in. If frames compete for room, all that have grown above
+  or below a clash may lose their columns to resolve it. On a board that's much too small, most may,
+  though some clashes are left.
+- If a frame is pushed sideways, a column that isn't tidy stays stacked and in order, but each box goes
+  only as far as it's pushed.
 - With a gap of 0, a box that has no width isn't held in its column's order.
-- Boxes that can step aside from a pinned stranger in their order may do so, and leave their x.
+- Boxes that step aside from a pinned stranger may leave their x.
+- If an unpinned tidy list has to grow, its cards must fill it from the top. Where another list or an
+  alignment keeps them from rising that far, the clash is listed, or a card goes beside its column.
+  Pinning the lists avoids that.
 
-**Lists that may grow in height, with their cards aligned in rows,** come back with no clash, every x
-kept and each list in order, if nothing else is in their way. A tidy list stays where it is, and its
-cards go alone to meet their rows.
+### Tables
 
-One thing that can be in their way is room above a tidy list's first card. If that list isn't pinned
-and has to grow, its cards must fill it from the top, since it has to be snug and can't move without
-them. Where another list or an alignment keeps them from rising that far, the clash is listed, or a
-card goes beside its column. Pinning the lists avoids that.
+Sets that are aligned by the top are rows, and sets that are aligned by the left are columns. Sets of
+one kind that share a box count as one. Rows and columns that are joined by the boxes that they share
+are a **table,** if they all start in line.
 
-## Tables
-
-Sets that are aligned by the top are **rows,** and sets that are aligned by the left are **columns.**
-Sets of one kind that share a box are one row or column. Rows and columns that are joined by the boxes
-that they share are a **table,** if they all start in line.
-
-- **The rows keep the order of their tops, and the columns that of their lefts,** whatever the cells'
-  centers and weights. Within that order, movement is small and goes by weight.
-- **A frame grows for that,** if it may, and a table goes round pins that are in its way.
-
-The rule has limits:
-- It doesn't apply if a pin, a frame or another alignment leaves no way to keep the order without a
-  clash. The columns may then lose their order along with the rows.
-- Whether there's a way is found by trying, so one can be missed, as among many pins when a cell is
-  pinned too.
+**A table's rows keep the order of their tops, and its columns that of their lefts,** whatever the
+cells' centers and weights. Within that order, movement is small and goes by weight. A frame grows for
+that if it may, and a table goes round pins. There are limits:
+- If a pin, a frame or another alignment leaves no way to keep the order without a clash, both the rows
+  and the columns may lose it. A way can be missed, as among many pins when a cell is pinned too.
 - Rows that start level have no order between them. Nor do rows that no columns join, or that are
   aligned by their centers or bottoms.
 - A cell that's in a column but in no row keeps its order only within that column, and only if the
@@ -159,32 +234,16 @@ The rule has limits:
 - **A large grid whose notes all grow can be scrambled, unless you align its rows and columns.** Its
   notes can then go many times as far as an even spread needs.
 
-## Groups that can't be parted
-
-- **A scene that starts in line comes back with fewer clashes than it had, or else unchanged.** In
-  line means that its alignments hold, and every box is inside its frame's padding. The same goes for
-  each part of such a board that has no bearing on the rest.
-- **A group that starts in line and can't be wholly parted keeps its places in its frame,** unless
-  moving its boxes leaves fewer pairs in a clash. That counts clashes with a stranger that can't give
-  way. If the frame is pushed, it takes such a group along.
-- Clashes elsewhere are still resolved.
-
-Even one clash fewer is enough for a group to be rearranged. A group that's nested in or overlaps other
-frames, and is tied to them by alignments or growth, can on rare boards stay rearranged for no gain.
-
-## Frames carry tidy groups
+### Tidy groups
 
 A group is **tidy** if its boxes have the gap from one another and lie inside their frame's padding,
-and any groups inside it are tidy too. This goes by the scene as you gave it. A stranger that lies
-over the frame or its boxes doesn't make the group untidy.
-
-- **When a frame gives way, its tidy group moves with it** by the same amount, at every depth. That's
-  so even if a box's old place is still free.
-- **The carried boxes' moves count by their weights.** A frame of weight 1 with two notes of weight 1
-  gives way like one box of weight 3.
-- **A frame that's lined up, or brought inside its outer frame, takes a tidy group along too,** if it
-  can. It can't if that would break a pin, an alignment or padding, or take growth that they don't
-  call for.
+and any groups inside it are tidy too. A stranger that lies over it doesn't make it untidy.
+- **When a frame gives way, its tidy group moves with it** by the same amount, at every depth, even if
+  a box's home is still free, or leaving it behind would resolve a clash.
+- **The carried boxes count by their weights.** A frame of weight 1 with two notes of weight 1 gives
+  way like one box of weight 3.
+- **A frame that's lined up, or brought inside its outer frame, takes a tidy group along too,** unless
+  that would break a pin, an alignment, padding or snugness, or take growth that they don't call for.
 - **A group that isn't tidy stays behind** until its frame's walls push it, unless it can't be parted.
 
 Pins and alignments still come first:
@@ -193,59 +252,16 @@ Pins and alignments still come first:
 - While a frame stays where it is, a note goes alone to meet its own alignment, and the notes of a
   pinned frame step aside from a stranger that can't give way. A frame stays for that, rather than
   carry its group, where this leaves fewer clashes or keeps a column whole.
-- A tidy group whose frame is at home goes back to its homes, if they're all free.
-- If a pin or an alignment has to change a tidy group, as when two of its notes start out of line, a
-  push carries the group as that leaves it. If the change makes its boxes clash or breaks up its
-  columns, the group is treated as untidy. Where two groups can't both be kept as they are, only
-  one may be.
+- If a pin or an alignment has to change a tidy group, a push carries the group as that leaves it. If
+  the change makes its boxes clash or breaks up its columns, the group counts as untidy. Where two
+  groups can't both be kept as they are, only one may be. If they're nested, it's the inner one.
 
-## How it works
+### Speed
 
-It sweeps the scene for clashes, and gives each the cheaper of a sideways and a vertical separation,
-counting all that would be pushed. Each axis is then solved for the least sum of weight × distance².
-Later passes take back movement that's no longer needed, lift out a box that's trapped, have a light
-box make way for a heavy one, and repack a tight frame. If a clash is still left, it tries the ways
-to arrange the few boxes that are involved. The movement is small, but it isn't always the least
-that's possible: next to pins, a box has gone four times as far as it had to. The order of two boxes
-comes before their weights, so a heavy box can still give way where a third box would have to move
-to make room.
-
-A group that has no room is parted again, with its frame's edges as part of the solve. Growth that's
-no longer needed is taken back, as movement is. If growth has caused a clash outside the group, it
-starts over with that pair kept apart.
-
-Columns are parted before anything else, and no later pass may break them up. If an alignment or an
-inner frame's notes pull a box sideways, it starts over with that group held at its x. If a clash is
-left in or near columns, it tries without them, and gives them up if that resolves it.
-
-Before all that, a tidy group is folded into its frame, which then moves as one heavy box. If the
-group has a part in a pin or an alignment, its boxes are tied to their places in the frame instead.
-Where a box's own alignment could pull it, that's only done once a try has shown that the frame moves.
-
-Last, the answer is searched for a table that's out of order, notes that are left under a stranger, a
-group that's been rearranged for nothing, and a clash that carrying may have caused. If there is one,
-the scene is placed again with that ruled out, and each part of the new answer is taken if it's better.
-
-**Boxes far away can change how a group is laid out, and how much its frame grows,** even if they
-clash with nothing.
-
-**A crowded frame that can't grow enough can be left with a clash that a better packing would avoid.
-Even a few boxes can miss a layout that they have:** it has happened with six notes that fill 73% of
-their frame. The last search gives up on a clash that involves more than 24 boxes, counting their
-frames and all that's aligned or tied to them, or after 2,000 failed tries. It isn't made among notes
-that have more area than their frame. The clash is listed in `unresolved`. test/packing.stet measures
-how often, for notes of mixed sizes in a 400 by 300 frame with a gap of 8. Of about 1,000 frames that
-are known to have a layout, it missed:
-
-| The notes' area, without gaps | 5 notes | 10 notes | 20 notes | 30 notes |
-|-|-|-|-|-|
-| 45 to 60% of the frame | None | None | None | None |
-| 65% | None | None | 1% | 21% |
-| 70% | None | Under 1% | 38% | |
-
-Expect a large group to run out of room sooner if it has pinned, aligned or long thin boxes.
-
-## Speed
+**A call has no time limit.** When many boxes push on each other, the time grows at least with the
+square of their number. A scene that needs another try, as for a table's order or a crowded frame,
+takes two or three times as long, and sometimes more. A call can take many seconds if notes are aligned
+among hundreds of overlapping frames, or frames are nested hundreds deep.
 
 | Scene | Time on one core |
 |-|-|
@@ -272,80 +288,3 @@ Expect a large group to run out of room sooner if it has pinned, aligned or long
 | 100 growing frames, each inside the last | 3 s |
 | 20 lists of 50 cards that are aligned in rows | 1 s |
 | A list of 1,000 cards that grows past a pinned box | 3 s |
-
-When many boxes push on each other, the time grows at least with the square of their number. A scene
-that has to be placed again, as above, takes two or three times as long as one that doesn't, and
-sometimes more. **A call can take many seconds if notes are aligned among hundreds of overlapping
-frames, or frames are nested hundreds deep.** It has no time limit.
-
-## What's proved
-
-These hold for every call that ends without a panic, at the sizes in its answer. The claims are in
-nudge.stet.
-- `separate` answers, however the boxes clash, unless an index is wrong or no positions and allowed
-  sizes that fit in an Int could keep the pins, alignments, frames and padding. Those scenes it always
-  refuses, and it names a box of the right kind, such as one that has a frame for `:cannot_fit`.
-- Pinned boxes haven't moved, aligned boxes have exactly the same coordinate, and groups are inside
-  their frames' padding.
-- No box has shrunk. Only a frame has grown, on an axis that it allows and isn't centered on.
-- A frame that has grown is snug. Neither edge on that axis could be drawn in, alone or along with
-  other frames' edges, without breaking padding, a pin or an alignment.
-- Every pair has the gap or is listed as unresolved, apart from a frame and what's inside it. No pair
-  that has the gap is listed. The list is in order, and has no pair twice.
-- In a scene without frames, a pair is listed only if no positions that keep the pins and alignments
-  could give it the gap.
-- A scene that has no clashes, and already keeps its alignments, frames and padding, keeps its
-  positions and sizes.
-- A scene that starts with its alignments in line and every box inside its frame's padding comes back
-  with fewer clashes than it had, or else with its positions and sizes unchanged.
-- A frame that has moved has carried its tidy group, at every depth. That's proved only if the whole
-  scene starts with its alignments in line and every box inside its frame's padding. If even one note
-  sticks out of another frame, it's only tested.
-- Carrying makes no difference to the first answer for a scene in which no unpinned frame has a tidy
-  group. That answer may then be mended, as above.
-
-Some of these hold because the call checks its own work, and the check is what's proved. That a scene
-gets fewer clashes or stays unchanged is checked on every call, which panics rather than break the
-rule. So are the rules for pins, alignments, padding, sizes, snugness and carrying, where an unpinned
-frame has a tidy group or the first answer has been mended. A mended answer is also checked to have no
-more clashes than the first. In other scenes, a few kinds of move are checked against the pins,
-alignments and padding, and the rest are proved to keep them.
-
-**With frames, nothing proves that any clash gets resolved.** A scene that starts out of line can also
-come back with more clashes than it had. Nor is it proved that a tidy group stays as it is while its
-frame stays still.
-
-`clashes` lists exactly the pairs that lack the gap, in order and once each, and refuses only a wrong
-index. It's also proved to end and never to panic, unless memory runs out.
-
-The proofs take the word of Stet's own libraries for what their sorts, sets and heaps do.
-
-**Only tested:**
-- That `separate` ends, and doesn't panic. Its indexes and sums are guarded at run time. Its solver
-  works out forces in floats, and panics if it finds that its separations contradict each other. The
-  last search and taking back growth panic if a move fails its check, and so does growing a frame to
-  sizes that can't keep the rules. Carrying panics if it can't place a scene whose rules can hold, and
-  mending panics if its answer fails a check. No tested scene has done any of that, including ones
-  that mix the largest numbers with the smallest.
-- That clashes get resolved in a scene that has any frame. A loose box outside the frames gets clear, and
-  crowded frames miss a layout no more often than the table above says. With no pins or alignments, no
-  clash is left if all the frames may grow in height, or all in width.
-- That a group which can't be parted keeps its places, that each part of a board gets better or stays
-  unchanged, and that a pinned frame grows to get its boxes clear of a stranger.
-- The rules for tables, and for lists whose cards are aligned in rows. Drawn tables are compared with a
-  plain model of their order and their best positions.
-- When a frame grows, and by how much: that room comes first, and that growing to part a group makes
-  no clash outside it.
-- The rule for columns and rows. Drawn groups are compared with a plain model of their order, their
-  frame's size and their best positions. What happens when something is in the way has only examples.
-- That carried boxes count by their weights, and that a frame that's lined up or brought in takes its
-  group along. Drawn boards are compared with ones that have a single box for each frame, and with a
-  plain model of when all groups can be carried. What happens when they can't has only examples.
-- That movement is small. Each axis gets the best whole positions for its separations, a heavy box
-  gives way less and gets its home back from a light one that can step aside, a trapped box takes its
-  cheapest jump, no box could go home or step toward it along an axis unless its column, its table
-  or its group holds it, a tidy group is at home if it all could be, a crowded row keeps its order, and
-  a stack stays compact. On a few drawn boards in 100,000, a box still makes way for notes that have
-  since been put back in their places. With a gap of 0, a box can also stop short of where it could
-  step to, if its frame may grow and holds a box with no width or no height.
-- Which box a refusal names, when several are involved.

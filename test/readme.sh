@@ -1,6 +1,7 @@
 #!/bin/sh
-# Adds the package to a new project, and runs README.md's example there. The other tests run inside
-# this project, so they'd miss an import that only works here, such as one that starts with /.
+# Adds the package to a new project, and checks that README.md's example prints what's shown. The
+# other tests run inside this project, so they'd miss an import that only works here, such as one
+# that starts with /.
 set -eu
 
 package=$PWD
@@ -18,4 +19,5 @@ stet new board tool empty
 cd board
 stet add "$package" boards/nudge
 first_block stet > src/main.stet
-stet run src/main.stet
+stet run > ../printed
+first_block text | diff - ../printed
