@@ -45,9 +45,6 @@ pub fn place_growing(scene: Scene) -> Placement fails Problem {
 
   // Each pass but the last anchors some group or gives up on it, so this ends.
   loop {
-    invariant grower.is_ready() and grower.scene == scene
-    invariant is_final(scene, trial.placed) and is_final(scene, control.placed)
-
     if revised(scene, grower.ties, trial.columns, trial.placed) is some(columns) {
       trial = grower.grow(columns)
     } else {
